@@ -1,10 +1,4 @@
-const rising = Rules {
-  base: 0.6,
-  ramp: Ramp { from: 74, step: 6 },
-  guarantee: 90,
-  featured_share: 50,
-  loss_limit: 1,
-}
+import ./helpers { rising }
 
 test "the chance is flat, then rises from the stated draw, and is certain at the guarantee" {
   expect rising.prize_chance(0) == 0.6

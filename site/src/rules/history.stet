@@ -1,0 +1,98 @@
+// Plays the log through the rules. No counter is ever saved: each is worked out from the first
+// draw on, so correcting an old batch corrects everything after it.
+import time
+import ./odds { Counters, Odds, Outcome }
+import ./pool { Id, Pool }
+import ./tally { Tally }
+
+pub const max_batch_size = 300
+
+pub data Batch { key id: Id, pool: Id, date: time.Date, outcomes: List<Outcome> }
+  where 1 <= outcomes.size <= max_batch_size
+
+// One draw, with the counters and the odds as they stood just before it.
+pub data Draw {
+  batch: Id,
+  pool: Id,
+  before: Counters,
+  odds: Odds,
+  outcome: Outcome,
+  earned_gift: Bool,
+}
+
+// The log says what happened, so it can hold a result that the rules said couldn't happen.
+pub fn Draw.breaks_rules(self) -> Bool { not @odds.allows(@outcome) }
+
+pub type History {
+  pub readonly pools: List<Pool>,
+  pub readonly tally: Tally,
+  pub readonly draws: List<Draw>,
+}
+  claim @tally.misses.homes.size == @pools.size
+
+pub fn History.new(pools: [Pool]) -> History {
+  claim result.pools == pools and result.tally == Tally(pools) and result.draws.is_empty()
+
+  History { pools, tally: Tally(pools), draws: [] }
+}
+
+pub fn History.position_of(self, pool: Id) -> Size {
+  @pools.find_where(it => it.id == pool) else panic("a record keeps the pool of every batch")
+}
+
+pub fn History.counters(self, pool: Id) -> Counters { @tally.of(@position_of(pool)) }
+
+fn History.add_draw(edit self, batch: Id, at: Size, outcome: Outcome) {
+  require at < @pools.size
+  spec rules = (old @pools)[at].rules
+  spec counters = (old @tally).of(at)
+  claim @pools == old @pools
+  claim @tally.of(at) == rules.after(counters, outcome)
+  claim @draws
+    == old @draws + [
+      Draw {
+        batch,
+        pool: @pools[at].id,
+        before: counters,
+        odds: rules.odds(counters),
+        outcome,
+        earned_gift: rules.earns_gift(counters),
+      },
+    ]
+
+  // A draw never costs the player her progress in a pool that doesn't share it.
+  claim every other in 0..@pools.size {
+    (@tally.misses.is_shared(at, other) or @tally.of(other).misses == (old @tally).of(other).misses)
+      and (@tally.losses.is_shared(at, other)
+        or @tally.of(other).losses == (old @tally).of(other).losses)
+      and (@tally.points.is_shared(at, other)
+        or @tally.of(other).points == (old @tally).of(other).points)
+  }
+
+  pool = @pools[at]
+  before = @tally.of(at)
+  odds = pool.rules.odds(before)
+  earned_gift = pool.rules.earns_gift(before)
+  @draws.push(Draw { batch, pool: pool.id, before, odds, outcome, earned_gift })
+  @tally.set(at, pool.rules.after(before, outcome))
+}
+
+pub fn History.add(edit self, batch: Batch) {
+  at = @position_of(batch.pool)
+  for outcome in batch.outcomes { @add_draw(batch.id, at, outcome) }
+}
+
+// Batches are played by date, and within a day in the order in which they were logged.
+pub fn Batch.order(self) -> (Int, Int) { (@date.day_number(), @id) }
+
+pub fn replay(pools: [Pool], batches: [Batch]) -> History {
+  var history = History(pools)
+  for batch in batches.sorted_by(batch => batch.order()) { history.add(batch) }
+
+  history
+}
+
+// The history as it stood just before `batch`, which may be a new one or a corrected one.
+pub fn replay_before(pools: [Pool], batches: [Batch], batch: Batch) -> History {
+  replay(pools, batches.filter(other => other.id != batch.id and other.order() < batch.order()))
+}
