@@ -1,0 +1,74 @@
+import random
+import ./helpers { day, misses, rising }
+import ./history { Batch, History, replay }
+import ./odds { Outcome, Rules }
+import ./pool { Pool }
+
+fn coin_flips(won: Size, lost: Size) -> List<Gamble> {
+  List.filled(won, Gamble { chance: 50, is_won: true })
+    + List.filled(lost, Gamble { chance: 50, is_won: false })
+}
+
+fn draws_of(outcomes: List<Outcome>) -> List<Draw> {
+  batch = Batch { id: 2, pool: 1, date: day("2026-03-01"), outcomes }
+  replay([Pool { id: 1, name: "", rules: rising }], [batch]).draws
+}
+
+test "a prize at the guarantee adds nothing to the misses before it" {
+  luck = judge(gambles_in(draws_of(misses(89) + [:other]), :prize))
+  expect luck == judge(gambles_in(draws_of(misses(89)), :prize))
+  expect luck.score.wins == 0 and luck.verdict == :unusually_low
+
+  // That's 89 draws at 0.6%, plus 6% × (1 + 2 + … + 16) from the ramp.
+  expect luck.score.expected.is_near(0.534 + 8.16, 1e-9)
+}
+
+test "a featured prize that was owed isn't a win" {
+  expect gambles_in(draws_of([:other, :miss, :featured, :featured]), :featured)
+    == [Gamble { chance: 50, is_won: false }, Gamble { chance: 50, is_won: true }]
+}
+
+test "three heads in four flips beats 11 of the 16 ways, and ties with 4" {
+  expect judge(coin_flips(3, 1)).luckier_than.is_near(13.0 / 16.0, 1e-12)
+}
+
+test "the verdict goes by how rare the result is" {
+  expect judge([]).verdict == :too_early
+  expect judge(coin_flips(0, 5)).verdict == :too_early
+  expect judge(coin_flips(0, 6)).verdict == :unusually_low
+  expect judge(coin_flips(5, 0)).verdict == :too_early
+  expect judge(coin_flips(6, 0)).verdict == :unusually_high
+  expect judge(coin_flips(2, 8)).verdict == :fits
+  expect judge(coin_flips(1, 9)).verdict == :unusually_low
+}
+
+test "for a long log, the bell curve is close to the count" {
+  wins = each(200, 240, 270)
+  gambles = List.filled_by(8000, at => Gamble { chance: 3, is_won: at < wins })
+  counted = counted_standing(gambles, wins)
+  estimated = estimated_standing(running_scores(gambles)[8000])
+  expect (counted.fewer - estimated.fewer).abs() < 0.005
+  expect (counted.same - estimated.same).abs() < 0.001
+}
+
+// Plays a game that really follows `actual`, and judges it against the advertised rules.
+fn simulated_verdict(actual: Rules, draw_count: Int, seed: u64) -> Verdict {
+  var rng = random.new(seed), history = History([Pool { id: 1, name: "", rules: rising }])
+  date = day("2026-03-01")
+  for id in 0..draw_count {
+    is_won = rng.float() < fraction(actual.prize_chance(history.counters(1).misses))
+    history.add(Batch { id, pool: 1, date, outcomes: [if is_won { :featured } else { :miss }] })
+  }
+
+  judge(gambles_in(history.draws, :prize)).verdict
+}
+
+test "a fair game is seldom called unusual, and one whose ramp starts late is caught" {
+  set_time_limit(120s)
+  fair = List.filled_by(200, seed => simulated_verdict(rising, 600, u64(seed)))
+  expect fair.count(verdict => verdict is :unusually_low | :unusually_high) <= 14
+
+  late = Rules { ..rising, ramp: odds.Ramp { from: 80, step: 6 } }
+  rigged = List.filled_by(50, seed => simulated_verdict(late, 1500, u64(seed)))
+  expect rigged.count(verdict => verdict == :unusually_low) >= 48
+}
