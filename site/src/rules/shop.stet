@@ -1,0 +1,106 @@
+// The cheapest way to buy a number of draws, from packs that are each sold any number of times.
+import ./money { Money, Pack }
+
+pub fn price_of(basket: [Pack]) -> Money {
+  claim result.units == cents_in(basket)
+
+  Money.units(basket.sum(pack => pack.price.units))
+}
+
+pub spec fn cents_in(basket: [Pack]) -> Int { basket.sum(pack => pack.price.units) }
+
+pub fn draws_in(basket: [Pack]) -> Int { basket.sum(pack => pack.draws) }
+
+fn still_needed(draws: Size, pack: Pack) -> Size { max(0, draws - pack.draws) }
+
+// For each number of draws, `cents` has the least that buys at least that many, and `choices` has
+// the position of a pack in a basket that does so.
+pub type Prices { pub readonly packs: List<Pack>, cents: List<Int>, choices: List<Size> }
+  claim @cents.size == @choices.size > 0 and @cents[0] == 0
+  claim every draws in 1..@cents.size {
+    @choices[draws] < @packs.size
+      and @cents[draws] == total_with(@cents, draws, @packs[@choices[draws]])
+  }
+  claim every draws in 1..@cents.size {
+    every pack in @packs { @cents[draws] <= total_with(@cents, draws, pack) }
+  }
+
+// What it costs to buy `pack`, and then the rest of the draws as cheaply as possible.
+fn total_with(cents: [Int], draws: Size, pack: Pack) -> Int {
+  pack.price.units + cents[still_needed(draws, pack)]
+}
+
+pub fn Prices.new(packs: [Pack], most_draws: Size) -> Prices {
+  claim result.packs == packs
+  claim result.most_draws() == if packs.is_empty() { 0 } else { most_draws }
+
+  var cents: List<Int> = [0], choices: List<Size> = [0]
+  if packs.is_empty() { return Prices { packs, cents, choices } }
+  for draws in 1..=most_draws {
+    choice = best_choice(packs, cents, draws)
+    cents.push(total_with(cents, draws, packs[choice]))
+    choices.push(choice)
+  }
+
+  Prices { packs, cents, choices }
+}
+
+fn best_choice(packs: [Pack], cents: [Int], draws: Size) -> Size {
+  require not packs.is_empty() and 0 < draws <= cents.size
+  claim result < packs.size
+  claim every pack in packs {
+    total_with(cents, draws, packs[result]) <= total_with(cents, draws, pack)
+  }
+
+  var best: Size = 0
+  for at, pack in packs {
+    if total_with(cents, draws, pack) < total_with(cents, draws, packs[best]) { best = at }
+  }
+
+  best
+}
+
+pub fn Prices.most_draws(self) -> Size { @cents.size - 1 }
+
+pub fn Prices.cost(self, draws: Size) -> Money { Money.units(@cents[draws]) }
+
+pub fn Prices.basket(self, draws: Size) -> List<Pack> {
+  require draws <= @most_draws()
+  claim cents_in(result) == @cost(draws).units
+  claim result.sum(pack => pack.draws) >= draws
+  claim every pack in result { @packs.has(pack) }
+
+  var basket = List<Pack>(), needed = draws
+  while needed > 0 {
+    invariant cents_in(basket) + @cents[needed] == @cents[draws]
+
+    pack = @packs[@choices[needed]]
+    basket.push(pack)
+    needed = still_needed(needed, pack)
+  }
+
+  basket
+}
+
+// The player is never told to pay more than she has to.
+pub proof fn no_basket_is_cheaper(prices: Prices, draws: Size, basket: [Pack]) {
+  require draws <= prices.most_draws() and basket.sum(pack => pack.draws) >= draws
+  require every pack in basket { prices.packs.has(pack) }
+  claim cents_in(basket) >= prices.cost(draws).units
+
+  if draws > 0 {
+    no_basket_is_cheaper(prices, still_needed(draws, basket[0]), basket[1..])
+  }
+}
+
+// The most draws that `budget` buys, up to `wanted`.
+pub fn Prices.affordable(self, budget: Money, wanted: Size) -> Size {
+  require budget >= 0
+  claim result <= min(wanted, @most_draws()) and @cost(result) <= budget
+  claim every more in result + 1..=min(wanted, @most_draws()) { @cost(more) > budget }
+
+  var draws = min(wanted, @most_draws())
+  while @cost(draws) > budget { draws -= 1 }
+
+  draws
+}
