@@ -1,0 +1,114 @@
+// What the player can do about a prize that she wants, without going over her spending limit.
+import time
+import ./budget { Limit, Purchase }
+import ./forecast
+import ./money { Amount, Money, Pack }
+import ./odds { Counters }
+import ./pool { Pool }
+import ./shop { Prices, cents_in, draws_in, price_of }
+import ./worst_case { Copies, worst_case_draws }
+
+// No plan looks further ahead than this, which keeps the page quick.
+pub const max_planned_draws = 5000
+
+// This covers every stated guarantee. Only a very slow ramp can have a longer worst case.
+pub const max_priced_draws = 50_000
+
+pub type InHand = Int where 0 <= it <= max_planned_draws, "Enter a whole number from 0 to 5000."
+
+// `in_hand` is the draws that she already has, which cost nothing more.
+pub data Wish { copies: Copies = 1, in_hand: InHand = 0 }
+
+// `cost` is none if the draws can't be priced, as when the pool has no packs.
+pub data WorstCase { draws: Int, cost: Money? }
+
+// Everything about a wish that doesn't depend on how much of her allowance she chooses to spend.
+pub type Outlook {
+  pub readonly wish: Wish,
+  pub readonly allowance: Amount,
+  pub readonly worst_draws: Int?,
+  // The chance of the wish after each number of draws, for as far as it's worth looking.
+  pub readonly chances: List<F64>,
+  prices: Prices,
+}
+  claim @chances.size > 0
+
+pub fn Outlook.new(pool: Pool, counters: Counters, wish: Wish, allowance: Amount) -> Outlook {
+  claim result.allowance == allowance and result.wish == wish and result.prices.packs == pool.packs
+  claim result.worst_draws == worst_case_draws(pool.rules, counters, wish.copies)
+
+  worst_draws = worst_case_draws(pool.rules, counters, wish.copies)
+  prices = Prices(pool.packs, (worst_draws else max_planned_draws).clamp(0, max_priced_draws))
+  within_reach = wish.in_hand + prices.affordable(allowance, max_planned_draws)
+
+  // With no guarantee to look toward, it shows as far again as she can reach.
+  horizon = (worst_draws else max(200, 2 * within_reach)).clamp(0, max_planned_draws)
+  chances = forecast.chances(pool.rules, counters, wish.copies, horizon)
+  Outlook { wish, allowance, worst_draws, chances, prices }
+}
+
+pub fn Outlook.horizon(self) -> Size { @chances.size - 1 }
+
+pub fn Outlook.worst_case(self) -> WorstCase? {
+  claim (result is none) == (@worst_draws is none)
+  claim if result is some(worst) and worst.cost is some(cost) {
+    worst.draws == @worst_draws and cost == @prices.cost(max(0, worst.draws - @wish.in_hand))
+  }
+
+  draws = try @worst_draws
+  to_buy = max(0, draws - @wish.in_hand)
+  WorstCase {
+    draws,
+    cost: if to_buy <= @prices.most_draws() { @prices.cost(to_buy) } else { none },
+  }
+}
+
+// No plan, however it's made, costs more than its allowance.
+pub type Plan {
+  pub readonly allowance: Amount,
+  pub readonly basket: List<Pack>,
+  // The draws in hand and in the basket, as far as the outlook goes.
+  pub readonly draws: Size,
+  pub readonly chance: F64,
+  pub readonly is_guaranteed: Bool,
+}
+  claim cents_in(@basket) <= @allowance.units
+
+pub fn Plan.cost(self) -> Money { price_of(@basket) }
+
+// The most draws that `willing` buys, as cheaply as they can be had, and no more than are needed.
+pub fn Outlook.plan(self, willing: Amount) -> Plan {
+  spec bought = result.basket.sum(pack => pack.draws)
+  claim result.allowance == @allowance and cents_in(result.basket) <= willing.units
+  claim every pack in result.basket { @prices.packs.has(pack) }
+
+  // The chance that's quoted is for draws that she'd really have.
+  claim result.draws <= @wish.in_hand + bought
+  claim result.is_guaranteed == (@worst_draws is some(worst) and @wish.in_hand + bought >= worst)
+
+  // No other choice of packs within the budget gives more of the draws that she could use.
+  claim every more in result.draws + 1..=@horizon() {
+    more - @wish.in_hand > @prices.most_draws()
+      or @prices.cost(more - @wish.in_hand) > min(willing, @allowance)
+  }
+
+  useful = max(0, @horizon() - @wish.in_hand)
+  basket = @prices.basket(@prices.affordable(min(willing, @allowance), useful))
+  total = @wish.in_hand + draws_in(basket)
+  draws = min(total, @horizon())
+  is_guaranteed = @worst_draws is some(worst) and total >= worst
+  Plan { allowance: @allowance, basket, draws, chance: @chances[draws], is_guaranteed }
+}
+
+// Buying what a plan says, on top of what she's already spent, never takes her over her limit.
+pub proof fn no_plan_exceeds_the_limit(
+  limit: Limit,
+  purchases: [Purchase],
+  today: time.Date,
+  plan: Plan,
+) {
+  require plan.allowance == limit.left(purchases, today)
+
+  spec spent = limit.spent(purchases, today).units
+  claim plan.basket.is_empty() or spent + cents_in(plan.basket) <= limit.amount.units
+}
