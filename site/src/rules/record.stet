@@ -1,0 +1,141 @@
+// Everything that the player has entered, which is all that's saved.
+import json { Json }
+import time
+import ./budget { Limit, Purchase }
+import ./history { Batch, History, replay }
+import ./plan { Outlook, Wish }
+import ./pool { Id, Pool }
+
+// These codes are ISO 4217's, in lower case.
+pub type Currency =
+  | usd
+  | eur
+  | gbp
+  | jpy
+  | aud
+  | brl
+  | cad
+  | chf
+  | cny
+  | idr
+  | inr
+  | krw
+  | mxn
+  | php
+  | pln
+  | sek
+  | sgd
+  | thb
+  | twd
+
+pub type Refusal = gone | pool_gone | carried_on(by: Text)
+
+// What's read from storage or from a backup is held to these claims too.
+pub type Record {
+  pub readonly pools: List<Pool> = [],
+  pub readonly batches: List<Batch> = [],
+  pub readonly purchases: List<Purchase> = [],
+  pub limit: Limit = Limit {},
+  pub currency: Currency = :usd,
+  pub is_sample: Bool = false,
+  next_id: Id,
+}
+  claim are_rising(@pools.map(pool => pool.id), @next_id)
+  claim are_rising(@batches.map(batch => batch.id), @next_id)
+  claim are_rising(@purchases.map(purchase => purchase.id), @next_id)
+  // No batch loses its pool, and no pool loses the earlier one that it carries on from.
+  // allow(slow-guard): a player has dozens of pools at most.
+  claim every batch in @batches { has_pool(@pools, batch.pool) }
+  claim every pool in @pools { has_source(@pools, pool) }
+
+pub Record is Json
+
+fn are_rising(ids: [Id], next_id: Id) -> Bool {
+  (ids.all(id => id < next_id)) and (every at in 1..ids.size { ids[at - 1] < ids[at] })
+}
+
+fn has_pool(pools: [Pool], id: Id) -> Bool { pools.any(pool => pool.id == id) }
+
+fn has_source(pools: [Pool], pool: Pool) -> Bool {
+  carry = pool.carry else return true
+  carry.from < pool.id and has_pool(pools, carry.from)
+}
+
+pub fn Record.new() -> Record { Record { next_id: 1 } }
+
+pub fn Record.pool(self, id: Id) -> Pool? { @pools.first_where(pool => pool.id == id) }
+
+pub fn Record.history(self) -> History { replay(@pools, @batches) }
+
+pub fn Record.outlook(self, pool: Pool, history: History, wish: Wish, today: time.Date) -> Outlook {
+  claim result.allowance == @limit.left(@purchases, today)
+
+  Outlook(pool, history.counters(pool.id), wish, @limit.left(@purchases, today))
+}
+
+// An item that has this id is new, and gets an id of its own when it's saved.
+pub const unsaved: Id = 1 << 50
+
+pub fn Record.save_pool(edit self, pool: Pool) -> ignorable Id {
+  claim if fails { identical(self, old self) }
+
+  id = if pool.id == unsaved { @next_id } else { pool.id }
+  saved = Pool { ..pool, id }
+  if not has_source(@pools, saved) { fail Refusal.pool_gone }
+  if pool.id == unsaved {
+    @pools.push(saved)
+    @next_id += 1
+  } else {
+    at = @pools.find_where(it => it.id == id) else fail Refusal.gone
+    @pools[at] = saved
+  }
+
+  id
+}
+
+// The pool's batches go with it. Money that was spent stays spent.
+pub fn Record.remove_pool(edit self, id: Id) {
+  claim if fails { identical(self, old self) }
+  claim if succeeds { @batches == (old @batches).filter(batch => batch.pool != id) }
+  claim @purchases == old @purchases
+
+  if @pools.first_where(pool => pool.carry?.from == id) is some(heir) {
+    fail Refusal.carried_on(heir.name)
+  }
+
+  @batches.retain(batch => batch.pool != id)
+  @pools.retain(pool => pool.id != id)
+}
+
+pub fn Record.save_batch(edit self, batch: Batch) {
+  claim if fails { identical(self, old self) }
+
+  if not has_pool(@pools, batch.pool) { fail Refusal.pool_gone }
+  if batch.id == unsaved {
+    @batches.push(Batch { ..batch, id: @next_id })
+    @next_id += 1
+  } else {
+    at = @batches.find_where(it => it.id == batch.id) else fail Refusal.gone
+    @batches[at] = batch
+  }
+}
+
+pub fn Record.remove_batch(edit self, id: Id) { @batches.retain(batch => batch.id != id) }
+
+// A purchase that goes over the limit is still recorded, since it did happen.
+pub fn Record.save_purchase(edit self, purchase: Purchase) {
+  claim if fails { identical(self, old self) }
+  claim if purchase.id == unsaved { never fails }
+
+  if purchase.id == unsaved {
+    @purchases.push(Purchase { ..purchase, id: @next_id })
+    @next_id += 1
+  } else {
+    at = @purchases.find_where(it => it.id == purchase.id) else fail Refusal.gone
+    @purchases[at] = purchase
+  }
+}
+
+pub fn Record.remove_purchase(edit self, id: Id) {
+  @purchases.retain(purchase => purchase.id != id)
+}

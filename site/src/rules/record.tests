@@ -1,0 +1,55 @@
+import ./helpers { day, misses, rising }
+import ./pool { Carry }
+
+const first = Pool { id: unsaved, name: "First", rules: rising }
+
+// The pools get the ids 1 and 2, and the batches 3 and 4.
+fn two_pools() -> Record {
+  var record = Record()
+  record.save_pool(first)
+  record.save_pool(Pool { ..first, name: "Second", carry: Carry { from: 1, counters: [:misses] } })
+  record.save_batch(Batch { id: unsaved, pool: 1, date: day("2026-03-01"), outcomes: misses(10) })
+  record.save_batch(Batch { id: unsaved, pool: 2, date: day("2026-03-01"), outcomes: misses(5) })
+  record
+}
+
+test "a corrected batch keeps its place, and changes the counters after it" {
+  var record = two_pools()
+  expect record.history().counters(2).misses == 15
+  record.save_batch(Batch { ..record.batches[0], outcomes: [:featured, :miss] })
+  expect record.history().counters(2).misses == 6
+}
+
+test "a pool can't be removed while another carries on from it" {
+  var record = two_pools()
+  expect record.remove_pool(1) fails :carried_on("Second")
+  record.remove_pool(2)
+  expect record.batches.map(batch => batch.id) == [3]
+}
+
+test "pools can't carry on from each other in a circle" {
+  var record = two_pools()
+  expect record.save_pool(Pool {
+    ..first,
+    id: 1,
+    carry: Carry { from: 2, counters: [] },
+  }) fails :pool_gone
+}
+
+test "something that's been removed isn't brought back by a late save" {
+  var record = two_pools()
+  batch = record.batches[1]
+  record.remove_batch(4)
+  expect record.save_batch(batch) fails :gone
+  record.remove_pool(2)
+  expect record.save_batch(Batch { ..batch, id: unsaved }) fails :pool_gone
+}
+
+test "a record reads back, and one that's been damaged doesn't" {
+  text = json.encode(two_pools())
+  expect json.try_decode<Record>(text) == two_pools()
+  expect json.try_decode<Record>(text.replace(`"pool":2`, `"pool":7`)) is none
+  expect json.try_decode<Record>(text.replace(`"from":1`, `"from":2`)) is none
+  expect json.try_decode<Record>(text.replace(`"id":4`, `"id":3`)) is none
+  expect json.try_decode<Record>("\{}") is none
+}
