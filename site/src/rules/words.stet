@@ -1,0 +1,72 @@
+// Puts rules and chances into words.
+import ./odds { Percent, Rules, certain }
+import ./pool { Counter, Pool }
+
+// A stated percentage, with no trailing zeros.
+pub fn percent(value: Percent) -> Text {
+  var digits = value.text()
+  while digits.ends_with("0") { digits.truncate(digits.size - 1) }
+
+  "{digits.strip_suffix(".") else digits}%"
+}
+
+// A worked-out chance. It's rounded down, and only a guarantee is ever shown as 100%.
+pub fn chance(fraction: F64, is_guaranteed: Bool) -> Text {
+  if is_guaranteed { return "100%" }
+
+  // Without the nudge, a float's error could turn 50% into 49.9%.
+  tenths = (fraction * 1000.0 + 1e-9).floor().to_int_clamped(0, 999)
+  if tenths == 0 and fraction > 0.0 { "under 0.1%" } else { percent(Percent.units(tenths * 1000)) }
+}
+
+pub fn draws(count: Int) -> Text { count.with_noun("draw", "draws") }
+
+pub fn featured(pool: Pool) -> Text {
+  if pool.featured_name.is_empty() { "the featured prize" } else { pool.featured_name }
+}
+
+pub fn counter_name(counter: Counter) -> Str {
+  match counter {
+    :misses => "misses"
+    :losses => "featured guarantee"
+    :points => "gift points"
+  }
+}
+
+// The rules in sentences, for the player to check against her game's.
+pub fn describe(pool: Pool) -> List<Text> {
+  rules = pool.rules
+  var lines = describe_run(rules, featured(pool))
+  if rules.featured_share < certain {
+    lines.push("A prize has a {percent(rules.featured_share)} chance of being {featured(pool)}.")
+    if rules.loss_limit is some(limit) {
+      others = if limit == 1 { "any other prize" } else { "{limit} other prizes in a row" }
+      lines.push("After {others}, the next is {featured(pool)}.")
+    }
+  }
+
+  if rules.gift_every is some(price) {
+    lines.push("Every {draws(price)}, you're given {featured(pool)}. That resets nothing else.")
+  }
+
+  lines
+}
+
+fn describe_run(rules: Rules, featured_name: Str) -> List<Text> {
+  var lines: List<Text> = ["Each draw has a {percent(rules.base)} chance of a prize."]
+  if rules.ramp is none and rules.guarantee is none {
+    return lines + ["Misses never improve that chance."]
+  }
+
+  (ender, given) = match rules.reset {
+    :any_prize => ("a prize", "a prize")
+    :featured_prize => (featured_name, featured_name)
+  }
+
+  if rules.ramp is some(ramp) {
+    lines.push("From draw {ramp.from} of a run, each draw adds {percent(ramp.step)} to that.")
+  }
+
+  if rules.guarantee is some(last) { lines.push("Draw {last} of a run always gives {given}.") }
+  lines + ["A run starts over when you draw {ender}."]
+}
