@@ -1,0 +1,12 @@
+import test_tabs { BrowserTab, css, open_tab }
+
+pub fn open_sample() -> BrowserTab {
+  tab = open_tab("/")
+  tab.click("Explore a sample")
+  tab
+}
+
+// The misses on a pool's card, and then the figures beside them.
+pub fn card(tab: BrowserTab, name: Str) -> List<Text> {
+  tab.texts(css("article[aria-label='{name}'] :is(.misses, dd)"))
+}

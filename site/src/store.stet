@@ -1,0 +1,53 @@
+// The player's record, which is saved in the browser. Other files read it, and change it only
+// through `change` and `replace_record`, so that every change can be undone.
+import locale
+import storage
+import time
+import extra/undo
+import ./rules/record { Record, Refusal }
+
+live slot = storage.slot("record", Record(), on.outside_change: @versions.clear())
+var versions = undo.History<Record>.new(max_steps: 50)
+
+pub live record = @slot.value
+pub live history = @record.history()
+pub live is_unreadable = @slot.is_unreadable
+pub live can_undo = @versions.can_undo()
+pub live can_redo = @versions.can_redo()
+
+pub var today = local_today()
+
+fn local_today() -> time.Date { locale.local_date(Clock.now()) else time.date(Clock.now()) }
+
+// A page that's left open overnight has to notice the new day, and perhaps a new month's limit.
+task follow_the_date {
+  loop {
+    await sleep(30s)
+    @today = local_today()
+  }
+}
+
+pub fn change(make_change: pure fn(edit Record) fails Refusal) fails Refusal {
+  before = @slot.change(saved => {
+    unchanged = copy saved
+    make_change(edit saved)
+    unchanged
+  })
+
+  if before != @slot.value { @versions.record(before) }
+}
+
+pub fn replace_record(replacement: Record) {
+  @versions.record(@slot.value)
+  @slot.set(replacement)
+}
+
+pub fn undo_change() {
+  var shown = copy @slot.value
+  if @versions.undo(edit shown) { @slot.set(shown) }
+}
+
+pub fn redo_change() {
+  var shown = copy @slot.value
+  if @versions.redo(edit shown) { @slot.set(shown) }
+}

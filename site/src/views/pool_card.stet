@@ -1,0 +1,73 @@
+// One pool's counters, and what they mean for the next draw.
+import icons { Icon }
+import locale
+import ../rules/odds { certain }
+import ../rules/pool { Counter, Pool }
+import ../rules/words
+import ../rules/worst_case { certain_draw, worst_case_draws }
+import ../store
+import ./dial { Dial }
+
+pub view PoolCard(pool: Pool) {
+  live counters = store.history.counters(pool.id)
+  live next = pool.rules.odds(@counters)
+
+  <article class="card pool dark" aria-label={pool.name}>
+    <header>
+      <hgroup>
+        <h2>{pool.name}</h2>
+        if not pool.featured_name.is_empty() { <p>"Featuring {pool.featured_name}"</p> }
+      </hgroup>
+    </header>
+    <div class="standing">
+      <Dial rules={pool.rules} counters={@counters}/>
+      <dl>
+        <Fact label="Prize on the next draw" is_certain={@next.prize == certain}>
+          {words.percent(@next.prize)}
+        </Fact>
+        if pool.rules.featured_share < certain {
+          <Fact label="That prize is featured" is_certain={@next.featured == certain}>
+            {words.percent(@next.featured)}
+          </Fact>
+        }
+        <Fact label="Any prize within">
+          {within(certain_draw(pool.rules).map(draw => max(1, draw - @counters.misses)))}
+        </Fact>
+        <Fact label="Featured prize within">
+          {within(worst_case_draws(pool.rules, @counters, 1))}
+        </Fact>
+      </dl>
+    </div>
+    if pool.rules.gift_every is some(price) {
+      <label class="tracker">
+        <span>"{@counters.points} of {price} points toward a gift"</span>
+        <progress max={price} value={@counters.points}></progress>
+      </label>
+    }
+    if pool.rules.loss_limit is some(limit) and limit > 1 {
+      <label class="tracker">
+        <span>"{@counters.losses} of {limit} other prizes in a row"</span>
+        <progress max={limit} value={@counters.losses}></progress>
+      </label>
+    }
+    <CarryNote pool={pool}/>
+  </article>
+}
+
+fn within(draws: Int?) -> Text { words.draws(draws else return "No guarantee") }
+
+view Fact(label: Str, is_certain: Bool = false, children: view()) {
+  <div><dt>{label}</dt><dd class.certain={is_certain}>children()</dd></div>
+}
+
+view CarryNote(pool: Pool) {
+  carry = pool.carry else return
+  source = store.record.pool(carry.from) else return
+  carried = Counter.all.filter(counter => carry.counters.has(counter))
+
+  if carried.is_empty() { return }
+  <p class="carry-note">
+    <Icon name={icons.link}/>
+    "Shares {locale.list(carried.map(counter => "{words.counter_name(counter)}"))} with {source.name}"
+  </p>
+}
