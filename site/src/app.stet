@@ -6,6 +6,7 @@ import widgets/toasts
 import widgets/tooltips
 import ./rules/record { Record }
 import ./store
+import ./views/batch_form { BatchDialog }
 import ./views/pools
 
 pub view Layout(children: view()) {
@@ -40,6 +41,7 @@ pub view Layout(children: view()) {
       <Notices/>
       children()
     </main>
+    <BatchDialog/>
     <toasts.ToastList/>
     <tooltips.Tooltips/>
   </div>

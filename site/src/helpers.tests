@@ -1,4 +1,5 @@
 import test_tabs { BrowserTab, css, open_tab }
+import time
 
 pub fn open_sample() -> BrowserTab {
   tab = open_tab("/")
@@ -9,4 +10,8 @@ pub fn open_sample() -> BrowserTab {
 // The misses on a pool's card, and then the figures beside them.
 pub fn card(tab: BrowserTab, name: Str) -> List<Text> {
   tab.texts(css("article[aria-label='{name}'] :is(.misses, dd)"))
+}
+
+pub fn days_ago(count: Int) -> Text {
+  "{time.date(Clock.now()).plus_days(-count) else panic("that's too long ago")}"
 }

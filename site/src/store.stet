@@ -4,6 +4,7 @@ import locale
 import storage
 import time
 import extra/undo
+import widgets/toasts
 import ./rules/record { Record, Refusal }
 
 live slot = storage.slot("record", Record(), on.outside_change: @versions.clear())
@@ -27,14 +28,28 @@ task follow_the_date {
   }
 }
 
-pub fn change(make_change: pure fn(edit Record) fails Refusal) fails Refusal {
+// Makes a change, and then says `done`, or why it was refused. Returns whether it was made.
+pub fn change(done: Str, make_change: pure fn(edit Record) fails Refusal) -> ignorable Bool {
   before = @slot.change(saved => {
     unchanged = copy saved
     make_change(edit saved)
     unchanged
-  })
+  }) catch refusal {
+    toasts.show(explain(refusal), kind: :error)
+    return false
+  }
 
   if before != @slot.value { @versions.record(before) }
+  toasts.show(done, kind: :success, duration: 3s)
+  true
+}
+
+fn explain(refusal: Refusal) -> Text {
+  match refusal {
+    :gone => "That has been deleted, perhaps in another tab."
+    :pool_gone => "The pool that this refers to has been deleted, perhaps in another tab."
+    :carried_on(heir) => "{heir} carries its counters on from this pool, so it can't be deleted."
+  }
 }
 
 pub fn replace_record(replacement: Record) {

@@ -2,7 +2,8 @@
 import json { Json }
 import time
 import ./budget { Limit, Purchase }
-import ./history { Batch, History, replay }
+import ./history { Batch, Draw, History, replay, replay_before }
+import ./odds { Counters, Outcome }
 import ./plan { Outlook, Wish }
 import ./pool { Id, Pool }
 
@@ -66,6 +67,24 @@ pub fn Record.new() -> Record { Record { next_id: 1 } }
 pub fn Record.pool(self, id: Id) -> Pool? { @pools.first_where(pool => pool.id == id) }
 
 pub fn Record.history(self) -> History { replay(@pools, @batches) }
+
+// What a batch would do if it were saved, at its own place in the log.
+pub data Preview { before: Counters, draws: List<Draw>, after: Counters }
+
+pub fn Record.preview(self, batch: Batch) -> Preview? {
+  if not has_pool(@pools, batch.pool) { return none }
+  var history = replay_before(@pools, @batches, batch)
+  before = history.counters(batch.pool)
+  start = history.draws.size
+  history.add(batch)
+  Preview { before, draws: history.draws[start..], after: history.counters(batch.pool) }
+}
+
+pub fn Preview.first_broken(self) -> Size? { @draws.find_where(draw => draw.breaks_rules()) }
+
+pub fn Preview.count(self, outcome: Outcome) -> Size {
+  @draws.count(draw => draw.outcome == outcome)
+}
 
 pub fn Record.outlook(self, pool: Pool, history: History, wish: Wish, today: time.Date) -> Outlook {
   claim result.allowance == @limit.left(@purchases, today)

@@ -1,5 +1,5 @@
 // Puts rules and chances into words.
-import ./odds { Percent, Rules, certain }
+import ./odds { Outcome, Percent, Rules, certain }
 import ./pool { Counter, Pool }
 
 // A stated percentage, with no trailing zeros.
@@ -23,6 +23,12 @@ pub fn draws(count: Int) -> Text { count.with_noun("draw", "draws") }
 
 pub fn featured(pool: Pool) -> Text {
   if pool.featured_name.is_empty() { "the featured prize" } else { pool.featured_name }
+}
+
+pub table outcome_name(outcome: Outcome) -> Str {
+  :miss     => "miss"
+  :featured => "featured prize"
+  :other    => "other prize"
 }
 
 pub fn counter_name(counter: Counter) -> Str {

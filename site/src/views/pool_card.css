@@ -22,3 +22,8 @@ dd.certain { color: var(--gold-text); }
 .tracker progress { width: 100%; }
 .carry-note { display: flex; gap: 0.4rem; }
 .carry-note :global(svg) { flex: none; margin-top: 0.15em; }
+
+.pool > .buttons { display: flex; gap: 0.4rem; margin-top: auto; padding-top: 0.25rem; }
+.buttons button { flex: auto; touch-action: manipulation; }
+.buttons button:not(.primary) { background: #ffffff1a; }
+.buttons button:not(.primary):hover { background: #ffffff30; }

@@ -6,6 +6,7 @@ import ../rules/pool { Counter, Pool }
 import ../rules/words
 import ../rules/worst_case { certain_draw, worst_case_draws }
 import ../store
+import ./batch_form
 import ./dial { Dial }
 
 pub view PoolCard(pool: Pool) {
@@ -51,6 +52,21 @@ pub view PoolCard(pool: Pool) {
       </label>
     }
     <CarryNote pool={pool}/>
+    <div class="buttons">
+      <button aria-label="+1 miss in {pool.name}" on.click={batch_form.log_misses(pool.id, 1)}>
+        "+1 miss"
+      </button>
+      <button aria-label="+10 misses in {pool.name}" on.click={batch_form.log_misses(pool.id, 10)}>
+        "+10 misses"
+      </button>
+      <button
+        class="primary"
+        aria-label="Log draws in {pool.name}"
+        on.click={batch_form.open(batch_form.all_misses(pool.id, 10))}
+      >
+        "Log draws"
+      </button>
+    </div>
   </article>
 }
 
