@@ -36,3 +36,8 @@ body { font-variant-numeric: tabular-nums; }
   grid-template-columns: repeat(auto-fill, minmax(min(100%, 21rem), 1fr));
   gap: 1rem;
 }
+
+.pair { display: grid; grid-template-columns: repeat(2, minmax(0, 1fr)); gap: 0.75rem; align-items: end; }
+.pair :is(input, select) { min-width: 0; width: 100%; }
+input:user-invalid { border-color: var(--destructive); }
+main section { border-top: 1px solid var(--border); }

@@ -2,11 +2,13 @@
 import calls { CallError }
 import icons { Icon }
 import router
+import widgets/dialog
 import widgets/toasts
 import widgets/tooltips
 import ./rules/record { Record }
 import ./store
 import ./views/batch_form { BatchDialog }
+import ./views/pool_form
 import ./views/pools
 
 pub view Layout(children: view()) {
@@ -42,6 +44,7 @@ pub view Layout(children: view()) {
       children()
     </main>
     <BatchDialog/>
+    <dialog.ConfirmDialog/>
     <toasts.ToastList/>
     <tooltips.Tooltips/>
   </div>

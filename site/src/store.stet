@@ -12,6 +12,7 @@ var versions = undo.History<Record>.new(max_steps: 50)
 
 pub live record = @slot.value
 pub live history = @record.history()
+pub live currency_code = @record.currency.name.upper_ascii()
 pub live is_unreadable = @slot.is_unreadable
 pub live can_undo = @versions.can_undo()
 pub live can_redo = @versions.can_redo()

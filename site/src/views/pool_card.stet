@@ -8,6 +8,7 @@ import ../rules/worst_case { certain_draw, worst_case_draws }
 import ../store
 import ./batch_form
 import ./dial { Dial }
+import ./pool_menu { PoolMenu }
 
 pub view PoolCard(pool: Pool) {
   live counters = store.history.counters(pool.id)
@@ -19,6 +20,7 @@ pub view PoolCard(pool: Pool) {
         <h2>{pool.name}</h2>
         if not pool.featured_name.is_empty() { <p>"Featuring {pool.featured_name}"</p> }
       </hgroup>
+      <PoolMenu pool={pool}/>
     </header>
     <div class="standing">
       <Dial rules={pool.rules} counters={@counters}/>

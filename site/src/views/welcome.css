@@ -13,6 +13,8 @@
 .pitch { display: grid; gap: 1.25rem; }
 h1 { font-size: clamp(1.9rem, 4.5vw, 3rem); line-height: 1.1; text-wrap: balance; }
 .pitch p { font-size: 1.1rem; max-width: 32rem; }
+.pitch :is(.button, button) { height: 2.6rem; padding-inline: 1.1rem; }
+.pitch button { background: #ffffff1f; }
 small, figcaption, .promises p { color: var(--muted-foreground); }
 figure { margin: 0 auto; width: min(100%, 20rem); text-align: center; }
 figcaption { font-size: 0.85rem; text-wrap: balance; }

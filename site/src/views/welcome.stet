@@ -15,9 +15,13 @@ pub view Welcome() {
         "counters, checks your luck, and tells you what a prize could really cost."
       </p>
       <div class="row">
-        <button on.click={store.replace_record(sample_record(store.today))}>
-          "Explore a sample"
-        </button>
+        <a class="button primary" href="/new-pool">"Describe your first pool"</a>
+        // The sample takes the record's place, so it's offered only while there's nothing to lose.
+        if store.record.purchases.is_empty() and store.record.limit.amount == 0 {
+          <button on.click={store.replace_record(sample_record(store.today))}>
+            "Explore a sample"
+          </button>
+        }
       </div>
       <small>"There's no account. Your record stays in this browser."</small>
     </div>

@@ -1,0 +1,105 @@
+import test_tabs { BrowserTab, css, open_tab }
+import ../helpers { card, open_sample }
+
+with test_tabs
+
+fn problem_on_saving(tab: BrowserTab) -> Text {
+  tab.click("Save pool")
+  tab.texts(css("form [role=alert]")).join("")
+}
+
+test "a first pool is described, read back and counted from its head start" {
+  tab = open_tab("/")
+  tab.click("Describe your first pool")
+  tab.type("Name", " Standard ")
+  tab.type("Chance on each draw (%)", "1.5")
+  tab.type("Odds rise from draw", "41")
+  tab.type("Rise on each draw (%)", "2")
+  tab.type("Guaranteed on draw", "60")
+  tab.type("Chance that a prize is featured (%)", "40")
+  tab.type("Featured after this many others", "2")
+  tab.type("Misses", "42")
+  tab.type("Other prizes in a row", "1")
+  expect tab.is_visible("From draw 41 of a run, each draw adds 2% to that.")
+  tab.click("Save pool")
+  expect card(tab, "Standard") == ["42", "7.5%", "40%", "18 draws", "78 draws"]
+  expect tab.is_visible("1 of 2 other prizes in a row")
+}
+
+test "with flat odds, a long run of misses changes nothing" {
+  tab = open_tab("/new-pool")
+  tab.type("Name", "Flat")
+  tab.click("Flat odds, no guarantee")
+  tab.type("Misses", "400")
+  expect tab.is_visible("Misses never improve that chance.")
+  tab.click("Save pool")
+  expect card(tab, "Flat") == ["400", "1%", "No guarantee", "No guarantee"]
+}
+
+test "the pool that follows another takes just the counters that are ticked" {
+  tab = open_sample()
+  tab.click("More for Ember Waltz")
+  tab.click("Add the pool that follows it")
+  tab.type("Name", "Frost Parade")
+  tab.click("Carry over: Other prizes in a row")
+  tab.click("Save pool")
+  expect card(tab, "Frost Parade")[..3] == ["58", "0.6%", "50%"]
+  tab.click("+10 misses in Frost Parade")
+  expect card(tab, "Ember Waltz")[..3] == ["68", "0.6%", "100%"]
+}
+
+test "a form that's half filled in says what's missing, and saves nothing" {
+  tab = open_sample()
+  tab.click("Add a pool")
+  expect problem_on_saving(tab) == "Give the pool a name."
+  tab.type("Name", "ember waltz")
+  expect problem_on_saving(tab) == "Another pool already has that name."
+  tab.type("Name", "New")
+  tab.type("Odds rise from draw", "")
+  expect problem_on_saving(tab) == "For rising odds, enter both the first draw and the rise."
+  tab.type("Odds rise from draw", "91")
+  expect problem_on_saving(tab) == "The odds can't start to rise after the guarantee."
+  tab.type("Odds rise from draw", "70")
+  tab.type("Draws in pack 1", "10")
+  expect problem_on_saving(tab) == "Each pack needs both its draws and its price."
+  tab.click("Remove pack 1")
+
+  // A guarantee that can't be read mustn't be saved as no guarantee.
+  tab.type("Guaranteed on draw", "ninety")
+  tab.click("Save pool")
+  tab.click("Cancel")
+  expect tab.count(css(".pool")) == 3
+}
+
+test "corrected rules recount the log, and removing a pack leaves the others as they were" {
+  tab = open_sample()
+  tab.click("More for Harbor Idols")
+  tab.click("Edit rules and prices")
+  tab.type("Misses reset on", "Only the featured prize")
+  tab.type("Given as a gift every (draws)", "300")
+  tab.click("Remove pack 1")
+  expect tab.value("Price of pack 1") == "19.99"
+  tab.click("Save pool")
+  expect card(tab, "Harbor Idols") == ["183", "3%", "25%", "No guarantee", "270 draws"]
+}
+
+test "a pool can be ended, reopened and deleted, unless another carries on from it" {
+  tab = open_sample()
+  tab.click("More for Harbor Idols")
+  tab.click("Mark as ended")
+  expect tab.texts(css(".ended small")) == ["360 draws", "330 draws"]
+  tab.click("More for Moonlit Vanguard")
+  tab.click("Reopen")
+  for name in ["Moonlit Vanguard", "Starforged Arms"] {
+    tab.click("More for {name}")
+    tab.click("Delete")
+    tab.click("Delete pool")
+  }
+
+  expect tab.has_text(css(".toast[data-kind=error]"), "Ember Waltz carries its counters on")
+  expect tab.texts(css(".pool h2")) == ["Moonlit Vanguard", "Ember Waltz"]
+}
+
+test "the address of a pool that has gone says so" {
+  expect open_tab("/pools/7").is_visible("There's no such pool")
+}
