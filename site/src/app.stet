@@ -8,6 +8,7 @@ import widgets/tooltips
 import ./rules/record { Record }
 import ./store
 import ./views/batch_form { BatchDialog }
+import ./views/log
 import ./views/pool_form
 import ./views/pools
 
@@ -17,6 +18,7 @@ pub view Layout(children: view()) {
       <a class="brand" href="/"><Icon name={icons.sparkles}/>"Prize Draw Record"</a>
       <nav>
         <a href="/" aria-current={current("")}><Icon name={icons.layers}/>"Pools"</a>
+        <a href="/log" aria-current={current("log")}><Icon name={icons.scroll_text}/>"Log"</a>
       </nav>
       <div class="row tools">
         <button

@@ -82,6 +82,13 @@ pub fn History.add(edit self, batch: Batch) {
   for outcome in batch.outcomes { @add_draw(batch.id, at, outcome) }
 }
 
+pub fn History.draws_by_batch(self) -> Map<Id, List<Draw>> {
+  var grouped = Map<Id, List<Draw>>()
+  for draw in @draws { grouped.get_or_insert(draw.batch, []).push(draw) }
+
+  grouped
+}
+
 // Batches are played by date, and within a day in the order in which they were logged.
 pub fn Batch.order(self) -> (Int, Int) { (@date.day_number(), @id) }
 
