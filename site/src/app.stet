@@ -9,8 +9,10 @@ import ./rules/record { Record }
 import ./store
 import ./views/batch_form { BatchDialog }
 import ./views/log
+import ./views/money_forms { MoneyDialogs }
 import ./views/pool_form
 import ./views/pools
+import ./views/spending
 
 pub view Layout(children: view()) {
   <div class="shell">
@@ -19,6 +21,9 @@ pub view Layout(children: view()) {
       <nav>
         <a href="/" aria-current={current("")}><Icon name={icons.layers}/>"Pools"</a>
         <a href="/log" aria-current={current("log")}><Icon name={icons.scroll_text}/>"Log"</a>
+        <a href="/spending" aria-current={current("spending")}>
+          <Icon name={icons.wallet}/>"Spending"
+        </a>
       </nav>
       <div class="row tools">
         <button
@@ -46,6 +51,7 @@ pub view Layout(children: view()) {
       children()
     </main>
     <BatchDialog/>
+    <MoneyDialogs/>
     <dialog.ConfirmDialog/>
     <toasts.ToastList/>
     <tooltips.Tooltips/>

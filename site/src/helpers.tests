@@ -15,3 +15,9 @@ pub fn card(tab: BrowserTab, name: Str) -> List<Text> {
 pub fn days_ago(count: Int) -> Text {
   "{time.date(Clock.now()).plus_days(-count) else panic("that's too long ago")}"
 }
+
+pub fn log_purchase(tab: BrowserTab, amount: Str) {
+  tab.click("Log a purchase")
+  tab.type("Amount (USD)", amount)
+  tab.click("Save purchase")
+}

@@ -5,6 +5,7 @@ import storage
 import time
 import extra/undo
 import widgets/toasts
+import ./rules/money { Money }
 import ./rules/record { Record, Refusal }
 
 live slot = storage.slot("record", Record(), on.outside_change: @versions.clear())
@@ -18,6 +19,9 @@ pub live can_undo = @versions.can_undo()
 pub live can_redo = @versions.can_redo()
 
 pub var today = local_today()
+pub live money_left = @record.limit.left(@record.purchases, @today)
+
+pub fn price(amount: Money) -> Text { locale.money(amount, @currency_code) }
 
 fn local_today() -> time.Date { locale.local_date(Clock.now()) else time.date(Clock.now()) }
 

@@ -82,6 +82,10 @@ pub fn History.add(edit self, batch: Batch) {
   for outcome in batch.outcomes { @add_draw(batch.id, at, outcome) }
 }
 
+pub fn History.featured_copies(self) -> Int {
+  @draws.count(draw => draw.outcome == :featured) + @draws.count(draw => draw.earned_gift)
+}
+
 pub fn History.draws_by_batch(self) -> Map<Id, List<Draw>> {
   var grouped = Map<Id, List<Draw>>()
   for draw in @draws { grouped.get_or_insert(draw.batch, []).push(draw) }

@@ -3,6 +3,7 @@ import icons { Icon }
 import ../app { Layout }
 import ../rules/words
 import ../store
+import ./limit_bar { LimitBar }
 import ./pool_card { PoolCard }
 import ./pool_menu { PoolMenu }
 import ./welcome { Welcome }
@@ -20,6 +21,7 @@ view Pools() at "/" in Layout {
   <div class="pool-cards">
     for pool in store.record.pools if not pool.has_ended { <PoolCard pool={pool}/> }
   </div>
+  <LimitBar/>
   <EndedPools/>
 }
 

@@ -1,0 +1,86 @@
+import test_tabs { BrowserTab, css, open_tab, wait }
+import ../helpers { days_ago, log_purchase, open_sample }
+
+with test_tabs
+
+fn open_spending() -> BrowserTab {
+  tab = open_sample()
+  tab.click("Spending")
+  tab
+}
+
+fn limit_bar(tab: BrowserTab) -> List<Text> { tab.texts(css(".limit p > *")) }
+
+test "the totals, the months and the table all show the purchases" {
+  tab = open_spending()
+  expect limit_bar(tab) == ["$45.01 left", "$14.99 spent this month, of $60.00"]
+  expect tab.texts(css(".stats dd")) == ["$189.92", "6", "$31.65"]
+  expect tab.texts(css(".months .amount"))
+    == ["$29.99", "$4.99", "$79.98", "$39.98", "$19.99", "$14.99"]
+  expect tab.texts(css(".months li:has(.over) small")) == ["Dec"]
+  expect tab.has_text(css(".months li:last-child"), "Mar")
+  expect tab.attribute(css(".months li:last-child .bar"), "style")?.contains("18.7%") == true
+  expect tab.texts(css("tbody tr:nth-of-type(1) td"))[..3]
+    == ["Mar 1, 2027", "Crystals for Kaede", "$14.99"]
+}
+
+test "a purchase over the limit is pointed out, and still recorded" {
+  tab = open_spending()
+  tab.click("Log a purchase")
+  tab.type("Amount (USD)", "45.01")
+  expect tab.count(css("dialog .alert")) == 0
+  tab.type("Amount (USD)", "50")
+  expect tab.is_visible("With this, you're $4.99 over your limit.")
+  tab.click("Save purchase")
+  expect limit_bar(tab) == ["$4.99 over your limit", "$64.99 spent this month, of $60.00"]
+}
+
+test "a corrected purchase isn't counted twice, and can move to another month" {
+  tab = open_spending()
+  tab.click("Correct $14.99 on Mar 1, 2027")
+  tab.type("Amount (USD)", "61")
+  expect tab.is_visible("With this, you're $1.00 over your limit.")
+  tab.type("Date", days_ago(1))
+  tab.click("Save purchase")
+  expect limit_bar(tab)[0] == "$60.00 left"
+  tab.click("Delete $61.00 on Feb 28, 2027")
+  expect tab.texts(css(".stats dd"))[0] == "$174.93"
+}
+
+test "the limit can be for a year, and in another currency" {
+  tab = open_spending()
+  tab.click("Change limit")
+  tab.type("At most", "100")
+  tab.type("Period", "each year")
+  tab.type("Currency", "EUR")
+  tab.click("Save limit")
+  expect limit_bar(tab) == ["€25.04 left", "€74.96 spent this year, of €100.00"]
+}
+
+test "a purchase with no amount, or one that can't be read, isn't saved" {
+  tab = open_tab("/spending")
+  tab.click("Log a purchase")
+  for amount in ["", "0", "-5", "1.2345", "lots"] {
+    tab.type("Amount (USD)", amount)
+    tab.click("Save purchase")
+  }
+
+  tab.click("Cancel")
+  expect tab.is_visible("You haven't logged any purchases.")
+}
+
+test "the sample isn't offered in place of a record that has purchases" {
+  tab = open_tab("/spending")
+  log_purchase(tab, "5")
+  expect limit_bar(tab) == ["Your limit is zero, so plans buy nothing", "$5.00 spent this month"]
+  tab.click("Pools")
+  expect not tab.is_visible("Explore a sample")
+}
+
+test "a page that's left open gets the new month's limit" {
+  wait(24h * 30)
+  tab = open_spending()
+  expect limit_bar(tab)[0] == "$45.01 left"
+  wait(24h)
+  expect limit_bar(tab)[0] == "$60.00 left"
+}
