@@ -41,3 +41,9 @@ body { font-variant-numeric: tabular-nums; }
 .pair :is(input, select) { min-width: 0; width: 100%; }
 input:user-invalid { border-color: var(--destructive); }
 main section { border-top: 1px solid var(--border); }
+
+.luck-cards {
+  display: grid;
+  grid-template-columns: repeat(auto-fit, minmax(min(100%, 24rem), 1fr));
+  gap: 1rem;
+}

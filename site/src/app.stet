@@ -9,6 +9,7 @@ import ./rules/record { Record }
 import ./store
 import ./views/batch_form { BatchDialog }
 import ./views/log
+import ./views/luck_screen
 import ./views/money_forms { MoneyDialogs }
 import ./views/pool_form
 import ./views/pools
@@ -20,6 +21,7 @@ pub view Layout(children: view()) {
       <a class="brand" href="/"><Icon name={icons.sparkles}/>"Prize Draw Record"</a>
       <nav>
         <a href="/" aria-current={current("")}><Icon name={icons.layers}/>"Pools"</a>
+        <a href="/luck" aria-current={current("luck")}><Icon name={icons.clover}/>"Luck"</a>
         <a href="/log" aria-current={current("log")}><Icon name={icons.scroll_text}/>"Log"</a>
         <a href="/spending" aria-current={current("spending")}>
           <Icon name={icons.wallet}/>"Spending"

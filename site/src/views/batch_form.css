@@ -28,7 +28,7 @@ form > p { margin: 0; }
 }
 
 .tile:hover { filter: brightness(0.95); }
-.tile :global(svg), .result :global(svg) { fill: currentColor; }
+.tile :global(svg) { fill: currentColor; }
 .tile.featured { background: linear-gradient(160deg, #ffdf8a, #eda81f); color: #4a3000; }
 .tile.other { background: linear-gradient(160deg, #9be3ee, #35aabd); color: #04333b; }
 .tile.sure { box-shadow: inset 0 0 0 2px var(--gold-text); }
@@ -37,9 +37,6 @@ form > p { margin: 0; }
 .summary { display: grid; gap: 0.5rem; }
 .summary > * { margin: 0; }
 .result { display: flex; flex-wrap: wrap; gap: 0.25rem 1rem; }
-.result span { display: flex; gap: 0.3rem; align-items: center; }
-.result span:first-child :global(svg) { color: var(--gold); }
-.result span + span :global(svg) { color: var(--teal); }
 
 @media (max-width: 32rem) {
   .fields { grid-template-columns: 2fr 1fr; }

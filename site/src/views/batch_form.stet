@@ -8,6 +8,7 @@ import ../rules/pool { Id }
 import ../rules/record { Preview, unsaved }
 import ../rules/words
 import ../store
+import ./prize_label { PrizeLabel }
 
 type BatchSize = Int where 1 <= it <= max_batch_size, "Enter a whole number from 1 to 300."
 
@@ -126,8 +127,8 @@ view Tile(number: Int, draw: Draw, on.click) {
 view Summary(preview: Preview) {
   <div class="summary" role="status">
     <p class="result">
-      <span><Icon name={icons.star}/>"{preview.count(:featured)} featured"</span>
-      <span><Icon name={icons.diamond}/>"{preview.count(:other)} other"</span>
+      <PrizeLabel kind={:featured}>"{preview.count(:featured)} featured"</PrizeLabel>
+      <PrizeLabel kind={:other}>"{preview.count(:other)} other"</PrizeLabel>
       <strong class="end">"Misses: {preview.before.misses} → {preview.after.misses}"</strong>
     </p>
     for at, draw in preview.draws if draw.earned_gift key at {

@@ -1,6 +1,5 @@
 // Every batch that's been logged, to look through and correct.
 import fields
-import icons { Icon }
 import locale
 import time
 import extra/data_table { DataTable }
@@ -10,6 +9,7 @@ import ../rules/pool { Id }
 import ../rules/words
 import ../store
 import ./batch_form
+import ./prize_label { PrizeLabel, kind_of }
 import ./row_buttons { RowButtons }
 
 // `number` is the batch's place in the order of play, from 1.
@@ -94,14 +94,13 @@ fn delete(row: Row) {
 view Prizes(draws: List<Draw>) {
   <div class="prizes">
     for at, draw in draws key at {
-      if draw.outcome != :miss {
-        <span class="prize {draw.outcome.name}">
-          <Icon name={if draw.outcome == :featured { icons.star } else { icons.diamond }}/>
-          "{if draw.outcome == :featured { "Featured" } else { "Other" }} on draw {at + 1}"
-        </span>
+      if kind_of(draw.outcome) is some(kind) {
+        <PrizeLabel kind={kind}>
+          "{if kind == :featured { "Featured" } else { "Other" }} on draw {at + 1}"
+        </PrizeLabel>
       }
       if draw.earned_gift {
-        <span class="prize gift"><Icon name={icons.gift}/>"Gift on draw {at + 1}"</span>
+        <PrizeLabel kind={:gift}>"Gift on draw {at + 1}"</PrizeLabel>
       }
     }
     if draws.find_where(draw => draw.breaks_rules()) is some(at) {

@@ -1,0 +1,80 @@
+import test_tabs { BrowserTab, css, open_tab }
+import ../helpers { open_sample }
+
+with test_tabs
+
+fn reading(tab: BrowserTab, card: Str) -> List<Text> {
+  tab.texts(css("[aria-label='{card}'] :is(.verdict, .score, .standing p)"))
+}
+
+test "luck in one pool is judged by that pool's draws, without its gift" {
+  tab = open_sample()
+  tab.click("Luck")
+  tab.type("Pool to judge", "Harbor Idols")
+
+  // These are binomial: 8 of 330 at 3%, and 1 of 8 at 25%.
+  expect reading(tab, "Drawing a prize") == [
+    "Fits the stated odds",
+    "You won 8 of 330 draws that could have missed. The odds predict 9.9.",
+    "Luckier than about 28% of players with the same chances.",
+  ]
+  expect reading(tab, "Getting the featured one") == [
+    "Too early to tell",
+    "You won 1 of 8 chances at it. The odds predict 2.0.",
+    "Luckier than about 23% of players with the same chances.",
+  ]
+  expect tab.count(css("tbody .prize")) == 9
+  expect tab.texts(css("tbody tr:has(.gift) td"))
+    == ["Mina", "Harbor Idols", "", "A gift for points, not luck"]
+}
+
+test "a featured prize that was owed is listed, but not counted" {
+  tab = open_sample()
+  tab.click("Luck")
+  tab.type("Pool to judge", "Moonlit Vanguard")
+  expect tab.texts(css("tbody .run")) == ["81", "76", "79", "31", "77"]
+  expect tab.texts(css("tbody td:last-child"))[..3] == [
+    "48.6% chance, and sure to be featured",
+    "18.6% chance, then lost at 50%",
+    "36.6% chance, then won at 50%",
+  ]
+  expect reading(tab, "Getting the featured one")[1]
+    == "You won 1 of 3 chances at it. The odds predict 1.5."
+
+  // The line goes down a half, back to zero, and down a half, on a scale of 1.05 × 1.96 × √0.75.
+  line = css("[aria-label='Getting the featured one'] .surplus")
+  expect tab.attribute(line, "points") == "0,50 33.33,64.03 66.67,50 100,64.03"
+}
+
+test "a prize at the guarantee leaves the luck on the screen as it was" {
+  tab = open_sample()
+  tab.click("Log draws in Ember Waltz")
+  tab.type("Draws", "31")
+  tab.click("Save draws")
+  tab.click("Luck")
+  before = tab.texts(css(".luck"))
+
+  tab.click("Pools")
+  tab.click("+1 miss in Ember Waltz")
+  tab.click("Draw 1: miss")
+  tab.click("Save draws")
+  tab.click("Luck")
+  expect tab.texts(css("tbody tr:nth-of-type(1) td"))
+    == ["Kaede", "Ember Waltz", "90", "Guaranteed, and sure to be featured"]
+  expect tab.texts(css(".luck")) == before and not tab.is_visible(css(".broken"))
+}
+
+test "a broken guarantee is reported" {
+  tab = open_sample()
+  tab.click("Log draws in Ember Waltz")
+  tab.type("Draws", "33")
+  tab.click("Save anyway")
+  tab.click("Luck")
+  expect tab.has_text(css(".broken"), "2 draws broke a guarantee.")
+  tab.type("Pool to judge", "Ember Waltz")
+  expect reading(tab, "Drawing a prize")[0] == "Unusually unlucky"
+}
+
+test "with no draws, there's no verdict" {
+  expect open_tab("/luck").is_visible("There are no draws to judge yet.")
+}
