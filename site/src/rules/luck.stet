@@ -24,20 +24,20 @@ pub fn gamble_in(draw: Draw, question: Question) -> Gamble? {
         and gamble.chance == draw.odds.featured
         and gamble.is_won == (draw.outcome == :featured)
     } else {
-      draw.odds.featured == 100 or draw.outcome == :miss
+      draw.odds.prize == 100 or draw.odds.featured == 100 or draw.outcome == :miss
     }
   }
 
+  // A guaranteed prize isn't luck, even if it turns out to be the featured one. Leaving out those
+  // that don't as well keeps the count fair.
+  if draw.odds.prize == certain { return none }
   match question {
-    :prize if draw.odds.prize < certain => Gamble {
-      chance: draw.odds.prize,
-      is_won: draw.outcome != :miss,
-    }
+    :prize => Gamble { chance: draw.odds.prize, is_won: draw.outcome != :miss }
     :featured if draw.outcome != :miss and draw.odds.featured < certain => Gamble {
       chance: draw.odds.featured,
       is_won: draw.outcome == :featured,
     }
-    else => none
+    :featured => none
   }
 }
 
@@ -53,7 +53,7 @@ pub proof fn a_guarantee_is_never_luck(earlier: [Draw], draw: Draw, later: [Draw
     gambles_in(earlier + [draw] + later, :prize) == gambles_in(earlier + later, :prize)
   }
 
-  claim if draw.odds.featured == 100 {
+  claim if draw.odds.prize == 100 or draw.odds.featured == 100 {
     gambles_in(earlier + [draw] + later, :featured) == gambles_in(earlier + later, :featured)
   }
 }

@@ -23,6 +23,11 @@ test "a prize at the guarantee adds nothing to the misses before it" {
   expect luck.score.expected.is_near(0.534 + 8.16, 1e-9)
 }
 
+test "a prize at the guarantee isn't a win or a loss, whichever prize it is" {
+  expect gambles_in(draws_of(misses(89) + [each(Outcome.featured, Outcome.other)]), :featured)
+    .is_empty()
+}
+
 test "a featured prize that was owed isn't a win" {
   expect gambles_in(draws_of([:other, :miss, :featured, :featured]), :featured)
     == [Gamble { chance: 50, is_won: false }, Gamble { chance: 50, is_won: true }]

@@ -60,7 +60,7 @@ test "a prize at the guarantee leaves the luck on the screen as it was" {
   tab.click("Save draws")
   tab.click("Luck")
   expect tab.texts(css("tbody tr:nth-of-type(1) td"))
-    == ["Kaede", "Ember Waltz", "90", "Guaranteed, and sure to be featured"]
+    == ["Kaede", "Ember Waltz", "90", "Guaranteed, not luck"]
   expect tab.texts(css(".luck")) == before and not tab.is_visible(css(".broken"))
 }
 

@@ -44,13 +44,9 @@ fn rows_for(draws: [Draw]) -> List<Row> {
 }
 
 fn odds_in_words(draw: Draw, has_others: Bool = true) -> Text {
-  prize = if draw.odds.prize == certain {
-    "Guaranteed"
-  } else {
-    "{words.percent(draw.odds.prize)} chance"
-  }
-
-  if draw.breaks_rules() { return "{prize}, but it had to be featured" }
+  if draw.breaks_rules() { return "It had to be the featured prize" }
+  if draw.odds.prize == certain { return "Guaranteed, not luck" }
+  prize = "{words.percent(draw.odds.prize)} chance"
   if not has_others { return prize }
   if draw.odds.featured == certain { return "{prize}, and sure to be featured" }
   "{prize}, then {if draw.outcome == :featured { "won" } else { "lost" }} at {words.percent(draw.odds.featured)}"
