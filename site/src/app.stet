@@ -11,6 +11,7 @@ import ./views/batch_form { BatchDialog }
 import ./views/log
 import ./views/luck_screen
 import ./views/money_forms { MoneyDialogs }
+import ./views/plan_screen
 import ./views/pool_form
 import ./views/pools
 import ./views/spending
@@ -21,6 +22,7 @@ pub view Layout(children: view()) {
       <a class="brand" href="/"><Icon name={icons.sparkles}/>"Prize Draw Record"</a>
       <nav>
         <a href="/" aria-current={current("")}><Icon name={icons.layers}/>"Pools"</a>
+        <a href="/plan" aria-current={current("plan")}><Icon name={icons.target}/>"Plan"</a>
         <a href="/luck" aria-current={current("luck")}><Icon name={icons.clover}/>"Luck"</a>
         <a href="/log" aria-current={current("log")}><Icon name={icons.scroll_text}/>"Log"</a>
         <a href="/spending" aria-current={current("spending")}>

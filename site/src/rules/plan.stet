@@ -84,6 +84,7 @@ pub fn Outlook.plan(self, willing: Amount) -> Plan {
 
   // The chance that's quoted is for draws that she'd really have.
   claim result.draws <= @wish.in_hand + bought
+  claim identical(result.chance, @chances[result.draws])
   claim result.is_guaranteed == (@worst_draws is some(worst) and @wish.in_hand + bought >= worst)
 
   // No other choice of packs within the budget gives more of the draws that she could use.

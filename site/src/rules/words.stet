@@ -13,11 +13,17 @@ pub fn percent(value: Percent) -> Text {
 // A worked-out chance. It's rounded down, and only a guarantee is ever shown as 100%.
 pub fn chance(fraction: F64, is_guaranteed: Bool) -> Text {
   if is_guaranteed { return "100%" }
-
-  // Without the nudge, a float's error could turn 50% into 49.9%.
-  tenths = (fraction * 1000.0 + 1e-9).floor().to_int_clamped(0, 999)
+  tenths = whole_tenths(fraction)
   if tenths == 0 and fraction > 0.0 { "under 0.1%" } else { percent(Percent.units(tenths * 1000)) }
 }
+
+// What a chance that's shown leaves of 100%.
+pub fn risk(fraction: F64) -> Text {
+  percent(Percent.units((1000 - whole_tenths(fraction)) * 1000))
+}
+
+// Without the nudge, a float's error could turn 50% into 49.9%.
+fn whole_tenths(fraction: F64) -> Int { (fraction * 1000.0 + 1e-9).floor().to_int_clamped(0, 999) }
 
 pub fn draws(count: Int) -> Text { count.with_noun("draw", "draws") }
 

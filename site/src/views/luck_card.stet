@@ -62,13 +62,15 @@ view SurplusChart(question: Question, scores: List<Score>) {
   upper = shown.map(score => (F64(score.tries), score.usual_range()))
   lower = shown.reversed().map(score => (F64(score.tries), -score.usual_range()))
 
+  band = axes.points(upper + lower)
+
   <Plot
     axes={axes}
     label="Wins above or below what the odds would give, over time"
     x_title={if question == :prize { "Draws" } else { "Chances at the featured prize" }}
     y_label={signed}
   >
-    <polygon class="band" points={axes.points(upper + lower)}/>
+    <polygon class="band" points={band}/>
     <polyline
       class="surplus"
       points={axes.points(shown.map(score => (F64(score.tries), score.surplus())))}

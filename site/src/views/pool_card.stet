@@ -20,7 +20,12 @@ pub view PoolCard(pool: Pool) {
         <h2>{pool.name}</h2>
         if not pool.featured_name.is_empty() { <p>"Featuring {pool.featured_name}"</p> }
       </hgroup>
-      <PoolMenu pool={pool}/>
+      <div class="row tools">
+        <a class="button ghost small" href="/plan?pool={pool.id}" aria-label="Plan for {pool.name}">
+          <Icon name={icons.target}/>"Plan"
+        </a>
+        <PoolMenu pool={pool}/>
+      </div>
     </header>
     <div class="standing">
       <Dial rules={pool.rules} counters={@counters}/>

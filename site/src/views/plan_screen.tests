@@ -1,0 +1,101 @@
+import test_tabs { BrowserTab, css, open_tab }
+import ../helpers { log_purchase, open_sample }
+
+with test_tabs
+
+fn open_plan() -> BrowserTab {
+  tab = open_sample()
+  tab.click("Plan")
+  tab
+}
+
+fn headline(tab: BrowserTab) -> Text { tab.texts(css(".headline :is(strong, p)")).join(" ") }
+
+fn worst_case(tab: BrowserTab) -> List<Text> { tab.texts(css(".worst p")) }
+
+// Ember Waltz is at 58 misses with Kaede owed. So 15 more draws are at 0.6%, and then they rise.
+test "the plan buys the most draws that what's left of the limit allows" {
+  tab = open_plan()
+
+  // That's 1 − 0.994¹⁵ × 0.934 × 0.874 × 0.814 × 0.754 × 0.694 × 0.634.
+  expect headline(tab) == "79.8% chance of Kaede within 21 draws, for $44.97"
+  expect tab.is_visible(
+    "Without spending, it's 0%. The risk of paying it all and falling short is 20.2%."
+  )
+  expect tab.texts(css(".shopping li")) == ["3 × 7 draws $44.97"]
+  expect worst_case(tab)
+    == ["32 draws, costing $69.94", "That's $24.93 more than your limit has left."]
+  expect tab.attribute(css(".planned"), "points")?.ends_with(" 65.63,20.14") == true
+}
+
+test "draws in hand lower the worst-case cost, until nothing needs buying" {
+  tab = open_plan()
+  tab.type("Draws in hand", "16")
+  expect tab.has_text(css(".headline"), "Without spending, it's 14.6%.")
+  tab.type("Draws in hand", "25")
+  expect headline(tab) == "100% chance of Kaede within 32 draws, for $14.99"
+  expect worst_case(tab) == ["32 draws, costing $14.99", "That's within your limit."]
+  tab.type("Draws in hand", "500")
+  expect headline(tab) == "100% chance of Kaede within 32 draws, spending nothing"
+  expect tab.is_visible("Nothing. You have enough draws.")
+}
+
+test "she can choose to spend less than her limit allows" {
+  tab = open_plan()
+  tab.type("Spend up to", "15")
+  expect headline(tab) == "4.1% chance of Kaede within 7 draws, for $14.99"
+  tab.type("Spend up to", "4")
+  expect headline(tab) == "0% chance of Kaede within 0 draws, spending nothing"
+}
+
+test "a purchase shrinks the plan at once, whatever the slider said" {
+  tab = open_plan()
+  tab.type("Spend up to", "40")
+  log_purchase(tab, "30.03")
+  expect headline(tab) == "3.5% chance of Kaede within 6 draws, for $14.97"
+  log_purchase(tab, "100")
+  expect tab.is_visible("Nothing. No pack fits that budget.") and tab.is_disabled("Spend up to")
+}
+
+test "more copies take a whole new run, and another for a loss" {
+  tab = open_plan()
+  tab.type("Copies wanted", "2")
+  expect worst_case(tab)[0] == "212 draws, costing $429.90"
+  expect tab.has_text(css(".headline"), "2 copies of Kaede")
+}
+
+test "with flat odds, the plan is the same after more misses, until a gift is near" {
+  tab = open_plan()
+  tab.type("Pool to plan for", "Harbor Idols")
+
+  // That's 1 − (1 − 3% × 25%)²².
+  expect headline(tab) == "15.2% chance of Mina within 22 draws, for $44.96"
+  expect worst_case(tab)[0] == "70 draws, costing $139.93"
+  tab.click("Pools")
+  for _ in 0..4 { tab.click("+10 misses in Harbor Idols") }
+  tab.click("Plan for Harbor Idols")
+  expect headline(tab) == "15.2% chance of Mina within 22 draws, for $44.96"
+  tab.type("Draws in hand", "10")
+  expect headline(tab) == "100% chance of Mina within 30 draws, for $39.98"
+}
+
+test "a pool with no guarantee and no prices promises nothing" {
+  tab = open_tab("/plan")
+  tab.click("Add a pool")
+  tab.type("Name", "Flat")
+  tab.click("Flat odds, no guarantee")
+  tab.click("Save pool")
+  tab.click("Plan")
+  tab.type("Draws in hand", "5000")
+  expect headline(tab) == "99.9% chance of the featured prize within 5,000 draws, spending nothing"
+  expect worst_case(tab)[0] == "No ceiling" and tab.is_visible("Add the shop's packs")
+}
+
+test "the chart reads out the chance under the pointer" {
+  tab = open_plan()
+  width = tab.bounding_box(css(".probe")).width
+  tab.point_at(css(".probe"), width / 2.0, 20.0)
+  expect tab.texts(css(".marker")) == ["16 draws: 14.6%"]
+  tab.hover("Copies wanted")
+  expect tab.texts(css(".marker")) == ["21 draws: 79.8%"]
+}
