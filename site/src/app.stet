@@ -7,6 +7,7 @@ import widgets/toasts
 import widgets/tooltips
 import ./rules/record { Record }
 import ./store
+import ./views/backup_menu { BackupMenu }
 import ./views/batch_form { BatchDialog }
 import ./views/log
 import ./views/luck_screen
@@ -48,6 +49,7 @@ pub view Layout(children: view()) {
         >
           <Icon name={icons.redo_2}/>
         </button>
+        <BackupMenu/>
       </div>
     </header>
     <main class="flow">

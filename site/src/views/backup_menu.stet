@@ -1,0 +1,73 @@
+// The record lives only in this browser, so it can be saved to a file and read back.
+import browser
+import icons { Icon }
+import json
+import router
+import uploads
+import widgets/dialog
+import widgets/menus
+import widgets/toasts
+import ../rules/record { Record }
+import ../store
+
+pub view BackupMenu() {
+  <menus.Popover class="icon ghost" aria-label="Backup" data-tip="Backup" popup_label="Your data">
+    view label() { <Icon name={icons.hard_drive_download}/> }
+    <div class="stack">
+      <p>"Your record is kept only in this browser, so download a backup now and then."</p>
+      <button on.click={download()}>"Download a backup"</button>
+      <uploads.FileButton
+        accept=".json,application/json"
+        multiple={false}
+        on.files={for file in value { restore(file) }}
+      >
+        "Restore a backup"
+      </uploads.FileButton>
+      <button class="ghost danger" on.click={erase()}>"Erase everything"</button>
+    </div>
+  </menus.Popover>
+}
+
+fn download() {
+  Files.download(File([json.encode(store.record)], "prize-draw-record-{store.today}.json"))
+  menus.close_popover()
+}
+
+action restore(file: File) {
+  skip if running
+
+  text = await Files.read_text(file)
+  menus.close_popover()
+  restored = json.try_decode<Record>(text else "") else {
+    toasts.show("That file isn't a backup from this page, or it's damaged.", kind: :error)
+    return
+  }
+
+  detail = "It has {contents(restored)}. It will replace your {contents(store.record)}."
+  if await dialog.confirm("Restore this backup?", detail: detail, accept: "Restore") {
+    store.replace_record(restored)
+    router.push("/")
+  }
+}
+
+action erase() {
+  skip if running
+
+  menus.close_popover()
+  detail = "That's {contents(store.record)}. You can undo this until you close or reload the page."
+  if await dialog.confirm(
+    "Erase everything?",
+    detail: detail,
+    accept: "Erase",
+    is_destructive: true,
+  ) {
+    store.replace_record(Record())
+    router.push("/")
+  }
+}
+
+fn contents(record: Record) -> Text {
+  pools = record.pools.size.with_noun("pool", "pools")
+  batches = record.batches.size.with_noun("batch", "batches")
+  "{pools}, {batches} and {record.purchases.size.with_noun("purchase", "purchases")}"
+}

@@ -1,0 +1,43 @@
+import test_tabs { css, open_tab }
+import ../helpers { card, open_sample }
+
+with test_tabs
+
+test "a backup brings the whole record to another browser" {
+  tab = open_sample()
+  tab.click("+1 miss in Ember Waltz")
+  tab.click("Backup")
+  tab.click("Download a backup")
+  backup = tab.downloads()[0]
+
+  phone = open_tab("/", browser: "phone")
+  phone.add_file("backup.json", "application/json", backup.body)
+  phone.click("Backup")
+  phone.type(css("input[type=file]"), "backup.json")
+  expect phone.has_text(css("dialog"), "It has 4 pools, 15 batches and 7 purchases.")
+  phone.click("Restore")
+  expect card(phone, "Ember Waltz")[0] == "59" and phone.is_visible("$45.01 left")
+}
+
+test "a file that isn't a backup changes nothing" {
+  tab = open_sample()
+  tab.add_file("other.json", "application/json", `{"name": "something else"}`.bytes)
+  tab.click("Backup")
+  tab.type(css("input[type=file]"), "other.json")
+  expect tab.has_text(css(".toast[data-kind=error]"), "isn't a backup")
+  expect tab.count(css(".pool")) == 3
+}
+
+test "erasing asks first, and can be undone" {
+  tab = open_sample()
+  tab.click("Backup")
+  tab.click("Erase everything")
+  tab.click("Cancel")
+  expect tab.count(css(".pool")) == 3
+  tab.click("Backup")
+  tab.click("Erase everything")
+  tab.click("Erase")
+  expect tab.count(css(".pool")) == 0
+  tab.click("Undo")
+  expect tab.count(css(".pool")) == 3
+}
