@@ -18,7 +18,7 @@
 
 body { font-variant-numeric: tabular-nums; }
 .brand svg { color: #ffd98a; }
-.tools { --gap: 0.1rem; flex-wrap: nowrap; }
+.tools { --gap: 0.1rem; flex: none; flex-wrap: nowrap; }
 
 .sample-notice {
   display: flex;
@@ -30,6 +30,8 @@ body { font-variant-numeric: tabular-nums; }
   border-radius: var(--radius);
   background: var(--selected);
 }
+
+.sample-notice button { background: var(--background); }
 
 .pool-cards {
   display: grid;
@@ -47,3 +49,6 @@ main section { border-top: 1px solid var(--border); }
   grid-template-columns: repeat(auto-fit, minmax(min(100%, 24rem), 1fr));
   gap: 1rem;
 }
+
+.backup { display: grid; gap: 0.5rem; }
+.backup > * { width: 100%; margin: 0; }

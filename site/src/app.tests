@@ -38,3 +38,12 @@ test "a saved record that can't be read is reported" {
   tab.store(:local, "record", "not a record")
   expect tab.has_text(css("[role=alert]"), "couldn't be read")
 }
+
+test "every screen fits a small phone" {
+  tab = open_sample()
+  tab.resize(340, 700)
+  for screen in ["Plan", "Luck", "Log", "Spending", "Pools", "Add a pool"] {
+    tab.click(screen)
+    expect not tab.overflows_horizontally(css("html"))
+  }
+}

@@ -13,7 +13,7 @@ import ../store
 pub view BackupMenu() {
   <menus.Popover class="icon ghost" aria-label="Backup" data-tip="Backup" popup_label="Your data">
     view label() { <Icon name={icons.hard_drive_download}/> }
-    <div class="stack">
+    <div class="backup">
       <p>"Your record is kept only in this browser, so download a backup now and then."</p>
       <button on.click={download()}>"Download a backup"</button>
       <uploads.FileButton

@@ -93,6 +93,9 @@ fn delete(row: Row) {
 
 view Prizes(draws: List<Draw>) {
   <div class="prizes">
+    if draws.all(draw => draw.outcome == :miss and not draw.earned_gift) {
+      <span class="muted">"None"</span>
+    }
     for at, draw in draws key at {
       if kind_of(draw.outcome) is some(kind) {
         <PrizeLabel kind={kind}>

@@ -8,7 +8,8 @@
 }
 
 .pool > * { margin-block: 0; }
-header { display: flex; justify-content: space-between; align-items: start; gap: 0.5rem; }
+hgroup { flex: 1; min-width: 0; }
+header { display: flex; flex-wrap: nowrap; justify-content: space-between; align-items: start; gap: 0.5rem; }
 h2 { font-size: 1.15rem; overflow-wrap: anywhere; }
 
 .standing { display: grid; grid-template-columns: 1.15fr 1fr; gap: 0.75rem; align-items: center; }

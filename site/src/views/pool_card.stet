@@ -38,7 +38,7 @@ pub view PoolCard(pool: Pool) {
             {words.percent(@next.featured)}
           </Fact>
         }
-        <Fact label="Any prize within">
+        <Fact label="Prize drawn within">
           {within(certain_draw(pool.rules).map(draw => max(1, draw - @counters.misses)))}
         </Fact>
         <Fact label="Featured prize within">

@@ -33,4 +33,5 @@ figcaption { font-size: 0.85rem; text-wrap: balance; }
 
 @media (max-width: 44rem) {
   .hero { grid-template-columns: 1fr; }
+  .pitch .row > * { flex: auto; }
 }
