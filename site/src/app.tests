@@ -47,3 +47,19 @@ test "every screen fits a small phone" {
     expect not tab.overflows_horizontally(css("html"))
   }
 }
+
+test "a change that the browser couldn't save isn't announced as saved" {
+  tab = open_sample()
+  tab.click("+1 miss in Ember Waltz")
+  expect tab.is_visible("Logged 1 miss.")
+  tab.set_storage_full(true)
+  tab.click("+10 misses in Ember Waltz")
+  expect not tab.is_visible("Logged 10 misses.")
+}
+
+test "nothing that's clicked or typed makes the page panic" {
+  set_time_limit(120s)
+  tab = open_sample()
+  tab.visit(each("/", "/plan", "/new-pool?after=99"))
+  tab.run_random_steps(25)
+}

@@ -45,7 +45,9 @@ pub fn change(done: Str, make_change: pure fn(edit Record) fails Refusal) -> ign
   }
 
   if before != @slot.value { @versions.record(before) }
-  toasts.show(done, kind: :success, duration: 3s)
+
+  // If the browser wouldn't store the change, the slot shows a notice of its own.
+  if not @slot.has_failed { toasts.show(done, kind: :success, duration: 3s) }
   true
 }
 
