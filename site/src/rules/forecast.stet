@@ -1,52 +1,81 @@
 // The chance of having the featured prize after each number of draws. It follows every way that
 // the draws could go, so there's no sampling and no luck in the answer.
-import ./odds { Counters, Outcome, Rules, fraction }
-import ./worst_case { Copies, draws_for_gifts }
+import ./odds { Counters, Rules, fraction }
+import ./worst_case { Copies, certain_draw, draws_for_gifts }
 
-// Keeps only the counters that the odds depend on. Points never change the odds.
+// Keeps only as much of the counters as the odds depend on. Points never change the odds.
 fn relevant(rules: Rules, counters: Counters) -> Counters {
   claim rules.odds(result) == rules.odds(counters)
+  claim if rules.ramp is none and rules.guarantee is none { result.misses == 0 }
 
+  last_change = rules.guarantee.map(draw => Int(draw)) else (certain_draw(rules) else 1)
   Counters {
-    misses: if rules.ramp is none and rules.guarantee is none { 0 } else { counters.misses },
+    misses: min(counters.misses, last_change - 1),
     losses: min(counters.losses, rules.loss_limit else 0),
   }
 }
 
+// Where one draw leads from some state of the counters. A state is known by its number.
+data Step { featured: F64, miss: F64, after_miss: Size, other: F64, after_other: Size }
+
+// The states that have been reached so far, and the step from each of the earlier ones. Working
+// each step out just once makes a long forecast many times faster.
+type Chain {
+  states: List<Counters> = [],
+  numbers: Map<Counters, Size> = Map(),
+  steps: List<Step> = [],
+}
+
+fn Chain.number_of(edit self, state: Counters) -> Size {
+  if @numbers.get(state) is some(number) { return number }
+  @numbers[state] = @states.size
+  @states.push(state)
+  @states.size - 1
+}
+
+// Works out the steps from the newest states, which may reach some more.
+fn Chain.grow(edit self, rules: Rules) {
+  for state in copy @states[@steps.size..] {
+    prize = fraction(rules.odds(state).prize)
+    share = fraction(rules.odds(state).featured)
+    after_miss = @number_of(relevant(rules, rules.after(state, :miss)))
+    after_other = @number_of(relevant(rules, rules.after(state, :other)))
+    @steps.push(Step {
+      featured: prize * share,
+      miss: 1.0 - prize,
+      after_miss,
+      other: prize * (1.0 - share),
+      after_other,
+    })
+  }
+}
+
+// A state that's less likely than this is dropped, which is far too little to change a figure.
+const negligible = 1e-15
+
 // For each number of draws up to `horizon`, the chance that the next featured prize takes just
 // that many.
 fn waits(rules: Rules, start: Counters, horizon: Size) -> List<F64> {
-  var ends_at = List.filled(horizon + 1, 0.0)
-  var waiting = Map.of([start], counters => (counters, 1.0))
+  var chain = Chain {}, ends_at = List.filled(horizon + 1, 0.0)
+  _ = chain.number_of(relevant(rules, start))
+
+  // The chance of being in each state, and still without the featured prize.
+  var weights: List<F64> = [1.0]
   for draw in 1..=horizon {
-    var next = Map<Counters, F64>()
-    for counters, weight in waiting {
-      for outcome in Outcome.all {
-        share = weight * chance_of(outcome, rules.odds(counters))
-        if outcome == :featured {
-          ends_at[draw] += share
-        } else if share > negligible {
-          next.get_or_insert(relevant(rules, rules.after(counters, outcome)), 0.0) += share
-        }
-      }
+    chain.grow(rules)
+    var next = List.filled(chain.states.size, 0.0)
+    for state, weight in weights {
+      if weight < negligible { continue }
+      step = chain.steps[state]
+      ends_at[draw] += weight * step.featured
+      next[step.after_miss] += weight * step.miss
+      next[step.after_other] += weight * step.other
     }
 
-    waiting = next
+    weights = next
   }
 
   ends_at
-}
-
-// A path that's less likely than this is dropped, which is far too little to change a figure.
-const negligible = 1e-15
-
-fn chance_of(outcome: Outcome, odds: odds.Odds) -> F64 {
-  prize = fraction(odds.prize)
-  match outcome {
-    :miss => 1.0 - prize
-    :featured => prize * fraction(odds.featured)
-    :other => prize * (1.0 - fraction(odds.featured))
-  }
 }
 
 // The chance of each total for one wait followed by another.
@@ -63,7 +92,7 @@ fn in_a_row(first: [F64], second: [F64]) -> List<F64> {
 // For each number of draws from 0 to `horizon`, the chance of having at least `copies` by then.
 pub fn chances(rules: Rules, counters: Counters, copies: Copies, horizon: Size) -> List<F64> {
   var by_draw = List.filled(horizon + 1, 0.0)
-  var ends_at = waits(rules, relevant(rules, counters), horizon)
+  var ends_at = waits(rules, counters, horizon)
   later_waits = if copies > 1 { waits(rules, Counters {}, horizon) } else { [] }
 
   // Drawing this many copies is enough, from the draw at which gifts make up the rest.

@@ -99,3 +99,19 @@ test "the chart reads out the chance under the pointer" {
   tab.hover("Copies wanted")
   expect tab.texts(css(".marker")) == ["21 draws: 79.8%"]
 }
+
+test "the largest plan is worked out without freezing the page" {
+  tab = open_tab("/plan")
+  tab.store(
+    :local,
+    "record",
+    """
+      \{"next_id": 2, "limit": \{"amount": 100000}, "pools": [\{"id": 1, "name": "Long",
+      "rules": \{"base": 0.6, "guarantee": 1000, "featured_share": 50, "loss_limit": 5},
+      "packs": [\{"draws": 50, "price": 40}]}]}
+      """,
+  )
+  tab.type("Copies wanted", "7")
+  expect headline(tab).ends_with("within 5,000 draws, for $4,000.00")
+  expect worst_case(tab)[0] == "42,000 draws, costing $33,600.00"
+}
