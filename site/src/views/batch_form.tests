@@ -98,3 +98,22 @@ test "a batch for a pool that another tab has deleted is refused" {
   tab.click("Save draws")
   expect tab.has_text(css(".toast[data-kind=error]"), "has been deleted")
 }
+
+test "a batch goes to the pool that's chosen in the dialog" {
+  tab = open_sample()
+  tab.click("Log draws in Ember Waltz")
+  tab.type("Pool", "Harbor Idols")
+  tab.click("Save draws")
+  expect card(tab, "Harbor Idols")[0] == "33" and card(tab, "Ember Waltz")[0] == "58"
+}
+
+test "a pool whose prizes are all featured has no other prize to mark" {
+  tab = open_tab("/new-pool")
+  tab.type("Name", "Flat")
+  tab.click("Flat odds, no guarantee")
+  tab.click("Save pool")
+  tab.click("Log draws in Flat")
+  tab.click("Draw 2: miss")
+  tab.click("Draw 2: featured prize")
+  expect tab.is_visible("Draw 2: miss")
+}

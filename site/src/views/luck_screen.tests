@@ -33,6 +33,9 @@ test "a featured prize that was owed is listed, but not counted" {
   tab.click("Luck")
   tab.type("Pool to judge", "Moonlit Vanguard")
   expect tab.texts(css("tbody .run")) == ["81", "76", "79", "31", "77"]
+
+  // The longest bar takes 85% of its cell, so this one is 31/81 of that.
+  expect tab.attribute(css("tbody tr:nth-of-type(4) .run i"), "style")?.contains("32%") == true
   expect tab.texts(css("tbody td:last-child"))[..3] == [
     "48.6% chance, and sure to be featured",
     "18.6% chance, then lost at 50%",
@@ -44,6 +47,9 @@ test "a featured prize that was owed is listed, but not counted" {
   // The line goes down a half, back to zero, and down a half, on a scale of 1.05 × 1.96 × √0.75.
   line = css("[aria-label='Getting the featured one'] .surplus")
   expect tab.attribute(line, "points") == "0,50 33.33,64.03 66.67,50 100,64.03"
+  band = css("[aria-label='Getting the featured one'] .band")
+  expect tab.attribute(band, "points")
+    == "0,50 33.33,22.51 66.67,11.12 100,2.38 100,97.62 66.67,88.88 33.33,77.49 0,50"
 }
 
 test "a prize at the guarantee leaves the luck on the screen as it was" {

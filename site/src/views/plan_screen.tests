@@ -115,3 +115,19 @@ test "the largest plan is worked out without freezing the page" {
   expect headline(tab).ends_with("within 5,000 draws, for $4,000.00")
   expect worst_case(tab)[0] == "42,000 draws, costing $33,600.00"
 }
+
+test "a worst case that takes the last cent of the limit is within it" {
+  tab = open_plan()
+  log_purchase(tab, "30.02")
+  tab.type("Draws in hand", "25")
+  expect worst_case(tab) == ["32 draws, costing $14.99", "That's within your limit."]
+}
+
+test "the chart shades the draws in hand, and then those that are bought" {
+  tab = open_plan()
+  tab.type("Draws in hand", "8")
+
+  // Of the 32 draws across the chart, 8 are in hand and 21 are bought.
+  expect tab.attribute(css("polygon.in-hand"), "points")?.ends_with(" 25,100 0,100") == true
+  expect tab.attribute(css("polygon.bought"), "points")?.ends_with(" 90.63,100 25,100") == true
+}

@@ -41,6 +41,7 @@ test "the pool that follows another takes just the counters that are ticked" {
   tab.click("More for Ember Waltz")
   tab.click("Add the pool that follows it")
   tab.type("Name", "Frost Parade")
+  expect tab.texts(css(".read-back .misses")) == ["58"]
   tab.click("Carry over: Other prizes in a row")
   tab.click("Save pool")
   expect card(tab, "Frost Parade")[..3] == ["58", "0.6%", "50%"]

@@ -20,6 +20,9 @@ test "the totals, the months and the table all show the purchases" {
   expect tab.texts(css(".months li:has(.over) small")) == ["Dec"]
   expect tab.has_text(css(".months li:last-child"), "Mar")
   expect tab.attribute(css(".months li:last-child .bar"), "style")?.contains("18.7%") == true
+  expect tab.attribute(css(".months li:last-child .line"), "style")?.contains("75%") == true
+  expect tab.attribute(css("progress"), "value") == "1499"
+    and tab.attribute(css("progress"), "max") == "6000"
   expect tab.texts(css("tbody tr:nth-of-type(1) td"))[..3]
     == ["Mar 1, 2027", "Crystals for Kaede", "$14.99"]
 }
