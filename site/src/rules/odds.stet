@@ -96,6 +96,8 @@ pub fn Odds.allows(self, outcome: Outcome) -> Bool {
 
 // Whether the next draw's point completes a gift.
 pub fn Rules.earns_gift(self, counters: Counters) -> Bool {
+  claim result == (@gift_every is some(price) and price - counters.points <= 1)
+
   @gift_every is some(price) and counters.points + 1 >= price
 }
 

@@ -36,6 +36,7 @@ pub type Outlook {
 pub fn Outlook.new(pool: Pool, counters: Counters, wish: Wish, allowance: Amount) -> Outlook {
   claim result.allowance == allowance and result.wish == wish and result.prices.packs == pool.packs
   claim result.worst_draws == worst_case_draws(pool.rules, counters, wish.copies)
+  claim pool.packs.is_empty() or result.prices.most_draws() >= result.horizon()
 
   worst_draws = worst_case_draws(pool.rules, counters, wish.copies)
   prices = Prices(pool.packs, (worst_draws else max_planned_draws).clamp(0, max_priced_draws))
