@@ -11,6 +11,8 @@ It's written in Stet, whose pages are experimental. It has been tried only in Ch
     stet prove          # proves the claims
     stet release        # writes the site to site/dist
 
+Each screen has its own address, so a host has to answer any other path with index.html.
+
 ## Using it
 
 Choose **Explore a sample** to look around, or **Describe your first pool** to begin.
