@@ -1,9 +1,35 @@
 import time
+import ./history { Batch, max_batch_size }
 import ./odds { Outcome, Ramp, Reset, Rules }
+import ./pool { Id, Pool }
+import ./record { Record, unsaved }
 
 pub fn day(text: Str) -> time.Date { time.Date.parse(text) else panic("that's not a date") }
 
 pub fn misses(count: Size) -> List<Outcome> { List.filled(count, Outcome.miss) }
+
+// Misses, apart from a featured prize at each of these places, which count from 1.
+pub fn prizes_on(places: [Int], count: Size) -> List<Outcome> {
+  List.filled_by(count, at => if places.has(at + 1) { Outcome.featured } else { Outcome.miss })
+}
+
+// The pools get their ids in order, from 1.
+pub fn record_of(pools: [Pool], log: [(Id, List<Outcome>)]) -> Record {
+  var record = Record()
+  date = day("2026-03-01")
+  {
+    for pool in pools { record.save_pool(Pool { ..pool, id: unsaved }) }
+    for (pool, drawn) in log {
+      for outcomes in drawn.chunks(max_batch_size) {
+        record.save_batch(Batch { id: unsaved, pool, date, outcomes })
+      }
+    }
+  } catch _ {
+    panic("that's not one of the pools")
+  }
+
+  record
+}
 
 pub const rising = Rules {
   base: 0.6,

@@ -1,8 +1,8 @@
 import random
-import ./helpers { day, misses, rising }
+import ./helpers { day, misses, prizes_on, record_of, rising }
 import ./history { Batch, History, replay }
 import ./odds { Outcome, Rules }
-import ./pool { Pool }
+import ./pool { Id, Pool }
 
 fn coin_flips(won: Size, lost: Size) -> List<Gamble> {
   List.filled(won, Gamble { chance: 50, is_won: true })
@@ -76,4 +76,21 @@ test "a fair game is seldom called unusual, and one whose ramp starts late is ca
   late = Rules { ..rising, ramp: odds.Ramp { from: 80, step: 6 } }
   rigged = List.filled_by(50, seed => simulated_verdict(late, 1500, u64(seed)))
   expect rigged.count(verdict => verdict == :unusually_low) >= 48
+}
+
+// What the screen says under "Drawing a prize".
+fn prize_luck(history: History, pool: Id? = none) -> Luck {
+  judge(gambles_in(history.draws.filter(draw => pool is none or draw.pool == pool), :prize))
+}
+
+const first = Pool { id: 1, name: "First", rules: rising }
+
+fn luck_in(pool: Pool, outcomes: List<Outcome>) -> Luck {
+  prize_luck(record_of([pool], [(1, outcomes)]).history())
+}
+
+test "four prizes in 116 draws are luckier than four in 292" {
+  quick = luck_in(first, prizes_on([10, 20, 30, 116], 116))
+  slow = luck_in(first, prizes_on([73, 146, 219, 292], 292))
+  expect quick.luckier_than > slow.luckier_than
 }
