@@ -1,7 +1,7 @@
 import time
 import ./history { Batch, max_batch_size }
 import ./odds { Outcome, Ramp, Reset, Rules }
-import ./pool { Id, Pool }
+import ./pool { Carry, Counter, HeadStart, Id, Pool }
 import ./record { Record, unsaved }
 
 pub fn day(text: Str) -> time.Date { time.Date.parse(text) else panic("that's not a date") }
@@ -63,4 +63,24 @@ pub fn SmallRules.rules(self) -> Rules {
     loss_limit: @loss_limit.map(limit => limit),
     gift_every: @gift_every.map(price => price + 2),
   }
+}
+
+pub type Slot = Int where 0 <= it <= 2
+pub data SmallPool { rules: SmallRules, from: Slot, carried: List<Counter>, head_start: Slot }
+
+// Each pool's id is its position.
+pub fn small_pools(drawn: [SmallPool]) -> List<Pool> {
+  var pools = List<Pool>()
+  for id, small in drawn {
+    carry = if small.from < id {
+      some(Carry { from: small.from, counters: small.carried })
+    } else {
+      none
+    }
+
+    head_start = HeadStart { misses: small.head_start, losses: 1, points: 2 }
+    pools.push(Pool { id, name: "", rules: small.rules.rules(), carry, head_start })
+  }
+
+  pools
 }

@@ -1,5 +1,5 @@
-import ./helpers { SmallRules, day, misses, rising }
-import ./pool { Carry, Counter, HeadStart }
+import ./helpers { Slot, SmallPool, day, misses, rising, small_pools }
+import ./pool { Carry, Counter }
 
 const first = Pool { id: 1, name: "First", rules: rising }
 
@@ -36,9 +36,6 @@ test "a miss on a guaranteed draw is marked, and the guarantee still stands" {
   expect rising.odds(history.counters(1)).prize == 100
 }
 
-type Slot = Int where 0 <= it <= 2
-data SmallPool { rules: SmallRules, from: Slot, carried: List<Counter>, head_start: Slot }
-
 // The model finds a counter by reading the log backward, and keeps no running state.
 fn model_home(pools: [Pool], id: Id, counter: Counter) -> Id {
   carry = pools[id].carry else return id
@@ -69,18 +66,8 @@ test "the counters agree with a model that reads the log backward" (
   c: SmallPool,
   log: List<(Slot, Outcome)>,
 ) {
-  var pools = List<Pool>(), batches = List<Batch>()
-  for id, small in [a, b, c] {
-    carry = if small.from < id {
-      some(Carry { from: small.from, counters: small.carried })
-    } else {
-      none
-    }
-
-    head_start = HeadStart { misses: small.head_start, losses: 1, points: 2 }
-    pools.push(Pool { id, name: "", rules: small.rules.rules(), carry, head_start })
-  }
-
+  pools = small_pools([a, b, c])
+  var batches = List<Batch>()
   for id, (pool, outcome) in log {
     batches.insert(0, Batch { id, pool, date: day("2026-03-01"), outcomes: [outcome] })
   }

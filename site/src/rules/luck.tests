@@ -1,8 +1,9 @@
 import random
-import ./helpers { day, misses, prizes_on, record_of, rising }
+import ./helpers { Slot, SmallPool, day, misses, prizes_on, record_of, rising, small_pools }
 import ./history { Batch, History, replay }
 import ./odds { Outcome, Rules }
 import ./pool { Id, Pool }
+import ./tally { Tally }
 
 fn coin_flips(won: Size, lost: Size) -> List<Gamble> {
   List.filled(won, Gamble { chance: 50, is_won: true })
@@ -93,4 +94,91 @@ test "four prizes in 116 draws are luckier than four in 292" {
   quick = luck_in(first, prizes_on([10, 20, 30, 116], 116))
   slow = luck_in(first, prizes_on([73, 146, 219, 292], 292))
   expect quick.luckier_than > slow.luckier_than
+}
+
+type ShortLog = List<(Slot, Outcome)> where it.size <= 7
+
+fn played(pools: [Pool], log: [(Slot, Outcome)]) -> History {
+  var history = History(pools)
+  date = day("2026-03-01")
+  for id, (pool, outcome) in log { history.add(Batch { id, pool, date, outcomes: [outcome] }) }
+
+  history
+}
+
+fn first_judged(log: [(Slot, Outcome)], chosen: Id?) -> Size {
+  log.find_where(((pool, _)) => chosen is none or chosen == pool) else log.size
+}
+
+// The model: every way that a fair player's draws could go, with its wins and its chance.
+fn every_way(pools: [Pool], tally: Tally, draws: [Slot], chosen: Id?) -> List<(Int, F64)> {
+  pool = draws.first() else return [(0, 1.0)]
+  rules = pools[pool].rules
+  prize = fraction(rules.odds(tally.of(pool)).prize)
+  share = fraction(rules.odds(tally.of(pool)).featured)
+  var ways = List<(Int, F64)>()
+  for outcome in Outcome.all {
+    chance = match outcome {
+      :miss => 1.0 - prize
+      :featured => prize * share
+      :other => prize * (1.0 - share)
+    }
+
+    if chance == 0.0 { continue }
+    won = if outcome != :miss and prize < 1.0 and (chosen is none or chosen == pool) {
+      1
+    } else {
+      0
+    }
+
+    var next = copy tally
+    next.set(pool, rules.after(tally.of(pool), outcome))
+    for (wins, weight) in every_way(pools, next, draws[1..], chosen) {
+      ways.push((won + wins, chance * weight))
+    }
+  }
+
+  ways
+}
+
+test "her rank and the prediction are those among all the ways that fair draws could go" (
+  small: (SmallPool, SmallPool, SmallPool),
+  log: ShortLog,
+  choice: Slot?,
+) {
+  pools = small_pools([small.0, small.1, small.2])
+  chosen = choice.map(slot => Id(slot))
+  from = first_judged(log, chosen)
+  ways = every_way(pools, played(pools, log[..from]).tally, log[from..].map(it => it.0), chosen)
+  history = played(pools, log)
+  hers = history.draws.count(
+    draw => (chosen is none or chosen == draw.pool)
+      and draw.outcome != :miss
+      and draw.odds.prize < 100
+  )
+
+  fewer = ways.sum(((wins, chance)) => if wins < hers { chance } else { 0.0 })
+  same = ways.sum(((wins, chance)) => if wins == hers { chance } else { 0.0 })
+  luck = prize_luck(history, pool: chosen)
+  expect luck.score.wins == hers
+  expect luck.score.expected.is_near(ways.sum(((wins, chance)) => F64(wins) * chance), 1e-6)
+  expect luck.luckier_than.is_near(fewer + same / 2.0, 1e-6)
+}
+
+test "with the same draws from the same start, more wins never rank lower" (
+  small: (SmallPool, SmallPool, SmallPool),
+  draws: List<(Slot, Outcome, Outcome)>,
+  choice: Slot?,
+) {
+  pools = small_pools([small.0, small.1, small.2])
+  chosen = choice.map(slot => Id(slot))
+  log = draws.map(it => (it.0, it.1))
+  from = first_judged(log, chosen)
+  one = prize_luck(played(pools, log), pool: chosen)
+  another =
+    prize_luck(played(pools, log[..from] + draws[from..].map(it => (it.0, it.2))), pool: chosen)
+
+  expect one.score.expected == another.score.expected
+  if one.score.wins >= another.score.wins { expect one.luckier_than >= another.luckier_than }
+  if one.score.wins <= another.score.wins { expect one.luckier_than <= another.luckier_than }
 }
