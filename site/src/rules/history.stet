@@ -2,7 +2,7 @@
 // draw on, so correcting an old batch corrects everything after it.
 import time
 import ./odds { Counters, Odds, Outcome }
-import ./pool { Id, Pool }
+import ./pool { Id, Pool, position_of }
 import ./tally { Tally }
 
 pub const max_batch_size = 300
@@ -36,11 +36,7 @@ pub fn History.new(pools: [Pool]) -> History {
   History { pools, tally: Tally(pools), draws: [] }
 }
 
-pub fn History.position_of(self, pool: Id) -> Size {
-  @pools.find_where(it => it.id == pool) else panic("a record keeps the pool of every batch")
-}
-
-pub fn History.counters(self, pool: Id) -> Counters { @tally.of(@position_of(pool)) }
+pub fn History.counters(self, pool: Id) -> Counters { @tally.of(position_of(@pools, pool)) }
 
 fn History.add_draw(edit self, batch: Id, at: Size, outcome: Outcome) {
   require at < @pools.size
@@ -78,7 +74,7 @@ fn History.add_draw(edit self, batch: Id, at: Size, outcome: Outcome) {
 }
 
 pub fn History.add(edit self, batch: Batch) {
-  at = @position_of(batch.pool)
+  at = position_of(@pools, batch.pool)
   for outcome in batch.outcomes { @add_draw(batch.id, at, outcome) }
 }
 

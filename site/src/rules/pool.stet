@@ -25,6 +25,10 @@ pub data Pool {
   has_ended: Bool = false,
 }
 
+pub fn position_of(pools: [Pool], id: Id) -> Size {
+  pools.find_where(pool => pool.id == id) else panic("a record keeps the pool of every batch")
+}
+
 pub fn Pool.carries(self, counter: Counter, from: Id) -> Bool {
   @carry is some(carry) and carry.from == from and carry.counters.has(counter)
 }
