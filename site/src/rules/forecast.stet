@@ -4,7 +4,7 @@ import ./odds { Counters, Rules, fraction }
 import ./worst_case { Copies, certain_draw, draws_for_gifts }
 
 // Keeps only as much of the counters as the odds depend on. Points never change the odds.
-fn relevant(rules: Rules, counters: Counters) -> Counters {
+pub fn relevant(rules: Rules, counters: Counters) -> Counters {
   claim rules.odds(result) == rules.odds(counters)
   claim if rules.ramp is none and rules.guarantee is none { result.misses == 0 }
 
