@@ -32,6 +32,22 @@ pub fn Course.start(self) -> Tally {
   tally
 }
 
+// The draws in pieces, each of which ends once its stop's number of judged draws have been made.
+pub fn Course.legs(self, stops: [Int]) -> List<List<Id>> {
+  var legs = List<List<Id>>(), made = 0, judged = 0
+  for stop in stops {
+    from = made
+    while judged < stop {
+      if is_judged(@draws[made], @chosen) { judged += 1 }
+      made += 1
+    }
+
+    legs.push(@draws[from..made])
+  }
+
+  legs
+}
+
 // Two players who differ only in their results, from the first judged draw on, get the same course.
 pub proof fn her_results_never_change_the_course(one: History, another: History, chosen: Id?) {
   require one.pools == another.pools

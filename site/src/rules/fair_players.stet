@@ -4,7 +4,7 @@ import ./course { Course }
 import ./odds { Counters }
 import ./pool { Id }
 import ./spread { Spread, negligible, no_wins }
-import ./strand { Strand, strands }
+import ./strand { Member, Strand, strands }
 
 // A share that's estimated from this many players has a standard error of half a point at most.
 const simulated_players = 10_000
@@ -16,27 +16,53 @@ const max_counted_steps = 50_000_000
 // The spread of their wins at the end of each leg. `legs` has the course's draws, in pieces.
 pub fn fair_wins(course: Course, legs: [List<Id>]) -> List<Spread> {
   var totals = List.filled(legs.size, no_wins)
-  for number, part in strands(course, legs) {
+  for part in strands(course, legs) {
     max_cells = max(simulated_players, max_counted_steps / legs.sum(leg => leg.size))
-    spreads = counted(part, max_cells) else simulated(part, number)
+    spreads = counted(part, max_cells) else simulated(part)
     for leg, wins in spreads { totals[leg] = totals[leg].plus(wins) }
   }
 
   totals
 }
 
+// A state of a strand's counters is a number with a digit for each of them, misses first. These
+// give what a digit is worth.
+fn misses_unit(part: Strand, at: Size) -> Int { (part.highest.misses + 1).pow(at) }
+
+fn losses_unit(part: Strand, at: Size) -> Int {
+  misses_unit(part, part.misses.size) * (part.highest.losses + 1).pow(at)
+}
+
+fn state_count(part: Strand, limit: Int) -> Int? {
+  var count = 1
+  for highest in part.misses.map(_ => part.highest.misses)
+      + part.losses.map(_ => part.highest.losses) {
+    count *= highest + 1
+    if count > limit { return none }
+  }
+
+  count
+}
+
+fn first_state(part: Strand) -> Int {
+  var state = 0
+  for at, misses in part.misses { state += misses * misses_unit(part, at) }
+  for at, losses in part.losses { state += losses * losses_unit(part, at) }
+
+  state
+}
+
 // Follows every way that the draws could go, unless that needs a table of more than `max_cells`.
 fn counted(part: Strand, max_cells: Int) -> List<Spread>? {
-  if part.is_tangled() { return none }
-  width = part.state(part.highest) + 1
+  width = try state_count(part, max_cells)
 
   // The share of players in each state, with a row for each number of wins from `least` up.
   var least = 0, cells = List.filled(width, 0.0), spreads = List<Spread>()
-  cells[part.state(part.members[0].start)] = 1.0
+  cells[first_state(part)] = 1.0
   for leg in part.legs {
-    for member in leg {
+    for at in leg {
       if cells.size > max_cells { return none }
-      cells = after_draw(part, member, cells)
+      cells = after_draw(part, part.members[at], cells, width)
       while cells[cells.size - width..].sum() < negligible { cells.truncate(cells.size - width) }
       while cells[..width].sum() < negligible {
         cells.remove_range(0, width)
@@ -50,14 +76,19 @@ fn counted(part: Strand, max_cells: Int) -> List<Spread>? {
   spreads
 }
 
-fn after_draw(part: Strand, member: Size, cells: [F64]) -> List<F64> {
-  steps = part.members[member].steps
-  width = steps.size
+fn after_draw(part: Strand, member: Member, cells: [F64], width: Int) -> List<F64> {
+  per_miss = misses_unit(part, member.misses_at)
+  per_loss = losses_unit(part, member.losses_at)
   var next = List.filled(cells.size + width, 0.0)
-  for state, step in steps {
-    after_miss = part.state(step.after_miss)
-    after_featured = if step.is_win { width } else { 0 }
-    after_other = after_featured + part.state(step.after_other)
+  for state in 0..width {
+    misses = state / per_miss % (part.highest.misses + 1)
+    losses = state / per_loss % (part.highest.losses + 1)
+    step = part.step(member, misses, losses)
+    cleared = state - misses * per_miss - losses * per_loss
+    after_miss = cleared + step.after_miss.misses * per_miss + step.after_miss.losses * per_loss
+    after_featured = if step.is_win { cleared + width } else { cleared }
+    after_other =
+      after_featured + step.after_other.misses * per_miss + step.after_other.losses * per_loss
     for row in 0..cells.size by width {
       share = cells[row + state]
       next[row + after_miss] += share * (1.0 - step.prize)
@@ -72,22 +103,18 @@ fn after_draw(part: Strand, member: Size, cells: [F64]) -> List<F64> {
 // The seed is fixed, so the answer is the same each time. Each strand has its own stream, or else
 // their errors would pile up. All the players make one draw before any makes the next, so a draw
 // that's added to the log leaves their earlier results as they were.
-fn simulated(part: Strand, stream: Int) -> List<Spread> {
-  var rng = random.stream(1, stream), spreads = List<Spread>()
+fn simulated(part: Strand) -> List<Spread> {
+  var rng = random.stream(1, part.first_draw), spreads = List<Spread>()
   var wins = List.filled(simulated_players, 0)
-  var all_misses = Map<Size, List<Size>>(), all_losses = Map<Size, List<Size>>()
-  for member in part.members {
-    all_misses[member.misses_home] = List.filled(simulated_players, member.start.misses)
-    all_losses[member.losses_home] = List.filled(simulated_players, member.start.losses)
-  }
-
+  var all_misses = part.misses.map(start => List.filled(simulated_players, start))
+  var all_losses = part.losses.map(start => List.filled(simulated_players, start))
   for leg in part.legs {
     for at in leg {
       member = part.members[at]
-      edit misses = all_misses[member.misses_home]
-      edit losses = all_losses[member.losses_home]
+      edit misses = all_misses[member.misses_at]
+      edit losses = all_losses[member.losses_at]
       for player in 0..simulated_players {
-        step = member.steps[part.state(Counters { misses: misses[player], losses: losses[player] })]
+        step = part.step(member, misses[player], losses[player])
         roll = rng.float()
         after = if roll >= step.prize {
           step.after_miss

@@ -12,15 +12,11 @@ test "at 50% with a guarantee on draw 2, a player's own miss makes her next priz
     == [no_wins, Spread(0, [0.5, 0.5]), Spread(0, [0.25, 0.5, 0.125, 0.125])]
 }
 
-fn share_below(wins: Spread, count: Int) -> F64 {
-  wins.shares[..(count - wins.least).clamp(0, wins.shares.size)].sum()
-}
-
 fn expect_close_estimate(part: Strand) {
   exact = (counted(part, 1_000_000) else panic("it's short enough to count"))[0]
-  estimate = simulated(part, 0)[0]
+  estimate = simulated(part)[0]
   for count in exact.least..=exact.least + exact.shares.size {
-    expect share_below(estimate, count).is_near(share_below(exact, count), 0.02)
+    expect estimate.share_below(count).is_near(exact.share_below(count), 0.02)
   }
 }
 
@@ -30,7 +26,7 @@ test "an estimate is within two points of the count" (
 ) {
   draws = log.map(slot => Id(slot))
   for part in strands(course_of(small_pools([small.0, small.1, small.2]), draws), [draws]) {
-    if not part.is_tangled() { expect_close_estimate(part) }
+    expect_close_estimate(part)
   }
 }
 
@@ -39,6 +35,6 @@ test "so it is over 1,000 draws at rising odds, and it's the same each time" {
   draws = List.filled(1000, Id(1))
   part = strands(course_of([Pool { id: 1, name: "", rules: rising }], draws), [draws])[0]
   expect_close_estimate(part)
-  expect simulated(part, 0) == simulated(part, 0)
+  expect simulated(part) == simulated(part)
   expect counted(part, 1000) is none
 }

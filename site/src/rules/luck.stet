@@ -1,7 +1,13 @@
-// Compares results with the stated odds. Each draw is held to the chance that it had at the time,
-// so a prize that comes late in a ramp is less of a surprise than one that comes early.
-import ./history { Draw }
+// Compares results with the stated odds, in two ways. `judge` holds each result to the chance that
+// it had at the time. That can't rank players by their prizes, since a long run meets higher
+// chances than a short one, so `prize_reading` compares her with fair players who make the same
+// draws.
+import ./course { Course, is_judged }
+import ./fair_players { fair_wins }
+import ./history { Draw, History }
 import ./odds { Chance, certain, fraction }
+import ./pool { Id }
+import ./spread { Spread }
 
 // A draw leaves up to two things to chance: whether there's a prize, and whether it's featured.
 pub type Question = prize | featured
@@ -41,12 +47,12 @@ pub fn gamble_in(draw: Draw, question: Question) -> Gamble? {
   }
 }
 
-// Every figure about luck is worked out from this list alone.
+// The results that are judged count only through this list.
 pub fn gambles_in(draws: [Draw], question: Question) -> List<Gamble> {
   draws.filter_map(draw => gamble_in(draw, question))
 }
 
-// Wherever a guaranteed result falls in the log, luck is the same as if it had never happened.
+// Wherever a guaranteed result falls in the log, it adds nothing to her wins or her gambles.
 pub proof fn a_guarantee_is_never_luck(earlier: [Draw], draw: Draw, later: [Draw]) {
   require earlier.size + later.size < Size.max_items()
   claim if draw.odds.prize == 100 {
@@ -67,7 +73,7 @@ const unusual = 0.025
 const enough_expected = 5.0
 
 // The running totals after some number of gambles.
-pub data Score { tries: Int = 0, wins: Int = 0, expected: F64 = 0.0, variance: F64 = 0.0 }
+data Score { tries: Int = 0, wins: Int = 0, expected: F64 = 0.0, variance: F64 = 0.0 }
 
 fn Score.add(edit self, gamble: Gamble) {
   chance = fraction(gamble.chance)
@@ -77,13 +83,13 @@ fn Score.add(edit self, gamble: Gamble) {
   @variance += chance * (1.0 - chance)
 }
 
-pub fn Score.surplus(self) -> F64 { F64(@wins) - @expected }
+fn Score.surplus(self) -> F64 { F64(@wins) - @expected }
 
 // How far from zero the surplus stays for about 95% of fair players.
-pub fn Score.usual_range(self) -> F64 { 1.96 * @variance.sqrt() }
+fn Score.usual_range(self) -> F64 { 1.96 * @variance.sqrt() }
 
 // The score before any gamble, and then after each.
-pub fn running_scores(gambles: [Gamble]) -> List<Score> {
+fn running_scores(gambles: [Gamble]) -> List<Score> {
   var score = Score {}, scores: List<Score> = [Score {}]
   for gamble in gambles {
     score.add(gamble)
@@ -93,30 +99,104 @@ pub fn running_scores(gambles: [Gamble]) -> List<Score> {
   scores
 }
 
-// `luckier_than` is the share of fair players who'd win less with the same chances, counting half
-// of those who'd tie.
-pub data Luck { score: Score, luckier_than: F64, verdict: Verdict }
+// `luckier_than` is the share of fair players who'd win less, counting half of those who'd tie.
+pub data Luck { tries: Int, wins: Int, expected: F64, luckier_than: F64, verdict: Verdict }
 
-pub fn judge(gambles: [Gamble]) -> Luck {
-  var score = Score {}
-  for gamble in gambles { score.add(gamble) }
+// The shares of fair players who have fewer wins than she does, and just as many.
+data Standing { fewer: F64, same: F64 }
 
-  Standing { fewer, same } = standing(gambles, score)
-  verdict: Verdict = if fewer + same < unusual {
+fn Standing.is_low(self) -> Bool { @fewer + @same < unusual }
+
+fn Standing.is_high(self) -> Bool { 1.0 - @fewer < unusual }
+
+fn Standing.luck(self, tries: Int, wins: Int, expected: F64) -> Luck {
+  verdict: Verdict = if @is_low() {
     :unusually_low
-  } else if 1.0 - fewer < unusual {
+  } else if @is_high() {
     :unusually_high
-  } else if score.expected < enough_expected {
+  } else if expected < enough_expected {
     :too_early
   } else {
     :fits
   }
 
-  Luck { score, luckier_than: fewer + same / 2.0, verdict }
+  Luck { tries, wins, expected, luckier_than: @fewer + @same / 2.0, verdict }
 }
 
-// How likely the same chances are to give fewer wins than the player had, and just as many.
-data Standing { fewer: F64, same: F64 }
+// Her wins after some tries, and the ends of the usual range, each measured from the prediction.
+pub data Point { tries: Int, surplus: F64, low: F64, high: F64 }
+
+// The answer to one question, and how it got there.
+pub data Reading { luck: Luck, points: List<Point> }
+
+pub fn Reading.has_any_chance(self) -> Bool { @luck.wins > 0 or @luck.expected > 0.0 }
+
+pub fn judged_draws(history: History, chosen: Id?) -> List<Draw> {
+  history.draws.filter(draw => is_judged(draw.pool, chosen))
+}
+
+fn wins_in(draws: [Draw]) -> Size { draws.count(draw => gamble_in(draw, :prize)?.is_won == true) }
+
+// Each leg ends in a point, for which all the fair players' wins have to be added up.
+const max_legs = 120
+
+pub fn prize_reading(history: History, chosen: Id?) -> Reading {
+  // Her wins are just the prizes that she drew in the pools that are judged, and could have missed.
+  claim result.luck.wins
+    == history.draws
+      .filter(draw => chosen is none or chosen == draw.pool)
+      .count(draw => draw.outcome != :miss and draw.odds.prize < 100)
+
+  draws = judged_draws(history, chosen)
+  leg_count = min(draws.size, max_legs)
+  stops = List.filled_by(leg_count + 1, leg => leg * draws.size / max(leg_count, 1))
+  course = Course(history, chosen)
+  spreads = fair_wins(course, course.legs(stops))
+
+  wins = wins_in(draws)
+  at_end = spreads[leg_count]
+  Reading {
+    luck: standing_in(at_end, wins).luck(draws.size, wins, at_end.average()),
+    points: List.filled_by(stops.size, leg => point_in(spreads[leg], draws[..stops[leg]])),
+  }
+}
+
+fn standing_in(fair: Spread, wins: Int) -> Standing {
+  Standing { fewer: fair.share_below(wins), same: fair.share_with(wins) }
+}
+
+// The usual range goes half a win past the last that isn't unusual, so she's never on its edge.
+fn point_in(fair: Spread, draws: [Draw]) -> Point {
+  possible = List.filled_by(fair.shares.size, more => fair.least + more)
+  first_usual = fair.least + possible.partition_point(wins => standing_in(fair, wins).is_low())
+  first_high = fair.least + possible.partition_point(wins => not standing_in(fair, wins).is_high())
+  expected = fair.average()
+  Point {
+    tries: draws.size,
+    surplus: F64(wins_in(draws)) - expected,
+    low: F64(first_usual) - 0.5 - expected,
+    high: F64(first_high) - 0.5 - expected,
+  }
+}
+
+pub fn featured_reading(draws: [Draw]) -> Reading {
+  gambles = gambles_in(draws, :featured)
+  points = running_scores(gambles).map(score => Point {
+    tries: score.tries,
+    surplus: score.surplus(),
+    low: -score.usual_range(),
+    high: score.usual_range(),
+  })
+
+  Reading { luck: judge(gambles), points }
+}
+
+fn judge(gambles: [Gamble]) -> Luck {
+  var score = Score {}
+  for gamble in gambles { score.add(gamble) }
+
+  standing(gambles, score).luck(score.tries, score.wins, score.expected)
+}
 
 // Counting takes a step for each try and each win. A log that needs more steps than this is long
 // enough for the bell curve to give nearly the same answer.

@@ -1,8 +1,8 @@
 import random
 import ./helpers { Slot, SmallPool, day, misses, prizes_on, record_of, rising, small_pools }
-import ./history { Batch, History, replay }
+import ./history { Batch, replay }
 import ./odds { Outcome, Rules }
-import ./pool { Id, Pool }
+import ./pool { Carry, HeadStart, Pool }
 import ./tally { Tally }
 
 fn coin_flips(won: Size, lost: Size) -> List<Gamble> {
@@ -18,10 +18,10 @@ fn draws_of(outcomes: List<Outcome>) -> List<Draw> {
 test "a prize at the guarantee adds nothing to the misses before it" {
   luck = judge(gambles_in(draws_of(misses(89) + [:other]), :prize))
   expect luck == judge(gambles_in(draws_of(misses(89)), :prize))
-  expect luck.score.wins == 0 and luck.verdict == :unusually_low
+  expect luck.wins == 0 and luck.verdict == :unusually_low
 
   // That's 89 draws at 0.6%, plus 6% × (1 + 2 + … + 16) from the ramp.
-  expect luck.score.expected.is_near(0.534 + 8.16, 1e-9)
+  expect luck.expected.is_near(0.534 + 8.16, 1e-9)
 }
 
 test "a prize at the guarantee isn't a win or a loss, whichever prize it is" {
@@ -79,10 +79,7 @@ test "a fair game is seldom called unusual, and one whose ramp starts late is ca
   expect rigged.count(verdict => verdict == :unusually_low) >= 48
 }
 
-// What the screen says under "Drawing a prize".
-fn prize_luck(history: History, pool: Id? = none) -> Luck {
-  judge(gambles_in(history.draws.filter(draw => pool is none or draw.pool == pool), :prize))
-}
+fn prize_luck(history: History, pool: Id? = none) -> Luck { prize_reading(history, pool).luck }
 
 const first = Pool { id: 1, name: "First", rules: rising }
 
@@ -94,6 +91,72 @@ test "four prizes in 116 draws are luckier than four in 292" {
   quick = luck_in(first, prizes_on([10, 20, 30, 116], 116))
   slow = luck_in(first, prizes_on([73, 146, 219, 292], 292))
   expect quick.luckier_than > slow.luckier_than
+}
+
+fn figures(luck: Luck) -> Text {
+  "{luck.wins} won, {luck.expected.to_fixed(3)} predicted, {(luck.luckier_than * 100.0).to_fixed(2)}%, {luck.verdict.name}"
+}
+
+fn every_nth(run: Int, count: Size) -> List<Outcome> {
+  prizes_on(List.filled_by(count / run, at => (at + 1) * run), count)
+}
+
+test "at rising odds, she's ranked among players who make as many draws" {
+  expect figures(luck_in(first, prizes_on([10, 20, 30, 116], 116)))
+    == "4 won, 1.466 predicted, 99.49%, unusually_high"
+  expect figures(luck_in(first, every_nth(73, 292))) == "4 won, 4.229 predicted, 44.86%, too_early"
+  expect figures(luck_in(first, every_nth(75, 750))) == "10 won, 11.622 predicted, 12.75%, fits"
+  expect figures(luck_in(first, every_nth(90, 90)))
+    == "0 won, 1.212 predicted, 0.00%, unusually_low"
+}
+
+test "fair players carry what her pools carry" {
+  log: List<(Id, List<Outcome>)> = [(1, prizes_on([10, 20, 30], 60)), (2, prizes_on([56], 56))]
+  heir = Pool { ..first, carry: Carry { from: 1, counters: [:misses, :losses] } }
+  expect figures(prize_luck(record_of([first, heir], log).history()))
+    == "4 won, 1.466 predicted, 99.49%, unusually_high"
+  expect figures(prize_luck(record_of([first, first], log).history()))
+    == "4 won, 0.696 predicted, 99.69%, unusually_high"
+}
+
+test "fair players have her head start" {
+  ahead = Pool { ..first, head_start: HeadStart { misses: 70 } }
+  expect figures(luck_in(ahead, every_nth(10, 10))) == "1 won, 0.891 predicted, 55.44%, too_early"
+}
+
+test "at flat odds, fair players all meet the chances that she did" {
+  flat = Pool { ..first, rules: Rules { base: 1 } }
+  expect figures(luck_in(flat, every_nth(75, 300))) == "4 won, 3.000 predicted, 73.17%, too_early"
+
+  // Five predicted wins are just enough for a verdict.
+  expect luck_in(flat, every_nth(100, 499)).verdict == :too_early
+  expect luck_in(flat, every_nth(100, 500)).verdict == :fits
+}
+
+test "a guaranteed prize is no win, for her or for them" {
+  short = Pool { ..first, rules: Rules { base: 50, guarantee: 2 } }
+  expect figures(luck_in(short, prizes_on([2, 3], 3)))
+    == "1 won, 1.125 predicted, 50.00%, too_early"
+}
+
+test "a guaranteed prize in a pool that shares only its misses doesn't raise her rank" {
+  coin = Pool { ..first, rules: Rules { base: 50 } }
+  heir = Pool {
+    ..first,
+    rules: Rules {
+      base: 50,
+      guarantee: 2,
+      reset: :featured_prize,
+      featured_share: 25,
+      loss_limit: 1,
+    },
+    carry: Carry { from: 1, counters: [:misses] },
+  }
+
+  expect luck_in(coin, [:miss]).luckier_than == 0.25
+  expect prize_luck(
+    record_of([coin, heir], [(1, [:miss]), (2, [:featured])]).history()
+  ).luckier_than == 0.25
 }
 
 type ShortLog = List<(Slot, Outcome)> where it.size <= 7
@@ -141,13 +204,7 @@ fn every_way(pools: [Pool], tally: Tally, draws: [Slot], chosen: Id?) -> List<(I
   ways
 }
 
-test "her rank and the prediction are those among all the ways that fair draws could go" (
-  small: (SmallPool, SmallPool, SmallPool),
-  log: ShortLog,
-  choice: Slot?,
-) {
-  pools = small_pools([small.0, small.1, small.2])
-  chosen = choice.map(slot => Id(slot))
+fn expect_as_modeled(pools: [Pool], log: [(Slot, Outcome)], chosen: Id?) {
   from = first_judged(log, chosen)
   ways = every_way(pools, played(pools, log[..from]).tally, log[from..].map(it => it.0), chosen)
   history = played(pools, log)
@@ -160,9 +217,42 @@ test "her rank and the prediction are those among all the ways that fair draws c
   fewer = ways.sum(((wins, chance)) => if wins < hers { chance } else { 0.0 })
   same = ways.sum(((wins, chance)) => if wins == hers { chance } else { 0.0 })
   luck = prize_luck(history, pool: chosen)
-  expect luck.score.wins == hers
-  expect luck.score.expected.is_near(ways.sum(((wins, chance)) => F64(wins) * chance), 1e-6)
+  expect luck.wins == hers
+  expect luck.expected.is_near(ways.sum(((wins, chance)) => F64(wins) * chance), 1e-6)
   expect luck.luckier_than.is_near(fewer + same / 2.0, 1e-6)
+}
+
+test "her rank and the prediction are those among all the ways that fair draws could go" (
+  small: (SmallPool, SmallPool, SmallPool),
+  log: ShortLog,
+  choice: Slot?,
+) {
+  expect_as_modeled(small_pools([small.0, small.1, small.2]), log, choice.map(slot => Id(slot)))
+}
+
+test "so they are in a tangle of pools that have different limits on their losses" {
+  rules = Rules {
+    base: 25,
+    ramp: odds.Ramp { from: 1, step: 30 },
+    reset: :featured_prize,
+    featured_share: 25,
+    loss_limit: 1,
+  }
+
+  heir = Rules {
+    ..rules,
+    reset: each(odds.Reset.any_prize, odds.Reset.featured_prize),
+    loss_limit: 2,
+  }
+
+  pools = [
+    Pool { id: 0, name: "", rules },
+    Pool { id: 1, name: "", rules: heir, carry: Carry { from: 0, counters: [:losses] } },
+    Pool { id: 2, name: "", rules: heir, carry: Carry { from: 1, counters: [:misses] } },
+  ]
+
+  order: List<Slot> = [2, 0, 1, 1, 2, 0, 0]
+  expect_as_modeled(pools, order.map(pool => (pool, Outcome.other)), each(none, some(0), some(2)))
 }
 
 test "with the same draws from the same start, more wins never rank lower" (
@@ -178,7 +268,38 @@ test "with the same draws from the same start, more wins never rank lower" (
   another =
     prize_luck(played(pools, log[..from] + draws[from..].map(it => (it.0, it.2))), pool: chosen)
 
-  expect one.score.expected == another.score.expected
-  if one.score.wins >= another.score.wins { expect one.luckier_than >= another.luckier_than }
-  if one.score.wins <= another.score.wins { expect one.luckier_than <= another.luckier_than }
+  expect one.expected == another.expected
+  if one.wins >= another.wins { expect one.luckier_than >= another.luckier_than }
+  if one.wins <= another.wins { expect one.luckier_than <= another.luckier_than }
+}
+
+test "neither a guaranteed prize nor a gift ever raises her rank" (
+  small: (SmallPool, SmallPool, SmallPool),
+  log: ShortLog,
+  choice: Slot?,
+) {
+  pools = small_pools([small.0, small.1, small.2])
+  chosen = choice.map(slot => Id(slot))
+  giftless = pools.map(pool => Pool { ..pool, rules: Rules { ..pool.rules, gift_every: none } })
+  expect prize_reading(played(pools, log), chosen) == prize_reading(played(giftless, log), chosen)
+
+  for at, draw in played(pools, log).draws {
+    if draw.odds.prize < 100 { continue }
+    before = prize_luck(played(pools, log[..at]), pool: chosen)
+    after = prize_luck(played(pools, log[..at + 1]), pool: chosen)
+    expect after.wins == before.wins and after.luckier_than <= before.luckier_than + 1e-9
+  }
+}
+
+test "the line ends at her surplus, and outside the band just when the verdict is unusual" (
+  small: (SmallPool, SmallPool, SmallPool),
+  log: List<(Slot, Outcome)>,
+  choice: Slot?,
+) {
+  history = played(small_pools([small.0, small.1, small.2]), log)
+  Reading { luck, points } = prize_reading(history, choice.map(slot => Id(slot)))
+  last = points[points.size - 1]
+  expect last.tries == luck.tries and last.surplus == F64(luck.wins) - luck.expected
+  expect (last.surplus < last.low) == (luck.verdict == :unusually_low)
+  expect (last.surplus > last.high) == (luck.verdict == :unusually_high)
 }

@@ -14,6 +14,12 @@ pub fn Spread.new(least: Int, shares: [F64]) -> Spread {
   Spread { least: least + first, shares: shares[first..last + 1] }
 }
 
+pub fn Spread.share_with(self, wins: Int) -> F64 { @shares.get(wins - @least) else 0.0 }
+
+pub fn Spread.share_below(self, wins: Int) -> F64 {
+  @shares[..(wins - @least).clamp(0, @shares.size)].sum()
+}
+
 // Without the rounding, a float's error could leave an average of 5 just under a verdict's
 // threshold.
 pub fn Spread.average(self) -> F64 {

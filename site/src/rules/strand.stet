@@ -4,7 +4,6 @@ import ./course { Course, is_judged }
 import ./forecast { relevant }
 import ./odds { Counters, Rules, certain, fraction }
 import ./pool { Id, Pool }
-import ./tally { Tally }
 
 // One draw from some counters: the chance of any prize and of the featured one, and where the other
 // outcomes lead. The featured prize always clears the misses and the losses.
@@ -16,26 +15,25 @@ pub data Step {
   after_other: Counters,
 }
 
-// A pool that's drawn in, with the homes of its counters, and its step from each state.
-pub data Member { start: Counters, misses_home: Size, losses_home: Size, steps: List<Step> }
+// A pool that's drawn in: which of the strand's counters it uses, and its step from each value of
+// them.
+pub data Member { misses_at: Size, losses_at: Size, steps: List<Step> }
 
 pub data Strand {
   members: List<Member>,
   // For each leg of the course, the member that each of this strand's draws is in.
   legs: List<List<Size>>,
+  // Where its first draw comes in the course.
+  first_draw: Size,
+  // What its counters start at.
+  misses: List<Size>,
+  losses: List<Size>,
   // Counters stop here, since going higher would change no chance of a prize.
   highest: Counters,
 }
 
-pub fn Strand.state(self, counters: Counters) -> Size {
-  counters.losses * (@highest.misses + 1) + counters.misses
-}
-
-// Whether a player has more to keep track of than one count of misses and one of losses.
-pub fn Strand.is_tangled(self) -> Bool {
-  first = @members[0]
-  @members.any(member => member.misses_home != first.misses_home)
-    or (@highest.losses > 0 and @members.any(member => member.losses_home != first.losses_home))
+pub fn Strand.step(self, member: Member, misses: Size, losses: Size) -> read Step {
+  member.steps[losses * (@highest.misses + 1) + misses]
 }
 
 data Place { pool: Pool, start: Counters, misses_home: Size, losses_home: Size }
@@ -56,27 +54,26 @@ pub fn strands(course: Course, legs: [List<Id>]) -> List<Strand> {
 
   linked_groups(places)
     .filter(group => group.any(place => is_judged(place.pool.id, course.chosen)))
-    .map(group => strand_of(group, legs, course.chosen))
+    .map(group => strand_of(group, course, legs))
 }
 
 // Losses bear on the chance of a prize only if they decide when a run ends, and the run matters.
-fn losses_that_matter(place: Place, places: [Place]) -> Size {
+fn runs_depend_on_losses(place: Place, places: [Place]) -> Bool {
   rules = place.pool.rules
   run_matters = places.any(
     other => other.misses_home == place.misses_home
       and (other.pool.rules.ramp is not none or other.pool.rules.guarantee is not none)
   )
 
-  if run_matters and rules.reset == :featured_prize and rules.featured_share < certain {
-    rules.loss_limit else 0
-  } else {
-    0
-  }
+  run_matters
+    and rules.reset == :featured_prize
+    and rules.featured_share < certain
+    and rules.loss_limit is not none
 }
 
 // Pools are linked if they share their misses, or losses that matter to some pool.
 fn linked_groups(places: [Place]) -> List<List<Place>> {
-  linking_losses = places.filter(it => losses_that_matter(it, places) > 0).map(it => it.losses_home)
+  linking_losses = places.filter(it => runs_depend_on_losses(it, places)).map(it => it.losses_home)
   var groups = List<List<Place>>()
   for place in places {
     var joined: List<Place> = [place], apart = List<List<Place>>()
@@ -95,26 +92,32 @@ fn linked_groups(places: [Place]) -> List<List<Place>> {
   groups
 }
 
-fn strand_of(places: [Place], all_legs: [List<Id>], chosen: Id?) -> Strand {
+fn strand_of(places: [Place], course: Course, all_legs: [List<Id>]) -> Strand {
   legs: List<List<Size>> =
     all_legs.map(leg => leg.filter_map(id => places.find_where(place => place.pool.id == id)))
   longest_run = Counters {
     misses: (places.map(place => place.start.misses).max() else 0) + legs.sum(leg => leg.size),
   }
 
+  // If losses matter to one pool, so does every pool's limit on them, since that moves the count.
+  losses_matter = places.any(place => runs_depend_on_losses(place, places))
+  loss_limit = places.filter_map(place => place.pool.rules.loss_limit).max() else 0
   highest = Counters {
     misses: places.map(place => relevant(place.pool.rules, longest_run).misses).max() else 0,
-    losses: places.map(place => losses_that_matter(place, places)).max() else 0,
+    losses: if losses_matter { loss_limit } else { 0 },
   }
 
+  misses = Map.of(places, place => (place.misses_home, capped(place.start, highest).misses))
+  losses = Map.of(places, place => (place.losses_home, capped(place.start, highest).losses))
   members = places.map(place => Member {
-    start: capped(place.start, highest),
-    misses_home: place.misses_home,
-    losses_home: place.losses_home,
-    steps: steps_of(place.pool, highest, chosen),
+    misses_at: misses.keys().find(place.misses_home) else panic("every home is a key"),
+    losses_at: losses.keys().find(place.losses_home) else panic("every home is a key"),
+    steps: steps_of(place.pool, highest, course.chosen),
   })
 
-  Strand { members, legs, highest }
+  first_draw = course.draws.find_where(id => places.any(place => place.pool.id == id))
+    else panic("these pools are drawn in")
+  Strand { members, legs, first_draw, misses: misses.values(), losses: losses.values(), highest }
 }
 
 fn capped(counters: Counters, highest: Counters) -> Counters {

@@ -3,8 +3,8 @@ import ./pool { Carry, Counter }
 
 const until_featured = Rules { ..rising, reset: :featured_prize }
 
-// Whether each strand is tangled, when a pool with rising odds follows one with these rules.
-fn tangles(rules: Rules, counters: [Counter], chosen: Id? = none) -> List<Bool> {
+// How many pools each strand has, when a pool with rising odds follows one with these rules.
+fn sizes(rules: Rules, counters: [Counter], chosen: Id? = none) -> List<Int> {
   pools = [
     Pool { id: 1, name: "", rules },
     Pool { id: 2, name: "", rules: rising, carry: Carry { from: 1, counters } },
@@ -16,21 +16,20 @@ fn tangles(rules: Rules, counters: [Counter], chosen: Id? = none) -> List<Bool> 
     },
   ]
 
-  strands(Course { pools, earlier: [], draws: [2, 1], chosen }, [[2, 1]]).map(it => it.is_tangled())
+  strands(Course { pools, earlier: [], draws: [2, 1], chosen }, [[2, 1]]).map(it => it.members.size)
 }
 
 test "pools are followed together only if one can change the other's chance of a prize" {
-  expect tangles(rising, [each(Counter.losses, Counter.points)]) == [false, false]
-  expect tangles(rising, [:misses]) == [false]
-  expect tangles(until_featured, [:misses, :losses]) == [false]
-  expect tangles(Rules { ..until_featured, ramp: none, guarantee: none }, [:losses])
-    == [false, false]
+  expect sizes(rising, [each(Counter.losses, Counter.points)]) == [1, 1]
+  expect sizes(rising, [:misses]) == [2]
+  expect sizes(until_featured, [:misses, :losses]) == [2]
+  expect sizes(Rules { ..until_featured, ramp: none, guarantee: none }, [:losses]) == [1, 1]
 }
 
-test "sharing just one of two counters that both matter is a tangle" {
-  expect tangles(until_featured, [each(Counter.misses, Counter.losses)]) == [true]
+test "where losses decide when a run ends, sharing either counter is enough" {
+  expect sizes(until_featured, [each(Counter.misses, Counter.losses)]) == [2]
 }
 
 test "a strand that the chosen pool isn't in is left out" {
-  expect tangles(rising, [:losses], chosen: 2) == [false]
+  expect sizes(rising, [:losses], chosen: 2) == [1]
 }

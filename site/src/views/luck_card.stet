@@ -1,5 +1,6 @@
 // The verdict on one question of luck, and how the score got there.
-import ../rules/luck { Gamble, Luck, Question, Score, Verdict, judge, running_scores }
+import ../rules/luck { Luck, Question, Reading, Verdict }
+import ../rules/words
 import ./axes { Axes, spaced_out }
 import ./plot { Plot }
 
@@ -15,32 +16,42 @@ table headline(verdict: Verdict) -> Str {
   :unusually_high => "Unusually lucky"
 }
 
-pub view LuckCard(question: Question, gambles: List<Gamble>) {
-  live judged = judge(gambles)
+table rivals(question: Question) -> Str {
+  :prize    => "fair players who make the same draws"
+  :featured => "players with the same chances"
+}
+
+table legend(question: Question) -> Str {
+  :prize    => "The line is your wins above or below the fair players' average."
+  :featured => "The line is your wins above or below the odds."
+}
+
+pub view LuckCard(question: Question, reading: Reading) {
+  judged = reading.luck
 
   <article class="card dark luck" aria-label={title(question)}>
     <h2>{title(question)}</h2>
-    if gambles.is_empty() {
+    if not reading.has_any_chance() {
       <p class="verdict">"Nothing has been left to chance"</p>
       return
     }
-    <p class="verdict {@judged.verdict.name}">{headline(@judged.verdict)}</p>
-    <p class="score">{summary(question, @judged.score)}</p>
-    <Standing judged={@judged}/>
-    <SurplusChart question={question} scores={running_scores(gambles)}/>
+    <p class="verdict {judged.verdict.name}">{headline(judged.verdict)}</p>
+    <p class="score">{summary(question, judged)}</p>
+    <Standing question={question} judged={judged}/>
+    <SurplusChart question={question} reading={reading}/>
   </article>
 }
 
-fn summary(question: Question, score: Score) -> Text {
-  tries = match question {
-    :prize => score.tries.with_noun("draw that could have missed", "draws that could have missed")
-    :featured => score.tries.with_noun("chance at it", "chances at it")
+fn summary(question: Question, judged: Luck) -> Text {
+  won = match question {
+    :prize => "{judged.wins.with_noun("prize", "prizes")} in {words.draws(judged.tries)}, not counting guarantees"
+    :featured => "{judged.wins} of {judged.tries.with_noun("chance at it", "chances at it")}"
   }
 
-  "You won {score.wins} of {tries}. The odds predict {score.expected.to_fixed(1)}."
+  "You won {won}. The odds predict {judged.expected.to_fixed(1)}."
 }
 
-view Standing(judged: Luck) {
+view Standing(question: Question, judged: Luck) {
   share = (judged.luckier_than * 100.0).round().to_int_clamped(0, 100)
   amount = match share {
     0 => "under 1%"
@@ -50,17 +61,17 @@ view Standing(judged: Luck) {
 
   <div class="standing">
     <div class="scale" aria-hidden="true"><span style.left="{share}%"></span></div>
-    <p>"Luckier than {amount} of players with the same chances."</p>
+    <p>"Luckier than {amount} of {rivals(question)}."</p>
   </div>
 }
 
-view SurplusChart(question: Question, scores: List<Score>) {
-  shown = spaced_out(scores.size - 1).map(at => scores[at])
-  reach = 1.05
-    * max(1.0, shown.map(score => max(score.surplus().abs(), score.usual_range())).max() else 0.0)
-  axes = Axes { x_max: F64(scores.size - 1), y_min: -reach, y_max: reach }
-  upper = shown.map(score => (F64(score.tries), score.usual_range()))
-  lower = shown.reversed().map(score => (F64(score.tries), -score.usual_range()))
+view SurplusChart(question: Question, reading: Reading) {
+  shown = spaced_out(reading.points.size - 1).map(at => reading.points[at])
+  farthest = shown.map(point => max(point.surplus.abs(), max(point.high, -point.low))).max()
+  reach = 1.05 * max(1.0, farthest else 0.0)
+  axes = Axes { x_max: F64(reading.luck.tries), y_min: -reach, y_max: reach }
+  upper = shown.map(point => (F64(point.tries), point.high))
+  lower = shown.reversed().map(point => (F64(point.tries), point.low))
 
   band = axes.points(upper + lower)
 
@@ -73,10 +84,10 @@ view SurplusChart(question: Question, scores: List<Score>) {
     <polygon class="band" points={band}/>
     <polyline
       class="surplus"
-      points={axes.points(shown.map(score => (F64(score.tries), score.surplus())))}
+      points={axes.points(shown.map(point => (F64(point.tries), point.surplus)))}
     />
   </Plot>
-  <small>"The line is your wins above or below the odds. The band is the usual range."</small>
+  <small>"{legend(question)} The band is the usual range."</small>
 }
 
 fn signed(number: Int) -> Text {

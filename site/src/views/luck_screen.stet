@@ -1,7 +1,7 @@
 // Whether the logged results fit the advertised odds.
 import ../app { Layout }
 import ../rules/history { Draw }
-import ../rules/luck { Question, gambles_in }
+import ../rules/luck { featured_reading, judged_draws, prize_reading }
 import ../rules/pool { Id }
 import ../rules/words
 import ../store
@@ -9,12 +9,13 @@ import ./luck_card { LuckCard }
 import ./prize_table { PrizeTable }
 
 view LuckScreen(edit pool: Id? = none) at "/luck" in Layout {
-  live draws = store.history.draws.filter(draw => @pool is none or draw.pool == @pool)
+  live draws = judged_draws(store.history, @pool)
+  live prizes = prize_reading(store.history, @pool)
 
   <title>"Luck · Prize Draw Record"</title>
   <header>
     <hgroup>
-      <h1>"Luck"</h1><p>"Each draw is held to the odds that it had. Guarantees don't count."</p>
+      <h1>"Luck"</h1><p>"You're compared with fair players. Guarantees and gifts don't count."</p>
     </hgroup>
     <select aria-label="Pool to judge" value={edit @pool}>
       <option value="">"All pools"</option>
@@ -29,9 +30,8 @@ view LuckScreen(edit pool: Id? = none) at "/luck" in Layout {
   }
   <BrokenGuarantees draws={@draws}/>
   <div class="luck-cards">
-    for question in Question.all {
-      <LuckCard question={question} gambles={gambles_in(@draws, question)}/>
-    }
+    <LuckCard question={:prize} reading={@prizes}/>
+    <LuckCard question={:featured} reading={featured_reading(@draws)}/>
   </div>
   <p class="muted">
     "Luck doesn't even out. A bad streak makes your next draw no better than the rules say. "

@@ -15,8 +15,8 @@ test "luck in one pool is judged by that pool's draws, without its gift" {
   // These are binomial: 8 of 330 at 3%, and 1 of 8 at 25%.
   expect reading(tab, "Drawing a prize") == [
     "Fits the stated odds",
-    "You won 8 of 330 draws that could have missed. The odds predict 9.9.",
-    "Luckier than about 28% of players with the same chances.",
+    "You won 8 prizes in 330 draws, not counting guarantees. The odds predict 9.9.",
+    "Luckier than about 28% of fair players who make the same draws.",
   ]
   expect reading(tab, "Getting the featured one") == [
     "Too early to tell",
@@ -52,13 +52,15 @@ test "a featured prize that was owed is listed, but not counted" {
     == "0,50 33.33,22.51 66.67,11.12 100,2.38 100,97.62 66.67,88.88 33.33,77.49 0,50"
 }
 
-test "a prize at the guarantee leaves the luck on the screen as it was" {
+test "a prize at the guarantee adds a draw to the screen, but no luck" {
   tab = open_sample()
   tab.click("Log draws in Ember Waltz")
   tab.type("Draws", "31")
   tab.click("Save draws")
   tab.click("Luck")
-  before = tab.texts(css(".luck"))
+  featured_card = css("[aria-label='Getting the featured one']")
+  featured_before = tab.texts(featured_card)
+  prizes_before = reading(tab, "Drawing a prize")
 
   tab.click("Pools")
   tab.click("+1 miss in Ember Waltz")
@@ -67,7 +69,9 @@ test "a prize at the guarantee leaves the luck on the screen as it was" {
   tab.click("Luck")
   expect tab.texts(css("tbody tr:nth-of-type(1) td"))
     == ["Kaede", "Ember Waltz", "90", "Guaranteed, not luck"]
-  expect tab.texts(css(".luck")) == before and not tab.is_visible(css(".broken"))
+  expect reading(tab, "Drawing a prize")
+    == prizes_before.map(line => line.replace("in 931 draws", "in 932 draws"))
+  expect tab.texts(featured_card) == featured_before and not tab.is_visible(css(".broken"))
 }
 
 test "a broken guarantee is reported" {
@@ -78,7 +82,7 @@ test "a broken guarantee is reported" {
   tab.click("Luck")
   expect tab.has_text(css(".broken"), "2 draws broke a guarantee.")
   tab.type("Pool to judge", "Ember Waltz")
-  expect reading(tab, "Drawing a prize")[0] == "Unusually unlucky"
+  expect reading(tab, "Drawing a prize")[0] == "Too early to tell"
 }
 
 test "with no draws, there's no verdict" {

@@ -39,7 +39,7 @@ pub view Welcome() {
     <li>
       <Icon name={icons.clover}/>
       <h2>"Luck, honestly counted"</h2>
-      <p>"Every draw is held to the odds it had. A guaranteed prize never counts as luck."</p>
+      <p>"See how you compare with fair players. A guaranteed prize never counts as luck."</p>
     </li>
     <li>
       <Icon name={icons.shield_check}/>
