@@ -1,9 +1,20 @@
+import json
 import test_tabs { BrowserTab, css, open_tab }
 import time
+import ./rules/record { Record }
 
 pub fn open_sample() -> BrowserTab {
   tab = open_tab("/")
   tab.click("Explore a sample")
+  tab
+}
+
+pub fn open_record(record: Record) -> BrowserTab {
+  tab = open_tab("/")
+  tab.add_file("backup.json", "application/json", json.encode(record).bytes)
+  tab.click("Backup")
+  tab.type(css("input[type=file]"), "backup.json")
+  tab.click("Restore")
   tab
 }
 

@@ -179,6 +179,20 @@ fn point_in(fair: Spread, draws: [Draw]) -> Point {
   }
 }
 
+pub type Timing = later | earlier
+
+// A game whose odds rise later than stated can cost her too few wins to show in `verdict`. But her
+// misses at chances that were said to be high give it away.
+pub fn unusual_timing(draws: [Draw], verdict: Verdict) -> Timing? {
+  by_her_chances = judge(gambles_in(draws, :prize)).verdict
+  if by_her_chances == verdict { return none }
+  match by_her_chances {
+    :unusually_low => :later
+    :unusually_high => :earlier
+    :too_early | :fits => none
+  }
+}
+
 pub fn featured_reading(draws: [Draw]) -> Reading {
   gambles = gambles_in(draws, :featured)
   points = running_scores(gambles).map(score => Point {

@@ -159,6 +159,22 @@ test "a guaranteed prize in a pool that shares only its misses doesn't raise her
   ).luckier_than == 0.25
 }
 
+fn timing_in(pool: Pool, outcomes: List<Outcome>) -> (Verdict, Timing?) {
+  history = record_of([pool], [(1, outcomes)]).history()
+  verdict = prize_luck(history).verdict
+  (verdict, unusual_timing(history.draws, verdict))
+}
+
+test "prizes that came late or early in their runs get a note, unless the verdict says as much" {
+  expect timing_in(first, every_nth(82, 410)) == (:fits, some(:later))
+  expect timing_in(first, every_nth(73, 730)) == (:fits, some(:earlier))
+  expect timing_in(first, every_nth(75, 750)) == (:fits, none)
+  expect timing_in(first, every_nth(90, 90)) == (:unusually_low, none)
+  expect timing_in(first, every_nth(10, 40)) == (:unusually_high, none)
+  expect timing_in(first, prizes_on([10, 20, 30, 120], 120)) == (:too_early, some(:later))
+  expect timing_in(first, prizes_on([1, 2, 3, 4, 94], 94)) == (:unusually_high, some(:later))
+}
+
 type ShortLog = List<(Slot, Outcome)> where it.size <= 7
 
 fn played(pools: [Pool], log: [(Slot, Outcome)]) -> History {

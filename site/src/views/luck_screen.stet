@@ -1,7 +1,7 @@
 // Whether the logged results fit the advertised odds.
 import ../app { Layout }
 import ../rules/history { Draw }
-import ../rules/luck { featured_reading, judged_draws, prize_reading }
+import ../rules/luck { featured_reading, judged_draws, prize_reading, unusual_timing }
 import ../rules/pool { Id }
 import ../rules/words
 import ../store
@@ -33,6 +33,11 @@ view LuckScreen(edit pool: Id? = none) at "/luck" in Layout {
     <LuckCard question={:prize} reading={@prizes}/>
     <LuckCard question={:featured} reading={featured_reading(@draws)}/>
   </div>
+  if unusual_timing(@draws, @prizes.luck.verdict) is some(timing) {
+    <p class="alert warning timing">
+      "Your prizes came {timing.name} in their runs than the stated odds suggest."
+    </p>
+  }
   <p class="muted">
     "Luck doesn't even out. A bad streak makes your next draw no better than the rules say. "
     "And at any one time, up to about 1 fair record in 20 looks unusual, so that alone proves nothing."

@@ -1,10 +1,70 @@
 import test_tabs { BrowserTab, css, open_tab }
-import ../helpers { open_sample }
+import ../helpers { open_record, open_sample }
+import ../rules/helpers as logs { misses, prizes_on, record_of, rising }
+import ../rules/odds { Outcome, Rules }
+import ../rules/pool { Carry, HeadStart, Pool }
 
 with test_tabs
 
 fn reading(tab: BrowserTab, card: Str) -> List<Text> {
   tab.texts(css("[aria-label='{card}'] :is(.verdict, .score, .standing p)"))
+}
+
+const first = Pool { id: 1, name: "First", rules: rising }
+
+fn open_luck(pool: Pool, outcomes: List<Outcome>) -> BrowserTab {
+  tab = open_record(record_of([pool], [(1, outcomes)]))
+  tab.click("Luck")
+  tab
+}
+
+test "four prizes in 116 draws are unusually lucky, though the last by itself was slow" {
+  heir = Pool { ..first, name: "Second", carry: Carry { from: 1, counters: [:misses, :losses] } }
+  tab = open_record(
+    record_of([first, heir], [(1, prizes_on([10, 20, 30], 60)), (2, prizes_on([56], 56))])
+  )
+  tab.click("Luck")
+  expect reading(tab, "Drawing a prize") == [
+    "Unusually lucky",
+    "You won 4 prizes in 116 draws, not counting guarantees. The odds predict 1.5.",
+    "Luckier than about 99% of fair players who make the same draws.",
+  ]
+  expect not tab.is_visible(css(".timing"))
+
+  tab.type("Pool to judge", "Second")
+  expect reading(tab, "Drawing a prize") == [
+    "Too early to tell",
+    "You won 1 prize in 56 draws, not counting guarantees. The odds predict 1.1.",
+    "Luckier than about 46% of fair players who make the same draws.",
+  ]
+  expect tab.has_text(css(".timing"), "later")
+}
+
+test "prizes that all beat the ramp get a note, and an ordinary rank" {
+  tab = open_luck(first, prizes_on(List.filled_by(10, run => 73 * (run + 1)), 730))
+  expect reading(tab, "Drawing a prize")[0] == "Fits the stated odds"
+  expect tab.texts(css(".timing"))
+    == ["Your prizes came earlier in their runs than the stated odds suggest."]
+}
+
+test "the chart follows her wins against the fair players' average" {
+  tab = open_luck(Pool { ..first, rules: Rules { base: 50, guarantee: 2 } }, prizes_on([2, 3], 3))
+
+  // They average 0.5, 0.75 and 1.125, and no number of wins is unusual. The scale is 1.05 × 2.375.
+  expect tab.attribute(css("[aria-label='Drawing a prize'] .surplus"), "points")
+    == "0,50 33.33,60.03 66.67,65.04 100,52.51"
+  expect tab.attribute(css("[aria-label='Drawing a prize'] .band"), "points")
+    == "0,39.97 33.33,29.95 66.67,14.91 100,2.38 100,82.58 66.67,75.06 33.33,70.05 0,60.03"
+}
+
+test "nothing is left to chance only if that's so for fair players too" {
+  tab = open_luck(Pool { ..first, head_start: HeadStart { misses: 89 } }, misses(1))
+  expect reading(tab, "Drawing a prize") == ["Nothing has been left to chance"]
+  tab.click("Pools")
+  tab.click("+1 miss in First")
+  tab.click("Save anyway")
+  tab.click("Luck")
+  expect reading(tab, "Drawing a prize")[0] == "Too early to tell"
 }
 
 test "luck in one pool is judged by that pool's draws, without its gift" {
@@ -83,6 +143,8 @@ test "a broken guarantee is reported" {
   expect tab.has_text(css(".broken"), "2 draws broke a guarantee.")
   tab.type("Pool to judge", "Ember Waltz")
   expect reading(tab, "Drawing a prize")[0] == "Too early to tell"
+  expect tab.texts(css(".timing"))
+    == ["Your prizes came later in their runs than the stated odds suggest."]
 }
 
 test "with no draws, there's no verdict" {
