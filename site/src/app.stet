@@ -2,6 +2,7 @@
 import calls { CallError }
 import icons { Icon }
 import router
+import site
 import widgets/dialog
 import widgets/toasts
 import widgets/tooltips
@@ -16,6 +17,9 @@ import ./views/plan_screen
 import ./views/pool_form
 import ./views/pools
 import ./views/spending
+
+// As JavaScript, simulating the fair players for a long log takes ten seconds.
+const config = site.Config { wasm: ["site/src/rules/fair_players"] }
 
 pub view Layout(children: view()) {
   <div class="shell">

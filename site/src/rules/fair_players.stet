@@ -14,7 +14,7 @@ const simulated_players = 10_000
 const max_counted_steps = 50_000_000
 
 // The spread of their wins at the end of each leg. `legs` has the course's draws, in pieces.
-pub fn fair_wins(course: Course, legs: [List<Id>]) -> List<Spread> {
+export fn fair_wins(course: Course, legs: [List<Id>]) -> List<Spread> {
   var totals = List.filled(legs.size, no_wins)
   for part in strands(course, legs) {
     max_cells = max(simulated_players, max_counted_steps / legs.sum(leg => leg.size))

@@ -2,7 +2,7 @@ import test_tabs { BrowserTab, css, open_tab }
 import ../helpers { open_record, open_sample }
 import ../rules/helpers as logs { misses, prizes_on, record_of, rising }
 import ../rules/odds { Outcome, Rules }
-import ../rules/pool { Carry, HeadStart, Pool }
+import ../rules/pool { Carry, HeadStart, Id, Pool }
 
 with test_tabs
 
@@ -149,4 +149,32 @@ test "a broken guarantee is reported" {
 
 test "with no draws, there's no verdict" {
   expect open_tab("/luck").is_visible("There are no draws to judge yet.")
+}
+
+// A prize on every 100th draw, in batches of 50 that go round pools which all share their misses.
+fn long_log(rules: Rules) -> BrowserTab {
+  heir = Pool { ..first, rules, carry: Carry { from: 1, counters: [:misses] } }
+  pools = [Pool { ..first, rules }] + List.filled(29, heir)
+  log = List.filled_by(180, at => (Id(at % 30 + 1), prizes_on([at % 2 * 50], 50)))
+  tab = open_record(record_of(pools, log))
+  tab.click("Luck")
+  tab
+}
+
+test "9,000 draws in 30 pools are ranked within two points, and the same each time" {
+  set_time_limit(120s)
+
+  // This is binomial: 90 of 9,000 at 1%.
+  expect reading(long_log(Rules { base: 1 }), "Drawing a prize") == [
+    "Fits the stated odds",
+    "You won 90 prizes in 9,000 draws, not counting guarantees. The odds predict 90.0.",
+    "Luckier than about 51% of fair players who make the same draws.",
+  ]
+
+  // This guarantee is too far off to change those figures, but makes the log too much to count.
+  tab = long_log(Rules { base: 1, guarantee: 1000 })
+  estimate = reading(tab, "Drawing a prize")
+  expect any share in 49..=53 { estimate[2].contains("about {share}%") }
+  tab.reload()
+  expect reading(tab, "Drawing a prize") == estimate
 }
