@@ -57,8 +57,8 @@ test "for a long log, the bell curve is close to the count" {
   expect (counted.same - estimated.same).abs() < 0.001
 }
 
-// Plays a game that really follows `actual`, and judges it against the advertised rules.
-fn simulated_verdict(actual: Rules, draw_count: Int, seed: u64) -> Verdict {
+// Plays a game that really follows `actual`, and logs it under the advertised rules.
+fn simulated_game(actual: Rules, draw_count: Int, seed: u64) -> History {
   var rng = random.new(seed), history = History([Pool { id: 1, name: "", rules: rising }])
   date = day("2026-03-01")
   for id in 0..draw_count {
@@ -66,17 +66,23 @@ fn simulated_verdict(actual: Rules, draw_count: Int, seed: u64) -> Verdict {
     history.add(Batch { id, pool: 1, date, outcomes: [if is_won { :featured } else { :miss }] })
   }
 
-  judge(gambles_in(history.draws, :prize)).verdict
+  history
 }
 
 test "a fair game is seldom called unusual, and one whose ramp starts late is caught" {
   set_time_limit(120s)
-  fair = List.filled_by(200, seed => simulated_verdict(rising, 600, u64(seed)))
-  expect fair.count(verdict => verdict is :unusually_low | :unusually_high) <= 14
+  fair = List.filled_by(200, seed => simulated_game(rising, 600, u64(seed)))
+  expect fair.count(game => prize_luck(game).verdict is :unusually_low | :unusually_high) <= 14
+  expect fair.count(game => unusual_timing(game.draws, :fits) is not none) <= 14
 
   late = Rules { ..rising, ramp: odds.Ramp { from: 80, step: 6 } }
-  rigged = List.filled_by(50, seed => simulated_verdict(late, 1500, u64(seed)))
-  expect rigged.count(verdict => verdict == :unusually_low) >= 48
+  rigged = List.filled_by(50, seed => simulated_game(late, 1500, u64(seed)))
+  caught = rigged.count(game => {
+    verdict = prize_luck(game).verdict
+    verdict == :unusually_low or unusual_timing(game.draws, verdict) == :later
+  })
+
+  expect caught >= 48
 }
 
 fn prize_luck(history: History, pool: Id? = none) -> Luck { prize_reading(history, pool).luck }

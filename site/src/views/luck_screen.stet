@@ -40,7 +40,7 @@ view LuckScreen(edit pool: Id? = none) at "/luck" in Layout {
   }
   <p class="muted">
     "Luck doesn't even out. A bad streak makes your next draw no better than the rules say. "
-    "And at any one time, up to about 1 fair record in 20 looks unusual, so that alone proves nothing."
+    "And at any one time, each check finds up to about 1 fair record in 20 unusual, so that alone proves nothing."
   </p>
   <section><h2>"Your prizes"</h2><PrizeTable draws={@draws}/></section>
 }
