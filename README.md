@@ -11,7 +11,8 @@ It's written in Stet, whose pages are experimental. It has been tried only in Ch
     stet prove          # proves the claims
     stet release        # writes the site to site/dist
 
-Each screen has its own address, so a host has to answer any other path with index.html.
+Each screen has its own address, so a host has to answer any other path with index.html. Luck uses
+WebAssembly, so a host that sends a content policy should send the one in site/dist/policy.txt.
 
 ## Using it
 
@@ -28,6 +29,37 @@ Choose **Explore a sample** to look around, or **Describe your first pool** to b
 A pool can have a base chance, odds that rise from a given draw, a guarantee, a featured share, a
 featured guarantee after some other prizes, and a gift every so many draws.
 
+## How luck is judged
+
+**Drawing a prize** compares her with fair players who make the same number of draws, in the same
+pools and order, from the same head starts. Their counters move by their own results. For her and
+for them, a win is a prize that wasn't guaranteed.
+
+- "The odds predict" is their average wins. "Luckier than" is the share with fewer wins, plus half
+  of those who tie.
+- The verdict is unusual if under 2.5% of them do as well, or as badly. Otherwise it's too early to
+  tell until five wins are predicted.
+- The chart's line is her wins less their average. Its band is the wins that wouldn't be unusual.
+- With one pool chosen, they start from her counters just before her first draw there. They make all
+  her draws from then on, and only wins in that pool count.
+- A second check holds each of her draws to the chance that it had, which catches odds that rise
+  later than stated. If it finds something unusual that the verdict doesn't, or the opposite of the
+  verdict, a note says that her prizes came later, or earlier, in their runs.
+
+**The figures are exact, up to a limit.** Pools that can change each other's odds are worked out
+together, in a table of their counters' values by the likely numbers of wins. The limit is a table
+of 10,000 cells, or 50 million divided by the number of draws if that's more. That covers 25,000
+draws on one counter of "Rising odds, then a 50/50", or 2,400 of "Flat odds, featured by draw 330".
+It comes much sooner where only the featured prize ends a run, and pools share just one of their
+misses and their featured guarantee.
+
+Past the limit, those pools' wins are estimated from 10,000 simulated players. "Luckier than" is
+then within about two points, which is four standard errors, and is the same each time. The draw
+that crosses the limit can move it either way by that error, whatever its result. With 9,000 draws
+in 30 pools, Luck opened in 0.3 s when exact, and in 1 to 1.7 s when estimated.
+
+**Getting the featured one** holds each prize to the chance that it had of being featured.
+
 ## The rules that it keeps
 
 The rules are in site/src/rules/, which has no views or vars. The proofs are about calls that
@@ -41,12 +73,20 @@ return, so they don't rule out a panic. No proof covers what's drawn: page tests
   that the form turns what's typed into those rules.
 
 **Guaranteed prizes never count as good luck.**
-- Proved: wherever a guaranteed draw falls in the log, the lists of chances that luck is judged on
-  are the same as without it. A prize that was sure to be featured isn't counted as a featured win.
-  Every other result is counted at the chance that it had. Gifts aren't in those lists.
-- Only tested: the percentile and the verdict, against hand-worked answers and simulated fair and
-  unfair games. The percentile treats the chances that she met as fixed, so it's approximate where
-  odds rise.
+- Proved: her wins are just the prizes that she drew in the pools being judged, and could have
+  missed. Wherever a guaranteed draw falls in the log, the lists of chances behind the note and
+  "Getting the featured one" are the same as without it. A prize that was sure to be featured isn't
+  counted as a featured win. Every other result is listed at the chance that it had. Gifts aren't
+  in those lists.
+- Only tested: that fair players' guaranteed prizes aren't wins either, that gifts change no figure,
+  and that a guaranteed prize never raises an exact rank.
+
+**With the same draws from the same start, more wins never rank lower, and the prediction is the same.**
+- Proved: the pools, the draws and the earlier history that fair players are given don't depend on
+  her results, from the first draw that's judged.
+- Only tested: the prediction, the rank and the verdict. They're compared with the whole tree of
+  outcomes for short logs, between players who make the same draws, with worked answers, and on
+  simulated fair and unfair games. Estimates are compared with exact figures.
 
 **Past misses improve the quoted odds only where the rules say so.**
 - Proved: the next draw's chance is the base chance, except on the ramp or at the guarantee, where
@@ -67,7 +107,8 @@ return, so they don't rule out a panic. No proof covers what's drawn: page tests
 
 - A carried counter is shared, so a draw in either pool moves it for both. That covers pools that
   run side by side, as well as one that follows another.
-- A guaranteed draw is left out of luck altogether, whether or not its prize was the featured one.
+- A guaranteed draw wins her nothing, whether or not its prize was the featured one. Fair players
+  still make that draw, and may win on it.
 - If only the featured prize resets the misses, the guarantee gives the featured prize. A gift
   resets nothing but its points.
 - Batches are played by date, and within a day in the order they were logged.
