@@ -64,7 +64,15 @@ fn has_source(pools: [Pool], pool: Pool) -> Bool {
 
 pub fn Record.new() -> Record { Record { next_id: 1 } }
 
-pub fn Record.pool(self, id: Id) -> Pool? { @pools.first_where(pool => pool.id == id) }
+pub fn Record.pool(self, id: Id) -> Pool? {
+  claim if result is some(pool) {
+    pool.id == id and @pools.has(pool)
+  } else {
+    not has_pool(@pools, id)
+  }
+
+  @pools.first_where(pool => pool.id == id)
+}
 
 pub fn Record.history(self) -> History { replay(@pools, @batches) }
 
@@ -96,7 +104,24 @@ pub fn Record.outlook(self, pool: Pool, history: History, wish: Wish, today: tim
 pub const unsaved: Id = 1 << 50
 
 pub fn Record.save_pool(edit self, pool: Pool) -> ignorable Id {
-  claim if fails { identical(self, old self) }
+  spec was = old self
+  spec is_new = pool.id == unsaved
+  spec can_carry = if pool.carry is some(carry) {
+    any source in was.pools { source.id == carry.from and (is_new or source.id < pool.id) }
+  }
+
+  claim succeeds == (can_carry and (is_new or any it in was.pools { it.id == pool.id }))
+  claim if fails { identical(self, was) }
+  claim if succeeds and is_new {
+    result == was.next_id and @pools == was.pools + [Pool { ..pool, id: result }]
+  }
+
+  claim if succeeds and not is_new {
+    result == pool.id and @pools == was.pools.map(it => if it.id == pool.id { pool } else { it })
+  }
+
+  claim identical(self, Record { ..was, pools: @pools, next_id: @next_id })
+  claim @next_id >= was.next_id
 
   id = if pool.id == unsaved { @next_id } else { pool.id }
   saved = Pool { ..pool, id }
@@ -114,9 +139,11 @@ pub fn Record.save_pool(edit self, pool: Pool) -> ignorable Id {
 
 // The pool's batches go with it. Money that was spent stays spent.
 pub fn Record.remove_pool(edit self, id: Id) {
+  claim fails == any pool in old @pools { pool.carry is some(carry) and carry.from == id }
   claim if fails { identical(self, old self) }
   claim if succeeds { @batches == (old @batches).filter(batch => batch.pool != id) }
-  claim @purchases == old @purchases
+  claim if succeeds { @pools == (old @pools).filter(pool => pool.id != id) }
+  claim identical(self, Record { ..old self, pools: @pools, batches: @batches })
 
   if @pools.first_where(pool => pool.carry?.from == id) is some(heir) {
     fail Refusal.carried_on(heir.name)
@@ -127,7 +154,22 @@ pub fn Record.remove_pool(edit self, id: Id) {
 }
 
 pub fn Record.save_batch(edit self, batch: Batch) {
-  claim if fails { identical(self, old self) }
+  spec was = old self
+  spec is_new = batch.id == unsaved
+  claim succeeds
+    == ((any pool in was.pools { pool.id == batch.pool })
+      and (is_new or any it in was.batches { it.id == batch.id }))
+  claim if fails { identical(self, was) }
+  claim if succeeds and is_new {
+    @batches == was.batches + [Batch { ..batch, id: was.next_id }]
+  }
+
+  claim if succeeds and not is_new {
+    @batches == was.batches.map(it => if it.id == batch.id { batch } else { it })
+  }
+
+  claim identical(self, Record { ..was, batches: @batches, next_id: @next_id })
+  claim @next_id >= was.next_id
 
   if not has_pool(@pools, batch.pool) { fail Refusal.pool_gone }
   if batch.id == unsaved {
@@ -139,12 +181,33 @@ pub fn Record.save_batch(edit self, batch: Batch) {
   }
 }
 
-pub fn Record.remove_batch(edit self, id: Id) { @batches.retain(batch => batch.id != id) }
+pub fn Record.remove_batch(edit self, id: Id) {
+  claim @batches == (old @batches).filter(batch => batch.id != id)
+  claim identical(self, Record { ..old self, batches: @batches })
+
+  @batches.retain(batch => batch.id != id)
+}
 
 // A purchase that goes over the limit is still recorded, since it did happen.
 pub fn Record.save_purchase(edit self, purchase: Purchase) {
-  claim if fails { identical(self, old self) }
+  spec was = old self
+  spec is_new = purchase.id == unsaved
   claim if purchase.id == unsaved { never fails }
+  claim if not is_new {
+    succeeds == any it in was.purchases { it.id == purchase.id }
+  }
+
+  claim if fails { identical(self, was) }
+  claim if is_new {
+    @purchases == was.purchases + [Purchase { ..purchase, id: was.next_id }]
+  }
+
+  claim if not is_new {
+    @purchases == was.purchases.map(it => if it.id == purchase.id { purchase } else { it })
+  }
+
+  claim identical(self, Record { ..was, purchases: @purchases, next_id: @next_id })
+  claim @next_id >= was.next_id
 
   if purchase.id == unsaved {
     @purchases.push(Purchase { ..purchase, id: @next_id })
@@ -156,5 +219,8 @@ pub fn Record.save_purchase(edit self, purchase: Purchase) {
 }
 
 pub fn Record.remove_purchase(edit self, id: Id) {
+  claim @purchases == (old @purchases).filter(purchase => purchase.id != id)
+  claim identical(self, Record { ..old self, purchases: @purchases })
+
   @purchases.retain(purchase => purchase.id != id)
 }
