@@ -103,6 +103,12 @@ pub fn Record.outlook(self, pool: Pool, history: History, wish: Wish, today: tim
 // An item that has this id is new, and gets an id of its own when it's saved.
 pub const unsaved: Id = 1 << 50
 
+// No player's ids get anywhere near `unsaved`. If one reached it, a correction would make a copy.
+pub fn read_backup(text: Str) -> Record? {
+  record = try json.try_decode<Record>(text)
+  if record.next_id < unsaved / 2 { record } else { none }
+}
+
 pub fn Record.save_pool(edit self, pool: Pool) -> ignorable Id {
   spec was = old self
   spec is_new = pool.id == unsaved

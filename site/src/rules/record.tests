@@ -53,3 +53,24 @@ test "a record reads back, and one that's been damaged doesn't" {
   expect json.try_decode<Record>(text.replace(`"id":4`, `"id":3`)) is none
   expect json.try_decode<Record>("\{}") is none
 }
+
+test "a backup is refused if a new item would be given the id that means it's unsaved" {
+  expect read_backup(`{"next_id": 1125899906842624}`) is none
+  expect read_backup(`{"next_id": 1125899906842623}`) is none
+  expect read_backup(`{"next_id": 1000000}`) is not none
+}
+
+test "a backup keeps all that was entered" (
+  pool: Pool,
+  batch: Batch,
+  purchase: Purchase,
+  limit: Limit,
+  currency: Currency,
+) {
+  var record = two_pools()
+  id = record.save_pool(Pool { ..pool, id: unsaved, carry: none })
+  record.save_batch(Batch { ..batch, id: unsaved, pool: id })
+  record.save_purchase(Purchase { ..purchase, id: unsaved })
+  (record.limit, record.currency) = (limit, currency)
+  expect read_backup(json.encode(record)) == record
+}

@@ -7,7 +7,7 @@ import uploads
 import widgets/dialog
 import widgets/menus
 import widgets/toasts
-import ../rules/record { Record }
+import ../rules/record { Record, read_backup }
 import ../store
 
 pub view BackupMenu() {
@@ -38,7 +38,7 @@ action restore(file: File) {
 
   text = await Files.read_text(file)
   menus.close_popover()
-  restored = json.try_decode<Record>(text else "") else {
+  restored = read_backup(text else "") else {
     toasts.show("That file isn't a backup from this page, or it's damaged.", kind: :error)
     return
   }
