@@ -1,6 +1,7 @@
 // Plays the log through the rules. No counter is ever saved: each is worked out from the first
 // draw on, so correcting an old batch corrects everything after it.
 import time
+import ./counting { are_left_by, is_played_by_the_rules }
 import ./odds { Counters, Odds, Outcome }
 import ./pool { Id, Pool, position_of }
 import ./tally { Tally }
@@ -29,6 +30,9 @@ pub type History {
   pub readonly draws: List<Draw>,
 }
   claim @tally.misses.homes.size == @pools.size
+  // However it was made, its counters and each draw's odds are those that the rules give.
+  claim @tally.is_after(@pools, @draws)
+  claim is_played_by_the_rules(@pools, @draws)
 
 pub fn History.new(pools: [Pool]) -> History {
   claim result.pools == pools and result.tally == Tally(pools) and result.draws.is_empty()
@@ -36,10 +40,15 @@ pub fn History.new(pools: [Pool]) -> History {
   History { pools, tally: Tally(pools), draws: [] }
 }
 
-pub fn History.counters(self, pool: Id) -> Counters { @tally.of(position_of(@pools, pool)) }
+pub fn History.counters(self, pool: Id) -> Counters {
+  claim are_left_by(result, @pools, @draws, pool)
+
+  @tally.of(position_of(@pools, pool))
+}
 
 fn History.add_draw(edit self, batch: Id, at: Size, outcome: Outcome) {
   require at < @pools.size
+  proved require @pools.find_where(pool => pool.id == @pools[at].id) == at
   spec rules = (old @pools)[at].rules
   spec counters = (old @tally).of(at)
   claim @pools == old @pools

@@ -1,5 +1,7 @@
 // The counters of all the pools at one moment, and how they carry from pool to pool. Here a pool is
 // known by its position in the list of pools.
+import ./counting { home_of, stand_after }
+import ./history { Draw }
 import ./odds { Counters }
 import ./pool { Counter, Pool }
 
@@ -33,6 +35,11 @@ pub fn Column.new(pools: [Pool], counter: Counter) -> Column {
     }
   }
 
+  claim every at in 0..pools.size {
+    result.homes[at] == home_of(pools, at, counter)
+      and result.get(at) == pools[home_of(pools, at, counter)].head_start.of(counter)
+  }
+
   var homes = List<Size>()
   for at in 0..pools.size {
     homes.push(if source_of(pools, at, counter) is some(source) { homes[source] } else { at })
@@ -54,7 +61,18 @@ pub type Tally {
 }
   claim @misses.homes.size == @losses.homes.size == @points.homes.size
 
+// Whether this has every pool's counters as the log leaves them, shared as the pools' rules say.
+pub spec fn Tally.is_after(self, pools: [Pool], log: [Draw]) -> Bool {
+  @misses.homes.size == pools.size and every at in 0..pools.size {
+    stand_after(@of(at), pools, log, at)
+      and @misses.homes[at] == home_of(pools, at, :misses)
+      and @losses.homes[at] == home_of(pools, at, :losses)
+      and @points.homes[at] == home_of(pools, at, :points)
+  }
+}
+
 pub fn Tally.new(pools: [Pool]) -> Tally {
+  claim result.is_after(pools, [])
   claim result.misses == Column(pools, :misses)
   claim result.losses == Column(pools, :losses)
   claim result.points == Column(pools, :points)
