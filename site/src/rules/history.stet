@@ -82,7 +82,19 @@ fn History.add_draw(edit self, batch: Id, at: Size, outcome: Outcome) {
   @tally.set(at, pool.rules.after(before, outcome))
 }
 
+// What the player entered about some draws: the batch, the pool and the outcome of each.
+pub spec fn as_entered(draws: [Draw]) -> [(Id, Id, Outcome)] {
+  draws.map(draw => (draw.batch, draw.pool, draw.outcome))
+}
+
+pub spec fn Batch.entries(self) -> [(Id, Id, Outcome)] {
+  @outcomes.map(outcome => (@id, @pool, outcome))
+}
+
 pub fn History.add(edit self, batch: Batch) {
+  claim @pools == old @pools and (old @draws).is_prefix_of(@draws)
+  claim as_entered(@draws) == as_entered(old @draws) + batch.entries()
+
   at = position_of(@pools, batch.pool)
   for outcome in batch.outcomes { @add_draw(batch.id, at, outcome) }
 }
@@ -99,16 +111,36 @@ pub fn History.draws_by_batch(self) -> Map<Id, List<Draw>> {
 }
 
 // Batches are played by date, and within a day in the order in which they were logged.
-pub fn Batch.order(self) -> (Int, Int) { (@date.day_number(), @id) }
+fn Batch.order(self) -> (Int, Int) { (@date.day_number(), @id) }
+
+pub spec fn Batch.comes_before(self, other: Batch) -> Bool {
+  @date < other.date or (@date == other.date and @id < other.id)
+}
+
+pub fn in_order(batches: [Batch]) -> List<Batch> {
+  claim is_permutation(result, batches)
+  claim every at in 1..result.size { not result[at].comes_before(result[at - 1]) }
+
+  batches.sorted_by(batch => batch.order())
+}
+
+pub spec fn entries_of(batches: [Batch]) -> [(Id, Id, Outcome)] {
+  batches.flat_map(batch => batch.entries())
+}
 
 pub fn replay(pools: [Pool], batches: [Batch]) -> History {
+  claim result.pools == pools and as_entered(result.draws) == entries_of(in_order(batches))
+
   var history = History(pools)
-  for batch in batches.sorted_by(batch => batch.order()) { history.add(batch) }
+  for batch in in_order(batches) { history.add(batch) }
 
   history
 }
 
 // The history as it stood just before `batch`, which may be a new one or a corrected one.
 pub fn replay_before(pools: [Pool], batches: [Batch], batch: Batch) -> History {
+  spec earlier = batches.filter(other => other.id != batch.id and other.comes_before(batch))
+  claim result.pools == pools and as_entered(result.draws) == entries_of(in_order(earlier))
+
   replay(pools, batches.filter(other => other.id != batch.id and other.order() < batch.order()))
 }

@@ -2,7 +2,8 @@
 import json { Json }
 import time
 import ./budget { Limit, Purchase }
-import ./history { Batch, Draw, History, replay, replay_before }
+import ./counting { are_left_by, follows }
+import ./history { Batch, Draw, History, as_entered, entries_of, in_order, replay, replay_before }
 import ./odds { Counters, Outcome }
 import ./plan { Outlook, Wish }
 import ./pool { Id, Pool }
@@ -74,12 +75,25 @@ pub fn Record.pool(self, id: Id) -> Pool? {
   @pools.first_where(pool => pool.id == id)
 }
 
-pub fn Record.history(self) -> History { replay(@pools, @batches) }
+pub fn Record.history(self) -> History {
+  claim result.pools == @pools and as_entered(result.draws) == entries_of(in_order(@batches))
+
+  replay(@pools, @batches)
+}
 
 // What a batch would do if it were saved, at its own place in the log.
 pub data Preview { before: Counters, draws: List<Draw>, after: Counters }
 
 pub fn Record.preview(self, batch: Batch) -> Preview? {
+  spec earlier = replay_before(@pools, @batches, batch).draws
+  claim (result is none) == every pool in @pools { pool.id != batch.pool }
+  claim if result is some(preview) {
+    as_entered(preview.draws) == batch.entries()
+      and are_left_by(preview.before, @pools, earlier, batch.pool)
+      and are_left_by(preview.after, @pools, earlier + preview.draws, batch.pool)
+      and every at, draw in preview.draws { follows(draw, @pools, earlier + preview.draws[..at]) }
+  }
+
   if not has_pool(@pools, batch.pool) { return none }
   var history = replay_before(@pools, @batches, batch)
   before = history.counters(batch.pool)

@@ -1,4 +1,4 @@
-import ./helpers { day, misses, rising }
+import ./helpers { Slot, SmallPool, day, misses, rising, small_pools }
 import ./pool { Carry }
 
 const first = Pool { id: unsaved, name: "First", rules: rising }
@@ -73,4 +73,29 @@ test "a backup keeps all that was entered" (
   record.save_purchase(Purchase { ..purchase, id: unsaved })
   (record.limit, record.currency) = (limit, currency)
   expect read_backup(json.encode(record)) == record
+}
+
+type FewOutcomes = List<Outcome> where 1 <= it.size <= 4
+data SmallBatch { pool: Slot, day: Slot, outcomes: FewOutcomes }
+
+fn SmallBatch.batch(self, id: Id) -> Batch {
+  Batch { id, pool: @pool, date: day("2026-03-0{@day + 1}"), outcomes: @outcomes }
+}
+
+test "a new or corrected batch does just what its preview showed" (
+  small: (SmallPool, SmallPool, SmallPool),
+  log: List<SmallBatch>,
+  entered: SmallBatch,
+  corrects: Slot?,
+) {
+  var record = Record { pools: small_pools([small.0, small.1, small.2]), next_id: 3 }
+  for logged in log { record.save_batch(logged.batch(unsaved)) }
+
+  original = if corrects is some(at) { record.batches.get(at)?.id } else { none }
+  id = original else record.next_id
+  batch = entered.batch(original else unsaved)
+  preview = record.preview(batch) else panic("its pool is there")
+  record.save_batch(batch)
+  saved = record.history().draws.filter(draw => draw.batch == id)
+  expect saved == preview.draws.map(draw => Draw { ..draw, batch: id })
 }

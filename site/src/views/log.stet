@@ -4,7 +4,7 @@ import locale
 import time
 import extra/data_table { DataTable }
 import ../app { Layout }
-import ../rules/history { Batch, Draw }
+import ../rules/history { Batch, Draw, in_order }
 import ../rules/pool { Id }
 import ../rules/words
 import ../store
@@ -18,8 +18,8 @@ Row is fields.Fields
 
 live draws_by_batch = store.history.draws_by_batch()
 
-live in_order = store.record.batches.sorted_by(batch => batch.order())
-live rows = List.filled_by(@in_order.size, at => row_for(@in_order[at], at + 1))
+live batches = in_order(store.record.batches)
+live rows = List.filled_by(@batches.size, at => row_for(@batches[at], at + 1))
 
 fn row_for(batch: Batch, number: Int) -> Row {
   pool = store.record.pool(batch.pool) else panic("a record keeps the pool of every batch")
