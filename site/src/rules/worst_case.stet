@@ -1,6 +1,8 @@
 // The most draws that the featured prize can take, if the game keeps its rules.
 import ./odds { Counters, Outcome, Rules, certain }
 
+part proofs/worst_case
+
 pub const max_copies = 7
 pub type Copies = Int where 1 <= it <= max_copies
 
@@ -21,6 +23,19 @@ pub fn certain_draw(rules: Rules) -> Int? {
   gap = (certain - rules.base).units
   by_ramp = rules.ramp.map(ramp => ramp.from - 1 + gap.ceil_div(ramp.step.units))
   tighter(by_ramp, rules.guarantee)
+}
+
+// The most draws until a prize of any kind, or none if there may never be one.
+pub fn draws_until_prize(rules: Rules, counters: Counters) -> Int? {
+  claim if result is some(draws) { draws >= 1 }
+  claim every later: Size {
+    if later >= counters.misses {
+      (rules.prize_chance(later) == 100)
+        == (result is some(draws) and later - counters.misses + 1 >= draws)
+    }
+  }
+
+  max(1, (try certain_draw(rules)) - counters.misses)
 }
 
 // How many more other prizes can come before the featured one.
@@ -87,8 +102,29 @@ pub fn draws_for_gifts(rules: Rules, counters: Counters, count: Int) -> Int? {
   max(count, count * (try rules.gift_every) - counters.points)
 }
 
+spec fn is_sure(rules: Rules, counters: Counters, given: Int, drawn: Int, within: Int) -> Bool {
+  draws_for_gifts(rules, counters, given) is some(by_gift)
+    and by_gift <= within
+    and draws_for_drawn(rules, counters, drawn) is some(by_draw)
+    and by_draw <= within
+}
+
 // The most draws until the player has `copies` of the featured prize, whether drawn or given.
 pub fn worst_case_draws(rules: Rules, counters: Counters, copies: Copies) -> Int? {
+  // It's the soonest that any mix of gifts and drawn prizes is sure to be enough.
+  claim if result is some(worst) {
+    worst >= 1
+      and any given in 0..=copies { is_sure(rules, counters, given, copies - given, worst) }
+  }
+
+  claim every given in 0..=copies {
+    every draws: Int {
+      if is_sure(rules, counters, given, copies - given, draws) {
+        result is some(worst) and worst <= draws
+      }
+    }
+  }
+
   var worst: Int? = none
   for given in 0..=copies {
     by_gift = draws_for_gifts(rules, counters, given) else continue

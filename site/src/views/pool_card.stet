@@ -4,7 +4,7 @@ import locale
 import ../rules/odds { certain }
 import ../rules/pool { Counter, Pool }
 import ../rules/words
-import ../rules/worst_case { certain_draw, worst_case_draws }
+import ../rules/worst_case { draws_until_prize, worst_case_draws }
 import ../store
 import ./batch_form
 import ./dial { Dial }
@@ -38,9 +38,7 @@ pub view PoolCard(pool: Pool) {
             {words.percent(@next.featured)}
           </Fact>
         }
-        <Fact label="Prize drawn within">
-          {within(certain_draw(pool.rules).map(draw => max(1, draw - @counters.misses)))}
-        </Fact>
+        <Fact label="Prize drawn within">{within(draws_until_prize(pool.rules, @counters))}</Fact>
         <Fact label="Featured prize within">
           {within(worst_case_draws(pool.rules, @counters, 1))}
         </Fact>
