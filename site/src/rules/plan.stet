@@ -84,9 +84,11 @@ pub fn Outlook.plan(self, willing: Amount) -> Plan {
   claim every pack in result.basket { @prices.packs.has(pack) }
 
   // The chance that's quoted is for draws that she'd really have.
-  claim result.draws <= @wish.in_hand + bought
+  claim result.draws == min(@wish.in_hand + bought, @horizon())
   claim identical(result.chance, @chances[result.draws])
-  claim result.is_guaranteed == (@worst_draws is some(worst) and @wish.in_hand + bought >= worst)
+
+  // It's called certain just when the draws that are quoted cover the worst case.
+  claim result.is_guaranteed == (@worst_draws is some(worst) and result.draws >= worst)
 
   // No other choice of packs within the budget gives more of the draws that she could use.
   claim every more in result.draws + 1..=@horizon() {
@@ -96,9 +98,8 @@ pub fn Outlook.plan(self, willing: Amount) -> Plan {
 
   useful = max(0, @horizon() - @wish.in_hand)
   basket = @prices.basket(@prices.affordable(min(willing, @allowance), useful))
-  total = @wish.in_hand + draws_in(basket)
-  draws = min(total, @horizon())
-  is_guaranteed = @worst_draws is some(worst) and total >= worst
+  draws = min(@wish.in_hand + draws_in(basket), @horizon())
+  is_guaranteed = @worst_draws is some(worst) and draws >= worst
   Plan { allowance: @allowance, basket, draws, chance: @chances[draws], is_guaranteed }
 }
 

@@ -131,3 +131,23 @@ test "the chart shades the draws in hand, and then those that are bought" {
   expect tab.attribute(css("polygon.in-hand"), "points")?.ends_with(" 25,100 0,100") == true
   expect tab.attribute(css("polygon.bought"), "points")?.ends_with(" 90.63,100 25,100") == true
 }
+
+test "a guarantee that's further off than a plan looks isn't shown as 100%" {
+  tab = open_tab("/plan")
+  tab.store(
+    :local,
+    "record",
+    """
+      \{"next_id": 2, "limit": \{"amount": 9000}, "pools": [\{"id": 1, "name": "Long",
+      "rules": \{"base": 0.0001, "guarantee": 1000, "featured_share": 50, "loss_limit": 5},
+      "head_start": \{"misses": 990}, "packs": [\{"draws": 100, "price": 100}]}]}
+      """,
+  )
+  tab.type("Draws in hand", "50")
+
+  // The last pack takes her past the worst case. But 5,000 draws nearly always give just five
+  // 50/50s, and that's 1 − 0.5⁵.
+  expect worst_case(tab)[0] == "5,010 draws, costing $5,000.00"
+  expect headline(tab) == "96.8% chance of the featured prize within 5,000 draws, for $5,000.00"
+  expect tab.has_text(css(".headline"), "A plan looks no further ahead than this.")
+}
