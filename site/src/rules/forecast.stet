@@ -1,7 +1,7 @@
 // The chance of having the featured prize after each number of draws. It follows every way that
 // the draws could go, so there's no sampling and no luck in the answer.
-import ./odds { Counters, Rules, fraction }
-import ./worst_case { Copies, certain_draw, draws_for_gifts }
+import ./odds { Counters, Outcome, Rules, fraction }
+import ./worst_case { Copies, certain_draw, draws_for_gifts, has_room_for }
 
 // Keeps only as much of the counters as the odds depend on. Points never change the odds.
 pub fn relevant(rules: Rules, counters: Counters) -> Counters {
@@ -13,6 +13,13 @@ pub fn relevant(rules: Rules, counters: Counters) -> Counters {
     misses: min(counters.misses, last_change - 1),
     losses: min(counters.losses, rules.loss_limit else 0),
   }
+}
+
+// What's dropped can't come to matter after a later draw, either.
+pub proof fn what_is_dropped_never_matters(rules: Rules, counters: Counters, outcome: Outcome) {
+  require has_room_for(counters, 1)
+  claim relevant(rules, rules.after(relevant(rules, counters), outcome))
+    == relevant(rules, rules.after(counters, outcome))
 }
 
 // Where one draw leads from some state of the counters. A state is known by its number.
@@ -91,6 +98,14 @@ fn in_a_row(first: [F64], second: [F64]) -> List<F64> {
 
 // For each number of draws from 0 to `horizon`, the chance of having at least `copies` by then.
 pub fn chances(rules: Rules, counters: Counters, copies: Copies, horizon: Size) -> List<F64> {
+  claim result.size == horizon + 1
+
+  // What no rule counts is dropped here, so that it can't reach the answer.
+  start = Counters { ..relevant(rules, counters), points: counters.points }
+  chances_from(rules, start, copies, horizon)
+}
+
+fn chances_from(rules: Rules, counters: Counters, copies: Copies, horizon: Size) -> List<F64> {
   var by_draw = List.filled(horizon + 1, 0.0)
   var ends_at = waits(rules, counters, horizon)
   later_waits = if copies > 1 { waits(rules, Counters {}, horizon) } else { [] }
@@ -113,4 +128,18 @@ pub fn chances(rules: Rules, counters: Counters, copies: Copies, horizon: Size) 
   }
 
   by_draw
+}
+
+// Misses and losses change a forecast only through a rule that counts them.
+pub proof fn history_is_worthless_without_a_rule(
+  rules: Rules,
+  one: Counters,
+  another: Counters,
+  copies: Copies,
+  horizon: Size,
+) {
+  require one.misses == another.misses or (rules.ramp is none and rules.guarantee is none)
+  require one.losses == another.losses or rules.loss_limit is none
+  require one.points == another.points
+  claim identical(chances(rules, one, copies, horizon), chances(rules, another, copies, horizon))
 }

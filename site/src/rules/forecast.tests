@@ -1,4 +1,5 @@
 import ./helpers { Few, SmallRules, rising }
+import ./presets { Preset }
 
 test "flat odds give the same forecast after any number of misses" {
   rules = Rules { base: 3, featured_share: 25 }
@@ -44,5 +45,45 @@ test "the forecast agrees with the whole tree of outcomes" (
   counters = Counters { misses: misses - 1, losses: losses - 1, points: (points - 1) * 3 }
   for draws, chance in chances(small.rules(), counters, copies, 6) {
     expect chance.is_near(tree_chance(small.rules(), counters, copies, draws), 1e-12)
+  }
+}
+
+// Follows the share of players at each value of the whole counters, and drops or caps nothing.
+fn followed_chances(rules: Rules, start: Counters, copies: Int, horizon: Size) -> List<F64> {
+  var waiting = Map<(Counters, Int), F64>(), by_draw: List<F64> = [0.0]
+  waiting[(start, copies)] = 1.0
+  for _ in 0..horizon {
+    var next = Map<(Counters, Int), F64>()
+    for (counters, needed), share in waiting {
+      prize = F64(rules.odds(counters).prize.units) / 1e6
+      featured = prize * F64(rules.odds(counters).featured.units) / 1e6
+      ways = [
+        (Outcome.miss, 1.0 - prize),
+        (Outcome.featured, featured),
+        (Outcome.other, prize - featured),
+      ]
+      for (outcome, chance) in ways {
+        left = needed - [outcome == :featured, rules.earns_gift(counters)].count(it => it)
+        if left > 0 and chance > 0.0 {
+          next.get_or_insert((rules.after(counters, outcome), left), 0.0) += share * chance
+        }
+      }
+    }
+
+    by_draw.push(1.0 - next.values().sum())
+    waiting = next
+  }
+
+  by_draw
+}
+
+test "over long runs of each preset, the forecast agrees with following every player" {
+  set_time_limit(120s)
+  rules = each(Preset.all).rules()
+  copies = each(1, 3)
+  counters = Counters { misses: each(40, 260), losses: 1, points: 150 }
+  followed = followed_chances(rules, counters, copies, 100)
+  for draws, chance in chances(rules, counters, copies, 100) {
+    expect chance.is_near(followed[draws], 1e-10)
   }
 }

@@ -3,10 +3,10 @@ import time
 import ./budget { Limit, Purchase }
 import ./forecast
 import ./money { Amount, Money, Pack }
-import ./odds { Counters }
+import ./odds { Counters, Outcome }
 import ./pool { Pool }
-import ./shop { Prices, cents_in, draws_in, price_of }
-import ./worst_case { Copies, worst_case_draws }
+import ./shop { Prices, cents_in, draws_in, no_basket_is_cheaper, price_of }
+import ./worst_case { Copies, can_happen, copies_in, has_room_for, worst_case_draws }
 
 // No plan looks further ahead than this, which keeps the page quick.
 pub const max_planned_draws = 5000
@@ -32,11 +32,24 @@ pub type Outlook {
   prices: Prices,
 }
   claim @chances.size > 0
+  // It looks as far as the worst case, if a plan can, and has a price for all that it looks at.
+  claim if @worst_draws is some(worst) { @chances.size - 1 == min(worst, max_planned_draws) }
+  claim if @worst_draws is some(worst) and not @prices.packs.is_empty() {
+    @prices.most_draws() == min(worst, max_priced_draws)
+  }
+  claim @prices.packs.is_empty() or @prices.most_draws() >= @chances.size - 1
+
+// Whether its worst case, its chances and its packs are all those of this wish, in this pool, from
+// these counters.
+pub spec fn Outlook.is_for(self, pool: Pool, counters: Counters, wish: Wish) -> Bool {
+  @wish == wish
+    and @prices.packs == pool.packs
+    and @worst_draws == worst_case_draws(pool.rules, counters, wish.copies)
+    and identical(@chances, forecast.chances(pool.rules, counters, wish.copies, @horizon()))
+}
 
 pub fn Outlook.new(pool: Pool, counters: Counters, wish: Wish, allowance: Amount) -> Outlook {
-  claim result.allowance == allowance and result.wish == wish and result.prices.packs == pool.packs
-  claim result.worst_draws == worst_case_draws(pool.rules, counters, wish.copies)
-  claim pool.packs.is_empty() or result.prices.most_draws() >= result.horizon()
+  claim result.allowance == allowance and result.is_for(pool, counters, wish)
 
   worst_draws = worst_case_draws(pool.rules, counters, wish.copies)
   prices = Prices(pool.packs, (worst_draws else max_planned_draws).clamp(0, max_priced_draws))
@@ -52,8 +65,15 @@ pub fn Outlook.horizon(self) -> Size { @chances.size - 1 }
 
 pub fn Outlook.worst_case(self) -> WorstCase? {
   claim (result is none) == (@worst_draws is none)
+  claim if result is some(worst) { worst.draws == @worst_draws }
   claim if result is some(worst) and worst.cost is some(cost) {
-    worst.draws == @worst_draws and cost == @prices.cost(max(0, worst.draws - @wish.in_hand))
+    cost == @prices.cost(max(0, worst.draws - @wish.in_hand))
+  }
+
+  // It goes unpriced only if there are draws to buy, and either no packs or too many draws.
+  claim if result is some(worst) and worst.cost is none {
+    worst.draws > @wish.in_hand
+      and (@prices.packs.is_empty() or worst.draws - @wish.in_hand > max_priced_draws)
   }
 
   draws = try @worst_draws
@@ -90,15 +110,18 @@ pub fn Outlook.plan(self, willing: Amount) -> Plan {
   // It's called certain just when the draws that are quoted cover the worst case.
   claim result.is_guaranteed == (@worst_draws is some(worst) and result.draws >= worst)
 
+  // She isn't told to pay more than her draws need cost.
+  claim cents_in(result.basket) == @prices.cost(max(0, result.draws - @wish.in_hand)).units
+
   // No other choice of packs within the budget gives more of the draws that she could use.
   claim every more in result.draws + 1..=@horizon() {
-    more - @wish.in_hand > @prices.most_draws()
-      or @prices.cost(more - @wish.in_hand) > min(willing, @allowance)
+    @prices.packs.is_empty() or @prices.cost(more - @wish.in_hand) > min(willing, @allowance)
   }
 
   useful = max(0, @horizon() - @wish.in_hand)
   basket = @prices.basket(@prices.affordable(min(willing, @allowance), useful))
   draws = min(@wish.in_hand + draws_in(basket), @horizon())
+  proof no_basket_is_cheaper(@prices, max(0, draws - @wish.in_hand), basket)
   is_guaranteed = @worst_draws is some(worst) and draws >= worst
   Plan { allowance: @allowance, basket, draws, chance: @chances[draws], is_guaranteed }
 }
@@ -114,4 +137,21 @@ pub proof fn no_plan_exceeds_the_limit(
 
   spec spent = limit.spent(purchases, today).units
   claim plan.basket.is_empty() or spent + cents_in(plan.basket) <= limit.amount.units
+}
+
+// If she's told that a plan is certain, no luck can leave her short after the draws that it quotes.
+pub proof fn a_certain_plan_never_falls_short(
+  outlook: Outlook,
+  pool: Pool,
+  counters: Counters,
+  willing: Amount,
+  run: [Outcome],
+) {
+  require outlook.is_for(pool, counters, outlook.wish)
+  require has_room_for(counters, run.size) and can_happen(pool.rules, counters, run)
+  claim if outlook.plan(willing) returns plan and plan.is_guaranteed and run.size == plan.draws {
+    copies_in(pool.rules, counters, run) >= outlook.wish.copies
+  }
+
+  worst_case.the_worst_case_is_never_exceeded(pool.rules, counters, outlook.wish.copies, run)
 }

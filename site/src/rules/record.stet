@@ -110,6 +110,7 @@ pub fn Preview.count(self, outcome: Outcome) -> Size {
 
 pub fn Record.outlook(self, pool: Pool, history: History, wish: Wish, today: time.Date) -> Outlook {
   claim result.allowance == @limit.left(@purchases, today)
+  claim result.is_for(pool, history.counters(pool.id), wish)
 
   Outlook(pool, history.counters(pool.id), wish, @limit.left(@purchases, today))
 }

@@ -1,12 +1,12 @@
 // Shows that `worst_case_draws` is exact, by following whole runs of draws through the rules.
 part of worst_case
 
-spec fn has_room_for(counters: Counters, draws: Int) -> Bool {
+pub spec fn has_room_for(counters: Counters, draws: Int) -> Bool {
   max(counters.misses, max(counters.losses, counters.points)) + draws < 1 << 56
 }
 
 // Whether the game can give these outcomes in a row, without breaking a guarantee.
-spec fn can_happen(rules: Rules, counters: Counters, run: [Outcome]) -> Bool {
+pub spec fn can_happen(rules: Rules, counters: Counters, run: [Outcome]) -> Bool {
   require has_room_for(counters, run.size)
 
   first = run.first() else return true
@@ -22,7 +22,7 @@ spec fn gifts_in(rules: Rules, counters: Counters, run: [Outcome]) -> Int {
     + if rules.earns_gift(counters) { 1 } else { 0 }
 }
 
-spec fn copies_in(rules: Rules, counters: Counters, run: [Outcome]) -> Int {
+pub spec fn copies_in(rules: Rules, counters: Counters, run: [Outcome]) -> Int {
   require has_room_for(counters, run.size)
 
   run.count_of(:featured) + gifts_in(rules, counters, run)
