@@ -12,18 +12,47 @@ pub fn percent(value: Percent) -> Text {
 
 // A worked-out chance. It's rounded down, and only a guarantee is ever shown as 100%.
 pub fn chance(fraction: F64, is_guaranteed: Bool) -> Text {
+  claim (result == "100%") == is_guaranteed
+  claim if not is_guaranteed {
+    tenths = whole_tenths(fraction)
+    if tenths == 0 and fraction > 0.0 { result == "under 0.1%" } else { spells(result, tenths) }
+  }
+
   if is_guaranteed { return "100%" }
   tenths = whole_tenths(fraction)
-  if tenths == 0 and fraction > 0.0 { "under 0.1%" } else { percent(Percent.units(tenths * 1000)) }
+  if tenths == 0 and fraction > 0.0 { "under 0.1%" } else { in_tenths(tenths) }
 }
 
 // What a chance that's shown leaves of 100%.
 pub fn risk(fraction: F64) -> Text {
-  percent(Percent.units((1000 - whole_tenths(fraction)) * 1000))
+  claim spells(result, 1000 - whole_tenths(fraction))
+
+  in_tenths(1000 - whole_tenths(fraction))
 }
 
 // Without the nudge, a float's error could turn 50% into 49.9%.
-fn whole_tenths(fraction: F64) -> Int { (fraction * 1000.0 + 1e-9).floor().to_int_clamped(0, 999) }
+fn whole_tenths(fraction: F64) -> Int {
+  claim 0 <= result <= 999
+  claim if 0.0 <= fraction <= 1.0 {
+    F64(result) <= fraction * 1000.0 + 2e-9
+      and (result == 999 or fraction * 1000.0 < F64(result) + 1.0)
+  }
+
+  (fraction * 1000.0 + 1e-9).floor().to_int_clamped(0, 999)
+}
+
+fn in_tenths(tenths: Int) -> Text {
+  if tenths % 10 == 0 { "{tenths / 10}%" } else { "{tenths / 10}.{tenths % 10}%" }
+}
+
+// Whether a reader would take `text` for this many tenths of a percent.
+spec fn spells(text: Str, tenths: Int) -> Bool {
+  any digit in 0..=9 {
+    whole = (tenths - digit) / 10
+    whole * 10 + digit == tenths
+      and text == if digit == 0 { "{whole}%" } else { "{whole}.{digit}%" }
+  }
+}
 
 pub fn draws(count: Int) -> Text { count.with_noun("draw", "draws") }
 

@@ -9,6 +9,23 @@ test "a chance is never rounded up, least of all to a guarantee" {
   expect chance(0.0004, false) == "under 0.1%" and chance(0.0, false) == "0%"
 }
 
+test "every tenth of a percent is shown as itself, and anything short of it as the one below" {
+  for tenths in 2..=999 {
+    exact = F64(tenths) / 1000.0
+    expect chance(exact, false) == percent(Percent.units(tenths * 1000))
+    expect chance(exact - 1e-11, false) == percent(Percent.units((tenths - 1) * 1000))
+    expect risk(exact) == percent(Percent.units((1000 - tenths) * 1000))
+  }
+}
+
+test "a risk is never rounded down, least of all to nothing" {
+  expect risk(0.4567) == "54.4%" and risk(1.0) == "0.1%" and risk(0.0004) == "100%"
+}
+
+test "a stated chance is shown exactly" (stated: odds.Chance) {
+  expect Percent.read(percent(stated).strip_suffix("%") else "") == stated
+}
+
 test "the rules are read back in sentences" {
   expect describe(Pool { id: 1, name: "", featured_name: "Kaede", rules: rising }) == [
     "Each draw has a 0.6% chance of a prize.",
