@@ -140,24 +140,53 @@ fn wins_in(draws: [Draw]) -> Size { draws.count(draw => gamble_in(draw, :prize)?
 // Each leg ends in a point, for which all the fair players' wins have to be added up.
 const max_legs = 120
 
+// How many judged draws have been made at the end of each leg. The last leg takes in all of them.
+fn stops_on(course: Course) -> List<Int> {
+  claim result.last() == course.judged_in(course.draws)
+
+  judged = course.judged_in(course.draws)
+  leg_count = min(judged, max_legs)
+  List.filled_by(leg_count + 1, leg => leg * judged / max(leg_count, 1))
+}
+
+fn fair_spreads(course: Course) -> List<Spread> { fair_wins(course, course.legs(stops_on(course))) }
+
 pub fn prize_reading(history: History, chosen: Id?) -> Reading {
   // Her wins are just the prizes that she drew in the pools that are judged, and could have missed.
   claim result.luck.wins
     == history.draws
       .filter(draw => chosen is none or chosen == draw.pool)
       .count(draw => draw.outcome != :miss and draw.odds.prize < 100)
+  claim result.luck.tries == history.draws.count(draw => chosen is none or chosen == draw.pool)
+
+  // She's placed among fair players, who are given her course and nothing else.
+  spec fair = fair_spreads(Course(history, chosen)).last()
+  claim fair is some(spread)
+    and identical(result.luck.expected, spread.average())
+    and identical(
+      result.luck.luckier_than,
+      spread.share_below(result.luck.wins) + spread.share_with(result.luck.wins) / 2.0,
+    )
 
   draws = judged_draws(history, chosen)
-  leg_count = min(draws.size, max_legs)
-  stops = List.filled_by(leg_count + 1, leg => leg * draws.size / max(leg_count, 1))
   course = Course(history, chosen)
-  spreads = fair_wins(course, course.legs(stops))
+  stops = stops_on(course)
+  spreads = fair_spreads(course)
 
   wins = wins_in(draws)
-  at_end = spreads[leg_count]
+  at_end = spreads[spreads.size - 1]
   Reading {
     luck: standing_in(at_end, wins).luck(draws.size, wins, at_end.average()),
     points: List.filled_by(stops.size, leg => point_in(spreads[leg], draws[..stops[leg]])),
+  }
+}
+
+// Two players who make the same draws from the same start are given the same prediction.
+pub proof fn her_results_never_change_the_prediction(one: History, another: History, chosen: Id?) {
+  require Course(one, chosen) == Course(another, chosen)
+  claim if prize_reading(one, chosen) returns first
+      and prize_reading(another, chosen) returns second {
+    identical(first.luck.expected, second.luck.expected)
   }
 }
 
