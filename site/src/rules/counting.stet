@@ -64,3 +64,18 @@ pub spec fn follows(draw: Draw, pools: [Pool], earlier: [Draw]) -> Bool {
 pub spec fn is_played_by_the_rules(pools: [Pool], log: [Draw]) -> Bool {
   every at, draw in log { follows(draw, pools, log[..at]) }
 }
+
+pub proof fn a_shared_counter_has_one_value(
+  pools: [Pool],
+  log: [Draw],
+  one: Size,
+  another: Size,
+  counter: Counter,
+) {
+  require one < pools.size and another < pools.size
+
+  about value_after(pools, log, one, counter), value_after(pools, log, another, counter)
+  claim if home_of(pools, one, counter) == home_of(pools, another, counter) {
+    value_after(pools, log, one, counter) == value_after(pools, log, another, counter)
+  }
+}

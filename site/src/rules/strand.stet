@@ -1,5 +1,6 @@
 // Splits a course into strands. No draw in one strand can change the chance of a prize in another,
 // so each can be followed by itself, and their wins added up.
+import ./counting { home_of, stand_after, value_after }
 import ./course { Course, is_judged }
 import ./forecast { relevant }
 import ./odds { Counters, Rules, certain, fraction }
@@ -15,9 +16,9 @@ pub data Step {
   after_other: Counters,
 }
 
-// A pool that's drawn in: which of the strand's counters it uses, and its step from each value of
-// them.
-pub data Member { misses_at: Size, losses_at: Size, steps: List<Step> }
+// A pool that's drawn in: its position among the course's pools, which of the strand's counters it
+// uses, and its step from each value of them.
+pub data Member { position: Size, misses_at: Size, losses_at: Size, steps: List<Step> }
 
 pub data Strand {
   members: List<Member>,
@@ -36,15 +37,77 @@ pub fn Strand.step(self, member: Member, misses: Size, losses: Size) -> read Ste
   member.steps[losses * (@highest.misses + 1) + misses]
 }
 
-data Place { pool: Pool, start: Counters, misses_home: Size, losses_home: Size }
+// Whether this is what the rules say of a draw from these counters. As for her, it's a win only if
+// it's in a pool that's judged and it could have missed.
+spec fn Step.is_from(self, before: Counters, pool: Pool, highest: Counters, chosen: Id?) -> Bool {
+  chances = pool.rules.odds(before)
+  @is_win == ((chosen is none or chosen == pool.id) and chances.prize < 100)
+    and identical(@prize, fraction(chances.prize))
+    and identical(@featured, fraction(chances.prize) * fraction(chances.featured))
+    and @after_miss == capped(pool.rules.after(before, :miss), highest)
+    and @after_other == capped(pool.rules.after(before, :other), highest)
+}
+
+spec fn are_steps_of(steps: [Step], pool: Pool, highest: Counters, chosen: Id?) -> Bool {
+  opaque
+
+  every losses in 0..=highest.losses {
+    every misses in 0..=highest.misses {
+      steps.get(losses * (highest.misses + 1) + misses) is some(step)
+        and step.is_from(Counters { misses, losses }, pool, highest, chosen)
+    }
+  }
+}
+
+data Place { position: Size, pool: Pool, start: Counters, misses_home: Size, losses_home: Size }
+
+spec fn Place.is_on(self, course: Course) -> Bool {
+  course.pools.get(@position) == @pool
+    and stand_after(@start, course.pools, course.earlier, @position)
+    and @misses_home == home_of(course.pools, @position, :misses)
+    and @losses_home == home_of(course.pools, @position, :losses)
+}
+
+// Whether each member steps by its pool's rules, from the counters that her earlier draws left.
+spec fn Strand.starts_as_she_did(self, course: Course) -> Bool {
+  every member in @members {
+    course.pools.get(member.position) is some(pool)
+      and are_steps_of(member.steps, pool, @highest, course.chosen)
+      and @misses.get(member.misses_at)
+        == min(@highest.misses, value_after(course.pools, course.earlier, member.position, :misses))
+      and @losses.get(member.losses_at)
+        == min(@highest.losses, value_after(course.pools, course.earlier, member.position, :losses))
+  }
+}
+
+// Whether two members use the same counter just when their pools share it.
+spec fn Strand.shares_as_she_did(self, pools: [Pool]) -> Bool {
+  every one in @members {
+    every another in @members {
+      one.position < pools.size
+        and another.position < pools.size
+        and (one.misses_at == another.misses_at)
+          == (home_of(pools, one.position, :misses) == home_of(pools, another.position, :misses))
+        and (one.losses_at == another.losses_at)
+          == (home_of(pools, one.position, :losses) == home_of(pools, another.position, :losses))
+    }
+  }
+}
 
 // `legs` has the course's draws, cut wherever the wins so far are wanted.
 pub fn strands(course: Course, legs: [List<Id>]) -> List<Strand> {
+  claim every part in result {
+    part.starts_as_she_did(course) and part.shares_as_she_did(course.pools)
+  }
+
   start = course.start()
   var places = List<Place>()
   for at, pool in course.pools {
+    invariant every place in places { place.is_on(course) }
+
     if not legs.any(leg => leg.has(pool.id)) { continue }
     places.push(Place {
+      position: at,
       pool,
       start: start.of(at),
       misses_home: start.misses.homes[at],
@@ -73,6 +136,10 @@ fn runs_depend_on_losses(place: Place, places: [Place]) -> Bool {
 
 // Pools are linked if they share their misses, or losses that matter to some pool.
 fn linked_groups(places: [Place]) -> List<List<Place>> {
+  claim every group in result {
+    every place in group { places.has(place) }
+  }
+
   linking_losses = places.filter(it => runs_depend_on_losses(it, places)).map(it => it.losses_home)
   var groups = List<List<Place>>()
   for place in places {
@@ -93,8 +160,11 @@ fn linked_groups(places: [Place]) -> List<List<Place>> {
 }
 
 fn strand_of(places: [Place], course: Course, all_legs: [List<Id>]) -> Strand {
-  legs: List<List<Size>> =
-    all_legs.map(leg => leg.filter_map(id => places.find_where(place => place.pool.id == id)))
+  proved require every place in places { place.is_on(course) }
+  claim result.starts_as_she_did(course)
+  claim result.shares_as_she_did(course.pools)
+
+  legs = all_legs.map(leg => draws_among(places, leg))
   longest_run = Counters {
     misses: (places.map(place => place.start.misses).max() else 0) + legs.sum(leg => leg.size),
   }
@@ -109,7 +179,16 @@ fn strand_of(places: [Place], course: Course, all_legs: [List<Id>]) -> Strand {
 
   misses = Map.of(places, place => (place.misses_home, capped(place.start, highest).misses))
   losses = Map.of(places, place => (place.losses_home, capped(place.start, highest).losses))
+  prove every place in places {
+    misses.get(place.misses_home) == min(place.start.misses, highest.misses)
+  }
+
+  prove every place in places {
+    losses.get(place.losses_home) == min(place.start.losses, highest.losses)
+  }
+
   members = places.map(place => Member {
+    position: place.position,
     misses_at: misses.keys().find(place.misses_home) else panic("every home is a key"),
     losses_at: losses.keys().find(place.losses_home) else panic("every home is a key"),
     steps: steps_of(place.pool, highest, course.chosen),
@@ -120,6 +199,15 @@ fn strand_of(places: [Place], course: Course, all_legs: [List<Id>]) -> Strand {
   Strand { members, legs, first_draw, misses: misses.values(), losses: losses.values(), highest }
 }
 
+// The draws that are in these places, each as its place's position in the list.
+fn draws_among(places: [Place], draws: [Id]) -> List<Size> {
+  claim every at in result { at < places.size }
+  claim result.map(at => places[at].pool.id)
+    == draws.filter(id => places.any(place => place.pool.id == id))
+
+  draws.filter_map(id => places.find_where(place => place.pool.id == id))
+}
+
 fn capped(counters: Counters, highest: Counters) -> Counters {
   Counters {
     misses: min(counters.misses, highest.misses),
@@ -128,9 +216,25 @@ fn capped(counters: Counters, highest: Counters) -> Counters {
 }
 
 fn steps_of(pool: Pool, highest: Counters, chosen: Id?) -> List<Step> {
+  claim are_steps_of(result, pool, highest, chosen)
+
   var steps = List<Step>()
   for losses in 0..=highest.losses {
+    invariant steps.size == losses * (highest.misses + 1)
+    invariant every l in 0..losses {
+      every m in 0..=highest.misses {
+        steps.get(l * (highest.misses + 1) + m) is some(step)
+          and step.is_from(Counters { misses: m, losses: l }, pool, highest, chosen)
+      }
+    }
+
+    spec rows = steps
     for misses in 0..=highest.misses {
+      invariant steps.size == rows.size + misses and rows.is_prefix_of(steps)
+      invariant every m in 0..misses {
+        steps[rows.size + m].is_from(Counters { misses: m, losses }, pool, highest, chosen)
+      }
+
       before = Counters { misses, losses }
       chances = pool.rules.odds(before)
       steps.push(Step {
@@ -144,4 +248,25 @@ fn steps_of(pool: Pool, highest: Counters, chosen: Id?) -> List<Step> {
   }
 
   steps
+}
+
+// Whatever counters a fair player has reached, a prize that they guarantee isn't a win.
+pub proof fn their_guarantees_are_never_wins(
+  course: Course,
+  part: Strand,
+  at: Size,
+  misses: Size,
+  losses: Size,
+) {
+  require part.starts_as_she_did(course) and at < part.members.size
+  require misses <= part.highest.misses and losses <= part.highest.losses
+
+  spec member = part.members[at]
+  spec pool = course.pools[member.position]
+  claim part.step(member, misses, losses).is_win
+    == (is_judged(pool.id, course.chosen) and pool.rules.prize_chance(misses) < 100)
+
+  prove are_steps_of(member.steps, pool, part.highest, course.chosen)
+  prove member.steps.get(losses * (part.highest.misses + 1) + misses) is some(step)
+    and step.is_from(Counters { misses, losses }, pool, part.highest, course.chosen)
 }
