@@ -132,6 +132,8 @@ pub data Reading { luck: Luck, points: List<Point> }
 pub fn Reading.has_any_chance(self) -> Bool { @luck.wins > 0 or @luck.expected > 0.0 }
 
 pub fn judged_draws(history: History, chosen: Id?) -> List<Draw> {
+  claim result == history.draws.filter(draw => chosen is none or chosen == draw.pool)
+
   history.draws.filter(draw => is_judged(draw.pool, chosen))
 }
 
@@ -223,6 +225,14 @@ pub fn unusual_timing(draws: [Draw], verdict: Verdict) -> Timing? {
 }
 
 pub fn featured_reading(draws: [Draw]) -> Reading {
+  // It counts just the prizes that could have missed, and could have been another prize.
+  claim result.luck.tries == draws.count(
+    draw => draw.outcome != :miss and draw.odds.prize < 100 and draw.odds.featured < 100
+  )
+  claim result.luck.wins == draws.count(
+    draw => draw.outcome == :featured and draw.odds.prize < 100 and draw.odds.featured < 100
+  )
+
   gambles = gambles_in(draws, :featured)
   points = running_scores(gambles).map(score => Point {
     tries: score.tries,
@@ -235,6 +245,8 @@ pub fn featured_reading(draws: [Draw]) -> Reading {
 }
 
 fn judge(gambles: [Gamble]) -> Luck {
+  claim result.tries == gambles.size and result.wins == gambles.count(gamble => gamble.is_won)
+
   var score = Score {}
   for gamble in gambles { score.add(gamble) }
 

@@ -82,11 +82,16 @@ pub fn Rules.featured_chance(self, counters: Counters) -> Chance {
 }
 
 pub fn Rules.odds(self, counters: Counters) -> Odds {
+  claim result.prize == @prize_chance(counters.misses)
+  claim result.featured == @featured_chance(counters)
+
   Odds { prize: @prize_chance(counters.misses), featured: @featured_chance(counters) }
 }
 
 // An outcome is impossible only when it breaks a guarantee.
 pub fn Odds.allows(self, outcome: Outcome) -> Bool {
+  claim result != ((outcome == :miss and @prize == 100) or (outcome == :other and @featured == 100))
+
   match outcome {
     :miss => @prize < certain
     :other => @featured < certain
@@ -143,4 +148,8 @@ pub proof fn a_miss_never_lowers_the_odds(rules: Rules, fewer: Size, more: Size)
   claim rules.prize_chance(fewer) <= rules.prize_chance(more)
 }
 
-pub fn fraction(percent: Percent) -> F64 { F64(percent.units) / F64(certain.units) }
+pub fn fraction(percent: Percent) -> F64 {
+  claim if 0 <= percent <= 100 { (result * 1e6 - F64(percent.units)).abs() <= 1e-8 }
+
+  F64(percent.units) / F64(certain.units)
+}

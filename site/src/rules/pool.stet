@@ -30,10 +30,14 @@ pub fn position_of(pools: [Pool], id: Id) -> Size {
 }
 
 pub fn Pool.carries(self, counter: Counter, from: Id) -> Bool {
+  claim result == (@carry?.from == from and @carry?.counters.has(counter) == true)
+
   @carry is some(carry) and carry.from == from and carry.counters.has(counter)
 }
 
 pub fn HeadStart.of(self, counter: Counter) -> Count {
+  claim result == [@misses, @losses, @points][Int(counter)]
+
   match counter {
     :misses => @misses
     :losses => @losses

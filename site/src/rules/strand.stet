@@ -209,6 +209,9 @@ fn draws_among(places: [Place], draws: [Id]) -> List<Size> {
 }
 
 fn capped(counters: Counters, highest: Counters) -> Counters {
+  claim result.misses == min(counters.misses, highest.misses)
+  claim result.losses == min(counters.losses, highest.losses)
+
   Counters {
     misses: min(counters.misses, highest.misses),
     losses: min(counters.losses, highest.losses),
