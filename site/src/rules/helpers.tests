@@ -66,7 +66,14 @@ pub fn SmallRules.rules(self) -> Rules {
 }
 
 pub type Slot = Int where 0 <= it <= 2
-pub data SmallPool { rules: SmallRules, from: Slot, carried: List<Counter>, head_start: Slot }
+
+pub data SmallPool {
+  rules: SmallRules,
+  from: Slot,
+  carried: List<Counter>,
+  misses: Slot,
+  losses: Slot,
+}
 
 // Each pool's id is its position.
 pub fn small_pools(drawn: [SmallPool]) -> List<Pool> {
@@ -78,7 +85,7 @@ pub fn small_pools(drawn: [SmallPool]) -> List<Pool> {
       none
     }
 
-    head_start = HeadStart { misses: small.head_start, losses: 1, points: 2 }
+    head_start = HeadStart { misses: small.misses, losses: small.losses, points: 2 }
     pools.push(Pool { id, name: "", rules: small.rules.rules(), carry, head_start })
   }
 

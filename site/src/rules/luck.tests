@@ -57,6 +57,15 @@ test "for a long log, the bell curve is close to the count" {
   expect (counted.same - estimated.same).abs() < 0.001
 }
 
+test "a log that's too long to count is still ranked by its wins" {
+  // Here the standard deviation is 50 wins, and these are 2 below, 1 above and 2 above.
+  expect figures(judge(coin_flips(4900, 5100)))
+    == "4900 won, 5000.000 predicted, 2.28%, unusually_low"
+  expect figures(judge(coin_flips(5050, 4950))) == "5050 won, 5000.000 predicted, 84.13%, fits"
+  expect figures(judge(coin_flips(5100, 4900)))
+    == "5100 won, 5000.000 predicted, 97.72%, unusually_high"
+}
+
 // Plays a game that really follows `actual`, and logs it under the advertised rules.
 fn simulated_game(actual: Rules, draw_count: Int, seed: u64) -> History {
   var rng = random.new(seed), history = History([Pool { id: 1, name: "", rules: rising }])

@@ -88,6 +88,7 @@ test "a pool with no guarantee and no prices promises nothing" {
   tab.click("Plan")
   tab.type("Draws in hand", "5000")
   expect headline(tab) == "99.9% chance of the featured prize within 5,000 draws, spending nothing"
+  expect tab.texts(css(".marker")) == ["5,000 draws: 99.9%"]
   expect worst_case(tab)[0] == "No ceiling" and tab.is_visible("Add the shop's packs")
 }
 
@@ -98,6 +99,32 @@ test "the chart reads out the chance under the pointer" {
   expect tab.texts(css(".marker")) == ["16 draws: 14.6%"]
   tab.hover("Copies wanted")
   expect tab.texts(css(".marker")) == ["21 draws: 79.8%"]
+
+  // A plan that's certain doesn't make its earlier draws so.
+  tab.type("Draws in hand", "32")
+  tab.point_at(css(".probe"), width / 2.0, 20.0)
+  expect tab.texts(css(".marker")) == ["16 draws: 14.6%"]
+}
+
+test "one draw short of the worst case is never 100%, however near it comes" {
+  tab = open_plan()
+  log_purchase(tab, "100")
+  tab.type("Draws in hand", "31")
+  expect headline(tab) == "99.9% chance of Kaede within 31 draws, spending nothing"
+  expect tab.texts(css(".marker")) == ["31 draws: 99.9%"]
+  tab.type("Draws in hand", "32")
+  expect headline(tab) == "100% chance of Kaede within 32 draws, spending nothing"
+  expect tab.texts(css(".marker")) == ["32 draws: 100%"]
+}
+
+test "a plan that's left open follows what another tab draws and spends" {
+  tab = open_plan()
+  other = open_tab("/")
+  other.click("+10 misses in Ember Waltz")
+  expect worst_case(tab)[0].starts_with("22 draws")
+  other.click("Spending")
+  log_purchase(other, "45.01")
+  expect headline(tab) == "0% chance of Kaede within 0 draws, spending nothing"
 }
 
 test "the largest plan is worked out without freezing the page" {

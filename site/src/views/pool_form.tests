@@ -24,6 +24,7 @@ test "a first pool is described, read back and counted from its head start" {
   tab.click("Save pool")
   expect card(tab, "Standard") == ["42", "7.5%", "40%", "18 draws", "78 draws"]
   expect tab.is_visible("1 of 2 other prizes in a row")
+  expect tab.attribute(css(".tracker progress"), "value") == "1"
 }
 
 test "with flat odds, a long run of misses changes nothing" {
