@@ -170,6 +170,15 @@ pub fn Record.remove_pool(edit self, id: Id) {
     fail Refusal.carried_on(heir.name)
   }
 
+  // Every two ids are in order, and not just neighbors, so removing some leaves the rest in order.
+  prove every later in 0..@pools.size {
+    every at in 0..later { @pools[at].id < @pools[later].id }
+  }
+
+  prove every later in 0..@batches.size {
+    every at in 0..later { @batches[at].id < @batches[later].id }
+  }
+
   @batches.retain(batch => batch.pool != id)
   @pools.retain(pool => pool.id != id)
 }

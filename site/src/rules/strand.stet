@@ -269,7 +269,6 @@ pub proof fn their_guarantees_are_never_wins(
   claim part.step(member, misses, losses).is_win
     == (is_judged(pool.id, course.chosen) and pool.rules.prize_chance(misses) < 100)
 
-  prove are_steps_of(member.steps, pool, part.highest, course.chosen)
   prove member.steps.get(losses * (part.highest.misses + 1) + misses) is some(step)
     and step.is_from(Counters { misses, losses }, pool, part.highest, course.chosen)
 }

@@ -113,7 +113,6 @@ proof fn drawn_copies_come_in_time(rules: Rules, counters: Counters, count: Int,
   }
 
   if count > 0 and run.first() is some(first) {
-    if first != :featured { the_wait_is_never_exceeded(rules, counters, first) }
     drawn_copies_come_in_time(
       rules,
       rules.after(counters, first),
