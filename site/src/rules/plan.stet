@@ -51,6 +51,14 @@ pub spec fn Outlook.is_for(self, pool: Pool, counters: Counters, wish: Wish) -> 
 pub fn Outlook.new(pool: Pool, counters: Counters, wish: Wish, allowance: Amount) -> Outlook {
   claim result.allowance == allowance and result.is_for(pool, counters, wish)
 
+  // With no worst case, it still looks at all the draws that she has or could afford.
+  claim if result.worst_draws is none {
+    every more in result.horizon() + 1..=max_planned_draws {
+      more > wish.in_hand
+        and (pool.packs.is_empty() or result.prices.cost(more - wish.in_hand) > allowance)
+    }
+  }
+
   worst_draws = worst_case_draws(pool.rules, counters, wish.copies)
   prices = Prices(pool.packs, (worst_draws else max_planned_draws).clamp(0, max_priced_draws))
   within_reach = wish.in_hand + prices.affordable(allowance, max_planned_draws)
@@ -95,7 +103,11 @@ pub type Plan {
 }
   claim cents_in(@basket) <= @allowance.units
 
-pub fn Plan.cost(self) -> Money { price_of(@basket) }
+pub fn Plan.cost(self) -> Money {
+  claim result.units == cents_in(@basket)
+
+  price_of(@basket)
+}
 
 // The most draws that `willing` buys, as cheaply as they can be had, and no more than are needed.
 pub fn Outlook.plan(self, willing: Amount) -> Plan {

@@ -224,18 +224,18 @@ fn steps_of(pool: Pool, highest: Counters, chosen: Id?) -> List<Step> {
   var steps = List<Step>()
   for losses in 0..=highest.losses {
     invariant steps.size == losses * (highest.misses + 1)
-    invariant every l in 0..losses {
-      every m in 0..=highest.misses {
-        steps.get(l * (highest.misses + 1) + m) is some(step)
-          and step.is_from(Counters { misses: m, losses: l }, pool, highest, chosen)
+    invariant every row in 0..losses {
+      every at in 0..=highest.misses {
+        steps.get(row * (highest.misses + 1) + at) is some(step)
+          and step.is_from(Counters { misses: at, losses: row }, pool, highest, chosen)
       }
     }
 
     spec rows = steps
     for misses in 0..=highest.misses {
       invariant steps.size == rows.size + misses and rows.is_prefix_of(steps)
-      invariant every m in 0..misses {
-        steps[rows.size + m].is_from(Counters { misses: m, losses }, pool, highest, chosen)
+      invariant every at in 0..misses {
+        steps[rows.size + at].is_from(Counters { misses: at, losses }, pool, highest, chosen)
       }
 
       before = Counters { misses, losses }

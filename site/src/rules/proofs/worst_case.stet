@@ -141,8 +141,8 @@ proof fn the_unluckiest_run_takes_longest(
   if run.first() is some(first) {
     if longest_wait(rules, counters) != 1 {
       the_wait_can_really_happen(rules, counters)
-    } else {
-      if first != :featured { the_wait_is_never_exceeded(rules, counters, first) }
+    } else if first != :featured {
+      the_wait_is_never_exceeded(rules, counters, first)
     }
 
     the_unluckiest_run_takes_longest(
