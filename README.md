@@ -63,45 +63,78 @@ in 30 pools, Luck opened in 0.3 s when exact, and in 1 to 1.7 s when estimated.
 ## The rules that it keeps
 
 The rules are in site/src/rules/, which has no views or vars. The proofs are about calls that
-return, so they don't rule out a panic. No proof covers what's drawn: page tests read that back.
+return, so they don't rule out a panic. No proof covers what's drawn, or what a screen hands to the
+rules: page tests read that back.
 
 **Counters reset and carry exactly as the entered rules say.**
-- Proved: each draw moves its pool's counters as that pool's rules say. A carried counter is the
-  same counter as its source's, and any other starts from the pool's own head start. A draw changes
-  no counter that its pool doesn't share.
-- Only tested: that the whole log is played in order, which is compared with a separate model, and
-  that the form turns what's typed into those rules.
+- Proved: every logged draw is played once, by date and then in the order logged. After any log,
+  each pool's counters are what rules/counting.stet defines: the head start of the pool where each
+  began, moved by every draw in a pool that shares it, and by no other. Each draw has the odds and
+  the gift that its counters gave.
+- Proved: a batch's preview plays its draws by those rules, after just the batches that come before
+  it, and without its own earlier version.
+- Only tested: that saving a batch then does what its preview showed, and that the form turns
+  what's typed into those rules.
+
+**A change to the record does what was asked, and nothing else.**
+- Proved: saving a pool, a batch or a purchase adds it under a new id, or replaces the one with its
+  id. Deleting one removes just that, and with a pool its batches. Everything else stays as it was.
+- Proved: a change is refused just when it corrects something that has gone, would leave a batch
+  without its pool, or would leave a pool without the earlier one that it carries from. A refusal
+  changes nothing.
+- Checked at run time: a record from storage or a backup has its ids in order, and every pool that
+  it refers to. A backup is also refused if its ids are impossibly high.
+- Only tested: that a backup keeps everything, changing the limit, Undo, and two tabs at once.
 
 **Guaranteed prizes never count as good luck.**
 - Proved: her wins are just the prizes that she drew in the pools being judged, and could have
-  missed. Wherever a guaranteed draw falls in the log, the lists of chances behind the note and
-  "Getting the featured one" are the same as without it. A prize that was sure to be featured isn't
-  counted as a featured win. Every other result is listed at the chance that it had. Gifts aren't
-  in those lists.
-- Only tested: that fair players' guaranteed prizes aren't wins either, that gifts change no figure,
-  and that a guaranteed prize never raises an exact rank.
+  missed. "Getting the featured one" counts just those that could also have been another prize.
+  Wherever a guaranteed draw falls in the log, the lists of chances behind that and the note are the
+  same as without it. Every other result is listed at the chance that it had. Gifts aren't in those
+  lists.
+- Proved: in the tables that fair players draw from, each chance is the pool's own, and a prize is a
+  win just when it's in a pool being judged and could have missed.
+- Only tested: adding up their wins from those tables, that gifts change no figure, and that a
+  guaranteed prize never raises an exact rank.
 
 **With the same draws from the same start, more wins never rank lower, and the prediction is the same.**
 - Proved: the pools, the draws and the earlier history that fair players are given don't depend on
-  her results, from the first draw that's judged.
-- Only tested: the prediction, the rank and the verdict. They're compared with the whole tree of
-  outcomes for short logs, between players who make the same draws, with worked answers, and on
-  simulated fair and unfair games. Estimates are compared with exact figures.
+  her results, from the first draw that's judged. So nor does the prediction. Her rank is read from
+  their wins, as above.
+- Proved: they start from the counters that she had just before that draw, each capped at its
+  table's highest value. Within a table, they share counters just as her pools do.
+- Only tested: which pools go in which table, and that the caps change no chance. So are the values
+  of the prediction, the rank and the verdict, and that more wins never rank lower. They're compared
+  with the whole tree of outcomes for short logs, between players who make the same draws, with
+  worked answers, and on simulated fair and unfair games. Estimates are compared with exact figures.
 
 **Past misses improve the quoted odds only where the rules say so.**
 - Proved: the next draw's chance is the base chance, except on the ramp or at the guarantee, where
-  it's just what the rules give. With neither, no history changes it.
-- Only tested: the chance over many draws, which is compared with the whole tree of outcomes. It's
-  shown rounded down, and as 100% only when it's guaranteed.
+  it's just what the rules give. With neither, her misses change no chance in a forecast. Nor do her
+  other prizes, without a featured guarantee.
+- Proved: a plan's chances and worst case are worked out from that pool's rules and counters, in
+  the history that it's handed.
+- Proved: a plan's chance is written as 100% just when it's marked as guaranteed. Otherwise a chance
+  from 0 to 1 is rounded down to a tenth of a point, and is 99.9% at most. One that's within two
+  parts in a trillion of the next tenth may count as that tenth, to allow for a float's error.
+- Only tested: the forecast's chances themselves, against the whole tree of outcomes for short runs
+  and a plain model for long ones, and that the chart marks only the worst case as guaranteed.
+
+**The worst case is exact.**
+- Proved: if the game keeps its rules, she has her copies by the worst case, counting gifts. With
+  one draw fewer she can fall short, and where there's no worst case she always can. "Prize drawn
+  within" ends at the first draw whose chance is 100%.
+- Proved: a plan is marked as guaranteed just when the draws that it quotes cover the worst case, so
+  it can't then fall short.
+- Proved: the price for a number of draws is the lowest that any choice of packs has. The worst
+  case has that price for the draws that she lacks, unless there are no packs, or over 50,000 to buy.
 
 **No plan exceeds her spending limit.**
 - Proved: a plan buys nothing, or else its price plus this period's purchases is within the limit.
-  It buys only the shop's packs, and counts no draws that she wouldn't have. Within the budget, no
-  choice of packs gives more of the draws that it looks ahead to.
-- Proved: the price for a number of draws is the lowest that any choice of packs has. The longest
-  wait to draw one featured prize can't be exceeded, and can really happen.
-- Only tested: the worst case for several copies or with gifts, against a search of every outcome,
-  and that the screen hands the plan today's date and the right pool.
+  It buys only the shop's packs, as cheaply as its draws can be had, and counts no draws that she
+  wouldn't have. Within the budget, no choice of packs gives more draws, up to the worst case or
+  5,000.
+- Only tested: that the screen hands the plan today's date, the right pool and the current history.
 
 ## Where the brief was silent
 
@@ -118,6 +151,7 @@ return, so they don't rule out a panic. No proof covers what's drawn: page tests
   set. Changing the currency converts nothing.
 - Packs are in whole draws. Draws in hand are typed into the plan, since games also give them away.
 - A guarantee can be up to 1,000 draws, a batch up to 300, and a plan up to 5,000 draws and 7 copies.
+  If the worst case is further off than that, the plan isn't called guaranteed.
 
 ## Stet's parts
 
