@@ -39,6 +39,12 @@ test "a saved record that can't be read is reported" {
   expect tab.has_text(css("[role=alert]"), "couldn't be read")
 }
 
+test "so is one whose next id is the one that means unsaved" {
+  tab = open_tab("/")
+  tab.store(:local, "record", `{"next_id": 1125899906842624}`)
+  expect tab.is_visible(css("[role=alert]"))
+}
+
 test "every screen fits a small phone" {
   tab = open_sample()
   tab.resize(340, 700)
