@@ -118,6 +118,13 @@ pub fn Record.outlook(self, pool: Pool, history: History, wish: Wish, today: tim
 // An item that has this id is new, and gets an id of its own when it's saved.
 pub const unsaved: Id = 1 << 50
 
+// Wherever a record came from, a correction is never taken for a new item.
+pub proof fn nothing_saved_looks_new(record: Record) {
+  claim every pool in record.pools { pool.id < unsaved }
+  claim every batch in record.batches { batch.id < unsaved }
+  claim every purchase in record.purchases { purchase.id < unsaved }
+}
+
 // No player's ids get anywhere near `unsaved`. If one reached it, a correction would make a copy.
 pub fn read_backup(text: Str) -> Record? {
   record = try json.try_decode<Record>(text)
