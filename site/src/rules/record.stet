@@ -49,6 +49,7 @@ pub type Record {
   // allow(slow-guard): a player has dozens of pools at most.
   claim every batch in @batches { has_pool(@pools, batch.pool) }
   claim every pool in @pools { has_source(@pools, pool) }
+  claim @next_id < unsaved
 
 pub Record is Json
 
@@ -125,7 +126,11 @@ pub proof fn nothing_saved_looks_new(record: Record) {
   claim every purchase in record.purchases { purchase.id < unsaved }
 }
 
-// No player's ids get anywhere near `unsaved`. If one reached it, a correction would make a copy.
+fn id_after(id: Id) -> Id {
+  if id + 1 < unsaved { id + 1 } else { panic("no player makes this many entries") }
+}
+
+// A backup has to leave room for more ids than any player could use.
 pub fn read_backup(text: Str) -> Record? {
   record = try json.try_decode<Record>(text)
   if record.next_id < unsaved / 2 { record } else { none }
@@ -156,7 +161,7 @@ pub fn Record.save_pool(edit self, pool: Pool) -> ignorable Id {
   if not has_source(@pools, saved) { fail Refusal.pool_gone }
   if pool.id == unsaved {
     @pools.push(saved)
-    @next_id += 1
+    @next_id = id_after(@next_id)
   } else {
     at = @pools.find_where(it => it.id == id) else fail Refusal.gone
     @pools[at] = saved
@@ -211,7 +216,7 @@ pub fn Record.save_batch(edit self, batch: Batch) {
   if not has_pool(@pools, batch.pool) { fail Refusal.pool_gone }
   if batch.id == unsaved {
     @batches.push(Batch { ..batch, id: @next_id })
-    @next_id += 1
+    @next_id = id_after(@next_id)
   } else {
     at = @batches.find_where(it => it.id == batch.id) else fail Refusal.gone
     @batches[at] = batch
@@ -248,7 +253,7 @@ pub fn Record.save_purchase(edit self, purchase: Purchase) {
 
   if purchase.id == unsaved {
     @purchases.push(Purchase { ..purchase, id: @next_id })
-    @next_id += 1
+    @next_id = id_after(@next_id)
   } else {
     at = @purchases.find_where(it => it.id == purchase.id) else fail Refusal.gone
     @purchases[at] = purchase
