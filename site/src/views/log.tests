@@ -46,3 +46,17 @@ test "a deletion that makes a later batch break a guarantee is marked, until it'
 test "an empty log says so" {
   expect open_tab("/log").is_visible("You haven't logged any draws yet.")
 }
+
+test "a correction doesn't replace another batch that has since been given its id" {
+  tab = open_sample()
+  tab.click("+10 misses in Harbor Idols")
+  other = open_tab("/log")
+  other.click("Correct batch 15")
+  tab.click("Undo")
+  tab.click("Log draws in Ember Waltz")
+  tab.click("Draw 3: miss")
+  tab.click("Save draws")
+  other.click("Save draws")
+  expect card(tab, "Ember Waltz")[0] == "7"
+  expect other.has_text(css(".toast[data-kind=error]"), "has changed")
+}

@@ -105,3 +105,39 @@ test "a pool can be ended, reopened and deleted, unless another carries on from 
 test "the address of a pool that has gone says so" {
   expect open_tab("/pools/7").is_visible("There's no such pool")
 }
+
+fn edit_idols(tab: BrowserTab) {
+  tab.click("More for Harbor Idols")
+  tab.click("Edit rules and prices")
+}
+
+test "a form that was left open doesn't put back the odds that another tab corrected" {
+  tab = open_sample()
+  edit_idols(tab)
+  other = open_tab("/")
+  edit_idols(other)
+  other.type("Chance on each draw (%)", "5")
+  other.click("Save pool")
+  tab.type("Featured prize", "Mio")
+  tab.click("Save pool")
+  expect card(other, "Harbor Idols")[1] == "5%"
+  expect tab.has_text(css(".toast[data-kind=error]"), "has changed")
+  expect tab.value("Featured prize") == "Mio"
+}
+
+test "agreeing to delete one pool doesn't delete another that has since been given its id" {
+  tab = open_sample()
+  tab.click("More for Ember Waltz")
+  tab.click("Add the pool that follows it")
+  tab.type("Name", "A slip")
+  tab.click("Save pool")
+  other = open_tab("/")
+  other.click("More for A slip")
+  other.click("Delete")
+  tab.click("Undo")
+  tab.click("Add a pool")
+  tab.type("Name", "Frost Parade")
+  tab.click("Save pool")
+  other.click("Delete pool")
+  expect tab.texts(css(".pool h2")).has("Frost Parade")
+}

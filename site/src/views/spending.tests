@@ -87,3 +87,26 @@ test "a page that's left open gets the new month's limit" {
   wait(24h)
   expect limit_bar(tab)[0] == "$60.00 left"
 }
+
+test "a form that was left open doesn't put back a purchase that another tab corrected" {
+  tab = open_spending()
+  other = open_tab("/spending")
+  tab.click("Correct $14.99 on Mar 1, 2027")
+  other.click("Correct $14.99 on Mar 1, 2027")
+  other.type("Amount (USD)", "49.99")
+  other.click("Save purchase")
+  tab.type("Note", "Crystals")
+  tab.click("Save purchase")
+  expect limit_bar(other)[0] == "$10.01 left"
+}
+
+test "nor a limit that another tab lowered" {
+  tab = open_spending()
+  other = open_tab("/spending")
+  tab.click("Change limit")
+  other.click("Change limit")
+  other.type("At most", "20")
+  other.click("Save limit")
+  tab.click("Save limit")
+  expect limit_bar(other)[0] == "$5.01 left"
+}
