@@ -37,8 +37,8 @@ pub type Record {
   pub readonly pools: List<Pool> = [],
   pub readonly batches: List<Batch> = [],
   pub readonly purchases: List<Purchase> = [],
-  pub limit: Limit = Limit {},
-  pub currency: Currency = :usd,
+  pub readonly limit: Limit = Limit {},
+  pub readonly currency: Currency = :usd,
   pub is_sample: Bool = false,
   next_id: Id,
 }
@@ -136,7 +136,9 @@ pub fn read_backup(text: Str) -> Record? {
   if record.next_id < unsaved / 2 { record } else { none }
 }
 
-pub fn Record.save_pool(edit self, pool: Pool) -> ignorable Id {
+// Here and below, `seen` is what a form or a question showed her. An id alone doesn't say that,
+// since the item may have been changed, and Undo, erasing and restoring all hand ids out again.
+pub fn Record.save_pool(edit self, pool: Pool, seen: read Pool? = none) -> ignorable Id {
   spec was = old self
   spec is_new = pool.id == unsaved
   spec can_carry = if pool.carry is some(carry) {
@@ -153,6 +155,7 @@ pub fn Record.save_pool(edit self, pool: Pool) -> ignorable Id {
     result == pool.id and @pools == was.pools.map(it => if it.id == pool.id { pool } else { it })
   }
 
+  claim every it in was.pools { seen == it or @pools.has(it) }
   claim identical(self, Record { ..was, pools: @pools, next_id: @next_id })
   claim @next_id >= was.next_id
 
@@ -171,13 +174,18 @@ pub fn Record.save_pool(edit self, pool: Pool) -> ignorable Id {
 }
 
 // The pool's batches go with it. Money that was spent stays spent.
-pub fn Record.remove_pool(edit self, id: Id) {
-  claim fails == any pool in old @pools { pool.carry is some(carry) and carry.from == id }
+pub fn Record.remove_pool(edit self, seen: Pool) {
+  claim fails == any pool in old @pools { pool.carry is some(carry) and carry.from == seen.id }
   claim if fails { identical(self, old self) }
-  claim if succeeds { @batches == (old @batches).filter(batch => batch.pool != id) }
-  claim if succeeds { @pools == (old @pools).filter(pool => pool.id != id) }
+  claim if succeeds {
+    @batches == (old @batches).filter(batch => batch.pool != seen.id)
+  }
+
+  claim if succeeds { @pools == (old @pools).filter(pool => pool.id != seen.id) }
+  claim every it in old @pools { seen == it or @pools.has(it) }
   claim identical(self, Record { ..old self, pools: @pools, batches: @batches })
 
+  id = seen.id
   if @pools.first_where(pool => pool.carry?.from == id) is some(heir) {
     fail Refusal.carried_on(heir.name)
   }
@@ -195,7 +203,7 @@ pub fn Record.remove_pool(edit self, id: Id) {
   @pools.retain(pool => pool.id != id)
 }
 
-pub fn Record.save_batch(edit self, batch: Batch) {
+pub fn Record.save_batch(edit self, batch: Batch, seen: read Batch? = none) {
   spec was = old self
   spec is_new = batch.id == unsaved
   claim succeeds
@@ -210,6 +218,7 @@ pub fn Record.save_batch(edit self, batch: Batch) {
     @batches == was.batches.map(it => if it.id == batch.id { batch } else { it })
   }
 
+  claim every it in was.batches { seen == it or @batches.has(it) }
   claim identical(self, Record { ..was, batches: @batches, next_id: @next_id })
   claim @next_id >= was.next_id
 
@@ -231,7 +240,7 @@ pub fn Record.remove_batch(edit self, id: Id) {
 }
 
 // A purchase that goes over the limit is still recorded, since it did happen.
-pub fn Record.save_purchase(edit self, purchase: Purchase) {
+pub fn Record.save_purchase(edit self, purchase: Purchase, seen: read Purchase? = none) {
   spec was = old self
   spec is_new = purchase.id == unsaved
   claim if purchase.id == unsaved { never fails }
@@ -248,6 +257,7 @@ pub fn Record.save_purchase(edit self, purchase: Purchase) {
     @purchases == was.purchases.map(it => if it.id == purchase.id { purchase } else { it })
   }
 
+  claim every it in was.purchases { seen == it or @purchases.has(it) }
   claim identical(self, Record { ..was, purchases: @purchases, next_id: @next_id })
   claim @next_id >= was.next_id
 
@@ -265,4 +275,11 @@ pub fn Record.remove_purchase(edit self, id: Id) {
   claim identical(self, Record { ..old self, purchases: @purchases })
 
   @purchases.retain(purchase => purchase.id != id)
+}
+
+pub fn Record.save_limit(edit self, limit: Limit, currency: Currency, seen: (Limit, Currency)) {
+  claim succeeds == (seen == (old @limit, old @currency))
+  claim identical(self, if fails { old self } else { Record { ..old self, limit, currency } })
+
+  (@limit, @currency) = (limit, currency)
 }

@@ -16,14 +16,15 @@ fn two_pools() -> Record {
 test "a corrected batch keeps its place, and changes the counters after it" {
   var record = two_pools()
   expect record.history().counters(2).misses == 15
-  record.save_batch(Batch { ..record.batches[0], outcomes: [:featured, :miss] })
+  first_batch = record.batches[0]
+  record.save_batch(Batch { ..first_batch, outcomes: [:featured, :miss] }, seen: first_batch)
   expect record.history().counters(2).misses == 6
 }
 
 test "a pool can't be removed while another carries on from it" {
   var record = two_pools()
-  expect record.remove_pool(1) fails :carried_on("Second")
-  record.remove_pool(2)
+  expect record.remove_pool(record.pools[0]) fails :carried_on("Second")
+  record.remove_pool(record.pools[1])
   expect record.batches.map(batch => batch.id) == [3]
 }
 
@@ -40,8 +41,8 @@ test "something that's been removed isn't brought back by a late save" {
   var record = two_pools()
   batch = record.batches[1]
   record.remove_batch(4)
-  expect record.save_batch(batch) fails :gone
-  record.remove_pool(2)
+  expect record.save_batch(batch, seen: batch) fails :gone
+  record.remove_pool(record.pools[1])
   expect record.save_batch(Batch { ..batch, id: unsaved }) fails :pool_gone
 }
 
@@ -91,11 +92,11 @@ test "a new or corrected batch does just what its preview showed" (
   var record = Record { pools: small_pools([small.0, small.1, small.2]), next_id: 3 }
   for logged in log { record.save_batch(logged.batch(unsaved)) }
 
-  original = if corrects is some(at) { record.batches.get(at)?.id } else { none }
-  id = original else record.next_id
-  batch = entered.batch(original else unsaved)
+  original = if corrects is some(at) { record.batches.get(at) } else { none }
+  id = original?.id else record.next_id
+  batch = entered.batch(original?.id else unsaved)
   preview = record.preview(batch) else panic("its pool is there")
-  record.save_batch(batch)
+  record.save_batch(batch, seen: original)
   saved = record.history().draws.filter(draw => draw.batch == id)
   expect saved == preview.draws.map(draw => Draw { ..draw, batch: id })
 }

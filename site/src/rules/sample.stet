@@ -24,8 +24,8 @@ data Session { days_ago: Int, draws: Size, featured: List<Int> = [], other: List
 pub fn sample_record(today: time.Date) -> Record {
   var record = Record()
   record.is_sample = true
-  record.limit = Limit { amount: 60 }
   {
+    record.save_limit(Limit { amount: 60 }, :usd, (record.limit, record.currency))
     add_characters(edit record, today)
     add_weapons(edit record, today)
     add_idols(edit record, today)

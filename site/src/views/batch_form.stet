@@ -65,9 +65,10 @@ view BatchForm(original: Batch) {
 
   fn save() {
     saved = copy (@batch else return)
+    seen = copy original
     if store.change(
       "Saved {words.draws(saved.outcomes.size)}.",
-      record => record.save_batch(saved),
+      record => record.save_batch(saved, seen: seen),
     ) {
       @opened = none
     }

@@ -46,9 +46,10 @@ view PurchaseForm(original: Purchase?) {
 
   fn save() {
     saved = copy (@purchase else return)
+    seen = copy original
     if store.change(
       "Saved a purchase of {store.price(saved.amount)}.",
-      record => record.save_purchase(saved),
+      record => record.save_purchase(saved, seen: seen),
     ) {
       @opened = none
     }
@@ -91,12 +92,14 @@ view LimitForm() {
   var amount: Amount? = if store.record.limit.amount > 0 { store.record.limit.amount } else { none }
   var period = store.record.limit.period
   var currency = store.record.currency
+  var opened_with = (store.record.limit, store.record.currency)
 
   fn save() {
     limit = Limit { amount: @amount else return, period: @period }
-    chosen = @currency
-    store.change("Saved your limit.", record => (record.limit, record.currency) = (limit, chosen))
-    @opened = none
+    (chosen, seen) = (@currency, @opened_with)
+    if store.change("Saved your limit.", record => record.save_limit(limit, chosen, seen)) {
+      @opened = none
+    }
   }
 
   <form on.submit={save()}>

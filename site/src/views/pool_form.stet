@@ -53,6 +53,7 @@ view EditPool(id: Id) at "/pools/{id}" in Layout {
 }
 
 view PoolForm(original: Pool) {
+  var opened_with = original
   var draft = PoolDraft(original)
   var problem: Text? = none
 
@@ -62,7 +63,11 @@ view PoolForm(original: Pool) {
       return
     }
 
-    if store.change("Saved {pool.name}.", record => record.save_pool(pool)) { router.push("/") }
+    // The form leaves `has_ended` as it now is, so a change to that is no clash.
+    seen = Pool { ..@opened_with, has_ended: original.has_ended }
+    if store.change("Saved {pool.name}.", record => record.save_pool(pool, seen: seen)) {
+      router.push("/")
+    }
   }
 
   <div class="editor">

@@ -24,7 +24,7 @@ fn set_ended(pool: Pool, has_ended: Bool) {
     "Reopened {pool.name}."
   }
 
-  store.change(done, record => record.save_pool(Pool { ..pool, has_ended }))
+  store.change(done, record => record.save_pool(Pool { ..pool, has_ended }, seen: pool))
 }
 
 action delete(pool: Pool) {
@@ -37,6 +37,6 @@ action delete(pool: Pool) {
     accept: "Delete pool",
     is_destructive: true,
   ) {
-    store.change("Deleted {pool.name}.", record => record.remove_pool(pool.id))
+    store.change("Deleted {pool.name}.", record => record.remove_pool(pool))
   }
 }
