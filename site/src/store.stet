@@ -54,6 +54,7 @@ pub fn change(done: Str, make_change: pure fn(edit Record) fails Refusal) -> ign
 fn explain(refusal: Refusal) -> Text {
   match refusal {
     :gone => "That has been deleted, perhaps in another tab."
+    :changed => "That has changed since you opened it, so it's been left as it is. Open it again."
     :pool_gone => "The pool that this refers to has been deleted, perhaps in another tab."
     :carried_on(heir) => "{heir} carries its counters on from this pool, so it can't be deleted."
   }

@@ -30,7 +30,7 @@ pub type Currency =
   | thb
   | twd
 
-pub type Refusal = gone | pool_gone | carried_on(by: Text)
+pub type Refusal = gone | changed | pool_gone | carried_on(by: Text)
 
 // What's read from storage or from a backup is held to these claims too.
 pub type Record {
@@ -145,7 +145,8 @@ pub fn Record.save_pool(edit self, pool: Pool, seen: read Pool? = none) -> ignor
     any source in was.pools { source.id == carry.from and (is_new or source.id < pool.id) }
   }
 
-  claim succeeds == (can_carry and (is_new or any it in was.pools { it.id == pool.id }))
+  claim succeeds
+    == (can_carry and (is_new or any it in was.pools { it.id == pool.id and seen == it }))
   claim if fails { identical(self, was) }
   claim if succeeds and is_new {
     result == was.next_id and @pools == was.pools + [Pool { ..pool, id: result }]
@@ -167,6 +168,7 @@ pub fn Record.save_pool(edit self, pool: Pool, seen: read Pool? = none) -> ignor
     @next_id = id_after(@next_id)
   } else {
     at = @pools.find_where(it => it.id == id) else fail Refusal.gone
+    if seen != @pools[at] { fail Refusal.changed }
     @pools[at] = saved
   }
 
@@ -175,7 +177,10 @@ pub fn Record.save_pool(edit self, pool: Pool, seen: read Pool? = none) -> ignor
 
 // The pool's batches go with it. Money that was spent stays spent.
 pub fn Record.remove_pool(edit self, seen: Pool) {
-  claim fails == any pool in old @pools { pool.carry is some(carry) and carry.from == seen.id }
+  claim fails == any pool in old @pools {
+    (pool.id == seen.id and pool != seen) or (pool.carry is some(carry) and carry.from == seen.id)
+  }
+
   claim if fails { identical(self, old self) }
   claim if succeeds {
     @batches == (old @batches).filter(batch => batch.pool != seen.id)
@@ -186,6 +191,7 @@ pub fn Record.remove_pool(edit self, seen: Pool) {
   claim identical(self, Record { ..old self, pools: @pools, batches: @batches })
 
   id = seen.id
+  if @pools.any(pool => pool.id == id and pool != seen) { fail Refusal.changed }
   if @pools.first_where(pool => pool.carry?.from == id) is some(heir) {
     fail Refusal.carried_on(heir.name)
   }
@@ -208,7 +214,7 @@ pub fn Record.save_batch(edit self, batch: Batch, seen: read Batch? = none) {
   spec is_new = batch.id == unsaved
   claim succeeds
     == ((any pool in was.pools { pool.id == batch.pool })
-      and (is_new or any it in was.batches { it.id == batch.id }))
+      and (is_new or any it in was.batches { it.id == batch.id and seen == it }))
   claim if fails { identical(self, was) }
   claim if succeeds and is_new {
     @batches == was.batches + [Batch { ..batch, id: was.next_id }]
@@ -228,6 +234,7 @@ pub fn Record.save_batch(edit self, batch: Batch, seen: read Batch? = none) {
     @next_id = id_after(@next_id)
   } else {
     at = @batches.find_where(it => it.id == batch.id) else fail Refusal.gone
+    if seen != @batches[at] { fail Refusal.changed }
     @batches[at] = batch
   }
 }
@@ -245,7 +252,7 @@ pub fn Record.save_purchase(edit self, purchase: Purchase, seen: read Purchase? 
   spec is_new = purchase.id == unsaved
   claim if purchase.id == unsaved { never fails }
   claim if not is_new {
-    succeeds == any it in was.purchases { it.id == purchase.id }
+    succeeds == any it in was.purchases { it.id == purchase.id and seen == it }
   }
 
   claim if fails { identical(self, was) }
@@ -253,7 +260,7 @@ pub fn Record.save_purchase(edit self, purchase: Purchase, seen: read Purchase? 
     @purchases == was.purchases + [Purchase { ..purchase, id: was.next_id }]
   }
 
-  claim if not is_new {
+  claim if succeeds and not is_new {
     @purchases == was.purchases.map(it => if it.id == purchase.id { purchase } else { it })
   }
 
@@ -266,6 +273,7 @@ pub fn Record.save_purchase(edit self, purchase: Purchase, seen: read Purchase? 
     @next_id = id_after(@next_id)
   } else {
     at = @purchases.find_where(it => it.id == purchase.id) else fail Refusal.gone
+    if seen != @purchases[at] { fail Refusal.changed }
     @purchases[at] = purchase
   }
 }
@@ -281,5 +289,6 @@ pub fn Record.save_limit(edit self, limit: Limit, currency: Currency, seen: (Lim
   claim succeeds == (seen == (old @limit, old @currency))
   claim identical(self, if fails { old self } else { Record { ..old self, limit, currency } })
 
+  if seen != (@limit, @currency) { fail Refusal.changed }
   (@limit, @currency) = (limit, currency)
 }

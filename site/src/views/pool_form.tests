@@ -141,3 +141,14 @@ test "agreeing to delete one pool doesn't delete another that has since been giv
   other.click("Delete pool")
   expect tab.texts(css(".pool h2")).has("Frost Parade")
 }
+
+test "a pool that another tab has only ended can still be corrected, and stays ended" {
+  tab = open_sample()
+  edit_idols(tab)
+  other = open_tab("/")
+  other.click("More for Harbor Idols")
+  other.click("Mark as ended")
+  tab.type("Name", "Old Idols")
+  tab.click("Save pool")
+  expect tab.has_text(css(".ended"), "Old Idols")
+}
