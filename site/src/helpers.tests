@@ -1,11 +1,19 @@
 import json
-import test_tabs { BrowserTab, css, open_tab }
+import test_tabs { BrowserTab, css, open_blank_tab, open_tab }
 import time
 import ./rules/record { Record }
 
 pub fn open_sample() -> BrowserTab {
   tab = open_tab("/")
   tab.click("Explore a sample")
+  tab
+}
+
+// Tests begin on March 1, when it's still February 28 in Honolulu.
+pub fn open_in_honolulu(address: Str) -> BrowserTab {
+  tab = open_blank_tab()
+  tab.set_time_zone("Pacific/Honolulu")
+  tab.visit(address)
   tab
 }
 

@@ -1,5 +1,5 @@
 import test_tabs { css, open_tab }
-import ../helpers { card, days_ago, open_sample }
+import ../helpers { card, days_ago, open_in_honolulu, open_sample }
 
 with test_tabs
 
@@ -116,4 +116,24 @@ test "a pool whose prizes are all featured has no other prize to mark" {
   tab.click("Draw 2: miss")
   tab.click("Draw 2: featured prize")
   expect tab.is_visible("Draw 2: miss")
+}
+
+test "misses that follow a prize still do after she flies west into the day before" {
+  tab = open_sample()
+  tab.click("Log draws in Ember Waltz")
+  tab.click("Draw 10: miss")
+  tab.click("Save draws")
+  landed = open_in_honolulu("/")
+  landed.click("+10 misses in Ember Waltz")
+  expect card(landed, "Ember Waltz")[0] == "10"
+}
+
+test "and a batch from before that flight can be corrected without changing its date" {
+  open_sample().click("+10 misses in Ember Waltz")
+  landed = open_in_honolulu("/log")
+  landed.click("Correct batch 15")
+  landed.type("Draws", "5")
+  landed.click("Save draws")
+  landed.click("Pools")
+  expect card(landed, "Ember Waltz")[0] == "63"
 }

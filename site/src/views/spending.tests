@@ -1,5 +1,5 @@
 import test_tabs { BrowserTab, css, open_tab, wait }
-import ../helpers { days_ago, log_purchase, open_sample }
+import ../helpers { days_ago, log_purchase, open_in_honolulu, open_sample }
 
 with test_tabs
 
@@ -109,4 +109,13 @@ test "nor a limit that another tab lowered" {
   other.click("Save limit")
   tab.click("Save limit")
   expect limit_bar(other)[0] == "$5.01 left"
+}
+
+test "a purchase can be corrected without changing its date, though that's now tomorrow" {
+  _ = open_sample()
+  landed = open_in_honolulu("/spending")
+  landed.click("Correct $14.99 on Mar 1, 2027")
+  landed.type("Amount (USD)", "20")
+  landed.click("Save purchase")
+  expect landed.is_visible("Correct $20.00 on Mar 1, 2027")
 }
