@@ -3,7 +3,9 @@ import json { Json }
 import time
 import ./budget { Limit, Purchase }
 import ./counting { are_left_by, follows }
-import ./history { Batch, Draw, History, as_entered, entries_of, in_order, replay, replay_before }
+import ./history {
+  Batch, BatchSize, Draw, History, as_entered, entries_of, in_order, replay, replay_before,
+}
 import ./odds { Counters, Outcome }
 import ./plan { Outlook, Wish }
 import ./pool { Id, Pool }
@@ -80,6 +82,19 @@ pub fn Record.history(self) -> History {
   claim result.pools == @pools and as_entered(result.draws) == entries_of(in_order(@batches))
 
   replay(@pools, @batches)
+}
+
+// The batch to start from, for draws that she has just made.
+pub fn Record.all_misses(self, pool: Id, count: BatchSize, today: time.Date) -> Batch {
+  claim result.id == unsaved and result.pool == pool
+  claim result.outcomes == List.filled(count, Outcome.miss)
+
+  // They're played after all that she has logged, even if the device's date has since gone back.
+  claim every logged in @batches { logged.comes_before(result) }
+  claim result.date == today
+    or (result.date > today and any logged in @batches { logged.date == result.date })
+
+  Batch { id: unsaved, pool, date: today, outcomes: List.filled(count, Outcome.miss) }
 }
 
 // What a batch would do if it were saved, at its own place in the log.

@@ -2,7 +2,7 @@
 import icons { Icon }
 import time
 import widgets/dialog
-import ../rules/history { Batch, Draw, max_batch_size }
+import ../rules/history { Batch, BatchSize, Draw, max_batch_size }
 import ../rules/odds { Outcome, certain }
 import ../rules/pool { Id }
 import ../rules/record { Preview, unsaved }
@@ -10,14 +10,12 @@ import ../rules/words
 import ../store
 import ./prize_label { PrizeLabel }
 
-type BatchSize = Int where 1 <= it <= max_batch_size, "Enter a whole number from 1 to 300."
-
 var opened: Batch? = none
 
 pub fn open(batch: Batch) { @opened = batch }
 
 pub fn all_misses(pool: Id, count: BatchSize) -> Batch {
-  Batch { id: unsaved, pool, date: store.today, outcomes: List.filled(count, Outcome.miss) }
+  store.record.all_misses(pool, count, store.today)
 }
 
 // Logs the misses at once, unless the rules say that one of them had to be a prize.
