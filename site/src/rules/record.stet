@@ -94,7 +94,10 @@ pub fn Record.all_misses(self, pool: Id, count: BatchSize, today: time.Date) -> 
   claim result.date == today
     or (result.date > today and any logged in @batches { logged.date == result.date })
 
-  Batch { id: unsaved, pool, date: today, outcomes: List.filled(count, Outcome.miss) }
+  var date = today
+  for logged in @batches { date = max(date, logged.date) }
+
+  Batch { id: unsaved, pool, date, outcomes: List.filled(count, Outcome.miss) }
 }
 
 // What a batch would do if it were saved, at its own place in the log.

@@ -83,7 +83,10 @@ view BatchForm(original: Batch) {
           for choice in store.record.pools { <option value={choice.id}>{choice.name}</option> }
         </select>
       </label>
-      <label>"Date" <input type="date" required max={store.today} value={edit @date}/></label>
+      <label>
+        "Date"
+        <input type="date" required max={max(store.today, original.date)} value={edit @date}/>
+      </label>
       <label>"Draws" <input inputmode="numeric" required autofocus value={edit @count}/></label>
     </div>
     if @preview is some(preview) {

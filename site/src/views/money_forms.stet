@@ -38,6 +38,7 @@ view PurchaseForm(original: Purchase?) {
   var date: time.Date? = original?.date else store.today
   var note = original?.note else ""
 
+  live latest = max(store.today, original?.date else store.today)
   live purchase: Purchase? = if @amount is some(amount) and @date is some(date) {
     Purchase { id: original?.id else unsaved, date, amount, note: @note.trim() }
   } else {
@@ -64,7 +65,7 @@ view PurchaseForm(original: Purchase?) {
         "Amount ({store.currency_code})"
         <input inputmode="decimal" required autofocus value={edit @amount}/>
       </label>
-      <label>"Date" <input type="date" required max={store.today} value={edit @date}/></label>
+      <label>"Date" <input type="date" required max={@latest} value={edit @date}/></label>
     </div>
     <label>"Note" <input maxlength="120" placeholder="Optional" value={edit @note}/></label>
     if @purchase is some(purchase) { <OverLimit purchase={purchase}/> }
