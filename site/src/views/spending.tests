@@ -119,3 +119,13 @@ test "a purchase can be corrected without changing its date, though that's now t
   landed.click("Save purchase")
   expect landed.is_visible("Correct $20.00 on Mar 1, 2027")
 }
+
+test "a purchase that's logged before the page has noticed the new month counts in it" {
+  open_sample().close()
+  wait(24h * 30 + 15h - 5s)
+  tab = open_tab("/spending")
+  wait(10s)
+  log_purchase(tab, "50")
+  wait(1m)
+  expect limit_bar(tab)[0] == "$10.00 left"
+}
