@@ -1,5 +1,5 @@
-import test_tabs { css, open_tab }
-import ./helpers { card, open_sample }
+import test_tabs { css, open_tab, wait }
+import ./helpers { card, log_purchase, open_sample }
 
 with test_tabs
 
@@ -68,4 +68,26 @@ test "nothing that's clicked or typed makes the page panic" {
   tab = open_sample()
   tab.visit(each("/", "/plan", "/new-pool?after=99"))
   tab.run_random_steps(25)
+}
+
+type Entry = one_miss | ten_misses | from_a_card | from_the_log | purchase
+
+test "whatever she logs has the date that the device then has" {
+  entry = each(Entry.all)
+  before_midnight = each(1s, 20s, 100s)
+  open_sample().close()
+  wait(15h - before_midnight)
+  tab = open_tab(if entry == :from_the_log { "/log" } else { "/" })
+  wait(before_midnight + 1s)
+  match entry {
+    :one_miss => tab.click("+1 miss in Ember Waltz")
+    :ten_misses => tab.click("+10 misses in Ember Waltz")
+    :from_a_card => tab.click("Log draws in Ember Waltz")
+    :from_the_log => tab.click("Log draws")
+    :purchase => log_purchase(tab, "5")
+  }
+
+  if entry is :from_a_card | :from_the_log { tab.click("Save draws") }
+  tab.click(if entry == :purchase { "Spending" } else { "Log" })
+  expect tab.texts(css("tbody tr:nth-of-type(1) td")).has("Mar 2, 2027")
 }
