@@ -25,11 +25,14 @@ pub fn price(amount: Money) -> Text { locale.money(amount, @currency_code) }
 
 fn local_today() -> time.Date { locale.local_date(Clock.now()) else time.date(Clock.now()) }
 
+// Call this before dating anything, since the day may have changed since the task below last ran.
+pub fn check_the_date() { @today = local_today() }
+
 // A page that's left open overnight has to notice the new day, and perhaps a new month's limit.
 task follow_the_date {
   loop {
     await sleep(30s)
-    @today = local_today()
+    check_the_date()
   }
 }
 

@@ -15,6 +15,7 @@ var opened: Batch? = none
 pub fn open(batch: Batch) { @opened = batch }
 
 pub fn all_misses(pool: Id, count: BatchSize) -> Batch {
+  store.check_the_date()
   store.record.all_misses(pool, count, store.today)
 }
 

@@ -11,7 +11,10 @@ type Opened = purchase(Purchase?) | limit
 
 var opened: Opened? = none
 
-pub fn add_purchase() { @opened = :purchase(none) }
+pub fn add_purchase() {
+  store.check_the_date()
+  @opened = :purchase(none)
+}
 
 pub fn correct_purchase(id: Id) {
   @opened = :purchase(store.record.purchases.first_where(it => it.id == id))
