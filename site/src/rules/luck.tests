@@ -334,3 +334,18 @@ test "the line ends at her surplus, and outside the band just when the verdict i
   expect (last.surplus < last.low) == (luck.verdict == :unusually_low)
   expect (last.surplus > last.high) == (luck.verdict == :unusually_high)
 }
+
+test "a long log at flat odds gets no note about runs, which it doesn't have" {
+  set_time_limit(120s)
+  outcomes = prizes_on(List.filled_by(303, at => 29 * (at + 1)), 9020)
+  expect timing_in(Pool { ..first, rules: Rules { base: 3 } }, outcomes) == (:fits, none)
+}
+
+test "four 50/50s in a row aren't unusual, so they stay inside the band" {
+  Reading { luck, points } = featured_reading(draws_of(List.filled(4, Outcome.featured)))
+  expect luck.verdict == :too_early and points[4].surplus < points[4].high
+}
+
+test "fifty chances at 10% predict five wins, which is enough for a verdict" {
+  expect judge(List.filled_by(50, at => Gamble { chance: 10, is_won: at < 5 })).verdict == :fits
+}
