@@ -322,17 +322,29 @@ test "neither a guaranteed prize nor a gift ever raises her rank" (
   }
 }
 
+fn expect_line_to_agree(reading: Reading) {
+  Reading { luck, points } = reading
+  last = points[points.size - 1]
+  expect last.tries == luck.tries and last.surplus == F64(luck.wins) - luck.expected
+  expect (last.surplus < last.low) == (luck.verdict == :unusually_low)
+  expect (last.surplus > last.high) == (luck.verdict == :unusually_high)
+}
+
 test "the line ends at her surplus, and outside the band just when the verdict is unusual" (
   small: (SmallPool, SmallPool, SmallPool),
   log: List<(Slot, Outcome)>,
   choice: Slot?,
 ) {
   history = played(small_pools([small.0, small.1, small.2]), log)
-  Reading { luck, points } = prize_reading(history, choice.map(slot => Id(slot)))
-  last = points[points.size - 1]
-  expect last.tries == luck.tries and last.surplus == F64(luck.wins) - luck.expected
-  expect (last.surplus < last.low) == (luck.verdict == :unusually_low)
-  expect (last.surplus > last.high) == (luck.verdict == :unusually_high)
+  expect_line_to_agree(prize_reading(history, choice.map(slot => Id(slot))))
+}
+
+test "so does the featured one's" (
+  small: (SmallPool, SmallPool, SmallPool),
+  log: List<(Slot, Outcome)>,
+) {
+  history = played(small_pools([small.0, small.1, small.2]), log)
+  expect_line_to_agree(featured_reading(history.draws))
 }
 
 test "a long log at flat odds gets no note about runs, which it doesn't have" {
@@ -348,4 +360,24 @@ test "four 50/50s in a row aren't unusual, so they stay inside the band" {
 
 test "fifty chances at 10% predict five wins, which is enough for a verdict" {
   expect judge(List.filled_by(50, at => Gamble { chance: 10, is_won: at < 5 })).verdict == :fits
+}
+
+type LogSize = Int where 1 <= it <= 4000
+type Tenths = Int where 1 <= it <= 999
+type Offset = Int where -40 <= it <= 40
+
+test "at flat odds, the chances that she met rank her just as fair players do" (
+  size: LogSize,
+  tenths: Tenths,
+  off_average: Offset,
+) {
+  set_time_limit(120s)
+  pool = Pool { ..first, rules: Rules { base: odds.Percent.units(tenths * 1000) } }
+  wins = (size * tenths / 1000 + off_average).clamp(0, size)
+  history =
+    record_of([pool], [(1, List.filled(wins, Outcome.featured) + misses(size - wins))]).history()
+  by_players = prize_luck(history)
+  by_chances = judge(gambles_in(history.draws, :prize))
+  expect by_chances.luckier_than.is_near(by_players.luckier_than, 1e-6)
+  expect by_chances.verdict == by_players.verdict
 }
