@@ -7,7 +7,7 @@ import ./fair_players { fair_wins }
 import ./history { Draw, History }
 import ./odds { Chance, certain, fraction }
 import ./pool { Id }
-import ./spread { Spread }
+import ./spread { Spread, no_wins }
 
 // A draw leaves up to two things to chance: whether there's a prize, and whether it's featured.
 pub type Question = prize | featured
@@ -72,33 +72,6 @@ const unusual = 0.025
 // With fewer wins than this expected, almost any odds would seem to fit.
 const enough_expected = 5.0
 
-// The running totals after some number of gambles.
-data Score { tries: Int = 0, wins: Int = 0, expected: F64 = 0.0, variance: F64 = 0.0 }
-
-fn Score.add(edit self, gamble: Gamble) {
-  chance = fraction(gamble.chance)
-  @tries += 1
-  if gamble.is_won { @wins += 1 }
-  @expected += chance
-  @variance += chance * (1.0 - chance)
-}
-
-fn Score.surplus(self) -> F64 { F64(@wins) - @expected }
-
-// How far from zero the surplus stays for about 95% of fair players.
-fn Score.usual_range(self) -> F64 { 1.96 * @variance.sqrt() }
-
-// The score before any gamble, and then after each.
-fn running_scores(gambles: [Gamble]) -> List<Score> {
-  var score = Score {}, scores: List<Score> = [Score {}]
-  for gamble in gambles {
-    score.add(gamble)
-    scores.push(score)
-  }
-
-  scores
-}
-
 // `luckier_than` is the share of fair players who'd win less, counting half of those who'd tie.
 pub data Luck { tries: Int, wins: Int, expected: F64, luckier_than: F64, verdict: Verdict }
 
@@ -142,14 +115,15 @@ fn wins_in(draws: [Draw]) -> Size { draws.count(draw => gamble_in(draw, :prize)?
 // Each leg ends in a point, for which all the fair players' wins have to be added up.
 const max_legs = 120
 
-// How many judged draws have been made at the end of each leg. The last leg takes in all of them.
-fn stops_on(course: Course) -> List<Int> {
-  claim result.last() == course.judged_in(course.draws)
+// How many tries have been made at the end of each leg. The last leg takes in all of them.
+fn stops_in(tries: Size) -> List<Size> {
+  claim result.last() == tries
 
-  judged = course.judged_in(course.draws)
-  leg_count = min(judged, max_legs)
-  List.filled_by(leg_count + 1, leg => leg * judged / max(leg_count, 1))
+  leg_count = min(tries, max_legs)
+  List.filled_by(leg_count + 1, leg => leg * tries / max(leg_count, 1))
 }
+
+fn stops_on(course: Course) -> List<Size> { stops_in(course.judged_in(course.draws)) }
 
 fn fair_spreads(course: Course) -> List<Spread> { fair_wins(course, course.legs(stops_on(course))) }
 
@@ -179,7 +153,10 @@ pub fn prize_reading(history: History, chosen: Id?) -> Reading {
   at_end = spreads[spreads.size - 1]
   Reading {
     luck: standing_in(at_end, wins).luck(draws.size, wins, at_end.average()),
-    points: List.filled_by(stops.size, leg => point_in(spreads[leg], draws[..stops[leg]])),
+    points: List.filled_by(
+      stops.size,
+      leg => point_in(spreads[leg], stops[leg], wins_in(draws[..stops[leg]])),
+    ),
   }
 }
 
@@ -197,14 +174,14 @@ fn standing_in(fair: Spread, wins: Int) -> Standing {
 }
 
 // The usual range goes half a win past the last that isn't unusual, so she's never on its edge.
-fn point_in(fair: Spread, draws: [Draw]) -> Point {
+fn point_in(fair: Spread, tries: Int, her_wins: Int) -> Point {
   possible = List.filled_by(fair.shares.size, more => fair.least + more)
   first_usual = fair.least + possible.partition_point(wins => standing_in(fair, wins).is_low())
   first_high = fair.least + possible.partition_point(wins => not standing_in(fair, wins).is_high())
   expected = fair.average()
   Point {
-    tries: draws.size,
-    surplus: F64(wins_in(draws)) - expected,
+    tries,
+    surplus: F64(her_wins) - expected,
     low: F64(first_usual) - 0.5 - expected,
     high: F64(first_high) - 0.5 - expected,
   }
@@ -234,12 +211,12 @@ pub fn featured_reading(draws: [Draw]) -> Reading {
   )
 
   gambles = gambles_in(draws, :featured)
-  points = running_scores(gambles).map(score => Point {
-    tries: score.tries,
-    surplus: score.surplus(),
-    low: -score.usual_range(),
-    high: score.usual_range(),
-  })
+  var points = List<Point>(), fair = no_wins, made: Size = 0
+  for stop in stops_in(gambles.size) {
+    fair = after_gambles(fair, gambles[made..stop])
+    points.push(point_in(fair, stop, gambles[..stop].count(gamble => gamble.is_won)))
+    made = stop
+  }
 
   Reading { luck: judge(gambles), points }
 }
@@ -247,43 +224,18 @@ pub fn featured_reading(draws: [Draw]) -> Reading {
 fn judge(gambles: [Gamble]) -> Luck {
   claim result.tries == gambles.size and result.wins == gambles.count(gamble => gamble.is_won)
 
-  var score = Score {}
-  for gamble in gambles { score.add(gamble) }
-
-  standing(gambles, score).luck(score.tries, score.wins, score.expected)
+  fair = after_gambles(no_wins, gambles)
+  wins = gambles.count(gamble => gamble.is_won)
+  standing_in(fair, wins).luck(gambles.size, wins, fair.average())
 }
 
-// Counting takes a step for each try and each win. A log that needs more steps than this is long
-// enough for the bell curve to give nearly the same answer.
-const max_exact_steps = 2_000_000
-
-fn standing(gambles: [Gamble], score: Score) -> Standing {
-  if score.tries * score.wins <= max_exact_steps {
-    counted_standing(gambles, score.wins)
-  } else {
-    estimated_standing(score)
-  }
-}
-
-fn counted_standing(gambles: [Gamble], wins: Int) -> Standing {
-  var chance_of_wins = List.filled(wins + 1, 0.0)
-  chance_of_wins[0] = 1.0
+// The wins of players who go on to take the same chances as she did.
+fn after_gambles(before: Spread, gambles: [Gamble]) -> Spread {
+  var wins = copy before
   for gamble in gambles {
     chance = fraction(gamble.chance)
-    for count in reverse 1..=wins {
-      chance_of_wins[count] += (chance_of_wins[count - 1] - chance_of_wins[count]) * chance
-    }
-
-    chance_of_wins[0] *= 1.0 - chance
+    wins = Spread { least: 0, shares: [1.0 - chance, chance] }.plus(wins)
   }
 
-  Standing { fewer: chance_of_wins[..wins].sum(), same: chance_of_wins[wins] }
+  wins
 }
-
-fn estimated_standing(score: Score) -> Standing {
-  spread = score.variance.sqrt()
-  fewer = bell_curve_below((score.surplus() - 0.5) / spread)
-  Standing { fewer, same: bell_curve_below((score.surplus() + 0.5) / spread) - fewer }
-}
-
-fn bell_curve_below(deviations: F64) -> F64 { (-deviations / 2.0.sqrt()).erfc() / 2.0 }

@@ -48,16 +48,7 @@ test "the verdict goes by how rare the result is" {
   expect judge(coin_flips(1, 9)).verdict == :unusually_low
 }
 
-test "for a long log, the bell curve is close to the count" {
-  wins = each(200, 240, 270)
-  gambles = List.filled_by(8000, at => Gamble { chance: 3, is_won: at < wins })
-  counted = counted_standing(gambles, wins)
-  estimated = estimated_standing(running_scores(gambles)[8000])
-  expect (counted.fewer - estimated.fewer).abs() < 0.005
-  expect (counted.same - estimated.same).abs() < 0.001
-}
-
-test "a log that's too long to count is still ranked by its wins" {
+test "a long log is ranked by its wins" {
   // Here the standard deviation is 50 wins, and these are 2 below, 1 above and 2 above.
   expect figures(judge(coin_flips(4900, 5100)))
     == "4900 won, 5000.000 predicted, 2.28%, unusually_low"

@@ -1,7 +1,7 @@
 // The verdict on one question of luck, and how the score got there.
 import ../rules/luck { Luck, Question, Reading, Verdict }
 import ../rules/words
-import ./axes { Axes, spaced_out }
+import ./axes { Axes }
 import ./plot { Plot }
 
 table title(question: Question) -> Str {
@@ -66,7 +66,7 @@ view Standing(question: Question, judged: Luck) {
 }
 
 view SurplusChart(question: Question, reading: Reading) {
-  shown = spaced_out(reading.points.size - 1).map(at => reading.points[at])
+  shown = reading.points
   farthest = shown.map(point => max(point.surplus.abs(), max(point.high, -point.low))).max()
   reach = 1.05 * max(1.0, farthest else 0.0)
   axes = Axes { x_max: F64(reading.luck.tries), y_min: -reach, y_max: reach }

@@ -104,12 +104,13 @@ test "a featured prize that was owed is listed, but not counted" {
   expect reading(tab, "Getting the featured one")[1]
     == "You won 1 of 3 chances at it. The odds predict 1.5."
 
-  // The line goes down a half, back to zero, and down a half, on a scale of 1.05 × 1.96 × √0.75.
+  // The line goes down a half, back to zero, and down a half. No number of wins is unusual, so the
+  // band goes half a win past all and none, and the scale is 1.05 × 2.
   line = css("[aria-label='Getting the featured one'] .surplus")
-  expect tab.attribute(line, "points") == "0,50 33.33,64.03 66.67,50 100,64.03"
+  expect tab.attribute(line, "points") == "0,50 33.33,61.9 66.67,50 100,61.9"
   band = css("[aria-label='Getting the featured one'] .band")
   expect tab.attribute(band, "points")
-    == "0,50 33.33,22.51 66.67,11.12 100,2.38 100,97.62 66.67,88.88 33.33,77.49 0,50"
+    == "0,38.1 33.33,26.19 66.67,14.29 100,2.38 100,97.62 66.67,85.71 33.33,73.81 0,61.9"
 }
 
 test "a prize at the guarantee adds a draw to the screen, but no luck" {
