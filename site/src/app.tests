@@ -91,3 +91,14 @@ test "whatever she logs has the date that the device then has" {
   tab.click(if entry == :purchase { "Spending" } else { "Log" })
   expect tab.texts(css("tbody tr:nth-of-type(1) td")).has("Mar 2, 2027")
 }
+
+test "a pool of her own isn't cleared with the sample until she agrees" {
+  tab = open_sample()
+  tab.click("Add a pool")
+  tab.type("Name", "Mine")
+  tab.click("Save pool")
+  tab.click("Clear it and start my own")
+  expect tab.count(css(".pool")) == 4
+  tab.click("Erase")
+  expect tab.count(css(".pool")) == 0
+}
