@@ -102,3 +102,38 @@ test "a pool of her own isn't cleared with the sample until she agrees" {
   tab.click("Erase")
   expect tab.count(css(".pool")) == 0
 }
+
+type Touch = draws | purchase | limit | rules | ending | deletion
+
+test "nor is any other change that she has made to it" {
+  tab = open_sample()
+  match each(Touch.all) {
+    :draws => tab.click("+1 miss in Ember Waltz")
+    :purchase => log_purchase(tab, "5")
+    :limit => {
+      tab.click("Change limit")
+      tab.type("At most", "20")
+      tab.click("Save limit")
+    }
+    :rules => {
+      tab.click("More for Harbor Idols")
+      tab.click("Edit rules and prices")
+      tab.type("Chance on each draw (%)", "2")
+      tab.click("Save pool")
+    }
+    :ending => {
+      tab.click("More for Harbor Idols")
+      tab.click("Mark as ended")
+    }
+    :deletion => {
+      tab.click("Spending")
+      tab.click("Delete $14.99 on Mar 1, 2027")
+    }
+  }
+
+  hers = tab.stored(:local, "record")
+  tab.click("Clear it and start my own")
+  expect tab.stored(:local, "record") == hers
+  tab.click("Cancel")
+  expect tab.stored(:local, "record") == hers
+}
