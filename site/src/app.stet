@@ -6,9 +6,8 @@ import site
 import widgets/dialog
 import widgets/toasts
 import widgets/tooltips
-import ./rules/record { Record }
 import ./store
-import ./views/backup_menu { BackupMenu }
+import ./views/backup_menu { BackupMenu, clear_sample }
 import ./views/batch_form { BatchDialog }
 import ./views/log
 import ./views/luck_screen
@@ -81,15 +80,7 @@ view Notices() {
   if store.record.is_sample {
     <aside class="sample-notice">
       <span>"This is a made-up player's record. Try anything."</span>
-      <button
-        class="small"
-        on.click={
-          store.replace_record(Record())
-          router.push("/")
-        }
-      >
-        "Clear it and start my own"
-      </button>
+      <button class="small" on.click={clear_sample()}>"Clear it and start my own"</button>
     </aside>
   }
 }

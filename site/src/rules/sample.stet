@@ -37,6 +37,11 @@ pub fn sample_record(today: time.Date) -> Record {
   record
 }
 
+// The sample's last purchase is dated the day that it was made.
+pub fn is_untouched_sample(record: Record) -> Bool {
+  record.purchases.last() is some(last) and record == sample_record(last.date)
+}
+
 fn add_characters(edit record: Record, today: time.Date) {
   earlier = Pool {
     id: unsaved,
@@ -147,4 +152,8 @@ fn add_purchases(edit record: Record, today: time.Date) {
 test "the sample keeps its own rules" {
   record = sample_record(time.Date { year: 2026, month: 3, day: 31 })
   expect not record.history().draws.any(draw => draw.breaks_rules())
+}
+
+test "the sample is known as untouched, whichever day it was made" (today: time.Date) {
+  expect is_untouched_sample(sample_record(today))
 }

@@ -8,6 +8,7 @@ import widgets/dialog
 import widgets/menus
 import widgets/toasts
 import ../rules/record { Record, read_backup }
+import ../rules/sample { is_untouched_sample }
 import ../store
 
 pub view BackupMenu() {
@@ -50,6 +51,11 @@ action restore(file: File) {
   }
 }
 
+// It asks first if anything in the sample is her own.
+pub fn clear_sample() {
+  if is_untouched_sample(store.record) { start_over() } else { erase() }
+}
+
 action erase() {
   skip if running
 
@@ -61,9 +67,13 @@ action erase() {
     accept: "Erase",
     is_destructive: true,
   ) {
-    store.replace_record(Record())
-    router.push("/")
+    start_over()
   }
+}
+
+fn start_over() {
+  store.replace_record(Record())
+  router.push("/")
 }
 
 fn contents(record: Record) -> Text {
