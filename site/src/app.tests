@@ -33,10 +33,12 @@ test "clearing the sample can be undone and redone, and the record outlasts a re
   expect tab.count(css(".pool")) == 3 and tab.is_disabled("Undo")
 }
 
-test "a saved record that can't be read is reported" {
+test "a saved record that can't be read is reported, and the sample isn't offered in its place" {
   tab = open_tab("/")
+  expect tab.is_visible("Explore a sample")
   tab.store(:local, "record", "not a record")
   expect tab.has_text(css("[role=alert]"), "couldn't be read")
+  expect not tab.is_visible("Explore a sample")
 }
 
 test "so is one whose next id is the one that means unsaved" {

@@ -41,3 +41,12 @@ test "erasing asks first, and can be undone" {
   tab.click("Undo")
   expect tab.count(css(".pool")) == 3
 }
+
+test "a backup of a record that can't be read has that record's text" {
+  tab = open_tab("/")
+  damaged = `{"next_id": 2, "pools": [{"id": 1, "name": "Mine", "rules": {"base": 0}}]}`
+  tab.store(:local, "record", damaged)
+  tab.click("Backup")
+  tab.click("Download a backup")
+  expect tab.downloads()[0].body.utf8() == damaged
+}
