@@ -50,3 +50,30 @@ test "a backup of a record that can't be read has that record's text" {
   tab.click("Download a backup")
   expect tab.downloads()[0].body.utf8() == damaged
 }
+
+test "whatever is saved, a backup has all of it" (cut_from: u16, cut: u8, put: Text) {
+  set_time_limit(120s)
+  tab = open_sample()
+  saved = tab.stored(:local, "record") else panic("the sample is saved")
+  from = Int(cut_from) % saved.size
+  text = (saved.bytes[..from] + put.bytes + saved.bytes[min(from + cut, saved.size)..]).utf8_lossy()
+  tab.store(:local, "record", text)
+  tab.reload()
+  tab.click("Backup")
+  tab.click("Download a backup")
+  backup = tab.downloads()[0].body.utf8_lossy()
+  if json.try_decode<Record>(text) is some(record) {
+    expect json.try_decode<Record>(backup) == record
+  } else {
+    expect backup == text
+  }
+}
+
+test "a tab that had the record before it was damaged backs up that version" {
+  tab = open_sample()
+  saved = tab.stored(:local, "record")
+  tab.store(:local, "record", "damaged")
+  tab.click("Backup")
+  tab.click("Download a backup")
+  expect tab.downloads()[0].body.utf8() == saved
+}
