@@ -74,7 +74,8 @@ fn current(screen: Str) -> Literal? {
 view Notices() {
   if store.is_unreadable {
     <p class="alert danger" role="alert">
-      "The record that's saved in this browser couldn't be read. Restore a backup, or start again."
+      "The record that's saved in this browser couldn't be read. Download a backup to keep a copy. "
+      "Then restore an earlier one, or start again."
     </p>
   }
   if store.record.is_sample {

@@ -1,5 +1,6 @@
 // The player's record, which is saved in the browser. Other files read it, and change it only
 // through `change` and `replace_record`, so that every change can be undone.
+import json
 import locale
 import storage
 import time
@@ -8,7 +9,9 @@ import widgets/toasts
 import ./rules/money { Money }
 import ./rules/record { Record, Refusal }
 
-live slot = storage.slot("record", Record(), on.outside_change: @versions.clear())
+const record_key = "record"
+
+live slot = storage.slot(record_key, Record(), on.outside_change: @versions.clear())
 var versions = undo.History<Record>.new(max_steps: 50)
 
 pub live record = @slot.value
@@ -61,6 +64,12 @@ fn explain(refusal: Refusal) -> Text {
     :pool_gone => "The pool that this refers to has been deleted, perhaps in another tab."
     :carried_on(heir) => "{heir} carries its counters on from this pool, so it can't be deleted."
   }
+}
+
+// If all that's saved is text that can't be read, it's given as it is, so that it can be mended.
+pub fn backup_text() -> Text {
+  if @slot.found is none and Storage.get(:local, record_key) is some(unread) { return unread }
+  json.encode(@record)
 }
 
 pub fn replace_record(replacement: Record) {

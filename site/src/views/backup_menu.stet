@@ -1,7 +1,6 @@
 // The record lives only in this browser, so it can be saved to a file and read back.
 import browser
 import icons { Icon }
-import json
 import router
 import uploads
 import widgets/dialog
@@ -30,7 +29,7 @@ pub view BackupMenu() {
 }
 
 fn download() {
-  Files.download(File([json.encode(store.record)], "prize-draw-record-{store.today}.json"))
+  Files.download(File([store.backup_text()], "prize-draw-record-{store.today}.json"))
   menus.close_popover()
 }
 

@@ -17,7 +17,9 @@ pub view Welcome() {
       <div class="row">
         <a class="button primary" href="/new-pool">"Describe your first pool"</a>
         // The sample takes the record's place, so it's offered only while there's nothing to lose.
-        if store.record.purchases.is_empty() and store.record.limit.amount == 0 {
+        if not store.is_unreadable
+            and store.record.purchases.is_empty()
+            and store.record.limit.amount == 0 {
           <button on.click={store.replace_record(sample_record(store.today))}>
             "Explore a sample"
           </button>
