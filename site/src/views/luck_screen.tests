@@ -179,3 +179,9 @@ test "9,000 draws in 30 pools are ranked within two points, and the same each ti
   tab.reload()
   expect reading(tab, "Drawing a prize") == estimate
 }
+
+test "if the chosen pool has gone, all of her draws are judged" {
+  tab = open_sample()
+  tab.visit("/luck?pool=99")
+  expect tab.has_text(css("main"), "in 900 draws") and tab.value("Pool to judge") == ""
+}

@@ -1,5 +1,8 @@
 import test_tabs { BrowserTab, css, open_tab }
-import ../helpers { log_purchase, open_sample }
+import ../helpers { log_purchase, open_record, open_sample }
+import ../rules/helpers as logs { record_of }
+import ../rules/money { Pack }
+import ../rules/odds { Rules }
 
 with test_tabs
 
@@ -177,4 +180,21 @@ test "a guarantee that's further off than a plan looks isn't shown as 100%" {
   expect worst_case(tab)[0] == "5,010 draws, costing $5,000.00"
   expect headline(tab) == "96.8% chance of the featured prize within 5,000 draws, for $5,000.00"
   expect tab.has_text(css(".headline"), "A plan looks no further ahead than this.")
+}
+
+// A pool whose one pack costs $1.
+fn plan_with(rules: Rules, limit: Int, in_hand: Int) -> BrowserTab {
+  pool = Pool { id: 1, name: "Cheap", rules, packs: [Pack { draws: 10, price: 1 }] }
+  tab = open_record(record_of([pool], []))
+  tab.click("Set a limit")
+  tab.type("At most", "{limit}")
+  tab.click("Save limit")
+  tab.click("Plan")
+  tab.type("Draws in hand", "{in_hand}")
+  tab
+}
+
+test "with all the draws that a plan looks at in hand, her budget isn't blamed" {
+  expect plan_with(Rules { base: 0.01 }, 100, 5000).texts(css(".shopping p"))
+    == ["Nothing. You have as many draws as a plan looks at."]
 }
