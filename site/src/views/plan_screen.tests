@@ -198,3 +198,13 @@ test "with all the draws that a plan looks at in hand, her budget isn't blamed" 
   expect plan_with(Rules { base: 0.01 }, 100, 5000).texts(css(".shopping p"))
     == ["Nothing. You have as many draws as a plan looks at."]
 }
+
+test "her budget is blamed just when it's what stops her" {
+  set_time_limit(120s)
+  guarantee: odds.DrawNumber? = each(none, some(10), some(1000))
+  (limit, in_hand) = (each(0, 1), each(0, 4999, 5000))
+  rules = Rules { base: 0.01, guarantee, featured_share: 50, loss_limit: 5 }
+  could_use_more = in_hand < 5000 and in_hand < 6 * (guarantee else 1000)
+  tab = plan_with(rules, limit, in_hand)
+  expect tab.is_visible("Nothing. No pack fits that budget.") == (limit == 0 and could_use_more)
+}
