@@ -9,15 +9,17 @@ import ./luck_card { LuckCard }
 import ./prize_table { PrizeTable }
 
 view LuckScreen(edit pool: Id? = none) at "/luck" in Layout {
-  live draws = judged_draws(store.history, @pool)
-  live prizes = prize_reading(store.history, @pool)
+  // The address may name a pool that has since been deleted.
+  live chosen = store.record.pools.first_where(it => it.id == @pool)?.id
+  live draws = judged_draws(store.history, @chosen)
+  live prizes = prize_reading(store.history, @chosen)
 
   <title>"Luck · Prize Draw Record"</title>
   <header>
     <hgroup>
       <h1>"Luck"</h1><p>"You're compared with fair players. Guarantees and gifts don't count."</p>
     </hgroup>
-    <select aria-label="Pool to judge" value={edit @pool}>
+    <select aria-label="Pool to judge" value={@chosen} on.change={@pool = value}>
       <option value="">"All pools"</option>
       for choice in store.record.pools { <option value={choice.id}>{choice.name}</option> }
     </select>

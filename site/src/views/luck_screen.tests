@@ -192,3 +192,12 @@ test "it says that there are no draws just for a pool that has none" {
   tab.visit("/luck?pool={id}")
   expect tab.is_visible("There are no draws to judge yet.") == (id == 2)
 }
+
+test "she can choose a pool, and then all of them again" {
+  tab = open_sample()
+  tab.click("Luck")
+  tab.type("Pool to judge", "Harbor Idols")
+  expect tab.has_text(css("main"), "in 330 draws")
+  tab.type("Pool to judge", "All pools")
+  expect tab.has_text(css("main"), "in 900 draws") and tab.address() == "/luck"
+}

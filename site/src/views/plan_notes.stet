@@ -46,6 +46,8 @@ pub view ShoppingList(pool: Pool, chosen: Plan) {
       <p>
         if chosen.is_guaranteed {
           "Nothing. You have enough draws."
+        } else if chosen.draws == max_planned_draws {
+          "Nothing. You have as many draws as a plan looks at."
         } else {
           "Nothing. No pack fits that budget."
         }
