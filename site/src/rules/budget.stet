@@ -14,7 +14,7 @@ pub table Period | label: Str   | current: Str {
 // Until she sets a limit it's zero, so no plan spends anything.
 pub data Limit { amount: Amount = 0, period: Period = :month }
 
-// A purchase that's dated after the period still counts, so that a wrong clock can't free up money.
+// A purchase that's dated after the period still counts, so that a slow clock can't free up money.
 fn Period.counts(self, date: time.Date, today: time.Date) -> Bool {
   match self {
     :month => (date.year, date.month) >= (today.year, today.month)

@@ -17,7 +17,7 @@ pub fn add_purchase() {
 }
 
 pub fn correct_purchase(id: Id) {
-  @opened = :purchase(store.record.purchases.first_where(it => it.id == id))
+  @opened = :purchase(store.record.purchases.first_where(it => it.id == id) else return)
 }
 
 pub fn edit_limit() { @opened = :limit }

@@ -15,7 +15,7 @@ fn rows_for(draws: [Draw]) -> List<Row> {
   var rows = List<Row>()
   for draw in draws {
     if draw.outcome == :miss and not draw.earned_gift { continue }
-    pool = store.record.pool(draw.pool) else continue
+    pool = store.record.pool(draw.pool) else panic("a record keeps the pool of every batch")
     name: Text = if pool.featured_name.is_empty() { "Featured prize" } else { pool.featured_name }
     if kind_of(draw.outcome) is some(kind) {
       rows.push(Row {
