@@ -14,6 +14,25 @@ It's written in Stet, whose pages are experimental. It has been tried only in Ch
 Each screen has its own address, so a host has to answer any other path with index.html. Luck uses
 WebAssembly, so a host that sends a content policy should send the one in site/dist/policy.txt.
 
+## Questions for the owner
+
+1. **Should a plan buy draws that can't help?** It buys as many as the budget allows. So for 7
+   copies and $10 the sample lists two packs, at a chance of 0%. It could buy nothing there.
+2. **May a guaranteed prize nudge an estimated rank?** It's never a win, but the one draw that takes
+   Luck from exact figures to estimates moves the rank by the estimate's error. On "Flat odds,
+   featured by draw 330", a guaranteed prize on draw 2,441 took it from 6.1% to 6.3%. Always
+   counting would end that, but would be slow on long logs.
+3. **Does a carry go both ways?** Here it does, so a draw in the earlier pool still moves the later
+   one. A game that copies a counter once, and keeps both pools open, can't be described.
+4. **Is a limit of zero a real limit?** It's the same as none having been set. Plans buy nothing,
+   but a purchase isn't pointed out as over it. Telling the two apart needs a new saved field.
+5. **Should a plan look past 5,000 draws?** If her limit buys more, the chance is understated.
+6. **Should points that already cover a gift count at once?** Each draw earns one gift at most, so
+   with 400 of 200 points the worst case is one draw, and not none.
+7. **Is ordinary browser storage enough?** By Stet's guide, a browser that's killed can lose a minute
+   of saves, and two tabs that save within milliseconds can lose one. Its sturdier stores would mean
+   moving everyone's record.
+
 ## Using it
 
 Choose **Explore a sample** to look around, or **Describe your first pool** to begin.
@@ -58,7 +77,8 @@ then within about two points, which is four standard errors, and is the same eac
 that crosses the limit can move it either way by that error, whatever its result. With 9,000 draws
 in 30 pools, Luck opened in 0.3 s when exact, and in 1 to 1.7 s when estimated.
 
-**Getting the featured one** holds each prize to the chance that it had of being featured.
+**Getting the featured one** holds each prize to the chance that it had of being featured. Its
+verdict and its band are read in the same way. It and the second check are never estimated.
 
 ## The rules that it keeps
 
@@ -73,18 +93,24 @@ rules: page tests read that back.
   the gift that its counters gave.
 - Proved: a batch's preview plays its draws by those rules, after just the batches that come before
   it, and without its own earlier version.
-- Only tested: that saving a batch then does what its preview showed, and that the form turns
-  what's typed into those rules.
+- Proved: a new batch starts with a date that puts it after every logged one, even if the device's
+  date has gone back.
+- Only tested: that saving a batch then does what its preview showed, that the form turns what's
+  typed into those rules, and that the clock is read as draws or a purchase are logged.
 
 **A change to the record does what was asked, and nothing else.**
 - Proved: saving a pool, a batch or a purchase adds it under a new id, or replaces the one with its
-  id. Deleting one removes just that, and with a pool its batches. Everything else stays as it was.
-- Proved: a change is refused just when it corrects something that has gone, would leave a batch
-  without its pool, or would leave a pool without the earlier one that it carries from. A refusal
-  changes nothing.
-- Checked at run time: a record from storage or a backup has its ids in order, and every pool that
-  it refers to. A backup is also refused if its ids are impossibly high.
-- Only tested: that a backup keeps everything, changing the limit, Undo, and two tabs at once.
+  id. Deleting one removes just that, and with a pool its batches. Saving the limit sets just that
+  and the currency. Everything else stays as it was.
+- Proved: a correction, a new limit or a pool's deletion is told which version she saw, and takes
+  away no other. A batch or a purchase is deleted by its id alone, as that has no form or question.
+- Proved: a change is refused just when that version has changed, when what it corrects has gone,
+  or when it would leave a batch without its pool, or a pool without the earlier one that it
+  carries from. A refusal changes nothing.
+- Checked at run time: a record from storage or a backup has its ids in order and not impossibly
+  high, and every pool that it refers to.
+- Only tested: that each form passes on the version that it showed, that a backup keeps everything,
+  Undo, and two tabs at once.
 
 **Guaranteed prizes never count as good luck.**
 - Proved: her wins are just the prizes that she drew in the pools being judged, and could have
@@ -144,9 +170,14 @@ rules: page tests read that back.
   still make that draw, and may win on it.
 - If only the featured prize resets the misses, the guarantee gives the featured prize. A gift
   resets nothing but its points.
-- Batches are played by date, and within a day in the order they were logged.
-- The log records what happened. A result that breaks a guarantee, or a purchase over the limit, is
-  pointed out and can still be saved.
+- Batches are played by date, and within a day in the order they were logged. New draws are dated
+  today, or with the last batch's date if that's later, as after flying west.
+- The log records what happened. A result that breaks a guarantee, or a purchase over a limit above
+  zero, is pointed out and can still be saved.
+- A form can't be saved over something that has changed since it was opened. She has to open it
+  again.
+- Clearing the sample asks first if she has changed it. If the saved record can't be read, a backup
+  has its text as it is, until she saves something else.
 - One limit covers all pools, for the calendar month, the year or all time. It's zero until it's
   set. Changing the currency converts nothing.
 - Packs are in whole draws. Draws in hand are typed into the plan, since games also give them away.
