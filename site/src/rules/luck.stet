@@ -123,7 +123,11 @@ fn stops_in(tries: Size) -> List<Size> {
   List.filled_by(leg_count + 1, leg => leg * tries / max(leg_count, 1))
 }
 
-fn stops_on(course: Course) -> List<Size> { stops_in(course.judged_in(course.draws)) }
+fn stops_on(course: Course) -> List<Size> {
+  claim result.last() == course.judged_in(course.draws)
+
+  stops_in(course.judged_in(course.draws))
+}
 
 fn fair_spreads(course: Course) -> List<Spread> { fair_wins(course, course.legs(stops_on(course))) }
 
@@ -211,6 +215,10 @@ pub fn featured_reading(draws: [Draw]) -> Reading {
   )
 
   gambles = gambles_in(draws, :featured)
+  Reading { luck: judge(gambles), points: points_along(gambles) }
+}
+
+fn points_along(gambles: [Gamble]) -> List<Point> {
   var points = List<Point>(), fair = no_wins, made: Size = 0
   for stop in stops_in(gambles.size) {
     fair = after_gambles(fair, gambles[made..stop])
@@ -218,7 +226,7 @@ pub fn featured_reading(draws: [Draw]) -> Reading {
     made = stop
   }
 
-  Reading { luck: judge(gambles), points }
+  points
 }
 
 fn judge(gambles: [Gamble]) -> Luck {
