@@ -3,6 +3,7 @@ import ../helpers { log_purchase, open_record, open_sample }
 import ../rules/helpers as logs { record_of }
 import ../rules/money { Pack }
 import ../rules/odds { Rules }
+import ../rules/presets { Preset }
 
 with test_tabs
 
@@ -182,14 +183,23 @@ test "a guarantee that's further off than a plan looks isn't shown as 100%" {
   expect tab.has_text(css(".headline"), "A plan looks no further ahead than this.")
 }
 
-// A pool whose one pack costs $1.
-fn plan_with(rules: Rules, limit: Int, in_hand: Int) -> BrowserTab {
-  pool = Pool { id: 1, name: "Cheap", rules, packs: [Pack { draws: 10, price: 1 }] }
-  tab = open_record(record_of([pool], []))
+// The plan for a new pool, under a monthly limit.
+fn plan_within(
+  limit: Int,
+  rules: Rules = Preset.coin_flip.rules(),
+  packs: [Pack] = [Pack { draws: 1, price: 2 }, Pack { draws: 10, price: 15 }],
+) -> BrowserTab {
+  tab = open_record(record_of([Pool { id: 1, name: "New", rules, packs }], []))
   tab.click("Set a limit")
   tab.type("At most", "{limit}")
   tab.click("Save limit")
   tab.click("Plan")
+  tab
+}
+
+// A pool whose one pack costs $1.
+fn plan_with(rules: Rules, limit: Int, in_hand: Int) -> BrowserTab {
+  tab = plan_within(limit, rules: rules, packs: [Pack { draws: 10, price: 1 }])
   tab.type("Draws in hand", "{in_hand}")
   tab
 }
@@ -207,4 +217,48 @@ test "her budget is blamed just when it's what stops her" {
   could_use_more = in_hand < 5000 and in_hand < 6 * (guarantee else 1000)
   tab = plan_with(rules, limit, in_hand)
   expect tab.is_visible("Nothing. No pack fits that budget.") == (limit == 0 and could_use_more)
+}
+
+// The packs that are listed, or else the reason that there are none.
+fn to_buy(tab: BrowserTab) -> List<Text> { tab.texts(css(".shopping :is(li, p:not(.muted))")) }
+
+test "draws that can't give the prize aren't bought, unless those in hand make them count" {
+  tab = plan_within(10)
+  tab.type("Copies wanted", "7")
+  expect headline(tab)
+    == "0% chance of 7 copies of the featured prize within 0 draws, spending nothing"
+  expect to_buy(tab) == ["Nothing. Even with 5 draws, for $10.00, the chance is 0%."]
+  expect worst_case(tab)[0] == "1,260 draws, costing $1,890.00"
+  tab.type("Draws in hand", "20")
+  expect headline(tab)
+    == "under 0.1% chance of 7 copies of the featured prize within 20 draws, spending nothing"
+  expect to_buy(tab) == ["Nothing. Even with 25 draws, for $10.00, the chance is under 0.1%."]
+  tab.type("Draws in hand", "600")
+  expect headline(tab)
+    == "33.7% chance of 7 copies of the featured prize within 605 draws, for $10.00"
+  expect to_buy(tab) == ["5 × 1 draw $10.00"]
+}
+
+test "nor are draws that leave the chance under 0.1%" {
+  tab = plan_within(100)
+  tab.type("Copies wanted", "7")
+  expect to_buy(tab) == ["Nothing. Even with 65 draws, for $100.00, the chance is under 0.1%."]
+  expect tab.is_disabled("Spend up to") and tab.is_visible("Spend up to $0.00")
+}
+
+test "the sample has no shopping list for 7 copies" {
+  tab = open_plan()
+  tab.type("Copies wanted", "7")
+  expect to_buy(tab) == ["Nothing. Even with 21 draws, for $44.97, the chance is under 0.1%."]
+}
+
+test "a chance of just 0.1% is bought" {
+  tab = plan_within(2, rules: Rules { base: 0.1 })
+  expect headline(tab) == "0.1% chance of the featured prize within 1 draw, for $2.00"
+  expect to_buy(tab) == ["1 × 1 draw $2.00"]
+}
+
+test "a chance of 0.09% isn't" {
+  expect to_buy(plan_within(2, rules: Rules { base: 0.09 }))
+    == ["Nothing. Even with 1 draw, for $2.00, the chance is under 0.1%."]
 }
