@@ -6,6 +6,7 @@ import ./money { Amount, Money, Pack }
 import ./odds { Counters, Outcome }
 import ./pool { Pool }
 import ./shop { Prices, cents_in, draws_in, no_basket_is_cheaper, price_of }
+import ./words
 import ./worst_case { Copies, can_happen, copies_in, has_room_for, worst_case_draws }
 
 // No plan looks further ahead than this, which keeps the page quick.
@@ -102,6 +103,10 @@ pub type Plan {
   pub readonly is_guaranteed: Bool,
 }
   claim cents_in(@basket) <= @allowance.units
+  // Nor does one list packs beside a chance that's shown as less than 0.1%.
+  claim @basket.is_empty() or words.chance(@chance, @is_guaranteed) is not "0%" | "under 0.1%"
+  // However it's worded, she never pays for less than that, give or take a float's error.
+  claim @basket.is_empty() or @is_guaranteed or @chance >= 0.000_999_999_998
 
 pub fn Plan.cost(self) -> Money {
   claim result.units == cents_in(@basket)
