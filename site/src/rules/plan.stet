@@ -114,7 +114,32 @@ pub fn Plan.cost(self) -> Money {
   price_of(@basket)
 }
 
+// What it costs to bring the draws in hand up to this many.
+spec fn Outlook.cost_of(self, draws: Size) -> Money { @prices.cost(max(0, draws - @wish.in_hand)) }
+
+// Whether `budget` gets her this many draws, and no choice of packs gets more that she could use.
+spec fn Outlook.is_most_for(self, draws: Size, budget: Money) -> Bool {
+  @cost_of(draws) <= budget
+    and every more in draws + 1..=@horizon() { @prices.packs.is_empty() or @cost_of(more) > budget }
+}
+
+// The most draws that `budget` adds to those in hand, as far as the outlook goes.
+fn Outlook.most_to_buy(self, budget: Amount) -> Size {
+  @prices.affordable(budget, max(0, @horizon() - @wish.in_hand))
+}
+
+fn Outlook.guarantees(self, draws: Size) -> Bool { @worst_draws is some(worst) and draws >= worst }
+
+// Whether the chance with this many draws is too small to pay for.
+fn Outlook.is_hopeless(self, draws: Size) -> Bool {
+  require draws <= @horizon()
+  claim result == (words.chance(@chances[draws], @guarantees(draws)) is "0%" | "under 0.1%")
+
+  not @guarantees(draws) and words.is_under_a_tenth(@chances[draws])
+}
+
 // The most draws that `willing` buys, as cheaply as they can be had, and no more than are needed.
+// If even those are hopeless, it buys nothing.
 pub fn Outlook.plan(self, willing: Amount) -> Plan {
   spec bought = result.basket.sum(pack => pack.draws)
   claim result.allowance == @allowance and cents_in(result.basket) <= willing.units
@@ -128,19 +153,48 @@ pub fn Outlook.plan(self, willing: Amount) -> Plan {
   claim result.is_guaranteed == (@worst_draws is some(worst) and result.draws >= worst)
 
   // She isn't told to pay more than her draws need cost.
-  claim cents_in(result.basket) == @prices.cost(max(0, result.draws - @wish.in_hand)).units
+  claim cents_in(result.basket) == @cost_of(result.draws).units
 
-  // No other choice of packs within the budget gives more of the draws that she could use.
-  claim every more in result.draws + 1..=@horizon() {
-    @prices.packs.is_empty() or @prices.cost(more - @wish.in_hand) > min(willing, @allowance)
-  }
+  // No other choice of packs within the budget gives more of the draws that she could use, unless
+  // it buys nothing because the most that they give is hopeless.
+  spec budget = min(willing, @allowance)
+  claim @is_most_for(result.draws, budget)
+    or (result.basket.is_empty() and any most in result.draws + 1..=@horizon() {
+      @is_most_for(most, budget) and @is_hopeless(most)
+    })
 
-  useful = max(0, @horizon() - @wish.in_hand)
-  basket = @prices.basket(@prices.affordable(min(willing, @allowance), useful))
+  var to_buy = @most_to_buy(min(willing, @allowance))
+  if to_buy > 0 and @is_hopeless(@wish.in_hand + to_buy) { to_buy = 0 }
+  basket = @prices.basket(to_buy)
   draws = min(@wish.in_hand + draws_in(basket), @horizon())
   proof no_basket_is_cheaper(@prices, max(0, draws - @wish.in_hand), basket)
-  is_guaranteed = @worst_draws is some(worst) and draws >= worst
+  is_guaranteed = @guarantees(draws)
   Plan { allowance: @allowance, basket, draws, chance: @chances[draws], is_guaranteed }
+}
+
+// A plan that's too unlikely to pay for. Its `draws` include those in hand.
+pub data TurnedDown { draws: Size, cost: Money, chance: F64 }
+
+// What her whole allowance would have bought, if that's hopeless.
+pub fn Outlook.turned_down(self) -> TurnedDown? {
+  claim if result is some(it) {
+    it.draws > @wish.in_hand
+      and @is_most_for(it.draws, @allowance)
+      and @is_hopeless(it.draws)
+      and it.cost == @cost_of(it.draws)
+      and identical(it.chance, @chances[it.draws])
+  }
+
+  claim if result is none and not @prices.packs.is_empty() {
+    every draws in @wish.in_hand + 1..=@horizon() {
+      not (@is_most_for(draws, @allowance) and @is_hopeless(draws))
+    }
+  }
+
+  to_buy = @most_to_buy(@allowance)
+  draws = @wish.in_hand + to_buy
+  if to_buy == 0 or not @is_hopeless(draws) { return none }
+  TurnedDown { draws, cost: @prices.cost(to_buy), chance: @chances[draws] }
 }
 
 // Buying what a plan says, on top of what she's already spent, never takes her over her limit.

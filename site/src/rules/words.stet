@@ -23,6 +23,14 @@ pub fn chance(fraction: F64, is_guaranteed: Bool) -> Text {
   if tenths == 0 and fraction > 0.0 { "under 0.1%" } else { in_tenths(tenths) }
 }
 
+// Whether a chance that isn't guaranteed is shown as less than 0.1%.
+pub fn is_under_a_tenth(fraction: F64) -> Bool {
+  claim result == (chance(fraction, false) is "0%" | "under 0.1%")
+  claim result or fraction >= 0.000_999_999_998
+
+  whole_tenths(fraction) == 0
+}
+
 // What a chance that's shown leaves of 100%.
 pub fn risk(fraction: F64) -> Text {
   claim spells(result, 1000 - whole_tenths(fraction))

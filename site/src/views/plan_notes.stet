@@ -37,7 +37,7 @@ pub view Headline(pool: Pool, outlook: Outlook, chosen: Plan) {
   </div>
 }
 
-pub view ShoppingList(pool: Pool, chosen: Plan) {
+pub view ShoppingList(pool: Pool, outlook: Outlook, chosen: Plan) {
   <div class="note shopping">
     <h2>"What to buy"</h2>
     if pool.packs.is_empty() {
@@ -48,6 +48,9 @@ pub view ShoppingList(pool: Pool, chosen: Plan) {
           "Nothing. You have enough draws."
         } else if chosen.draws == max_planned_draws {
           "Nothing. You have as many draws as a plan looks at."
+        } else if outlook.turned_down() is some(best) {
+          "Nothing. Even with {words.draws(best.draws)}, for {store.price(best.cost)}, "
+          "the chance is {words.chance(best.chance, false)}."
         } else {
           "Nothing. No pack fits that budget."
         }

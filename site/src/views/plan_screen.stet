@@ -74,7 +74,7 @@ view Planner(pool: Pool) {
           on.input={@lowered_to = if value < @most { value } else { none }}
         />
       </label>
-      <ShoppingList pool={pool} chosen={@chosen_plan}/>
+      <ShoppingList pool={pool} outlook={@outlook} chosen={@chosen_plan}/>
       <WorstCaseNote pool={pool} outlook={@outlook}/>
     </div>
     <div class="card dark forecast">
