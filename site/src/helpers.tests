@@ -17,12 +17,16 @@ pub fn open_in_honolulu(address: Str) -> BrowserTab {
   tab
 }
 
-pub fn open_record(record: Record) -> BrowserTab {
-  tab = open_tab("/")
-  tab.add_file("backup.json", "application/json", json.encode(record).bytes)
+pub fn restore_backup(tab: BrowserTab, backup: [u8]) {
+  tab.add_file("backup.json", "application/json", backup)
   tab.click("Backup")
   tab.type(css("input[type=file]"), "backup.json")
   tab.click("Restore")
+}
+
+pub fn open_record(record: Record) -> BrowserTab {
+  tab = open_tab("/")
+  restore_backup(tab, json.encode(record))
   tab
 }
 
@@ -39,4 +43,10 @@ pub fn log_purchase(tab: BrowserTab, amount: Str) {
   tab.click("Log a purchase")
   tab.type("Amount (USD)", amount)
   tab.click("Save purchase")
+}
+
+pub fn set_first_limit(tab: BrowserTab, amount: Str) {
+  tab.click("Set a limit")
+  tab.type("At most", amount)
+  tab.click("Save limit")
 }

@@ -1,5 +1,5 @@
 import test_tabs { BrowserTab, css, open_tab }
-import ../helpers { log_purchase, open_record, open_sample }
+import ../helpers { log_purchase, open_record, open_sample, set_first_limit }
 import ../rules/helpers as logs { record_of }
 import ../rules/money { Pack }
 import ../rules/odds { Rules }
@@ -190,9 +190,7 @@ fn plan_within(
   packs: [Pack] = [Pack { draws: 1, price: 2 }, Pack { draws: 10, price: 15 }],
 ) -> BrowserTab {
   tab = open_record(record_of([Pool { id: 1, name: "New", rules, packs }], []))
-  tab.click("Set a limit")
-  tab.type("At most", "{limit}")
-  tab.click("Save limit")
+  set_first_limit(tab, "{limit}")
   tab.click("Plan")
   tab
 }

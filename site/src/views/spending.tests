@@ -1,5 +1,7 @@
 import test_tabs { BrowserTab, css, open_tab, wait }
-import ../helpers { days_ago, log_purchase, open_in_honolulu, open_sample }
+import ../helpers {
+  days_ago, log_purchase, open_in_honolulu, open_sample, restore_backup, set_first_limit,
+}
 
 with test_tabs
 
@@ -128,4 +130,55 @@ test "a purchase that's logged before the page has noticed the new month counts 
   log_purchase(tab, "50")
   wait(1m)
   expect limit_bar(tab)[0] == "$10.00 left"
+}
+
+fn expect_over_a_limit_of_zero(tab: BrowserTab) {
+  tab.click("Spending")
+  expect limit_bar(tab) == ["$4.99 over your limit", "$4.99 spent this month, of $0.00"]
+  expect tab.texts(css(".months li:has(.over) small")) == ["Mar"]
+  tab.click("Change limit")
+  expect tab.value("At most") == "0.00"
+  tab.click("Cancel")
+}
+
+test "a purchase is over a limit of zero, and still is after a reload or from a backup" {
+  tab = open_tab("/spending")
+  set_first_limit(tab, "0")
+  tab.click("Log a purchase")
+  tab.type("Amount (USD)", "4.99")
+  expect tab.is_visible("With this, you're $4.99 over your limit.")
+  tab.click("Save purchase")
+  expect_over_a_limit_of_zero(tab)
+  tab.reload()
+  expect_over_a_limit_of_zero(tab)
+
+  tab.click("Backup")
+  tab.click("Download a backup")
+  phone = open_tab("/", browser: "phone")
+  restore_backup(phone, tab.downloads()[0].body)
+  expect_over_a_limit_of_zero(phone)
+}
+
+test "nothing is over a limit until she saves one, or once she undoes that" {
+  tab = open_tab("/spending")
+  tab.click("Log a purchase")
+  tab.type("Amount (USD)", "4.99")
+  expect tab.count(css("dialog .alert")) == 0
+  tab.click("Save purchase")
+  unset: List<Text> = ["No limit is set, so plans buy nothing", "$4.99 spent this month"]
+  expect limit_bar(tab) == unset and tab.count(css(".over, .line, progress")) == 0
+  set_first_limit(tab, "0")
+  expect limit_bar(tab)[0] == "$4.99 over your limit"
+  tab.click("Undo")
+  expect limit_bar(tab) == unset and tab.count(css(".over, .line, progress")) == 0
+  tab.reload()
+  tab.click("Set a limit")
+  expect tab.value("At most") == ""
+}
+
+test "the sample isn't offered in place of a limit of zero" {
+  tab = open_tab("/spending")
+  set_first_limit(tab, "0")
+  tab.click("Pools")
+  expect not tab.is_visible("Explore a sample")
 }
