@@ -182,3 +182,33 @@ test "the sample isn't offered in place of a limit of zero" {
   tab.click("Pools")
   expect not tab.is_visible("Explore a sample")
 }
+
+test "whatever limit she saves, each part of the page says that she's over it just when she is" {
+  set_time_limit(120s)
+  limit = Money.units(each(0, 1, 499))
+  period = each(budget.Period.all)
+  tab = open_tab("/spending")
+  tab.click("Set a limit")
+  tab.type("At most", "{limit}")
+  tab.type("Period", period.label)
+  tab.click("Save limit")
+  expect limit_bar(tab)[0] == "${limit} left" and tab.is_visible("Change limit")
+
+  var spent: Money = 0
+  for cents in [1, 498, 1] {
+    spent += Money.units(cents)
+    is_over = spent > limit
+    standing = if is_over { "${spent - limit} over your limit" } else { "${limit - spent} left" }
+    tab.click("Log a purchase")
+    tab.type("Amount (USD)", "{Money.units(cents)}")
+    expect tab.texts(css("dialog .alert")).join("")
+      == if is_over { "With this, you're {standing}." } else { "" }
+    tab.click("Save purchase")
+    expect limit_bar(tab) == [standing, "${spent} spent {period.current}, of ${limit}"]
+    expect tab.is_visible(css(".limit.over")) == is_over
+    is_full = tab.attribute(css("progress"), "value") == tab.attribute(css("progress"), "max")
+    expect is_full == (spent >= limit) and tab.attribute(css("progress"), "value") != "0"
+    expect tab.is_visible(css(".months li:last-child .line")) == (period == :month)
+    expect tab.is_visible(css(".months .over")) == (is_over and period == :month)
+  }
+}
