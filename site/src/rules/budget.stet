@@ -1,4 +1,5 @@
 // The player's purchases, and what they leave of her spending limit.
+import json { Json }
 import time
 import ./money { Amount, Money, Price }
 import ./pool { Id }
@@ -11,8 +12,19 @@ pub table Period | label: Str   | current: Str {
   ever           | "in total"   | "in total"
 }
 
-// Until she sets a limit it's zero, so no plan spends anything.
-pub data Limit { amount: Amount = 0, period: Period = :month }
+// Until she sets a limit it has no amount. Then no plan spends anything, and nothing is over it.
+pub data Limit { amount: Amount? = none, period: Period = :month }
+
+pub Limit is Json {
+  version = 2
+  fn upgrade(take saved: LimitV1) -> Limit {
+    Limit { amount: if saved.amount == 0 { none } else { saved.amount }, period: saved.period }
+  }
+}
+
+// Older records and backups have this, in which zero means that no limit is set.
+data LimitV1 { amount: Amount = 0, period: Period = :month }
+pub LimitV1 is Json
 
 // A purchase that's dated after the period still counts, so that a slow clock can't free up money.
 fn Period.counts(self, date: time.Date, today: time.Date) -> Bool {
@@ -45,10 +57,36 @@ spec fn is_in_period(period: Period, date: time.Date, today: time.Date) -> Bool 
 }
 
 pub fn Limit.left(self, purchases: [Purchase], today: time.Date) -> Amount {
-  claim result.units == max(0, @amount.units - @spent(purchases, today).units)
+  claim result.units == max(0, (@amount?.units else 0) - @spent(purchases, today).units)
 
+  amount = @amount else return 0
   spent = @spent(purchases, today)
-  if spent >= @amount { 0 } else { @amount - spent }
+  if spent >= amount { 0 } else { amount - spent }
+}
+
+// How far `spent` is over the limit, if it is.
+pub fn Limit.excess(self, spent: Money) -> Money? {
+  amount = try @amount
+  if spent > amount { spent - amount } else { none }
+}
+
+// How far over the limit a new or corrected purchase leaves her, if it has a part in that.
+pub fn Limit.excess_with(self, purchase: Purchase, logged: [Purchase], today: time.Date) -> Money? {
+  spec cents =
+    @spent(logged.filter(it => it.id != purchase.id), today).units + purchase.amount.units
+  claim if @amount is some(most)
+      and cents > most.units
+      and is_in_period(@period, purchase.date, today) {
+    result?.units == cents - most.units
+  } else {
+    result is none
+  }
+
+  // If she has sworn off spending, whatever she buys today is pointed out.
+  claim if @amount == some(0) and purchase.date == today { result is not none }
+
+  if not @period.counts(purchase.date, today) { return none }
+  @excess(@spent(logged.filter(it => it.id != purchase.id), today) + purchase.amount)
 }
 
 pub data MonthTotal { key month: time.YearMonth, amount: Money }

@@ -207,7 +207,8 @@ pub proof fn no_plan_exceeds_the_limit(
   require plan.allowance == limit.left(purchases, today)
 
   spec spent = limit.spent(purchases, today).units
-  claim plan.basket.is_empty() or spent + cents_in(plan.basket) <= limit.amount.units
+  claim plan.basket.is_empty()
+    or (limit.amount is some(most) and spent + cents_in(plan.basket) <= most.units)
 }
 
 // If she's told that a plan is certain, no luck can leave her short after the draws that it quotes.

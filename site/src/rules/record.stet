@@ -53,7 +53,8 @@ pub type Record {
   claim every pool in @pools { has_source(@pools, pool) }
   claim @next_id < unsaved
 
-pub Record is Json
+// Like storage, a backup says which version of each type it has.
+pub Record is Json { is_saved = true }
 
 fn are_rising(ids: [Id], next_id: Id) -> Bool {
   (ids.all(id => id < next_id)) and (every at in 1..ids.size { ids[at - 1] < ids[at] })

@@ -1,5 +1,6 @@
 import ./helpers { Slot, SmallPool, day, misses, rising, small_pools }
 import ./pool { Carry }
+import ./money
 
 const first = Pool { id: unsaved, name: "First", rules: rising }
 
@@ -74,6 +75,18 @@ test "a backup keeps all that was entered" (
   record.save_purchase(Purchase { ..purchase, id: unsaved })
   (record.limit, record.currency) = (limit, currency)
   expect read_backup(json.encode(record)) == record
+}
+
+test "an older backup keeps its limit and its period, but zero there is no limit" (
+  drawn: money.Amount,
+  period: budget.Period,
+) {
+  for amount in [drawn, 0, 0.01] {
+    older = "\{\"next_id\": 1, \"limit\": \{\"amount\": {amount}, \"period\": \"{period.name}\"}}"
+    limit = read_backup(older)?.limit else panic("it opens")
+    expect limit.period == period and (limit.amount else 0) == amount
+    expect (limit.amount is none) == (amount == 0)
+  }
 }
 
 type FewOutcomes = List<Outcome> where 1 <= it.size <= 4

@@ -7,26 +7,28 @@ pub view LimitBar() {
   live limit = store.record.limit
   live spent = @limit.spent(store.record.purchases, store.today)
 
-  <div class="card limit" class.over={@spent > @limit.amount and @limit.amount > 0}>
+  <div class="card limit" class.over={@limit.excess(@spent) is not none}>
     <div class="figures">
       <p>
         <strong>{headline(@spent)}</strong>
         <span class="muted">
           "{store.price(@spent)} spent {@limit.period.current}"
-          if @limit.amount > 0 { ", of {store.price(@limit.amount)}" }
+          if @limit.amount is some(amount) { ", of {store.price(amount)}" }
         </span>
       </p>
-      if @limit.amount > 0 {
+      if @limit.amount is some(amount) {
+        // A bar can't end at zero, so for that limit the first cent fills it.
+        full = max(amount.units, 1)
         <progress
           aria-label="Share of your limit spent"
-          max={@limit.amount.units}
-          value={min(@spent, @limit.amount).units}
+          max={full}
+          value={min(@spent.units, full)}
         ></progress>
       }
     </div>
     <div class="row">
       <button on.click={money_forms.edit_limit()}>
-        if @limit.amount > 0 { "Change limit" } else { "Set a limit" }
+        if @limit.amount is none { "Set a limit" } else { "Change limit" }
       </button>
       <button on.click={money_forms.add_purchase()}>"Log a purchase"</button>
     </div>
@@ -34,11 +36,11 @@ pub view LimitBar() {
 }
 
 fn headline(spent: Money) -> Text {
-  amount = store.record.limit.amount
-  if amount == 0 {
-    "Your limit is zero, so plans buy nothing"
-  } else if spent > amount {
-    "{store.price(spent - amount)} over your limit"
+  limit = store.record.limit
+  if limit.amount is none {
+    "No limit is set, so plans buy nothing"
+  } else if limit.excess(spent) is some(excess) {
+    "{store.price(excess)} over your limit"
   } else {
     "{store.price(store.money_left)} left"
   }

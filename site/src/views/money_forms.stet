@@ -80,12 +80,7 @@ view PurchaseForm(original: Purchase?) {
 }
 
 view OverLimit(purchase: Purchase) {
-  limit = store.record.limit
-  others = store.record.purchases.filter(it => it.id != purchase.id)
-  added = limit.spent([purchase], store.today)
-  excess = limit.spent(others, store.today) + added - limit.amount
-
-  if limit.amount > 0 and added > 0 and excess > 0 {
+  if store.record.limit.excess_with(purchase, store.record.purchases, store.today) is some(excess) {
     <p class="alert warning" role="status">
       "With this, you're {store.price(excess)} over your limit."
     </p>
@@ -93,7 +88,7 @@ view OverLimit(purchase: Purchase) {
 }
 
 view LimitForm() {
-  var amount: Amount? = if store.record.limit.amount > 0 { store.record.limit.amount } else { none }
+  var amount: Amount? = store.record.limit.amount
   var period = store.record.limit.period
   var currency = store.record.currency
   var opened_with = (store.record.limit, store.record.currency)

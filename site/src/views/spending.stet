@@ -41,8 +41,11 @@ view Totals() {
 view MonthBars() {
   months = by_month(store.record.purchases, store.today, 12)
   limit = store.record.limit
-  line: Money? = if limit.period == :month and limit.amount > 0 { limit.amount } else { none }
-  top = max(months.map(it => it.amount.units).max() else 0, line?.units else 1)
+  line: Money? = if limit.period == :month { limit.amount } else { none }
+  tallest = max(months.map(it => it.amount.units).max() else 0, line?.units else 0)
+
+  // The chart needs a scale even if every month, and the limit, is zero.
+  top = max(tallest, 1)
 
   <ol class="months">
     for month in months {

@@ -77,7 +77,7 @@ test "a purchase with no amount, or one that can't be read, isn't saved" {
 test "the sample isn't offered in place of a record that has purchases" {
   tab = open_tab("/spending")
   log_purchase(tab, "5")
-  expect limit_bar(tab) == ["Your limit is zero, so plans buy nothing", "$5.00 spent this month"]
+  expect limit_bar(tab) == ["No limit is set, so plans buy nothing", "$5.00 spent this month"]
   tab.click("Pools")
   expect not tab.is_visible("Explore a sample")
 }
@@ -211,4 +211,41 @@ test "whatever limit she saves, each part of the page says that she's over it ju
     expect tab.is_visible(css(".months li:last-child .line")) == (period == :month)
     expect tab.is_visible(css(".months .over")) == (is_over and period == :month)
   }
+}
+
+test "a limit of zero is drawn at the foot of a chart whose months are all empty" {
+  tab = open_tab("/spending")
+  set_first_limit(tab, "0")
+  tab.click("Log a purchase")
+  tab.type("Amount (USD)", "4.99")
+  tab.type("Date", days_ago(400))
+  expect tab.count(css("dialog .alert")) == 0
+  tab.click("Save purchase")
+  expect tab.attribute(css(".months li:last-child .line"), "style")?.contains(" 0%") == true
+}
+
+test "a form that was opened with no limit doesn't replace a zero that another tab saved" {
+  tab = open_tab("/spending")
+  other = open_tab("/spending")
+  tab.click("Set a limit")
+  set_first_limit(other, "0")
+  tab.type("At most", "60")
+  tab.click("Save limit")
+  expect limit_bar(other)[0] == "$0.00 left"
+}
+
+test "in an older record or backup, zero means that no limit is set, and any other amount is set" {
+  (amount, standing) =
+    each(("0.00", "No limit is set, so plans buy nothing"), ("60.00", "$55.01 left"))
+  older = """
+    \{"pools":[],"batches":[],"purchases":[\{"id":1,"date":"2027-03-01","amount":4.99,"note":""}],
+    "limit":\{"amount":{amount},"period":"month"},"currency":"usd","is_sample":false,"next_id":2}
+    """
+  tab = open_tab("/")
+  is_backup = each(false, true)
+  if is_backup { restore_backup(tab, older) } else { tab.store(:local, "record", older) }
+  tab.click("Spending")
+  expect limit_bar(tab)[0] == standing and tab.is_visible("Correct $4.99 on Mar 1, 2027")
+  tab.reload()
+  expect limit_bar(tab)[0] == standing
 }

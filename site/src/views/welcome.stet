@@ -19,7 +19,7 @@ pub view Welcome() {
         // The sample takes the record's place, so it's offered only while there's nothing to lose.
         if not store.is_unreadable
             and store.record.purchases.is_empty()
-            and store.record.limit.amount == 0 {
+            and store.record.limit.amount is none {
           <button on.click={store.replace_record(sample_record(store.today))}>
             "Explore a sample"
           </button>
