@@ -260,3 +260,39 @@ test "a chance of 0.09% isn't" {
   expect to_buy(plan_within(2, rules: Rules { base: 0.09 }))
     == ["Nothing. Even with 1 draw, for $2.00, the chance is under 0.1%."]
 }
+
+// Presses an arrow key on the slider, and gives the price that it then stands at.
+fn slide(tab: BrowserTab, key: Str) -> Text {
+  tab.press_in("Spend up to", key)
+  price = tab.attribute("Spend up to", "aria-valuetext") else panic("a screen reader is told it")
+  expect tab.is_visible(css("label", text: "Spend up to {price}"))
+  price
+}
+
+test "in won, one press of the slider gives the next cheaper plan" {
+  tab = plan_within(100_000, packs: [
+    Pack { draws: 1, price: 3000 },
+    Pack { draws: 10, price: 25_000 },
+  ])
+  tab.click("Change limit")
+  tab.type("Currency", "KRW")
+  tab.click("Save limit")
+  expect headline(tab) == "11.9% chance of the featured prize within 40 draws, for ₩100,000"
+  expect slide(tab, "left") == "₩99,000"
+  expect headline(tab) == "11.3% chance of the featured prize within 38 draws, for ₩99,000"
+  expect slide(tab, "left") == "₩96,000"
+  expect headline(tab) == "11% chance of the featured prize within 37 draws, for ₩96,000"
+}
+
+test "the slider passes over the plans that are hopeless" {
+  tab = plan_within(100)
+  tab.type("Copies wanted", "3")
+  expect headline(tab)
+    == "0.1% chance of 3 copies of the featured prize within 65 draws, for $100.00"
+  for price in ["$98.00", "$96.00", "$94.00"] { expect slide(tab, "left") == price }
+  expect headline(tab)
+    == "0.1% chance of 3 copies of the featured prize within 62 draws, for $94.00"
+  expect slide(tab, "left") == "$0.00"
+  expect to_buy(tab) == ["Nothing. No pack fits that budget."]
+  expect slide(tab, "right") == "$94.00"
+}
