@@ -296,3 +296,42 @@ test "the slider passes over the plans that are hopeless" {
   expect to_buy(tab) == ["Nothing. No pack fits that budget."]
   expect slide(tab, "right") == "$94.00"
 }
+
+// Tries every basket of two packs, for the prices at which she gets more draws than for any less.
+fn prices_worth_paying(small: Pack, large: Pack, limit: Money, fewest_draws: Int) -> List<Money> {
+  var baskets = List<(Money, Int)>()
+  for smalls in 0..=limit.units / small.price.units {
+    for larges in 0..=limit.units / large.price.units {
+      price = small.price * smalls + large.price * larges
+      if price <= limit {
+        baskets.push((price, small.draws * smalls + large.draws * larges))
+      }
+    }
+  }
+
+  var prices: List<Money> = [0], most = fewest_draws - 1
+  for (price, draws) in baskets.sorted_by(it => (it.0, -it.1)) {
+    if draws > most { prices.push(price) }
+    most = max(most, draws)
+  }
+
+  prices
+}
+
+test "whatever the shop, each press of the slider gives the next plan that may be listed" {
+  set_time_limit(120s)
+  small = each(Pack { draws: 1, price: 0.45 }, Pack { draws: 2, price: 1 })
+  large = each(Pack { draws: 3, price: 1 }, Pack { draws: 5, price: 2.99 })
+  in_hand = each(0, 3)
+  tab = plan_within(3, rules: Rules { base: 0.03 }, packs: [small, large])
+  tab.type("Draws in hand", "{in_hand}")
+
+  // At 0.03% a draw, it takes four to reach 0.1%.
+  prices = prices_worth_paying(small, large, 3, 4 - in_hand)
+  for price in reverse prices[..prices.size - 1] {
+    expect slide(tab, "left") == "${price}"
+    expect headline(tab).ends_with(if price == 0 { "spending nothing" } else { "for ${price}" })
+  }
+
+  for price in prices[1..] { expect slide(tab, "right") == "${price}" }
+}
