@@ -5,7 +5,9 @@ import ./forecast
 import ./money { Amount, Money, Pack }
 import ./odds { Counters, Outcome }
 import ./pool { Pool }
-import ./shop { Prices, cents_in, draws_in, no_basket_is_cheaper, price_of }
+import ./shop {
+  Prices, cents_in, draws_in, more_draws_never_cost_less, no_basket_is_cheaper, price_of,
+}
 import ./words
 import ./worst_case { Copies, can_happen, copies_in, has_room_for, worst_case_draws }
 
@@ -195,6 +197,72 @@ pub fn Outlook.turned_down(self) -> TurnedDown? {
   draws = @wish.in_hand + to_buy
   if to_buy == 0 or not @is_hopeless(draws) { return none }
   TurnedDown { draws, cost: @prices.cost(to_buy), chance: @chances[draws] }
+}
+
+// Whether a plan within her allowance may buy packs to reach just this many draws.
+spec fn Outlook.may_list(self, draws: Size) -> Bool {
+  not @prices.packs.is_empty()
+    and @cost_of(draws) <= @allowance
+    and @is_most_for(draws, @cost_of(draws))
+    and not @is_hopeless(draws)
+}
+
+// What she can choose to spend: nothing, and then the price of each plan, cheapest first.
+pub fn Outlook.stops(self) -> List<Amount> {
+  claim result.size > 0 and result[0] == 0
+  claim every at in 1..result.size { result[at - 1] < result[at] }
+  claim every draws in @wish.in_hand + 1..=@horizon() {
+    if @may_list(draws) {
+      any stop in result { stop == @cost_of(draws) }
+    }
+  }
+
+  claim every stop in result {
+    stop == 0 or any draws in @wish.in_hand + 1..=@horizon() {
+      @may_list(draws) and stop == @cost_of(draws)
+    }
+  }
+
+  var stops: List<Amount> = [0]
+  most = @most_to_buy(@allowance)
+  prove every more in 0..=@prices.most_draws() {
+    every fewer in 0..=more {
+      @prices.cost(fewer) <= @prices.cost(more) and (more == 0 or @prices.cost(more) > 0)
+    }
+  } by {
+    more_draws_never_cost_less(@prices, fewer, more)
+  }
+
+  for to_buy in 1..=most {
+    invariant stops.size > 0 and stops[0] == 0
+    invariant to_buy > most or stops[stops.size - 1] < @prices.cost(to_buy)
+    invariant every at in 1..stops.size { stops[at - 1] < stops[at] }
+    invariant every draws in @wish.in_hand + 1..@wish.in_hand + to_buy {
+      if @may_list(draws) {
+        any stop in stops { stop == @cost_of(draws) }
+      }
+    }
+
+    invariant every stop in stops {
+      stop == 0 or any draws in @wish.in_hand + 1..=@horizon() {
+        @may_list(draws) and stop == @cost_of(draws)
+      }
+    }
+
+    cost = @prices.cost(to_buy)
+    is_most_for_its_cost = to_buy == most or @prices.cost(to_buy + 1) > cost
+    if is_most_for_its_cost and not @is_hopeless(@wish.in_hand + to_buy) { stops.push(cost) }
+  }
+
+  stops
+}
+
+// No plan is out of her reach, and the price of a stop is what its plan costs.
+pub proof fn the_stops_are_the_prices_of_the_plans(outlook: Outlook, willing: Amount) {
+  claim if outlook.stops() returns stops and outlook.plan(willing) returns plan {
+    (any stop in stops { stop.units == cents_in(plan.basket) })
+      and if stops.has(willing) { cents_in(plan.basket) == willing.units }
+  }
 }
 
 // Buying what a plan says, on top of what she's already spent, never takes her over her limit.

@@ -93,6 +93,18 @@ pub proof fn no_basket_is_cheaper(prices: Prices, draws: Size, basket: [Pack]) {
   }
 }
 
+pub proof fn more_draws_never_cost_less(prices: Prices, fewer: Size, more: Size) {
+  require fewer <= more <= prices.most_draws()
+  claim prices.cost(fewer) <= prices.cost(more)
+  claim more == 0 or prices.cost(more) > 0
+  decreases more
+
+  if more > 0 {
+    pack = prices.packs[prices.choices[more]]
+    more_draws_never_cost_less(prices, still_needed(fewer, pack), still_needed(more, pack))
+  }
+}
+
 // The most draws that `budget` buys, up to `wanted`.
 pub fn Prices.affordable(self, budget: Money, wanted: Size) -> Size {
   require budget >= 0

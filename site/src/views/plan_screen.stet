@@ -1,6 +1,6 @@
 // The chance of a wanted prize within the spending limit, and what the worst case would cost.
 import ../app { Layout }
-import ../rules/money { Amount, Money }
+import ../rules/money { Amount }
 import ../rules/plan { InHand, Wish }
 import ../rules/pool { Id, Pool }
 import ../rules/worst_case { Copies, max_copies }
@@ -38,14 +38,16 @@ view Planner(pool: Pool) {
   var copies: Copies = 1
   var in_hand: InHand? = none
 
-  // What she's chosen to spend, in whole units of money. None means all that's of use.
-  var lowered_to: Int? = none
+  // The most that she's chosen to spend. None means all that's of use. It's a price and not a place
+  // on the slider, since the stops change with her wish and her record.
+  var lowered_to: Amount? = none
 
   live wish = Wish { copies: @copies, in_hand: @in_hand else 0 }
   live outlook = store.record.outlook(pool, store.history, @wish, store.today)
-  live most = @outlook.plan(@outlook.allowance).cost().to_int(:ceiling)
-  live slider = min(@lowered_to else @most, @most)
-  live willing: Amount = min(Money.units(@slider * 100), @outlook.allowance)
+  live stops = @outlook.stops()
+  live dearest = @stops.size - 1
+  live slider = @stops.partition_point(stop => stop <= (@lowered_to else @outlook.allowance)) - 1
+  live willing = @stops[@slider]
   live chosen_plan = @outlook.plan(@willing)
 
   <div class="planner">
@@ -68,10 +70,10 @@ view Planner(pool: Pool) {
           aria-label="Spend up to"
           aria-valuetext={store.price(@willing)}
           min="0"
-          max={@most}
-          disabled={@most == 0}
+          max={@dearest}
+          disabled={@dearest == 0}
           value={@slider}
-          on.input={@lowered_to = if value < @most { value } else { none }}
+          on.input={@lowered_to = if value < @dearest { @stops[value] } else { none }}
         />
       </label>
       <ShoppingList pool={pool} outlook={@outlook} chosen={@chosen_plan}/>

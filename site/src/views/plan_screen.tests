@@ -1,7 +1,7 @@
 import test_tabs { BrowserTab, css, open_tab }
 import ../helpers { log_purchase, open_record, open_sample, set_first_limit }
 import ../rules/helpers as logs { record_of }
-import ../rules/money { Pack }
+import ../rules/money { Money, Pack }
 import ../rules/odds { Rules }
 import ../rules/presets { Preset }
 
@@ -46,15 +46,17 @@ test "draws in hand lower the worst-case cost, until nothing needs buying" {
 
 test "she can choose to spend less than her limit allows" {
   tab = open_plan()
-  tab.type("Spend up to", "15")
-  expect headline(tab) == "4.1% chance of Kaede within 7 draws, for $14.99"
+
+  // The slider's places are $0.00, $4.99, $9.98, $14.97, $14.99 and so on.
   tab.type("Spend up to", "4")
+  expect headline(tab) == "4.1% chance of Kaede within 7 draws, for $14.99"
+  tab.type("Spend up to", "0")
   expect headline(tab) == "0% chance of Kaede within 0 draws, spending nothing"
 }
 
 test "a purchase shrinks the plan at once, whatever the slider said" {
   tab = open_plan()
-  tab.type("Spend up to", "40")
+  expect slide(tab, "left") == "$44.95"
   log_purchase(tab, "30.03")
   expect headline(tab) == "3.5% chance of Kaede within 6 draws, for $14.97"
   log_purchase(tab, "100")
@@ -334,4 +336,19 @@ test "whatever the shop, each press of the slider gives the next plan that may b
   }
 
   for price in prices[1..] { expect slide(tab, "right") == "${price}" }
+}
+
+test "when the stops change, the slider takes the dearest that's within what she chose" {
+  tab = plan_within(100)
+  for price in ["$98.00", "$96.00", "$94.00", "$92.00"] { expect slide(tab, "left") == price }
+  tab.type("Copies wanted", "3")
+  expect to_buy(tab) == ["Nothing. No pack fits that budget."]
+  tab.type("Draws in hand", "2")
+  expect headline(tab).ends_with("within 63 draws, for $92.00") and tab.value("Spend up to") == "2"
+
+  // The plan that's turned down is the one for her whole limit.
+  tab.type("Copies wanted", "7")
+  expect to_buy(tab) == ["Nothing. Even with 67 draws, for $100.00, the chance is under 0.1%."]
+  tab.type("Copies wanted", "1")
+  expect slide(tab, "right") == "$94.00"
 }
