@@ -14,25 +14,6 @@ It's written in Stet, whose pages are experimental. It has been tried only in Ch
 Each screen has its own address, so a host has to answer any other path with index.html. Luck uses
 WebAssembly, so a host that sends a content policy should send the one in site/dist/policy.txt.
 
-## Questions for the owner
-
-1. **Should a plan buy draws that can't help?** It buys as many as the budget allows. So for 7
-   copies and $10 the sample lists two packs, at a chance of 0%. It could buy nothing there.
-2. **May a guaranteed prize nudge an estimated rank?** It's never a win, but the one draw that takes
-   Luck from exact figures to estimates moves the rank by the estimate's error. On "Flat odds,
-   featured by draw 330", a guaranteed prize on draw 2,441 took it from 6.1% to 6.3%. Always
-   counting would end that, but would be slow on long logs.
-3. **Does a carry go both ways?** Here it does, so a draw in the earlier pool still moves the later
-   one. A game that copies a counter once, and keeps both pools open, can't be described.
-4. **Is a limit of zero a real limit?** It's the same as none having been set. Plans buy nothing,
-   but a purchase isn't pointed out as over it. Telling the two apart needs a new saved field.
-5. **Should a plan look past 5,000 draws?** If her limit buys more, the chance is understated.
-6. **Should points that already cover a gift count at once?** Each draw earns one gift at most, so
-   with 400 of 200 points the worst case is one draw, and not none.
-7. **Is ordinary browser storage enough?** By Stet's guide, a browser that's killed can lose a minute
-   of saves, and two tabs that save within milliseconds can lose one. Its sturdier stores would mean
-   moving everyone's record.
-
 ## Using it
 
 Choose **Explore a sample** to look around, or **Describe your first pool** to begin.
@@ -40,7 +21,8 @@ Choose **Explore a sample** to look around, or **Describe your first pool** to b
 - **Pools** has each pool's counters. Log misses with one press, or choose **Log draws** and tap
   the draws that gave a prize. A pool's menu adds the pool that follows it.
 - **Plan** gives the chance of the featured prize within your limit, the packs to buy, and the
-  worst case in draws and money.
+  worst case in draws and money. Its slider steps from one plan's price to the next. If all that
+  your limit buys leaves the chance under 0.1%, it buys nothing, and says so.
 - **Luck** says whether your prizes, and how often they were the featured one, fit the stated odds.
 - **Log** lists every batch, to correct or delete. **Spending** has the limit and the purchases.
 - The top bar has Undo, Redo and backups.
@@ -155,34 +137,57 @@ rules: page tests read that back.
 - Proved: the price for a number of draws is the lowest that any choice of packs has. The worst
   case has that price for the draws that she lacks, unless there are no packs, or over 50,000 to buy.
 
-**No plan exceeds her spending limit.**
-- Proved: a plan buys nothing, or else its price plus this period's purchases is within the limit.
-  It buys only the shop's packs, as cheaply as its draws can be had, and counts no draws that she
-  wouldn't have. Within the budget, no choice of packs gives more draws, up to the worst case or
-  5,000.
-- Only tested: that the screen hands the plan today's date, the right pool and the current history.
+**No plan exceeds her spending limit, or has her pay for a chance under 0.1%.**
+- Proved: a plan buys nothing, or else she has set a limit, and its price plus this period's
+  purchases is within it. It buys only the shop's packs, as cheaply as its draws can be had, and
+  counts no draws that she wouldn't have.
+- Proved: a plan lists packs only if its chance with them, counting draws in hand, is shown as 0.1%
+  or more. It has the most draws that any packs within its budget give, as far as a plan looks,
+  unless even those fall short of 0.1%. Then it buys nothing.
+- Proved: a plan is named as turned down just when the most that her whole limit buys falls short,
+  and it has those draws, their lowest price and their chance.
+- Proved: the slider's stops are zero and the price of each plan that lists packs within her limit,
+  in rising order. The plan at a stop costs just that price.
+- Only tested: that the screen hands the plan today's date, the right pool, the current history and
+  the slider's stop, and which reason it gives for buying nothing.
+
+**A purchase that takes her over a limit that she set, even zero, is pointed out.**
+- Proved: a new or corrected purchase gets a warning just when a limit is set, the purchase counts
+  in the present period, and with the others it comes to more than the limit. The warning has the
+  difference.
+- Only tested: the limit bar and the monthly chart, and that a zero outlasts a reload and a backup.
+  So is reading an older record or backup, in which zero means that no limit is set.
 
 ## Where the brief was silent
 
 - A carried counter is shared, so a draw in either pool moves it for both. That covers pools that
-  run side by side, as well as one that follows another.
+  run side by side, as well as one that follows another. A game that copies a counter once, and
+  keeps both pools open, can't be described.
 - A guaranteed draw wins her nothing, whether or not its prize was the featured one. Fair players
   still make that draw, and may win on it.
 - If only the featured prize resets the misses, the guarantee gives the featured prize. A gift
   resets nothing but its points.
+- Banked points give one gift a draw. So with 400 of 200 points, the worst case is one draw.
 - Batches are played by date, and within a day in the order they were logged. New draws are dated
   today, or with the last batch's date if that's later, as after flying west.
-- The log records what happened. A result that breaks a guarantee, or a purchase over a limit above
-  zero, is pointed out and can still be saved.
+- The log records what happened. A result that breaks a guarantee, or a purchase over the limit, is
+  pointed out and can still be saved.
 - A form can't be saved over something that has changed since it was opened. She has to open it
   again.
 - Clearing the sample asks first if she has changed it. If the saved record can't be read, a backup
   has its text as it is, until she saves something else.
-- One limit covers all pools, for the calendar month, the year or all time. It's zero until it's
-  set. Changing the currency converts nothing.
+- One limit covers all pools, for the calendar month, the year or all time. Changing the currency
+  converts nothing.
+- Until she saves a limit, no purchase is over it, and plans have nothing to spend. So a worst case
+  that costs anything is still "more than your limit has left".
+- Once she has lowered the slider, it takes the dearest stop within that price, even if her wish or
+  her record changes.
 - Packs are in whole draws. Draws in hand are typed into the plan, since games also give them away.
 - A guarantee can be up to 1,000 draws, a batch up to 300, and a plan up to 5,000 draws and 7 copies.
-  If the worst case is further off than that, the plan isn't called guaranteed.
+  If the worst case is further off than that, the plan isn't called guaranteed. If her limit buys
+  more draws than that, the chance is understated.
+- The record is in ordinary browser storage. By Stet's guide, a browser that's killed can lose a
+  minute of saves, and two tabs that save within milliseconds can lose one.
 
 ## Stet's parts
 
