@@ -23,12 +23,36 @@ Choose **Explore a sample** to look around, or **Describe your first pool** to b
 - **Plan** gives the chance of the featured prize within your limit, the packs to buy, and the
   worst case in draws and money. Its slider steps from one plan's price to the next. If all that
   your limit buys leaves the chance under 0.1%, it buys nothing, and says so.
+- **Wishes** plans for up to five prizes, which share your draws and your limit. It gives the
+  chance of each and of all, what to buy in each period, and the worst case.
 - **Luck** says whether your prizes, and how often they were the featured one, fit the stated odds.
 - **Log** lists every batch, to correct or delete. **Spending** has the limit and the purchases.
 - The top bar has Undo, Redo and backups.
 
 A pool can have a base chance, odds that rise from a given draw, a guarantee, a featured share, a
 featured guarantee after some other prizes, and a gift every so many draws.
+
+## How wishes are played
+
+A wish has an open pool, 1 to 7 copies, and a last day from today to 365 days on. There's one to a
+pool. The list has her draws in hand and her free draws a week, which only she changes.
+
+- Wishes go by last day, and then in the order added. On each last day she draws until she has her
+  copies or runs out, and what's left goes on to the next. Counters, gifts and carries follow the
+  pools' rules throughout.
+- Featured prizes and gifts that are logged in a pool count toward its wish. With enough it says
+  "Got it". Otherwise it says "Ended" if its day has passed or its pool has ended. An open wish says
+  "Out of reach" if its chance, after the played wishes above it, is under 0.1% with all that her
+  limit can buy. Those three aren't played.
+- Draws are bought from the packs of the first open wish's pool. Each period of her limit buys the
+  fewest draws that guarantee every played wish still ahead, or else the most that it can afford.
+- A later month or year has its own limit, less the purchases that would count on its first day.
+- It looks no further than 5,000 draws in all.
+
+These must always hold:
+- No draw or money is counted twice. No period goes over her limit, or pays for a chance under 0.1%.
+- A wish shows 100% just when no luck, in it or before it, can leave her short.
+- Adding a later wish never changes an earlier one's chance.
 
 ## How luck is judged
 
@@ -178,8 +202,8 @@ rules: page tests read that back.
   has its text as it is, until she saves something else.
 - One limit covers all pools, for the calendar month, the year or all time. Changing the currency
   converts nothing.
-- Until she saves a limit, no purchase is over it, and plans have nothing to spend. So a worst case
-  that costs anything is still "more than your limit has left".
+- Until she saves a limit, no purchase is over it, and plans have nothing to spend. Plan's worst
+  case then says "No limit is set."
 - Once she has lowered the slider, it takes the dearest stop within that price, even if her wish or
   her record changes.
 - Packs are in whole draws. Draws in hand are typed into the plan, since games also give them away.
