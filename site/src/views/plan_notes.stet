@@ -84,6 +84,7 @@ pub view WorstCaseNote(pool: Pool, outlook: Outlook) {
         if worst.cost is some(cost) { ", costing {store.price(cost)}" }
       </p>
       match worst.cost {
+        some(_) if store.record.limit.amount is none => <p class="muted">"No limit is set."</p>
         some(cost) if cost > outlook.allowance => <p class="danger">
           "That's {store.price(cost - outlook.allowance)} more than your limit has left."
         </p>

@@ -352,3 +352,16 @@ test "when the stops change, the slider takes the dearest that's within what she
   tab.type("Copies wanted", "1")
   expect slide(tab, "right") == "$94.00"
 }
+
+test "with no limit set, the worst case isn't compared with one" {
+  packs = [Pack { draws: 10, price: 15 }]
+  tab = open_record(record_of([Pool { id: 1, name: "New", rules: logs.rising, packs }], []))
+  tab.click("Plan")
+  expect worst_case(tab) == ["180 draws, costing $270.00", "No limit is set."]
+  tab.type("Draws in hand", "180")
+  expect worst_case(tab) == ["180 draws, costing $0.00", "No limit is set."]
+  set_first_limit(tab, "0")
+  expect worst_case(tab)[1] == "That's within your limit."
+  tab.type("Draws in hand", "170")
+  expect worst_case(tab)[1] == "That's $15.00 more than your limit has left."
+}
