@@ -1,18 +1,29 @@
 // A pool as it stands in its form, where anything may be blank or half filled in.
 import unicode
 import ./money { Pack, PackSize, Price }
-import ./odds { Chance, DrawNumber, LossLimit, Ramp, Reset, Rules }
+import ./odds { Chance, DrawNumber, LossLimit, Percent, Ramp, Reset, Rules }
 import ./pool { Carry, Count, Counter, HeadStart, Id, Pool }
 
 pub data Problem { message: Text }
 
+// A Chance in a field. It's a float, since a field would show a Decimal's 0.6 as 0.6000.
+pub type TypedChance = F64
+  where 0.0 < it <= 100.0 and (it * 1e4).round() / 1e4 == it,
+    "Enter a percentage above 0 and up to 100, with four decimals at most."
+
+fn as_typed(chance: Chance) -> TypedChance { F64(chance.units) / 1e4 }
+
+fn as_stated(typed: TypedChance) -> Chance {
+  Percent.from_float(typed, :half_up) else panic("it's at most 100")
+}
+
 pub data RulesDraft {
-  base: Chance?,
+  base: TypedChance?,
   ramp_from: DrawNumber?,
-  ramp_step: Chance?,
+  ramp_step: TypedChance?,
   guarantee: DrawNumber?,
   reset: Reset,
-  featured_share: Chance?,
+  featured_share: TypedChance?,
   loss_limit: LossLimit?,
   gift_every: DrawNumber?,
 }
@@ -32,12 +43,12 @@ pub data PoolDraft {
 
 pub fn RulesDraft.new(rules: Rules) -> RulesDraft {
   RulesDraft {
-    base: rules.base,
+    base: as_typed(rules.base),
     ramp_from: rules.ramp?.from,
-    ramp_step: rules.ramp?.step,
+    ramp_step: rules.ramp.map(ramp => as_typed(ramp.step)),
     guarantee: rules.guarantee,
     reset: rules.reset,
-    featured_share: rules.featured_share,
+    featured_share: as_typed(rules.featured_share),
     loss_limit: rules.loss_limit,
     gift_every: rules.gift_every,
   }
@@ -48,7 +59,7 @@ pub fn RulesDraft.finish(self) -> Rules fails Problem {
   featured_share = @featured_share
     else fail Problem { message: "Enter the chance that a prize is the featured one." }
   ramp: Ramp? = match (@ramp_from, @ramp_step) {
-    (some(from), some(step)) => Ramp { from, step }
+    (some(from), some(step)) => Ramp { from, step: as_stated(step) }
     (none, none) => none
     else => fail Problem { message: "For rising odds, enter both the first draw and the rise." }
   }
@@ -58,11 +69,11 @@ pub fn RulesDraft.finish(self) -> Rules fails Problem {
   }
 
   Rules {
-    base,
+    base: as_stated(base),
     ramp,
     guarantee: @guarantee,
     reset: @reset,
-    featured_share,
+    featured_share: as_stated(featured_share),
     loss_limit: @loss_limit,
     gift_every: @gift_every,
   }
@@ -159,5 +170,12 @@ test "a pool that's opened and saved is unchanged" (
     expect PoolDraft(pool).finish(pool, [pool]) fails Problem { .. }
   } else {
     expect PoolDraft(pool).finish(pool, [pool]) == pool
+  }
+}
+
+test "every chance comes back from its field as it was" {
+  set_time_limit(120s)
+  for units in 1..=1_000_000 {
+    expect as_stated(as_typed(Percent.units(units))).units == units
   }
 }

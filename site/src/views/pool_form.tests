@@ -1,4 +1,4 @@
-import test_tabs { BrowserTab, css, open_tab }
+import test_tabs { BrowserTab, css, open_blank_tab, open_tab }
 import ../helpers { card, open_sample }
 
 with test_tabs
@@ -151,4 +151,36 @@ test "a pool that another tab has only ended can still be corrected, and stays e
   tab.type("Name", "Old Idols")
   tab.click("Save pool")
   expect tab.has_text(css(".ended"), "Old Idols")
+}
+
+fn percentages(tab: BrowserTab) -> List<Text> {
+  ["Chance on each draw (%)", "Rise on each draw (%)", "Chance that a prize is featured (%)"].map(
+    field => tab.value(field)
+  )
+}
+
+test "percentages are shown without trailing zeros, and keep all their other digits" {
+  tab = open_tab("/new-pool")
+  expect percentages(tab) == ["0.6", "6", "50"]
+  tab.click("Flat odds, no guarantee")
+  expect percentages(tab) == ["1", "", "100"]
+  tab.type("Name", "Rare")
+  tab.type("Chance on each draw (%)", "0.0001")
+  tab.type("Chance that a prize is featured (%)", "33.3330")
+  tab.click("Save pool")
+  tab.visit("/pools/1")
+  expect percentages(tab) == ["0.0001", "", "33.333"]
+}
+
+test "a percentage can have a decimal comma, but not a fifth decimal" {
+  tab = open_blank_tab()
+  tab.set_language("de")
+  tab.visit("/new-pool")
+  tab.type("Name", "Mine")
+  tab.type("Chance on each draw (%)", "1,23456")
+  tab.click("Save pool")
+  expect tab.address() == "/new-pool"
+  tab.type("Chance on each draw (%)", "1,2345")
+  tab.click("Save pool")
+  expect card(tab, "Mine")[1] == "1.2345%"
 }
