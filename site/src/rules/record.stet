@@ -9,6 +9,7 @@ import ./history {
 import ./odds { Counters, Outcome }
 import ./plan { Outlook, Wish }
 import ./pool { Id, Pool }
+import ./wishes { FreeDraws, ListedWish, days_until, max_days_ahead, max_wishes }
 
 // These codes are ISO 4217's, in lower case.
 pub type Currency =
@@ -32,7 +33,15 @@ pub type Currency =
   | thb
   | twd
 
-pub type Refusal = gone | changed | pool_gone | carried_on(by: Text)
+pub type Refusal =
+  | gone
+  | changed
+  | pool_gone
+  | carried_on(by: Text)
+  | pool_ended
+  | pool_has_a_wish
+  | too_many_wishes
+  | day_out_of_range
 
 // What's read from storage or from a backup is held to these claims too.
 pub type Record {
@@ -41,6 +50,8 @@ pub type Record {
   pub readonly purchases: List<Purchase> = [],
   pub readonly limit: Limit = Limit {},
   pub readonly currency: Currency = :usd,
+  pub readonly wishes: List<ListedWish> = [],
+  pub readonly free_draws: FreeDraws = FreeDraws {},
   pub is_sample: Bool = false,
   next_id: Id,
 }
@@ -52,6 +63,14 @@ pub type Record {
   claim every batch in @batches { has_pool(@pools, batch.pool) }
   claim every pool in @pools { has_source(@pools, pool) }
   claim @next_id < unsaved
+  // There are five wishes at most, each for a pool of its own.
+  claim are_rising(@wishes.map(wish => wish.id), @next_id) and @wishes.size <= max_wishes
+  // allow(slow-guard): the claim above keeps the list short.
+  claim every wish in @wishes { has_pool(@pools, wish.pool) }
+  // allow(slow-guard): likewise.
+  claim every later in 0..@wishes.size {
+    every at in 0..later { @wishes[at].pool != @wishes[later].pool }
+  }
 
 // Like storage, a backup says which version of each type it has.
 pub Record is Json { is_saved = true }
@@ -143,6 +162,7 @@ pub proof fn nothing_saved_looks_new(record: Record) {
   claim every pool in record.pools { pool.id < unsaved }
   claim every batch in record.batches { batch.id < unsaved }
   claim every purchase in record.purchases { purchase.id < unsaved }
+  claim every wish in record.wishes { wish.id < unsaved }
 }
 
 fn id_after(id: Id) -> Id {
@@ -194,7 +214,7 @@ pub fn Record.save_pool(edit self, pool: Pool, seen: read Pool? = none) -> ignor
   id
 }
 
-// The pool's batches go with it. Money that was spent stays spent.
+// The pool's batches and its wish go with it. Money that was spent stays spent.
 pub fn Record.remove_pool(edit self, seen: Pool) {
   claim fails == any pool in old @pools {
     (pool.id == seen.id and pool != seen) or (pool.carry is some(carry) and carry.from == seen.id)
@@ -206,8 +226,12 @@ pub fn Record.remove_pool(edit self, seen: Pool) {
   }
 
   claim if succeeds { @pools == (old @pools).filter(pool => pool.id != seen.id) }
+  claim if succeeds {
+    @wishes == (old @wishes).filter(wish => wish.pool != seen.id)
+  }
+
   claim every it in old @pools { seen == it or @pools.has(it) }
-  claim identical(self, Record { ..old self, pools: @pools, batches: @batches })
+  claim identical(self, Record { ..old self, pools: @pools, batches: @batches, wishes: @wishes })
 
   id = seen.id
   if @pools.any(pool => pool.id == id and pool != seen) { fail Refusal.changed }
@@ -225,6 +249,7 @@ pub fn Record.remove_pool(edit self, seen: Pool) {
   }
 
   @batches.retain(batch => batch.pool != id)
+  @wishes.retain(wish => wish.pool != id)
   @pools.retain(pool => pool.id != id)
 }
 
@@ -310,4 +335,72 @@ pub fn Record.save_limit(edit self, limit: Limit, currency: Currency, seen: (Lim
 
   if seen != (@limit, @currency) { fail Refusal.changed }
   (@limit, @currency) = (limit, currency)
+}
+
+// A corrected wish keeps its id, and so its place among those with the same last day.
+pub fn Record.save_wish(
+  edit self,
+  wish: ListedWish,
+  today: time.Date,
+  seen: read ListedWish? = none,
+) {
+  spec was = old self
+  spec is_new = wish.id == unsaved
+  spec days = wish.last_day.day_number() - today.day_number()
+  claim succeeds
+    == (0 <= days <= 365
+      and (any pool in was.pools { pool.id == wish.pool and not pool.has_ended })
+      and (every it in was.wishes { it.id == wish.id or it.pool != wish.pool })
+      and if is_new {
+        was.wishes.size < 5
+      } else {
+        any it in was.wishes { it.id == wish.id and seen == it }
+      })
+
+  claim if fails { identical(self, was) }
+  claim if succeeds and is_new {
+    @wishes == was.wishes + [ListedWish { ..wish, id: was.next_id }]
+  }
+
+  claim if succeeds and not is_new {
+    @wishes == was.wishes.map(it => if it.id == wish.id { wish } else { it })
+  }
+
+  claim every it in was.wishes { seen == it or @wishes.has(it) }
+  claim identical(self, Record { ..was, wishes: @wishes, next_id: @next_id })
+  claim @next_id >= was.next_id
+
+  if wish.id == unsaved {
+    if @wishes.size >= max_wishes { fail Refusal.too_many_wishes }
+    @check_wish(wish, today)
+    @wishes.push(ListedWish { ..wish, id: @next_id })
+    @next_id = id_after(@next_id)
+  } else {
+    at = @wishes.find_where(it => it.id == wish.id) else fail Refusal.gone
+    if seen != @wishes[at] { fail Refusal.changed }
+    @check_wish(wish, today)
+    @wishes[at] = wish
+  }
+}
+
+fn Record.check_wish(self, wish: ListedWish, today: time.Date) {
+  if not has_pool(@pools, wish.pool) { fail Refusal.pool_gone }
+  if not @pools.any(pool => pool.id == wish.pool and not pool.has_ended) { fail Refusal.pool_ended }
+  if @wishes.any(it => it.id != wish.id and it.pool == wish.pool) { fail Refusal.pool_has_a_wish }
+  if not (0 <= days_until(wish.last_day, today) <= max_days_ahead) { fail Refusal.day_out_of_range }
+}
+
+pub fn Record.remove_wish(edit self, id: Id) {
+  claim @wishes == (old @wishes).filter(wish => wish.id != id)
+  claim identical(self, Record { ..old self, wishes: @wishes })
+
+  @wishes.retain(wish => wish.id != id)
+}
+
+pub fn Record.save_free_draws(edit self, free_draws: FreeDraws, seen: FreeDraws) {
+  claim succeeds == (seen == old @free_draws)
+  claim identical(self, if fails { old self } else { Record { ..old self, free_draws } })
+
+  if seen != @free_draws { fail Refusal.changed }
+  @free_draws = free_draws
 }

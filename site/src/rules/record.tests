@@ -68,12 +68,15 @@ test "a backup keeps all that was entered" (
   purchase: Purchase,
   limit: Limit,
   currency: Currency,
+  wish: ListedWish,
+  free_draws: FreeDraws,
 ) {
   var record = two_pools()
   id = record.save_pool(Pool { ..pool, id: unsaved, carry: none })
   record.save_batch(Batch { ..batch, id: unsaved, pool: id })
   record.save_purchase(Purchase { ..purchase, id: unsaved })
-  (record.limit, record.currency) = (limit, currency)
+  record.save_wish(ListedWish { ..wish, id: unsaved, pool: 1 }, wish.last_day)
+  (record.limit, record.currency, record.free_draws) = (limit, currency, free_draws)
   expect read_backup(json.encode(record)) == record
 }
 
@@ -112,4 +115,64 @@ test "a new or corrected batch does just what its preview showed" (
   record.save_batch(batch, seen: original)
   saved = record.history().draws.filter(draw => draw.batch == id)
   expect saved == preview.draws.map(draw => Draw { ..draw, batch: id })
+}
+
+const today = day("2027-03-01")
+
+fn wish_in(pool: Id, last_day: Str = "2027-03-10") -> ListedWish {
+  ListedWish { id: unsaved, pool, copies: 1, last_day: day(last_day) }
+}
+
+test "a wish's last day is from today to 365 days on" {
+  var record = two_pools()
+  expect record.save_wish(wish_in(1, last_day: "2027-02-28"), today) fails :day_out_of_range
+  expect record.save_wish(wish_in(1, last_day: "2028-03-01"), today) fails :day_out_of_range
+  record.save_wish(wish_in(1, last_day: "2027-03-01"), today)
+  record.save_wish(wish_in(2, last_day: "2028-02-29"), today)
+  expect record.wishes.map(wish => wish.id) == [5, 6]
+}
+
+test "a wish needs an open pool of its own, whether it's new or corrected" {
+  var record = two_pools()
+  ended = record.save_pool(Pool { ..first, has_ended: true })
+  record.save_wish(wish_in(1), today)
+  record.save_wish(wish_in(2), today)
+  seen = record.wishes[1]
+  id = each(unsaved, seen.id)
+  expect record.save_wish(ListedWish { ..wish_in(1), id }, today, seen: seen) fails :pool_has_a_wish
+  expect record.save_wish(ListedWish { ..wish_in(ended), id }, today, seen: seen) fails :pool_ended
+  expect record.save_wish(ListedWish { ..wish_in(99), id }, today, seen: seen) fails :pool_gone
+}
+
+test "a full list refuses a sixth wish, and can still be corrected" {
+  var record = Record()
+  for _ in 0..6 { record.save_pool(first) }
+  for pool in 1..=5 { record.save_wish(wish_in(pool), today) }
+
+  expect record.save_wish(wish_in(6), today) fails :too_many_wishes
+  seen = record.wishes[0]
+  record.save_wish(ListedWish { ..seen, pool: 6 }, today, seen: seen)
+  expect record.wishes.map(wish => wish.pool) == [6, 2, 3, 4, 5]
+}
+
+test "a pool's wish is deleted with it, and no other" {
+  var record = two_pools()
+  for pool in 1..=2 { record.save_wish(wish_in(pool), today) }
+
+  record.remove_pool(record.pools[1])
+  expect record.wishes.map(wish => wish.pool) == [1]
+}
+
+test "an older record has no wishes, and one whose wishes break the rules isn't read" {
+  older = read_backup(`{"next_id": 1}`) else panic("it opens")
+  expect older.wishes.is_empty() and older.free_draws == FreeDraws { in_hand: 0, weekly: 0 }
+
+  var record = two_pools()
+  for pool in 1..=2 { record.save_wish(wish_in(pool), today) }
+
+  text = json.encode(record)
+  expect read_backup(text) == record
+  for damaged in [`"pool":1,"copies":1`, `"pool":7,"copies":1`, `"pool":2,"copies":8`] {
+    expect read_backup(text.replace(`"pool":2,"copies":1`, damaged)) is none
+  }
 }
