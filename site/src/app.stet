@@ -16,6 +16,7 @@ import ./views/plan_screen
 import ./views/pool_form
 import ./views/pools
 import ./views/spending
+import ./views/wishes_screen
 
 // As JavaScript, simulating the fair players for a long log takes ten seconds.
 const config = site.Config { wasm: ["site/src/rules/fair_players"] }
@@ -27,6 +28,7 @@ pub view Layout(children: view()) {
       <nav>
         <a href="/" aria-current={current("")}><Icon name={icons.layers}/>"Pools"</a>
         <a href="/plan" aria-current={current("plan")}><Icon name={icons.target}/>"Plan"</a>
+        <a href="/wishes" aria-current={current("wishes")}><Icon name={icons.star}/>"Wishes"</a>
         <a href="/luck" aria-current={current("luck")}><Icon name={icons.clover}/>"Luck"</a>
         <a href="/log" aria-current={current("log")}><Icon name={icons.scroll_text}/>"Log"</a>
         <a href="/spending" aria-current={current("spending")}>

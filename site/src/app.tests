@@ -50,7 +50,7 @@ test "so is one whose next id is the one that means unsaved" {
 test "every screen fits a small phone" {
   tab = open_sample()
   tab.resize(340, 700)
-  for screen in ["Plan", "Luck", "Log", "Spending", "Pools", "Add a pool"] {
+  for screen in ["Plan", "Wishes", "Luck", "Log", "Spending", "Pools", "Add a pool"] {
     tab.click(screen)
     expect not tab.overflows_horizontally(css("html"))
   }
@@ -68,7 +68,7 @@ test "a change that the browser couldn't save isn't announced as saved" {
 test "nothing that's clicked or typed makes the page panic" {
   set_time_limit(120s)
   tab = open_sample()
-  tab.visit(each("/", "/plan", "/new-pool?after=99"))
+  tab.visit(each("/", "/plan", "/wishes", "/new-pool?after=99"))
   tab.run_random_steps(25)
 }
 

@@ -50,3 +50,28 @@ pub fn set_first_limit(tab: BrowserTab, amount: Str) {
   tab.type("At most", amount)
   tab.click("Save limit")
 }
+
+// Fills in the form for a wish that's open, and saves it.
+pub fn save_wish(tab: BrowserTab, pool: Str, last_day: Str, copies: Int = 1) {
+  tab.type("Pool", pool)
+  tab.type("Copies wanted", "{copies}")
+  tab.type("Last day", last_day)
+  tab.click("Save wish")
+}
+
+pub fn add_wish(tab: BrowserTab, pool: Str, last_day: Str, copies: Int = 1) {
+  tab.click("Add a wish")
+  save_wish(tab, pool, last_day, copies: copies)
+}
+
+pub fn set_draws(tab: BrowserTab, in_hand: Int, weekly: Int = 0) {
+  tab.click("Change draws")
+  tab.type("Draws in hand", "{in_hand}")
+  tab.type("Free draws a week", "{weekly}")
+  tab.click("Save draws")
+}
+
+// One of the wish list's columns, which count from 1.
+pub fn wish_column(tab: BrowserTab, column: Int) -> List<Text> {
+  tab.texts(css(".wishes tbody td:nth-child({column})"))
+}

@@ -30,7 +30,9 @@ fn set_ended(pool: Pool, has_ended: Bool) {
 action delete(pool: Pool) {
   skip if running
 
-  detail = "Its draws go too, which changes your luck and any counter that it shares. To keep them, mark it as ended."
+  has_wish = store.record.wishes.any(wish => wish.pool == pool.id)
+  lost = if has_wish { "Its wish and its draws" } else { "Its draws" }
+  detail = "{lost} go too, which changes your luck and any counter that it shares. To keep them, mark it as ended."
   if await dialog.confirm(
     "Delete {pool.name}?",
     detail: detail,

@@ -3,6 +3,7 @@ import icons { Icon }
 import ../rules/odds { Counters }
 import ../rules/presets { Preset }
 import ../rules/sample { sample_record }
+import ../rules/wishes { FreeDraws }
 import ../store
 import ./dial { Dial }
 
@@ -19,7 +20,8 @@ pub view Welcome() {
         // The sample takes the record's place, so it's offered only while there's nothing to lose.
         if not store.is_unreadable
             and store.record.purchases.is_empty()
-            and store.record.limit.amount is none {
+            and store.record.limit.amount is none
+            and store.record.free_draws == (FreeDraws {}) {
           <button on.click={store.replace_record(sample_record(store.today))}>
             "Explore a sample"
           </button>

@@ -1,0 +1,123 @@
+// The dialogs for a wish and for the draws that cost her nothing.
+import time
+import widgets/dialog
+import widgets/toasts
+import ../rules/plan { InHand }
+import ../rules/pool { Id }
+import ../rules/record { unsaved }
+import ../rules/wishes { FreeDraws, ListedWish, Weekly, max_days_ahead }
+import ../rules/worst_case { Copies, max_copies }
+import ../store
+
+pub type WishForm = wish(ListedWish?) | free_draws
+
+pub view WishDialog(form: WishForm, on.close) {
+  <dialog.AlertDialog
+    aria-label={if form is :free_draws { "Your draws" } else { "Wish" }}
+    on.close={on.close()}
+  >
+    match form {
+      :wish(original) => <WishFields key={original?.id} original={original} on.close={on.close()}/>
+      :free_draws => <FreeDrawsFields on.close={on.close()}/>
+    }
+  </dialog.AlertDialog>
+}
+
+// The first open pool with no wish yet, or else any open one.
+fn suggested_pool() -> Id? {
+  open = store.record.pools.filter(pool => not pool.has_ended)
+  open.min_by(pool => store.record.wishes.any(wish => wish.pool == pool.id))?.id
+}
+
+view WishFields(original: ListedWish?, on.close) {
+  var pool: Id? = if original is some(wish) { wish.pool } else { suggested_pool() }
+  var copies: Copies = original?.copies else 1
+  var last_day: time.Date? = original?.last_day
+
+  // Its own pool is listed even if that has ended, so that saving can say so.
+  live choices = store.record.pools.filter(it => not it.has_ended or it.id == @pool)
+
+  fn save() {
+    wish = ListedWish {
+      id: original?.id else unsaved,
+      pool: @pool else return refuse("Choose a pool."),
+      copies: @copies,
+      last_day: @last_day else return refuse("Choose a last day."),
+    }
+
+    store.check_the_date()
+    (today, seen) = (store.today, copy original)
+    if store.change("Saved your wish.", record => record.save_wish(wish, today, seen: seen)) {
+      on.close()
+    }
+  }
+
+  // The record judges the date and gives the reason. `min` and `max` only guide the picker.
+  <form novalidate on.submit={save()}>
+    <h2>
+      if original is none { "Add a wish" } else { "Correct a wish" }
+    </h2>
+    <label>
+      "Pool"
+      <select autofocus value={edit @pool}>
+        for choice in @choices { <option value={choice.id}>{choice.name}</option> }
+      </select>
+    </label>
+    <div class="pair">
+      <label>
+        "Copies wanted"
+        <select value={edit @copies}>
+          for count in 1..=max_copies { <option value={count}>"{count}"</option> }
+        </select>
+      </label>
+      <label>
+        "Last day"
+        <input
+          type="date"
+          required
+          min={store.today}
+          max={store.today.plus_days(max_days_ahead)}
+          value={edit @last_day}
+        />
+      </label>
+    </div>
+    <p class="muted">"Featured prizes and gifts already logged in the pool count toward it."</p>
+    <footer>
+      <button type="button" on.click={on.close()}>"Cancel"</button>
+      <button class="primary">"Save wish"</button>
+    </footer>
+  </form>
+}
+
+fn refuse(reason: Str) { toasts.show(reason, kind: :error) }
+
+view FreeDrawsFields(on.close) {
+  var opened_with = store.record.free_draws
+  var in_hand: InHand? = store.record.free_draws.in_hand
+  var weekly: Weekly? = store.record.free_draws.weekly
+
+  fn save() {
+    (saved, seen) = (FreeDraws { in_hand: @in_hand else 0, weekly: @weekly else 0 }, @opened_with)
+    if store.change("Saved your draws.", record => record.save_free_draws(saved, seen)) {
+      on.close()
+    }
+  }
+
+  <form on.submit={save()}>
+    <h2>"Your draws"</h2>
+    <p class="muted">"All your wishes share these. They change only when you change them here."</p>
+    <div class="pair">
+      <label>
+        "Draws in hand"
+        <input inputmode="numeric" placeholder="0" autofocus value={edit @in_hand}/>
+      </label>
+      <label>
+        "Free draws a week" <input inputmode="numeric" placeholder="0" value={edit @weekly}/>
+      </label>
+    </div>
+    <footer>
+      <button type="button" on.click={on.close()}>"Cancel"</button>
+      <button class="primary">"Save draws"</button>
+    </footer>
+  </form>
+}

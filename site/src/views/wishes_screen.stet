@@ -1,0 +1,103 @@
+// Several wanted prizes, which share her draws and her limit.
+import fields
+import icons { Icon }
+import locale
+import extra/data_table
+import ../app { Layout }
+import ../rules/pool { Id }
+import ../rules/wishes { Entry, ListedWish, entries }
+import ../rules/words
+import ../store
+import ./limit_bar { LimitBar }
+import ./row_buttons { RowButtons }
+import ./wish_forms { WishDialog, WishForm }
+
+view WishesScreen() at "/wishes" in Layout {
+  var opened: WishForm? = none
+
+  live listed = entries(store.record.wishes, store.history, store.today)
+  live has_open_pool = store.record.pools.any(pool => not pool.has_ended)
+
+  fn open(form: WishForm) {
+    store.check_the_date()
+    @opened = form
+  }
+
+  <title>"Wishes · Prize Draw Record"</title>
+  <header>
+    <hgroup><h1>"Wishes"</h1><p>"Several prizes, from the same draws and the same limit."</p></hgroup>
+    if @has_open_pool {
+      <button class="primary" on.click={open(:wish(none))}>
+        <Icon name={icons.plus}/>"Add a wish"
+      </button>
+    }
+  </header>
+  if not @listed.is_empty() {
+    <WishTable listed={@listed} on.correct={open(:wish(value))}/>
+  } else if @has_open_pool {
+    <div class="empty"><p>"You haven't added any wishes."</p></div>
+  } else {
+    <div class="empty">
+      <p>"There's no open pool to wish in."</p><a href="/new-pool">"Add a pool"</a>
+    </div>
+  }
+  <div class="card free-draws">
+    <p>
+      <strong>"{words.draws(store.record.free_draws.in_hand)} in hand"</strong>
+      <span class="muted">"{store.record.free_draws.weekly} free a week"</span>
+    </p>
+    <button on.click={open(:free_draws)}>"Change draws"</button>
+  </div>
+  <LimitBar/>
+  if @opened is some(form) { <WishDialog form={form} on.close={@opened = none}/> }
+}
+
+data Row { id: Id, pool: Text, wanted: Text, last_day: Text, chance: Text }
+Row is fields.Fields
+
+fn row_for(entry: Entry) -> Row {
+  logged = if entry.logged > 0 { ", {entry.logged} logged" } else { "" }
+  Row {
+    id: entry.wish.id,
+    pool: entry.pool.name,
+    wanted: "{entry.wish.copies} × {words.featured(entry.pool)}{logged}",
+    last_day: locale.date(entry.wish.last_day),
+    chance: match entry.standing {
+      :got_it => "Got it"
+      :ended => "Ended"
+      :open => "Open"
+    },
+  }
+}
+
+// The order is the order of play, so it can't be sorted.
+view WishTable(listed: List<Entry>, on.correct: ListedWish) {
+  live rows = listed.map(entry => row_for(entry))
+  live columns = [
+    data_table.column("pool", "Pool", sortable: false),
+    data_table.column("wanted", "Wanted", sortable: false),
+    data_table.column("last_day", "Last day", sortable: false),
+    data_table.column("chance", "Chance", sortable: false, numeric: true),
+    data_table.actions_column("Correct or delete", width: 96),
+  ]
+  live table = data_table.table(@rows, row => "{row.id}", @columns, is_paged: false)
+
+  fn correct(id: Id) { on.correct(store.record.wishes.first_where(it => it.id == id) else return) }
+
+  <data_table.Table table={@table} label="Wishes" class="wishes">
+    view cell(row, field) {
+      match field {
+        "actions" => <RowButtons
+          name="the wish in {row.pool}"
+          on.correct={correct(row.id)}
+          on.delete={delete(row)}
+        />
+        else => "{@table.cell_text(row, field)}"
+      }
+    }
+  </data_table.Table>
+}
+
+fn delete(row: Row) {
+  store.change("Deleted the wish in {row.pool}.", record => record.remove_wish(row.id))
+}
