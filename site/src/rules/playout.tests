@@ -1,0 +1,60 @@
+import ./helpers { Few, Slot, SmallPool, rising, small_pools }
+import ./history { History }
+import ./odds { Rules }
+import ./plain_play { Want, played, share_who }
+import ./pool { Pool }
+
+fn goals_of(pools: [Pool], wants: [Want], most_draws: Size) -> List<Goal> {
+  wants.map(want => Goal(pools[want.pool], History(pools), want.copies, most_draws))
+}
+
+fn expect_as_the_model(pools: [Pool], wants: [Want], supplies: [Size]) {
+  goals = goals_of(pools, wants, supplies[supplies.size - 1])
+  players = played(pools, wants, supplies.map(supply => Int(supply)))
+  for at in 0..goals.size {
+    found = prospect_of_last(goals[..at + 1], supplies[..at + 1])
+    (chance, is_certain) = share_who(players, player => player.got[at])
+    expect found.chance.is_near(chance, 1e-12) and found.is_guaranteed == is_certain
+    expect (found.chance == 0.0) == (chance == 0.0)
+  }
+
+  all = prospect_of_all(goals, supplies)
+  (chance, is_certain) = share_who(players, player => not player.got.has(false))
+  expect all.chance.is_near(chance, 1e-12) and all.is_guaranteed == is_certain
+}
+
+type Gain = Int where 0 <= it <= 5
+data SmallWish { pool: SmallPool, copies: Slot, gain: Gain, turn: Few }
+
+// The wishes are played in any order, and each has `gain` more draws than the one before.
+fn small_list(drawn: [SmallWish]) -> (List<Pool>, List<Want>, List<Size>) {
+  order = List.filled_by(drawn.size, at => at).sorted_by(at => drawn[at].turn)
+  (
+    small_pools(drawn.map(it => it.pool)),
+    order.map(pool => Want { pool, copies: max(1, drawn[pool].copies) }),
+    List.filled_by(drawn.size, at => drawn[..at + 1].sum(it => it.gain)),
+  )
+}
+
+test "wishes in separate pools have the chances of following every player" (
+  a: SmallWish,
+  b: SmallWish,
+  c: SmallWish,
+) {
+  set_time_limit(120s)
+  (pools, wants, supplies) = small_list([a, b, c])
+  expect_as_the_model(pools.map(pool => Pool { ..pool, carry: none }), wants, supplies)
+}
+
+fn pools_with(rules: [Rules]) -> List<Pool> {
+  List.filled_by(rules.size, id => Pool { id, name: "", rules: rules[id] })
+}
+
+const one_of_each = [Want { pool: 0, copies: 1 }, Want { pool: 1, copies: 1 }]
+
+test "luck that's too rare for a float still stops a wish from being guaranteed" {
+  pools = pools_with([Rules { base: 99.9999, guarantee: 1000 }, rising])
+  goals = goals_of(pools, one_of_each, 1180)
+  expect not prospect_of_last(goals, [1179, 1179]).is_guaranteed
+  expect prospect_of_last(goals, [1180, 1180]).is_guaranteed
+}
