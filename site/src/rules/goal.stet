@@ -1,5 +1,5 @@
 // An open wish, with all that's needed to play it.
-import ./forecast
+import ./forecast { relevant }
 import ./history { History }
 import ./odds { Counters, Rules }
 import ./pool { Pool, position_of }
@@ -41,4 +41,55 @@ pub fn Goal.new(pool: Pool, history: History, copies: Copies, most_draws: Size) 
     copies,
     chances: forecast.chances(pool.rules, counters, copies, horizon),
   }
+}
+
+// How the goal that's being played sets the counters of a later one.
+pub data Handover { misses: Bool, losses: Bool, points: Bool, highest: Counters }
+
+// A counter is handed over only if it's shared, and can make a difference.
+pub fn handovers(goals: [Goal]) -> List<Handover> {
+  first = goals[0]
+  List.filled_by(goals.size - 1, at => {
+    later = goals[at + 1]
+    highest = highest_counters(goals[at + 1..])
+    Handover {
+      misses: later.homes.misses == first.homes.misses and highest.misses > 0,
+      losses: later.homes.losses == first.homes.losses and highest.losses > 0,
+      points: later.homes.points == first.homes.points
+        and later.rules.gift_every is not none
+        and first.rules.gift_every is not none,
+      highest,
+    }
+  })
+}
+
+pub fn Handover.is_needed(self) -> Bool { @misses or @losses or @points }
+
+// The later goal's counters, once the one that's being played has been left at `left`.
+pub fn Handover.applied(self, own: Counters, left: Counters) -> Counters {
+  Counters {
+    misses: if @misses { min(left.misses, @highest.misses) } else { own.misses },
+    losses: if @losses { min(left.losses, @highest.losses) } else { own.losses },
+    points: if @points { left.points } else { own.points },
+  }
+}
+
+const longest_run = Counters { misses: 1 << 50, losses: 1 << 50 }
+
+// The first goal's misses and losses can stop here. Going higher would change no odds, in its pool
+// or in a later one that shares them.
+pub fn highest_counters(goals: [Goal]) -> Counters {
+  var highest = Counters {}
+  for goal in goals {
+    own = relevant(goal.rules, longest_run)
+    if goal.homes.misses == goals[0].homes.misses {
+      highest.misses = max(highest.misses, own.misses)
+    }
+
+    if goal.homes.losses == goals[0].homes.losses {
+      highest.losses = max(highest.losses, own.losses)
+    }
+  }
+
+  highest
 }

@@ -20,7 +20,10 @@ pub fn after_wish(pools: [Pool], players: Players, want: Want, supply: Int) -> P
     var next = Map<(Player, Int), F64>()
     for (player, has), share in drawing {
       if has >= want.copies or player.used == supply {
-        done.get_or_insert(Player { ..player, got: player.got + [has >= want.copies] }, 0.0) += share
+        done.get_or_insert(
+          Player { ..player, got: player.got + [has >= want.copies] },
+          0.0,
+        ) += share
         continue
       }
 

@@ -2,22 +2,24 @@
 //
 // Here a wish's supply is all the draws that she has had by its last day, including any that
 // earlier wishes used. So supplies never fall from one wish to the next.
-import ./crowd { Crowd, first_crowd, play }
+import ./crowd { Crowd, TooLarge, Work, first_crowd, play }
 import ./goal { Goal }
 
 pub data Prospect { chance: F64, is_guaranteed: Bool }
 
 // The chance of the last goal, however the earlier ones go.
-export fn prospect_of_last(goals: [Goal], supplies: [Size]) -> Prospect {
+export fn prospect_of_last(goals: [Goal], supplies: [Size]) -> Prospect fails TooLarge {
+  var work = Work {}
   last = goals.size - 1
-  ends = play(crowd_after(goals, supplies[..last]), goals[last..], supplies[last])
+  ends =
+    play(crowd_after(goals, supplies[..last], edit work), goals[last..], supplies[last], edit work)
   Prospect { chance: ends.got.values().sum(), is_guaranteed: ends.short.is_empty() }
 }
 
-export fn prospect_of_all(goals: [Goal], supplies: [Size]) -> Prospect {
-  var crowd = first_crowd(goals), is_guaranteed = true
+export fn prospect_of_all(goals: [Goal], supplies: [Size]) -> Prospect fails TooLarge {
+  var work = Work {}, crowd = first_crowd(goals), is_guaranteed = true
   for at, supply in supplies {
-    ends = play(crowd, goals[at..], supply)
+    ends = play(crowd, goals[at..], supply, edit work)
     is_guaranteed = is_guaranteed and ends.short.is_empty()
     crowd = ends.got
   }
@@ -26,10 +28,10 @@ export fn prospect_of_all(goals: [Goal], supplies: [Size]) -> Prospect {
 }
 
 // Plays just the goals that have supplies.
-fn crowd_after(goals: [Goal], supplies: [Size]) -> Crowd {
+fn crowd_after(goals: [Goal], supplies: [Size], edit work: Work) -> Crowd {
   var crowd = first_crowd(goals)
   for at, supply in supplies {
-    ends = play(crowd, goals[at..], supply)
+    ends = play(crowd, goals[at..], supply, edit work)
     crowd = ends.got
     for place, chance in ends.short { crowd.get_or_insert(place, 0.0) += chance }
   }

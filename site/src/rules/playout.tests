@@ -2,7 +2,7 @@ import ./helpers { Few, Slot, SmallPool, rising, small_pools }
 import ./history { History }
 import ./odds { Rules }
 import ./plain_play { Want, played, share_who }
-import ./pool { Pool }
+import ./pool { Carry, Pool }
 
 fn goals_of(pools: [Pool], wants: [Want], most_draws: Size) -> List<Goal> {
   wants.map(want => Goal(pools[want.pool], History(pools), want.copies, most_draws))
@@ -46,6 +46,17 @@ test "wishes in separate pools have the chances of following every player" (
   expect_as_the_model(pools.map(pool => Pool { ..pool, carry: none }), wants, supplies)
 }
 
+test "so do wishes whose pools share counters, in any way" (
+  a: SmallWish,
+  b: SmallWish,
+  c: SmallWish,
+  d: SmallWish,
+) {
+  set_time_limit(120s)
+  (pools, wants, supplies) = small_list([a, b, c, d])
+  expect_as_the_model(pools, wants, supplies)
+}
+
 fn pools_with(rules: [Rules]) -> List<Pool> {
   List.filled_by(rules.size, id => Pool { id, name: "", rules: rules[id] })
 }
@@ -53,7 +64,8 @@ fn pools_with(rules: [Rules]) -> List<Pool> {
 const one_of_each = [Want { pool: 0, copies: 1 }, Want { pool: 1, copies: 1 }]
 
 test "luck that's too rare for a float still stops a wish from being guaranteed" {
-  pools = pools_with([Rules { base: 99.9999, guarantee: 1000 }, rising])
+  var pools = pools_with([Rules { base: 99.9999, guarantee: 1000 }, rising])
+  pools[1].carry = each(none, some(Carry { from: 0, counters: [:misses] }))
   goals = goals_of(pools, one_of_each, 1180)
   expect not prospect_of_last(goals, [1179, 1179]).is_guaranteed
   expect prospect_of_last(goals, [1180, 1180]).is_guaranteed

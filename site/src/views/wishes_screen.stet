@@ -25,7 +25,9 @@ view WishesScreen() at "/wishes" in Layout {
 
   <title>"Wishes · Prize Draw Record"</title>
   <header>
-    <hgroup><h1>"Wishes"</h1><p>"Several prizes, from the same draws and the same limit."</p></hgroup>
+    <hgroup>
+      <h1>"Wishes"</h1><p>"Several prizes, from the same draws and the same limit."</p>
+    </hgroup>
     if @has_open_pool {
       <button class="primary" on.click={open(:wish(none))}>
         <Icon name={icons.plus}/>"Add a wish"
@@ -82,7 +84,9 @@ view WishTable(listed: List<Entry>, on.correct: ListedWish) {
   ]
   live table = data_table.table(@rows, row => "{row.id}", @columns, is_paged: false)
 
-  fn correct(id: Id) { on.correct(store.record.wishes.first_where(it => it.id == id) else return) }
+  fn correct(id: Id) {
+    on.correct(store.record.wishes.first_where(it => it.id == id) else return)
+  }
 
   <data_table.Table table={@table} label="Wishes" class="wishes">
     view cell(row, field) {
