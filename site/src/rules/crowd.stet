@@ -66,11 +66,36 @@ pub fn play(crowd: Crowd, goals: [Goal], supply: Size, edit work: Work) -> Ends 
   ends
 }
 
+// Plays the first of `goals` with no end of draws, or gives none if that may go on forever. It's
+// for finding worst cases, so it drops the chances, and places that another is behind only in
+// draws.
+pub fn play_to_the_end(crowd: Crowd, goals: [Goal], edit work: Work) -> Crowd? {
+  (goal, handed) = (goals[0], handovers(goals))
+  var latest = Map<List<Counters>, Size>(), starts: Crowd = Map(), ends: Crowd = Map(), most = 0
+  work.spend(crowd.size * steps_for_a_place)
+  for place, _ in crowd {
+    edit used = latest.get_or_insert(place.ahead, 0)
+    used = max(used, place.used)
+  }
+
+  for ahead, used in latest {
+    total = used + try worst_case_draws(goal.rules, ahead[0], goal.copies)
+    most = max(most, total)
+    add(edit starts, used, copy ahead, 1.0, edit work)
+    add(edit ends, total, hand_over(handed, ahead[1..], Counters {}), 1.0, edit work)
+  }
+
+  // The featured prize clears the counters. But where there are gifts, a luckier wish can leave
+  // counters that are worse for a later one, so every ending has to be tried.
+  if goal.rules.gift_every is none or not handed.any(it => it.is_needed()) { return ends }
+  play(starts, goals, most, edit work).got
+}
+
 fn lifted(chance: F64) -> F64 {
   if chance < least_chance { least_chance } else { chance }
 }
 
-pub fn hand_over(handed: [Handover], ahead: [Counters], left: Counters) -> List<Counters> {
+fn hand_over(handed: [Handover], ahead: [Counters], left: Counters) -> List<Counters> {
   List.filled_by(ahead.size, at => handed[at].applied(ahead[at], left))
 }
 

@@ -1,6 +1,6 @@
 // A slow model of how wishes are played, from the ticket's words. It follows every player draw by
 // draw, with every pool's whole counters.
-import ./odds { Outcome }
+import ./odds { Counters, Outcome }
 import ./pool { Pool }
 import ./tally { Tally }
 
@@ -65,4 +65,50 @@ pub fn share_who(players: Players, holds: fn(Player) -> Bool) -> (F64, Bool) {
   }
 
   (total, players.all((player, _) => holds(player)))
+}
+
+// With small rules, no guarantee is further off than this, and no counter matters beyond 9.
+const patience = 60
+
+// The most draws that have been used after each wish, if these players never run out.
+pub fn searched_totals(pools: [Pool], players: Players, wants: [Want]) -> List<Int?> {
+  var starts = Set.of(players.keys().map(it => (it.tally, it.used))), totals = List<Int?>()
+  for want in wants {
+    rules = pools[want.pool].rules
+    var done = Set<(Tally, Int)>(), drawing = Set<(Tally, Int, Int)>()
+    for (tally, used) in starts { drawing.add((tally, used, 0)) }
+    for _ in 0..patience {
+      var next = Set<(Tally, Int, Int)>()
+      for (tally, used, has) in drawing {
+        counters = tally.of(want.pool)
+        for outcome in Outcome.all.filter(it => rules.odds(counters).allows(it)) {
+          after = rules.after(counters, outcome)
+          var moved = copy tally
+          moved.set(want.pool, Counters {
+            ..after,
+            misses: min(after.misses, 9),
+            losses: min(after.losses, 9),
+          })
+
+          now_has = has + [outcome == :featured, rules.earns_gift(counters)].count(it => it)
+          if now_has >= want.copies {
+            done.add((moved, used + 1))
+          } else {
+            next.add((moved, used + 1, now_has))
+          }
+        }
+      }
+
+      drawing = next
+    }
+
+    if not drawing.is_empty() { break }
+    var most = 0
+    for (_, used) in done { most = max(most, used) }
+
+    totals.push(most)
+    starts = done
+  }
+
+  totals + List.filled(wants.size - totals.size, none)
 }

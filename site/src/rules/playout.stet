@@ -2,7 +2,7 @@
 //
 // Here a wish's supply is all the draws that she has had by its last day, including any that
 // earlier wishes used. So supplies never fall from one wish to the next.
-import ./crowd { Crowd, TooLarge, Work, first_crowd, play }
+import ./crowd { Crowd, TooLarge, Work, first_crowd, play, play_to_the_end }
 import ./goal { Goal }
 
 pub data Prospect { chance: F64, is_guaranteed: Bool }
@@ -25,6 +25,21 @@ export fn prospect_of_all(goals: [Goal], supplies: [Size]) -> Prospect fails Too
   }
 
   Prospect { chance: crowd.values().sum(), is_guaranteed }
+}
+
+// The goals that have supplies are played with those, and then she never runs out. For each of the
+// rest, this gives the most draws that she can have used in all once she has it, if there's a most.
+export fn worst_totals(goals: [Goal], supplies: [Size]) -> List<Int?> fails TooLarge {
+  claim if succeeds { result.size == goals.size - supplies.size }
+
+  var work = Work {}, totals: List<Int?> = List.filled(goals.size - supplies.size, none)
+  var crowd = crowd_after(goals, supplies, edit work)
+  for at in 0..totals.size {
+    crowd = play_to_the_end(crowd, goals[supplies.size + at..], edit work) else break
+    totals[at] = crowd.keys().map(place => Int(place.used)).max()
+  }
+
+  totals
 }
 
 // Plays just the goals that have supplies.

@@ -1,7 +1,7 @@
 import ./helpers { Few, Slot, SmallPool, rising, small_pools }
 import ./history { History }
 import ./odds { Rules }
-import ./plain_play { Want, played, share_who }
+import ./plain_play { Want, played, searched_totals, share_who }
 import ./pool { Carry, Pool }
 
 fn goals_of(pools: [Pool], wants: [Want], most_draws: Size) -> List<Goal> {
@@ -57,6 +57,19 @@ test "so do wishes whose pools share counters, in any way" (
   expect_as_the_model(pools, wants, supplies)
 }
 
+test "the worst totals agree with a search of every outcome" (
+  a: SmallWish,
+  b: SmallWish,
+  c: SmallWish,
+  supplied: Slot,
+) {
+  set_time_limit(120s)
+  (pools, wants, supplies) = small_list([a, b, c])
+  players = played(pools, wants, supplies[..supplied].map(supply => Int(supply)))
+  expect worst_totals(goals_of(pools, wants, 200), supplies[..supplied])
+    == searched_totals(pools, players, wants[supplied..])
+}
+
 fn pools_with(rules: [Rules]) -> List<Pool> {
   List.filled_by(rules.size, id => Pool { id, name: "", rules: rules[id] })
 }
@@ -69,4 +82,15 @@ test "luck that's too rare for a float still stops a wish from being guaranteed"
   goals = goals_of(pools, one_of_each, 1180)
   expect not prospect_of_last(goals, [1179, 1179]).is_guaranteed
   expect prospect_of_last(goals, [1180, 1180]).is_guaranteed
+}
+
+test "a wish that ends with a gift hands on whichever counters are worst for the next" {
+  gifted = Rules { base: 3, featured_share: 25, gift_every: 200 }
+  var pools = pools_with([gifted, Rules { ..gifted, gift_every: 100 }])
+  pools[1].carry = Carry { from: 0, counters: [:points] }
+  expect worst_totals(goals_of(pools, one_of_each, 0), []) == [some(200), some(300)]
+
+  // A gift on draw 200 leaves the second pool's run wherever it stands, and at worst that's new.
+  pools[1] = Pool { ..pools[1], rules: rising, carry: Carry { from: 0, counters: [:misses] } }
+  expect worst_totals(goals_of(pools, one_of_each, 0), []) == [some(200), some(380)]
 }
