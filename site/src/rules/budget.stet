@@ -35,6 +35,37 @@ fn Period.counts(self, date: time.Date, today: time.Date) -> Bool {
   }
 }
 
+// How many periods after the present one a day falls.
+pub fn Period.number_of(self, day: time.Date, today: time.Date) -> Int {
+  claim if day >= today { result >= 0 }
+
+  match self {
+    :month => 12 * (Int(day.year) - today.year) + day.month - today.month
+    :year => Int(day.year) - today.year
+    :ever => 0
+  }
+}
+
+// The first day of the period with that number, or today for the present one.
+pub fn Period.start_of(self, number: Size, today: time.Date) -> time.Date {
+  claim @number_of(result, today) == number
+  claim if number == 0 {
+    result == today
+  } else {
+    result.day == 1 and (self == :month or result.month == 1)
+  }
+
+  if number == 0 { return today }
+  months = today.month - 1 + number
+  start = match self {
+    :month => time.Date.of(today.year + months / 12, months % 12 + 1, 1)
+    :year => time.Date.of(today.year + number, 1, 1)
+    :ever => none
+  }
+
+  start else panic("only the periods up to some day's are asked for")
+}
+
 pub fn total(purchases: [Purchase]) -> Money { purchases.sum(purchase => purchase.amount) }
 
 pub fn Limit.spent(self, purchases: [Purchase], today: time.Date) -> Money {

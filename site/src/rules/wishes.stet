@@ -20,6 +20,16 @@ pub fn days_until(day: time.Date, today: time.Date) -> Int {
   Int(day.day_number()) - today.day_number()
 }
 
+// All that she has had by a day, which is today or later.
+pub fn FreeDraws.had_by(self, day: time.Date, today: time.Date) -> Size {
+  spec sevenths = (day.day_number() - today.day_number()) * @weekly
+  claim if day >= today {
+    7 * (result - @in_hand) <= sevenths < 7 * (result - @in_hand + 1)
+  }
+
+  @in_hand + days_until(day, today) * @weekly / 7
+}
+
 // Wishes go by last day, and then in the order added.
 pub fn in_turn(wishes: [ListedWish]) -> List<ListedWish> {
   claim is_permutation(result, wishes)
