@@ -3,13 +3,15 @@ import json { Json }
 import time
 import ./budget { Limit, Purchase }
 import ./counting { are_left_by, follows }
+import ./funds { Funds }
 import ./history {
   Batch, BatchSize, Draw, History, as_entered, entries_of, in_order, replay, replay_before,
 }
 import ./odds { Counters, Outcome }
 import ./plan { Outlook, Wish }
 import ./pool { Id, Pool }
-import ./wishes { FreeDraws, ListedWish, days_until, max_days_ahead, max_wishes }
+import ./wish_plan { Planning, WishPlan }
+import ./wishes { FreeDraws, ListedWish, days_until, entries, max_days_ahead, max_wishes }
 
 // These codes are ISO 4217's, in lower case.
 pub type Currency =
@@ -152,6 +154,16 @@ pub fn Record.outlook(self, pool: Pool, history: History, wish: Wish, today: tim
   claim result.is_for(pool, history.counters(pool.id), wish)
 
   Outlook(pool, history.counters(pool.id), wish, @limit.left(@purchases, today))
+}
+
+pub fn Record.funds(self, today: time.Date) -> Funds {
+  Funds { free_draws: @free_draws, limit: @limit, purchases: @purchases, today }
+}
+
+pub fn Record.plan_wishes(self, history: History, today: time.Date) -> Planning {
+  open = entries(@wishes, history, today).filter(entry => entry.standing == :open)
+  if open.is_empty() { return :nothing_open }
+  :planned(WishPlan(open, history, @funds(today)) catch _ { return :too_large })
 }
 
 // An item that has this id is new, and gets an id of its own when it's saved.

@@ -1,0 +1,165 @@
+// The plan for the whole wish list: which wishes are played, their chances, and what to buy.
+import ./crowd { TooLarge }
+import ./funds { Funds, Outlay }
+import ./goal { Goal }
+import ./history { History }
+import ./money { Money }
+import ./plan { WorstCase, max_planned_draws, max_priced_draws }
+import ./playout { Prospect, prospect_of_all, prospect_of_last, worst_totals }
+import ./pool { Pool }
+import ./shop { Prices, cents_in, draws_in, price_of }
+import ./wishes { Entry }
+import ./words
+
+// A wish is a year off at most when it's saved, so only a wrong clock or an edited backup gets
+// here.
+const max_periods = 1200
+
+// An open wish that's within reach.
+pub type Played {
+  pub readonly entry: Entry,
+  pub readonly with_purchases: Prospect,
+  pub readonly without_spending: Prospect,
+  goal: Goal,
+  period: Size,
+  // The draws that she has had by its last day if she buys nothing, and if she buys all she can.
+  free: Size,
+  most: Size,
+}
+  // No wish is played, and so none is paid for, at a chance that's shown as less than 0.1%.
+  claim words.chance(@with_purchases.chance, @with_purchases.is_guaranteed) is not "0%"
+    | "under 0.1%"
+  claim @with_purchases.is_guaranteed or @with_purchases.chance >= 0.000_999_999_998
+
+// Plays an open wish after the earlier ones, or gives none if it's out of reach.
+//
+// Its chance with all that her limit can buy is also its chance with what the plan buys. A period
+// buys less than it can only if no wish ahead could then run out of the draws that a plan looks at,
+// and more draws would change nothing. So a wish can be judged without knowing of later ones.
+fn judged(
+  entry: Entry,
+  earlier: [Played],
+  history: History,
+  funds: Funds,
+  prices: Prices,
+) -> Played? fails TooLarge {
+  claim if succeeds and result is some(it) {
+    it.entry == entry
+      and it.period == funds.period_of(entry.wish.last_day)
+      and it.free == funds.free_draws.had_by(entry.wish.last_day, funds.today)
+  }
+
+  day = entry.wish.last_day
+  period = funds.period_of(day)
+  if period > max_periods { fail TooLarge {} }
+  (free, most) = (funds.free_draws.had_by(day, funds.today), funds.most_by(day, prices))
+  goal = Goal(entry.pool, history, entry.wish.copies - entry.logged, most)
+  goals = earlier.map(it => it.goal) + [goal]
+  with_purchases = prospect_of_last(goals, earlier.map(it => it.most) + [most])
+  if not with_purchases.is_guaranteed and words.is_under_a_tenth(with_purchases.chance) {
+    return none
+  }
+
+  free_supplies: List<Size> =
+    (earlier.map(it => it.free) + [free]).map(draws => min(draws, max_planned_draws))
+  without_spending = prospect_of_last(goals, free_supplies)
+  Played { entry, with_purchases, without_spending, goal, period, free, most }
+}
+
+// Goes down a list of open wishes, all of which buy from the first one's pool.
+fn played_of(open: [Entry], history: History, funds: Funds, prices: Prices) -> List<Played>
+    fails TooLarge {
+  var played = List<Played>()
+  for entry in open {
+    if judged(entry, played, history, funds, prices) is some(wish) { played.push(wish) }
+  }
+
+  played
+}
+
+// What each period buys, from the present one to the last played wish's.
+fn outlays_for(played: [Played], funds: Funds, prices: Prices) -> List<Outlay> fails TooLarge {
+  goals = played.map(it => it.goal)
+  var outlays = List<Outlay>(), supplies = List<Size>(), bought = 0
+  for at, wish in played {
+    if outlays.size <= wish.period {
+      // The earlier wishes are over by these periods, and had only what was bought in time.
+      totals = worst_totals(goals, supplies)
+      looked_at = totals.map(total => min(total else max_planned_draws, max_planned_draws))
+      needed = to_buy(played[at..], looked_at)
+      while outlays.size <= wish.period {
+        outlay = funds.outlay(outlays.size, max(0, needed - bought), prices)
+        bought += draws_in(outlay.basket)
+        outlays.push(outlay)
+      }
+    }
+
+    supplies.push(min(wish.free + bought, max_planned_draws))
+  }
+
+  outlays
+}
+
+// The fewest bought draws that bring each wish's free ones up to its total.
+fn to_buy(wishes: [Played], totals: [Int]) -> Size {
+  require totals.size == wishes.size
+  claim every at, wish in wishes { wish.free + result >= totals[at] }
+  claim result == 0 or any at, wish in wishes { wish.free + result == totals[at] }
+
+  var draws = 0
+  for at, wish in wishes { draws = max(draws, totals[at] - wish.free) }
+
+  draws
+}
+
+fn worst_case_of(played: [Played], shop: Pool) -> WorstCase? fails TooLarge {
+  var totals = List<Int>()
+  for total in worst_totals(played.map(it => it.goal), []) { totals.push(try total) }
+
+  lacking = to_buy(played, totals)
+  prices = Prices(shop.packs, min(lacking, max_priced_draws))
+  WorstCase {
+    draws: totals.last() else 0,
+    cost: if lacking <= prices.most_draws() { prices.cost(lacking) } else { none },
+  }
+}
+
+pub type WishPlan {
+  // The pool whose packs are bought.
+  pub readonly shop: Pool,
+  // The open wishes that aren't here are out of reach.
+  pub readonly played: List<Played>,
+  pub readonly all: Prospect,
+  pub readonly outlays: List<Outlay>,
+  // None means that there's no ceiling.
+  pub readonly worst_case: WorstCase?,
+}
+
+// `open` has the open wishes in their turn.
+pub fn WishPlan.new(open: [Entry], history: History, funds: Funds) -> WishPlan fails TooLarge {
+  require not open.is_empty()
+
+  shop = open[0].pool
+  prices = Prices(shop.packs, max_planned_draws)
+  played = played_of(open, history, funds, prices)
+  WishPlan {
+    shop,
+    played,
+    all: prospect_of_all(played.map(it => it.goal), played.map(it => it.most)),
+    outlays: outlays_for(played, funds, prices),
+    worst_case: worst_case_of(played, shop),
+  }
+}
+
+pub fn WishPlan.cost(self) -> Money {
+  claim result.units == @outlays.sum(outlay => cents_in(outlay.basket))
+
+  Money.units(@outlays.sum(outlay => price_of(outlay.basket).units))
+}
+
+// Whether some wish that isn't guaranteed would have more draws if a plan looked further.
+pub fn WishPlan.is_cut_short(self) -> Bool {
+  @played.any(it => it.most == max_planned_draws and not it.with_purchases.is_guaranteed)
+}
+
+pub type Planning = nothing_open | too_large | planned(WishPlan)

@@ -1,0 +1,191 @@
+import time
+import ./budget { Limit, Period, Purchase }
+import ./helpers { Few, Slot, SmallPool, day, small_pools }
+import ./money { Pack }
+import ./plain_play { Want, searched_totals, share_who }
+import ./wishes { FreeDraws, ListedWish, entries }
+
+const today = day("2027-11-29")
+
+// Two of these are in the present month, and one is in the next year.
+const last_days = [today, day("2027-11-30"), day("2027-12-06"), day("2028-01-03")]
+
+const shops: List<List<Pack>> = [
+  [],
+  [Pack { draws: 1, price: 1 }],
+  [Pack { draws: 1, price: 2 }, Pack { draws: 3, price: 3 }],
+  [Pack { draws: 2, price: 1 }],
+]
+
+data SmallWish { pool: SmallPool, shop: Few, copies: Few, last_day: Few }
+data SmallFunds { in_hand: Slot, weekly: Slot, limit: Few?, period: Period, spent_on: Few? }
+
+fn SmallFunds.funds(self) -> Funds {
+  Funds {
+    free_draws: FreeDraws { in_hand: @in_hand, weekly: @weekly },
+    limit: Limit { amount: @limit.map(amount => Money.units(100 * amount)), period: @period },
+    purchases: if @spent_on is some(at) {
+      [Purchase { id: 9, date: last_days[at - 1], amount: 1 }]
+    } else {
+      []
+    },
+    today,
+  }
+}
+
+// Each pool's id is its position.
+fn small_list(drawn: [SmallWish]) -> (History, List<Entry>) {
+  var pools = small_pools(drawn.map(it => it.pool)), wishes = List<ListedWish>()
+  for id, small in drawn {
+    pools[id].packs = shops[small.shop - 1]
+    copies = [1, 1, 1, 2][small.copies - 1]
+    wishes.push(ListedWish { id, pool: id, copies, last_day: last_days[small.last_day - 1] })
+  }
+
+  (History(pools), entries(wishes, History(pools), today))
+}
+
+// The ticket's rules, by trying every purchase and following every player.
+data Model { pools: List<Pool>, packs: List<Pack>, funds: Funds }
+
+fn Model.period_starts(self, last_day: time.Date) -> List<time.Date> {
+  period = @funds.limit.period
+  today.through(last_day).filter(
+    it => it == today or (it.day == 1 and (period == :month or (period == :year and it.month == 1)))
+  )
+}
+
+// The price and the draws of each choice of packs for up to `dollars`, cheapest first.
+fn Model.offers(self, dollars: Int) -> List<(Int, Int)> {
+  var offers = Set.of([(0, 0)])
+  for _ in 0..dollars {
+    for (price, draws) in copy offers {
+      for pack in @packs {
+        offers.add((price + pack.price.units / 100, draws + pack.draws))
+      }
+    }
+  }
+
+  var within = List<(Int, Int)>()
+  for offer in offers {
+    if offer.0 <= dollars { within.push(offer) }
+  }
+
+  within.sorted_by(it => (it.0, -it.1))
+}
+
+fn Model.dollars_on(self, start: time.Date) -> Int {
+  @funds.limit.left(@funds.purchases, start).units / 100
+}
+
+fn Model.most_for(self, dollars: Int) -> (Int, Int) {
+  @offers(dollars).min_by(it => (-it.1, it.0)) else panic("she can always buy nothing")
+}
+
+fn wants_of(list: [ListedWish]) -> List<Want> {
+  list.map(it => Want { pool: it.pool, copies: it.copies })
+}
+
+// `bought` has the draws that each period buys, and later periods buy none.
+fn Model.players(self, list: [ListedWish], bought: [Int]) -> plain_play.Players {
+  supplies = list.map(wish => {
+    days = today.through(wish.last_day).size - 1
+    in_time = min(bought.size, @period_starts(wish.last_day).size)
+    @funds.free_draws.in_hand + days * @funds.free_draws.weekly / 7 + bought[..in_time].sum()
+  })
+
+  plain_play.played(@pools, wants_of(list), supplies)
+}
+
+fn Model.is_enough(self, list: [ListedWish], bought_today: Int) -> Bool {
+  share_who(@players(list, [bought_today]), player => not player.got.has(false)).1
+}
+
+fn Model.within_reach(self, open: [Entry]) -> List<ListedWish> {
+  var list = List<ListedWish>()
+  for entry in open {
+    most = @period_starts(entry.wish.last_day).map(start => @most_for(@dollars_on(start)).1)
+    players = @players(list + [entry.wish], most)
+    if share_who(players, player => player.got[list.size]).0 >= 0.001 - 1e-12 {
+      list.push(entry.wish)
+    }
+  }
+
+  list
+}
+
+// The price and the draws of each period's packs.
+fn Model.purchases(self, list: [ListedWish]) -> List<(Int, Int)> {
+  var made = List<(Int, Int)>()
+  for start in @period_starts(list.last()?.last_day else return []) {
+    over = list.count(wish => wish.last_day < start)
+    enough = @offers(@dollars_on(start)).first_where(offer => {
+      players = @players(list, made.map(it => it.1) + [offer.1])
+      share_who(players, player => not player.got[over..].has(false)).1
+    })
+
+    made.push(enough else @most_for(@dollars_on(start)))
+  }
+
+  made
+}
+
+fn expect_near(found: Prospect, expected: (F64, Bool)) {
+  expect found.chance.is_near(expected.0, 1e-12) and found.is_guaranteed == expected.1
+}
+
+test "the plan is what the ticket's rules give, and its chances are for just the packs it lists" (
+  drawn: (SmallWish, SmallWish, SmallWish),
+  small: SmallFunds,
+) {
+  set_time_limit(120s)
+  (history, open) = small_list([drawn.0, drawn.1, drawn.2])
+  plan = WishPlan(open, history, small.funds())
+  model = Model { pools: history.pools, packs: open[0].pool.packs, funds: small.funds() }
+  list = model.within_reach(open)
+  expect plan.played.map(it => it.entry.wish) == list
+
+  listed = plan.outlays.map(it => (price_of(it.basket).units / 100, draws_in(it.basket)))
+  expect listed == model.purchases(list)
+  (spending, saving) = (model.players(list, listed.map(it => it.1)), model.players(list, []))
+  for at, wish in plan.played {
+    expect_near(wish.with_purchases, share_who(spending, player => player.got[at]))
+    expect_near(wish.without_spending, share_who(saving, player => player.got[at]))
+  }
+
+  expect_near(plan.all, share_who(spending, player => not player.got.has(false)))
+}
+
+test "the worst case costs the least that guarantees every played wish" (
+  drawn: (SmallWish, SmallWish),
+  small: SmallFunds,
+) {
+  set_time_limit(120s)
+  (history, open) = small_list([drawn.0, drawn.1])
+  plan = WishPlan(open, history, small.funds())
+  model = Model { pools: history.pools, packs: open[0].pool.packs, funds: small.funds() }
+  list = plan.played.map(it => it.entry.wish)
+  totals = searched_totals(history.pools, model.players([], []), wants_of(list))
+  expect plan.worst_case?.draws == (totals.last() else some(0))
+  worst = plan.worst_case else return
+  cost = worst.cost else {
+    expect model.packs.is_empty() and not model.is_enough(list, 0)
+    return
+  }
+
+  dollars = cost.units / 100
+  expect model.is_enough(list, model.most_for(dollars).1)
+  expect dollars == 0 or not model.is_enough(list, model.most_for(dollars - 1).1)
+}
+
+test "adding a later wish changes nothing about an earlier one" (
+  drawn: (SmallWish, SmallWish, SmallWish, SmallWish),
+  small: SmallFunds,
+) {
+  (history, open) = small_list([drawn.0, drawn.1, drawn.2, drawn.3])
+  whole = WishPlan(open, history, small.funds())
+  for count in 1..open.size {
+    expect whole.played.filter(it => open[..count].has(it.entry))
+      == WishPlan(open[..count], history, small.funds()).played
+  }
+}
