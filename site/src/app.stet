@@ -18,8 +18,9 @@ import ./views/pools
 import ./views/spending
 import ./views/wishes_screen
 
-// As JavaScript, simulating the fair players for a long log takes ten seconds.
-const config = site.Config { wasm: ["site/src/rules/fair_players"] }
+// As JavaScript, simulating the fair players for a long log takes ten seconds, and wishes whose
+// pools share counters are as slow to play.
+const config = site.Config { wasm: ["site/src/rules/fair_players", "site/src/rules/playout"] }
 
 pub view Layout(children: view()) {
   <div class="shell">

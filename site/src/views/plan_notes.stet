@@ -68,7 +68,7 @@ pub view ShoppingList(pool: Pool, outlook: Outlook, chosen: Plan) {
   </div>
 }
 
-fn counted(basket: [Pack]) -> Map<Pack, Int> {
+pub fn counted(basket: [Pack]) -> Map<Pack, Int> {
   var counts = Map<Pack, Int>()
   for pack in basket.sorted_by(pack => pack.draws) { counts.get_or_insert(pack, 0) += 1 }
 

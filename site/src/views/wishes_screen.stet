@@ -5,17 +5,20 @@ import locale
 import extra/data_table
 import ../app { Layout }
 import ../rules/pool { Id }
+import ../rules/wish_plan { Planning }
 import ../rules/wishes { Entry, ListedWish, entries }
 import ../rules/words
 import ../store
 import ./limit_bar { LimitBar }
 import ./row_buttons { RowButtons }
 import ./wish_forms { WishDialog, WishForm }
+import ./wish_notes { Purchases, Summary, written }
 
 view WishesScreen() at "/wishes" in Layout {
   var opened: WishForm? = none
 
   live listed = entries(store.record.wishes, store.history, store.today)
+  live planning = store.record.plan_wishes(store.history, store.today)
   live has_open_pool = store.record.pools.any(pool => not pool.has_ended)
 
   fn open(form: WishForm) {
@@ -35,7 +38,16 @@ view WishesScreen() at "/wishes" in Layout {
     }
   </header>
   if not @listed.is_empty() {
-    <WishTable listed={@listed} on.correct={open(:wish(value))}/>
+    match @planning {
+      :planned(plan) => <Summary plan={plan}/>
+      :nothing_open => <p class="muted">"No wish is open, so there's nothing to plan."</p>
+      :too_large => <p class="alert warning" role="status">
+        "This list is too large to work out. Try fewer copies, or fewer wishes in pools that share "
+        "counters."
+      </p>
+    }
+    <WishTable listed={@listed} planning={@planning} on.correct={open(:wish(value))}/>
+    if @planning is :planned(plan) { <Purchases plan={plan}/> }
   } else if @has_open_pool {
     <div class="empty"><p>"You haven't added any wishes."</p></div>
   } else {
@@ -54,32 +66,41 @@ view WishesScreen() at "/wishes" in Layout {
   if @opened is some(form) { <WishDialog form={form} on.close={@opened = none}/> }
 }
 
-data Row { id: Id, pool: Text, wanted: Text, last_day: Text, chance: Text }
+data Row { id: Id, pool: Text, wanted: Text, last_day: Text, chance: Text, without: Text }
 Row is fields.Fields
 
-fn row_for(entry: Entry) -> Row {
+fn row_for(entry: Entry, planning: Planning) -> Row {
   logged = if entry.logged > 0 { ", {entry.logged} logged" } else { "" }
+  (chance, without) = chances_for(entry, planning)
   Row {
     id: entry.wish.id,
     pool: entry.pool.name,
     wanted: "{entry.wish.copies} × {words.featured(entry.pool)}{logged}",
     last_day: locale.date(entry.wish.last_day),
-    chance: match entry.standing {
-      :got_it => "Got it"
-      :ended => "Ended"
-      :open => "Open"
-    },
+    chance,
+    without,
   }
 }
 
+// A wish's chance with the purchases and without, or else why it has none.
+fn chances_for(entry: Entry, planning: Planning) -> (Text, Text) {
+  if entry.standing == :got_it { return ("Got it", "") }
+  if entry.standing == :ended { return ("Ended", "") }
+  :planned(plan) = planning else return ("Not worked out", "")
+  wish = plan.played.first_where(it => it.entry.wish.id == entry.wish.id)
+    else return ("Out of reach", "")
+  (written(wish.with_purchases), written(wish.without_spending))
+}
+
 // The order is the order of play, so it can't be sorted.
-view WishTable(listed: List<Entry>, on.correct: ListedWish) {
-  live rows = listed.map(entry => row_for(entry))
+view WishTable(listed: List<Entry>, planning: Planning, on.correct: ListedWish) {
+  live rows = listed.map(entry => row_for(entry, planning))
   live columns = [
     data_table.column("pool", "Pool", sortable: false),
     data_table.column("wanted", "Wanted", sortable: false),
     data_table.column("last_day", "Last day", sortable: false),
     data_table.column("chance", "Chance", sortable: false, numeric: true),
+    data_table.column("without", "Without spending", sortable: false, numeric: true),
     data_table.actions_column("Correct or delete", width: 96),
   ]
   live table = data_table.table(@rows, row => "{row.id}", @columns, is_paged: false)
@@ -96,6 +117,7 @@ view WishTable(listed: List<Entry>, on.correct: ListedWish) {
           on.correct={correct(row.id)}
           on.delete={delete(row)}
         />
+        "chance" => <strong>{row.chance}</strong>
         else => "{@table.cell_text(row, field)}"
       }
     }

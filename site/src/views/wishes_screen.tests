@@ -1,0 +1,222 @@
+// The first tests are the ticket's cases. Today is March 1, 2027.
+import test_tabs { BrowserTab, css, open_tab, wait }
+import ../helpers { add_wish, log_purchase, open_record, restore_backup, set_draws, wish_column }
+import ../rules/budget { Limit }
+import ../rules/helpers as logs { day, record_of, rising }
+import ../rules/money { Pack }
+import ../rules/odds { Rules }
+import ../rules/pool { Carry, Counter, Pool }
+import ../rules/presets { Preset }
+import ../rules/record { Record, unsaved }
+import ../rules/wishes { FreeDraws }
+
+with test_tabs
+
+const packs: List<Pack> = [Pack { draws: 1, price: 2 }, Pack { draws: 10, price: 15 }]
+const a = Pool { id: 1, name: "A", rules: rising, packs }
+const b = Pool { ..a, name: "B" }
+
+fn following(pool: Pool, from: Id, counters: List<Counter> = [:misses, :losses]) -> Pool {
+  Pool { ..pool, carry: Carry { from, counters } }
+}
+
+// Each wish is its pool's place from 1, its copies, and its last day in 2027.
+fn open_list(
+  pools: [Pool],
+  listed: [(Id, Int, Str)],
+  in_hand: Int = 0,
+  weekly: Int = 0,
+  limit: Limit = Limit { amount: 60 },
+) -> BrowserTab {
+  var record = record_of(pools, [])
+  record.save_limit(limit, :usd, (record.limit, record.currency))
+  record.save_free_draws(FreeDraws { in_hand, weekly }, record.free_draws)
+  for (pool, copies, last_day) in listed {
+    wish = ListedWish { id: unsaved, pool, copies, last_day: day("2027-{last_day}") }
+    record.save_wish(wish, day("2027-03-01"))
+  }
+
+  tab = open_record(record)
+  tab.click("Wishes")
+  tab
+}
+
+fn headline(tab: BrowserTab) -> Text { tab.texts(css(".headline :is(strong, p)")).join(" ") }
+
+// Each wish's pool and chance, and in brackets its chance without spending.
+fn chances(tab: BrowserTab) -> List<Text> {
+  (pools, figures, without) = (wish_column(tab, 1), wish_column(tab, 4), wish_column(tab, 5))
+  List.filled_by(pools.size, at => "{pools[at]} {figures[at]} ({without[at]})".replace(" ()", ""))
+}
+
+// Each period's row, and then the total or the reason that nothing is bought.
+fn to_buy(tab: BrowserTab) -> List<Text> {
+  tab.texts(css(".shopping td")).chunks(4).map(row => row.join(" | "))
+    + tab.texts(css(".shopping p:not(.muted)"))
+}
+
+fn worst_case(tab: BrowserTab) -> Text { tab.texts(css(".worst .figure")).join("") }
+
+fn expect_the_end_of_case_1(tab: BrowserTab) {
+  expect chances(tab) == ["A 98.5% (70.4%)", "B 37.6% (14.6%)"]
+  expect headline(tab) == "37.6% chance of getting A and B, for $60.00"
+  expect to_buy(tab) == ["March 2027 | 4 × 10 draws | 40 | $60.00", "Total: $60.00"]
+  expect worst_case(tab) == "360 draws, costing $360.00"
+}
+
+test "one wish is as in Plan, and a second shares its draws, even after a reload or a backup" {
+  tab = open_list([a, b], [])
+  set_draws(tab, 120)
+  add_wish(tab, "A", "2027-03-10")
+  expect chances(tab) == ["A 98.5% (70.4%)"]
+  expect to_buy(tab) == ["March 2027 | 4 × 10 draws | 40 | $60.00", "Total: $60.00"]
+  expect worst_case(tab) == "180 draws, costing $90.00"
+  add_wish(tab, "B", "2027-03-20")
+  expect_the_end_of_case_1(tab)
+  tab.reload()
+  expect_the_end_of_case_1(tab)
+  tab.click("Backup")
+  tab.click("Download a backup")
+  phone = open_tab("/", browser: "phone")
+  restore_backup(phone, tab.downloads()[0].body)
+  phone.click("Wishes")
+  expect_the_end_of_case_1(phone)
+}
+
+fn open_case_2(second: Pool) -> BrowserTab {
+  tab = open_list([a, second], [(2, 1, "04-20"), (1, 1, "03-11")], in_hand: 50, weekly: 10)
+  log_purchase(tab, "30")
+  tab
+}
+
+test "each month buys what's left of its own limit, and a limit in total buys once" {
+  tab = open_case_2(b)
+  expect chances(tab) == ["A 56.6% (18.8%)", "B 67.5% (22.9%)"]
+  expect headline(tab) == "40.5% chance of getting A and B, for $90.00"
+  expect to_buy(tab) == [
+    "March 2027 | 2 × 10 draws | 20 | $30.00",
+    "April 2027 | 4 × 10 draws | 40 | $60.00",
+    "Total: $90.00",
+  ]
+  expect worst_case(tab) == "360 draws, costing $360.00"
+  tab.click("Change limit")
+  tab.type("Period", "in total")
+  tab.click("Save limit")
+  expect to_buy(tab) == ["Now | 2 × 10 draws | 20 | $30.00", "Total: $30.00"]
+  expect wish_column(tab, 4) == ["56.6%", "26.7%"] and headline(tab).starts_with("19.4% ")
+}
+
+test "a wish that falls short still moves the counters that the next one carries" {
+  tab = open_case_2(following(b, 1))
+  expect chances(tab) == ["A 56.6% (18.8%)", "B 83.8% (61.2%)"]
+  expect headline(tab).starts_with("40.5% ")
+}
+
+test "a later month buys only what guarantees the wishes still ahead" {
+  tab = open_list([a, b], [(1, 1, "03-01"), (2, 1, "05-10")], weekly: 14, limit: Limit {
+    amount: 150,
+  })
+
+  expect to_buy(tab) == [
+    "March 2027 | 10 × 10 draws | 100 | $150.00",
+    "April 2027 | 4 × 10 draws | 40 | $60.00",
+    "May 2027 | Nothing. More draws wouldn't change a chance. | 0 | $0.00",
+    "Total: $210.00",
+  ]
+  expect chances(tab) == ["A 63.4% (0%)", "B 100% (76.4%)"] and headline(tab).starts_with("63.4% ")
+  expect worst_case(tab) == "360 draws, costing $330.00"
+}
+
+test "a wish that's out of reach takes no draws" {
+  tab = open_list([a, b], [(1, 7, "03-10"), (2, 1, "03-20")], in_hand: 40)
+  expect chances(tab) == ["A Out of reach", "B 51% (11.9%)"]
+  expect headline(tab) == "51% chance of getting B, for $60.00"
+  expect worst_case(tab) == "180 draws, costing $210.00"
+  expect tab.is_visible("All your wishes use the packs of A.")
+}
+
+test "nor any money" {
+  tab = open_list([a, b], [(1, 1, "03-10"), (2, 7, "03-20")], in_hand: 180)
+  expect chances(tab) == ["A 100% (100%)", "B Out of reach"]
+  expect headline(tab) == "100% chance of getting A, spending nothing"
+  expect to_buy(tab).last() == "Total: $0.00"
+}
+
+test "a wish that she has got, or that has ended, leaves its draws to the next" {
+  tab = open_list([a, b], [(1, 1, "03-10"), (2, 1, "03-20")], in_hand: 120)
+  tab.click("Pools")
+  tab.click("Log draws in A")
+  tab.click("Draw 10: miss")
+  tab.click("Save draws")
+  tab.click("Wishes")
+  expect chances(tab) == ["A Got it", "B 98.5% (70.4%)"]
+  expect tab.is_visible("All your wishes use the packs of B.")
+  tab.click("Undo")
+  expect_the_end_of_case_1(tab)
+  tab.close()
+
+  wait(24h * 10)
+  later = open_tab("/wishes")
+  expect chances(later) == ["A Ended", "B 98.5% (70.4%)"]
+  later.click("Pools")
+  later.click("More for A")
+  later.click("Delete")
+  expect later.has_text(css("dialog"), "Its wish and its draws go too")
+  later.click("Delete pool")
+  later.click("Wishes")
+  expect chances(later) == ["B 98.5% (70.4%)"]
+  later.click("Undo")
+  expect chances(later) == ["A Ended", "B 98.5% (70.4%)"]
+}
+
+test "with no limit nothing is bought, and gift points carry if the rules say so" {
+  first = Pool { ..a, rules: Preset.exchange.rules() }
+  second = Pool { ..first, name: "B" }
+  (pool, chance) = each(
+    (second, "B 44.2% (44.2%)"),
+    (following(second, 1, counters: [:points]), "B 77.6% (77.6%)"),
+  )
+  tab = open_list([first, pool], [(1, 1, "03-10"), (2, 1, "03-20")], in_hand: 200, limit: Limit {})
+  expect to_buy(tab) == ["Nothing, since no limit is set."]
+  expect chances(tab) == ["A 100% (100%)", chance]
+  expect worst_case(tab) == "400 draws, costing $300.00"
+}
+
+fn five_pools(rules: Rules = rising) -> List<Pool> {
+  ["A", "B", "C", "D", "E"].map(name => Pool { ..a, name, rules })
+}
+
+// C follows A, D follows B, and E follows C.
+fn in_two_chains(take pools: List<Pool>) -> List<Pool> {
+  for at in 2..5 { pools[at] = following(pools[at], at - 1) }
+
+  pools
+}
+
+test "five wishes in two chains of pools are worked out, and a sixth is refused" {
+  set_time_limit(120s)
+  listed: List<(Id, Int, Str)> = [
+    (1, 1, "03-20"), (2, 1, "03-20"), (3, 2, "04-30"), (4, 1, "05-31"), (5, 1, "07-15"),
+  ]
+  tab = open_list(
+    in_two_chains(five_pools()) + [Pool { ..a, name: "F" }],
+    listed,
+    in_hand: 100,
+    weekly: 14,
+  )
+  expect chances(tab) == [
+    "A 99.9% (75.8%)",
+    "B 47.6% (20.3%)",
+    "C 25.6% (10.2%)",
+    "D 79.3% (45.3%)",
+    "E 99.9% (84.8%)",
+  ]
+  expect headline(tab) == "14.7% chance of getting A, B, C, D and E, for $300.00"
+  months = ["March", "April", "May", "June", "July"]
+  expect to_buy(tab)
+    == months.map(it => "{it} 2027 | 4 × 10 draws | 40 | $60.00") + ["Total: $300.00"]
+  expect worst_case(tab) == "1,080 draws, costing $1,065.00"
+  add_wish(tab, "F", "2027-07-20")
+  expect tab.is_visible("The list holds up to 5 wishes. Delete one to make room.")
+  expect wish_column(tab, 1).size == 5
+}
