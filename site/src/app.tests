@@ -1,5 +1,5 @@
 import test_tabs { css, open_tab, wait }
-import ./helpers { card, log_purchase, open_sample }
+import ./helpers { card, log_purchase, open_sample, set_draws }
 
 with test_tabs
 
@@ -105,7 +105,7 @@ test "a pool of her own isn't cleared with the sample until she agrees" {
   expect tab.count(css(".pool")) == 0
 }
 
-type Touch = draws | purchase | limit | rules | ending | deletion
+type Touch = draws | purchase | limit | rules | ending | deletion | wish | free_draws
 
 test "nor is any other change that she has made to it" {
   tab = open_sample()
@@ -130,6 +130,14 @@ test "nor is any other change that she has made to it" {
     :deletion => {
       tab.click("Spending")
       tab.click("Delete $14.99 on Mar 1, 2027")
+    }
+    :wish => {
+      tab.click("Wishes")
+      tab.click("Delete the wish in Ember Waltz")
+    }
+    :free_draws => {
+      tab.click("Wishes")
+      set_draws(tab, 10)
     }
   }
 

@@ -7,6 +7,8 @@ import ./odds { Outcome, Ramp, Rules }
 import ./pool { Carry, Id, Pool }
 import ./presets { Preset }
 import ./record { Record, unsaved }
+import ./wishes { ListedWish }
+import ./worst_case { Copies }
 
 const crystal_packs: List<Pack> = [
   Pack { draws: 2, price: 4.99 },
@@ -22,6 +24,28 @@ const ticket_packs: List<Pack> = [Pack { draws: 1, price: 2.49 }, Pack { draws: 
 data Session { days_ago: Int, draws: Size, featured: List<Int> = [], other: List<Int> = [] }
 
 pub fn sample_record(today: time.Date) -> Record {
+  var record = sample_log(today)
+
+  // She has drawn one Dawnbreaker already, which counts toward the two.
+  wanted: List<(Text, Copies, Int)> = [("Kaede", 1, 12), ("Dawnbreaker", 2, 20)]
+  for (prize, copies, days) in wanted {
+    pool =
+      record.pools.first_where(it => it.featured_name == prize) else panic("it's in the sample")
+    wish = ListedWish {
+      id: unsaved,
+      pool: pool.id,
+      copies,
+      last_day: today.plus_days(days) else today,
+    }
+
+    record.save_wish(wish, today) catch _ { panic("each is for an open pool of its own") }
+  }
+
+  record
+}
+
+// All but the wishes.
+fn sample_log(today: time.Date) -> Record {
   var record = Record()
   record.is_sample = true
   {
@@ -37,9 +61,10 @@ pub fn sample_record(today: time.Date) -> Record {
   record
 }
 
-// The sample's last purchase is dated the day that it was made.
+// The sample's last purchase is dated the day that it was made. An older sample had no wishes.
 pub fn is_untouched_sample(record: Record) -> Bool {
-  record.purchases.last() is some(last) and record == sample_record(last.date)
+  record.purchases.last() is some(last)
+    and (record == sample_record(last.date) or record == sample_log(last.date))
 }
 
 fn add_characters(edit record: Record, today: time.Date) {
@@ -155,5 +180,10 @@ test "the sample keeps its own rules" {
 }
 
 test "the sample is known as untouched, whichever day it was made" (today: time.Date) {
-  expect is_untouched_sample(sample_record(today))
+  expect is_untouched_sample(sample_record(today)) and is_untouched_sample(sample_log(today))
+
+  var emptied = sample_record(today)
+  for wish in copy emptied.wishes { emptied.remove_wish(wish.id) }
+
+  expect not is_untouched_sample(emptied)
 }

@@ -1,6 +1,8 @@
 // The first tests are the ticket's cases. Today is March 1, 2027.
 import test_tabs { BrowserTab, css, open_tab, wait }
-import ../helpers { add_wish, log_purchase, open_record, restore_backup, set_draws, wish_column }
+import ../helpers {
+  add_wish, log_purchase, open_record, open_sample, restore_backup, set_draws, wish_column,
+}
 import ../rules/budget { Limit }
 import ../rules/helpers as logs { day, record_of, rising }
 import ../rules/money { Pack }
@@ -219,4 +221,14 @@ test "five wishes in two chains of pools are worked out, and a sixth is refused"
   add_wish(tab, "F", "2027-07-20")
   expect tab.is_visible("The list holds up to 5 wishes. Delete one to make room.")
   expect wish_column(tab, 1).size == 5
+}
+
+test "the sample's two wishes share the $44.97 that Plan quotes for each" {
+  tab = open_sample()
+  tab.click("Wishes")
+  expect headline(tab)
+    == "31% chance of getting Kaede (Ember Waltz) and Dawnbreaker (Starforged Arms), for $44.97"
+  expect wish_column(tab, 2) == ["1 × Kaede", "2 × Dawnbreaker, 1 logged"]
+  expect chances(tab) == ["Ember Waltz 79.8% (0%)", "Starforged Arms 31% (0%)"]
+  expect worst_case(tab).starts_with("122 draws")
 }
