@@ -19,4 +19,4 @@
 .figure { font-size: 1.2rem; font-weight: 700; }
 
 .shopping p { overflow-wrap: anywhere; }
-.total { font-weight: 700; text-align: end; }
+.total { max-width: none; font-weight: 700; text-align: end; }
