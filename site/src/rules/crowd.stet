@@ -22,10 +22,10 @@ pub fn first_crowd(goals: [Goal]) -> Crowd {
 pub data TooLarge {}
 
 // A step is one state of a pool's counters, for one copy and one draw. README.md gives the limit.
-const max_steps = 150_000_000
+const max_steps = 400_000_000
 
-// Looking up a place takes about as long as this many steps.
-const steps_for_a_place = 100
+// Keeping or looking up a place counts as this many steps, which also limits the memory.
+const steps_for_a_place = 200
 
 pub data Work { steps: Int = 0 }
 

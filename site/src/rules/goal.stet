@@ -2,6 +2,7 @@
 import ./forecast { relevant }
 import ./history { History }
 import ./odds { Counters, Rules }
+import ./playout { chances_alone }
 import ./pool { Pool, position_of }
 import ./worst_case { Copies, worst_case_draws }
 
@@ -39,7 +40,7 @@ pub fn Goal.new(pool: Pool, history: History, copies: Copies, most_draws: Size) 
       points: tally.points.homes[at],
     },
     copies,
-    chances: forecast.chances(pool.rules, counters, copies, horizon),
+    chances: chances_alone(pool.rules, counters, copies, horizon),
   }
 }
 

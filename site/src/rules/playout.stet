@@ -3,9 +3,22 @@
 // Here a wish's supply is all the draws that she has had by its last day, including any that
 // earlier wishes used. So supplies never fall from one wish to the next.
 import ./crowd { Crowd, TooLarge, Work, first_crowd, play, play_to_the_end }
+import ./forecast
 import ./goal { Goal }
+import ./odds { Counters, Rules }
+import ./worst_case { Copies }
 
 pub data Prospect { chance: F64, is_guaranteed: Bool }
+
+// Plan's forecast. It's here so that it runs as Wasm, since a list needs five of them.
+export fn chances_alone(
+  rules: Rules,
+  counters: Counters,
+  copies: Copies,
+  horizon: Size,
+) -> List<F64> {
+  forecast.chances(rules, counters, copies, horizon)
+}
 
 // The chance of the last goal, however the earlier ones go.
 export fn prospect_of_last(goals: [Goal], supplies: [Size]) -> Prospect fails TooLarge {
