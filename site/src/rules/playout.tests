@@ -2,7 +2,8 @@ import ./helpers { Few, Slot, SmallPool, rising, small_pools }
 import ./history { History }
 import ./odds { Rules }
 import ./plain_play { Want, played, searched_totals, share_who }
-import ./pool { Carry, Pool }
+import ./pool { Carry, Counter, HeadStart, Pool }
+import ./presets { Preset }
 
 fn goals_of(pools: [Pool], wants: [Want], most_draws: Size) -> List<Goal> {
   wants.map(want => Goal(pools[want.pool], History(pools), want.copies, most_draws))
@@ -93,4 +94,17 @@ test "a wish that ends with a gift hands on whichever counters are worst for the
   // A gift on draw 200 leaves the second pool's run wherever it stands, and at worst that's new.
   pools[1] = Pool { ..pools[1], rules: rising, carry: Carry { from: 0, counters: [:misses] } }
   expect worst_totals(goals_of(pools, one_of_each, 0), []) == [some(200), some(380)]
+}
+
+test "over long runs of the presets, a carried wish agrees with following every player" {
+  set_time_limit(120s)
+  var pools = pools_with([
+    Preset.long_run.rules(),
+    Rules { ..each(Preset.all).rules(), gift_every: 30 },
+    rising,
+  ])
+  pools[0].head_start = HeadStart { misses: 60, points: 5 }
+  pools[1].carry = Carry { from: 0, counters: Counter.all }
+  pools[2].carry = Carry { from: 1, counters: [:misses] }
+  expect_as_the_model(pools, one_of_each + [Want { pool: 2, copies: 1 }], [10, 40, 60])
 }

@@ -189,3 +189,10 @@ test "adding a later wish changes nothing about an earlier one" (
       == WishPlan(open[..count], history, small.funds()).played
   }
 }
+
+test "a last day that's centuries off, as in an edited backup, is refused" {
+  history = History([Pool { id: 0, name: "", rules: helpers.rising }])
+  wish = ListedWish { id: 1, pool: 0, copies: 1, last_day: day("9999-12-31") }
+  funds = Funds { free_draws: FreeDraws {}, limit: Limit { amount: 60 }, purchases: [], today }
+  expect WishPlan(entries([wish], history, today), history, funds) fails TooLarge {}
+}

@@ -232,3 +232,73 @@ test "the sample's two wishes share the $44.97 that Plan quotes for each" {
   expect chances(tab) == ["Ember Waltz 79.8% (0%)", "Starforged Arms 31% (0%)"]
   expect worst_case(tab).starts_with("122 draws")
 }
+
+test "with no packs in the first open wish's pool, nothing is bought or priced" {
+  tab = open_list([Pool { ..a, packs: [] }, b], [(1, 1, "03-10"), (2, 1, "03-20")], in_hand: 120)
+  expect to_buy(tab) == ["Nothing, since A has no prices. Add the shop's packs"]
+  expect chances(tab) == ["A 70.4% (70.4%)", "B 14.6% (14.6%)"]
+  expect worst_case(tab) == "360 draws"
+    and tab.is_visible("Add prices to see what that would cost.")
+}
+
+test "with nothing within reach, or nothing open, there's no headline and nothing is bought" {
+  tab = open_list([a], [(1, 7, "03-01")])
+  expect chances(tab) == ["A Out of reach"] and headline(tab) == "" and worst_case(tab) == ""
+  expect to_buy(tab) == ["Nothing, since no wish is within reach."]
+  tab.close()
+  wait(24h)
+  later = open_tab("/wishes")
+  expect later.is_visible("No wish is open, so there's nothing to plan.")
+    and to_buy(later).is_empty()
+}
+
+test "a year that's spent buys nothing, and the next has its own limit" {
+  tab = open_list([a], [], limit: Limit { amount: 60, period: :year })
+  log_purchase(tab, "59")
+  add_wish(tab, "A", "2028-01-01")
+  expect to_buy(tab) == [
+    "2027 | Nothing. No pack fits what your limit has left. | 0 | $0.00",
+    "2028 | 4 × 10 draws | 40 | $60.00",
+    "Total: $60.00",
+  ]
+  expect chances(tab) == ["A 11.9% (0%)"]
+}
+
+test "with no ceiling, it buys no more draws than it looks at, and is never 100%" {
+  flat = Pool { ..a, rules: Preset.flat.rules() }
+  tab = open_list([flat], [(1, 1, "04-01")], in_hand: 4979, limit: Limit { amount: 1000 })
+  expect to_buy(tab) == [
+    "March 2027 | 1 × 1 draw, 2 × 10 draws | 21 | $32.00",
+    "April 2027 | Nothing. More draws wouldn't change a chance. | 0 | $0.00",
+    "Total: $32.00",
+  ]
+  expect chances(tab) == ["A 99.9% (99.9%)"] and worst_case(tab) == "No ceiling"
+  expect tab.is_visible("A plan looks no further than 5,000 draws in all.")
+}
+
+const longest = Rules { base: 0.6, guarantee: 1000, featured_share: 50, loss_limit: 5 }
+
+test "the largest list whose pools share nothing is worked out" {
+  set_time_limit(120s)
+  listed: List<(Id, Int, Str)> = [
+    (1, 7, "04-01"), (2, 7, "06-01"), (3, 7, "08-01"), (4, 7, "10-01"), (5, 7, "12-01"),
+  ]
+  tab = open_list(five_pools(rules: Rules { ..longest, base: 1.5 }), listed, in_hand: 5000)
+  expect wish_column(tab, 4).all(chance => chance.ends_with("%"))
+  expect worst_case(tab) == "210,000 draws" and tab.is_visible("That's too many draws to price.")
+}
+
+test "a list that's too large is refused, and can still be edited" {
+  set_time_limit(120s)
+  pools = in_two_chains(five_pools(rules: longest))
+  tab = open_list(
+    pools,
+    [(1, 1, "03-01"), (2, 1, "03-08"), (3, 1, "03-15")],
+    in_hand: 500,
+    weekly: 500,
+  )
+  expect tab.has_text(css(".alert"), "too large to work out") and to_buy(tab).is_empty()
+  expect wish_column(tab, 4) == ["Not worked out", "Not worked out", "Not worked out"]
+  tab.click("Delete the wish in B")
+  expect headline(tab).contains("chance of getting A and C")
+}
