@@ -46,6 +46,20 @@ pub fn Period.number_of(self, day: time.Date, today: time.Date) -> Int {
   }
 }
 
+// No two periods have the same number, and none has two.
+pub proof fn periods_are_numbered_in_order(
+  period: Period,
+  one: time.Date,
+  later: time.Date,
+  today: time.Date,
+) {
+  require one <= later
+  claim period.number_of(one, today) <= period.number_of(later, today)
+  claim (period.number_of(one, today) == period.number_of(later, today))
+    == (period == :ever
+      or (one.year == later.year and (period == :year or one.month == later.month)))
+}
+
 // The first day of the period with that number, or today for the present one.
 pub fn Period.start_of(self, number: Size, today: time.Date) -> time.Date {
   claim @number_of(result, today) == number

@@ -6,9 +6,12 @@ import ./crowd { Crowd, TooLarge, Work, first_crowd, play, play_to_the_end }
 import ./forecast
 import ./goal { Goal }
 import ./odds { Counters, Rules }
+import ./words
 import ./worst_case { Copies }
 
 pub data Prospect { chance: F64, is_guaranteed: Bool }
+
+pub fn Prospect.written(self) -> Text { words.chance(@chance, @is_guaranteed) }
 
 // Plan's forecast. It's here so that it runs as Wasm, since a list needs five of them.
 export fn chances_alone(

@@ -156,14 +156,20 @@ pub fn Record.outlook(self, pool: Pool, history: History, wish: Wish, today: tim
   Outlook(pool, history.counters(pool.id), wish, @limit.left(@purchases, today))
 }
 
-pub fn Record.funds(self, today: time.Date) -> Funds {
-  Funds { free_draws: @free_draws, limit: @limit, purchases: @purchases, today }
-}
-
 pub fn Record.plan_wishes(self, history: History, today: time.Date) -> Planning {
+  spec wanted = entries(@wishes, history, today).filter(entry => entry.standing == :open)
+  spec hers = Funds { free_draws: @free_draws, limit: @limit, purchases: @purchases, today }
+  claim (result is :nothing_open) == wanted.is_empty()
+  claim if result is :planned(it) {
+    it.shop == wanted[0].pool
+      and it.spends_within(hers)
+      and every wish in it.played { wanted.has(wish.entry) }
+  }
+
   open = entries(@wishes, history, today).filter(entry => entry.standing == :open)
   if open.is_empty() { return :nothing_open }
-  :planned(WishPlan(open, history, @funds(today)) catch _ { return :too_large })
+  means = Funds { free_draws: @free_draws, limit: @limit, purchases: @purchases, today }
+  :planned(WishPlan(open, history, means) catch _ { return :too_large })
 }
 
 // An item that has this id is new, and gets an id of its own when it's saved.

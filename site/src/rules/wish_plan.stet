@@ -11,6 +11,8 @@ import ./shop { Prices, cents_in, draws_in, price_of }
 import ./wishes { Entry }
 import ./words
 
+part proofs/wish_plan
+
 // A wish is a year off at most when it's saved, so only a wrong clock or an edited backup gets
 // here.
 const max_periods = 1200
@@ -27,8 +29,7 @@ pub type Played {
   most: Size,
 }
   // No wish is played, and so none is paid for, at a chance that's shown as less than 0.1%.
-  claim words.chance(@with_purchases.chance, @with_purchases.is_guaranteed) is not "0%"
-    | "under 0.1%"
+  claim @with_purchases.written() is not "0%" | "under 0.1%"
   claim @with_purchases.is_guaranteed or @with_purchases.chance >= 0.000_999_999_998
 
 // Plays an open wish after the earlier ones, or gives none if it's out of reach.
@@ -69,8 +70,18 @@ fn judged(
 // Goes down a list of open wishes, all of which buy from the first one's pool.
 fn played_of(open: [Entry], history: History, funds: Funds, prices: Prices) -> List<Played>
     fails TooLarge {
+  claim if succeeds {
+    every wish in result {
+      open.has(wish.entry) and wish.period == funds.period_of(wish.entry.wish.last_day)
+    }
+  }
+
+  claim if succeeds { are_judged_in_turn(result, open, history, funds, prices) }
+
   var played = List<Played>()
-  for entry in open {
+  for at, entry in open {
+    invariant are_judged_in_turn(played, open[..at], history, funds, prices)
+
     if judged(entry, played, history, funds, prices) is some(wish) { played.push(wish) }
   }
 
@@ -79,6 +90,18 @@ fn played_of(open: [Entry], history: History, funds: Funds, prices: Prices) -> L
 
 // What each period buys, from the present one to the last played wish's.
 fn outlays_for(played: [Played], funds: Funds, prices: Prices) -> List<Outlay> fails TooLarge {
+  claim if succeeds {
+    every period, outlay in result { outlay.keeps_to(funds, period) and outlay.buys_well(prices) }
+  }
+
+  claim if succeeds {
+    every wish in played { wish.period < result.size }
+  }
+
+  claim if succeeds {
+    result.is_empty() or any wish in played { wish.period == result.size - 1 }
+  }
+
   goals = played.map(it => it.goal)
   var outlays = List<Outlay>(), supplies = List<Size>(), bought = 0
   for at, wish in played {
@@ -135,9 +158,35 @@ pub type WishPlan {
   pub readonly worst_case: WorstCase?,
 }
 
+// Whether it has one outlay for each period up to the last played wish's, and no others. Each keeps
+// to its own limit, and buys from the shop at its lowest prices.
+pub spec fn WishPlan.spends_within(self, funds: Funds) -> Bool {
+  (every period, outlay in @outlays {
+    outlay.keeps_to(funds, period) and outlay.buys_well(Prices(@shop.packs, max_planned_draws))
+  })
+    and (every wish in @played { funds.period_of(wish.entry.wish.last_day) < @outlays.size })
+    and (@outlays.is_empty() or any wish in @played {
+      funds.period_of(wish.entry.wish.last_day) == @outlays.size - 1
+    })
+}
+
 // `open` has the open wishes in their turn.
 pub fn WishPlan.new(open: [Entry], history: History, funds: Funds) -> WishPlan fails TooLarge {
   require not open.is_empty()
+  claim if succeeds {
+    are_judged_in_turn(
+      result.played,
+      open,
+      history,
+      funds,
+      Prices(open[0].pool.packs, max_planned_draws),
+    )
+  }
+
+  claim if succeeds { result.shop == open[0].pool and result.spends_within(funds) }
+  claim if succeeds {
+    every wish in result.played { open.has(wish.entry) }
+  }
 
   shop = open[0].pool
   prices = Prices(shop.packs, max_planned_draws)

@@ -12,7 +12,7 @@ import ../store
 import ./limit_bar { LimitBar }
 import ./row_buttons { RowButtons }
 import ./wish_forms { WishDialog, WishForm }
-import ./wish_notes { Purchases, Summary, written }
+import ./wish_notes { Purchases, Summary }
 
 view WishesScreen() at "/wishes" in Layout {
   var opened: WishForm? = none
@@ -89,7 +89,7 @@ fn chances_for(entry: Entry, planning: Planning) -> (Text, Text) {
   :planned(plan) = planning else return ("Not worked out", "")
   wish = plan.played.first_where(it => it.entry.wish.id == entry.wish.id)
     else return ("Out of reach", "")
-  (written(wish.with_purchases), written(wish.without_spending))
+  (wish.with_purchases.written(), wish.without_spending.written())
 }
 
 // The order is the order of play, so it can't be sorted.
