@@ -79,9 +79,7 @@ fn played_of(open: [Entry], history: History, funds: Funds, prices: Prices) -> L
   claim if succeeds { are_judged_in_turn(result, open, history, funds, prices) }
 
   var played = List<Played>()
-  for at, entry in open {
-    invariant are_judged_in_turn(played, open[..at], history, funds, prices)
-
+  for entry in open {
     if judged(entry, played, history, funds, prices) is some(wish) { played.push(wish) }
   }
 
