@@ -20,6 +20,14 @@ body { font-variant-numeric: tabular-nums; }
 .brand svg { color: #ffd98a; }
 .tools { --gap: 0.1rem; flex: none; flex-wrap: nowrap; }
 
+/* Just above a phone's width, the top bar has no room for six links with their icons. */
+@media (48rem < width <= 56rem) {
+  .shell > header nav svg { display: none; }
+}
+
+/* For a table's cell whose words mustn't be cut off. */
+.wrapped { white-space: normal; overflow-wrap: anywhere; }
+
 .sample-notice {
   display: flex;
   flex-wrap: wrap;

@@ -56,6 +56,14 @@ test "every screen fits a small phone" {
   }
 }
 
+test "the top bar stays on one line on a tablet" {
+  tab = open_tab("/")
+  for width in [769, 896, 897] {
+    tab.resize(width, 700)
+    expect tab.bounding_box(css(".brand")).height < 30.0
+  }
+}
+
 test "a change that the browser couldn't save isn't announced as saved" {
   tab = open_sample()
   tab.click("+1 miss in Ember Waltz")

@@ -118,7 +118,7 @@ view WishTable(listed: List<Entry>, planning: Planning, on.correct: ListedWish) 
           on.delete={delete(row)}
         />
         "chance" => <strong>{row.chance}</strong>
-        else => "{@table.cell_text(row, field)}"
+        else => <span class="wrapped">{@table.cell_text(row, field)}</span>
       }
     }
   </data_table.Table>
