@@ -11,8 +11,9 @@ It's written in Stet, whose pages are experimental. It has been tried only in Ch
     stet prove          # proves the claims
     stet release        # writes the site to site/dist
 
-Each screen has its own address, so a host has to answer any other path with index.html. Luck uses
-WebAssembly, so a host that sends a content policy should send the one in site/dist/policy.txt.
+Each screen has its own address, so a host has to answer any other path with index.html. Luck and
+Wishes use WebAssembly, so a host that sends a content policy should send the one in
+site/dist/policy.txt.
 
 ## Using it
 
@@ -47,12 +48,30 @@ pool. The list has her draws in hand and her free draws a week, which only she c
 - Draws are bought from the packs of the first open wish's pool. Each period of her limit buys the
   fewest draws that guarantee every played wish still ahead, or else the most that it can afford.
 - A later month or year has its own limit, less the purchases that would count on its first day.
-- It looks no further than 5,000 draws in all.
+- It looks no further than 5,000 draws in all, so it buys none beyond those, and a wish that could
+  need more isn't shown as 100%. As in Plan, the worst case can be further off, and is priced for up
+  to 50,000 bought draws.
+- The 0.1% rule is for each wish. The chance of getting them all can be less, with packs still
+  listed.
+- A correction keeps a wish's place among those of its day, and has to meet the same limits as a new
+  one. So an ended wish needs a new day or an open pool before it can be saved again.
 
-These must always hold:
-- No draw or money is counted twice. No period goes over her limit, or pays for a chance under 0.1%.
-- A wish shows 100% just when no luck, in it or before it, can leave her short.
-- Adding a later wish never changes an earlier one's chance.
+**Nothing is sampled, so a list can be too large.** Its open wishes then say "Not worked out", and
+it can still be edited. It's refused if any one pass down it takes over 400 million steps. A step is
+one value of a pool's counters, for one copy and one draw, and each way that a wish can start or end
+counts as 200. A last day over 1,200 periods off, which takes a wrong clock or an edited backup, is
+refused too. In practice:
+
+- A list whose pools share no counters is never too large.
+- Five wishes for 7 copies fitted with each preset, in one chain of pools that each carry from the
+  last.
+- It comes sooner when chains take turns. With "Rising odds, then a 50/50" in two or three chains,
+  five wishes for 3 copies fitted, and for 7 didn't. With "Rising odds, nothing else" in three
+  chains, five for 1 copy didn't. Nor did five for 3 copies in one chain with both rising odds and a
+  gift.
+
+In Chromium, five wishes in two chains (the ticket's case 8) opened in 0.5 s. The slowest of about
+100 large lists took 3 s, during which the page doesn't respond.
 
 ## How luck is judged
 
@@ -105,16 +124,19 @@ rules: page tests read that back.
   typed into those rules, and that the clock is read as draws or a purchase are logged.
 
 **A change to the record does what was asked, and nothing else.**
-- Proved: saving a pool, a batch or a purchase adds it under a new id, or replaces the one with its
-  id. Deleting one removes just that, and with a pool its batches. Saving the limit sets just that
-  and the currency. Everything else stays as it was.
-- Proved: a correction, a new limit or a pool's deletion is told which version she saw, and takes
-  away no other. A batch or a purchase is deleted by its id alone, as that has no form or question.
+- Proved: saving a pool, a batch, a purchase or a wish adds it under a new id, or replaces the one
+  with its id. Deleting one removes just that, and with a pool its batches and its wish. Saving the
+  limit sets just that and the currency, and saving her free draws just those. Everything else stays
+  as it was.
+- Proved: a correction, a new limit, new free draws or a pool's deletion is told which version she
+  saw, and takes away no other. A batch, a purchase or a wish is deleted by its id alone, as that has
+  no form or question.
 - Proved: a change is refused just when that version has changed, when what it corrects has gone,
   or when it would leave a batch without its pool, or a pool without the earlier one that it
-  carries from. A refusal changes nothing.
+  carries from. For a wish, the other reasons are that it would be a sixth, its pool isn't open or
+  has another, or its day isn't from today to 365 days on. A refusal changes nothing.
 - Checked at run time: a record from storage or a backup has its ids in order and not impossibly
-  high, and every pool that it refers to.
+  high, every pool that it refers to, and five wishes at most, each in a pool of its own.
 - Only tested: that each form passes on the version that it showed, that a backup keeps everything,
   Undo, and two tabs at once.
 
@@ -129,7 +151,8 @@ rules: page tests read that back.
 - Only tested: adding up their wins from those tables, that gifts change no figure, and that a
   guaranteed prize never raises an exact rank.
 
-**With the same draws from the same start, more wins never rank lower, and the prediction is the same.**
+**With the same draws from the same start, more wins never rank lower, and the prediction is the
+same.**
 - Proved: the pools, the draws and the earlier history that fair players are given don't depend on
   her results, from the first draw that's judged. So nor does the prediction. Her rank is read from
   their wins, as above.
@@ -175,6 +198,31 @@ rules: page tests read that back.
 - Only tested: that the screen hands the plan today's date, the right pool, the current history and
   the slider's stop, and which reason it gives for buying nothing.
 
+**Among wishes, no draw or money is counted twice. No period goes over her limit, or pays for a
+chance under 0.1%.**
+- Proved: the list is in its order of play, and says "Got it" and "Ended" just as above, in the
+  history that it's handed. Only open wishes are played, and each has a chance that's shown as 0.1%
+  or more.
+- Proved: there's one purchase for each period from the present one to the last played wish's, and
+  no other. It's nothing, or else she has set a limit, and its price plus the purchases that count in
+  that period is within it. The total is their sum.
+- Proved: a period buys only packs of the first open wish's pool. It gets the draws that it's asked
+  for, or else the most that it can afford, at their lowest price.
+- Only tested: how many draws a period is asked for, which wishes are out of reach, the chances, and
+  that they count just her free draws and the listed packs, once each. So are the worst case and its
+  cost. All are compared with a plain model that follows every player and tries every purchase, on
+  short lists of small pools, and with the ticket's cases.
+
+**A wish shows 100% just when no luck, in it or before it, can leave her short.**
+- Proved: it's written as 100% just when it's marked as guaranteed.
+- Only tested: that it's marked just when no outcome leaves her short, against the same model, and
+  even where that outcome is too rare for a float.
+
+**Adding a later wish never changes an earlier one's chance.**
+- Proved: with one more open wish at the end of the list, the earlier ones are played or out of reach
+  as before, with the very same chances, with purchases and without. That's if neither list is too
+  large.
+
 **A purchase that takes her over a limit that she set, even zero, is pointed out.**
 - Proved: a new or corrected purchase gets a warning just when a limit is set, the purchase counts
   in the present period, and with the others it comes to more than the limit. The warning has the
@@ -206,7 +254,8 @@ rules: page tests read that back.
   case then says "No limit is set."
 - Once she has lowered the slider, it takes the dearest stop within that price, even if her wish or
   her record changes.
-- Packs are in whole draws. Draws in hand are typed into the plan, since games also give them away.
+- Packs are in whole draws. Draws in hand are typed into Plan, since games also give them away.
+  Wishes has its own, which are saved.
 - A guarantee can be up to 1,000 draws, a batch up to 300, and a plan up to 5,000 draws and 7 copies.
   If the worst case is further off than that, the plan isn't called guaranteed. If her limit buys
   more draws than that, the chance is understated.
@@ -215,7 +264,7 @@ rules: page tests read that back.
 
 ## Stet's parts
 
-It uses the starter's look, data_table, dialog, menus, toasts, tooltips, icons, uploads and undo.
-It leaves out tabs, since each screen has an address; combobox, since its lists are short; sortable,
-since a batch's date sets its place; and shortcuts, since its main actions are one press already.
-There's no part for charts, so those are drawn by hand.
+It uses the starter's look, data_table, dialog, menus, toasts, tooltips, icons, uploads and undo. It
+leaves out tabs, since each screen has an address; combobox, since its lists are short; sortable,
+since a batch's or a wish's date sets its place; and shortcuts, since its main actions are one press
+already. There's no part for charts, so those are drawn by hand.
