@@ -120,6 +120,8 @@ view Outlays(outlays: List<Outlay>) {
   live table = data_table.table(@rows, row => row.period, @columns, is_paged: false)
 
   <data_table.Table table={@table} label="What to buy">
-    view cell(row, field) { <span class="wrapped">{@table.cell_text(row, field)}</span> }
+    view cell(row, field) {
+      <span class="wrapped">{@table.cell_text(row, field)}</span>
+    }
   </data_table.Table>
 }
