@@ -27,11 +27,25 @@ Choose **Explore a sample** to look around, or **Describe your first pool** to b
 - **Wishes** plans for up to five prizes, which share your draws and your limit. It gives the
   chance of each and of all, what to buy in each period, and the worst case.
 - **Luck** says whether your prizes, and how often they were the featured one, fit the stated odds.
-- **Log** lists every batch, to correct or delete. **Spending** has the limit and the purchases.
+- **Log** lists every batch, to correct or delete. **Spending** has the limit, the sales tax rate
+  and the purchases.
 - The top bar has Undo, Redo and backups.
 
 A pool can have a base chance, odds that rise from a given draw, a guarantee, a featured share, a
 featured guarantee after some other prizes, and a gift every so many draws.
+
+## How tax is added
+
+One sales tax rate covers all pools. It's a percentage from 0 to 30, with up to three decimals, and
+blank means 0. It's part of the record. New records, older ones and the sample have 0.
+
+- Every price that Plan and Wishes quote for packs includes the tax, and with a rate above 0 they
+  say so. Those are the prices that have to fit her limit, and by which the cheapest packs are
+  chosen.
+- The store charges for each pack separately. So each pack's price with tax is rounded to the
+  nearest hundredth, halves up, in any currency, and those are added.
+- The pool form takes and shows listed prices. A logged purchase is what she paid, so nothing is
+  added to it. Changing the rate changes neither.
 
 ## How wishes are played
 
