@@ -1,5 +1,5 @@
 import test_tabs { css, open_tab, wait }
-import ./helpers { card, log_purchase, open_sample, set_draws }
+import ./helpers { card, log_purchase, open_sample, set_draws, set_tax_rate }
 
 with test_tabs
 
@@ -113,7 +113,7 @@ test "a pool of her own isn't cleared with the sample until she agrees" {
   expect tab.count(css(".pool")) == 0
 }
 
-type Touch = draws | purchase | limit | rules | ending | deletion | wish | free_draws
+type Touch = draws | purchase | limit | rules | ending | deletion | wish | free_draws | tax_rate
 
 test "nor is any other change that she has made to it" {
   tab = open_sample()
@@ -147,6 +147,7 @@ test "nor is any other change that she has made to it" {
       tab.click("Wishes")
       set_draws(tab, 10)
     }
+    :tax_rate => set_tax_rate(tab, "8.25")
   }
 
   hers = tab.stored(:local, "record")

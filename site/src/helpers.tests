@@ -51,6 +51,14 @@ pub fn set_first_limit(tab: BrowserTab, amount: Str) {
   tab.click("Save limit")
 }
 
+// Goes to Spending, and stays there.
+pub fn set_tax_rate(tab: BrowserTab, rate: Str) {
+  tab.click("Spending")
+  tab.click("Change tax rate")
+  tab.type("Tax rate (%)", rate)
+  tab.click("Save tax rate")
+}
+
 // Fills in the form for a wish that's open, and saves it.
 pub fn save_wish(tab: BrowserTab, pool: Str, last_day: Str, copies: Int = 1) {
   tab.type("Pool", pool)

@@ -10,6 +10,7 @@ import ./history {
 import ./odds { Counters, Outcome }
 import ./plan { Outlook, Wish }
 import ./pool { Id, Pool }
+import ./tax { TaxRate }
 import ./wish_plan { Planning, WishPlan }
 import ./wishes { FreeDraws, ListedWish, days_until, entries, max_days_ahead, max_wishes }
 
@@ -52,6 +53,7 @@ pub type Record {
   pub readonly purchases: List<Purchase> = [],
   pub readonly limit: Limit = Limit {},
   pub readonly currency: Currency = :usd,
+  pub readonly tax_rate: TaxRate = 0,
   pub readonly wishes: List<ListedWish> = [],
   pub readonly free_draws: FreeDraws = FreeDraws {},
   pub is_sample: Bool = false,
@@ -353,6 +355,15 @@ pub fn Record.save_limit(edit self, limit: Limit, currency: Currency, seen: (Lim
 
   if seen != (@limit, @currency) { fail Refusal.changed }
   (@limit, @currency) = (limit, currency)
+}
+
+// The prices and the purchases that she typed stay as they are.
+pub fn Record.save_tax_rate(edit self, tax_rate: TaxRate, seen: TaxRate) {
+  claim succeeds == (seen == old @tax_rate)
+  claim identical(self, if fails { old self } else { Record { ..old self, tax_rate } })
+
+  if seen != @tax_rate { fail Refusal.changed }
+  @tax_rate = tax_rate
 }
 
 // A corrected wish keeps its id, and so its place among those with the same last day.

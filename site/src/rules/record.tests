@@ -70,6 +70,7 @@ test "a backup keeps all that was entered" (
   currency: Currency,
   wish: ListedWish,
   free_draws: FreeDraws,
+  tax_rate: TaxRate,
 ) {
   var record = two_pools()
   id = record.save_pool(Pool { ..pool, id: unsaved, carry: none })
@@ -77,6 +78,7 @@ test "a backup keeps all that was entered" (
   record.save_purchase(Purchase { ..purchase, id: unsaved })
   record.save_wish(ListedWish { ..wish, id: unsaved, pool: 1 }, wish.last_day)
   (record.limit, record.currency, record.free_draws) = (limit, currency, free_draws)
+  record.save_tax_rate(tax_rate, 0)
   expect read_backup(json.encode(record)) == record
 }
 
@@ -175,4 +177,10 @@ test "an older record has no wishes, and one whose wishes break the rules isn't 
   for damaged in [`"pool":1,"copies":1`, `"pool":7,"copies":1`, `"pool":2,"copies":8`] {
     expect read_backup(text.replace(`"pool":2,"copies":1`, damaged)) is none
   }
+}
+
+test "an older record has no tax, and one whose rate is out of range isn't read" {
+  expect read_backup(`{"next_id": 1}`)?.tax_rate == some(0)
+  expect read_backup(`{"next_id": 1, "tax_rate": 30}`)?.tax_rate == some(30)
+  expect read_backup("\{\"next_id\": 1, \"tax_rate\": {each("30.001", "-1", "8.2505")}}") is none
 }

@@ -1,6 +1,7 @@
 // Puts rules and chances into words.
 import ./odds { Outcome, Percent, Rules, certain }
 import ./pool { Counter, Pool }
+import ./tax { TaxRate }
 
 // A stated percentage, with no trailing zeros.
 pub fn percent(value: Percent) -> Text {
@@ -9,6 +10,8 @@ pub fn percent(value: Percent) -> Text {
 
   "{digits.strip_suffix(".") else digits}%"
 }
+
+pub fn tax_rate(rate: TaxRate) -> Text { percent(Percent.units(10 * rate.units)) }
 
 // A worked-out chance. It's rounded down, and only a guarantee is ever shown as 100%.
 pub fn chance(fraction: F64, is_guaranteed: Bool) -> Text {

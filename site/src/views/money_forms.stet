@@ -1,13 +1,15 @@
-// The dialogs for a purchase and for the spending limit.
+// The dialogs for a purchase, the spending limit and the sales tax rate.
 import time
 import widgets/dialog
 import ../rules/budget { Limit, Period, Purchase }
 import ../rules/money { Amount, Price }
 import ../rules/pool { Id }
 import ../rules/record { Currency, unsaved }
+import ../rules/tax { read_rate }
+import ../rules/words
 import ../store
 
-type Opened = purchase(Purchase?) | limit
+type Opened = purchase(Purchase?) | limit | tax_rate
 
 var opened: Opened? = none
 
@@ -22,16 +24,21 @@ pub fn correct_purchase(id: Id) {
 
 pub fn edit_limit() { @opened = :limit }
 
+pub fn edit_tax_rate() { @opened = :tax_rate }
+
 pub view MoneyDialogs() {
   form = @opened else return
+  label = match form {
+    :purchase(_) => "Purchase"
+    :limit => "Spending limit"
+    :tax_rate => "Sales tax"
+  }
 
-  <dialog.AlertDialog
-    aria-label={if form is :limit { "Spending limit" } else { "Purchase" }}
-    on.close={@opened = none}
-  >
+  <dialog.AlertDialog aria-label={label} on.close={@opened = none}>
     match form {
       :purchase(original) => <PurchaseForm key={original?.id} original={original}/>
       :limit => <LimitForm/>
+      :tax_rate => <TaxRateForm/>
     }
   </dialog.AlertDialog>
 }
@@ -129,6 +136,45 @@ view LimitForm() {
     <footer>
       <button type="button" on.click={@opened = none}>"Cancel"</button>
       <button class="primary">"Save limit"</button>
+    </footer>
+  </form>
+}
+
+// The field holds text. A number's field would refuse 8.875 wherever a point can mark thousands.
+view TaxRateForm() {
+  var opened_with = store.record.tax_rate
+  var typed = words.tax_rate(store.record.tax_rate).replace("%", "")
+  var is_refused = false
+
+  fn save() {
+    rate = read_rate(@typed) else {
+      @is_refused = true
+      return
+    }
+
+    seen = @opened_with
+    if store.change("Saved your tax rate.", record => record.save_tax_rate(rate, seen)) {
+      @opened = none
+    }
+  }
+
+  <form on.submit={save()} on.input={@is_refused = false}>
+    <h2>"Your sales tax"</h2>
+    <p class="muted">
+      "Plan and Wishes add it to each pack's listed price. Nothing is added to a purchase that you "
+      "log."
+    </p>
+    <label>
+      "Tax rate (%)" <input inputmode="decimal" placeholder="0" autofocus value={edit @typed}/>
+    </label>
+    if @is_refused {
+      <p class="alert danger" role="alert">
+        "Enter a percentage from 0 to 30, with up to three decimals."
+      </p>
+    }
+    <footer>
+      <button type="button" on.click={@opened = none}>"Cancel"</button>
+      <button class="primary">"Save tax rate"</button>
     </footer>
   </form>
 }

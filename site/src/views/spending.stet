@@ -1,4 +1,4 @@
-// Real money: the limit, what each month has cost, and every purchase.
+// Real money: the limit, the tax rate, what each month has cost, and every purchase.
 import fields
 import locale
 import time
@@ -7,6 +7,7 @@ import ../app { Layout }
 import ../rules/budget { by_month, total }
 import ../rules/money { Money }
 import ../rules/pool { Id }
+import ../rules/words
 import ../store
 import ./limit_bar { LimitBar }
 import ./money_forms
@@ -16,6 +17,13 @@ view Spending() at "/spending" in Layout {
   <title>"Spending · Prize Draw Record"</title>
   <header><hgroup><h1>"Spending"</h1><p>"One limit covers all your pools."</p></hgroup></header>
   <LimitBar/>
+  <div class="card tax-rate">
+    <p>
+      <strong>"{words.tax_rate(store.record.tax_rate)} sales tax"</strong>
+      <span class="muted">"on the packs in Plan and Wishes"</span>
+    </p>
+    <button on.click={money_forms.edit_tax_rate()}>"Change tax rate"</button>
+  </div>
   if store.record.purchases.is_empty() {
     <div class="empty"><p>"You haven't logged any purchases."</p></div>
     return

@@ -1,6 +1,7 @@
 import test_tabs { BrowserTab, css, open_tab, wait }
 import ../helpers {
   days_ago, log_purchase, open_in_honolulu, open_sample, restore_backup, set_first_limit,
+  set_tax_rate,
 }
 
 with test_tabs
@@ -248,4 +249,59 @@ test "in an older record or backup, zero means that no limit is set, and any oth
   expect limit_bar(tab)[0] == standing and tab.is_visible("Correct $4.99 on Mar 1, 2027")
   tab.reload()
   expect limit_bar(tab)[0] == standing
+}
+
+fn tax_rate(tab: BrowserTab) -> Text { tab.texts(css(".tax-rate strong")).join("") }
+
+test "the tax rate starts at 0, is shown without trailing zeros, and is 0 again if left blank" {
+  tab = if each(false, true) { open_spending() } else { open_tab("/spending") }
+  expect tax_rate(tab) == "0% sales tax"
+  set_tax_rate(tab, "8.250")
+  expect tax_rate(tab) == "8.25% sales tax"
+  tab.click("Change tax rate")
+  expect tab.value("Tax rate (%)") == "8.25"
+  tab.type("Tax rate (%)", "")
+  tab.click("Save tax rate")
+  expect tax_rate(tab) == "0% sales tax"
+}
+
+test "any other rate is refused with the range, and the saved one stays" {
+  tab = open_tab("/")
+  set_tax_rate(tab, "8.875")
+  tab.click("Change tax rate")
+  for typed in ["30.001", "-1", "8.2505", "lots"] {
+    tab.type("Tax rate (%)", typed)
+    expect tab.count(css("dialog .alert")) == 0
+    tab.click("Save tax rate")
+    expect tab.is_visible("Enter a percentage from 0 to 30, with up to three decimals.")
+  }
+
+  tab.click("Cancel")
+  expect tax_rate(tab) == "8.875% sales tax"
+}
+
+test "a rate with three decimals can be typed where the decimal mark is a comma" {
+  tab = test_tabs.open_blank_tab()
+  tab.set_language("de")
+  tab.visit("/")
+  set_tax_rate(tab, each("8,875", "8.875"))
+  expect tax_rate(tab) == "8.875% sales tax"
+}
+
+test "a form that was left open doesn't replace a rate that another tab saved" {
+  tab = open_tab("/spending")
+  other = open_tab("/spending")
+  tab.click("Change tax rate")
+  set_tax_rate(other, "5")
+  tab.type("Tax rate (%)", "8.25")
+  tab.click("Save tax rate")
+  expect tab.has_text(css(".toast[data-kind=error]"), "has changed since you opened it")
+  expect tax_rate(other) == "5% sales tax"
+}
+
+test "the sample isn't offered in place of a tax rate" {
+  tab = open_tab("/")
+  set_tax_rate(tab, "8.25")
+  tab.click("Pools")
+  expect not tab.is_visible("Explore a sample")
 }

@@ -21,6 +21,7 @@ pub view Welcome() {
         if not store.is_unreadable
             and store.record.purchases.is_empty()
             and store.record.limit.amount is none
+            and store.record.tax_rate == 0
             and store.record.free_draws == (FreeDraws {}) {
           <button on.click={store.replace_record(sample_record(store.today))}>
             "Explore a sample"
