@@ -1,12 +1,19 @@
 // What the wishes have to draw on: her free draws, and what each period of her limit can buy.
 import time
 import ./budget { Limit, Purchase }
-import ./money { Amount, Pack }
+import ./money { Amount }
 import ./plan { max_planned_draws }
 import ./shop { Prices, cents_in, draws_in }
+import ./tax { TaxRate, TaxedPack }
 import ./wishes { FreeDraws }
 
-pub data Funds { free_draws: FreeDraws, limit: Limit, purchases: List<Purchase>, today: time.Date }
+pub data Funds {
+  free_draws: FreeDraws,
+  limit: Limit,
+  purchases: List<Purchase>,
+  tax_rate: TaxRate,
+  today: time.Date,
+}
 
 // Periods are numbered from 0, which is the present one.
 pub fn Funds.period_of(self, day: time.Date) -> Size { @limit.period.number_of(day, @today) }
@@ -33,7 +40,7 @@ pub type Outlay {
   pub readonly allowance: Amount,
   // The draws that it would buy if it could.
   pub readonly wanted: Size,
-  pub readonly basket: List<Pack>,
+  pub readonly basket: List<TaxedPack>,
 }
   claim cents_in(@basket) <= @allowance.units
 

@@ -1,7 +1,7 @@
 import ./budget { Period }
 import ./helpers { day }
 
-const prices = Prices([Pack { draws: 1, price: 2 }, Pack { draws: 10, price: 15 }], 5000)
+const prices = Prices([TaxedPack { draws: 1, price: 2 }, TaxedPack { draws: 10, price: 15 }], 5000)
 
 // On December 30 she has spent $30 this month and $15 before it, and $2 is dated in January.
 fn funds_for(period: Period) -> Funds {
@@ -16,6 +16,7 @@ fn funds_for(period: Period) -> Funds {
     free_draws: FreeDraws { in_hand: 5, weekly: 3 },
     limit,
     purchases,
+    tax_rate: 0,
     today: day("2027-12-30"),
   }
 }
@@ -44,5 +45,5 @@ test "free draws are rounded down, and a period's packs count from its first day
 
 test "a larger pack is bought when it's the cheaper way to have enough" {
   outlay = funds_for(:month).outlay(2, 8, prices)
-  expect outlay.basket == [Pack { draws: 10, price: 15 }]
+  expect outlay.basket == [TaxedPack { draws: 10, price: 15 }]
 }

@@ -2,12 +2,13 @@
 import time
 import ./budget { Limit, Purchase }
 import ./forecast
-import ./money { Amount, Money, Pack }
+import ./money { Amount, Money }
 import ./odds { Counters, Outcome }
 import ./pool { Pool }
 import ./shop {
   Prices, cents_in, draws_in, more_draws_never_cost_less, no_basket_is_cheaper, price_of,
 }
+import ./tax { TaxRate, TaxedPack, at_checkout }
 import ./words
 import ./worst_case { Copies, can_happen, copies_in, has_room_for, worst_case_draws }
 
@@ -43,16 +44,28 @@ pub type Outlook {
   claim @prices.packs.is_empty() or @prices.most_draws() >= @chances.size - 1
 
 // Whether its worst case, its chances and its packs are all those of this wish, in this pool, from
-// these counters.
-pub spec fn Outlook.is_for(self, pool: Pool, counters: Counters, wish: Wish) -> Bool {
+// these counters, at this rate of tax.
+pub spec fn Outlook.is_for(
+  self,
+  pool: Pool,
+  counters: Counters,
+  wish: Wish,
+  tax_rate: TaxRate,
+) -> Bool {
   @wish == wish
-    and @prices.packs == pool.packs
+    and @prices.packs == at_checkout(pool.packs, tax_rate)
     and @worst_draws == worst_case_draws(pool.rules, counters, wish.copies)
     and identical(@chances, forecast.chances(pool.rules, counters, wish.copies, @horizon()))
 }
 
-pub fn Outlook.new(pool: Pool, counters: Counters, wish: Wish, allowance: Amount) -> Outlook {
-  claim result.allowance == allowance and result.is_for(pool, counters, wish)
+pub fn Outlook.new(
+  pool: Pool,
+  counters: Counters,
+  wish: Wish,
+  allowance: Amount,
+  tax_rate: TaxRate,
+) -> Outlook {
+  claim result.allowance == allowance and result.is_for(pool, counters, wish, tax_rate)
 
   // With no worst case, it still looks at all the draws that she has or could afford.
   claim if result.worst_draws is none {
@@ -63,7 +76,8 @@ pub fn Outlook.new(pool: Pool, counters: Counters, wish: Wish, allowance: Amount
   }
 
   worst_draws = worst_case_draws(pool.rules, counters, wish.copies)
-  prices = Prices(pool.packs, (worst_draws else max_planned_draws).clamp(0, max_priced_draws))
+  packs = at_checkout(pool.packs, tax_rate)
+  prices = Prices(packs, (worst_draws else max_planned_draws).clamp(0, max_priced_draws))
   within_reach = wish.in_hand + prices.affordable(allowance, max_planned_draws)
 
   // With no guarantee to look toward, it shows as far again as she can reach.
@@ -98,7 +112,7 @@ pub fn Outlook.worst_case(self) -> WorstCase? {
 // No plan, however it's made, costs more than its allowance.
 pub type Plan {
   pub readonly allowance: Amount,
-  pub readonly basket: List<Pack>,
+  pub readonly basket: List<TaxedPack>,
   // The draws in hand and in the basket, as far as the outlook goes.
   pub readonly draws: Size,
   pub readonly chance: F64,
@@ -284,10 +298,11 @@ pub proof fn a_certain_plan_never_falls_short(
   outlook: Outlook,
   pool: Pool,
   counters: Counters,
+  tax_rate: TaxRate,
   willing: Amount,
   run: [Outcome],
 ) {
-  require outlook.is_for(pool, counters, outlook.wish)
+  require outlook.is_for(pool, counters, outlook.wish, tax_rate)
   require has_room_for(counters, run.size) and can_happen(pool.rules, counters, run)
   claim if outlook.plan(willing) returns plan and plan.is_guaranteed and run.size == plan.draws {
     copies_in(pool.rules, counters, run) >= outlook.wish.copies

@@ -153,14 +153,21 @@ pub fn Preview.count(self, outcome: Outcome) -> Size {
 
 pub fn Record.outlook(self, pool: Pool, history: History, wish: Wish, today: time.Date) -> Outlook {
   claim result.allowance == @limit.left(@purchases, today)
-  claim result.is_for(pool, history.counters(pool.id), wish)
+  claim result.is_for(pool, history.counters(pool.id), wish, @tax_rate)
 
-  Outlook(pool, history.counters(pool.id), wish, @limit.left(@purchases, today))
+  Outlook(pool, history.counters(pool.id), wish, @limit.left(@purchases, today), @tax_rate)
 }
 
 pub fn Record.plan_wishes(self, history: History, today: time.Date) -> Planning {
   spec wanted = entries(@wishes, history, today).filter(entry => entry.standing == :open)
-  spec hers = Funds { free_draws: @free_draws, limit: @limit, purchases: @purchases, today }
+  spec hers = Funds {
+    free_draws: @free_draws,
+    limit: @limit,
+    purchases: @purchases,
+    tax_rate: @tax_rate,
+    today,
+  }
+
   claim (result is :nothing_open) == wanted.is_empty()
   claim if result is :planned(it) {
     it.shop == wanted[0].pool
@@ -170,7 +177,14 @@ pub fn Record.plan_wishes(self, history: History, today: time.Date) -> Planning 
 
   open = entries(@wishes, history, today).filter(entry => entry.standing == :open)
   if open.is_empty() { return :nothing_open }
-  means = Funds { free_draws: @free_draws, limit: @limit, purchases: @purchases, today }
+  means = Funds {
+    free_draws: @free_draws,
+    limit: @limit,
+    purchases: @purchases,
+    tax_rate: @tax_rate,
+    today,
+  }
+
   :planned(WishPlan(open, history, means) catch _ { return :too_large })
 }
 

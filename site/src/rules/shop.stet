@@ -1,21 +1,22 @@
 // The cheapest way to buy a number of draws, from packs that are each sold any number of times.
-import ./money { Money, Pack }
+import ./money { Money }
+import ./tax { TaxedPack }
 
-pub fn price_of(basket: [Pack]) -> Money {
+pub fn price_of(basket: [TaxedPack]) -> Money {
   claim result.units == cents_in(basket)
 
   Money.units(basket.sum(pack => pack.price.units))
 }
 
-pub spec fn cents_in(basket: [Pack]) -> Int { basket.sum(pack => pack.price.units) }
+pub spec fn cents_in(basket: [TaxedPack]) -> Int { basket.sum(pack => pack.price.units) }
 
-pub fn draws_in(basket: [Pack]) -> Int { basket.sum(pack => pack.draws) }
+pub fn draws_in(basket: [TaxedPack]) -> Int { basket.sum(pack => pack.draws) }
 
-fn still_needed(draws: Size, pack: Pack) -> Size { max(0, draws - pack.draws) }
+fn still_needed(draws: Size, pack: TaxedPack) -> Size { max(0, draws - pack.draws) }
 
 // For each number of draws, `cents` has the least that buys at least that many, and `choices` has
 // the position of a pack in a basket that does so.
-pub type Prices { pub readonly packs: List<Pack>, cents: List<Int>, choices: List<Size> }
+pub type Prices { pub readonly packs: List<TaxedPack>, cents: List<Int>, choices: List<Size> }
   claim @cents.size == @choices.size > 0 and @cents[0] == 0
   claim every draws in 1..@cents.size {
     @choices[draws] < @packs.size
@@ -26,11 +27,11 @@ pub type Prices { pub readonly packs: List<Pack>, cents: List<Int>, choices: Lis
   }
 
 // What it costs to buy `pack`, and then the rest of the draws as cheaply as possible.
-fn total_with(cents: [Int], draws: Size, pack: Pack) -> Int {
+fn total_with(cents: [Int], draws: Size, pack: TaxedPack) -> Int {
   pack.price.units + cents[still_needed(draws, pack)]
 }
 
-pub fn Prices.new(packs: [Pack], most_draws: Size) -> Prices {
+pub fn Prices.new(packs: [TaxedPack], most_draws: Size) -> Prices {
   claim result.packs == packs
   claim result.most_draws() == if packs.is_empty() { 0 } else { most_draws }
 
@@ -45,7 +46,7 @@ pub fn Prices.new(packs: [Pack], most_draws: Size) -> Prices {
   Prices { packs, cents, choices }
 }
 
-fn best_choice(packs: [Pack], cents: [Int], draws: Size) -> Size {
+fn best_choice(packs: [TaxedPack], cents: [Int], draws: Size) -> Size {
   require not packs.is_empty() and 0 < draws <= cents.size
   claim result < packs.size
   claim every pack in packs {
@@ -64,13 +65,13 @@ pub fn Prices.most_draws(self) -> Size { @cents.size - 1 }
 
 pub fn Prices.cost(self, draws: Size) -> Money { Money.units(@cents[draws]) }
 
-pub fn Prices.basket(self, draws: Size) -> List<Pack> {
+pub fn Prices.basket(self, draws: Size) -> List<TaxedPack> {
   require draws <= @most_draws()
   claim cents_in(result) == @cost(draws).units
   claim result.sum(pack => pack.draws) >= draws
   claim every pack in result { @packs.has(pack) }
 
-  var basket = List<Pack>(), needed = draws
+  var basket = List<TaxedPack>(), needed = draws
   while needed > 0 {
     invariant cents_in(basket) + @cents[needed] == @cents[draws]
 
@@ -83,7 +84,7 @@ pub fn Prices.basket(self, draws: Size) -> List<Pack> {
 }
 
 // The player is never told to pay more than she has to.
-pub proof fn no_basket_is_cheaper(prices: Prices, draws: Size, basket: [Pack]) {
+pub proof fn no_basket_is_cheaper(prices: Prices, draws: Size, basket: [TaxedPack]) {
   require draws <= prices.most_draws() and basket.sum(pack => pack.draws) >= draws
   require every pack in basket { prices.packs.has(pack) }
   claim cents_in(basket) >= prices.cost(draws).units

@@ -1,6 +1,6 @@
-const single = Pack { draws: 1, price: 2 }
-const six = Pack { draws: 6, price: 9 }
-const ten = Pack { draws: 10, price: 14 }
+const single = TaxedPack { draws: 1, price: 2 }
+const six = TaxedPack { draws: 6, price: 9 }
+const ten = TaxedPack { draws: 10, price: 14 }
 
 test "the pack with the best price for each draw isn't always in the cheapest basket" {
   prices = Prices([single, six, ten], 30)

@@ -14,3 +14,9 @@ test "every rate is read back as it's shown" {
     expect read_rate(shown.replace("%", ""))?.units == units
   }
 }
+
+test "a price with tax is rounded to the nearest hundredth, halves up" {
+  expect with_tax(14.99, 8.25) == 16.23 and with_tax(15, 8.25) == 16.24
+  expect with_tax(2, 8.25) == 2.17 and with_tax(2, 8.249) == 2.16
+  expect with_tax(0.01, 30) == 0.01 and with_tax(1_000_000_000, 30) == 1_300_000_000
+}

@@ -8,6 +8,7 @@ import ./plan { WorstCase, max_planned_draws, max_priced_draws }
 import ./playout { Prospect, prospect_of_all, prospect_of_last, worst_totals }
 import ./pool { Pool }
 import ./shop { Prices, cents_in, draws_in, price_of }
+import ./tax { TaxedPack, at_checkout }
 import ./wishes { Entry }
 import ./words
 
@@ -133,12 +134,12 @@ fn to_buy(wishes: [Played], totals: [Int]) -> Size {
   draws
 }
 
-fn worst_case_of(played: [Played], shop: Pool) -> WorstCase? fails TooLarge {
+fn worst_case_of(played: [Played], packs: [TaxedPack]) -> WorstCase? fails TooLarge {
   var totals = List<Int>()
   for total in worst_totals(played.map(it => it.goal), []) { totals.push(try total) }
 
   lacking = to_buy(played, totals)
-  prices = Prices(shop.packs, min(lacking, max_priced_draws))
+  prices = Prices(packs, min(lacking, max_priced_draws))
   WorstCase {
     draws: totals.last() else 0,
     cost: if lacking <= prices.most_draws() { prices.cost(lacking) } else { none },
@@ -157,11 +158,10 @@ pub type WishPlan {
 }
 
 // Whether it has one outlay for each period up to the last played wish's, and no others. Each keeps
-// to its own limit, and buys from the shop at its lowest prices.
+// to its own limit, and buys from the shop at its lowest prices with tax.
 pub spec fn WishPlan.spends_within(self, funds: Funds) -> Bool {
-  (every period, outlay in @outlays {
-    outlay.keeps_to(funds, period) and outlay.buys_well(Prices(@shop.packs, max_planned_draws))
-  })
+  prices = Prices(at_checkout(@shop.packs, funds.tax_rate), max_planned_draws)
+  (every period, outlay in @outlays { outlay.keeps_to(funds, period) and outlay.buys_well(prices) })
     and (every wish in @played { funds.period_of(wish.entry.wish.last_day) < @outlays.size })
     and (@outlays.is_empty() or any wish in @played {
       funds.period_of(wish.entry.wish.last_day) == @outlays.size - 1
@@ -177,7 +177,7 @@ pub fn WishPlan.new(open: [Entry], history: History, funds: Funds) -> WishPlan f
       open,
       history,
       funds,
-      Prices(open[0].pool.packs, max_planned_draws),
+      Prices(at_checkout(open[0].pool.packs, funds.tax_rate), max_planned_draws),
     )
   }
 
@@ -187,14 +187,14 @@ pub fn WishPlan.new(open: [Entry], history: History, funds: Funds) -> WishPlan f
   }
 
   shop = open[0].pool
-  prices = Prices(shop.packs, max_planned_draws)
+  prices = Prices(at_checkout(shop.packs, funds.tax_rate), max_planned_draws)
   played = played_of(open, history, funds, prices)
   WishPlan {
     shop,
     played,
     all: prospect_of_all(played.map(it => it.goal), played.map(it => it.most)),
     outlays: outlays_for(played, funds, prices),
-    worst_case: worst_case_of(played, shop),
+    worst_case: worst_case_of(played, prices.packs),
   }
 }
 

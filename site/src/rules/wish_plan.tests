@@ -3,6 +3,7 @@ import ./budget { Limit, Period, Purchase }
 import ./helpers { Few, Slot, SmallPool, day, small_pools }
 import ./money { Pack }
 import ./plain_play { Want, searched_totals, share_who }
+import ./tax { TaxRate }
 import ./wishes { FreeDraws, ListedWish, entries }
 
 const today = day("2027-11-29")
@@ -17,8 +18,19 @@ const shops: List<List<Pack>> = [
   [Pack { draws: 2, price: 1 }],
 ]
 
+// The tax on $1 is just under half a cent at the first rate, and just that at the second.
+const rates: List<TaxRate> = [0.499, 0.5, 8.25, 30]
+
 data SmallWish { pool: SmallPool, shop: Few, copies: Few, last_day: Few }
-data SmallFunds { in_hand: Slot, weekly: Slot, limit: Few?, period: Period, spent_on: Few? }
+
+data SmallFunds {
+  in_hand: Slot,
+  weekly: Slot,
+  limit: Few?,
+  period: Period,
+  spent_on: Few?,
+  rate: Few?,
+}
 
 fn SmallFunds.funds(self) -> Funds {
   Funds {
@@ -29,6 +41,7 @@ fn SmallFunds.funds(self) -> Funds {
     } else {
       []
     },
+    tax_rate: if @rate is some(at) { rates[at - 1] } else { 0 },
     today,
   }
 }
@@ -55,31 +68,37 @@ fn Model.period_starts(self, last_day: time.Date) -> List<time.Date> {
   )
 }
 
-// The price and the draws of each choice of packs for up to `dollars`, cheapest first.
-fn Model.offers(self, dollars: Int) -> List<(Int, Int)> {
+fn Model.cents_charged(self, pack: Pack) -> Int {
+  price = pack.price.mul_div(100_000 + @funds.tax_rate.units, 100_000, :half_up)
+  price?.units else panic("these prices are small")
+}
+
+// The price and the draws of each choice of packs for up to `cents`, cheapest first. No pack is
+// under a dollar.
+fn Model.offers(self, cents: Int) -> List<(Int, Int)> {
   var offers = Set.of([(0, 0)])
-  for _ in 0..dollars {
+  for _ in 0..cents / 100 {
     for (price, draws) in copy offers {
       for pack in @packs {
-        offers.add((price + pack.price.units / 100, draws + pack.draws))
+        offers.add((price + @cents_charged(pack), draws + pack.draws))
       }
     }
   }
 
   var within = List<(Int, Int)>()
   for offer in offers {
-    if offer.0 <= dollars { within.push(offer) }
+    if offer.0 <= cents { within.push(offer) }
   }
 
   within.sorted_by(it => (it.0, -it.1))
 }
 
-fn Model.dollars_on(self, start: time.Date) -> Int {
-  @funds.limit.left(@funds.purchases, start).units / 100
+fn Model.cents_on(self, start: time.Date) -> Int {
+  @funds.limit.left(@funds.purchases, start).units
 }
 
-fn Model.most_for(self, dollars: Int) -> (Int, Int) {
-  @offers(dollars).min_by(it => (-it.1, it.0)) else panic("she can always buy nothing")
+fn Model.most_for(self, cents: Int) -> (Int, Int) {
+  @offers(cents).min_by(it => (-it.1, it.0)) else panic("she can always buy nothing")
 }
 
 fn wants_of(list: [ListedWish]) -> List<Want> {
@@ -104,7 +123,7 @@ fn Model.is_enough(self, list: [ListedWish], bought_today: Int) -> Bool {
 fn Model.within_reach(self, open: [Entry]) -> List<ListedWish> {
   var list = List<ListedWish>()
   for entry in open {
-    most = @period_starts(entry.wish.last_day).map(start => @most_for(@dollars_on(start)).1)
+    most = @period_starts(entry.wish.last_day).map(start => @most_for(@cents_on(start)).1)
     players = @players(list + [entry.wish], most)
     if share_who(players, player => player.got[list.size]).0 >= 0.001 - 1e-12 {
       list.push(entry.wish)
@@ -119,12 +138,12 @@ fn Model.purchases(self, list: [ListedWish]) -> List<(Int, Int)> {
   var made = List<(Int, Int)>()
   for start in @period_starts(list.last()?.last_day else return []) {
     over = list.count(wish => wish.last_day < start)
-    enough = @offers(@dollars_on(start)).first_where(offer => {
+    enough = @offers(@cents_on(start)).first_where(offer => {
       players = @players(list, made.map(it => it.1) + [offer.1])
       share_who(players, player => not player.got[over..].has(false)).1
     })
 
-    made.push(enough else @most_for(@dollars_on(start)))
+    made.push(enough else @most_for(@cents_on(start)))
   }
 
   made
@@ -145,7 +164,7 @@ test "the plan is what the ticket's rules give, and its chances are for just the
   list = model.within_reach(open)
   expect plan.played.map(it => it.entry.wish) == list
 
-  listed = plan.outlays.map(it => (price_of(it.basket).units / 100, draws_in(it.basket)))
+  listed = plan.outlays.map(it => (price_of(it.basket).units, draws_in(it.basket)))
   expect listed == model.purchases(list)
   (spending, saving) = (model.players(list, listed.map(it => it.1)), model.players(list, []))
   for at, wish in plan.played {
@@ -173,9 +192,8 @@ test "the worst case costs the least that guarantees every played wish" (
     return
   }
 
-  dollars = cost.units / 100
-  expect model.is_enough(list, model.most_for(dollars).1)
-  expect dollars == 0 or not model.is_enough(list, model.most_for(dollars - 1).1)
+  expect model.is_enough(list, model.most_for(cost.units).1)
+  expect cost == 0 or not model.is_enough(list, model.most_for(cost.units - 1).1)
 }
 
 test "adding a later wish changes nothing about an earlier one" (
@@ -193,6 +211,13 @@ test "adding a later wish changes nothing about an earlier one" (
 test "a last day that's centuries off, as in an edited backup, is refused" {
   history = History([Pool { id: 0, name: "", rules: helpers.rising }])
   wish = ListedWish { id: 1, pool: 0, copies: 1, last_day: day("9999-12-31") }
-  funds = Funds { free_draws: FreeDraws {}, limit: Limit { amount: 60 }, purchases: [], today }
+  funds = Funds {
+    free_draws: FreeDraws {},
+    limit: Limit { amount: 60 },
+    purchases: [],
+    tax_rate: 0,
+    today,
+  }
+
   expect WishPlan(entries([wish], history, today), history, funds) fails TooLarge {}
 }

@@ -1,7 +1,7 @@
 // A plan in words and figures.
-import ../rules/money { Pack }
 import ../rules/plan { Outlook, Plan, max_planned_draws }
 import ../rules/pool { Pool }
+import ../rules/tax { TaxedPack }
 import ../rules/words
 import ../store
 
@@ -68,8 +68,8 @@ pub view ShoppingList(pool: Pool, outlook: Outlook, chosen: Plan) {
   </div>
 }
 
-pub fn counted(basket: [Pack]) -> Map<Pack, Int> {
-  var counts = Map<Pack, Int>()
+pub fn counted(basket: [TaxedPack]) -> Map<TaxedPack, Int> {
+  var counts = Map<TaxedPack, Int>()
   for pack in basket.sorted_by(pack => pack.draws) { counts.get_or_insert(pack, 0) += 1 }
 
   counts
@@ -99,4 +99,10 @@ pub view WorstCaseNote(pool: Pool, outlook: Outlook) {
       <p class="danger">"Nothing in these rules guarantees it, however much you spend."</p>
     }
   </div>
+}
+
+pub view TaxNote() {
+  rate = store.record.tax_rate
+
+  if rate > 0 { <p>"Prices include {words.tax_rate(rate)} tax."</p> }
 }

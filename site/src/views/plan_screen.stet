@@ -7,7 +7,7 @@ import ../rules/worst_case { Copies, max_copies }
 import ../store
 import ./chance_chart { ChanceChart }
 import ./limit_bar { LimitBar }
-import ./plan_notes { Headline, ShoppingList, WorstCaseNote }
+import ./plan_notes { Headline, ShoppingList, TaxNote, WorstCaseNote }
 
 view PlanScreen(edit pool: Id? = none) at "/plan" in Layout {
   live open_pools = store.record.pools.filter(it => not it.has_ended)
@@ -17,6 +17,7 @@ view PlanScreen(edit pool: Id? = none) at "/plan" in Layout {
   <header>
     <hgroup>
       <h1>"Plan"</h1><p>"What your limit can buy, starting from your counters as they are."</p>
+      <TaxNote/>
     </hgroup>
     if @chosen is some(shown) {
       <select aria-label="Pool to plan for" value={shown.id} on.change={@pool = value}>

@@ -1,5 +1,7 @@
 import test_tabs { BrowserTab, css, open_tab }
-import ../helpers { log_purchase, open_record, open_sample, set_first_limit }
+import ../helpers {
+  log_purchase, open_record, open_sample, restore_backup, set_first_limit, set_tax_rate,
+}
 import ../rules/helpers as logs { record_of }
 import ../rules/money { Money, Pack }
 import ../rules/odds { Rules }
@@ -364,4 +366,106 @@ test "with no limit set, the worst case isn't compared with one" {
   expect worst_case(tab)[1] == "That's within your limit."
   tab.type("Draws in hand", "170")
   expect worst_case(tab)[1] == "That's $15.00 more than your limit has left."
+}
+
+// Draws in hand aren't saved, so they're typed at each visit.
+fn plan_holding(tab: BrowserTab, in_hand: Int) {
+  tab.click("Plan")
+  tab.type("Draws in hand", "{in_hand}")
+}
+
+fn taxed_plan(rate: Str, in_hand: Int, limit: Int = 5000) -> BrowserTab {
+  tab = plan_within(limit)
+  set_tax_rate(tab, rate)
+  plan_holding(tab, in_hand)
+  tab
+}
+
+fn expect_certain_for(tab: BrowserTab, price: Str) {
+  expect headline(tab) == "100% chance of the featured prize within 180 draws, for {price}"
+}
+
+test "once she saves a rate, the plan's prices include tax, and it says so" {
+  tab = plan_within(5000)
+  plan_holding(tab, 120)
+  expect_certain_for(tab, "$90.00")
+  expect not tab.screen().contains("tax")
+  set_tax_rate(tab, "8.25")
+  plan_holding(tab, 120)
+  expect_certain_for(tab, "$97.44")
+  expect to_buy(tab) == ["6 × 10 draws $97.44"]
+  expect worst_case(tab) == ["180 draws, costing $97.44", "That's within your limit."]
+  expect tab.is_visible("Prices include 8.25% tax.")
+}
+
+test "each pack is taxed by itself, in the list and on the slider" {
+  tab = taxed_plan("8.25", 117)
+  expect to_buy(tab) == ["3 × 1 draw $6.51", "6 × 10 draws $97.44"]
+  expect_certain_for(tab, "$103.95")
+  expect slide(tab, "right") == "$103.95"
+  tab.type("Spend up to", "0")
+  expect slide(tab, "right") == "$2.17"
+}
+
+test "with no limit set, the worst case still includes tax" {
+  packs = [Pack { draws: 1, price: 2 }, Pack { draws: 10, price: 15 }]
+  tab = open_record(record_of([Pool { id: 1, name: "A", rules: logs.rising, packs }], []))
+  set_tax_rate(tab, "8.25")
+  tab.click("Plan")
+  expect worst_case(tab) == ["180 draws, costing $292.32", "No limit is set."]
+}
+
+test "tax can put a plan past her limit, and is in the price of one that's turned down" {
+  tab = taxed_plan("8.25", 120, limit: 90)
+  expect to_buy(tab) == ["4 × 1 draw $8.68", "5 × 10 draws $81.20"]
+  expect worst_case(tab)[1] == "That's $7.44 more than your limit has left."
+  tab.type("Draws in hand", "0")
+  tab.type("Copies wanted", "7")
+  expect to_buy(tab) == ["Nothing. Even with 54 draws, for $89.88, the chance is under 0.1%."]
+}
+
+test "the rate can be undone and redone, and outlasts a reload and a backup" {
+  tab = taxed_plan("8.25", 120)
+  tab.click("Undo")
+  expect_certain_for(tab, "$90.00")
+  tab.click("Redo")
+  expect_certain_for(tab, "$97.44")
+  tab.reload()
+  plan_holding(tab, 120)
+  expect_certain_for(tab, "$97.44")
+  tab.click("Backup")
+  tab.click("Download a backup")
+  phone = open_tab("/", browser: "phone")
+  restore_backup(phone, tab.downloads()[0].body)
+  plan_holding(phone, 120)
+  expect_certain_for(phone, "$97.44")
+}
+
+test "the pool form keeps the listed prices, and a purchase is just what she paid" {
+  tab = taxed_plan("8.25", 120)
+  for form in ["/new-pool?after=1", "/pools/1"] {
+    tab.visit(form)
+    expect [tab.value("Price of pack 1"), tab.value("Price of pack 2")] == ["2.00", "15.00"]
+  }
+
+  tab.click("Save pool")
+  plan_holding(tab, 120)
+  expect_certain_for(tab, "$97.44")
+  log_purchase(tab, "30")
+  tab.click("Spending")
+  expect tab.is_visible("Correct $30.00 on Mar 1, 2027") and tab.is_visible("$4,970.00 left")
+}
+
+test "the plan follows each new rate, and a blank one takes the tax off" {
+  tab = plan_within(5000)
+  for (rate, price) in [("8.875", "$97.98"), ("30", "$117.00"), ("", "$90.00")] {
+    set_tax_rate(tab, rate)
+    plan_holding(tab, 120)
+    expect_certain_for(tab, price)
+    expect if rate == "" {
+      not tab.screen().contains("tax.")
+    } else {
+      tab.is_visible("Prices include {rate}% tax.")
+    }
+  }
 }

@@ -10,6 +10,7 @@ import ../rules/wishes { Entry, ListedWish, entries }
 import ../rules/words
 import ../store
 import ./limit_bar { LimitBar }
+import ./plan_notes { TaxNote }
 import ./row_buttons { RowButtons }
 import ./wish_forms { WishDialog, WishForm }
 import ./wish_notes { Purchases, Summary }
@@ -30,6 +31,7 @@ view WishesScreen() at "/wishes" in Layout {
   <header>
     <hgroup>
       <h1>"Wishes"</h1><p>"Several prizes, from the same draws and the same limit."</p>
+      <TaxNote/>
     </hgroup>
     if @has_open_pool {
       <button class="primary" on.click={open(:wish(none))}>

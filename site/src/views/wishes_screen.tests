@@ -1,7 +1,8 @@
 // The first tests are the ticket's cases. Today is March 1, 2027.
 import test_tabs { BrowserTab, css, open_tab, wait }
 import ../helpers {
-  add_wish, log_purchase, open_record, open_sample, restore_backup, set_draws, wish_column,
+  add_wish, log_purchase, open_record, open_sample, restore_backup, set_draws, set_tax_rate,
+  wish_column,
 }
 import ../rules/budget { Limit }
 import ../rules/helpers as logs { day, record_of, rising }
@@ -301,4 +302,28 @@ test "a list that's too large is refused, and can still be edited" {
   expect wish_column(tab, 4) == ["Not worked out", "Not worked out", "Not worked out"]
   tab.click("Delete the wish in B")
   expect headline(tab).contains("chance of getting A and C")
+}
+
+test "with a tax rate, every price includes it, and the screen says so" {
+  listed: List<(Id, Int, Str)> = [(1, 1, "03-10"), (2, 1, "03-20")]
+  tab = open_list([a, b], listed, in_hand: 120, limit: Limit { amount: 5000 })
+  expect not tab.screen().contains("tax")
+  set_tax_rate(tab, "8.25")
+  tab.click("Wishes")
+  expect chances(tab) == ["A 100% (70.4%)", "B 100% (14.6%)"]
+  expect headline(tab) == "100% chance of getting A and B, for $389.76"
+  expect to_buy(tab) == ["March 2027 | 24 × 10 draws | 240 | $389.76", "Total: $389.76"]
+  expect worst_case(tab) == "360 draws, costing $389.76"
+  expect tab.is_visible("Prices include 8.25% tax.")
+}
+
+test "each month's packs fit its limit with their tax" {
+  tab = open_case_2(b)
+  set_tax_rate(tab, "8.25")
+  tab.click("Wishes")
+  expect to_buy(tab) == [
+    "March 2027 | 6 × 1 draw, 1 × 10 draws | 16 | $29.26",
+    "April 2027 | 5 × 1 draw, 3 × 10 draws | 35 | $59.57",
+    "Total: $88.83",
+  ]
 }

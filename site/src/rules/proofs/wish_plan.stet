@@ -70,7 +70,7 @@ pub proof fn a_later_wish_changes_no_earlier_chance(open: [Entry], history: Hist
   above = open[..open.size - 1]
   if WishPlan(above, history, funds) returns before
       and WishPlan(open, history, funds) returns after {
-    prices = Prices(open[0].pool.packs, max_planned_draws)
+    prices = Prices(at_checkout(open[0].pool.packs, funds.tax_rate), max_planned_draws)
     if are_judged_in_turn(after.played, above, history, funds, prices) {
       a_list_is_judged_in_one_way(before.played, after.played, above, history, funds, prices)
     } else {
