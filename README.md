@@ -43,7 +43,8 @@ blank means 0. It's part of the record. New records, older ones and the sample h
   say so. Those are the prices that have to fit her limit, and by which the cheapest packs are
   chosen.
 - The store charges for each pack separately. So each pack's price with tax is rounded to the
-  nearest hundredth, halves up, in any currency, and those are added.
+  nearest hundredth, halves up, in any currency, and those are added. So with a rate above 0, a price
+  in yen or won shows its hundredths, if it has any.
 - The pool form takes and shows listed prices. A logged purchase is what she paid, so nothing is
   added to it. Changing the rate changes neither.
 

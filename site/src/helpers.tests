@@ -51,6 +51,12 @@ pub fn set_first_limit(tab: BrowserTab, amount: Str) {
   tab.click("Save limit")
 }
 
+pub fn set_currency(tab: BrowserTab, code: Str) {
+  tab.click("Change limit")
+  tab.type("Currency", code)
+  tab.click("Save limit")
+}
+
 // Goes to Spending, and stays there.
 pub fn set_tax_rate(tab: BrowserTab, rate: Str) {
   tab.click("Spending")

@@ -27,6 +27,12 @@ pub live money_left = @record.limit.left(@record.purchases, @today)
 
 pub fn price(amount: Money) -> Text { locale.money(amount, @currency_code) }
 
+// For what packs would cost. Tax can leave hundredths even in yen, which `price` would round away.
+pub fn quote(amount: Money) -> Text {
+  if @record.tax_rate == 0 or amount.units % 100 == 0 { return price(amount) }
+  locale.money(amount, @currency_code, decimals: 2)
+}
+
 fn local_today() -> time.Date { locale.local_date(Clock.now()) else time.date(Clock.now()) }
 
 // Call this before dating anything, since the day may have changed since the task below last ran.

@@ -65,11 +65,11 @@ view Planner(pool: Pool) {
         </label>
       </div>
       <label>
-        "Spend up to {store.price(@willing)}"
+        "Spend up to {store.quote(@willing)}"
         <input
           type="range"
           aria-label="Spend up to"
-          aria-valuetext={store.price(@willing)}
+          aria-valuetext={store.quote(@willing)}
           min="0"
           max={@dearest}
           disabled={@dearest == 0}

@@ -1,6 +1,7 @@
 import test_tabs { BrowserTab, css, open_tab }
 import ../helpers {
-  log_purchase, open_record, open_sample, restore_backup, set_first_limit, set_tax_rate,
+  log_purchase, open_record, open_sample, restore_backup, set_currency, set_first_limit,
+  set_tax_rate,
 }
 import ../rules/helpers as logs { record_of }
 import ../rules/money { Money, Pack }
@@ -468,4 +469,19 @@ test "the plan follows each new rate, and a blank one takes the tax off" {
       tab.is_visible("Prices include {rate}% tax.")
     }
   }
+}
+
+test "in yen, a price with tax keeps its hundredths, and one with no tax is as it was" {
+  tab = plan_within(1039, packs: [Pack { draws: 10, price: 160.25 }])
+  set_currency(tab, "JPY")
+  plan_holding(tab, 120)
+  expect_certain_for(tab, "¥962")
+  set_tax_rate(tab, "8.25")
+  plan_holding(tab, 120)
+  expect headline(tab).ends_with("for ¥867.35") and to_buy(tab) == ["5 × 10 draws ¥867.35"]
+  expect worst_case(tab)
+    == ["180 draws, costing ¥1,040.82", "That's ¥1.82 more than your limit has left."]
+  expect slide(tab, "left") == "¥693.88"
+  tab.type("Spend up to", "0")
+  expect tab.is_visible("Spend up to ¥0")
 }

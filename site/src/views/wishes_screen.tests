@@ -1,8 +1,8 @@
 // The first tests are the ticket's cases. Today is March 1, 2027.
 import test_tabs { BrowserTab, css, open_tab, wait }
 import ../helpers {
-  add_wish, log_purchase, open_record, open_sample, restore_backup, set_draws, set_tax_rate,
-  wish_column,
+  add_wish, log_purchase, open_record, open_sample, restore_backup, set_currency, set_draws,
+  set_tax_rate, wish_column,
 }
 import ../rules/budget { Limit }
 import ../rules/helpers as logs { day, record_of, rising }
@@ -326,4 +326,14 @@ test "each month's packs fit its limit with their tax" {
     "April 2027 | 5 × 1 draw, 3 × 10 draws | 35 | $59.57",
     "Total: $88.83",
   ]
+}
+
+test "in won, a price with tax keeps its hundredths" {
+  tab = open_list([a], [(1, 1, "03-10")], in_hand: 120, limit: Limit { amount: 5000 })
+  set_currency(tab, "KRW")
+  set_tax_rate(tab, "8.25")
+  tab.click("Wishes")
+  expect headline(tab) == "100% chance of getting A, for ₩97.44"
+  expect to_buy(tab) == ["March 2027 | 6 × 10 draws | 60 | ₩97.44", "Total: ₩97.44"]
+  expect worst_case(tab) == "180 draws, costing ₩97.44"
 }
