@@ -87,7 +87,7 @@ pub view Purchases(plan: WishPlan) {
   </section>
 }
 
-data Row { period: Text, packs: Text, draws: Int, price: Text }
+data Row { period: Text, packs: Text, draws: Text, price: Text }
 Row is fields.Fields
 
 fn row_for(outlay: Outlay) -> Row {
@@ -104,7 +104,7 @@ fn row_for(outlay: Outlay) -> Row {
     } else {
       counted(outlay.basket).map((pack, count) => "{count} × {words.draws(pack.draws)}").join(", ")
     },
-    draws: draws_in(outlay.basket),
+    draws: draws_in(outlay.basket).with_commas(),
     price: store.quote(price_of(outlay.basket)),
   }
 }

@@ -337,3 +337,10 @@ test "in won, a price with tax keeps its hundredths" {
   expect to_buy(tab) == ["March 2027 | 6 × 10 draws | 60 | ₩97.44", "Total: ₩97.44"]
   expect worst_case(tab) == "180 draws, costing ₩97.44"
 }
+
+test "a period's draws are written with commas" {
+  tab = open_list([a, b], [(1, 7, "03-10")], limit: Limit { amount: 5000 })
+  set_tax_rate(tab, "8.25")
+  tab.click("Wishes")
+  expect to_buy(tab) == ["March 2027 | 126 × 10 draws | 1,260 | $2,046.24", "Total: $2,046.24"]
+}
