@@ -78,5 +78,7 @@ fn start_over() {
 fn contents(record: Record) -> Text {
   pools = record.pools.size.with_noun("pool", "pools")
   batches = record.batches.size.with_noun("batch", "batches")
-  "{pools}, {batches} and {record.purchases.size.with_noun("purchase", "purchases")}"
+  purchases = record.purchases.size.with_noun("purchase", "purchases")
+  if record.wishes.is_empty() { return "{pools}, {batches} and {purchases}" }
+  "{pools}, {batches}, {purchases} and {record.wishes.size.with_noun("wish", "wishes")}"
 }

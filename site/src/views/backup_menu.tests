@@ -1,6 +1,8 @@
 import json
 import test_tabs { css, open_tab }
-import ../helpers { card, open_sample }
+import ../helpers { add_wish, card, open_record, open_sample }
+import ../rules/helpers as logs { record_of, rising }
+import ../rules/pool { Pool }
 
 with test_tabs
 
@@ -15,7 +17,8 @@ test "a backup brings the whole record to another browser" {
   phone.add_file("backup.json", "application/json", backup.body)
   phone.click("Backup")
   phone.type(css("input[type=file]"), "backup.json")
-  expect phone.has_text(css("dialog"), "It has 4 pools, 15 batches and 7 purchases.")
+  expect phone.has_text(css("dialog"), "It has 4 pools, 15 batches, 7 purchases and 2 wishes.")
+  expect phone.has_text(css("dialog"), "It will replace your 0 pools, 0 batches and 0 purchases.")
   phone.click("Restore")
   expect card(phone, "Ember Waltz")[0] == "59" and phone.is_visible("$45.01 left")
 }
@@ -41,6 +44,20 @@ test "erasing asks first, and can be undone" {
   expect tab.count(css(".pool")) == 0
   tab.click("Undo")
   expect tab.count(css(".pool")) == 3
+}
+
+test "the question counts wishes, if there are any" {
+  tab = open_record(record_of(["A", "B"].map(name => Pool { id: 0, name, rules: rising }), []))
+  tab.click("Wishes")
+  add_wish(tab, "A", "2027-03-10", copies: 7)
+  tab.click("Backup")
+  tab.click("Erase everything")
+  expect tab.has_text(css("dialog"), "That's 2 pools, 0 batches, 0 purchases and 1 wish.")
+  tab.click("Cancel")
+  tab.click("Delete the wish in A")
+  tab.click("Backup")
+  tab.click("Erase everything")
+  expect tab.has_text(css("dialog"), "That's 2 pools, 0 batches and 0 purchases.")
 }
 
 test "a backup of a record that can't be read has that record's text" {
