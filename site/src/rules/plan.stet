@@ -8,7 +8,7 @@ import ./pool { Pool }
 import ./shop {
   Prices, cents_in, draws_in, more_draws_never_cost_less, no_basket_is_cheaper, price_of,
 }
-import ./tax { TaxRate, TaxedPack, at_checkout }
+import ./tax { TaxRate, TaxedPack, at_checkout, with_tax }
 import ./words
 import ./worst_case { Copies, can_happen, copies_in, has_room_for, worst_case_draws }
 
@@ -291,6 +291,25 @@ pub proof fn no_plan_exceeds_the_limit(
   spec spent = limit.spent(purchases, today).units
   claim plan.basket.is_empty()
     or (limit.amount is some(most) and spent + cents_in(plan.basket) <= most.units)
+}
+
+// There's no surprise at the checkout: a plan's price is the sum of what the store charges for each
+// pack, and each is one that she listed.
+pub proof fn a_plan_costs_what_the_store_charges(
+  outlook: Outlook,
+  pool: Pool,
+  counters: Counters,
+  tax_rate: TaxRate,
+  willing: Amount,
+) {
+  require outlook.is_for(pool, counters, outlook.wish, tax_rate)
+  claim if outlook.plan(willing) returns plan and plan.cost() returns quoted {
+    quoted.units == plan.basket.sum(bought => bought.price.units) and every bought in plan.basket {
+      any listed in pool.packs {
+        bought.draws == listed.draws and bought.price == with_tax(listed.price, tax_rate)
+      }
+    }
+  }
 }
 
 // If she's told that a plan is certain, no luck can leave her short after the draws that it quotes.
