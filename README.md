@@ -37,7 +37,8 @@ featured guarantee after some other prizes, and a gift every so many draws.
 ## How tax is added
 
 One sales tax rate covers all pools. It's a percentage from 0 to 30, with up to three decimals, and
-blank means 0. It's part of the record. New records, older ones and the sample have 0.
+blank means 0. Its decimal mark can be a point or a comma. It's part of the record, and new records,
+older ones and the sample have 0.
 
 - Every price that Plan and Wishes quote for packs includes the tax, and with a rate above 0 they
   say so. Those are the prices that have to fit her limit, and by which the cheapest packs are
@@ -141,17 +142,18 @@ rules: page tests read that back.
 **A change to the record does what was asked, and nothing else.**
 - Proved: saving a pool, a batch, a purchase or a wish adds it under a new id, or replaces the one
   with its id. Deleting one removes just that, and with a pool its batches and its wish. Saving the
-  limit sets just that and the currency, and saving her free draws just those. Everything else stays
-  as it was.
-- Proved: a correction, a new limit, new free draws or a pool's deletion is told which version she
-  saw, and takes away no other. A batch, a purchase or a wish is deleted by its id alone, as that has
-  no form or question.
+  limit sets just that and the currency, saving her free draws just those, and saving the tax rate
+  just that. Everything else stays as it was.
+- Proved: a correction, a new limit or tax rate, new free draws or a pool's deletion is told which
+  version she saw, and takes away no other. A batch, a purchase or a wish is deleted by its id alone,
+  as that has no form or question.
 - Proved: a change is refused just when that version has changed, when what it corrects has gone,
   or when it would leave a batch without its pool, or a pool without the earlier one that it
   carries from. For a wish, the other reasons are that it would be a sixth, its pool isn't open or
   has another, or its day isn't from today to 365 days on. A refusal changes nothing.
 - Checked at run time: a record from storage or a backup has its ids in order and not impossibly
-  high, every pool that it refers to, and five wishes at most, each in a pool of its own.
+  high, every pool that it refers to, a tax rate from 0 to 30, and five wishes at most, each in a
+  pool of its own.
 - Only tested: that each form passes on the version that it showed, that a backup keeps everything,
   Undo, and two tabs at once.
 
@@ -198,6 +200,16 @@ same.**
   it can't then fall short.
 - Proved: the price for a number of draws is the lowest that any choice of packs has. The worst
   case has that price for the draws that she lacks, unless there are no packs, or over 50,000 to buy.
+
+**A quoted price is what the store will charge for those packs. Changing the rate changes nothing
+that she typed.**
+- Proved: a pack's price with tax is the nearest hundredth to the exact amount, halves up. It's never
+  below the listed price, and at a rate of 0 it's just that.
+- Proved: Plan's packs, slider and worst case, and each period's packs and the total in Wishes, are
+  priced pack by pack at the record's rate. Every price in the proofs above and below includes tax.
+- Proved: saving a rate leaves every pool and purchase as it was.
+- Only tested: reading a typed rate, the cost of the worst case in Wishes, how each price is written,
+  that the pool form keeps listed prices, and that the figures at a rate of 0 are as they were.
 
 **No plan exceeds her spending limit, or has her pay for a chance under 0.1%.**
 - Proved: a plan buys nothing, or else she has set a limit, and its price plus this period's
@@ -265,6 +277,7 @@ chance under 0.1%.**
   has its text as it is, until she saves something else.
 - One limit covers all pools, for the calendar month, the year or all time. Changing the currency
   converts nothing.
+- The sample isn't offered once she has a tax rate above 0, since it would replace that.
 - Until she saves a limit, no purchase is over it, and plans have nothing to spend. Plan's worst
   case then says "No limit is set."
 - Once she has lowered the slider, it takes the dearest stop within that price, even if her wish or
