@@ -344,3 +344,9 @@ test "a period's draws are written with commas" {
   tab.click("Wishes")
   expect to_buy(tab) == ["March 2027 | 126 × 10 draws | 1,260 | $2,046.24", "Total: $2,046.24"]
 }
+
+test "so are its packs, if each is a single draw" {
+  singles = Pool { ..a, packs: [Pack { draws: 1, price: 2 }] }
+  tab = open_list([singles], [(1, 7, "03-10")], limit: Limit { amount: 5000 })
+  expect to_buy(tab)[0] == "March 2027 | 1,260 × 1 draw | 1,260 | $2,520.00"
+}
