@@ -123,15 +123,20 @@ verdict and its band are read in the same way. It and the second check are never
 
 ## The rules that it keeps
 
-The rules are in site/src/rules/, which has no views or vars. The proofs are about calls that
-return, so they don't rule out a panic. No proof covers what's drawn, or what a screen hands to the
-rules: page tests read that back.
+The proofs are about the calculations in site/src/rules/. They have these gaps:
+
+- What a screen passes to a calculation, and how it shows the answer, is only tested. That includes
+  today's date, the chosen pool, how amounts are rounded for display, and the reason that's given
+  for buying nothing.
+- They don't rule out a calculation stopping with an error.
+- Those on a wish list's plan apply when it's worked out. Which lists are too large is only tested.
+
+REVIEWS.md lists the known bugs.
 
 **Counters reset and carry exactly as the entered rules say.**
 - Proved: every logged draw is played once, by date and then in the order logged. After any log,
-  each pool's counters are what rules/counting.stet defines: the head start of the pool where each
-  began, moved by every draw in a pool that shares it, and by no other. Each draw has the odds and
-  the gift that its counters gave.
+  a counter is the head start of the pool where it began, moved by every draw in a pool that shares
+  it, and by no other. Each draw has the odds and the gift that its counters gave.
 - Proved: a batch's preview plays its draws by those rules, after just the batches that come before
   it, and without its own earlier version.
 - Proved: a new batch starts with a date that puts it after every logged one, even if the device's
@@ -144,55 +149,54 @@ rules: page tests read that back.
   with its id. Deleting one removes just that, and with a pool its batches and its wish. Saving the
   limit sets just that and the currency, saving her free draws just those, and saving the tax rate
   just that. Everything else stays as it was.
-- Proved: a correction, a new limit or tax rate, new free draws or a pool's deletion is told which
-  version she saw, and takes away no other. A batch, a purchase or a wish is deleted by its id alone,
-  as that has no form or question.
-- Proved: a change is refused just when that version has changed, when what it corrects has gone,
-  or when it would leave a batch without its pool, or a pool without the earlier one that it
-  carries from. For a wish, the other reasons are that it would be a sixth, its pool isn't open or
-  has another, or its day isn't from today to 365 days on. A refusal changes nothing.
+- Proved: a save is refused if what it would replace differs from what she saw. So is deleting a
+  pool that differs. Deleting a batch, a purchase or a wish has no such check, so a pool takes with
+  it even a batch that another tab has just logged.
+- Proved: beyond a form's checks on what's typed, a change is refused just when it's out of date in
+  that way, when what it corrects has gone, or when it would leave a batch without its pool, or a
+  pool without the earlier one that it carries from. A wish is also refused if it would be a sixth,
+  its pool isn't open or has another, or its day isn't from today to 365 days on. A refusal changes
+  nothing.
 - Checked at run time: a record from storage or a backup has its ids in order and not impossibly
   high, every pool that it refers to, a tax rate from 0 to 30, and five wishes at most, each in a
   pool of its own.
-- Only tested: that each form passes on the version that it showed, that a backup keeps everything,
-  Undo, and two tabs at once.
+- Only tested: that each form remembers what it showed, saving to the browser, backups, restoring,
+  erasing, Undo, and two tabs at once. Erasing can leave a damaged or older record in the browser.
 
 **Guaranteed prizes never count as good luck.**
 - Proved: her wins are just the prizes that she drew in the pools being judged, and could have
   missed. "Getting the featured one" counts just those that could also have been another prize.
-  Wherever a guaranteed draw falls in the log, the lists of chances behind that and the note are the
-  same as without it. Every other result is listed at the chance that it had. Gifts aren't in those
-  lists.
-- Proved: in the tables that fair players draw from, each chance is the pool's own, and a prize is a
-  win just when it's in a pool being judged and could have missed.
-- Only tested: adding up their wins from those tables, that gifts change no figure, and that a
-  guaranteed prize never raises an exact rank.
+  That check, and the note on early or late prizes, leave out guaranteed draws and gifts. They take
+  every other result at the chance that it had.
+- Proved: fair players draw at each pool's own odds. For them too, a prize is a win just when it's in
+  a pool being judged and could have missed.
+- Only tested: adding up their wins, that gifts change no figure, and that a guaranteed prize never
+  raises an exact rank.
 
 **With the same draws from the same start, more wins never rank lower, and the prediction is the
 same.**
-- Proved: the pools, the draws and the earlier history that fair players are given don't depend on
-  her results, from the first draw that's judged. So nor does the prediction. Her rank is read from
-  their wins, as above.
-- Proved: they start from the counters that she had just before that draw, each capped at its
-  table's highest value. Within a table, they share counters just as her pools do.
-- Only tested: which pools go in which table, and that the caps change no chance. So are the values
-  of the prediction, the rank and the verdict, and that more wins never rank lower. They're compared
-  with the whole tree of outcomes for short logs, between players who make the same draws, with
-  worked answers, and on simulated fair and unfair games. Estimates are compared with exact figures.
+- Proved: from the first draw that's judged, her results change neither what fair players are asked
+  to draw nor the prediction. Her rank is the share of them with fewer wins, plus half of the ties.
+- Proved: they start from the counters that she had just before that draw, each up to a cap. Pools
+  that are worked out together share counters just as hers do.
+- Only tested: that more wins never rank lower, and the values of the prediction, the rank and the
+  verdict. So are which pools are worked out together, and that the caps change no chance. The tests
+  use every possible outcome of short logs, players who make the same draws, worked answers, and
+  simulated fair and unfair games. Estimates are compared with exact figures.
 
 **Past misses improve the quoted odds only where the rules say so.**
-- Proved: the next draw's chance is the base chance, except on the ramp or at the guarantee, where
-  it's just what the rules give. With neither, her misses change no chance in a forecast. Nor do her
+- Proved: the next draw's chance is the base chance, except where the odds rise or at the guarantee,
+  where it's just what the rules give. With neither, her misses change no chance on Plan. Nor do her
   other prizes, without a featured guarantee.
-- Proved: a plan's chances and worst case are worked out from that pool's rules and counters, in
-  the history that it's handed.
-- Proved: a plan's chance is written as 100% just when it's marked as guaranteed. Otherwise a chance
-  from 0 to 1 is rounded down to a tenth of a point, and is 99.9% at most. One that's within two
-  parts in a trillion of the next tenth may count as that tenth, to allow for a float's error.
-- Only tested: the forecast's chances themselves, against the whole tree of outcomes for short runs
-  and a plain model for long ones, and that the chart marks only the worst case as guaranteed.
+- Proved: Plan's chances and worst case are worked out from that pool's rules and counters.
+- Proved: a chance is written as 100% just when it's marked as guaranteed. Any other is rounded down
+  to a tenth of a point, and is 99.9% at most. One that's within two parts in a trillion of the next
+  tenth may count as that tenth, to allow for rounding in the arithmetic.
+- Only tested: Plan's chances themselves, against every possible outcome of short runs and a plain
+  model for long ones, and that the chart marks only the worst case as guaranteed. What her misses
+  do to the chances in Wishes is only tested too.
 
-**The worst case is exact.**
+**The worst case for one pool is exact.** For a wish list, it's only tested.
 - Proved: if the game keeps its rules, she has her copies by the worst case, counting gifts. With
   one draw fewer she can fall short, and where there's no worst case she always can. "Prize drawn
   within" ends at the first draw whose chance is 100%.
@@ -206,10 +210,11 @@ that she typed.**
 - Proved: a pack's price with tax is the nearest hundredth to the exact amount, halves up. It's never
   below the listed price, and at a rate of 0 it's just that.
 - Proved: Plan's packs, slider and worst case, and each period's packs and the total in Wishes, are
-  priced pack by pack at the record's rate. Every price in the proofs above and below includes tax.
+  priced pack by pack at the record's rate. In all these proofs, a pack's price includes tax.
 - Proved: saving a rate leaves every pool and purchase as it was.
-- Only tested: reading a typed rate, the cost of the worst case in Wishes, how each price is written,
-  that the pool form keeps listed prices, and that the figures at a rate of 0 are as they were.
+- Only tested: reading a typed rate, the cost of the worst case in Wishes, grouping packs into lines
+  such as "6 × 10 draws", that the pool form keeps listed prices, and that the figures at a rate of 0
+  are as they were.
 
 **No plan exceeds her spending limit, or has her pay for a chance under 0.1%.**
 - Proved: a plan buys nothing, or else she has set a limit, and its price plus this period's
@@ -218,37 +223,33 @@ that she typed.**
 - Proved: a plan lists packs only if its chance with them, counting draws in hand, is shown as 0.1%
   or more. It has the most draws that any packs within its budget give, as far as a plan looks,
   unless even those fall short of 0.1%. Then it buys nothing.
-- Proved: a plan is named as turned down just when the most that her whole limit buys falls short,
-  and it has those draws, their lowest price and their chance.
+- Proved: when the most that her limit buys falls short of 0.1%, the figures that explain why it buys
+  nothing are those draws, their lowest price and their chance.
 - Proved: the slider's stops are zero and the price of each plan that lists packs within her limit,
   in rising order. The plan at a stop costs just that price.
-- Only tested: that the screen hands the plan today's date, the right pool, the current history and
-  the slider's stop, and which reason it gives for buying nothing.
 
 **Among wishes, no draw or money is counted twice. No period goes over her limit, or pays for a
-chance under 0.1%.**
-- Proved: the list is in its order of play, and says "Got it" and "Ended" just as above, in the
-  history that it's handed. Only open wishes are played, and each has a chance that's shown as 0.1%
-  or more.
+wish whose chance is under 0.1%.**
+- Proved: the list is in its order of play, and says "Got it" and "Ended" just as above. Only open
+  wishes are played, and each has a chance that's shown as 0.1% or more. The chance of getting them
+  all can be less.
 - Proved: there's one purchase for each period from the present one to the last played wish's, and
   no other. It's nothing, or else she has set a limit, and its price plus the purchases that count in
   that period is within it. The total is their sum.
-- Proved: a period buys only packs of the first open wish's pool. It gets the draws that it's asked
-  for, or else the most that it can afford, at their lowest price.
-- Only tested: how many draws a period is asked for, which wishes are out of reach, the chances, and
-  that they count just her free draws and the listed packs, once each. So are the worst case and its
-  cost. All are compared with a plain model that follows every player and tries every purchase, on
-  short lists of small pools, and with the ticket's cases.
+- Proved: a period buys only packs of the first open wish's pool. It gets the draws that the plan
+  wants from it, or else the most that it can afford, at their lowest price.
+- Only tested: that no draw is counted twice, so that the chances rest on just her free draws and the
+  listed packs. So are the chances themselves, how many draws each period should buy, which wishes
+  are out of reach, and the worst case and its cost. All are compared with a plain model that follows
+  every player and tries every purchase, on short lists of small pools, and with worked cases.
 
 **A wish shows 100% just when no luck, in it or before it, can leave her short.**
-- Proved: it's written as 100% just when it's marked as guaranteed.
-- Only tested: that it's marked just when no outcome leaves her short, against the same model, and
-  even where that outcome is too rare for a float.
+- Only tested, against the same model, and even where the bad luck is too rare to show as a number.
+  What's proved is just that rounding never turns a chance into 100%.
 
 **Adding a later wish never changes an earlier one's chance.**
 - Proved: with one more open wish at the end of the list, the earlier ones are played or out of reach
-  as before, with the very same chances, with purchases and without. That's if neither list is too
-  large.
+  as before, with the very same chances, with purchases and without.
 
 **A purchase that takes her over a limit that she set, even zero, is pointed out.**
 - Proved: a new or corrected purchase gets a warning just when a limit is set, the purchase counts
