@@ -65,3 +65,67 @@ time, had ¥653.60 left, and is ¥0.40 over. Spending just what's shown as left 
   that give each range weren't shown. The tax rate does give its range.
 - **A tax rate of "1,000" is saved as 1%,** even in an English browser. "8.25%" is refused, and so is
   a full-width "１０", though an amount can be typed in those digits.
+
+## 9 January 2027, second review, at b2a9c20
+
+Two more bugs, both seen in Chromium, in the release build. No code has changed since the review
+above, so its three still stand. I found no wrong chance or price, and didn't repeat its models.
+
+### What was tried
+
+- Phone sizes with emulated touch, a short laptop window, and quick presses on one button.
+- Undo after many changes, and after another tab saved. Deleting a pool that another tab had just
+  logged in takes that batch too, as README.md says, and Undo brings it back.
+- Sorting, searching and filtering the tables, the slider by keyboard, odd addresses, names that
+  look alike, two-digit years, 31 February, and chances with three decimals in seven languages.
+- A downloaded backup with odd text in a note, restored as it was, reformatted, with a byte order
+  mark, doubled and nested. Storage that's blocked, and a clock that's a year ahead.
+- 20,000 batches of one draw, where no screen took a second. A guarantee of 1,000 and very slow
+  ramps, where Plan took up to 1.5 s for each key typed. 40 visits each to Wishes and Luck.
+
+### Bugs, worst first
+
+**1. The erase question promises an Undo that may not be there, and then her record is lost.** It
+says "You can undo this until you close or reload the page." So Undo should bring the record back
+for that long, or she should be told otherwise before she agrees. README.md gives no limit on Undo.
+
+- Open the sample, press "+1 miss", and choose Backup, Erase everything, and Erase. Add a pool, and
+  press "+1 miss" 49 times. Now press Undo until it's disabled. The record is empty, and the 4 pools,
+  15 batches, 7 purchases and 2 wishes are nowhere in storage. With 48 presses, they all come back.
+- One change is enough if it's made in another tab. Erase as above, and log a purchase in a second
+  tab. The first tab, which was never closed or reloaded, has Undo disabled and says nothing. Undo in
+  the second tab goes back only to the empty record.
+
+**2. The "Logged" notices cover "+1 miss" and "+10 misses", so presses are lost and the counter
+comes out short.** Use a 390 × 664 touch screen, with one new pool of "Rising odds, then a 50/50",
+and don't scroll. Tap the middle of "+10 misses" six times, a second apart, to log 60 misses. The
+counter should be 60. It's 20: after two taps the notices lie over the button, and take the other
+four, while the one under her finger reads "Logged 10 misses."
+
+- "+1 miss" does the same, there and at 375 × 667 and 360 × 640. Taps two seconds apart all count.
+- It happens with a mouse too. Open the sample in a 1366 × 625 window. Six clicks on Harbor Idols'
+  "+10 misses", a second apart, log two batches.
+
+### For the owner to decide
+
+Today is 1 March 2027, and pools have "Rising odds, then a 50/50", with packs of 1 draw for $2 and
+10 for $15. The first four follow README.md's rules.
+
+- **Wishes can price a guarantee with the packs of a wish that it doesn't play.** Give A just one
+  pack, of 10 for $5, and set a limit of $100. Wish for 7 copies of A by 10 March, and 1 of B by 20
+  March. A is "Out of reach", and B is "100%" for $90.00, from A's packs, as a line lower down says.
+  Plan gives B 19.1% for $100.00, and a worst case of $270.00. If the pools are in different games,
+  the 100% is false.
+- **Wishes can list dearer packs than her limit calls for.** With $29 a month, 60 draws in hand and
+  one wish by 28 February 2028, it lists $205.00, with 50 single draws. One pack of 10 a month is the
+  same guarantee for $180.00.
+- **One batch logged while the clock is ahead dates all later ones.** Press "+10 misses" with the
+  clock a year ahead, put it right, and press it again. Both batches are dated 29 February 2028, with
+  no warning. A prize that she then logs with the true date is played before them, so the counter
+  stays at 20 when it should be 0.
+- **A forgotten batch can't be put in its place within a day.** Log 20 misses, and then a batch ending
+  in a prize that came before them that day. The counter is 0, where her game has 20. She has to
+  give it a false date, or enter the later batches again.
+- **"Add a pack" wipes an entry that isn't valid.** A price typed as "$14.99" vanishes with no
+  message, though Save then asks for it. A guarantee of 1200 vanishes with a notice that "This page
+  has changed", and the pool then saves with no guarantee.
