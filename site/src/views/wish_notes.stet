@@ -102,7 +102,9 @@ fn row_for(outlay: Outlay) -> Row {
     } else if outlay.basket.is_empty() {
       "Nothing. No pack fits what your limit has left."
     } else {
-      counted(outlay.basket).map((pack, count) => "{count.with_commas()} × {words.draws(pack.draws)}").join(", ")
+      counted(outlay.basket)
+        .map((pack, count) => "{count.with_commas()} × {words.draws(pack.draws)}")
+        .join(", ")
     },
     draws: draws_in(outlay.basket).with_commas(),
     price: store.quote(price_of(outlay.basket)),
