@@ -30,6 +30,13 @@ pub fn open_record(record: Record) -> BrowserTab {
   tab
 }
 
+// Adds a first pool, which has "Rising odds, then a 50/50".
+pub fn add_pool(tab: BrowserTab, name: Str) {
+  tab.click("Describe your first pool")
+  tab.type("Name", name)
+  tab.click("Save pool")
+}
+
 // The misses on a pool's card, and then the figures beside them.
 pub fn card(tab: BrowserTab, name: Str) -> List<Text> {
   tab.texts(css("article[aria-label='{name}'] :is(.misses, dd)"))
