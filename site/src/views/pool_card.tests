@@ -59,3 +59,50 @@ test "six clicks in a short window all count, and Undo takes back one" {
   tab.click("Undo")
   expect card(tab, "Harbor Idols")[0] == "73"
 }
+
+type Overlay = logged | refusal | failed_save
+
+fn bring_up(tab: BrowserTab, overlay: Overlay) {
+  match overlay {
+    :logged => for _ in 0..3 { tab.press_in("+1 miss in Harbor Idols", "enter") }
+    :refusal => {
+      tab.click("More for Moonlit Vanguard")
+      tab.click("Delete")
+      tab.click("Delete pool")
+    }
+    :failed_save => {
+      tab.set_storage_full(true)
+      tab.press_in("+1 miss in Harbor Idols", "enter")
+    }
+  }
+}
+
+test "wherever she has scrolled, nothing that floats over the page takes a press that logs draws" {
+  set_time_limit(240s)
+  (width, height, pool) = each((360, 640, "Starforged Arms"), (1366, 380, "Harbor Idols"))
+  tab = open_sample()
+  tab.resize(width, height)
+  bring_up(tab, each(Overlay.all))
+
+  // The buttons go from the top bar to the window's foot, or to a phone's bottom bar. A step would
+  // scroll them away from either edge if they came any closer.
+  (bar, links) = (tab.bounding_box(css(".shell > header")), tab.bounding_box(css("nav")))
+  foot = (if links.y > bar.height { links.y } else { F64(height) }) - 20.0
+  buttons = ["+1 miss", "+10 misses", "Log draws"].map(label => "{label} in {pool}")
+  var top = bar.height + 21.0
+  while top + tab.bounding_box(buttons[0]).height < foot {
+    tab.scroll_by(css(".brand"), 0.0, tab.bounding_box(buttons[0]).y - top)
+    for button in buttons {
+      spot = tab.bounding_box(button)
+      expect (spot.y - top).abs() < 1.0
+      for (across, down) in [(0.15, 0.9), (0.5, 0.5), (0.85, 0.1)] {
+        tab.point_at(button, spot.width * across, spot.height * down)
+        expect tab.bounding_box(button) == spot
+      }
+    }
+
+    top += 30.0
+  }
+
+  expect tab.is_visible(css(".toast, #notices"))
+}
