@@ -144,6 +144,13 @@ REVIEWS.md lists the known bugs.
 - Only tested: that saving a batch then does what its preview showed, that the form turns what's
   typed into those rules, and that the clock is read as draws or a purchase are logged.
 
+**Each press of a button that logs misses logs them, just once.**
+- Presses go through notices and tooltips to whatever is under them. Of the notices that something
+  was done, only the newest shows. That of a failed save stays, over the top bar, until dismissed.
+- If one of the misses had to be a prize, the press opens the batch's form instead.
+- Only tested, in Chromium: repeated taps and clicks, and each kind of notice with the buttons at
+  each height in the window. Tooltips were only tried by hand.
+
 **A change to the record does what was asked, and nothing else.**
 - Proved: saving a pool, a batch, a purchase or a wish adds it under a new id, or replaces the one
   with its id. Deleting one removes just that, and with a pool its batches and its wish. Saving the

@@ -25,6 +25,20 @@ body { font-variant-numeric: tabular-nums; }
   .shell > header nav svg { display: none; }
 }
 
+/* Whatever floats over the page may lie on a button that logs draws, so presses go through it. */
+.toasts, .toasts *, .tip, #notices, #notices p { pointer-events: none; }
+
+/* A toast goes by itself. Its × can't be pressed, so it shows only for the keyboard. */
+.toast-dismiss:not(:focus) { opacity: 0; }
+
+/* A pile of these would hide the buttons on a phone. The newest comes first. */
+.toast[data-kind=success] ~ .toast[data-kind=success] { display: none; }
+
+/* The notice of a failed save stays until it's dismissed, so its button goes over the top bar. */
+#notices { inset-block: 0 auto; margin-block: 0; }
+#notices p { align-items: start; }
+#notices button { pointer-events: auto; }
+
 /* For a table's cell whose words mustn't be cut off. */
 .wrapped { white-space: normal; overflow-wrap: anywhere; }
 

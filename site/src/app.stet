@@ -66,7 +66,7 @@ pub view Layout(children: view()) {
     <MoneyDialogs/>
     <dialog.ConfirmDialog/>
     <toasts.ToastList/>
-    <tooltips.Tooltips/>
+    <tooltips.Tooltips popup_class="tip"/>
   </div>
 }
 
