@@ -1,6 +1,6 @@
 import json
-import test_tabs { css, open_tab }
-import ../helpers { add_wish, card, open_record, open_sample }
+import test_tabs { BrowserTab, css, open_tab }
+import ../helpers { add_wish, card, log_purchase, open_record, open_sample, restore_backup }
 import ../rules/helpers as logs { record_of, rising }
 import ../rules/pool { Pool }
 
@@ -94,4 +94,103 @@ test "a tab that had the record before it was damaged backs up that version" {
   tab.click("Backup")
   tab.click("Download a backup")
   expect tab.downloads()[0].body.utf8() == saved
+}
+
+fn ask_to_erase(tab: BrowserTab) {
+  tab.click("Backup")
+  tab.click("Erase everything")
+}
+
+fn erase_everything(tab: BrowserTab) {
+  ask_to_erase(tab)
+  tab.click("Erase")
+}
+
+fn new_backup(tab: BrowserTab) -> Text {
+  tab.click("Backup")
+  tab.click("Download a backup")
+  tab.downloads().last()?.text() else panic("it was downloaded")
+}
+
+// Every text in the browser's storage.
+fn all_stored(tab: BrowserTab) -> List<Text> {
+  areas: List<test_tabs.TabStorageArea> = [:local, :session, :device, :tab, :unsent]
+  areas.flat_map(area => tab.stored_keys(area).filter_map(key => tab.stored(area, key)))
+}
+
+fn is_stored(tab: BrowserTab, words: Str) -> Bool { all_stored(tab).any(it => it.contains(words)) }
+
+fn is_warned(tab: BrowserTab) -> Bool { tab.is_visible(css("main > [role=alert]")) }
+
+// Cuts the end off the saved record, and gives what's left.
+fn damage(tab: BrowserTab) -> ignorable Text {
+  saved = tab.stored(:local, "record") else panic("a record is saved")
+  damaged = saved.first_bytes(saved.size - 9)
+  tab.store(:local, "record", damaged)
+  damaged
+}
+
+test "erasing a record that can't be read removes it, and the warning" {
+  tab = open_sample()
+  damaged = damage(tab)
+  tab.reload()
+  ask_to_erase(tab)
+  tab.click("Cancel")
+  expect is_warned(tab) and is_stored(tab, "Ember Waltz") and new_backup(tab) == damaged
+  erase_everything(tab)
+  for _ in 0..2 {
+    expect not is_warned(tab) and not is_stored(tab, "Ember Waltz")
+    expect not new_backup(tab).contains("Ember Waltz")
+    tab.reload()
+  }
+}
+
+test "so it does if she has since logged a purchase, or restored a backup" {
+  tab = open_sample()
+  damage(tab)
+  tab.reload()
+  if each(true, false) {
+    tab.click("Spending")
+    log_purchase(tab, "5")
+  } else {
+    restore_backup(tab, json.encode(record_of([Pool { id: 0, name: "A", rules: rising }], [])))
+  }
+
+  erase_everything(tab)
+  expect not is_stored(tab, "Ember Waltz")
+}
+
+const older_record = """
+  \{"pools":[],"batches":[],"purchases":[\{"id":1,"date":"2027-01-02","amount":4.99,"note":"secret"}],
+  "limit":\{"amount":0.00,"period":"month"},"currency":"usd","is_sample":false,"next_id":2}
+  """
+
+test "erasing an older record leaves no copy, and can be undone and redone" {
+  tab = open_tab("/")
+  tab.store(:local, "record", older_record)
+  tab.reload()
+  erase_everything(tab)
+  expect not is_stored(tab, "secret")
+  if each(true, false) {
+    tab.reload()
+  } else {
+    tab.click("Undo")
+    tab.click("Spending")
+    expect tab.texts(css("tbody td"))[..3] == ["Jan 2, 2027", "secret", "$4.99"]
+    expect is_stored(tab, "secret")
+    tab.click("Redo")
+  }
+
+  expect not is_stored(tab, "secret")
+}
+
+test "a backup takes the place of a damaged record, even if it has just what the page showed" {
+  tab = open_sample()
+  is_reloaded = each(false, true)
+  damage(tab)
+  if is_reloaded { tab.reload() }
+  restore_backup(tab, if is_reloaded { json.encode(Record()) } else { new_backup(tab) })
+  expect not is_warned(tab)
+  tab.reload()
+  expect not is_warned(tab) and tab.count(css(".pool")) == if is_reloaded { 0 } else { 3 }
 }
