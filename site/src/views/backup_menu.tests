@@ -194,3 +194,65 @@ test "a backup takes the place of a damaged record, even if it has just what the
   tab.reload()
   expect not is_warned(tab) and tab.count(css(".pool")) == if is_reloaded { 0 } else { 3 }
 }
+
+type Past =
+  | added_a_pool
+  | restored
+  | erased
+  | undone
+  | redone
+  | reloaded
+  | damaged
+  | older
+  | newer
+  | out_of_room
+
+type Pasts = List<Past> where it.size <= 6
+
+fn live_through(tab: BrowserTab, past: Past, number: Int) {
+  match past {
+    :added_a_pool => {
+      tab.click(css("main a[href='/new-pool']"))
+      tab.type("Name", "Pool {number}")
+      tab.click("Save pool")
+    }
+    :restored => restore_backup(tab, older_record)
+    :erased => erase_everything(tab)
+    :undone => if tab.is_enabled("Undo") { tab.click("Undo") }
+    :redone => if tab.is_enabled("Redo") { tab.click("Redo") }
+    :reloaded => tab.reload()
+    :damaged => tab.store(:local, "record", "secret")
+    :older => tab.store(:local, "record", older_record)
+    :newer => tab.store(:local, "record", `{"next_id": 1, "diary": "secret"}`)
+    :out_of_room => tab.set_storage_full(true)
+  }
+}
+
+fn expect_nothing_of_hers(tab: BrowserTab) {
+  blank = json.encode(Record())
+  expect all_stored(tab).all(text => text == blank)
+  expect new_backup(tab) == blank and not is_warned(tab)
+}
+
+test "whatever came before, erasing leaves nothing of hers, and Undo does as it said" (
+  pasts: Pasts,
+) {
+  set_time_limit(240s)
+  tab = open_tab("/")
+  other = open_tab("/")
+  for number, past in pasts { live_through(tab, past, number) }
+
+  (hers, was_readable) = (new_backup(tab), not is_warned(tab))
+  erase_everything(tab)
+  expect_nothing_of_hers(tab)
+  expect_nothing_of_hers(other)
+  if was_readable {
+    tab.click("Undo")
+    expect new_backup(tab) == hers
+    tab.click("Redo")
+    expect_nothing_of_hers(tab)
+  }
+
+  tab.reload()
+  expect_nothing_of_hers(tab)
+}
