@@ -168,7 +168,14 @@ REVIEWS.md lists the known bugs.
   high, every pool that it refers to, a tax rate from 0 to 30, and five wishes at most, each in a
   pool of its own.
 - Only tested: that each form remembers what it showed, saving to the browser, backups, restoring,
-  erasing, Undo, and two tabs at once. Erasing can leave a damaged or older record in the browser.
+  Undo, and two tabs at once.
+
+**Erasing does what its question says, and leaves nothing of hers in the browser's storage.**
+- It removes a damaged record too, and the copies that are kept when a damaged or older one is saved
+  over. It works when storage is full. Clearing an untouched sample asks nothing, so it leaves those
+  copies.
+- Only tested, after random histories of changes, restores, damage and full storage, with a second
+  tab open.
 
 **Guaranteed prizes never count as good luck.**
 - Proved: her wins are just the prizes that she drew in the pools being judged, and could have

@@ -1,5 +1,5 @@
 // The player's record, which is saved in the browser. Other files read it, and change it only
-// through `change` and `replace_record`, so that every change can be undone.
+// through `change`, `replace_record` and `erase_record`, so that every change can be undone.
 import json
 import locale
 import storage
@@ -85,7 +85,28 @@ pub fn backup_text() -> Text {
 
 pub fn replace_record(replacement: Record) {
   @versions.record(@slot.value)
+
+  // The slot skips saving the value that it already shows, which would leave the unreadable text.
+  if @slot.is_unreadable and replacement == @slot.value { remove_stored(record_key) }
+
   @slot.set(replacement)
+}
+
+// The slot keeps copies of damaged and older text under keys such as "record.unread", and a save
+// that fails leaves the record itself. So this removes all but an empty record.
+pub fn erase_record() {
+  if @slot.is_unreadable { remove_stored(record_key) }
+  replace_record(Record())
+  for key in Storage.keys(:local) {
+    is_ours = key == record_key or key.starts_with("{record_key}.")
+    if is_ours and Storage.get(:local, key) != json.encode(Record()) { remove_stored(key) }
+  }
+}
+
+// Removing takes no room, so it fails only where the page has no storage at all.
+fn remove_stored(key: Str) {
+  _ = Storage.set(:local, key, none)
+  @slot.read_again()
 }
 
 pub fn undo_change() {

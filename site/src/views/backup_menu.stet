@@ -52,7 +52,9 @@ action restore(file: File) {
 
 // It asks first if anything in the sample is her own.
 pub fn clear_sample() {
-  if is_untouched_sample(store.record) { start_over() } else { erase() }
+  if not is_untouched_sample(store.record) { return erase() }
+  store.replace_record(Record())
+  router.push("/")
 }
 
 action erase() {
@@ -66,13 +68,9 @@ action erase() {
     accept: "Erase",
     is_destructive: true,
   ) {
-    start_over()
+    store.erase_record()
+    router.push("/")
   }
-}
-
-fn start_over() {
-  store.replace_record(Record())
-  router.push("/")
 }
 
 fn contents(record: Record) -> Text {

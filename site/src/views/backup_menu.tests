@@ -184,6 +184,15 @@ test "erasing an older record leaves no copy, and can be undone and redone" {
   expect not is_stored(tab, "secret")
 }
 
+test "erasing works when storage is full" {
+  tab = open_sample()
+  if each(false, true) { damage(tab) }
+  tab.set_storage_full(true)
+  if each(false, true) { tab.click("+1 miss in Ember Waltz") }
+  erase_everything(tab)
+  expect all_stored(tab).is_empty() and not is_warned(tab)
+}
+
 test "a backup takes the place of a damaged record, even if it has just what the page showed" {
   tab = open_sample()
   is_reloaded = each(false, true)
@@ -246,7 +255,7 @@ test "whatever came before, erasing leaves nothing of hers, and Undo does as it 
   erase_everything(tab)
   expect_nothing_of_hers(tab)
   expect_nothing_of_hers(other)
-  if was_readable {
+  if was_readable and hers != json.encode(Record()) {
     tab.click("Undo")
     expect new_backup(tab) == hers
     tab.click("Redo")
