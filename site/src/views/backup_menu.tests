@@ -1,6 +1,8 @@
 import json
 import test_tabs { BrowserTab, css, open_tab }
-import ../helpers { add_wish, card, log_purchase, open_record, open_sample, restore_backup }
+import ../helpers {
+  add_pool, add_wish, card, log_purchase, open_record, open_sample, restore_backup,
+}
 import ../rules/helpers as logs { record_of, rising }
 import ../rules/pool { Pool }
 
@@ -264,4 +266,39 @@ test "whatever came before, erasing leaves nothing of hers, and Undo does as it 
 
   tab.reload()
   expect_nothing_of_hers(tab)
+}
+
+fn question(tab: BrowserTab) -> Text { tab.texts(css("dialog p")).join(" ") }
+
+test "the erase question gives Undo's limits, and Undo works up to them" {
+  set_time_limit(120s)
+  tab = open_sample()
+  tab.click("+1 miss in Ember Waltz")
+  hers = new_backup(tab)
+  ask_to_erase(tab)
+  expect question(tab)
+    == "That's 4 pools, 15 batches, 7 purchases and 2 wishes. You can undo this until you close or "
+      + "reload the page, change something in another tab, or make 50 more changes. To be safe, "
+      + "download a backup first."
+  tab.click("Erase")
+  add_pool(tab, "A")
+  for _ in 0..48 { tab.click("+1 miss in A") }
+  for _ in 0..50 { tab.click("Undo") }
+
+  expect new_backup(tab) == hers
+}
+
+const no_way_back = "Your saved record couldn't be read, and Undo won't bring it back. To keep it, download a backup first."
+
+test "if the record can't be read, neither question counts it or promises Undo" {
+  tab = open_sample()
+  tab.add_file("backup.json", "application/json", new_backup(tab))
+  damage(tab)
+  if each(true, false) { tab.reload() }
+  ask_to_erase(tab)
+  expect question(tab) == no_way_back
+  tab.click("Cancel")
+  tab.click("Backup")
+  tab.type(css("input[type=file]"), "backup.json")
+  expect question(tab) == "It has 4 pools, 14 batches, 7 purchases and 2 wishes. {no_way_back}"
 }
