@@ -1,5 +1,5 @@
 import json
-import test_tabs { BrowserTab, css, open_tab }
+import test_tabs { BrowserTab, css, open_tab, wait }
 import ../helpers {
   add_pool, add_wish, card, log_purchase, open_record, open_sample, restore_backup,
 }
@@ -254,7 +254,9 @@ test "whatever came before, erasing leaves nothing of hers, and Undo does as it 
   for number, past in pasts { live_through(tab, past, number) }
 
   (hers, was_readable) = (new_backup(tab), not is_warned(tab))
-  erase_everything(tab)
+  ask_to_erase(tab)
+  expect question(tab).contains("You can undo this") == was_readable
+  tab.click("Erase")
   expect_nothing_of_hers(tab)
   expect_nothing_of_hers(other)
   if was_readable and hers != json.encode(Record()) {
@@ -301,4 +303,43 @@ test "if the record can't be read, neither question counts it or promises Undo" 
   tab.click("Backup")
   tab.type(css("input[type=file]"), "backup.json")
   expect question(tab) == "It has 4 pools, 14 batches, 7 purchases and 2 wishes. {no_way_back}"
+}
+
+type Later = nothing | other_screens | other_tab_looks | other_tab_changes | reload | changes
+
+test "Undo brings an erased record back, unless she did something that the question named" {
+  set_time_limit(120s)
+  tab = open_sample()
+  hers = new_backup(tab)
+  ask_to_erase(tab)
+  said = question(tab)
+  tab.click("Erase")
+  var is_warned_of = false
+  match each(Later.all) {
+    :nothing => wait(24h)
+    :other_screens => {
+      tab.click("Plan")
+      tab.back()
+    }
+    :other_tab_looks => open_tab("/plan").reload()
+    :other_tab_changes => {
+      add_pool(open_tab("/"), "A")
+      is_warned_of = said.contains("change something in another tab")
+    }
+    :reload => {
+      tab.reload()
+      is_warned_of = said.contains("reload the page")
+    }
+    :changes => {
+      count = each(49, 50)
+      add_pool(tab, "A")
+      for _ in 1..count { tab.click("+1 miss in A") }
+
+      is_warned_of = said.contains("make {count} more changes")
+    }
+  }
+
+  while tab.is_enabled("Undo") and not is_stored(tab, "Ember Waltz") { tab.click("Undo") }
+
+  expect (new_backup(tab) == hers) != is_warned_of
 }
