@@ -29,7 +29,9 @@ Choose **Explore a sample** to look around, or **Describe your first pool** to b
 - **Luck** says whether your prizes, and how often they were the featured one, fit the stated odds.
 - **Log** lists every batch, to correct or delete. **Spending** has the limit, the sales tax rate
   and the purchases.
-- The top bar has Undo, Redo and backups.
+- The top bar has Undo, Redo and backups. Undo goes back up to 50 changes, and forgets them all when
+  you close or reload the page, or change something in another tab. It doesn't bring back a record
+  that couldn't be read.
 
 A pool can have a base chance, odds that rise from a given draw, a guarantee, a featured share, a
 featured guarantee after some other prizes, and a gift every so many draws.
@@ -174,8 +176,10 @@ REVIEWS.md lists the known bugs.
 - It removes a damaged record too, and the copies that are kept when a damaged or older one is saved
   over. It works when storage is full. Clearing an untouched sample asks nothing, so it leaves those
   copies.
-- Only tested, after random histories of changes, restores, damage and full storage, with a second
-  tab open.
+- The question gives Undo's limits. If the record can't be read, it and the question for restoring
+  say so, in place of a count and any promise of Undo.
+- Only tested: erasing after random histories of changes, restores, damage and full storage, with a
+  second tab open, and Undo on each side of its limits.
 
 **Guaranteed prizes never count as good luck.**
 - Proved: her wins are just the prizes that she drew in the pools being judged, and could have

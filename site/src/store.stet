@@ -11,9 +11,10 @@ import ./rules/record { Record, Refusal }
 import ./rules/wishes { max_days_ahead, max_wishes }
 
 const record_key = "record"
+pub const max_undo_steps = 50
 
 live slot = storage.slot(record_key, Record(), on.outside_change: @versions.clear())
-var versions = undo.History<Record>.new(max_steps: 50)
+var versions = undo.History<Record>.new(max_steps: max_undo_steps)
 
 pub live record = @slot.value
 pub live history = @record.history()

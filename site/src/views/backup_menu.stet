@@ -10,6 +10,8 @@ import ../rules/record { Record, read_backup }
 import ../rules/sample { is_untouched_sample }
 import ../store
 
+const unreadable_warning = "Your saved record couldn't be read, and Undo won't bring it back. To keep it, download a backup first."
+
 pub view BackupMenu() {
   <menus.Popover class="icon ghost" aria-label="Backup" data-tip="Backup" popup_label="Your data">
     view label() { <Icon name={icons.hard_drive_download}/> }
@@ -43,7 +45,13 @@ action restore(file: File) {
     return
   }
 
-  detail = "It has {contents(restored)}. It will replace your {contents(store.record)}."
+  lost = if store.is_unreadable {
+    unreadable_warning
+  } else {
+    "It will replace your {contents(store.record)}."
+  }
+
+  detail = "It has {contents(restored)}. {lost}"
   if await dialog.confirm("Restore this backup?", detail: detail, accept: "Restore") {
     store.replace_record(restored)
     router.push("/")
@@ -61,7 +69,14 @@ action erase() {
   skip if running
 
   menus.close_popover()
-  detail = "That's {contents(store.record)}. You can undo this until you close or reload the page."
+  detail = if store.is_unreadable {
+    unreadable_warning
+  } else {
+    "That's {contents(store.record)}. You can undo this until you close or reload the page, change "
+      + "something in another tab, or make {store.max_undo_steps} more changes. To be safe, "
+      + "download a backup first."
+  }
+
   if await dialog.confirm(
     "Erase everything?",
     detail: detail,
