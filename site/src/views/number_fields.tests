@@ -67,3 +67,136 @@ test "refused entries outlast adding and removing a pack, and can then be put ri
   expect pool.rules.guarantee == 90
   expect pool.packs.map(pack => "{pack.draws} for {pack.price}") == ["10 for 14.99"]
 }
+
+// `below` and `above` are the nearest numbers that are refused.
+data Range { words: Text, below: Text, least: Text, most: Text, above: Text }
+
+fn whole(from: Int, to: Int) -> Range {
+  Range {
+    words: "from {from} to {to}",
+    below: "{from - 1}",
+    least: "{from}",
+    most: "{to}",
+    above: "{to + 1}",
+  }
+}
+
+const chance = Range {
+  words: "above 0, up to 100",
+  below: "0",
+  least: "0.0001",
+  most: "100",
+  above: "100.0001",
+}
+
+const price = Range {
+  words: "above 0, up to 1,000,000,000",
+  below: "0",
+  least: "0.01",
+  most: "1000000000",
+  above: "1000000000.01",
+}
+
+fn number_fields(form: Form) -> List<(Text, Range)> {
+  match form {
+    :pool => [
+      ("Chance on each draw (%)", chance),
+      ("Guaranteed on draw", whole(1, 1000)),
+      ("Odds rise from draw", whole(1, 1000)),
+      ("Rise on each draw (%)", chance),
+      ("Chance that a prize is featured (%)", chance),
+      ("Featured after this many others", whole(1, 5)),
+      ("Given as a gift every (draws)", whole(1, 1000)),
+      ("Misses", whole(0, 9999)),
+      ("Other prizes in a row", whole(0, 9999)),
+      ("Gift points", whole(0, 9999)),
+      ("Draws in pack 1", whole(1, 1000)),
+      ("Price of pack 1", price),
+    ]
+    :batch => [("Draws", whole(1, 300))]
+    :purchase => [("Amount (USD)", price)]
+    :limit => [
+      ("At most", Range { ..price, words: "from 0 to 1,000,000,000", below: "-0.01", least: "0" }),
+    ]
+    :tax => [("Tax rate (%)", Range { ..whole(0, 30), below: "-0.001", above: "30.001" })]
+    :draws => [("Draws in hand", whole(0, 5000)), ("Free draws a week", whole(0, 500))]
+    :plan => [("Draws in hand", whole(0, 5000))]
+  }
+}
+
+test "every number field gives its range for any number outside it, and takes both of its ends" {
+  set_time_limit(120s)
+  form = each(Form.all)
+  is_least = each(true, false)
+  tab = open_form(form)
+  expect tab.count(css("input:is([inputmode], [type=number])")) == number_fields(form).size
+  for (field, range) in number_fields(form) {
+    outside: List<Text> = if is_least {
+      [range.below, "-0.5", "-{"9".repeat(30)}"]
+    } else {
+      [range.above, "{range.most}.001", "9".repeat(30)]
+    }
+
+    for typed in outside {
+      tab.type(field, typed)
+      expect refusal_on_saving(tab, form).contains(range.words) and tab.value(field) == typed
+    }
+
+    tab.type(field, if is_least { range.least } else { range.most })
+  }
+
+  if form != :plan { tab.click(css("form .primary")) }
+  expect tab.count(css("form, .field-error")) == 0
+}
+
+// Whatever else she can do while a pool's form is open.
+type Step =
+  | add_a_pack
+  | remove_the_other_pack
+  | change_the_reset
+  | carry_on
+  | untick
+  | rename
+  | save_in_another_tab
+  | choose_a_pattern
+
+test "a refused entry stays, and stops the save, unless a pattern replaces it" {
+  set_time_limit(120s)
+  (field, is_a_rule) = each(
+    ("Chance on each draw (%)", true),
+    ("Guaranteed on draw", true),
+    ("Given as a gift every (draws)", true),
+    ("Misses", false),
+    ("Gift points", false),
+    ("Price of pack 2", false),
+  )
+
+  tab = open_form(:pool)
+  tab.visit("/new-pool")
+  tab.type("Name", "B")
+  tab.click("Add a pack")
+  tab.type(field, "-7")
+  var label: Text = field
+  for step in Step.all {
+    match step {
+      :add_a_pack => tab.click("Add a pack")
+      :remove_the_other_pack => {
+        tab.click("Remove pack 1")
+        label = field.replace("pack 2", "pack 1")
+      }
+      :change_the_reset => tab.type("Misses reset on", "Only the featured prize")
+      :carry_on => tab.type("Carry on from", "A")
+      :untick => tab.click("Carry over: Other prizes in a row")
+      :rename => tab.type("Name", "C")
+      :save_in_another_tab => open_tab("/").click("+1 miss in A")
+      :choose_a_pattern => tab.click("Flat odds, no guarantee")
+    }
+
+    if step == :choose_a_pattern and is_a_rule {
+      tab.click("Save pool")
+      expect tab.texts(css(".pool h2")) == ["A", "C"]
+    } else {
+      expect tab.value(label) == "-7" and refusal_on_saving(tab, :pool).starts_with("Enter ")
+    }
+  }
+}
