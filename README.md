@@ -181,6 +181,14 @@ REVIEWS.md lists the known bugs.
 - Only tested: erasing after random histories of changes, restores, damage and full storage, with a
   second tab open, and Undo on each side of its limits.
 
+**A number that's refused gets its range, and isn't lost.**
+- A form says why under the field when she saves. The entry stays, and stops the save, until she
+  changes it, removes it, chooses a pattern that replaces it, or leaves. A refused head start stays
+  in sight even if its counter is then carried over.
+- Plan has no form. It gives the range as she types, and meanwhile counts no draws in hand.
+- Only tested: every number field at both ends of its range and outside it, and a refused entry
+  through everything else that a pool's form can do.
+
 **Guaranteed prizes never count as good luck.**
 - Proved: her wins are just the prizes that she drew in the pools being judged, and could have
   missed. "Getting the featured one" counts just those that could also have been another prize.

@@ -63,7 +63,13 @@ body { font-variant-numeric: tabular-nums; }
 
 .pair { display: grid; grid-template-columns: repeat(2, minmax(0, 1fr)); gap: 0.75rem; align-items: end; }
 .pair :is(input, select) { min-width: 0; width: 100%; }
-input:user-invalid { border-color: var(--destructive); }
+
+/* A field's message comes just after its label. It gets a row of its own, under that field. */
+:has(> .field-error) { grid-auto-flow: dense; }
+.field-error { grid-column: 1 / -1; margin-top: 0; }
+.pair > label:nth-of-type(odd) + .field-error { padding-inline-end: 50%; }
+.pair > label:nth-of-type(even) + .field-error { padding-inline-start: calc(50% + 0.375rem); }
+input:user-invalid, .input:has(input:user-invalid) { border-color: var(--destructive); }
 main section { border-top: 1px solid var(--border); }
 
 .luck-cards {

@@ -9,7 +9,7 @@ pub data Problem { message: Text }
 // A Chance in a field. It's a float, since a field would show a Decimal's 0.6 as 0.6000.
 pub type TypedChance = F64
   where 0.0 < it <= 100.0 and (it * 1e4).round() / 1e4 == it,
-    "Enter a percentage above 0 and up to 100, with four decimals at most."
+    "Enter a percentage above 0, up to 100, with four decimals at most."
 
 fn as_typed(chance: Chance) -> TypedChance { F64(chance.units) / 1e4 }
 
@@ -134,7 +134,7 @@ fn PoolDraft.carry(self) -> Carry? fails Problem {
   Carry { from, counters }
 }
 
-pub fn PoolDraft.head_start(self, counter: Counter) -> Count {
+fn PoolDraft.head_start(self, counter: Counter) -> Count {
   @counters[Int(counter)].head_start else 0
 }
 

@@ -1,4 +1,5 @@
 // The dialog that logs a batch of draws, or corrects one.
+import editing { Draft }
 import icons { Icon }
 import time
 import widgets/dialog
@@ -8,6 +9,7 @@ import ../rules/pool { Id }
 import ../rules/record { Preview, unsaved }
 import ../rules/words
 import ../store
+import ./number_fields { batch_size_problem }
 import ./prize_label { PrizeLabel }
 
 var opened: Batch? = none
@@ -40,12 +42,14 @@ pub view BatchDialog() {
 view BatchForm(original: Batch) {
   var pool = original.pool
   var date: time.Date? = original.date
-  var count: BatchSize? = original.outcomes.size
+
+  // allow(unchecked-edit): the record refuses a save over anything but what she saw.
+  var count = Draft<BatchSize>.of(original.outcomes.size)
 
   // Marks past the count are kept, so that retyping the count doesn't lose them.
   var marks = original.outcomes + List.filled(max_batch_size - original.outcomes.size, Outcome.miss)
 
-  live batch: Batch? = if @date is some(date) and @count is some(count) {
+  live batch: Batch? = if @date is some(date) and @count.value() is some(count) {
     Batch { id: original.id, pool: @pool, date, outcomes: @marks[..count] }
   } else {
     none
@@ -62,7 +66,8 @@ view BatchForm(original: Batch) {
     }
   }
 
-  fn save() {
+  // It takes the field's value so that the form checks its fields first.
+  fn save(_count: BatchSize) {
     saved = copy (@batch else return)
     seen = copy original
     if store.change(
@@ -73,7 +78,7 @@ view BatchForm(original: Batch) {
     }
   }
 
-  <form on.submit={save()}>
+  <form edits={edit @count} key={original.id} on.submit={save(form)}>
     <h2>
       if original.id == unsaved { "Log draws" } else { "Correct a batch" }
     </h2>
@@ -88,7 +93,16 @@ view BatchForm(original: Batch) {
         "Date"
         <input type="date" required max={max(store.today, original.date)} value={edit @date}/>
       </label>
-      <label>"Draws" <input inputmode="numeric" required autofocus value={edit @count}/></label>
+      <label>
+        "Draws"
+        <input
+          inputmode="numeric"
+          required
+          autofocus
+          value={edit @count}
+          form-problem={batch_size_problem(@count)}
+        />
+      </label>
     </div>
     if @preview is some(preview) {
       <p class="muted">

@@ -1,4 +1,5 @@
 // The dialogs for a purchase, the spending limit and the sales tax rate.
+import editing { Draft }
 import time
 import widgets/dialog
 import ../rules/budget { Limit, Period, Purchase }
@@ -8,6 +9,7 @@ import ../rules/record { Currency, unsaved }
 import ../rules/tax { read_rate }
 import ../rules/words
 import ../store
+import ./number_fields { limit_problem, price_problem }
 
 type Opened = purchase(Purchase?) | limit | tax_rate
 
@@ -44,18 +46,20 @@ pub view MoneyDialogs() {
 }
 
 view PurchaseForm(original: Purchase?) {
-  var amount: Price? = original?.amount
+  // allow(unchecked-edit): the record refuses a save over anything but what she saw.
+  var amount = Draft<Price?>.of(original?.amount)
   var date: time.Date? = original?.date else store.today
   var note = original?.note else ""
 
   live latest = max(store.today, original?.date else store.today)
-  live purchase: Purchase? = if @amount is some(amount) and @date is some(date) {
+  live purchase: Purchase? = if @amount.value() is some(amount) and @date is some(date) {
     Purchase { id: original?.id else unsaved, date, amount, note: @note.trim() }
   } else {
     none
   }
 
-  fn save() {
+  // It takes the field's value so that the form checks its fields first.
+  fn save(_amount: Price?) {
     saved = copy (@purchase else return)
     seen = copy original
     if store.change(
@@ -66,14 +70,20 @@ view PurchaseForm(original: Purchase?) {
     }
   }
 
-  <form on.submit={save()}>
+  <form edits={edit @amount} key={original?.id} on.submit={save(form)}>
     <h2>
       if original is none { "Log a purchase" } else { "Correct a purchase" }
     </h2>
     <div class="pair">
       <label>
         "Amount ({store.currency_code})"
-        <input inputmode="decimal" required autofocus value={edit @amount}/>
+        <input
+          inputmode="decimal"
+          required
+          autofocus
+          value={edit @amount}
+          form-problem={price_problem(@amount)}
+        />
       </label>
       <label>"Date" <input type="date" required max={@latest} value={edit @date}/></label>
     </div>
@@ -95,24 +105,35 @@ view OverLimit(purchase: Purchase) {
 }
 
 view LimitForm() {
-  var amount: Amount? = store.record.limit.amount
   var period = store.record.limit.period
   var currency = store.record.currency
   var opened_with = (store.record.limit, store.record.currency)
 
-  fn save() {
-    limit = Limit { amount: @amount else return, period: @period }
+  // allow(unchecked-edit): the record refuses a save over anything but what she saw.
+  var amount = Draft<Amount?>.of(@opened_with.0.amount)
+
+  fn save(entered: Amount?) {
+    limit = Limit { amount: entered else return, period: @period }
     (chosen, seen) = (@currency, @opened_with)
     if store.change("Saved your limit.", record => record.save_limit(limit, chosen, seen)) {
       @opened = none
     }
   }
 
-  <form on.submit={save()}>
+  <form edits={edit @amount} key={1} on.submit={save(form)}>
     <h2>"Your spending limit"</h2>
     <p class="muted">"No plan will spend more than what's left of it. Zero is a fine limit."</p>
     <div class="pair">
-      <label>"At most" <input inputmode="decimal" required autofocus value={edit @amount}/></label>
+      <label>
+        "At most"
+        <input
+          inputmode="decimal"
+          required
+          autofocus
+          value={edit @amount}
+          form-problem={limit_problem(@amount)}
+        />
+      </label>
       <label>
         "Period"
         <select value={edit @period}>

@@ -200,3 +200,38 @@ test "a refused entry stays, and stops the save, unless a pattern replaces it" {
     }
   }
 }
+
+test "a refused entry goes with its pack, or with the pattern that the pool already had" {
+  tab = open_form(:pool)
+  saved = tab.stored(:local, "record")
+  tab.type("Guaranteed on draw", "1200")
+  tab.type("Price of pack 1", "$14.99")
+  expect refusal_on_saving(tab, :pool).contains("1 to 1000")
+  tab.click("Remove pack 1")
+  tab.click("Rising odds, then a 50/50")
+  expect tab.value("Guaranteed on draw") == "90" and tab.count(css(".field-error")) == 0
+  tab.click("Save pool")
+  expect tab.address() == "/" and tab.stored(:local, "record") == saved
+}
+
+test "on a phone, the message is brought into view, under its field" {
+  set_time_limit(120s)
+  tab = open_form(:pool)
+  tab.resize(390, 664)
+  field = each("Chance on each draw (%)", "Guaranteed on draw", "Gift points", "Price of pack 1")
+  tab.type(field, "-1")
+  tab.click("Save pool")
+  (entry, message) = (tab.bounding_box(field), tab.bounding_box(css(".field-error")))
+  expect entry.y > tab.bounding_box(css(".shell > header")).height
+  expect message.y > entry.y and message.x <= entry.x and message.y < entry.y + 70.0
+  expect message.y + message.height <= tab.bounding_box(css("nav")).y
+}
+
+test "a number that could be read in two ways gets its range, and what to leave out" {
+  tab = test_tabs.open_blank_tab()
+  tab.set_language("de")
+  tab.visit("/new-pool")
+  tab.type("Guaranteed on draw", each("1.000", "1,000"))
+  expect refusal_on_saving(tab, :pool)
+    == "Enter a whole number from 1 to 1000. Leave out any thousands mark."
+}

@@ -1,12 +1,14 @@
 // The chance of a wanted prize within the spending limit, and what the worst case would cost.
+import editing { Draft }
 import ../app { Layout }
 import ../rules/money { Amount }
-import ../rules/plan { InHand, Wish }
+import ../rules/plan { InHand, Wish, max_planned_draws }
 import ../rules/pool { Id, Pool }
 import ../rules/worst_case { Copies, max_copies }
 import ../store
 import ./chance_chart { ChanceChart }
 import ./limit_bar { LimitBar }
+import ./number_fields { ask_for_whole }
 import ./plan_notes { Headline, ShoppingList, TaxNote, WorstCaseNote }
 
 view PlanScreen(edit pool: Id? = none) at "/plan" in Layout {
@@ -37,13 +39,13 @@ view PlanScreen(edit pool: Id? = none) at "/plan" in Layout {
 
 view Planner(pool: Pool) {
   var copies: Copies = 1
-  var in_hand: InHand? = none
+  var in_hand = Draft<InHand?>.blank()
 
   // The most that she's chosen to spend. None means all that's of use. It's a price and not a place
   // on the slider, since the stops change with her wish and her record.
   var lowered_to: Amount? = none
 
-  live wish = Wish { copies: @copies, in_hand: @in_hand else 0 }
+  live wish = Wish { copies: @copies, in_hand: @in_hand.value() else 0 }
   live outlook = store.record.outlook(pool, store.history, @wish, store.today)
   live stops = @outlook.stops()
   live dearest = @stops.size - 1
@@ -64,6 +66,9 @@ view Planner(pool: Pool) {
           "Draws in hand" <input inputmode="numeric" placeholder="0" value={edit @in_hand}/>
         </label>
       </div>
+      if @in_hand.is_on() and @in_hand.value() is none {
+        <small class="field-error" role="alert">{ask_for_whole(0, max_planned_draws)}</small>
+      }
       <label>
         "Spend up to {store.quote(@willing)}"
         <input

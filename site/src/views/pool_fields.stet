@@ -1,12 +1,16 @@
 // The groups of fields in a pool's form.
+import editing { Draft }
 import icons { Icon }
 import ../rules/odds { Reset }
 import ../rules/pool { Counter, Pool }
 import ../rules/pool_draft { PackDraft, PoolDraft, RulesDraft }
 import ../rules/presets { Preset }
 import ../store
+import ./number_fields {
+  draw_number_problem, head_start_problem, loss_limit_problem, pack_size_problem, price_problem,
+}
 
-pub view RuleFields(edit rules: RulesDraft) {
+pub view RuleFields(edit rules: Draft<RulesDraft>) {
   <fieldset>
     <legend>"Start from a common pattern"</legend>
     <div class="row presets">
@@ -14,8 +18,8 @@ pub view RuleFields(edit rules: RulesDraft) {
         <button
           type="button"
           class="small"
-          aria-pressed={@rules == RulesDraft(preset.rules())}
-          on.click={@rules = RulesDraft(preset.rules())}
+          aria-pressed={@rules.value() == RulesDraft(preset.rules())}
+          on.click={@rules.set(RulesDraft(preset.rules()))}
         >
           {preset.label}
         </button>
@@ -28,11 +32,21 @@ pub view RuleFields(edit rules: RulesDraft) {
       <label>"Chance on each draw (%)" <input inputmode="decimal" value={edit @rules.base}/></label>
       <label>
         "Guaranteed on draw"
-        <input inputmode="numeric" placeholder="No guarantee" value={edit @rules.guarantee}/>
+        <input
+          inputmode="numeric"
+          placeholder="No guarantee"
+          value={edit @rules.guarantee}
+          form-problem={draw_number_problem(@rules.guarantee)}
+        />
       </label>
       <label>
         "Odds rise from draw"
-        <input inputmode="numeric" placeholder="They never rise" value={edit @rules.ramp_from}/>
+        <input
+          inputmode="numeric"
+          placeholder="They never rise"
+          value={edit @rules.ramp_from}
+          form-problem={draw_number_problem(@rules.ramp_from)}
+        />
       </label>
       <label>
         "Rise on each draw (%)"
@@ -49,7 +63,12 @@ pub view RuleFields(edit rules: RulesDraft) {
       </label>
       <label>
         "Featured after this many others"
-        <input inputmode="numeric" placeholder="No guarantee" value={edit @rules.loss_limit}/>
+        <input
+          inputmode="numeric"
+          placeholder="No guarantee"
+          value={edit @rules.loss_limit}
+          form-problem={loss_limit_problem(@rules.loss_limit)}
+        />
       </label>
       <label>
         "Misses reset on"
@@ -60,7 +79,12 @@ pub view RuleFields(edit rules: RulesDraft) {
       </label>
       <label>
         "Given as a gift every (draws)"
-        <input inputmode="numeric" placeholder="No gift" value={edit @rules.gift_every}/>
+        <input
+          inputmode="numeric"
+          placeholder="No gift"
+          value={edit @rules.gift_every}
+          form-problem={draw_number_problem(@rules.gift_every)}
+        />
       </label>
     </div>
   </fieldset>
@@ -72,7 +96,9 @@ table counter_label(counter: Counter) -> Str {
   :points => "Gift points"
 }
 
-pub view CounterFields(edit draft: PoolDraft, sources: [Pool]) {
+pub view CounterFields(edit draft: Draft<PoolDraft>, sources: [Pool]) {
+  live carries_on = @draft.carry_from.value() is not none
+
   <fieldset>
     <legend>"Where the counters start"</legend>
     if not sources.is_empty() {
@@ -85,29 +111,33 @@ pub view CounterFields(edit draft: PoolDraft, sources: [Pool]) {
       </label>
     }
     <p class="muted hint">
-      if @draft.carry_from is none {
+      if not @carries_on {
         "If you're partway through a run, enter where you stood before your first logged draw."
       } else {
         "A counter that carries is shared, so a draw in either pool moves it for both."
       }
     </p>
     <div class="counters">
-      for at, row in @draft.counters {
-        label = counter_label(row.counter)
+      for at, row in @draft.counters key at {
+        label = counter_label(Counter.all[at])
+
+        // A refused entry stops the save, so it stays in sight even if the counter is carried.
+        is_refused = row.head_start.is_on() and row.head_start.value() is none
         <div>
           <label>
             {label}
-            if @draft.carry_from is not none and row.is_carried {
+            if @carries_on and row.is_carried.value() == true and not is_refused {
               <input disabled placeholder="Carried over"/>
             } else {
               <input
                 inputmode="numeric"
                 placeholder="0"
                 value={edit @draft.counters[at].head_start}
+                form-problem={head_start_problem(row.head_start)}
               />
             }
           </label>
-          if @draft.carry_from is not none {
+          if @carries_on {
             <label>
               <input
                 type="checkbox"
@@ -123,7 +153,7 @@ pub view CounterFields(edit draft: PoolDraft, sources: [Pool]) {
   </fieldset>
 }
 
-pub view PackFields(edit packs: List<PackDraft>) {
+pub view PackFields(edit packs: Draft<List<PackDraft>>) {
   <fieldset>
     <legend>"What draws cost"</legend>
     <p class="muted hint">
@@ -131,23 +161,25 @@ pub view PackFields(edit packs: List<PackDraft>) {
     </p>
     for at in 0..@packs.size key (at, @packs.size) {
       <div class="pack">
-        <span class="input">
+        <label class="input">
           <input
             inputmode="numeric"
             aria-label="Draws in pack {at + 1}"
             value={edit @packs[at].draws}
+            form-problem={pack_size_problem(@packs[at].draws)}
           />
           "draws"
-        </span>
+        </label>
         "for"
-        <span class="input">
+        <label class="input">
           <input
             inputmode="decimal"
             aria-label="Price of pack {at + 1}"
             value={edit @packs[at].price}
+            form-problem={price_problem(@packs[at].price)}
           />
           {store.currency_code}
-        </span>
+        </label>
         <button
           type="button"
           class="icon ghost"
@@ -159,7 +191,7 @@ pub view PackFields(edit packs: List<PackDraft>) {
       </div>
     }
     <div>
-      <button type="button" on.click={@packs.push(PackDraft {})}>
+      <button type="button" on.click={_ = @packs.add()}>
         <Icon name={icons.plus}/>"Add a pack"
       </button>
     </div>

@@ -1,8 +1,9 @@
 // The screen on which a pool is described, with its rules read back beside the form.
+import editing { Draft }
 import router
 import ../app { Layout }
 import ../rules/odds { Counters }
-import ../rules/pool { Carry, Id, Pool }
+import ../rules/pool { Carry, Counter, Id, Pool }
 import ../rules/pool_draft { PoolDraft }
 import ../rules/presets { Preset }
 import ../rules/record { unsaved }
@@ -54,11 +55,13 @@ view EditPool(id: Id) at "/pools/{id}" in Layout {
 
 view PoolForm(original: Pool) {
   var opened_with = original
-  var draft = PoolDraft(original)
+
+  // allow(unchecked-edit): the record refuses a save over anything but what she saw.
+  var draft = Draft.of(PoolDraft(@opened_with))
   var problem: Text? = none
 
-  fn save() {
-    pool = @draft.finish(original, store.record.pools) catch error {
+  fn save(entered: PoolDraft) {
+    pool = entered.finish(original, store.record.pools) catch error {
       @problem = error.message
       return
     }
@@ -71,7 +74,7 @@ view PoolForm(original: Pool) {
   }
 
   <div class="editor">
-    <form on.submit={save()} on.input={@problem = none}>
+    <form edits={edit @draft} key={original.id} on.submit={save(form)} on.input={@problem = none}>
       <div class="pair">
         <label>"Name" <input maxlength="60" autofocus value={edit @draft.name}/></label>
         <label>
@@ -95,7 +98,7 @@ view PoolForm(original: Pool) {
   </div>
 }
 
-view ReadBack(draft: PoolDraft) {
+view ReadBack(draft: Draft<PoolDraft>) {
   live described = describe(draft)
 
   <aside class="card dark read-back">
@@ -111,16 +114,23 @@ view ReadBack(draft: PoolDraft) {
   </aside>
 }
 
-fn describe(draft: PoolDraft) -> Pool? {
-  rules = draft.rules.finish() catch _ { return none }
-  Pool { id: unsaved, name: draft.name, featured_name: draft.featured_name.trim(), rules }
+fn describe(draft: Draft<PoolDraft>) -> Pool? {
+  rules = (try draft.rules.value()).finish() catch _ { return none }
+  Pool {
+    id: unsaved,
+    name: draft.name.text(),
+    featured_name: draft.featured_name.text().trim(),
+    rules,
+  }
 }
 
-fn starting_misses(draft: PoolDraft) -> Size {
-  is_carried = draft.counters.any(it => it.counter == :misses and it.is_carried)
-  if is_carried and draft.carry_from is some(from) and store.record.pool(from) is not none {
+fn starting_misses(draft: Draft<PoolDraft>) -> Size {
+  misses = draft.counters[Int(Counter.misses)]
+  if misses.is_carried.value() == true
+      and draft.carry_from.value() is some(from)
+      and store.record.pool(from) is not none {
     store.history.counters(from).misses
   } else {
-    draft.head_start(:misses)
+    misses.head_start.value() else 0
   }
 }

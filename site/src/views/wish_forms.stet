@@ -1,4 +1,5 @@
 // The dialogs for a wish and for the draws that cost her nothing.
+import editing { Draft }
 import time
 import widgets/dialog
 import widgets/toasts
@@ -8,6 +9,7 @@ import ../rules/record { unsaved }
 import ../rules/wishes { FreeDraws, ListedWish, Weekly, max_days_ahead }
 import ../rules/worst_case { Copies, max_copies }
 import ../store
+import ./number_fields { in_hand_problem, weekly_problem }
 
 pub type WishForm = wish(ListedWish?) | free_draws
 
@@ -91,28 +93,45 @@ view WishFields(original: ListedWish?, on.close) {
 
 fn refuse(reason: Str) { toasts.show(reason, kind: :error) }
 
+// Either may be left blank.
+data TypedDraws { in_hand: InHand?, weekly: Weekly? }
+
 view FreeDrawsFields(on.close) {
   var opened_with = store.record.free_draws
-  var in_hand: InHand? = store.record.free_draws.in_hand
-  var weekly: Weekly? = store.record.free_draws.weekly
 
-  fn save() {
-    (saved, seen) = (FreeDraws { in_hand: @in_hand else 0, weekly: @weekly else 0 }, @opened_with)
+  // allow(unchecked-edit): the record refuses a save over anything but what she saw.
+  var draft = Draft.of(TypedDraws { in_hand: @opened_with.in_hand, weekly: @opened_with.weekly })
+
+  fn save(typed: TypedDraws) {
+    saved = FreeDraws { in_hand: typed.in_hand else 0, weekly: typed.weekly else 0 }
+    seen = @opened_with
     if store.change("Saved your draws.", record => record.save_free_draws(saved, seen)) {
       on.close()
     }
   }
 
-  <form on.submit={save()}>
+  <form edits={edit @draft} key={1} on.submit={save(form)}>
     <h2>"Your draws"</h2>
     <p class="muted">"All your wishes share these. They change only when you change them here."</p>
     <div class="pair">
       <label>
         "Draws in hand"
-        <input inputmode="numeric" placeholder="0" autofocus value={edit @in_hand}/>
+        <input
+          inputmode="numeric"
+          placeholder="0"
+          autofocus
+          value={edit @draft.in_hand}
+          form-problem={in_hand_problem(@draft.in_hand)}
+        />
       </label>
       <label>
-        "Free draws a week" <input inputmode="numeric" placeholder="0" value={edit @weekly}/>
+        "Free draws a week"
+        <input
+          inputmode="numeric"
+          placeholder="0"
+          value={edit @draft.weekly}
+          form-problem={weekly_problem(@draft.weekly)}
+        />
       </label>
     </div>
     <footer>
