@@ -46,9 +46,9 @@ pub fn days_ago(count: Int) -> Text {
   "{time.date(Clock.now()).plus_days(-count) else panic("that's too long ago")}"
 }
 
-pub fn log_purchase(tab: BrowserTab, amount: Str) {
+pub fn log_purchase(tab: BrowserTab, amount: Str, currency: Str = "USD") {
   tab.click("Log a purchase")
-  tab.type("Amount (USD)", amount)
+  tab.type("Amount ({currency})", amount)
   tab.click("Save purchase")
 }
 

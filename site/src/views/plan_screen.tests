@@ -471,11 +471,11 @@ test "the plan follows each new rate, and a blank one takes the tax off" {
   }
 }
 
-test "in yen, a price with tax keeps its hundredths, and one with no tax is as it was" {
+test "in yen, a price keeps its hundredths, with tax or without" {
   tab = plan_within(1039, packs: [Pack { draws: 10, price: 160.25 }])
   set_currency(tab, "JPY")
   plan_holding(tab, 120)
-  expect_certain_for(tab, "¥962")
+  expect_certain_for(tab, "¥961.50")
   set_tax_rate(tab, "8.25")
   plan_holding(tab, 120)
   expect headline(tab).ends_with("for ¥867.35") and to_buy(tab) == ["5 × 10 draws ¥867.35"]
@@ -484,4 +484,16 @@ test "in yen, a price with tax keeps its hundredths, and one with no tax is as i
   expect slide(tab, "left") == "¥693.88"
   tab.type("Spend up to", "0")
   expect tab.is_visible("Spend up to ¥0")
+}
+
+test "so does one in won, and a whole price has none" {
+  tab = plan_within(1000, packs: [Pack { draws: 1, price: 160.50 }])
+  set_currency(tab, "KRW")
+  for _ in 0..2 { log_purchase(tab, "173.20", currency: "KRW") }
+
+  expect to_buy(tab) == ["4 × 1 draw ₩642"]
+  expect worst_case(tab)
+    == ["180 draws, costing ₩28,890", "That's ₩28,236.40 more than your limit has left."]
+  tab.type("Spend up to", "0")
+  expect slide(tab, "right") == "₩160.50"
 }

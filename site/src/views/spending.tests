@@ -1,7 +1,7 @@
 import test_tabs { BrowserTab, css, open_tab, wait }
 import ../helpers {
-  days_ago, log_purchase, open_in_honolulu, open_sample, restore_backup, set_first_limit,
-  set_tax_rate,
+  days_ago, log_purchase, open_in_honolulu, open_sample, restore_backup, set_currency,
+  set_first_limit, set_tax_rate,
 }
 
 with test_tabs
@@ -304,4 +304,26 @@ test "the sample isn't offered in place of a tax rate" {
   set_tax_rate(tab, "8.25")
   tab.click("Pools")
   expect not tab.is_visible("Explore a sample")
+}
+
+test "in yen, what's spent and what's left add up" {
+  set_time_limit(120s)
+  tab = open_tab("/spending")
+  set_first_limit(tab, "1000")
+  set_currency(tab, "JPY")
+  set_tax_rate(tab, "8.25")
+  for _ in 0..2 { log_purchase(tab, "173.20", currency: "JPY") }
+
+  expect tab.texts(css("tbody td:nth-child(3)")) == ["¥173.20", "¥173.20"]
+  expect limit_bar(tab) == ["¥653.60 left", "¥346.40 spent this month, of ¥1,000"]
+  (amount, warning, standing, spent) = each(
+    ("653.60", "", "¥0 left", "¥1,000"),
+    ("654", "With this, you're ¥0.40 over your limit.", "¥0.40 over your limit", "¥1,000.40"),
+  )
+
+  tab.click("Log a purchase")
+  tab.type("Amount (JPY)", amount)
+  expect tab.texts(css("dialog .alert")).join("") == warning
+  tab.click("Save purchase")
+  expect limit_bar(tab) == [standing, "{spent} spent this month, of ¥1,000"]
 }
