@@ -130,6 +130,11 @@ pub fn Limit.excess_with(self, purchase: Purchase, logged: [Purchase], today: ti
   // If she has sworn off spending, whatever she buys today is pointed out.
   claim if @amount == some(0) and purchase.date == today { result is not none }
 
+  // Spending just what's left never takes her over.
+  claim if purchase.amount <= @left(logged.filter(it => it.id != purchase.id), today) {
+    result is none
+  }
+
   if not @period.counts(purchase.date, today) { return none }
   @excess(@spent(logged.filter(it => it.id != purchase.id), today) + purchase.amount)
 }

@@ -3,6 +3,7 @@ import ../helpers {
   days_ago, log_purchase, open_in_honolulu, open_sample, restore_backup, set_currency,
   set_first_limit, set_tax_rate,
 }
+import ../rules/record { Currency }
 
 with test_tabs
 
@@ -326,4 +327,33 @@ test "in yen, what's spent and what's left add up" {
   expect tab.texts(css("dialog .alert")).join("") == warning
   tab.click("Save purchase")
   expect limit_bar(tab) == [standing, "{spent} spent this month, of ¥1,000"]
+}
+
+// The amount in a text that has just one, as a reader would take it.
+fn amount_in(text: Str) -> Money? {
+  Money.read(text.bytes.filter(byte => byte is '0'..='9' | '.').utf8_lossy())
+}
+
+test "in every currency, each amount reads as just what it is, and what's left can be spent" {
+  set_time_limit(240s)
+  (limit, paid): (Money, Money) =
+    each((1000, 346.40), (999.99, 0.49), (1_000_000_000, 999_999_999.01), (20.50, 0.50))
+  tab = open_tab("/spending")
+  set_first_limit(tab, "{limit}")
+  log_purchase(tab, "{paid}")
+  for currency in Currency.all {
+    code = currency.name.upper_ascii()
+    set_currency(tab, code)
+    (spent, of) = limit_bar(tab)[1].cut_text(", of")
+    left = amount_in(limit_bar(tab)[0]) else panic("it says what's left")
+    expect left == limit - paid and amount_in(spent) == paid and amount_in(of else "") == limit
+    for place in [".stats dd", ".months .amount", "tbody td:nth-child(3)"] {
+      expect amount_in(tab.texts(css(place))[0]) == paid
+    }
+
+    tab.click("Log a purchase")
+    tab.type("Amount ({code})", "{left}")
+    expect tab.count(css("dialog .alert")) == 0
+    tab.click("Cancel")
+  }
 }
