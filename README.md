@@ -46,8 +46,8 @@ older ones and the sample have 0.
   say so. Those are the prices that have to fit her limit, and by which the cheapest packs are
   chosen.
 - The store charges for each pack separately. So each pack's price with tax is rounded to the
-  nearest hundredth, halves up, in any currency, and those are added. So with a rate above 0, a price
-  in yen or won shows its hundredths, if it has any.
+  nearest hundredth, halves up, in any currency, and those are added.
+- Every amount in yen or won shows its hundredths if it has any, on every screen and at any rate.
 - The pool form takes and shows listed prices. A logged purchase is what she paid, so nothing is
   added to it. Changing the rate changes neither.
 
@@ -128,7 +128,7 @@ verdict and its band are read in the same way. It and the second check are never
 The proofs are about the calculations in site/src/rules/. They have these gaps:
 
 - What a screen passes to a calculation, and how it shows the answer, is only tested. That includes
-  today's date, the chosen pool, how amounts are rounded for display, and the reason that's given
+  today's date, the chosen pool, how amounts are written, and the reason that's given
   for buying nothing.
 - They don't rule out a calculation stopping with an error.
 - Those on a wish list's plan apply when it's worked out. Which lists are too large is only tested.
@@ -239,8 +239,7 @@ that she typed.**
   priced pack by pack at the record's rate. In all these proofs, a pack's price includes tax.
 - Proved: saving a rate leaves every pool and purchase as it was.
 - Only tested: reading a typed rate, the cost of the worst case in Wishes, grouping packs into lines
-  such as "6 × 10 draws", that the pool form keeps listed prices, and that the figures at a rate of 0
-  are as they were.
+  such as "6 × 10 draws", that the pool form keeps listed prices, and the figures at a rate of 0.
 
 **No plan exceeds her spending limit, or has her pay for a chance under 0.1%.**
 - Proved: a plan buys nothing, or else she has set a limit, and its price plus this period's
@@ -283,6 +282,10 @@ wish whose chance is under 0.1%.**
   difference.
 - Only tested: the limit bar and the monthly chart, and that a zero outlasts a reload and a backup.
   So is reading an older record or backup, in which zero means that no limit is set.
+
+**Spending just what's shown as left never takes her over her limit.**
+- Proved: a purchase of no more than what her other purchases leave gets no warning.
+- Only tested: that Spending writes each amount exactly, in every currency.
 
 ## Where the brief was silent
 

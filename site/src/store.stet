@@ -26,11 +26,9 @@ pub live can_redo = @versions.can_redo()
 pub var today = local_today()
 pub live money_left = @record.limit.left(@record.purchases, @today)
 
-pub fn price(amount: Money) -> Text { locale.money(amount, @currency_code) }
-
-// For what packs would cost. Tax can leave hundredths even in yen, which `price` would round away.
-pub fn quote(amount: Money) -> Text {
-  if @record.tax_rate == 0 or amount.units % 100 == 0 { return price(amount) }
+// Any amount can have hundredths, even in yen, and the currency's usual form would round them away.
+pub fn price(amount: Money) -> Text {
+  if amount.units % 100 == 0 { return locale.money(amount, @currency_code) }
   locale.money(amount, @currency_code, decimals: 2)
 }
 

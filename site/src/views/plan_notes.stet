@@ -16,7 +16,7 @@ pub view Headline(pool: Pool, outlook: Outlook, chosen: Plan) {
   cost = if chosen.basket.is_empty() {
     "spending nothing"
   } else {
-    "for {store.quote(chosen.cost())}"
+    "for {store.price(chosen.cost())}"
   }
 
   <div class="headline" role="status">
@@ -49,7 +49,7 @@ pub view ShoppingList(pool: Pool, outlook: Outlook, chosen: Plan) {
         } else if chosen.draws == max_planned_draws {
           "Nothing. You have as many draws as a plan looks at."
         } else if outlook.turned_down() is some(best) {
-          "Nothing. Even with {words.draws(best.draws)}, for {store.quote(best.cost)}, "
+          "Nothing. Even with {words.draws(best.draws)}, for {store.price(best.cost)}, "
           "the chance is {words.chance(best.chance, false)}."
         } else {
           "Nothing. No pack fits that budget."
@@ -59,7 +59,7 @@ pub view ShoppingList(pool: Pool, outlook: Outlook, chosen: Plan) {
       <ul>
         for pack, count in counted(chosen.basket) key pack {
           <li>
-            "{count} × {words.draws(pack.draws)} " <span>{store.quote(pack.price * count)}</span>
+            "{count} × {words.draws(pack.draws)} " <span>{store.price(pack.price * count)}</span>
           </li>
         }
       </ul>
@@ -81,12 +81,12 @@ pub view WorstCaseNote(pool: Pool, outlook: Outlook) {
     if outlook.worst_case() is some(worst) {
       <p class="figure">
         {words.draws(worst.draws)}
-        if worst.cost is some(cost) { ", costing {store.quote(cost)}" }
+        if worst.cost is some(cost) { ", costing {store.price(cost)}" }
       </p>
       match worst.cost {
         some(_) if store.record.limit.amount is none => <p class="muted">"No limit is set."</p>
         some(cost) if cost > outlook.allowance => <p class="danger">
-          "That's {store.quote(cost - outlook.allowance)} more than your limit has left."
+          "That's {store.price(cost - outlook.allowance)} more than your limit has left."
         </p>
         some(_) => <p class="success">"That's within your limit."</p>
         none if pool.packs.is_empty() => <p class="muted">

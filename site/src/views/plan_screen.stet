@@ -70,11 +70,11 @@ view Planner(pool: Pool) {
         <small class="field-error" role="alert">{ask_for_whole(0, max_planned_draws)}</small>
       }
       <label>
-        "Spend up to {store.quote(@willing)}"
+        "Spend up to {store.price(@willing)}"
         <input
           type="range"
           aria-label="Spend up to"
-          aria-valuetext={store.quote(@willing)}
+          aria-valuetext={store.price(@willing)}
           min="0"
           max={@dearest}
           disabled={@dearest == 0}

@@ -28,7 +28,7 @@ pub view Summary(plan: WishPlan) {
   }
 
   names = in_a_list(plan.played.map(it => name_of(it.entry.pool)))
-  cost = if plan.cost() == 0 { "spending nothing" } else { "for {store.quote(plan.cost())}" }
+  cost = if plan.cost() == 0 { "spending nothing" } else { "for {store.price(plan.cost())}" }
 
   <div class="card dark summary">
     <div class="headline" role="status">
@@ -48,7 +48,7 @@ view WorstCaseNote(plan: WishPlan) {
     if plan.worst_case is some(worst) {
       <p class="figure">
         {words.draws(worst.draws)}
-        if worst.cost is some(cost) { ", costing {store.quote(cost)}" }
+        if worst.cost is some(cost) { ", costing {store.price(cost)}" }
       </p>
       <small>
         if worst.cost is not none {
@@ -82,7 +82,7 @@ pub view Purchases(plan: WishPlan) {
       <p>"Nothing, since no wish is within reach."</p>
     } else if has_limit {
       <Outlays outlays={plan.outlays}/>
-      <p class="total">"Total: {store.quote(plan.cost())}"</p>
+      <p class="total">"Total: {store.price(plan.cost())}"</p>
     }
   </section>
 }
@@ -107,7 +107,7 @@ fn row_for(outlay: Outlay) -> Row {
         .join(", ")
     },
     draws: draws_in(outlay.basket).with_commas(),
-    price: store.quote(price_of(outlay.basket)),
+    price: store.price(price_of(outlay.basket)),
   }
 }
 
