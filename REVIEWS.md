@@ -1,5 +1,9 @@
 # Reviews
 
+Of the bugs below, only the first review's second, "More draws wouldn't change a chance", is still
+open. The others are fixed, and so are the points on "This isn't valid.", on "Add a pack", and on
+the question that counted "0 pools". The owner has chosen to leave the rest as it is.
+
 ## 9 January 2027, at 7e903b5
 
 Three bugs, none of them in a chance, a counter or a quoted price. All were seen in Chromium.
