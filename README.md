@@ -133,8 +133,6 @@ The proofs are about the calculations in site/src/rules/. They have these gaps:
 - They don't rule out a calculation stopping with an error.
 - Those on a wish list's plan apply when it's worked out. Which lists are too large is only tested.
 
-REVIEWS.md lists the known bugs.
-
 **Counters reset and carry exactly as the entered rules say.**
 - Proved: every logged draw is played once, by date and then in the order logged. After any log,
   a counter is the head start of the pool where it began, moved by every draw in a pool that shares
@@ -319,6 +317,19 @@ wish whose chance is under 0.1%.**
   more draws than that, the chance is understated.
 - The record is in ordinary browser storage. By Stet's guide, a browser that's killed can lose a
   minute of saves, and two tabs that save within milliseconds can lose one.
+
+## Known limits
+
+- A period that buys nothing because a plan stops at 5,000 draws says "More draws wouldn't change a
+  chance", though they can.
+- With no guarantee, Wishes buys all that the limit allows, up to 5,000 draws.
+- Wishes uses the first open wish's packs even if that wish is out of reach. It buys at once, though
+  waiting can be cheaper.
+- Luck leaves out whether a guaranteed draw's prize was the featured one.
+- A batch that's dated ahead by a wrong clock dates later ones. A forgotten batch can't be put in
+  its place within a day.
+- A tax rate of "1,000" is 1%.
+- On a 320-pixel touch screen, "Log draws" sticks out past its card.
 
 ## Stet's parts
 
