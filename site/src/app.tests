@@ -47,6 +47,13 @@ test "so is one whose next id is the one that means unsaved" {
   expect tab.is_visible(css("[role=alert]"))
 }
 
+test "an unknown address says so, and links back to the pools" {
+  tab = open_tab("/nowhere")
+  expect tab.is_visible("There's nothing at this address.")
+  tab.click("Back to your pools")
+  expect tab.address() == "/"
+}
+
 test "every screen fits a small phone" {
   tab = open_sample()
   tab.resize(340, 700)

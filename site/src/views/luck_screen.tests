@@ -148,6 +148,23 @@ test "a broken guarantee is reported" {
     == ["Your prizes came later in their runs than the stated odds suggest."]
 }
 
+test "another prize where the featured one was owed is a broken guarantee, and still a win" {
+  tab = open_luck(first, misses(89) + [Outcome.other])
+  expect reading(tab, "Drawing a prize")[0] == "Unusually unlucky"
+  expect reading(tab, "Drawing a prize")[2].starts_with("Luckier than under 1% ")
+  tab.click("Pools")
+  tab.click("Log draws in First")
+  tab.type("Draws", "1")
+  tab.click("Draw 1: miss")
+  tab.click("Draw 1: featured prize")
+  tab.click("Save anyway")
+  tab.click("Luck")
+  expect tab.has_text(css(".broken"), "1 draw broke a guarantee.")
+  expect reading(tab, "Drawing a prize")[0] == "Too early to tell"
+  expect reading(tab, "Drawing a prize")[2].starts_with("Luckier than about 40% ")
+  expect tab.texts(css("tbody td:last-child"))[0] == "It had to be the featured prize"
+}
+
 test "with no draws, there's no verdict" {
   expect open_tab("/luck").is_visible("There are no draws to judge yet.")
 }

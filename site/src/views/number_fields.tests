@@ -49,6 +49,38 @@ test "a number that's out of range is refused with the range" {
   expect refusal_on_saving(tab, form).contains(range)
 }
 
+test "a pool's form words each kind of refusal in full, and takes a guarantee of 1,000" {
+  tab = open_tab("/new-pool")
+  tab.type("Name", "A")
+  tab.type("Draws in pack 1", "1")
+  in_range = "Enter a whole number from 1 to 1000."
+  chance_range = "Enter a percentage above 0, up to 100, with four decimals at most."
+  price_range =
+    "Enter an amount above 0, up to 1,000,000,000. Use digits, with two decimals at most."
+  refusals: List<(Text, Text, Text, Text)> = [
+    ("Guaranteed on draw", "90.5", in_range, "90"),
+    ("Guaranteed on draw", "1,200", "{in_range} Leave out any thousands mark.", "1,000"),
+    ("Chance on each draw (%)", "101", chance_range, "0.6"),
+    ("Price of pack 1", "0", price_range, "2"),
+  ]
+
+  for (field, refused, message, accepted) in refusals {
+    tab.type(field, refused)
+    expect refusal_on_saving(tab, :pool) == message
+    tab.type(field, accepted)
+  }
+
+  tab.click("Save pool")
+  expect read_backup(tab.stored(:local, "record") else "")?.pool(1)?.rules.guarantee == 1000
+}
+
+test "a refused limit gets its range, and how to write it" {
+  tab = open_form(:limit)
+  tab.type("At most", "-5")
+  expect refusal_on_saving(tab, :limit)
+    == "Enter an amount from 0 to 1,000,000,000. Use digits, with two decimals at most."
+}
+
 test "refused entries outlast adding and removing a pack, and can then be put right" {
   tab = open_form(:pool)
   tab.type("Guaranteed on draw", "1200")

@@ -47,6 +47,23 @@ test "draws in hand lower the worst-case cost, until nothing needs buying" {
   expect tab.is_visible("Nothing. You have enough draws.")
 }
 
+test "draws in hand that are refused get just their range, and count as none" {
+  tab = open_plan()
+  tab.type("Draws in hand", "25")
+  expect headline(tab) == "100% chance of Kaede within 32 draws, for $14.99"
+  expect tab.is_visible("Without spending, it's 98.9%. With this plan, your rules guarantee it.")
+  tab.type("Draws in hand", each("5001", "5,001"))
+  expect tab.texts(css(".field-error")) == ["Enter a whole number from 0 to 5000."]
+  expect headline(tab) == "79.8% chance of Kaede within 21 draws, for $44.97"
+}
+
+test "with no open pool there's nothing to plan for, and a link adds one" {
+  tab = open_tab("/plan")
+  expect tab.is_visible("There's no open pool to plan for.")
+  tab.click("Add a pool")
+  expect tab.address() == "/new-pool"
+}
+
 test "she can choose to spend less than her limit allows" {
   tab = open_plan()
 

@@ -73,6 +73,24 @@ test "a form that's half filled in says what's missing, and saves nothing" {
   expect tab.count(css(".pool")) == 3
 }
 
+test "a pool that follows another needs both of its chances, and a counter to carry" {
+  tab = open_sample()
+  saved = tab.stored(:local, "record")
+  tab.click("More for Ember Waltz")
+  tab.click("Add the pool that follows it")
+  tab.type("Name", "B")
+  tab.type("Chance on each draw (%)", "")
+  expect problem_on_saving(tab) == "Enter the chance of a prize."
+  tab.type("Chance on each draw (%)", "0.6")
+  tab.type("Chance that a prize is featured (%)", "")
+  expect problem_on_saving(tab) == "Enter the chance that a prize is the featured one."
+  tab.type("Chance that a prize is featured (%)", "50")
+  tab.click("Carry over: Misses")
+  tab.click("Carry over: Other prizes in a row")
+  expect problem_on_saving(tab) == "Tick what carries over, or choose no pool."
+  expect tab.stored(:local, "record") == saved
+}
+
 test "corrected rules recount the log, and removing a pack leaves the others as they were" {
   tab = open_sample()
   tab.click("More for Harbor Idols")

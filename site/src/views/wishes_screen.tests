@@ -5,9 +5,9 @@ import ../helpers {
   set_tax_rate, wish_column,
 }
 import ../rules/budget { Limit }
-import ../rules/helpers as logs { day, record_of, rising }
+import ../rules/helpers as logs { day, prizes_on, record_of, rising }
 import ../rules/money { Pack }
-import ../rules/odds { Rules }
+import ../rules/odds { Outcome, Ramp, Rules }
 import ../rules/pool { Carry, Counter, Pool }
 import ../rules/presets { Preset }
 import ../rules/record { Record, unsaved }
@@ -30,8 +30,9 @@ fn open_list(
   in_hand: Int = 0,
   weekly: Int = 0,
   limit: Limit = Limit { amount: 60 },
+  log: [(Id, List<Outcome>)] = [],
 ) -> BrowserTab {
-  var record = record_of(pools, [])
+  var record = record_of(pools, log)
   record.save_limit(limit, :usd, (record.limit, record.currency))
   record.save_free_draws(FreeDraws { in_hand, weekly }, record.free_draws)
   for (pool, copies, last_day) in listed {
@@ -349,4 +350,65 @@ test "so are its packs, if each is a single draw" {
   singles = Pool { ..a, packs: [Pack { draws: 1, price: 2 }] }
   tab = open_list([singles], [(1, 7, "03-10")], limit: Limit { amount: 5000 })
   expect to_buy(tab)[0] == "March 2027 | 1,260 × 1 draw | 1,260 | $2,520.00"
+}
+
+// The worst case's figure, and the remark under it.
+fn worst_case_note(tab: BrowserTab) -> List<Text> { tab.texts(css(".worst > :not(h2)")) }
+
+test "Plan and Wishes list the same packs and worst case, each with its own remark" {
+  singles = Pool { ..a, packs: [Pack { draws: 1, price: 2 }] }
+  tab = open_list([singles], [(1, 7, "03-10")], limit: Limit { amount: 5000 })
+  figure: Text = "1,260 draws, costing $2,520.00"
+  expect to_buy(tab)[0] == "March 2027 | 1,260 × 1 draw | 1,260 | $2,520.00"
+  expect worst_case_note(tab)
+    == [figure, "That's the least that guarantees it if paid today, whatever your limit."]
+  tab.click("Plan")
+  tab.type("Copies wanted", "7")
+  expect tab.texts(css(".shopping li")) == ["1260 × 1 draw $2,520.00"]
+  expect worst_case_note(tab) == [figure, "That's within your limit."]
+}
+
+test "Plan and Wishes give the same chance, and the same reason for a worst case with no price" {
+  set_time_limit(120s)
+  flat = Pool { ..a, rules: Preset.flat.rules() }
+  slow = Pool { ..flat, rules: Rules { ..flat.rules, ramp: Ramp { from: 1, step: 0.001 } } }
+  no_packs = "Add prices to see what that would cost."
+  no_ceiling = "Nothing in these rules guarantees it, however much you spend."
+  (pool, chance, cost, figure, reason) = each(
+    (Pool { ..a, packs: [] }, "11.9%", "spending nothing", "180 draws", no_packs),
+    (flat, "55.2%", "for $60.00", "No ceiling", no_ceiling),
+    (slow, "56.6%", "for $60.00", "99,000 draws", "That's too many draws to price."),
+  )
+
+  tab = open_list([pool], [(1, 1, "03-10")], in_hand: 40)
+  for screen in ["Wishes", "Plan"] {
+    tab.click(screen)
+    if screen == "Plan" { tab.type("Draws in hand", "40") }
+    expect headline(tab).starts_with("{chance} ") and headline(tab).ends_with(", {cost}")
+    expect worst_case_note(tab) == [figure, reason]
+  }
+}
+
+test "Wishes, Plan and Luck all follow a run that only the featured prize ends" {
+  set_time_limit(120s)
+  first = Pool { ..a, rules: Preset.long_run.rules() }
+  var outcomes = prizes_on([100], 300)
+  outcomes[249] = :other
+  tab = open_list(
+    [first, following(Pool { ..first, name: "B" }, 1, counters: [:misses])],
+    [(1, 2, "03-10"), (2, 1, "04-20")],
+    in_hand: 50,
+    log: [(1, outcomes)],
+  )
+  expect chances(tab) == ["A 51.4% (33%)", "B 74.4% (6%)"]
+  expect headline(tab) == "25.9% chance of getting A and B, for $120.00"
+  expect worst_case(tab) == "460 draws, costing $615.00"
+  tab.click("Plan")
+  tab.type("Draws in hand", "50")
+  expect headline(tab) == "51.4% chance of the featured prize within 90 draws, for $60.00"
+  tab.click("Luck")
+  expect tab.is_visible(
+    "You won 2 prizes in 300 draws, not counting guarantees. The odds predict 3.0."
+  )
+  expect tab.is_visible("Luckier than about 31% of fair players who make the same draws.")
 }
