@@ -7,7 +7,7 @@ import ./pool { Id, Pool, position_of }
 import ./tally { Tally }
 
 pub const max_batch_size = 300
-pub type BatchSize = Int where 1 <= it <= max_batch_size, "Enter a whole number from 1 to 300."
+pub type BatchSize = Int where 1 <= it <= max_batch_size
 
 pub data Batch { key id: Id, pool: Id, date: time.Date, outcomes: List<Outcome> }
   where 1 <= outcomes.size <= max_batch_size

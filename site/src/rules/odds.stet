@@ -1,13 +1,13 @@
 // What a pool's rules say about one draw: how likely a prize is, and what the result does to the
 // counters. Everything else on the page is worked out from these functions.
 
-pub const max_guarantee = 1000
-pub const max_losses = 5
-
 pub type Percent = Decimal(4)
-pub type Chance = Percent where 0 < it <= 100, "Enter a percentage above 0 and up to 100."
-pub type DrawNumber = Int where 1 <= it <= max_guarantee, "Enter a whole number from 1 to 1000."
-pub type LossLimit = Int where 1 <= it <= max_losses, "Enter a whole number from 1 to 5."
+
+// A form's field holds this as a TypedChance, which has the message for one that's refused.
+pub type Chance = Percent where 0 < it <= 100
+
+pub type DrawNumber = Int where 1 <= it <= 1000
+pub type LossLimit = Int where 1 <= it <= 5
 
 pub const certain: Chance = 100
 

@@ -18,7 +18,7 @@ pub const max_planned_draws = 5000
 // This covers every stated guarantee. Only a very slow ramp can have a longer worst case.
 pub const max_priced_draws = 50_000
 
-pub type InHand = Int where 0 <= it <= max_planned_draws, "Enter a whole number from 0 to 5000."
+pub type InHand = Int where 0 <= it <= max_planned_draws
 
 // `in_hand` is the draws that she already has, which cost nothing more.
 pub data Wish { copies: Copies = 1, in_hand: InHand = 0 }

@@ -9,7 +9,7 @@ pub type Counter = misses | losses | points
 // draw in either one moves them for both.
 pub data Carry { from: Id, counters: List<Counter> }
 
-pub type Count = Int where 0 <= it <= 9999, "Enter a whole number from 0 to 9999."
+pub type Count = Int where 0 <= it <= 9999
 
 // Where the counters stood when the player began her log.
 pub data HeadStart { misses: Count = 0, losses: Count = 0, points: Count = 0 }

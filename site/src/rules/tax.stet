@@ -4,8 +4,8 @@ import ./money { Money, Pack, PackSize, Price }
 
 pub type TaxPercent = Decimal(3)
 
-// A percentage, with up to three decimals.
-pub type TaxRate = TaxPercent where 0 <= it <= 30
+pub type TaxRate = TaxPercent
+  where 0 <= it <= 30, "Enter a percentage from 0 to 30, with up to three decimals."
 
 // Blank means 0. No rate has thousands, so a comma can only be a decimal mark.
 pub fn read_rate(typed: Str) -> TaxRate? {

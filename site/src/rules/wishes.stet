@@ -11,7 +11,7 @@ pub const max_days_ahead = 365
 // `copies` includes those that are already logged in the pool.
 pub data ListedWish { key id: Id, pool: Id, copies: Copies, last_day: time.Date }
 
-pub type Weekly = Int where 0 <= it <= 500, "Enter a whole number from 0 to 500."
+pub type Weekly = Int where 0 <= it <= 500
 
 // The draws that cost her nothing. Logging draws doesn't change these, and nor does time.
 pub data FreeDraws { in_hand: InHand = 0, weekly: Weekly = 0 }

@@ -9,7 +9,7 @@ import ../rules/pool { Id }
 import ../rules/record { Preview, unsaved }
 import ../rules/words
 import ../store
-import ./number_fields { batch_size_problem }
+import ./number_fields { number_problem }
 import ./prize_label { PrizeLabel }
 
 var opened: Batch? = none
@@ -100,7 +100,7 @@ view BatchForm(original: Batch) {
           required
           autofocus
           value={edit @count}
-          form-problem={batch_size_problem(@count)}
+          form-problem={number_problem(@count.value(), @count.text())}
         />
       </label>
     </div>

@@ -6,10 +6,10 @@ import ../rules/budget { Limit, Period, Purchase }
 import ../rules/money { Amount, Price }
 import ../rules/pool { Id }
 import ../rules/record { Currency, unsaved }
-import ../rules/tax { read_rate }
+import ../rules/tax { TaxRate, read_rate }
 import ../rules/words
 import ../store
-import ./number_fields { limit_problem, price_problem }
+import ./number_fields { advice, number_problem }
 
 type Opened = purchase(Purchase?) | limit | tax_rate
 
@@ -82,7 +82,7 @@ view PurchaseForm(original: Purchase?) {
           required
           autofocus
           value={edit @amount}
-          form-problem={price_problem(@amount)}
+          form-problem={number_problem(@amount.value(), @amount.text())}
         />
       </label>
       <label>"Date" <input type="date" required max={@latest} value={edit @date}/></label>
@@ -120,7 +120,8 @@ view LimitForm() {
     }
   }
 
-  <form edits={edit @amount} key={1} on.submit={save(form)}>
+  // A form's key says which item it edits. There's only one limit, so this never changes.
+  <form edits={edit @amount} key="limit" on.submit={save(form)}>
     <h2>"Your spending limit"</h2>
     <p class="muted">"No plan will spend more than what's left of it. Zero is a fine limit."</p>
     <div class="pair">
@@ -131,7 +132,7 @@ view LimitForm() {
           required
           autofocus
           value={edit @amount}
-          form-problem={limit_problem(@amount)}
+          form-problem={number_problem(@amount.value(), @amount.text())}
         />
       </label>
       <label>
@@ -189,9 +190,7 @@ view TaxRateForm() {
       "Tax rate (%)" <input inputmode="decimal" placeholder="0" autofocus value={edit @typed}/>
     </label>
     if @is_refused {
-      <p class="alert danger" role="alert">
-        "Enter a percentage from 0 to 30, with up to three decimals."
-      </p>
+      <p class="alert danger" role="alert">{advice<TaxRate>}</p>
     }
     <footer>
       <button type="button" on.click={@opened = none}>"Cancel"</button>

@@ -1,66 +1,40 @@
-// Why a number's field refuses its text, for its `form-problem`, or "" if it doesn't.
+// What a number's field says when it refuses an entry.
 //
-// Such a field is tied to a Draft, since a plain var's field would lose the text at the next click.
-// Stet gives a type's range only for text that it can read as that kind of number. So these give it
-// for 1200.5 too, and for a number that's too long to read. A chance is a float, which has neither
-// gap.
-import editing { Draft }
-import ../rules/history { BatchSize, max_batch_size }
-import ../rules/money { Amount, PackSize, Price }
-import ../rules/odds { DrawNumber, LossLimit, max_guarantee, max_losses }
-import ../rules/plan { InHand, max_planned_draws }
-import ../rules/pool { Count }
-import ../rules/wishes { Weekly }
+// A field's range is its type's, so to change a limit, edit the type. A whole number's message is
+// made from that range. Any other kind of number has its message beside its range, on its type.
+import fields { Fields }
+import format { Shape }
 
-pub fn draw_number_problem(entry: Draft<DrawNumber?>) -> Text {
-  problem(entry.value(), entry.text(), ask_for_whole(1, max_guarantee))
-}
+// It's worked out as the page is built, so a type that has nothing to say stops the build.
+pub const advice<T: Fields>: Text = advice_for(fields.shape<T>())
 
-pub fn loss_limit_problem(entry: Draft<LossLimit?>) -> Text {
-  problem(entry.value(), entry.text(), ask_for_whole(1, max_losses))
-}
-
-pub fn head_start_problem(entry: Draft<Count?>) -> Text {
-  problem(entry.value(), entry.text(), ask_for_whole(0, 9999))
-}
-
-pub fn pack_size_problem(entry: Draft<PackSize?>) -> Text {
-  problem(entry.value(), entry.text(), ask_for_whole(1, 1000))
-}
-
-pub fn batch_size_problem(entry: Draft<BatchSize>) -> Text {
-  problem(entry.value(), entry.text(), ask_for_whole(1, max_batch_size))
-}
-
-pub fn in_hand_problem(entry: Draft<InHand?>) -> Text {
-  problem(entry.value(), entry.text(), ask_for_whole(0, max_planned_draws))
-}
-
-pub fn weekly_problem(entry: Draft<Weekly?>) -> Text {
-  problem(entry.value(), entry.text(), ask_for_whole(0, 500))
-}
-
-pub fn price_problem(entry: Draft<Price?>) -> Text {
-  problem(entry.value(), entry.text(), ask_for_amount("above 0, up to 1,000,000,000"))
-}
-
-pub fn limit_problem(entry: Draft<Amount?>) -> Text {
-  problem(entry.value(), entry.text(), ask_for_amount("from 0 to 1,000,000,000"))
-}
-
-pub fn ask_for_whole(least: Int, most: Int) -> Text {
+fn advice_for(shape: Shape) -> Text {
+  :checked(_, some(rule)) = shape else panic("a field's type needs a range")
+  if rule.is_own { return rule.message }
+  (some(least), some(most)) = (rule.range?.low, rule.range?.high)
+    else panic("a field's type needs a message, unless it's a range of whole numbers")
   "Enter a whole number from {least} to {most}."
 }
 
-fn ask_for_amount(range: Str) -> Text {
-  "Enter an amount {range}. Use digits, with two decimals at most."
-}
-
-fn problem<T>(value: T?, typed: Str, take advice: Text) -> Text {
+// Why a field refuses its text, for its `form-problem`, or "" if it doesn't. It takes a draft's
+// value and text, since a Draft can't be generic.
+//
+// Such a field is tied to a Draft, since a plain var's field would lose the text at the next click.
+// Stet explains a refusal only for text that it can read as that kind of number. So this gives the
+// range for 1200.5 too, and for a number that's too long to read. A chance is a float, which has
+// neither gap, and so its fields do without this.
+pub fn number_problem<T: Fields>(value: T?, typed: Str) -> Text {
   if value is not none or typed.is_blank() { return "" }
 
   // Where a point can mark thousands, 1.000 could be two numbers, so it's refused even in range.
   entry = typed.trim()
   has_thousands = entry.size >= 5 and entry[entry.size - 4] is '.' | ','
-  if has_thousands { "{advice} Leave out any thousands mark." } else { advice }
+  if has_thousands { "{advice<T>} Leave out any thousands mark." } else { advice<T> }
+}
+
+// A field that's in no form is never saved, so this gives its range as she types.
+pub view RangeIfRefused<T: Fields>(value: T?, has_entry: Bool) {
+  if has_entry and value is none {
+    <small class="field-error" role="alert">{advice<T>}</small>
+  }
 }

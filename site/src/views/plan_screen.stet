@@ -2,13 +2,13 @@
 import editing { Draft }
 import ../app { Layout }
 import ../rules/money { Amount }
-import ../rules/plan { InHand, Wish, max_planned_draws }
+import ../rules/plan { InHand, Wish }
 import ../rules/pool { Id, Pool }
 import ../rules/worst_case { Copies, max_copies }
 import ../store
 import ./chance_chart { ChanceChart }
 import ./limit_bar { LimitBar }
-import ./number_fields { ask_for_whole }
+import ./number_fields { RangeIfRefused }
 import ./plan_notes { Headline, ShoppingList, TaxNote, WorstCaseNote }
 
 view PlanScreen(edit pool: Id? = none) at "/plan" in Layout {
@@ -66,9 +66,7 @@ view Planner(pool: Pool) {
           "Draws in hand" <input inputmode="numeric" placeholder="0" value={edit @in_hand}/>
         </label>
       </div>
-      if @in_hand.is_on() and @in_hand.value() is none {
-        <small class="field-error" role="alert">{ask_for_whole(0, max_planned_draws)}</small>
-      }
+      <RangeIfRefused value={@in_hand.value()} has_entry={@in_hand.is_on()}/>
       <label>
         "Spend up to {store.price(@willing)}"
         <input

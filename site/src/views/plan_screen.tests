@@ -52,7 +52,7 @@ test "draws in hand that are refused get just their range, and count as none" {
   tab.type("Draws in hand", "25")
   expect headline(tab) == "100% chance of Kaede within 32 draws, for $14.99"
   expect tab.is_visible("Without spending, it's 98.9%. With this plan, your rules guarantee it.")
-  tab.type("Draws in hand", each("5001", "5,001"))
+  tab.type("Draws in hand", each("5001", "5,001", "\u{200b}"))
   expect tab.texts(css(".field-error")) == ["Enter a whole number from 0 to 5000."]
   expect headline(tab) == "79.8% chance of Kaede within 21 draws, for $44.97"
 }

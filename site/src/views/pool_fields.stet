@@ -6,9 +6,7 @@ import ../rules/pool { Counter, Pool }
 import ../rules/pool_draft { PackDraft, PoolDraft, RulesDraft }
 import ../rules/presets { Preset }
 import ../store
-import ./number_fields {
-  draw_number_problem, head_start_problem, loss_limit_problem, pack_size_problem, price_problem,
-}
+import ./number_fields { number_problem }
 
 pub view RuleFields(edit rules: Draft<RulesDraft>) {
   <fieldset>
@@ -36,7 +34,7 @@ pub view RuleFields(edit rules: Draft<RulesDraft>) {
           inputmode="numeric"
           placeholder="No guarantee"
           value={edit @rules.guarantee}
-          form-problem={draw_number_problem(@rules.guarantee)}
+          form-problem={number_problem(@rules.guarantee.value(), @rules.guarantee.text())}
         />
       </label>
       <label>
@@ -45,7 +43,7 @@ pub view RuleFields(edit rules: Draft<RulesDraft>) {
           inputmode="numeric"
           placeholder="They never rise"
           value={edit @rules.ramp_from}
-          form-problem={draw_number_problem(@rules.ramp_from)}
+          form-problem={number_problem(@rules.ramp_from.value(), @rules.ramp_from.text())}
         />
       </label>
       <label>
@@ -67,7 +65,7 @@ pub view RuleFields(edit rules: Draft<RulesDraft>) {
           inputmode="numeric"
           placeholder="No guarantee"
           value={edit @rules.loss_limit}
-          form-problem={loss_limit_problem(@rules.loss_limit)}
+          form-problem={number_problem(@rules.loss_limit.value(), @rules.loss_limit.text())}
         />
       </label>
       <label>
@@ -83,7 +81,7 @@ pub view RuleFields(edit rules: Draft<RulesDraft>) {
           inputmode="numeric"
           placeholder="No gift"
           value={edit @rules.gift_every}
-          form-problem={draw_number_problem(@rules.gift_every)}
+          form-problem={number_problem(@rules.gift_every.value(), @rules.gift_every.text())}
         />
       </label>
     </div>
@@ -133,7 +131,7 @@ pub view CounterFields(edit draft: Draft<PoolDraft>, sources: [Pool]) {
                 inputmode="numeric"
                 placeholder="0"
                 value={edit @draft.counters[at].head_start}
-                form-problem={head_start_problem(row.head_start)}
+                form-problem={number_problem(row.head_start.value(), row.head_start.text())}
               />
             }
           </label>
@@ -166,7 +164,7 @@ pub view PackFields(edit packs: Draft<List<PackDraft>>) {
             inputmode="numeric"
             aria-label="Draws in pack {at + 1}"
             value={edit @packs[at].draws}
-            form-problem={pack_size_problem(@packs[at].draws)}
+            form-problem={number_problem(@packs[at].draws.value(), @packs[at].draws.text())}
           />
           "draws"
         </label>
@@ -176,7 +174,7 @@ pub view PackFields(edit packs: Draft<List<PackDraft>>) {
             inputmode="decimal"
             aria-label="Price of pack {at + 1}"
             value={edit @packs[at].price}
-            form-problem={price_problem(@packs[at].price)}
+            form-problem={number_problem(@packs[at].price.value(), @packs[at].price.text())}
           />
           {store.currency_code}
         </label>

@@ -9,7 +9,7 @@ import ../rules/record { unsaved }
 import ../rules/wishes { FreeDraws, ListedWish, Weekly, max_days_ahead }
 import ../rules/worst_case { Copies, max_copies }
 import ../store
-import ./number_fields { in_hand_problem, weekly_problem }
+import ./number_fields { number_problem }
 
 pub type WishForm = wish(ListedWish?) | free_draws
 
@@ -110,7 +110,8 @@ view FreeDrawsFields(on.close) {
     }
   }
 
-  <form edits={edit @draft} key={1} on.submit={save(form)}>
+  // A form's key says which item it edits. She has one set of free draws, so this never changes.
+  <form edits={edit @draft} key="free draws" on.submit={save(form)}>
     <h2>"Your draws"</h2>
     <p class="muted">"All your wishes share these. They change only when you change them here."</p>
     <div class="pair">
@@ -121,7 +122,7 @@ view FreeDrawsFields(on.close) {
           placeholder="0"
           autofocus
           value={edit @draft.in_hand}
-          form-problem={in_hand_problem(@draft.in_hand)}
+          form-problem={number_problem(@draft.in_hand.value(), @draft.in_hand.text())}
         />
       </label>
       <label>
@@ -130,7 +131,7 @@ view FreeDrawsFields(on.close) {
           inputmode="numeric"
           placeholder="0"
           value={edit @draft.weekly}
-          form-problem={weekly_problem(@draft.weekly)}
+          form-problem={number_problem(@draft.weekly.value(), @draft.weekly.text())}
         />
       </label>
     </div>
