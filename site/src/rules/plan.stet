@@ -20,18 +20,18 @@ pub const max_priced_draws = 50_000
 
 pub type InHand = Int where 0 <= it <= max_planned_draws
 
-// `in_hand` is the draws that she already has, which cost nothing more.
-pub data Wish { copies: Copies = 1, in_hand: InHand = 0 }
+// What she asks Plan about. `in_hand` is the draws that she already has, which cost nothing more.
+pub data Request { copies: Copies = 1, in_hand: InHand = 0 }
 
 // `cost` is none if the draws can't be priced, as when the pool has no packs.
 pub data WorstCase { draws: Int, cost: Money? }
 
-// Everything about a wish that doesn't depend on how much of her allowance she chooses to spend.
+// Everything about a request that doesn't depend on how much of her allowance she chooses to spend.
 pub type Outlook {
-  pub readonly wish: Wish,
+  pub readonly request: Request,
   pub readonly allowance: Amount,
   pub readonly worst_draws: Int?,
-  // The chance of the wish after each number of draws, for as far as it's worth looking.
+  // The chance of her copies after each number of draws, for as far as it's worth looking.
   pub readonly chances: List<F64>,
   prices: Prices,
 }
@@ -43,47 +43,47 @@ pub type Outlook {
   }
   claim @prices.packs.is_empty() or @prices.most_draws() >= @chances.size - 1
 
-// Whether its worst case, its chances and its packs are all those of this wish, in this pool, from
-// these counters, at this rate of tax.
+// Whether its worst case, its chances and its packs are all those of this request, in this pool,
+// from these counters, at this rate of tax.
 pub spec fn Outlook.is_for(
   self,
   pool: Pool,
   counters: Counters,
-  wish: Wish,
+  request: Request,
   tax_rate: TaxRate,
 ) -> Bool {
-  @wish == wish
+  @request == request
     and @prices.packs == at_checkout(pool.packs, tax_rate)
-    and @worst_draws == worst_case_draws(pool.rules, counters, wish.copies)
-    and identical(@chances, forecast.chances(pool.rules, counters, wish.copies, @horizon()))
+    and @worst_draws == worst_case_draws(pool.rules, counters, request.copies)
+    and identical(@chances, forecast.chances(pool.rules, counters, request.copies, @horizon()))
 }
 
 pub fn Outlook.new(
   pool: Pool,
   counters: Counters,
-  wish: Wish,
+  request: Request,
   allowance: Amount,
   tax_rate: TaxRate,
 ) -> Outlook {
-  claim result.allowance == allowance and result.is_for(pool, counters, wish, tax_rate)
+  claim result.allowance == allowance and result.is_for(pool, counters, request, tax_rate)
 
   // With no worst case, it still looks at all the draws that she has or could afford.
   claim if result.worst_draws is none {
     every more in result.horizon() + 1..=max_planned_draws {
-      more > wish.in_hand
-        and (pool.packs.is_empty() or result.prices.cost(more - wish.in_hand) > allowance)
+      more > request.in_hand
+        and (pool.packs.is_empty() or result.prices.cost(more - request.in_hand) > allowance)
     }
   }
 
-  worst_draws = worst_case_draws(pool.rules, counters, wish.copies)
+  worst_draws = worst_case_draws(pool.rules, counters, request.copies)
   packs = at_checkout(pool.packs, tax_rate)
   prices = Prices(packs, (worst_draws else max_planned_draws).clamp(0, max_priced_draws))
-  within_reach = wish.in_hand + prices.affordable(allowance, max_planned_draws)
+  within_reach = request.in_hand + prices.affordable(allowance, max_planned_draws)
 
   // With no guarantee to look toward, it shows as far again as she can reach.
   horizon = (worst_draws else max(200, 2 * within_reach)).clamp(0, max_planned_draws)
-  chances = forecast.chances(pool.rules, counters, wish.copies, horizon)
-  Outlook { wish, allowance, worst_draws, chances, prices }
+  chances = forecast.chances(pool.rules, counters, request.copies, horizon)
+  Outlook { request, allowance, worst_draws, chances, prices }
 }
 
 pub fn Outlook.horizon(self) -> Size { @chances.size - 1 }
@@ -92,17 +92,17 @@ pub fn Outlook.worst_case(self) -> WorstCase? {
   claim (result is none) == (@worst_draws is none)
   claim if result is some(worst) { worst.draws == @worst_draws }
   claim if result is some(worst) and worst.cost is some(cost) {
-    cost == @prices.cost(max(0, worst.draws - @wish.in_hand))
+    cost == @prices.cost(max(0, worst.draws - @request.in_hand))
   }
 
   // It goes unpriced only if there are draws to buy, and either no packs or too many draws.
   claim if result is some(worst) and worst.cost is none {
-    worst.draws > @wish.in_hand
-      and (@prices.packs.is_empty() or worst.draws - @wish.in_hand > max_priced_draws)
+    worst.draws > @request.in_hand
+      and (@prices.packs.is_empty() or worst.draws - @request.in_hand > max_priced_draws)
   }
 
   draws = try @worst_draws
-  to_buy = max(0, draws - @wish.in_hand)
+  to_buy = max(0, draws - @request.in_hand)
   WorstCase {
     draws,
     cost: if to_buy <= @prices.most_draws() { @prices.cost(to_buy) } else { none },
@@ -131,7 +131,9 @@ pub fn Plan.cost(self) -> Money {
 }
 
 // What it costs to bring the draws in hand up to this many.
-spec fn Outlook.cost_of(self, draws: Size) -> Money { @prices.cost(max(0, draws - @wish.in_hand)) }
+spec fn Outlook.cost_of(self, draws: Size) -> Money {
+  @prices.cost(max(0, draws - @request.in_hand))
+}
 
 // Whether `budget` gets her this many draws, and no choice of packs gets more that she could use.
 spec fn Outlook.is_most_for(self, draws: Size, budget: Money) -> Bool {
@@ -141,7 +143,7 @@ spec fn Outlook.is_most_for(self, draws: Size, budget: Money) -> Bool {
 
 // The most draws that `budget` adds to those in hand, as far as the outlook goes.
 fn Outlook.most_to_buy(self, budget: Amount) -> Size {
-  @prices.affordable(budget, max(0, @horizon() - @wish.in_hand))
+  @prices.affordable(budget, max(0, @horizon() - @request.in_hand))
 }
 
 fn Outlook.guarantees(self, draws: Size) -> Bool { @worst_draws is some(worst) and draws >= worst }
@@ -162,7 +164,7 @@ pub fn Outlook.plan(self, willing: Amount) -> Plan {
   claim every pack in result.basket { @prices.packs.has(pack) }
 
   // The chance that's quoted is for draws that she'd really have.
-  claim result.draws == min(@wish.in_hand + bought, @horizon())
+  claim result.draws == min(@request.in_hand + bought, @horizon())
   claim identical(result.chance, @chances[result.draws])
 
   // It's called certain just when the draws that are quoted cover the worst case.
@@ -180,10 +182,10 @@ pub fn Outlook.plan(self, willing: Amount) -> Plan {
     })
 
   var to_buy = @most_to_buy(min(willing, @allowance))
-  if to_buy > 0 and @is_hopeless(@wish.in_hand + to_buy) { to_buy = 0 }
+  if to_buy > 0 and @is_hopeless(@request.in_hand + to_buy) { to_buy = 0 }
   basket = @prices.basket(to_buy)
-  draws = min(@wish.in_hand + draws_in(basket), @horizon())
-  proof no_basket_is_cheaper(@prices, max(0, draws - @wish.in_hand), basket)
+  draws = min(@request.in_hand + draws_in(basket), @horizon())
+  proof no_basket_is_cheaper(@prices, max(0, draws - @request.in_hand), basket)
   is_guaranteed = @guarantees(draws)
   Plan { allowance: @allowance, basket, draws, chance: @chances[draws], is_guaranteed }
 }
@@ -194,7 +196,7 @@ pub data TurnedDown { draws: Size, cost: Money, chance: F64 }
 // What her whole allowance would have bought, if that's hopeless.
 pub fn Outlook.turned_down(self) -> TurnedDown? {
   claim if result is some(it) {
-    it.draws > @wish.in_hand
+    it.draws > @request.in_hand
       and @is_most_for(it.draws, @allowance)
       and @is_hopeless(it.draws)
       and it.cost == @cost_of(it.draws)
@@ -202,13 +204,13 @@ pub fn Outlook.turned_down(self) -> TurnedDown? {
   }
 
   claim if result is none and not @prices.packs.is_empty() {
-    every draws in @wish.in_hand + 1..=@horizon() {
+    every draws in @request.in_hand + 1..=@horizon() {
       not (@is_most_for(draws, @allowance) and @is_hopeless(draws))
     }
   }
 
   to_buy = @most_to_buy(@allowance)
-  draws = @wish.in_hand + to_buy
+  draws = @request.in_hand + to_buy
   if to_buy == 0 or not @is_hopeless(draws) { return none }
   TurnedDown { draws, cost: @prices.cost(to_buy), chance: @chances[draws] }
 }
@@ -225,14 +227,14 @@ spec fn Outlook.may_list(self, draws: Size) -> Bool {
 pub fn Outlook.stops(self) -> List<Amount> {
   claim result.size > 0 and result[0] == 0
   claim every at in 1..result.size { result[at - 1] < result[at] }
-  claim every draws in @wish.in_hand + 1..=@horizon() {
+  claim every draws in @request.in_hand + 1..=@horizon() {
     if @may_list(draws) {
       any stop in result { stop == @cost_of(draws) }
     }
   }
 
   claim every stop in result {
-    stop == 0 or any draws in @wish.in_hand + 1..=@horizon() {
+    stop == 0 or any draws in @request.in_hand + 1..=@horizon() {
       @may_list(draws) and stop == @cost_of(draws)
     }
   }
@@ -251,21 +253,21 @@ pub fn Outlook.stops(self) -> List<Amount> {
     invariant stops.size > 0 and stops[0] == 0
     invariant to_buy > most or stops[stops.size - 1] < @prices.cost(to_buy)
     invariant every at in 1..stops.size { stops[at - 1] < stops[at] }
-    invariant every draws in @wish.in_hand + 1..@wish.in_hand + to_buy {
+    invariant every draws in @request.in_hand + 1..@request.in_hand + to_buy {
       if @may_list(draws) {
         any stop in stops { stop == @cost_of(draws) }
       }
     }
 
     invariant every stop in stops {
-      stop == 0 or any draws in @wish.in_hand + 1..=@horizon() {
+      stop == 0 or any draws in @request.in_hand + 1..=@horizon() {
         @may_list(draws) and stop == @cost_of(draws)
       }
     }
 
     cost = @prices.cost(to_buy)
     is_most_for_its_cost = to_buy == most or @prices.cost(to_buy + 1) > cost
-    if is_most_for_its_cost and not @is_hopeless(@wish.in_hand + to_buy) { stops.push(cost) }
+    if is_most_for_its_cost and not @is_hopeless(@request.in_hand + to_buy) { stops.push(cost) }
   }
 
   stops
@@ -302,7 +304,7 @@ pub proof fn a_plan_costs_what_the_store_charges(
   tax_rate: TaxRate,
   willing: Amount,
 ) {
-  require outlook.is_for(pool, counters, outlook.wish, tax_rate)
+  require outlook.is_for(pool, counters, outlook.request, tax_rate)
   claim if outlook.plan(willing) returns plan and plan.cost() returns quoted {
     quoted.units == plan.basket.sum(bought => bought.price.units) and every bought in plan.basket {
       any listed in pool.packs {
@@ -321,11 +323,11 @@ pub proof fn a_certain_plan_never_falls_short(
   willing: Amount,
   run: [Outcome],
 ) {
-  require outlook.is_for(pool, counters, outlook.wish, tax_rate)
+  require outlook.is_for(pool, counters, outlook.request, tax_rate)
   require has_room_for(counters, run.size) and can_happen(pool.rules, counters, run)
   claim if outlook.plan(willing) returns plan and plan.is_guaranteed and run.size == plan.draws {
-    copies_in(pool.rules, counters, run) >= outlook.wish.copies
+    copies_in(pool.rules, counters, run) >= outlook.request.copies
   }
 
-  worst_case.the_worst_case_is_never_exceeded(pool.rules, counters, outlook.wish.copies, run)
+  worst_case.the_worst_case_is_never_exceeded(pool.rules, counters, outlook.request.copies, run)
 }

@@ -8,11 +8,11 @@ import ./history {
   Batch, BatchSize, Draw, History, as_entered, entries_of, in_order, replay, replay_before,
 }
 import ./odds { Counters, Outcome }
-import ./plan { Outlook, Wish }
+import ./plan { Outlook, Request }
 import ./pool { Id, Pool }
 import ./tax { TaxRate }
 import ./wish_plan { Planning, WishPlan }
-import ./wishes { FreeDraws, ListedWish, days_until, entries, max_days_ahead, max_wishes }
+import ./wishes { FreeDraws, Wish, days_until, entries, max_days_ahead, max_wishes }
 
 // These codes are ISO 4217's, in lower case.
 pub type Currency =
@@ -54,7 +54,7 @@ pub type Record {
   pub readonly limit: Limit = Limit {},
   pub readonly currency: Currency = :usd,
   pub readonly tax_rate: TaxRate = 0,
-  pub readonly wishes: List<ListedWish> = [],
+  pub readonly wishes: List<Wish> = [],
   pub readonly free_draws: FreeDraws = FreeDraws {},
   pub is_sample: Bool = false,
   next_id: Id,
@@ -151,11 +151,17 @@ pub fn Preview.count(self, outcome: Outcome) -> Size {
   @draws.count(draw => draw.outcome == outcome)
 }
 
-pub fn Record.outlook(self, pool: Pool, history: History, wish: Wish, today: time.Date) -> Outlook {
+pub fn Record.outlook(
+  self,
+  pool: Pool,
+  history: History,
+  request: Request,
+  today: time.Date,
+) -> Outlook {
   claim result.allowance == @limit.left(@purchases, today)
-  claim result.is_for(pool, history.counters(pool.id), wish, @tax_rate)
+  claim result.is_for(pool, history.counters(pool.id), request, @tax_rate)
 
-  Outlook(pool, history.counters(pool.id), wish, @limit.left(@purchases, today), @tax_rate)
+  Outlook(pool, history.counters(pool.id), request, @limit.left(@purchases, today), @tax_rate)
 }
 
 pub fn Record.plan_wishes(self, history: History, today: time.Date) -> Planning {
@@ -381,12 +387,7 @@ pub fn Record.save_tax_rate(edit self, tax_rate: TaxRate, seen: TaxRate) {
 }
 
 // A corrected wish keeps its id, and so its place among those with the same last day.
-pub fn Record.save_wish(
-  edit self,
-  wish: ListedWish,
-  today: time.Date,
-  seen: read ListedWish? = none,
-) {
+pub fn Record.save_wish(edit self, wish: Wish, today: time.Date, seen: read Wish? = none) {
   spec was = old self
   spec is_new = wish.id == unsaved
   spec days = wish.last_day.day_number() - today.day_number()
@@ -401,9 +402,7 @@ pub fn Record.save_wish(
       })
 
   claim if fails { identical(self, was) }
-  claim if succeeds and is_new {
-    @wishes == was.wishes + [ListedWish { ..wish, id: was.next_id }]
-  }
+  claim if succeeds and is_new { @wishes == was.wishes + [Wish { ..wish, id: was.next_id }] }
 
   claim if succeeds and not is_new {
     @wishes == was.wishes.map(it => if it.id == wish.id { wish } else { it })
@@ -416,7 +415,7 @@ pub fn Record.save_wish(
   if wish.id == unsaved {
     if @wishes.size >= max_wishes { fail Refusal.too_many_wishes }
     @check_wish(wish, today)
-    @wishes.push(ListedWish { ..wish, id: @next_id })
+    @wishes.push(Wish { ..wish, id: @next_id })
     @next_id = id_after(@next_id)
   } else {
     at = @wishes.find_where(it => it.id == wish.id) else fail Refusal.gone
@@ -426,7 +425,7 @@ pub fn Record.save_wish(
   }
 }
 
-fn Record.check_wish(self, wish: ListedWish, today: time.Date) {
+fn Record.check_wish(self, wish: Wish, today: time.Date) {
   if not has_pool(@pools, wish.pool) { fail Refusal.pool_gone }
   if not @pools.any(pool => pool.id == wish.pool and not pool.has_ended) { fail Refusal.pool_ended }
   if @wishes.any(it => it.id != wish.id and it.pool == wish.pool) { fail Refusal.pool_has_a_wish }

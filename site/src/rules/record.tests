@@ -68,7 +68,7 @@ test "a backup keeps all that was entered" (
   purchase: Purchase,
   limit: Limit,
   currency: Currency,
-  wish: ListedWish,
+  wish: Wish,
   free_draws: FreeDraws,
   tax_rate: TaxRate,
 ) {
@@ -76,7 +76,7 @@ test "a backup keeps all that was entered" (
   id = record.save_pool(Pool { ..pool, id: unsaved, carry: none })
   record.save_batch(Batch { ..batch, id: unsaved, pool: id })
   record.save_purchase(Purchase { ..purchase, id: unsaved })
-  record.save_wish(ListedWish { ..wish, id: unsaved, pool: 1 }, wish.last_day)
+  record.save_wish(Wish { ..wish, id: unsaved, pool: 1 }, wish.last_day)
   (record.limit, record.currency, record.free_draws) = (limit, currency, free_draws)
   record.save_tax_rate(tax_rate, 0)
   expect read_backup(json.encode(record)) == record
@@ -121,8 +121,8 @@ test "a new or corrected batch does just what its preview showed" (
 
 const today = day("2027-03-01")
 
-fn wish_in(pool: Id, last_day: Str = "2027-03-10") -> ListedWish {
-  ListedWish { id: unsaved, pool, copies: 1, last_day: day(last_day) }
+fn wish_in(pool: Id, last_day: Str = "2027-03-10") -> Wish {
+  Wish { id: unsaved, pool, copies: 1, last_day: day(last_day) }
 }
 
 test "a wish's last day is from today to 365 days on" {
@@ -141,9 +141,9 @@ test "a wish needs an open pool of its own, whether it's new or corrected" {
   record.save_wish(wish_in(2), today)
   seen = record.wishes[1]
   id = each(unsaved, seen.id)
-  expect record.save_wish(ListedWish { ..wish_in(1), id }, today, seen: seen) fails :pool_has_a_wish
-  expect record.save_wish(ListedWish { ..wish_in(ended), id }, today, seen: seen) fails :pool_ended
-  expect record.save_wish(ListedWish { ..wish_in(99), id }, today, seen: seen) fails :pool_gone
+  expect record.save_wish(Wish { ..wish_in(1), id }, today, seen: seen) fails :pool_has_a_wish
+  expect record.save_wish(Wish { ..wish_in(ended), id }, today, seen: seen) fails :pool_ended
+  expect record.save_wish(Wish { ..wish_in(99), id }, today, seen: seen) fails :pool_gone
 }
 
 test "a full list refuses a sixth wish, and can still be corrected" {
@@ -153,7 +153,7 @@ test "a full list refuses a sixth wish, and can still be corrected" {
 
   expect record.save_wish(wish_in(6), today) fails :too_many_wishes
   seen = record.wishes[0]
-  record.save_wish(ListedWish { ..seen, pool: 6 }, today, seen: seen)
+  record.save_wish(Wish { ..seen, pool: 6 }, today, seen: seen)
   expect record.wishes.map(wish => wish.pool) == [6, 2, 3, 4, 5]
 }
 

@@ -7,7 +7,7 @@ import ./odds { Outcome, Ramp, Rules }
 import ./pool { Carry, Id, Pool }
 import ./presets { Preset }
 import ./record { Record, unsaved }
-import ./wishes { ListedWish }
+import ./wishes { Wish }
 import ./worst_case { Copies }
 
 const crystal_packs: List<Pack> = [
@@ -31,12 +31,7 @@ pub fn sample_record(today: time.Date) -> Record {
   for (prize, copies, days) in wanted {
     pool =
       record.pools.first_where(it => it.featured_name == prize) else panic("it's in the sample")
-    wish = ListedWish {
-      id: unsaved,
-      pool: pool.id,
-      copies,
-      last_day: today.plus_days(days) else today,
-    }
+    wish = Wish { id: unsaved, pool: pool.id, copies, last_day: today.plus_days(days) else today }
 
     record.save_wish(wish, today) catch _ { panic("each is for an open pool of its own") }
   }

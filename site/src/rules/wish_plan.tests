@@ -4,7 +4,7 @@ import ./helpers { Few, Slot, SmallPool, day, small_pools }
 import ./money { Pack }
 import ./plain_play { Want, searched_totals, share_who }
 import ./tax { TaxRate }
-import ./wishes { FreeDraws, ListedWish, entries }
+import ./wishes { FreeDraws, Wish, entries }
 
 const today = day("2027-11-29")
 
@@ -48,11 +48,11 @@ fn SmallFunds.funds(self) -> Funds {
 
 // Each pool's id is its position.
 fn small_list(drawn: [SmallWish]) -> (History, List<Entry>) {
-  var pools = small_pools(drawn.map(it => it.pool)), wishes = List<ListedWish>()
+  var pools = small_pools(drawn.map(it => it.pool)), wishes = List<Wish>()
   for id, small in drawn {
     pools[id].packs = shops[small.shop - 1]
     copies = [1, 1, 1, 2][small.copies - 1]
-    wishes.push(ListedWish { id, pool: id, copies, last_day: last_days[small.last_day - 1] })
+    wishes.push(Wish { id, pool: id, copies, last_day: last_days[small.last_day - 1] })
   }
 
   (History(pools), entries(wishes, History(pools), today))
@@ -101,12 +101,12 @@ fn Model.most_for(self, cents: Int) -> (Int, Int) {
   @offers(cents).min_by(it => (-it.1, it.0)) else panic("she can always buy nothing")
 }
 
-fn wants_of(list: [ListedWish]) -> List<Want> {
+fn wants_of(list: [Wish]) -> List<Want> {
   list.map(it => Want { pool: it.pool, copies: it.copies })
 }
 
 // `bought` has the draws that each period buys, and later periods buy none.
-fn Model.players(self, list: [ListedWish], bought: [Int]) -> plain_play.Players {
+fn Model.players(self, list: [Wish], bought: [Int]) -> plain_play.Players {
   supplies = list.map(wish => {
     days = today.through(wish.last_day).size - 1
     in_time = min(bought.size, @period_starts(wish.last_day).size)
@@ -116,12 +116,12 @@ fn Model.players(self, list: [ListedWish], bought: [Int]) -> plain_play.Players 
   plain_play.played(@pools, wants_of(list), supplies)
 }
 
-fn Model.is_enough(self, list: [ListedWish], bought_today: Int) -> Bool {
+fn Model.is_enough(self, list: [Wish], bought_today: Int) -> Bool {
   share_who(@players(list, [bought_today]), player => not player.got.has(false)).1
 }
 
-fn Model.within_reach(self, open: [Entry]) -> List<ListedWish> {
-  var list = List<ListedWish>()
+fn Model.within_reach(self, open: [Entry]) -> List<Wish> {
+  var list = List<Wish>()
   for entry in open {
     most = @period_starts(entry.wish.last_day).map(start => @most_for(@cents_on(start)).1)
     players = @players(list + [entry.wish], most)
@@ -134,7 +134,7 @@ fn Model.within_reach(self, open: [Entry]) -> List<ListedWish> {
 }
 
 // The price and the draws of each period's packs.
-fn Model.purchases(self, list: [ListedWish]) -> List<(Int, Int)> {
+fn Model.purchases(self, list: [Wish]) -> List<(Int, Int)> {
   var made = List<(Int, Int)>()
   for start in @period_starts(list.last()?.last_day else return []) {
     over = list.count(wish => wish.last_day < start)
@@ -210,7 +210,7 @@ test "adding a later wish changes nothing about an earlier one" (
 
 test "a last day that's centuries off, as in an edited backup, is refused" {
   history = History([Pool { id: 0, name: "", rules: helpers.rising }])
-  wish = ListedWish { id: 1, pool: 0, copies: 1, last_day: day("9999-12-31") }
+  wish = Wish { id: 1, pool: 0, copies: 1, last_day: day("9999-12-31") }
   funds = Funds {
     free_draws: FreeDraws {},
     limit: Limit { amount: 60 },

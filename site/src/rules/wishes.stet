@@ -9,7 +9,7 @@ pub const max_wishes = 5
 pub const max_days_ahead = 365
 
 // `copies` includes those that are already logged in the pool.
-pub data ListedWish { key id: Id, pool: Id, copies: Copies, last_day: time.Date }
+pub data Wish { key id: Id, pool: Id, copies: Copies, last_day: time.Date }
 
 pub type Weekly = Int where 0 <= it <= 500
 
@@ -31,7 +31,7 @@ pub fn FreeDraws.had_by(self, day: time.Date, today: time.Date) -> Size {
 }
 
 // Wishes go by last day, and then in the order added.
-pub fn in_turn(wishes: [ListedWish]) -> List<ListedWish> {
+pub fn in_turn(wishes: [Wish]) -> List<Wish> {
   claim is_permutation(result, wishes)
   claim every at in 1..result.size {
     (one, next) = (result[at - 1], result[at])
@@ -44,7 +44,7 @@ pub fn in_turn(wishes: [ListedWish]) -> List<ListedWish> {
 pub type Standing = got_it | ended | open
 
 // A wish as it stands today. `logged` is the copies that she already has from its pool.
-pub data Entry { wish: ListedWish, pool: Pool, logged: Size, standing: Standing }
+pub data Entry { wish: Wish, pool: Pool, logged: Size, standing: Standing }
 
 pub spec fn Entry.is_right(self, history: History, today: time.Date) -> Bool {
   drawn = history.draws.count(draw => draw.pool == @wish.pool and draw.outcome == :featured)
@@ -57,7 +57,7 @@ pub spec fn Entry.is_right(self, history: History, today: time.Date) -> Bool {
       == (@logged < @wish.copies and today <= @wish.last_day and not @pool.has_ended)
 }
 
-fn entry_of(wish: ListedWish, history: History, today: time.Date) -> Entry {
+fn entry_of(wish: Wish, history: History, today: time.Date) -> Entry {
   claim result.wish == wish and result.is_right(history, today)
 
   pool = history.pools[position_of(history.pools, wish.pool)]
@@ -74,7 +74,7 @@ fn entry_of(wish: ListedWish, history: History, today: time.Date) -> Entry {
   Entry { wish, pool, logged, standing }
 }
 
-pub fn entries(wishes: [ListedWish], history: History, today: time.Date) -> List<Entry> {
+pub fn entries(wishes: [Wish], history: History, today: time.Date) -> List<Entry> {
   claim result.map(entry => entry.wish) == in_turn(wishes)
   claim every entry in result { entry.is_right(history, today) }
 

@@ -11,10 +11,10 @@ test "a pool's own featured prizes and gifts count toward its wish, even once it
     (1, prizes_on([10], 10)),
   ]
   history = record_of([first, second], log).history()
-  wish = ListedWish { id: 9, pool: 1, copies: 4, last_day: day("2027-03-10") }
+  wish = Wish { id: 9, pool: 1, copies: 4, last_day: day("2027-03-10") }
   expect entry_of(wish, history, day("2027-03-10")).logged == 3
-  expect entry_of(ListedWish { ..wish, pool: 2 }, history, day("2027-03-10")).logged == 1
+  expect entry_of(Wish { ..wish, pool: 2 }, history, day("2027-03-10")).logged == 1
   expect entry_of(wish, history, day("2027-03-10")).standing == :open
   expect entry_of(wish, history, day("2027-03-11")).standing == :ended
-  expect entry_of(ListedWish { ..wish, copies: 3 }, history, day("2027-03-11")).standing == :got_it
+  expect entry_of(Wish { ..wish, copies: 3 }, history, day("2027-03-11")).standing == :got_it
 }

@@ -1,4 +1,4 @@
-// The chance of the wish against the number of draws, with the plan's part of it filled in.
+// The chance of her copies against the number of draws, with the plan's part of it filled in.
 import ../rules/plan { Outlook, Plan }
 import ../rules/words
 import ./axes { Axes, spaced_out }
@@ -10,7 +10,7 @@ pub view ChanceChart(outlook: Outlook, chosen: Plan) {
 
   live last = outlook.horizon()
   live scale = Axes { x_max: F64(@last), y_min: 0.0, y_max: 100.0 }
-  live free = min(outlook.wish.in_hand, @last)
+  live free = min(outlook.request.in_hand, @last)
   live marked =
     @pointer.map(across => (across * F64(@last)).round().to_int_clamped(0, @last)) else chosen.draws
 

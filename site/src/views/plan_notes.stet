@@ -6,7 +6,7 @@ import ../rules/words
 import ../store
 
 pub view Headline(pool: Pool, outlook: Outlook, chosen: Plan) {
-  copies = outlook.wish.copies
+  copies = outlook.request.copies
   wanted = if copies == 1 {
     words.featured(pool)
   } else {

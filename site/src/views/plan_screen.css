@@ -1,5 +1,5 @@
 .planner { display: grid; grid-template-columns: 21rem minmax(0, 1fr); gap: 2rem; align-items: start; }
-.wish { --gap: 1.1rem; }
+.request { --gap: 1.1rem; }
 .forecast { background: var(--night); color: var(--foreground); }
 input[type=range] { width: 100%; }
 

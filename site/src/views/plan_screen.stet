@@ -2,7 +2,7 @@
 import editing { Draft }
 import ../app { Layout }
 import ../rules/money { Amount }
-import ../rules/plan { InHand, Wish }
+import ../rules/plan { InHand, Request }
 import ../rules/pool { Id, Pool }
 import ../rules/worst_case { Copies, max_copies }
 import ../store
@@ -42,11 +42,11 @@ view Planner(pool: Pool) {
   var in_hand = Draft<InHand?>.blank()
 
   // The most that she's chosen to spend. None means all that's of use. It's a price and not a place
-  // on the slider, since the stops change with her wish and her record.
+  // on the slider, since the stops change with her request and her record.
   var lowered_to: Amount? = none
 
-  live wish = Wish { copies: @copies, in_hand: @in_hand.value() else 0 }
-  live outlook = store.record.outlook(pool, store.history, @wish, store.today)
+  live request = Request { copies: @copies, in_hand: @in_hand.value() else 0 }
+  live outlook = store.record.outlook(pool, store.history, @request, store.today)
   live stops = @outlook.stops()
   live dearest = @stops.size - 1
   live slider = @stops.partition_point(stop => stop <= (@lowered_to else @outlook.allowance)) - 1
@@ -54,7 +54,7 @@ view Planner(pool: Pool) {
   live chosen_plan = @outlook.plan(@willing)
 
   <div class="planner">
-    <div class="stack wish">
+    <div class="stack request">
       <div class="pair">
         <label>
           "Copies wanted"

@@ -6,12 +6,12 @@ import widgets/toasts
 import ../rules/plan { InHand }
 import ../rules/pool { Id }
 import ../rules/record { unsaved }
-import ../rules/wishes { FreeDraws, ListedWish, Weekly, max_days_ahead }
+import ../rules/wishes { FreeDraws, Wish, Weekly, max_days_ahead }
 import ../rules/worst_case { Copies, max_copies }
 import ../store
 import ./number_fields { number_problem }
 
-pub type WishForm = wish(ListedWish?) | free_draws
+pub type WishForm = wish(Wish?) | free_draws
 
 pub view WishDialog(form: WishForm, on.close) {
   <dialog.AlertDialog
@@ -31,7 +31,7 @@ fn suggested_pool() -> Id? {
   open.min_by(pool => store.record.wishes.any(wish => wish.pool == pool.id))?.id
 }
 
-view WishFields(original: ListedWish?, on.close) {
+view WishFields(original: Wish?, on.close) {
   var pool: Id? = if original is some(wish) { wish.pool } else { suggested_pool() }
   var copies: Copies = original?.copies else 1
   var last_day: time.Date? = original?.last_day
@@ -40,7 +40,7 @@ view WishFields(original: ListedWish?, on.close) {
   live choices = store.record.pools.filter(it => not it.has_ended or it.id == @pool)
 
   fn save() {
-    wish = ListedWish {
+    wish = Wish {
       id: original?.id else unsaved,
       pool: @pool else return refuse("Choose a pool."),
       copies: @copies,

@@ -6,7 +6,7 @@ import extra/data_table
 import ../app { Layout }
 import ../rules/pool { Id }
 import ../rules/wish_plan { Planning }
-import ../rules/wishes { Entry, ListedWish, entries }
+import ../rules/wishes { Entry, Wish, entries }
 import ../rules/words
 import ../store
 import ./limit_bar { LimitBar }
@@ -95,7 +95,7 @@ fn chances_for(entry: Entry, planning: Planning) -> (Text, Text) {
 }
 
 // The order is the order of play, so it can't be sorted.
-view WishTable(listed: List<Entry>, planning: Planning, on.correct: ListedWish) {
+view WishTable(listed: List<Entry>, planning: Planning, on.correct: Wish) {
   live rows = listed.map(entry => row_for(entry, planning))
   live columns = [
     data_table.column("pool", "Pool", sortable: false),

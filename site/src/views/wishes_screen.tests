@@ -36,7 +36,7 @@ fn open_list(
   record.save_limit(limit, :usd, (record.limit, record.currency))
   record.save_free_draws(FreeDraws { in_hand, weekly }, record.free_draws)
   for (pool, copies, last_day) in listed {
-    wish = ListedWish { id: unsaved, pool, copies, last_day: day("2027-{last_day}") }
+    wish = Wish { id: unsaved, pool, copies, last_day: day("2027-{last_day}") }
     record.save_wish(wish, day("2027-03-01"))
   }
 
