@@ -2,7 +2,7 @@
 import time
 import ./budget { Limit, Purchase }
 import ./money { Amount }
-import ./plan { max_planned_draws }
+import ./lookahead { max_planned_draws }
 import ./shop { Prices, cents_in, draws_in }
 import ./tax { TaxRate, TaxedPack }
 import ./wishes { FreeDraws }

@@ -4,6 +4,7 @@ import ./budget { Limit, Purchase }
 import ./forecast
 import ./money { Amount, Money }
 import ./odds { Counters, Outcome }
+import ./lookahead { InHand, WorstCase, max_planned_draws, max_priced_draws }
 import ./pool { Pool }
 import ./shop {
   Prices, cents_in, draws_in, more_draws_never_cost_less, no_basket_is_cheaper, price_of,
@@ -12,19 +13,8 @@ import ./tax { TaxRate, TaxedPack, at_checkout, with_tax }
 import ./words
 import ./worst_case { Copies, can_happen, copies_in, has_room_for, worst_case_draws }
 
-// No plan looks further ahead than this, which keeps the page quick.
-pub const max_planned_draws = 5000
-
-// This covers every stated guarantee. Only a very slow ramp can have a longer worst case.
-pub const max_priced_draws = 50_000
-
-pub type InHand = Int where 0 <= it <= max_planned_draws
-
 // What she asks Plan about. `in_hand` is the draws that she already has, which cost nothing more.
 pub data Request { copies: Copies = 1, in_hand: InHand = 0 }
-
-// `cost` is none if the draws can't be priced, as when the pool has no packs.
-pub data WorstCase { draws: Int, cost: Money? }
 
 // Everything about a request that doesn't depend on how much of her allowance she chooses to spend.
 pub type Outlook {
@@ -102,11 +92,7 @@ pub fn Outlook.worst_case(self) -> WorstCase? {
   }
 
   draws = try @worst_draws
-  to_buy = max(0, draws - @request.in_hand)
-  WorstCase {
-    draws,
-    cost: if to_buy <= @prices.most_draws() { @prices.cost(to_buy) } else { none },
-  }
+  WorstCase(draws, max(0, draws - @request.in_hand), @prices)
 }
 
 // No plan, however it's made, costs more than its allowance.

@@ -12,6 +12,14 @@ pub spec fn cents_in(basket: [TaxedPack]) -> Int { basket.sum(pack => pack.price
 
 pub fn draws_in(basket: [TaxedPack]) -> Int { basket.sum(pack => pack.draws) }
 
+// How many of each pack a basket has, smallest first.
+pub fn counted(basket: [TaxedPack]) -> Map<TaxedPack, Int> {
+  var counts = Map<TaxedPack, Int>()
+  for pack in basket.sorted_by(pack => pack.draws) { counts.get_or_insert(pack, 0) += 1 }
+
+  counts
+}
+
 fn still_needed(draws: Size, pack: TaxedPack) -> Size { max(0, draws - pack.draws) }
 
 // For each number of draws, `cents` has the least that buys at least that many, and `choices` has

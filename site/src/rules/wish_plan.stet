@@ -4,7 +4,7 @@ import ./funds { Funds, Outlay }
 import ./goal { Goal }
 import ./history { History }
 import ./money { Money }
-import ./plan { WorstCase, max_planned_draws, max_priced_draws }
+import ./lookahead { WorstCase, max_planned_draws, max_priced_draws }
 import ./playout { Prospect, prospect_of_all, prospect_of_last, worst_totals }
 import ./pool { Pool }
 import ./shop { Prices, cents_in, draws_in, price_of }
@@ -139,11 +139,7 @@ fn worst_case_of(played: [Played], packs: [TaxedPack]) -> WorstCase? fails TooLa
   for total in worst_totals(played.map(it => it.goal), []) { totals.push(try total) }
 
   lacking = to_buy(played, totals)
-  prices = Prices(packs, min(lacking, max_priced_draws))
-  WorstCase {
-    draws: totals.last() else 0,
-    cost: if lacking <= prices.most_draws() { prices.cost(lacking) } else { none },
-  }
+  WorstCase(totals.last() else 0, lacking, Prices(packs, min(lacking, max_priced_draws)))
 }
 
 pub type WishPlan {

@@ -1,7 +1,7 @@
 // The wish list as she enters it, and which of its wishes are still open.
 import time
 import ./history { History }
-import ./plan { InHand }
+import ./lookahead { InHand }
 import ./pool { Id, Pool, position_of }
 import ./worst_case { Copies }
 

@@ -1,7 +1,8 @@
 // A plan in words and figures.
-import ../rules/plan { Outlook, Plan, max_planned_draws }
+import ../rules/plan { Outlook, Plan }
+import ../rules/lookahead { max_planned_draws }
 import ../rules/pool { Pool }
-import ../rules/tax { TaxedPack }
+import ../rules/shop { counted }
 import ../rules/words
 import ../store
 
@@ -66,13 +67,6 @@ pub view ShoppingList(pool: Pool, outlook: Outlook, chosen: Plan) {
       <p class="muted">"Buy one pack at a time, and stop if the prize comes."</p>
     }
   </div>
-}
-
-pub fn counted(basket: [TaxedPack]) -> Map<TaxedPack, Int> {
-  var counts = Map<TaxedPack, Int>()
-  for pack in basket.sorted_by(pack => pack.draws) { counts.get_or_insert(pack, 0) += 1 }
-
-  counts
 }
 
 pub view WorstCaseNote(pool: Pool, outlook: Outlook) {

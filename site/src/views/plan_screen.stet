@@ -2,7 +2,8 @@
 import editing { Draft }
 import ../app { Layout }
 import ../rules/money { Amount }
-import ../rules/plan { InHand, Request }
+import ../rules/plan { Request }
+import ../rules/lookahead { InHand }
 import ../rules/pool { Id, Pool }
 import ../rules/worst_case { Copies, max_copies }
 import ../store

@@ -3,7 +3,7 @@ import editing { Draft }
 import time
 import widgets/dialog
 import widgets/toasts
-import ../rules/plan { InHand }
+import ../rules/lookahead { InHand }
 import ../rules/pool { Id }
 import ../rules/record { unsaved }
 import ../rules/wishes { FreeDraws, Wish, Weekly, max_days_ahead }

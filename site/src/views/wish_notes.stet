@@ -3,12 +3,12 @@ import fields
 import locale
 import extra/data_table
 import ../rules/funds { Outlay }
+import ../rules/lookahead { max_planned_draws }
 import ../rules/pool { Pool }
-import ../rules/shop { draws_in, price_of }
+import ../rules/shop { counted, draws_in, price_of }
 import ../rules/wish_plan { WishPlan }
 import ../rules/words
 import ../store
-import ./plan_notes { counted }
 
 fn name_of(pool: Pool) -> Text {
   if pool.featured_name.is_empty() { pool.name } else { "{pool.featured_name} ({pool.name})" }
@@ -35,7 +35,7 @@ pub view Summary(plan: WishPlan) {
       <strong>{plan.all.written()}</strong>
       <p>"chance of getting {names}, {cost}"</p>
       if plan.is_cut_short() {
-        <small>"A plan looks no further than 5,000 draws in all."</small>
+        <small>"A plan looks no further than {words.draws(max_planned_draws)} in all."</small>
       }
     </div>
     <WorstCaseNote plan={plan}/>
