@@ -5,8 +5,9 @@ import ../rules/pool { Pool }
 import ../rules/shop { counted }
 import ../rules/words
 import ../store
+import ./plan_parts { Headline, NoteTitle, WorstCaseNote, why_unpriced }
 
-pub view Headline(pool: Pool, outlook: Outlook, chosen: Plan) {
+pub view PlanHeadline(pool: Pool, outlook: Outlook, chosen: Plan) {
   copies = outlook.request.copies
   wanted = if copies == 1 {
     words.featured(pool)
@@ -14,15 +15,12 @@ pub view Headline(pool: Pool, outlook: Outlook, chosen: Plan) {
     "{copies} copies of {words.featured(pool)}"
   }
 
-  cost = if chosen.basket.is_empty() {
-    "spending nothing"
-  } else {
-    "for {store.price(chosen.cost())}"
-  }
-
-  <div class="headline" role="status">
-    <strong>{words.chance(chosen.chance, chosen.is_guaranteed)}</strong>
-    <p>"chance of {wanted} within {words.draws(chosen.draws)}, {cost}"</p>
+  <Headline
+    class="above-chart"
+    chance={words.chance(chosen.chance, chosen.is_guaranteed)}
+    of="{wanted} within {words.draws(chosen.draws)}"
+    cost={chosen.cost()}
+  >
     <small>
       if not chosen.basket.is_empty() {
         "Without spending, it's {words.chance(outlook.plan(0).chance, false)}. "
@@ -35,12 +33,12 @@ pub view Headline(pool: Pool, outlook: Outlook, chosen: Plan) {
         "The risk of paying it all and falling short is {words.risk(chosen.chance)}."
       }
     </small>
-  </div>
+  </Headline>
 }
 
 pub view ShoppingList(pool: Pool, outlook: Outlook, chosen: Plan) {
   <div class="note shopping">
-    <h2>"What to buy"</h2>
+    <NoteTitle>"What to buy"</NoteTitle>
     if pool.packs.is_empty() {
       <p>"This pool has no prices. " <a href="/pools/{pool.id}">"Add the shop's packs"</a></p>
     } else if chosen.basket.is_empty() {
@@ -69,34 +67,20 @@ pub view ShoppingList(pool: Pool, outlook: Outlook, chosen: Plan) {
   </div>
 }
 
-pub view WorstCaseNote(pool: Pool, outlook: Outlook) {
-  <div class="note worst">
-    <h2>"Worst case"</h2>
-    if outlook.worst_case() is some(worst) {
-      <p class="figure">
-        {words.draws(worst.draws)}
-        if worst.cost is some(cost) { ", costing {store.price(cost)}" }
+pub view PlanWorstCase(pool: Pool, outlook: Outlook) {
+  worst = outlook.worst_case()
+
+  <WorstCaseNote class="note" worst={worst}>
+    match worst?.cost {
+      some(_) if store.record.limit.amount is none => <p class="muted">"No limit is set."</p>
+      some(cost) if cost > outlook.allowance => <p class="danger">
+        "That's {store.price(cost - outlook.allowance)} more than your limit has left."
       </p>
-      match worst.cost {
-        some(_) if store.record.limit.amount is none => <p class="muted">"No limit is set."</p>
-        some(cost) if cost > outlook.allowance => <p class="danger">
-          "That's {store.price(cost - outlook.allowance)} more than your limit has left."
-        </p>
-        some(_) => <p class="success">"That's within your limit."</p>
-        none if pool.packs.is_empty() => <p class="muted">
-          "Add prices to see what that would cost."
-        </p>
-        none => <p class="danger">"That's too many draws to price."</p>
+      some(_) => <p class="success">"That's within your limit."</p>
+      none => {
+        why = why_unpriced(worst, pool)
+        <p class={why.tone}>{why.reason}</p>
       }
-    } else {
-      <p class="figure">"No ceiling"</p>
-      <p class="danger">"Nothing in these rules guarantees it, however much you spend."</p>
     }
-  </div>
-}
-
-pub view TaxNote() {
-  rate = store.record.tax_rate
-
-  if rate > 0 { <p>"Prices include {words.tax_rate(rate)} tax."</p> }
+  </WorstCaseNote>
 }

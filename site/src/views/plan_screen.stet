@@ -5,12 +5,13 @@ import ../rules/money { Amount }
 import ../rules/plan { Request }
 import ../rules/lookahead { InHand }
 import ../rules/pool { Id, Pool }
-import ../rules/worst_case { Copies, max_copies }
+import ../rules/worst_case { Copies }
 import ../store
 import ./chance_chart { ChanceChart }
 import ./limit_bar { LimitBar }
 import ./number_fields { RangeIfRefused }
-import ./plan_notes { Headline, ShoppingList, TaxNote, WorstCaseNote }
+import ./plan_notes { PlanHeadline, PlanWorstCase, ShoppingList }
+import ./plan_parts { CopiesField, TaxNote }
 
 view PlanScreen(edit pool: Id? = none) at "/plan" in Layout {
   live open_pools = store.record.pools.filter(it => not it.has_ended)
@@ -57,12 +58,7 @@ view Planner(pool: Pool) {
   <div class="planner">
     <div class="stack request">
       <div class="pair">
-        <label>
-          "Copies wanted"
-          <select value={edit @copies}>
-            for count in 1..=max_copies { <option value={count}>"{count}"</option> }
-          </select>
-        </label>
+        <CopiesField copies={edit @copies}/>
         <label>
           "Draws in hand" <input inputmode="numeric" placeholder="0" value={edit @in_hand}/>
         </label>
@@ -82,10 +78,10 @@ view Planner(pool: Pool) {
         />
       </label>
       <ShoppingList pool={pool} outlook={@outlook} chosen={@chosen_plan}/>
-      <WorstCaseNote pool={pool} outlook={@outlook}/>
+      <PlanWorstCase pool={pool} outlook={@outlook}/>
     </div>
     <div class="card dark forecast">
-      <Headline pool={pool} outlook={@outlook} chosen={@chosen_plan}/>
+      <PlanHeadline pool={pool} outlook={@outlook} chosen={@chosen_plan}/>
       <ChanceChart outlook={@outlook} chosen={@chosen_plan}/>
     </div>
   </div>

@@ -7,9 +7,10 @@ import ../rules/lookahead { InHand }
 import ../rules/pool { Id }
 import ../rules/record { unsaved }
 import ../rules/wishes { FreeDraws, Wish, Weekly, max_days_ahead }
-import ../rules/worst_case { Copies, max_copies }
+import ../rules/worst_case { Copies }
 import ../store
 import ./number_fields { number_problem }
+import ./plan_parts { CopiesField }
 
 pub type WishForm = wish(Wish?) | free_draws
 
@@ -66,12 +67,7 @@ view WishFields(original: Wish?, on.close) {
       </select>
     </label>
     <div class="pair">
-      <label>
-        "Copies wanted"
-        <select value={edit @copies}>
-          for count in 1..=max_copies { <option value={count}>"{count}"</option> }
-        </select>
-      </label>
+      <CopiesField copies={edit @copies}/>
       <label>
         "Last day"
         <input

@@ -9,6 +9,7 @@ import ../rules/shop { counted, draws_in, price_of }
 import ../rules/wish_plan { WishPlan }
 import ../rules/words
 import ../store
+import ./plan_parts { Headline, WorstCaseNote, why_unpriced }
 
 fn name_of(pool: Pool) -> Text {
   if pool.featured_name.is_empty() { pool.name } else { "{pool.featured_name} ({pool.name})" }
@@ -28,41 +29,22 @@ pub view Summary(plan: WishPlan) {
   }
 
   names = in_a_list(plan.played.map(it => name_of(it.entry.pool)))
-  cost = if plan.cost() == 0 { "spending nothing" } else { "for {store.price(plan.cost())}" }
 
   <div class="card dark summary">
-    <div class="headline" role="status">
-      <strong>{plan.all.written()}</strong>
-      <p>"chance of getting {names}, {cost}"</p>
+    <Headline class="chance" chance={plan.all.written()} of="getting {names}" cost={plan.cost()}>
       if plan.is_cut_short() {
         <small>"A plan looks no further than {words.draws(max_planned_draws)} in all."</small>
       }
-    </div>
-    <WorstCaseNote plan={plan}/>
-  </div>
-}
-
-view WorstCaseNote(plan: WishPlan) {
-  <div class="worst">
-    <h2>"Worst case"</h2>
-    if plan.worst_case is some(worst) {
-      <p class="figure">
-        {words.draws(worst.draws)}
-        if worst.cost is some(cost) { ", costing {store.price(cost)}" }
-      </p>
+    </Headline>
+    <WorstCaseNote class="ceiling" worst={plan.worst_case}>
       <small>
-        if worst.cost is not none {
-          "That's the least that guarantees it if paid today, whatever your limit."
-        } else if plan.shop.packs.is_empty() {
-          "Add prices to see what that would cost."
+        if plan.worst_case?.cost is none {
+          {why_unpriced(plan.worst_case, plan.shop).reason}
         } else {
-          "That's too many draws to price."
+          "That's the least that guarantees it if paid today, whatever your limit."
         }
       </small>
-    } else {
-      <p class="figure">"No ceiling"</p>
-      <small>"Nothing in these rules guarantees it, however much you spend."</small>
-    }
+    </WorstCaseNote>
   </div>
 }
 

@@ -10,7 +10,7 @@ import ../rules/wishes { Entry, Wish, entries }
 import ../rules/words
 import ../store
 import ./limit_bar { LimitBar }
-import ./plan_notes { TaxNote }
+import ./plan_parts { TaxNote }
 import ./row_buttons { RowButtons }
 import ./wish_forms { WishDialog, WishForm }
 import ./wish_notes { Purchases, Summary }
