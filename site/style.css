@@ -55,6 +55,16 @@ body { font-variant-numeric: tabular-nums; }
 
 .sample-notice button { background: var(--background); }
 
+/* A low card with one of her settings, and then the buttons that change it. */
+.setting { display: flex; flex-wrap: wrap; gap: 0.75rem 2rem; align-items: center; padding-block: 0.9rem; }
+.setting > * { max-width: none; margin: 0; }
+.setting > :first-child { flex: 1 1 18rem; }
+.setting p { display: flex; flex-wrap: wrap; gap: 0 0.75rem; align-items: baseline; margin: 0; }
+.setting strong { font-size: 1.15rem; }
+
+/* These words are short enough to keep their button beside them on a phone. */
+.setting.free-draws > :first-child { flex-basis: 0%; }
+
 .pool-cards {
   display: grid;
   grid-template-columns: repeat(auto-fill, minmax(min(100%, 21rem), 1fr));

@@ -7,7 +7,7 @@ pub view LimitBar() {
   live limit = store.record.limit
   live spent = @limit.spent(store.record.purchases, store.today)
 
-  <div class="card limit" class.over={@limit.excess(@spent) is not none}>
+  <div class="card setting limit" class.over={@limit.excess(@spent) is not none}>
     <div class="figures">
       <p>
         <strong>{headline(@spent)}</strong>

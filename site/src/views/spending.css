@@ -1,8 +1,3 @@
-.tax-rate { display: flex; flex-wrap: wrap; gap: 0.75rem 2rem; align-items: center; padding-block: 0.9rem; }
-.tax-rate > * { max-width: none; margin: 0; }
-.tax-rate p { display: flex; flex: 1 1 18rem; flex-wrap: wrap; gap: 0 0.75rem; align-items: baseline; }
-.tax-rate strong { font-size: 1.15rem; }
-
 .months { display: flex; margin: 2rem 0 0.5rem; padding: 0; list-style: none; }
 .months li { flex: 1; min-width: 0; margin: 0; text-align: center; }
 .months small { color: var(--muted-foreground); }

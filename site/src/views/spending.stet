@@ -17,7 +17,7 @@ view Spending() at "/spending" in Layout {
   <title>"Spending · Prize Draw Record"</title>
   <header><hgroup><h1>"Spending"</h1><p>"One limit covers all your pools."</p></hgroup></header>
   <LimitBar/>
-  <div class="card tax-rate">
+  <div class="card setting tax-rate">
     <p>
       <strong>"{words.tax_rate(store.record.tax_rate)} sales tax"</strong>
       <span class="muted">"on the packs in Plan and Wishes"</span>

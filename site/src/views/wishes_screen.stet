@@ -57,7 +57,7 @@ view WishesScreen() at "/wishes" in Layout {
       <p>"There's no open pool to wish in."</p><a href="/new-pool">"Add a pool"</a>
     </div>
   }
-  <div class="card free-draws">
+  <div class="card setting free-draws">
     <p>
       <strong>"{words.draws(store.record.free_draws.in_hand)} in hand"</strong>
       <span class="muted">"{store.record.free_draws.weekly} free a week"</span>
