@@ -1,6 +1,7 @@
 // Every way that the wishes so far could have gone, and what playing one more does to that.
 import ./goal { Goal, Handover, handovers, highest_counters }
-import ./odds { Counters, Rules, fraction }
+import ./odds { Counters, Rules }
+import ./step { Step, step_from }
 import ./worst_case { draws_for_gifts, worst_case_draws }
 
 // The draws that she has used in all, and the counters of each wish that's still to be played.
@@ -157,9 +158,6 @@ fn chance_of_taking(goal: Goal) -> List<F64> {
   })
 }
 
-// Where one draw leads from a state of the misses and losses. The featured prize leads to state 0.
-data Step { featured: F64, miss: F64, after_miss: Size, other: F64, after_other: Size }
-
 // A wish that shares a counter, and so has to be followed draw by draw.
 data Turn {
   rules: Rules,
@@ -167,7 +165,8 @@ data Turn {
   supply: Size,
   handed: List<Handover>,
   highest: Counters,
-  steps: List<Step>,
+  // The step from each state of the misses and losses. The featured prize leads to state 0.
+  steps: List<Step<Size>>,
 }
 
 fn state_of(counters: Counters, highest: Counters) -> Size {
@@ -182,17 +181,10 @@ fn Turn.new(goals: [Goal], supply: Size, edit work: Work) -> Turn {
   (rules, highest) = (goals[0].rules, highest_counters(goals))
   states = state_of(highest, highest) + 1
   work.spend(states * steps_for_a_place)
-  steps = List.filled_by(states, state => {
-    before = counters_of(state, highest, 0)
-    (prize, share) = (fraction(rules.odds(before).prize), fraction(rules.odds(before).featured))
-    Step {
-      featured: prize * share,
-      miss: 1.0 - prize,
-      after_miss: state_of(rules.after(before, :miss), highest),
-      other: prize * (1.0 - share),
-      after_other: state_of(rules.after(before, :other), highest),
-    }
-  })
+  steps = List.filled_by(
+    states,
+    state => step_from(rules, counters_of(state, highest, 0), after => state_of(after, highest)),
+  )
 
   Turn { rules, copies: goals[0].copies, supply, handed: handovers(goals), highest, steps }
 }

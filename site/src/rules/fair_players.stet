@@ -86,14 +86,17 @@ fn after_draw(part: Strand, member: Member, cells: [F64], width: Int) -> List<F6
     step = part.step(member, misses, losses)
     cleared = state - misses * per_miss - losses * per_loss
     after_miss = cleared + step.after_miss.misses * per_miss + step.after_miss.losses * per_loss
-    after_featured = if step.is_win { cleared + width } else { cleared }
+    after_featured = if member.wins_by(step) { cleared + width } else { cleared }
     after_other =
       after_featured + step.after_other.misses * per_miss + step.after_other.losses * per_loss
+
+    // `step.other` can differ from this in its last digit, which would tip a rank of just 91.5%.
+    other = step.prize - step.featured
     for row in 0..cells.size by width {
       share = cells[row + state]
-      next[row + after_miss] += share * (1.0 - step.prize)
+      next[row + after_miss] += share * step.miss
       next[row + after_featured] += share * step.featured
-      next[row + after_other] += share * (step.prize - step.featured)
+      next[row + after_other] += share * other
     }
   }
 
@@ -124,7 +127,7 @@ fn simulated(part: Strand) -> List<Spread> {
           Counters {}
         }
 
-        if roll < step.prize and step.is_win { wins[player] += 1 }
+        if roll < step.prize and member.wins_by(step) { wins[player] += 1 }
         misses[player] = after.misses
         losses[player] = after.losses
       }

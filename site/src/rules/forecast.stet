@@ -1,6 +1,7 @@
 // The chance of having the featured prize after each number of draws. It follows every way that
 // the draws could go, so there's no sampling and no luck in the answer.
-import ./odds { Counters, Outcome, Rules, fraction }
+import ./odds { Counters, Outcome, Rules }
+import ./step { Step, step_from }
 import ./worst_case { Copies, certain_draw, draws_for_gifts, has_room_for }
 
 // Keeps only as much of the counters as the odds depend on. Points never change the odds.
@@ -22,15 +23,12 @@ pub proof fn what_is_dropped_never_matters(rules: Rules, counters: Counters, out
     == relevant(rules, rules.after(counters, outcome))
 }
 
-// Where one draw leads from some state of the counters. A state is known by its number.
-data Step { featured: F64, miss: F64, after_miss: Size, other: F64, after_other: Size }
-
-// The states that have been reached so far, and the step from each of the earlier ones. Working
-// each step out just once makes a long forecast many times faster.
+// The states that have been reached so far, each known by its number, and the step from each of the
+// earlier ones. Working each step out just once makes a long forecast many times faster.
 type Chain {
   states: List<Counters> = [],
   numbers: Map<Counters, Size> = Map(),
-  steps: List<Step> = [],
+  steps: List<Step<Size>> = [],
 }
 
 fn Chain.number_of(edit self, state: Counters) -> Size {
@@ -43,17 +41,8 @@ fn Chain.number_of(edit self, state: Counters) -> Size {
 // Works out the steps from the newest states, which may reach some more.
 fn Chain.grow(edit self, rules: Rules) {
   for state in copy @states[@steps.size..] {
-    prize = fraction(rules.odds(state).prize)
-    share = fraction(rules.odds(state).featured)
-    after_miss = @number_of(relevant(rules, rules.after(state, :miss)))
-    after_other = @number_of(relevant(rules, rules.after(state, :other)))
-    @steps.push(Step {
-      featured: prize * share,
-      miss: 1.0 - prize,
-      after_miss,
-      other: prize * (1.0 - share),
-      after_other,
-    })
+    step = step_from(rules, state, after => @number_of(relevant(rules, after)))
+    @steps.push(step)
   }
 }
 

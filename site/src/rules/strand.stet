@@ -5,20 +5,20 @@ import ./course { Course, is_judged }
 import ./forecast { relevant }
 import ./odds { Counters, Rules, certain, fraction }
 import ./pool { Id, Pool }
-
-// One draw from some counters: the chance of any prize and of the featured one, and where the other
-// outcomes lead. The featured prize always clears the misses and the losses.
-pub data Step {
-  prize: F64,
-  featured: F64,
-  is_win: Bool,
-  after_miss: Counters,
-  after_other: Counters,
-}
+import ./step { Step, step_from }
 
 // A pool that's drawn in: its position among the course's pools, which of the strand's counters it
 // uses, and its step from each value of them.
-pub data Member { position: Size, misses_at: Size, losses_at: Size, steps: List<Step> }
+pub data Member {
+  position: Size,
+  is_judged: Bool,
+  misses_at: Size,
+  losses_at: Size,
+  steps: List<Step<Counters>>,
+}
+
+// As for her, a prize is a win only if it's in a pool that's judged and it could have missed.
+pub fn Member.wins_by(self, step: Step<Counters>) -> Bool { @is_judged and step.can_miss }
 
 pub data Strand {
   members: List<Member>,
@@ -33,28 +33,28 @@ pub data Strand {
   highest: Counters,
 }
 
-pub fn Strand.step(self, member: Member, misses: Size, losses: Size) -> read Step {
+pub fn Strand.step(self, member: Member, misses: Size, losses: Size) -> read Step<Counters> {
   member.steps[losses * (@highest.misses + 1) + misses]
 }
 
-// Whether this is what the rules say of a draw from these counters. As for her, it's a win only if
-// it's in a pool that's judged and it could have missed.
-spec fn Step.is_from(self, before: Counters, pool: Pool, highest: Counters, chosen: Id?) -> Bool {
+// Whether this is what the rules say of a draw from these counters.
+spec fn is_from(step: Step<Counters>, before: Counters, pool: Pool, highest: Counters) -> Bool {
   chances = pool.rules.odds(before)
-  @is_win == ((chosen is none or chosen == pool.id) and chances.prize < 100)
-    and identical(@prize, fraction(chances.prize))
-    and identical(@featured, fraction(chances.prize) * fraction(chances.featured))
-    and @after_miss == capped(pool.rules.after(before, :miss), highest)
-    and @after_other == capped(pool.rules.after(before, :other), highest)
+  step.can_miss == (chances.prize < 100)
+    and identical(step.prize, fraction(chances.prize))
+    and identical(step.miss, 1.0 - fraction(chances.prize))
+    and identical(step.featured, fraction(chances.prize) * fraction(chances.featured))
+    and step.after_miss == capped(pool.rules.after(before, :miss), highest)
+    and step.after_other == capped(pool.rules.after(before, :other), highest)
 }
 
-spec fn are_steps_of(steps: [Step], pool: Pool, highest: Counters, chosen: Id?) -> Bool {
+spec fn are_steps_of(steps: [Step<Counters>], pool: Pool, highest: Counters) -> Bool {
   opaque
 
   every losses in 0..=highest.losses {
     every misses in 0..=highest.misses {
       steps.get(losses * (highest.misses + 1) + misses) is some(step)
-        and step.is_from(Counters { misses, losses }, pool, highest, chosen)
+        and is_from(step, Counters { misses, losses }, pool, highest)
     }
   }
 }
@@ -72,7 +72,8 @@ spec fn Place.is_on(self, course: Course) -> Bool {
 spec fn Strand.starts_as_she_did(self, course: Course) -> Bool {
   every member in @members {
     course.pools.get(member.position) is some(pool)
-      and are_steps_of(member.steps, pool, @highest, course.chosen)
+      and member.is_judged == (course.chosen is none or course.chosen == pool.id)
+      and are_steps_of(member.steps, pool, @highest)
       and @misses.get(member.misses_at)
         == min(@highest.misses, value_after(course.pools, course.earlier, member.position, :misses))
       and @losses.get(member.losses_at)
@@ -189,9 +190,10 @@ fn strand_of(places: [Place], course: Course, all_legs: [List<Id>]) -> Strand {
 
   members = places.map(place => Member {
     position: place.position,
+    is_judged: is_judged(place.pool.id, course.chosen),
     misses_at: misses.keys().find(place.misses_home) else panic("every home is a key"),
     losses_at: losses.keys().find(place.losses_home) else panic("every home is a key"),
-    steps: steps_of(place.pool, highest, course.chosen),
+    steps: steps_of(place.pool, highest),
   })
 
   first_draw = course.draws.find_where(id => places.any(place => place.pool.id == id))
@@ -218,16 +220,16 @@ fn capped(counters: Counters, highest: Counters) -> Counters {
   }
 }
 
-fn steps_of(pool: Pool, highest: Counters, chosen: Id?) -> List<Step> {
-  claim are_steps_of(result, pool, highest, chosen)
+fn steps_of(pool: Pool, highest: Counters) -> List<Step<Counters>> {
+  claim are_steps_of(result, pool, highest)
 
-  var steps = List<Step>()
+  var steps = List<Step<Counters>>()
   for losses in 0..=highest.losses {
     invariant steps.size == losses * (highest.misses + 1)
     invariant every row in 0..losses {
       every at in 0..=highest.misses {
         steps.get(row * (highest.misses + 1) + at) is some(step)
-          and step.is_from(Counters { misses: at, losses: row }, pool, highest, chosen)
+          and is_from(step, Counters { misses: at, losses: row }, pool, highest)
       }
     }
 
@@ -235,18 +237,12 @@ fn steps_of(pool: Pool, highest: Counters, chosen: Id?) -> List<Step> {
     for misses in 0..=highest.misses {
       invariant steps.size == rows.size + misses and rows.is_prefix_of(steps)
       invariant every at in 0..misses {
-        steps[rows.size + at].is_from(Counters { misses: at, losses }, pool, highest, chosen)
+        is_from(steps[rows.size + at], Counters { misses: at, losses }, pool, highest)
       }
 
-      before = Counters { misses, losses }
-      chances = pool.rules.odds(before)
-      steps.push(Step {
-        prize: fraction(chances.prize),
-        featured: fraction(chances.prize) * fraction(chances.featured),
-        is_win: is_judged(pool.id, chosen) and chances.prize < certain,
-        after_miss: capped(pool.rules.after(before, :miss), highest),
-        after_other: capped(pool.rules.after(before, :other), highest),
-      })
+      steps.push(
+        step_from(pool.rules, Counters { misses, losses }, after => capped(after, highest))
+      )
     }
   }
 
@@ -266,9 +262,9 @@ pub proof fn their_guarantees_are_never_wins(
 
   spec member = part.members[at]
   spec pool = course.pools[member.position]
-  claim part.step(member, misses, losses).is_win
+  claim member.wins_by(part.step(member, misses, losses))
     == (is_judged(pool.id, course.chosen) and pool.rules.prize_chance(misses) < 100)
 
   prove member.steps.get(losses * (part.highest.misses + 1) + misses) is some(step)
-    and step.is_from(Counters { misses, losses }, pool, part.highest, course.chosen)
+    and is_from(step, Counters { misses, losses }, pool, part.highest)
 }
