@@ -3,7 +3,7 @@ import random
 import ./course { Course }
 import ./odds { Counters }
 import ./pool { Id }
-import ./spread { Spread, negligible, no_wins }
+import ./spread { Spread, negligible_share, no_wins }
 import ./strand { Member, Strand, strands }
 
 // A share that's estimated from this many players has a standard error of half a point at most.
@@ -63,8 +63,11 @@ fn counted(part: Strand, max_cells: Int) -> List<Spread>? {
     for at in leg {
       if cells.size > max_cells { return none }
       cells = after_draw(part, part.members[at], cells, width)
-      while cells[cells.size - width..].sum() < negligible { cells.truncate(cells.size - width) }
-      while cells[..width].sum() < negligible {
+      while cells[cells.size - width..].sum() < negligible_share {
+        cells.truncate(cells.size - width)
+      }
+
+      while cells[..width].sum() < negligible_share {
         cells.remove_range(0, width)
         least += 1
       }

@@ -47,7 +47,7 @@ fn Chain.grow(edit self, rules: Rules) {
 }
 
 // A state that's less likely than this is dropped, which is far too little to change a figure.
-const negligible = 1e-15
+const negligible_weight = 1e-15
 
 // For each number of draws up to `horizon`, the chance that the next featured prize takes just
 // that many.
@@ -61,7 +61,7 @@ fn waits(rules: Rules, start: Counters, horizon: Size) -> List<F64> {
     chain.grow(rules)
     var next = List.filled(chain.states.size, 0.0)
     for state, weight in weights {
-      if weight < negligible { continue }
+      if weight < negligible_weight { continue }
       step = chain.steps[state]
       ends_at[draw] += weight * step.featured
       next[step.after_miss] += weight * step.miss

@@ -76,13 +76,13 @@ const enough_expected = 5.0
 pub data Luck { tries: Int, wins: Int, expected: F64, luckier_than: F64, verdict: Verdict }
 
 // The shares of fair players who have fewer wins than she does, and just as many.
-data Standing { fewer: F64, same: F64 }
+data Rank { fewer: F64, same: F64 }
 
-fn Standing.is_low(self) -> Bool { @fewer + @same < unusual }
+fn Rank.is_low(self) -> Bool { @fewer + @same < unusual }
 
-fn Standing.is_high(self) -> Bool { 1.0 - @fewer < unusual }
+fn Rank.is_high(self) -> Bool { 1.0 - @fewer < unusual }
 
-fn Standing.luck(self, tries: Int, wins: Int, expected: F64) -> Luck {
+fn Rank.luck(self, tries: Int, wins: Int, expected: F64) -> Luck {
   verdict: Verdict = if @is_low() {
     :unusually_low
   } else if @is_high() {
@@ -156,7 +156,7 @@ pub fn prize_reading(history: History, chosen: Id?) -> Reading {
   wins = wins_in(draws)
   at_end = spreads[spreads.size - 1]
   Reading {
-    luck: standing_in(at_end, wins).luck(draws.size, wins, at_end.average()),
+    luck: rank_in(at_end, wins).luck(draws.size, wins, at_end.average()),
     points: List.filled_by(
       stops.size,
       leg => point_in(spreads[leg], stops[leg], wins_in(draws[..stops[leg]])),
@@ -173,15 +173,15 @@ pub proof fn her_results_never_change_the_prediction(one: History, another: Hist
   }
 }
 
-fn standing_in(fair: Spread, wins: Int) -> Standing {
-  Standing { fewer: fair.share_below(wins), same: fair.share_with(wins) }
+fn rank_in(fair: Spread, wins: Int) -> Rank {
+  Rank { fewer: fair.share_below(wins), same: fair.share_with(wins) }
 }
 
 // The usual range goes half a win past the last that isn't unusual, so she's never on its edge.
 fn point_in(fair: Spread, tries: Int, her_wins: Int) -> Point {
   possible = List.filled_by(fair.shares.size, more => fair.least + more)
-  first_usual = fair.least + possible.partition_point(wins => standing_in(fair, wins).is_low())
-  first_high = fair.least + possible.partition_point(wins => not standing_in(fair, wins).is_high())
+  first_usual = fair.least + possible.partition_point(wins => rank_in(fair, wins).is_low())
+  first_high = fair.least + possible.partition_point(wins => not rank_in(fair, wins).is_high())
   expected = fair.average()
   Point {
     tries,
@@ -234,7 +234,7 @@ fn judge(gambles: [Gamble]) -> Luck {
 
   fair = after_gambles(no_wins, gambles)
   wins = gambles.count(gamble => gamble.is_won)
-  standing_in(fair, wins).luck(gambles.size, wins, fair.average())
+  rank_in(fair, wins).luck(gambles.size, wins, fair.average())
 }
 
 // The wins of players who go on to take the same chances as she did.

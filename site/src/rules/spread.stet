@@ -1,7 +1,7 @@
 // How wins are spread among fair players.
 
 // A number of wins that's less likely than this is dropped, which is too little to change a figure.
-pub const negligible = 1e-12
+pub const negligible_share = 1e-12
 
 // The share of players with `least` wins, then with one more, and so on.
 pub data Spread { least: Int, shares: List<F64> }
@@ -9,8 +9,8 @@ pub data Spread { least: Int, shares: List<F64> }
 pub const no_wins = Spread { least: 0, shares: [1.0] }
 
 pub fn Spread.new(least: Int, shares: [F64]) -> Spread {
-  first = shares.find_where(share => share >= negligible) else panic("the shares add up to 1")
-  last = shares.find_last_where(share => share >= negligible) else first
+  first = shares.find_where(share => share >= negligible_share) else panic("the shares add up to 1")
+  last = shares.find_last_where(share => share >= negligible_share) else first
   Spread { least: least + first, shares: shares[first..last + 1] }
 }
 

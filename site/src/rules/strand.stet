@@ -59,11 +59,18 @@ spec fn are_steps_of(steps: [Step<Counters>], pool: Pool, highest: Counters) -> 
   }
 }
 
-data Place { position: Size, pool: Pool, start: Counters, misses_home: Size, losses_home: Size }
+// A pool as fair players find it: its counters, and the position of the pool where each began.
+data PoolStart {
+  position: Size,
+  pool: Pool,
+  counters: Counters,
+  misses_home: Size,
+  losses_home: Size,
+}
 
-spec fn Place.is_on(self, course: Course) -> Bool {
+spec fn PoolStart.is_on(self, course: Course) -> Bool {
   course.pools.get(@position) == @pool
-    and stand_after(@start, course.pools, course.earlier, @position)
+    and stand_after(@counters, course.pools, course.earlier, @position)
     and @misses_home == home_of(course.pools, @position, :misses)
     and @losses_home == home_of(course.pools, @position, :losses)
 }
@@ -101,31 +108,31 @@ pub fn strands(course: Course, legs: [List<Id>]) -> List<Strand> {
     part.starts_as_she_did(course) and part.shares_as_she_did(course.pools)
   }
 
-  start = course.start()
-  var places = List<Place>()
+  tally = course.start()
+  var starts = List<PoolStart>()
   for at, pool in course.pools {
-    invariant every place in places { place.is_on(course) }
+    invariant every start in starts { start.is_on(course) }
 
     if not legs.any(leg => leg.has(pool.id)) { continue }
-    places.push(Place {
+    starts.push(PoolStart {
       position: at,
       pool,
-      start: start.of(at),
-      misses_home: start.misses.homes[at],
-      losses_home: start.losses.homes[at],
+      counters: tally.of(at),
+      misses_home: tally.misses.homes[at],
+      losses_home: tally.losses.homes[at],
     })
   }
 
-  linked_groups(places)
-    .filter(group => group.any(place => is_judged(place.pool.id, course.chosen)))
+  linked_groups(starts)
+    .filter(group => group.any(start => is_judged(start.pool.id, course.chosen)))
     .map(group => strand_of(group, course, legs))
 }
 
 // Losses bear on the chance of a prize only if they decide when a run ends, and the run matters.
-fn runs_depend_on_losses(place: Place, places: [Place]) -> Bool {
-  rules = place.pool.rules
-  run_matters = places.any(
-    other => other.misses_home == place.misses_home
+fn runs_depend_on_losses(start: PoolStart, starts: [PoolStart]) -> Bool {
+  rules = start.pool.rules
+  run_matters = starts.any(
+    other => other.misses_home == start.misses_home
       and (other.pool.rules.ramp is not none or other.pool.rules.guarantee is not none)
   )
 
@@ -136,19 +143,19 @@ fn runs_depend_on_losses(place: Place, places: [Place]) -> Bool {
 }
 
 // Pools are linked if they share their misses, or losses that matter to some pool.
-fn linked_groups(places: [Place]) -> List<List<Place>> {
+fn linked_groups(starts: [PoolStart]) -> List<List<PoolStart>> {
   claim every group in result {
-    every place in group { places.has(place) }
+    every start in group { starts.has(start) }
   }
 
-  linking_losses = places.filter(it => runs_depend_on_losses(it, places)).map(it => it.losses_home)
-  var groups = List<List<Place>>()
-  for place in places {
-    var joined: List<Place> = [place], apart = List<List<Place>>()
+  linking_losses = starts.filter(it => runs_depend_on_losses(it, starts)).map(it => it.losses_home)
+  var groups = List<List<PoolStart>>()
+  for start in starts {
+    var joined: List<PoolStart> = [start], apart = List<List<PoolStart>>()
     for group in groups {
       is_linked = group.any(
-        other => other.misses_home == place.misses_home
-          or (other.losses_home == place.losses_home and linking_losses.has(place.losses_home))
+        other => other.misses_home == start.misses_home
+          or (other.losses_home == start.losses_home and linking_losses.has(start.losses_home))
       )
 
       if is_linked { joined.extend(group) } else { apart.push(group) }
@@ -160,54 +167,54 @@ fn linked_groups(places: [Place]) -> List<List<Place>> {
   groups
 }
 
-fn strand_of(places: [Place], course: Course, all_legs: [List<Id>]) -> Strand {
-  proved require every place in places { place.is_on(course) }
+fn strand_of(starts: [PoolStart], course: Course, all_legs: [List<Id>]) -> Strand {
+  proved require every start in starts { start.is_on(course) }
   claim result.starts_as_she_did(course)
   claim result.shares_as_she_did(course.pools)
 
-  legs = all_legs.map(leg => draws_among(places, leg))
+  legs = all_legs.map(leg => draws_among(starts, leg))
   longest_run = Counters {
-    misses: (places.map(place => place.start.misses).max() else 0) + legs.sum(leg => leg.size),
+    misses: (starts.map(start => start.counters.misses).max() else 0) + legs.sum(leg => leg.size),
   }
 
   // If losses matter to one pool, so does every pool's limit on them, since that moves the count.
-  losses_matter = places.any(place => runs_depend_on_losses(place, places))
-  loss_limit = places.filter_map(place => place.pool.rules.loss_limit).max() else 0
+  losses_matter = starts.any(start => runs_depend_on_losses(start, starts))
+  loss_limit = starts.filter_map(start => start.pool.rules.loss_limit).max() else 0
   highest = Counters {
-    misses: places.map(place => relevant(place.pool.rules, longest_run).misses).max() else 0,
+    misses: starts.map(start => relevant(start.pool.rules, longest_run).misses).max() else 0,
     losses: if losses_matter { loss_limit } else { 0 },
   }
 
-  misses = Map.of(places, place => (place.misses_home, capped(place.start, highest).misses))
-  losses = Map.of(places, place => (place.losses_home, capped(place.start, highest).losses))
-  prove every place in places {
-    misses.get(place.misses_home) == min(place.start.misses, highest.misses)
+  misses = Map.of(starts, start => (start.misses_home, capped(start.counters, highest).misses))
+  losses = Map.of(starts, start => (start.losses_home, capped(start.counters, highest).losses))
+  prove every start in starts {
+    misses.get(start.misses_home) == min(start.counters.misses, highest.misses)
   }
 
-  prove every place in places {
-    losses.get(place.losses_home) == min(place.start.losses, highest.losses)
+  prove every start in starts {
+    losses.get(start.losses_home) == min(start.counters.losses, highest.losses)
   }
 
-  members = places.map(place => Member {
-    position: place.position,
-    is_judged: is_judged(place.pool.id, course.chosen),
-    misses_at: misses.keys().find(place.misses_home) else panic("every home is a key"),
-    losses_at: losses.keys().find(place.losses_home) else panic("every home is a key"),
-    steps: steps_of(place.pool, highest),
+  members = starts.map(start => Member {
+    position: start.position,
+    is_judged: is_judged(start.pool.id, course.chosen),
+    misses_at: misses.keys().find(start.misses_home) else panic("every home is a key"),
+    losses_at: losses.keys().find(start.losses_home) else panic("every home is a key"),
+    steps: steps_of(start.pool, highest),
   })
 
-  first_draw = course.draws.find_where(id => places.any(place => place.pool.id == id))
+  first_draw = course.draws.find_where(id => starts.any(start => start.pool.id == id))
     else panic("these pools are drawn in")
   Strand { members, legs, first_draw, misses: misses.values(), losses: losses.values(), highest }
 }
 
-// The draws that are in these places, each as its place's position in the list.
-fn draws_among(places: [Place], draws: [Id]) -> List<Size> {
-  claim every at in result { at < places.size }
-  claim result.map(at => places[at].pool.id)
-    == draws.filter(id => places.any(place => place.pool.id == id))
+// The draws that are in these pools, each as its pool's position in the list.
+fn draws_among(starts: [PoolStart], draws: [Id]) -> List<Size> {
+  claim every at in result { at < starts.size }
+  claim result.map(at => starts[at].pool.id)
+    == draws.filter(id => starts.any(start => start.pool.id == id))
 
-  draws.filter_map(id => places.find_where(place => place.pool.id == id))
+  draws.filter_map(id => starts.find_where(start => start.pool.id == id))
 }
 
 fn capped(counters: Counters, highest: Counters) -> Counters {

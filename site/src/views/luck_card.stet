@@ -37,7 +37,7 @@ pub view LuckCard(question: Question, reading: Reading) {
     }
     <p class="verdict {judged.verdict.name}">{headline(judged.verdict)}</p>
     <p class="score">{summary(question, judged)}</p>
-    <Standing question={question} judged={judged}/>
+    <RankScale question={question} judged={judged}/>
     <SurplusChart question={question} reading={reading}/>
   </article>
 }
@@ -51,7 +51,7 @@ fn summary(question: Question, judged: Luck) -> Text {
   "You won {won}. The odds predict {judged.expected.to_fixed(1)}."
 }
 
-view Standing(question: Question, judged: Luck) {
+view RankScale(question: Question, judged: Luck) {
   share = (judged.luckier_than * 100.0).round().to_int_clamped(0, 100)
   amount = match share {
     0 => "under 1%"
