@@ -10,6 +10,7 @@ import ./history {
 import ./odds { Counters, Outcome }
 import ./plan { Outlook, Request }
 import ./pool { Id, Pool }
+import ./refusal { Refusal }
 import ./tax { TaxRate }
 import ./wish_plan { Planning, WishPlan }
 import ./wishes { FreeDraws, Wish, days_until, entries, max_days_ahead, max_wishes }
@@ -35,16 +36,6 @@ pub type Currency =
   | sgd
   | thb
   | twd
-
-pub type Refusal =
-  | gone
-  | changed
-  | pool_gone
-  | carried_on(by: Text)
-  | pool_ended
-  | pool_has_a_wish
-  | too_many_wishes
-  | day_out_of_range
 
 // What's read from storage or from a backup is held to these claims too.
 pub type Record {

@@ -6,6 +6,7 @@ import uploads
 import widgets/dialog
 import widgets/menus
 import widgets/toasts
+import ../calendar
 import ../rules/record { Record, read_backup }
 import ../rules/sample { is_untouched_sample }
 import ../store
@@ -31,7 +32,7 @@ pub view BackupMenu() {
 }
 
 fn download() {
-  Files.download(File([store.backup_text()], "prize-draw-record-{store.today}.json"))
+  Files.download(File([store.backup_text()], "prize-draw-record-{calendar.today}.json"))
   menus.close_popover()
 }
 

@@ -3,6 +3,7 @@ import editing { Draft }
 import icons { Icon }
 import time
 import widgets/dialog
+import ../calendar
 import ../rules/history { Batch, BatchSize, Draw, max_batch_size }
 import ../rules/odds { Outcome, certain }
 import ../rules/pool { Id }
@@ -17,8 +18,8 @@ var opened: Batch? = none
 pub fn open(batch: Batch) { @opened = batch }
 
 pub fn all_misses(pool: Id, count: BatchSize) -> Batch {
-  store.check_the_date()
-  store.record.all_misses(pool, count, store.today)
+  calendar.check_the_date()
+  store.record.all_misses(pool, count, calendar.today)
 }
 
 // Logs the misses at once, unless the rules say that one of them had to be a prize.
@@ -91,7 +92,7 @@ view BatchForm(original: Batch) {
       </label>
       <label>
         "Date"
-        <input type="date" required max={max(store.today, original.date)} value={edit @date}/>
+        <input type="date" required max={max(calendar.today, original.date)} value={edit @date}/>
       </label>
       <label>
         "Draws"

@@ -1,19 +1,21 @@
 // How much of the spending limit is left, with the buttons that change that.
+import ../calendar
 import ../rules/money { Money }
 import ../store
 import ./money_forms
+import ./prices { price }
 
 pub view LimitBar() {
   live limit = store.record.limit
-  live spent = @limit.spent(store.record.purchases, store.today)
+  live spent = @limit.spent(store.record.purchases, calendar.today)
 
   <div class="card setting limit" class.over={@limit.excess(@spent) is not none}>
     <div class="figures">
       <p>
         <strong>{headline(@spent)}</strong>
         <span class="muted">
-          "{store.price(@spent)} spent {@limit.period.current}"
-          if @limit.amount is some(amount) { ", of {store.price(amount)}" }
+          "{price(@spent)} spent {@limit.period.current}"
+          if @limit.amount is some(amount) { ", of {price(amount)}" }
         </span>
       </p>
       if @limit.amount is some(amount) {
@@ -40,8 +42,8 @@ fn headline(spent: Money) -> Text {
   if limit.amount is none {
     "No limit is set, so plans buy nothing"
   } else if limit.excess(spent) is some(excess) {
-    "{store.price(excess)} over your limit"
+    "{price(excess)} over your limit"
   } else {
-    "{store.price(store.money_left)} left"
+    "{price(limit.left(store.record.purchases, calendar.today))} left"
   }
 }

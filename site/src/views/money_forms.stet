@@ -2,6 +2,7 @@
 import editing { Draft }
 import time
 import widgets/dialog
+import ../calendar
 import ../rules/budget { Limit, Period, Purchase }
 import ../rules/money { Amount, Price }
 import ../rules/pool { Id }
@@ -10,13 +11,14 @@ import ../rules/tax { TaxRate, read_rate }
 import ../rules/words
 import ../store
 import ./number_fields { advice, number_problem }
+import ./prices { price }
 
 type Opened = purchase(Purchase?) | limit | tax_rate
 
 var opened: Opened? = none
 
 pub fn add_purchase() {
-  store.check_the_date()
+  calendar.check_the_date()
   @opened = :purchase(none)
 }
 
@@ -48,10 +50,10 @@ pub view MoneyDialogs() {
 view PurchaseForm(original: Purchase?) {
   // allow(unchecked-edit): the record refuses a save over anything but what she saw.
   var amount = Draft<Price?>.of(original?.amount)
-  var date: time.Date? = original?.date else store.today
+  var date: time.Date? = original?.date else calendar.today
   var note = original?.note else ""
 
-  live latest = max(store.today, original?.date else store.today)
+  live latest = max(calendar.today, original?.date else calendar.today)
   live purchase: Purchase? = if @amount.value() is some(amount) and @date is some(date) {
     Purchase { id: original?.id else unsaved, date, amount, note: @note.trim() }
   } else {
@@ -63,7 +65,7 @@ view PurchaseForm(original: Purchase?) {
     saved = copy (@purchase else return)
     seen = copy original
     if store.change(
-      "Saved a purchase of {store.price(saved.amount)}.",
+      "Saved a purchase of {price(saved.amount)}.",
       record => record.save_purchase(saved, seen: seen),
     ) {
       @opened = none
@@ -76,7 +78,7 @@ view PurchaseForm(original: Purchase?) {
     </h2>
     <div class="pair">
       <label>
-        "Amount ({store.currency_code})"
+        "Amount ({prices.currency_code})"
         <input
           inputmode="decimal"
           required
@@ -97,10 +99,9 @@ view PurchaseForm(original: Purchase?) {
 }
 
 view OverLimit(purchase: Purchase) {
-  if store.record.limit.excess_with(purchase, store.record.purchases, store.today) is some(excess) {
-    <p class="alert warning" role="status">
-      "With this, you're {store.price(excess)} over your limit."
-    </p>
+  if store.record.limit.excess_with(purchase, store.record.purchases, calendar.today)
+      is some(excess) {
+    <p class="alert warning" role="status">"With this, you're {price(excess)} over your limit."</p>
   }
 }
 

@@ -6,6 +6,7 @@ import ../rules/shop { counted }
 import ../rules/words
 import ../store
 import ./plan_parts { Headline, NoteTitle, WorstCaseNote, why_unpriced }
+import ./prices { price }
 
 pub view PlanHeadline(pool: Pool, outlook: Outlook, chosen: Plan) {
   copies = outlook.request.copies
@@ -48,7 +49,7 @@ pub view ShoppingList(pool: Pool, outlook: Outlook, chosen: Plan) {
         } else if chosen.draws == max_planned_draws {
           "Nothing. You have as many draws as a plan looks at."
         } else if outlook.turned_down() is some(best) {
-          "Nothing. Even with {words.draws(best.draws)}, for {store.price(best.cost)}, "
+          "Nothing. Even with {words.draws(best.draws)}, for {price(best.cost)}, "
           "the chance is {words.chance(best.chance, false)}."
         } else {
           "Nothing. No pack fits that budget."
@@ -58,7 +59,7 @@ pub view ShoppingList(pool: Pool, outlook: Outlook, chosen: Plan) {
       <ul>
         for pack, count in counted(chosen.basket) key pack {
           <li>
-            "{count} × {words.draws(pack.draws)} " <span>{store.price(pack.price * count)}</span>
+            "{count} × {words.draws(pack.draws)} " <span>{price(pack.price * count)}</span>
           </li>
         }
       </ul>
@@ -74,7 +75,7 @@ pub view PlanWorstCase(pool: Pool, outlook: Outlook) {
     match worst?.cost {
       some(_) if store.record.limit.amount is none => <p class="muted">"No limit is set."</p>
       some(cost) if cost > outlook.allowance => <p class="danger">
-        "That's {store.price(cost - outlook.allowance)} more than your limit has left."
+        "That's {price(cost - outlook.allowance)} more than your limit has left."
       </p>
       some(_) => <p class="success">"That's within your limit."</p>
       none => {

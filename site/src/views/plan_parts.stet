@@ -5,6 +5,7 @@ import ../rules/pool { Pool }
 import ../rules/words
 import ../rules/worst_case { Copies, max_copies }
 import ../store
+import ./prices { price }
 
 pub view CopiesField(edit copies: Copies) {
   <label>
@@ -17,7 +18,7 @@ pub view CopiesField(edit copies: Copies) {
 
 // A plan's chance in large figures, what it's the chance of and what it costs, and any small print.
 pub view Headline(chance: Str, of: Str, cost: Money, children: view(), ...div) {
-  spending = if cost == 0 { "spending nothing" } else { "for {store.price(cost)}" }
+  spending = if cost == 0 { "spending nothing" } else { "for {price(cost)}" }
 
   <div class="headline" role="status" ...>
     <strong>{chance}</strong>
@@ -34,7 +35,7 @@ pub view WorstCaseNote(worst: WorstCase?, children: view(), ...div) {
     <NoteTitle>"Worst case"</NoteTitle>
     <p class="figure">
       if worst is some(it) { {words.draws(it.draws)} } else { "No ceiling" }
-      if worst?.cost is some(cost) { ", costing {store.price(cost)}" }
+      if worst?.cost is some(cost) { ", costing {price(cost)}" }
     </p>
     children()
   </div>

@@ -1,6 +1,7 @@
 // The chance of a wanted prize within the spending limit, and what the worst case would cost.
 import editing { Draft }
 import ../app { Layout }
+import ../calendar
 import ../rules/money { Amount }
 import ../rules/plan { Request }
 import ../rules/lookahead { InHand }
@@ -12,6 +13,7 @@ import ./limit_bar { LimitBar }
 import ./number_fields { RangeIfRefused }
 import ./plan_notes { PlanHeadline, PlanWorstCase, ShoppingList }
 import ./plan_parts { CopiesField, TaxNote }
+import ./prices { price }
 
 view PlanScreen(edit pool: Id? = none) at "/plan" in Layout {
   live open_pools = store.record.pools.filter(it => not it.has_ended)
@@ -48,7 +50,7 @@ view Planner(pool: Pool) {
   var lowered_to: Amount? = none
 
   live request = Request { copies: @copies, in_hand: @in_hand.value() else 0 }
-  live outlook = store.record.outlook(pool, store.history, @request, store.today)
+  live outlook = store.record.outlook(pool, store.history, @request, calendar.today)
   live stops = @outlook.stops()
   live dearest = @stops.size - 1
   live slider = @stops.partition_point(stop => stop <= (@lowered_to else @outlook.allowance)) - 1
@@ -65,11 +67,11 @@ view Planner(pool: Pool) {
       </div>
       <RangeIfRefused value={@in_hand.value()} has_entry={@in_hand.is_on()}/>
       <label>
-        "Spend up to {store.price(@willing)}"
+        "Spend up to {price(@willing)}"
         <input
           type="range"
           aria-label="Spend up to"
-          aria-valuetext={store.price(@willing)}
+          aria-valuetext={price(@willing)}
           min="0"
           max={@dearest}
           disabled={@dearest == 0}

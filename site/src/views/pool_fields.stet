@@ -5,8 +5,8 @@ import ../rules/odds { Reset }
 import ../rules/pool { Counter, Pool }
 import ../rules/pool_draft { PackDraft, PoolDraft, RulesDraft }
 import ../rules/presets { Preset }
-import ../store
 import ./number_fields { number_problem }
+import ./prices
 
 pub view RuleFields(edit rules: Draft<RulesDraft>) {
   <fieldset>
@@ -176,7 +176,7 @@ pub view PackFields(edit packs: Draft<List<PackDraft>>) {
             value={edit @packs[at].price}
             form-problem={number_problem(@packs[at].price.value(), @packs[at].price.text())}
           />
-          {store.currency_code}
+          {prices.currency_code}
         </label>
         <button
           type="button"

@@ -4,6 +4,7 @@ import locale
 import time
 import extra/data_table { DataTable }
 import ../app { Layout }
+import ../calendar
 import ../rules/budget { by_month, total }
 import ../rules/money { Money }
 import ../rules/pool { Id }
@@ -11,6 +12,7 @@ import ../rules/words
 import ../store
 import ./limit_bar { LimitBar }
 import ./money_forms
+import ./prices { price }
 import ./row_buttons { RowButtons }
 
 view Spending() at "/spending" in Layout {
@@ -38,16 +40,16 @@ view Totals() {
   copies = store.history.featured_copies()
 
   <dl class="stats">
-    <div><dt>"Spent in all"</dt><dd>{store.price(spent)}</dd></div>
+    <div><dt>"Spent in all"</dt><dd>{price(spent)}</dd></div>
     <div><dt>"Featured prizes, with gifts"</dt><dd>"{copies}"</dd></div>
     if copies > 0 {
-      <div><dt>"Spent for each one"</dt><dd>{store.price(spent.div(copies, :half_up))}</dd></div>
+      <div><dt>"Spent for each one"</dt><dd>{price(spent.div(copies, :half_up))}</dd></div>
     }
   </dl>
 }
 
 view MonthBars() {
-  months = by_month(store.record.purchases, store.today, 12)
+  months = by_month(store.record.purchases, calendar.today, 12)
   limit = store.record.limit
   line: Money? = if limit.period == :month { limit.amount } else { none }
   tallest = max(months.map(it => it.amount.units).max() else 0, line?.units else 0)
@@ -64,7 +66,7 @@ view MonthBars() {
             class.over={line is some(most) and month.amount > most}
             style.height="{height(month.amount, top)}%"
           >
-            if month.amount > 0 { <span class="amount">{store.price(month.amount)}</span> }
+            if month.amount > 0 { <span class="amount">{price(month.amount)}</span> }
           </div>
           if line is some(most) { <div class="line" style.bottom="{height(most, top)}%"></div> }
         </div>
@@ -73,7 +75,7 @@ view MonthBars() {
     }
   </ol>
   if line is some(most) {
-    <p class="muted">"The dashed line is your present limit of {store.price(most)}."</p>
+    <p class="muted">"The dashed line is your present limit of {price(most)}."</p>
   }
 }
 
@@ -99,9 +101,9 @@ view Purchases() {
     view cell(row, field) {
       match field {
         "date" => "{locale.date(row.date)}"
-        "amount" => "{store.price(row.amount)}"
+        "amount" => "{price(row.amount)}"
         "actions" => <RowButtons
-          name="{store.price(row.amount)} on {locale.date(row.date)}"
+          name="{price(row.amount)} on {locale.date(row.date)}"
           on.correct={money_forms.correct_purchase(row.id)}
           on.delete={delete(row)}
         />
@@ -113,7 +115,7 @@ view Purchases() {
 
 fn delete(row: Row) {
   store.change(
-    "Deleted a purchase of {store.price(row.amount)}.",
+    "Deleted a purchase of {price(row.amount)}.",
     record => record.remove_purchase(row.id),
   )
 }

@@ -1,5 +1,6 @@
 // What a first visit shows, before there's any pool.
 import icons { Icon }
+import ../calendar
 import ../rules/odds { Counters }
 import ../rules/presets { Preset }
 import ../rules/sample { sample_record }
@@ -23,7 +24,7 @@ pub view Welcome() {
             and store.record.limit.amount is none
             and store.record.tax_rate == 0
             and store.record.free_draws == (FreeDraws {}) {
-          <button on.click={store.replace_record(sample_record(store.today))}>
+          <button on.click={store.replace_record(sample_record(calendar.today))}>
             "Explore a sample"
           </button>
         }

@@ -3,6 +3,7 @@ import editing { Draft }
 import time
 import widgets/dialog
 import widgets/toasts
+import ../calendar
 import ../rules/lookahead { InHand }
 import ../rules/pool { Id }
 import ../rules/record { unsaved }
@@ -48,8 +49,8 @@ view WishFields(original: Wish?, on.close) {
       last_day: @last_day else return refuse("Choose a last day."),
     }
 
-    store.check_the_date()
-    (today, seen) = (store.today, copy original)
+    calendar.check_the_date()
+    (today, seen) = (calendar.today, copy original)
     if store.change("Saved your wish.", record => record.save_wish(wish, today, seen: seen)) {
       on.close()
     }
@@ -73,8 +74,8 @@ view WishFields(original: Wish?, on.close) {
         <input
           type="date"
           required
-          min={store.today}
-          max={store.today.plus_days(max_days_ahead)}
+          min={calendar.today}
+          max={calendar.today.plus_days(max_days_ahead)}
           value={edit @last_day}
         />
       </label>

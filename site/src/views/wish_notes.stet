@@ -10,6 +10,7 @@ import ../rules/wish_plan { WishPlan }
 import ../rules/words
 import ../store
 import ./plan_parts { Headline, WorstCaseNote, why_unpriced }
+import ./prices { price }
 
 fn name_of(pool: Pool) -> Text {
   if pool.featured_name.is_empty() { pool.name } else { "{pool.featured_name} ({pool.name})" }
@@ -64,7 +65,7 @@ pub view Purchases(plan: WishPlan) {
       <p>"Nothing, since no wish is within reach."</p>
     } else if has_limit {
       <Outlays outlays={plan.outlays}/>
-      <p class="total">"Total: {store.price(plan.cost())}"</p>
+      <p class="total">"Total: {price(plan.cost())}"</p>
     }
   </section>
 }
@@ -89,7 +90,7 @@ fn row_for(outlay: Outlay) -> Row {
         .join(", ")
     },
     draws: draws_in(outlay.basket).with_commas(),
-    price: store.price(price_of(outlay.basket)),
+    price: price(price_of(outlay.basket)),
   }
 }
 

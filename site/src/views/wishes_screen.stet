@@ -4,6 +4,7 @@ import icons { Icon }
 import locale
 import extra/data_table
 import ../app { Layout }
+import ../calendar
 import ../rules/pool { Id }
 import ../rules/wish_plan { Planning }
 import ../rules/wishes { Entry, Wish, entries }
@@ -18,12 +19,12 @@ import ./wish_notes { Purchases, Summary }
 view WishesScreen() at "/wishes" in Layout {
   var opened: WishForm? = none
 
-  live listed = entries(store.record.wishes, store.history, store.today)
-  live planning = store.record.plan_wishes(store.history, store.today)
+  live listed = entries(store.record.wishes, store.history, calendar.today)
+  live planning = store.record.plan_wishes(store.history, calendar.today)
   live has_open_pool = store.record.pools.any(pool => not pool.has_ended)
 
   fn open(form: WishForm) {
-    store.check_the_date()
+    calendar.check_the_date()
     @opened = form
   }
 
