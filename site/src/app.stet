@@ -6,7 +6,9 @@ import site
 import widgets/dialog
 import widgets/toasts
 import widgets/tooltips
-import ./store
+import ./store/saved
+import ./store/store
+import ./store/undo_history
 import ./views/backup_menu { BackupMenu, clear_sample }
 import ./views/batch_form { BatchDialog }
 import ./views/log
@@ -41,8 +43,8 @@ pub view Layout(children: view()) {
           class="icon ghost"
           aria-label="Undo"
           data-tip="Undo"
-          disabled={not store.can_undo}
-          on.click={store.undo_change()}
+          disabled={not undo_history.can_undo}
+          on.click={undo_history.undo_change()}
         >
           <Icon name={icons.undo_2}/>
         </button>
@@ -50,8 +52,8 @@ pub view Layout(children: view()) {
           class="icon ghost"
           aria-label="Redo"
           data-tip="Redo"
-          disabled={not store.can_redo}
-          on.click={store.redo_change()}
+          disabled={not undo_history.can_redo}
+          on.click={undo_history.redo_change()}
         >
           <Icon name={icons.redo_2}/>
         </button>
@@ -75,7 +77,7 @@ fn current(screen: Str) -> Literal? {
 }
 
 view Notices() {
-  if store.is_unreadable {
+  if saved.is_unreadable {
     <p class="alert danger" role="alert">
       "The record that's saved in this browser couldn't be read. Download a backup to keep a copy. "
       "Then restore an earlier one, or start again."

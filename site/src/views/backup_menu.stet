@@ -9,7 +9,9 @@ import widgets/toasts
 import ../calendar
 import ../rules/record { Record, read_backup }
 import ../rules/sample { is_untouched_sample }
-import ../store
+import ../store/saved
+import ../store/store
+import ../store/undo_history
 
 const unreadable_warning = "Your saved record couldn't be read, and Undo won't bring it back. To keep it, download a backup first."
 
@@ -32,7 +34,7 @@ pub view BackupMenu() {
 }
 
 fn download() {
-  Files.download(File([store.backup_text()], "prize-draw-record-{calendar.today}.json"))
+  Files.download(File([saved.backup_text()], "prize-draw-record-{calendar.today}.json"))
   menus.close_popover()
 }
 
@@ -46,7 +48,7 @@ action restore(file: File) {
     return
   }
 
-  lost = if store.is_unreadable {
+  lost = if saved.is_unreadable {
     unreadable_warning
   } else {
     "It will replace your {contents(store.record)}."
@@ -70,11 +72,11 @@ action erase() {
   skip if running
 
   menus.close_popover()
-  detail = if store.is_unreadable {
+  detail = if saved.is_unreadable {
     unreadable_warning
   } else {
     "That's {contents(store.record)}. You can undo this until you close or reload the page, change "
-      + "something in another tab, or make {store.max_undo_steps} more changes. To be safe, "
+      + "something in another tab, or make {undo_history.max_undo_steps} more changes. To be safe, "
       + "download a backup first."
   }
 

@@ -9,7 +9,7 @@ import ../rules/odds { Outcome, certain }
 import ../rules/pool { Id }
 import ../rules/record { Preview, unsaved }
 import ../rules/words
-import ../store
+import ../store/store
 import ./number_fields { number_problem }
 import ./prize_label { PrizeLabel }
 

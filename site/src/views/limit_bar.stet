@@ -1,7 +1,7 @@
 // How much of the spending limit is left, with the buttons that change that.
 import ../calendar
 import ../rules/money { Money }
-import ../store
+import ../store/store
 import ./money_forms
 import ./prices { price }
 

@@ -7,7 +7,7 @@ import ../app { Layout }
 import ../rules/history { Batch, Draw, in_order }
 import ../rules/pool { Id }
 import ../rules/words
-import ../store
+import ../store/store
 import ./batch_form
 import ./prize_label { PrizeLabel, kind_of }
 import ./row_buttons { RowButtons }

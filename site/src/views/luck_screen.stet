@@ -4,7 +4,7 @@ import ../rules/history { Draw }
 import ../rules/luck { featured_reading, judged_draws, prize_reading, unusual_timing }
 import ../rules/pool { Id }
 import ../rules/words
-import ../store
+import ../store/store
 import ./luck_card { LuckCard }
 import ./prize_table { PrizeTable }
 

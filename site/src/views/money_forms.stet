@@ -9,7 +9,7 @@ import ../rules/pool { Id }
 import ../rules/record { Currency, unsaved }
 import ../rules/tax { TaxRate, read_rate }
 import ../rules/words
-import ../store
+import ../store/store
 import ./number_fields { advice, number_problem }
 import ./prices { price }
 

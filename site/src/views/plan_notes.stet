@@ -4,7 +4,7 @@ import ../rules/lookahead { max_planned_draws }
 import ../rules/pool { Pool }
 import ../rules/shop { counted }
 import ../rules/words
-import ../store
+import ../store/store
 import ./plan_parts { Headline, NoteTitle, WorstCaseNote, why_unpriced }
 import ./prices { price }
 

@@ -4,7 +4,7 @@ import ../rules/money { Money }
 import ../rules/pool { Pool }
 import ../rules/words
 import ../rules/worst_case { Copies, max_copies }
-import ../store
+import ../store/store
 import ./prices { price }
 
 pub view CopiesField(edit copies: Copies) {

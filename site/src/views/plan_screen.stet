@@ -7,7 +7,7 @@ import ../rules/plan { Request }
 import ../rules/lookahead { InHand }
 import ../rules/pool { Id, Pool }
 import ../rules/worst_case { Copies }
-import ../store
+import ../store/store
 import ./chance_chart { ChanceChart }
 import ./limit_bar { LimitBar }
 import ./number_fields { RangeIfRefused }

@@ -5,7 +5,7 @@ import ../rules/odds { certain }
 import ../rules/pool { Counter, Pool }
 import ../rules/words
 import ../rules/worst_case { draws_until_prize, worst_case_draws }
-import ../store
+import ../store/store
 import ./batch_form
 import ./dial { Dial }
 import ./pool_menu { PoolMenu }

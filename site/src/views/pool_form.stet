@@ -8,7 +8,7 @@ import ../rules/pool_draft { PoolDraft }
 import ../rules/presets { Preset }
 import ../rules/record { unsaved }
 import ../rules/words
-import ../store
+import ../store/store
 import ./dial { Dial }
 import ./pool_fields { CounterFields, PackFields, RuleFields }
 

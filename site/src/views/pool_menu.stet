@@ -3,7 +3,7 @@ import icons { Icon }
 import widgets/dialog
 import widgets/menus
 import ../rules/pool { Pool }
-import ../store
+import ../store/store
 
 pub view PoolMenu(pool: Pool) {
   <menus.Menu class="icon ghost" aria-label="More for {pool.name}">

@@ -2,7 +2,7 @@
 import icons { Icon }
 import ../app { Layout }
 import ../rules/words
-import ../store
+import ../store/store
 import ./limit_bar { LimitBar }
 import ./pool_card { PoolCard }
 import ./pool_menu { PoolMenu }

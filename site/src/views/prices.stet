@@ -1,7 +1,7 @@
 // Writes amounts of money, in the record's currency.
 import locale
 import ../rules/money { Money }
-import ../store
+import ../store/store
 
 pub live currency_code = store.record.currency.name.upper_ascii()
 

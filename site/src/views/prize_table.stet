@@ -4,7 +4,7 @@ import extra/data_table
 import ../rules/history { Draw }
 import ../rules/odds { certain }
 import ../rules/words
-import ../store
+import ../store/store
 import ./prize_label { PrizeKind, PrizeLabel, kind_of }
 
 // `run` is the draw of its run on which the prize came. A gift is no part of a run.

@@ -9,7 +9,7 @@ import ../rules/budget { by_month, total }
 import ../rules/money { Money }
 import ../rules/pool { Id }
 import ../rules/words
-import ../store
+import ../store/store
 import ./limit_bar { LimitBar }
 import ./money_forms
 import ./prices { price }

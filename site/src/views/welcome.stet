@@ -5,7 +5,8 @@ import ../rules/odds { Counters }
 import ../rules/presets { Preset }
 import ../rules/sample { sample_record }
 import ../rules/wishes { FreeDraws }
-import ../store
+import ../store/saved
+import ../store/store
 import ./dial { Dial }
 
 pub view Welcome() {
@@ -19,7 +20,7 @@ pub view Welcome() {
       <div class="row">
         <a class="button primary" href="/new-pool">"Describe your first pool"</a>
         // The sample takes the record's place, so it's offered only while there's nothing to lose.
-        if not store.is_unreadable
+        if not saved.is_unreadable
             and store.record.purchases.is_empty()
             and store.record.limit.amount is none
             and store.record.tax_rate == 0

@@ -9,7 +9,7 @@ import ../rules/pool { Id }
 import ../rules/record { unsaved }
 import ../rules/wishes { FreeDraws, Wish, Weekly, max_days_ahead }
 import ../rules/worst_case { Copies }
-import ../store
+import ../store/store
 import ./number_fields { number_problem }
 import ./plan_parts { CopiesField }
 

@@ -8,7 +8,7 @@ import ../rules/pool { Pool }
 import ../rules/shop { counted, draws_in, price_of }
 import ../rules/wish_plan { WishPlan }
 import ../rules/words
-import ../store
+import ../store/store
 import ./plan_parts { Headline, WorstCaseNote, why_unpriced }
 import ./prices { price }
 

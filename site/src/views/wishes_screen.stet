@@ -9,7 +9,7 @@ import ../rules/pool { Id }
 import ../rules/wish_plan { Planning }
 import ../rules/wishes { Entry, Wish, entries }
 import ../rules/words
-import ../store
+import ../store/store
 import ./limit_bar { LimitBar }
 import ./plan_parts { TaxNote }
 import ./row_buttons { RowButtons }
