@@ -83,6 +83,24 @@ fn has_source(pools: [Pool], pool: Pool) -> Bool {
 
 pub fn Record.new() -> Record { Record { next_id: 1 } }
 
+// Whether she'd lose nothing if it were replaced. A field counts unless it's let off here, so a new
+// one can't be missed. The currency and the period mean nothing until there's an amount.
+pub fn Record.has_nothing_to_lose(self) -> Bool {
+  claim result
+    == (@pools.is_empty()
+      and @purchases.is_empty()
+      and @limit.amount is none
+      and @tax_rate == 0
+      and @free_draws == FreeDraws {})
+
+  self == Record {
+    currency: @currency,
+    limit: Limit { period: @limit.period },
+    is_sample: @is_sample,
+    next_id: @next_id,
+  }
+}
+
 pub fn Record.pool(self, id: Id) -> Pool? {
   claim if result is some(pool) {
     pool.id == id and @pools.has(pool)

@@ -47,6 +47,17 @@ test "something that's been removed isn't brought back by a late save" {
   expect record.save_batch(Batch { ..batch, id: unsaved }) fails :pool_gone
 }
 
+test "a record whose entries have all been deleted has nothing to lose, in any currency" {
+  var record = two_pools()
+  record.save_limit(Limit { period: :year }, :jpy, (record.limit, record.currency))
+  for pool in reverse copy record.pools {
+    expect not record.has_nothing_to_lose()
+    record.remove_pool(pool)
+  }
+
+  expect record.has_nothing_to_lose()
+}
+
 test "a record reads back, and one that's been damaged doesn't" {
   text = json.encode(two_pools())
   expect json.try_decode<Record>(text) == two_pools()

@@ -4,7 +4,6 @@ import ../calendar
 import ../rules/odds { Counters }
 import ../rules/presets { Preset }
 import ../rules/sample { sample_record }
-import ../rules/wishes { FreeDraws }
 import ../store/saved
 import ../store/store
 import ./dial { Dial }
@@ -20,11 +19,7 @@ pub view Welcome() {
       <div class="row">
         <a class="button primary" href="/new-pool">"Describe your first pool"</a>
         // The sample takes the record's place, so it's offered only while there's nothing to lose.
-        if not saved.is_unreadable
-            and store.record.purchases.is_empty()
-            and store.record.limit.amount is none
-            and store.record.tax_rate == 0
-            and store.record.free_draws == (FreeDraws {}) {
+        if not saved.is_unreadable and store.record.has_nothing_to_lose() {
           <button on.click={store.replace_record(sample_record(calendar.today))}>
             "Explore a sample"
           </button>
