@@ -39,6 +39,13 @@ pub const rising = Rules {
   loss_limit: 1,
 }
 
+// The pools get the ids 1 and 2, and the batches 3 and 4.
+pub fn two_pools() -> Record {
+  first = Pool { id: 1, name: "First", rules: rising }
+  second = Pool { ..first, name: "Second", carry: Carry { from: 1, counters: [:misses] } }
+  record_of([first, second], [(1, misses(10)), (2, misses(5))])
+}
+
 pub type Few = Int where 1 <= it <= 4
 
 // Rules with runs so short that a handful of draws reaches every guarantee.

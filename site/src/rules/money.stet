@@ -16,3 +16,25 @@ pub type PackSize = Int where 1 <= it <= 1000
 
 // Something that the game's shop sells, any number of times.
 pub data Pack { draws: PackSize, price: Price }
+
+// These codes are ISO 4217's, in lower case.
+pub type Currency =
+  | usd
+  | eur
+  | gbp
+  | jpy
+  | aud
+  | brl
+  | cad
+  | chf
+  | cny
+  | idr
+  | inr
+  | krw
+  | mxn
+  | php
+  | pln
+  | sek
+  | sgd
+  | thb
+  | twd

@@ -2,10 +2,12 @@
 import time
 import ./budget { Limit, Purchase }
 import ./forecast
+import ./history { History }
+import ./lookahead { InHand, WorstCase, max_planned_draws, max_priced_draws }
 import ./money { Amount, Money }
 import ./odds { Counters, Outcome }
-import ./lookahead { InHand, WorstCase, max_planned_draws, max_priced_draws }
 import ./pool { Pool }
+import ./record { Record }
 import ./shop {
   Prices, cents_in, draws_in, more_draws_never_cost_less, no_basket_is_cheaper, price_of,
 }
@@ -74,6 +76,20 @@ pub fn Outlook.new(
   horizon = (worst_draws else max(200, 2 * within_reach)).clamp(0, max_planned_draws)
   chances = forecast.chances(pool.rules, counters, request.copies, horizon)
   Outlook { request, allowance, worst_draws, chances, prices }
+}
+
+// What Plan shows for one of the record's pools. `history` is the record's.
+pub fn outlook_for(
+  record: Record,
+  pool: Pool,
+  history: History,
+  request: Request,
+  today: time.Date,
+) -> Outlook {
+  claim result.allowance == record.limit.left(record.purchases, today)
+  claim result.is_for(pool, history.counters(pool.id), request, record.tax_rate)
+
+  Outlook(pool, history.counters(pool.id), request, record.limit.left(record.purchases, today), record.tax_rate)
 }
 
 pub fn Outlook.horizon(self) -> Size { @chances.size - 1 }

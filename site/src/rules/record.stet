@@ -2,40 +2,12 @@
 import json { Json }
 import time
 import ./budget { Limit, Purchase }
-import ./counting { are_left_by, follows }
-import ./funds { Funds }
-import ./history {
-  Batch, BatchSize, Draw, History, as_entered, entries_of, in_order, replay, replay_before,
-}
-import ./odds { Counters, Outcome }
-import ./plan { Outlook, Request }
+import ./history { Batch, History, as_entered, entries_of, in_order, replay }
+import ./money { Currency }
 import ./pool { Id, Pool }
 import ./refusal { Refusal }
 import ./tax { TaxRate }
-import ./wish_plan { Planning, WishPlan }
-import ./wishes { FreeDraws, Wish, days_until, entries, max_days_ahead, max_wishes }
-
-// These codes are ISO 4217's, in lower case.
-pub type Currency =
-  | usd
-  | eur
-  | gbp
-  | jpy
-  | aud
-  | brl
-  | cad
-  | chf
-  | cny
-  | idr
-  | inr
-  | krw
-  | mxn
-  | php
-  | pln
-  | sek
-  | sgd
-  | thb
-  | twd
+import ./wishes { FreeDraws, Wish, days_until, max_days_ahead, max_wishes }
 
 // What's read from storage or from a backup is held to these claims too.
 pub type Record {
@@ -48,7 +20,7 @@ pub type Record {
   pub readonly wishes: List<Wish> = [],
   pub readonly free_draws: FreeDraws = FreeDraws {},
   pub is_sample: Bool = false,
-  next_id: Id,
+  pub readonly next_id: Id,
 }
   claim are_rising(@pools.map(pool => pool.id), @next_id)
   claim are_rising(@batches.map(batch => batch.id), @next_id)
@@ -117,92 +89,6 @@ pub fn Record.history(self) -> History {
   replay(@pools, @batches)
 }
 
-// The batch to start from, for draws that she has just made.
-pub fn Record.all_misses(self, pool: Id, count: BatchSize, today: time.Date) -> Batch {
-  claim result.id == unsaved and result.pool == pool
-  claim result.outcomes == List.filled(count, Outcome.miss)
-
-  // They're played after all that she has logged, even if the device's date has since gone back.
-  claim every logged in @batches { logged.comes_before(result) }
-  claim result.date == today
-    or (result.date > today and any logged in @batches { logged.date == result.date })
-
-  var date = today
-  for logged in @batches { date = max(date, logged.date) }
-
-  Batch { id: unsaved, pool, date, outcomes: List.filled(count, Outcome.miss) }
-}
-
-// What a batch would do if it were saved, at its own place in the log.
-pub data Preview { before: Counters, draws: List<Draw>, after: Counters }
-
-pub fn Record.preview(self, batch: Batch) -> Preview? {
-  spec earlier = replay_before(@pools, @batches, batch).draws
-  claim (result is none) == every pool in @pools { pool.id != batch.pool }
-  claim if result is some(preview) {
-    as_entered(preview.draws) == batch.entries()
-      and are_left_by(preview.before, @pools, earlier, batch.pool)
-      and are_left_by(preview.after, @pools, earlier + preview.draws, batch.pool)
-      and every at, draw in preview.draws { follows(draw, @pools, earlier + preview.draws[..at]) }
-  }
-
-  if not has_pool(@pools, batch.pool) { return none }
-  var history = replay_before(@pools, @batches, batch)
-  before = history.counters(batch.pool)
-  start = history.draws.size
-  history.add(batch)
-  Preview { before, draws: history.draws[start..], after: history.counters(batch.pool) }
-}
-
-pub fn Preview.first_broken(self) -> Size? { @draws.find_where(draw => draw.breaks_rules()) }
-
-pub fn Preview.count(self, outcome: Outcome) -> Size {
-  @draws.count(draw => draw.outcome == outcome)
-}
-
-pub fn Record.outlook(
-  self,
-  pool: Pool,
-  history: History,
-  request: Request,
-  today: time.Date,
-) -> Outlook {
-  claim result.allowance == @limit.left(@purchases, today)
-  claim result.is_for(pool, history.counters(pool.id), request, @tax_rate)
-
-  Outlook(pool, history.counters(pool.id), request, @limit.left(@purchases, today), @tax_rate)
-}
-
-pub fn Record.plan_wishes(self, history: History, today: time.Date) -> Planning {
-  spec wanted = entries(@wishes, history, today).filter(entry => entry.standing == :open)
-  spec hers = Funds {
-    free_draws: @free_draws,
-    limit: @limit,
-    purchases: @purchases,
-    tax_rate: @tax_rate,
-    today,
-  }
-
-  claim (result is :nothing_open) == wanted.is_empty()
-  claim if result is :planned(it) {
-    it.shop == wanted[0].pool
-      and it.spends_within(hers)
-      and every wish in it.played { wanted.has(wish.entry) }
-  }
-
-  open = entries(@wishes, history, today).filter(entry => entry.standing == :open)
-  if open.is_empty() { return :nothing_open }
-  means = Funds {
-    free_draws: @free_draws,
-    limit: @limit,
-    purchases: @purchases,
-    tax_rate: @tax_rate,
-    today,
-  }
-
-  :planned(WishPlan(open, history, means) catch _ { return :too_large })
-}
-
 // An item that has this id is new, and gets an id of its own when it's saved.
 pub const unsaved: Id = 1 << 50
 
@@ -216,12 +102,6 @@ pub proof fn nothing_saved_looks_new(record: Record) {
 
 fn id_after(id: Id) -> Id {
   if id + 1 < unsaved { id + 1 } else { panic("no player makes this many entries") }
-}
-
-// A backup has to leave room for more ids than any player could use.
-pub fn read_backup(text: Str) -> Record? {
-  record = try json.try_decode<Record>(text)
-  if record.next_id < unsaved / 2 { record } else { none }
 }
 
 // Here and below, `seen` is what a form or a question showed her. An id alone doesn't say that,

@@ -1,4 +1,5 @@
 // The plan for the whole wish list: which wishes are played, their chances, and what to buy.
+import time
 import ./crowd { TooLarge }
 import ./funds { Funds, Outlay }
 import ./goal { Goal }
@@ -7,9 +8,10 @@ import ./money { Money }
 import ./lookahead { WorstCase, max_planned_draws, max_priced_draws }
 import ./playout { Prospect, prospect_of_all, prospect_of_last, worst_totals }
 import ./pool { Pool }
+import ./record { Record }
 import ./shop { Prices, cents_in, draws_in, price_of }
 import ./tax { TaxedPack, at_checkout }
-import ./wishes { Entry }
+import ./wishes { Entry, entries }
 import ./words
 
 part proofs/wish_plan
@@ -206,3 +208,34 @@ pub fn WishPlan.is_cut_short(self) -> Bool {
 }
 
 pub type Planning = nothing_open | too_large | planned(WishPlan)
+
+// What Wishes shows for the record's list. `history` is the record's.
+pub fn plan_wishes(record: Record, history: History, today: time.Date) -> Planning {
+  spec wanted = entries(record.wishes, history, today).filter(entry => entry.standing == :open)
+  spec hers = Funds {
+    free_draws: record.free_draws,
+    limit: record.limit,
+    purchases: record.purchases,
+    tax_rate: record.tax_rate,
+    today,
+  }
+
+  claim (result is :nothing_open) == wanted.is_empty()
+  claim if result is :planned(it) {
+    it.shop == wanted[0].pool
+      and it.spends_within(hers)
+      and every wish in it.played { wanted.has(wish.entry) }
+  }
+
+  open = entries(record.wishes, history, today).filter(entry => entry.standing == :open)
+  if open.is_empty() { return :nothing_open }
+  means = Funds {
+    free_draws: record.free_draws,
+    limit: record.limit,
+    purchases: record.purchases,
+    tax_rate: record.tax_rate,
+    today,
+  }
+
+  :planned(WishPlan(open, history, means) catch _ { return :too_large })
+}

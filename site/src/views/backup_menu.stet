@@ -7,7 +7,8 @@ import widgets/dialog
 import widgets/menus
 import widgets/toasts
 import ../calendar
-import ../rules/record { Record, read_backup }
+import ../rules/backup { read_backup }
+import ../rules/record { Record }
 import ../rules/sample { is_untouched_sample }
 import ../store/saved
 import ../store/store

@@ -4,10 +4,11 @@ import icons { Icon }
 import time
 import widgets/dialog
 import ../calendar
+import ../rules/batch_entry { Preview, preview_of }
 import ../rules/history { Batch, BatchSize, Draw, max_batch_size }
 import ../rules/odds { Outcome, certain }
 import ../rules/pool { Id }
-import ../rules/record { Preview, unsaved }
+import ../rules/record { unsaved }
 import ../rules/words
 import ../store/store
 import ./number_fields { number_problem }
@@ -19,13 +20,13 @@ pub fn open(batch: Batch) { @opened = batch }
 
 pub fn all_misses(pool: Id, count: BatchSize) -> Batch {
   calendar.check_the_date()
-  store.record.all_misses(pool, count, calendar.today)
+  batch_entry.all_misses(store.record, pool, count, calendar.today)
 }
 
 // Logs the misses at once, unless the rules say that one of them had to be a prize.
 pub fn log_misses(pool: Id, count: BatchSize) {
   batch = all_misses(pool, count)
-  if store.record.preview(batch) is some(preview) and preview.first_broken() is not none {
+  if preview_of(store.record, batch) is some(preview) and preview.first_broken() is not none {
     return open(batch)
   }
 
@@ -56,7 +57,7 @@ view BatchForm(original: Batch) {
     none
   }
 
-  live preview = if @batch is some(batch) { store.record.preview(batch) } else { none }
+  live preview = if @batch is some(batch) { preview_of(store.record, batch) } else { none }
 
   fn cycle(at: Size) {
     has_others = store.record.pool(@pool)?.rules.featured_share != certain

@@ -4,9 +4,9 @@ import time
 import widgets/dialog
 import ../calendar
 import ../rules/budget { Limit, Period, Purchase }
-import ../rules/money { Amount, Price }
+import ../rules/money { Amount, Currency, Price }
 import ../rules/pool { Id }
-import ../rules/record { Currency, unsaved }
+import ../rules/record { unsaved }
 import ../rules/tax { TaxRate, read_rate }
 import ../rules/words
 import ../store/store

@@ -1,6 +1,6 @@
 import test_tabs { BrowserTab, css, open_tab }
 import ../helpers { add_pool }
-import ../rules/record { read_backup }
+import ../rules/backup { read_backup }
 
 with test_tabs
 

@@ -3,7 +3,7 @@ import editing { Draft }
 import ../app { Layout }
 import ../calendar
 import ../rules/money { Amount }
-import ../rules/plan { Request }
+import ../rules/plan { Request, outlook_for }
 import ../rules/lookahead { InHand }
 import ../rules/pool { Id, Pool }
 import ../rules/worst_case { Copies }
@@ -50,7 +50,7 @@ view Planner(pool: Pool) {
   var lowered_to: Amount? = none
 
   live request = Request { copies: @copies, in_hand: @in_hand.value() else 0 }
-  live outlook = store.record.outlook(pool, store.history, @request, calendar.today)
+  live outlook = outlook_for(store.record, pool, store.history, @request, calendar.today)
   live stops = @outlook.stops()
   live dearest = @stops.size - 1
   live slider = @stops.partition_point(stop => stop <= (@lowered_to else @outlook.allowance)) - 1

@@ -3,7 +3,7 @@ import ../helpers {
   days_ago, log_purchase, open_in_honolulu, open_sample, restore_backup, set_currency,
   set_first_limit, set_tax_rate,
 }
-import ../rules/record { Currency }
+import ../rules/money { Currency }
 
 with test_tabs
 

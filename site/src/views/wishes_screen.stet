@@ -6,7 +6,7 @@ import extra/data_table
 import ../app { Layout }
 import ../calendar
 import ../rules/pool { Id }
-import ../rules/wish_plan { Planning }
+import ../rules/wish_plan { Planning, plan_wishes }
 import ../rules/wishes { Entry, Wish, entries }
 import ../rules/words
 import ../store/store
@@ -20,7 +20,7 @@ view WishesScreen() at "/wishes" in Layout {
   var opened: WishForm? = none
 
   live listed = entries(store.record.wishes, store.history, calendar.today)
-  live planning = store.record.plan_wishes(store.history, calendar.today)
+  live planning = plan_wishes(store.record, store.history, calendar.today)
   live has_open_pool = store.record.pools.any(pool => not pool.has_ended)
 
   fn open(form: WishForm) {
