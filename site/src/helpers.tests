@@ -3,9 +3,10 @@ import test_tabs { BrowserTab, css, open_blank_tab, open_tab }
 import time
 import ./rules/record { Record }
 
-pub fn open_sample() -> BrowserTab {
+pub fn open_sample(screen: Str? = none) -> BrowserTab {
   tab = open_tab("/")
   tab.click("Explore a sample")
+  if screen is some(link) { tab.click(link) }
   tab
 }
 
@@ -17,11 +18,38 @@ pub fn open_in_honolulu(address: Str) -> BrowserTab {
   tab
 }
 
-pub fn restore_backup(tab: BrowserTab, backup: [u8]) {
+// In German a comma is the decimal mark, and a point marks thousands.
+pub fn open_in_german(address: Str) -> BrowserTab {
+  tab = open_blank_tab()
+  tab.set_language("de")
+  tab.visit(address)
+  tab
+}
+
+pub fn download_backup(tab: BrowserTab) -> Text {
+  tab.click("Backup")
+  tab.click("Download a backup")
+  tab.downloads().last()?.text() else panic("it was downloaded")
+}
+
+// Picks a file to restore, and leaves the question open.
+pub fn choose_backup(tab: BrowserTab, backup: [u8]) {
   tab.add_file("backup.json", "application/json", backup)
   tab.click("Backup")
   tab.type(css("input[type=file]"), "backup.json")
+}
+
+pub fn restore_backup(tab: BrowserTab, backup: [u8]) {
+  choose_backup(tab, backup)
   tab.click("Restore")
+}
+
+// Takes a backup to another browser, and gives the tab that it was restored in.
+pub fn restore_on_a_phone(tab: BrowserTab) -> BrowserTab {
+  backup = download_backup(tab)
+  phone = open_tab("/", browser: "phone")
+  restore_backup(phone, backup)
+  phone
 }
 
 pub fn open_record(record: Record) -> BrowserTab {
@@ -96,3 +124,11 @@ pub fn set_draws(tab: BrowserTab, in_hand: Int, weekly: Int = 0) {
 pub fn wish_column(tab: BrowserTab, column: Int) -> List<Text> {
   tab.texts(css(".wishes tbody td:nth-child({column})"))
 }
+
+// On Plan or Wishes, the chance and the words after it.
+pub fn headline(tab: BrowserTab) -> Text { tab.texts(css(".headline :is(strong, p)")).join(" ") }
+
+// On Plan or Wishes, the worst case's figure and the remark under it.
+pub fn worst_case(tab: BrowserTab) -> List<Text> { tab.texts(css(".worst > :not(h2)")) }
+
+pub fn limit_bar(tab: BrowserTab) -> List<Text> { tab.texts(css(".limit p > *")) }

@@ -1,5 +1,6 @@
 import time
 import ./history { Batch, max_batch_size }
+import ./money { Pack }
 import ./odds { Outcome, Ramp, Reset, Rules }
 import ./pool { Carry, Counter, HeadStart, Id, Pool }
 import ./record { Record, unsaved }
@@ -38,6 +39,8 @@ pub const rising = Rules {
   featured_share: 50,
   loss_limit: 1,
 }
+
+pub const usual_packs: List<Pack> = [Pack { draws: 1, price: 2 }, Pack { draws: 10, price: 15 }]
 
 // The pools get the ids 1 and 2, and the batches 3 and 4.
 pub fn two_pools() -> Record {

@@ -58,7 +58,7 @@ fn small_list(drawn: [SmallWish]) -> (History, List<Entry>) {
   (History(pools), entries(wishes, History(pools), today))
 }
 
-// The ticket's rules, by trying every purchase and following every player.
+// README.md's rules for wishes, by trying every purchase and following every player.
 data Model { pools: List<Pool>, packs: List<Pack>, funds: Funds }
 
 fn Model.period_starts(self, last_day: time.Date) -> List<time.Date> {

@@ -1,7 +1,8 @@
 import json
 import test_tabs { BrowserTab, css, open_tab, wait }
 import ../helpers {
-  add_pool, add_wish, card, log_purchase, open_record, open_sample, restore_backup,
+  add_pool, add_wish, card, choose_backup, download_backup, log_purchase, open_record, open_sample,
+  restore_backup,
 }
 import ../rules/helpers as logs { record_of, rising }
 import ../rules/pool { Pool }
@@ -11,14 +12,9 @@ with test_tabs
 test "a backup brings the whole record to another browser" {
   tab = open_sample()
   tab.click("+1 miss in Ember Waltz")
-  tab.click("Backup")
-  tab.click("Download a backup")
-  backup = tab.downloads()[0]
-
+  backup = download_backup(tab)
   phone = open_tab("/", browser: "phone")
-  phone.add_file("backup.json", "application/json", backup.body)
-  phone.click("Backup")
-  phone.type(css("input[type=file]"), "backup.json")
+  choose_backup(phone, backup)
   expect phone.has_text(css("dialog"), "It has 4 pools, 15 batches, 7 purchases and 2 wishes.")
   expect phone.has_text(css("dialog"), "It will replace your 0 pools, 0 batches and 0 purchases.")
   phone.click("Restore")
@@ -27,22 +23,17 @@ test "a backup brings the whole record to another browser" {
 
 test "a file that isn't a backup changes nothing" {
   tab = open_sample()
-  tab.add_file("other.json", "application/json", `{"name": "something else"}`.bytes)
-  tab.click("Backup")
-  tab.type(css("input[type=file]"), "other.json")
+  choose_backup(tab, `{"name": "something else"}`)
   expect tab.has_text(css(".toast[data-kind=error]"), "isn't a backup")
   expect tab.count(css(".pool")) == 3
 }
 
 test "erasing asks first, and can be undone" {
   tab = open_sample()
-  tab.click("Backup")
-  tab.click("Erase everything")
+  ask_to_erase(tab)
   tab.click("Cancel")
   expect tab.count(css(".pool")) == 3
-  tab.click("Backup")
-  tab.click("Erase everything")
-  tab.click("Erase")
+  erase_everything(tab)
   expect tab.count(css(".pool")) == 0
   tab.click("Undo")
   expect tab.count(css(".pool")) == 3
@@ -52,13 +43,11 @@ test "the question counts wishes, if there are any" {
   tab = open_record(record_of(["A", "B"].map(name => Pool { id: 0, name, rules: rising }), []))
   tab.click("Wishes")
   add_wish(tab, "A", "2027-03-10", copies: 7)
-  tab.click("Backup")
-  tab.click("Erase everything")
+  ask_to_erase(tab)
   expect tab.has_text(css("dialog"), "That's 2 pools, 0 batches, 0 purchases and 1 wish.")
   tab.click("Cancel")
   tab.click("Delete the wish in A")
-  tab.click("Backup")
-  tab.click("Erase everything")
+  ask_to_erase(tab)
   expect tab.has_text(css("dialog"), "That's 2 pools, 0 batches and 0 purchases.")
 }
 
@@ -66,9 +55,7 @@ test "a backup of a record that can't be read has that record's text" {
   tab = open_tab("/")
   damaged = `{"next_id": 2, "pools": [{"id": 1, "name": "Mine", "rules": {"base": 0}}]}`
   tab.store(:local, "record", damaged)
-  tab.click("Backup")
-  tab.click("Download a backup")
-  expect tab.downloads()[0].body.utf8() == damaged
+  expect download_backup(tab) == damaged
 }
 
 test "whatever is saved, a backup has all of it" (cut_from: u16, cut: u8, put: Text) {
@@ -79,9 +66,7 @@ test "whatever is saved, a backup has all of it" (cut_from: u16, cut: u8, put: T
   text = (saved.bytes[..from] + put.bytes + saved.bytes[min(from + cut, saved.size)..]).utf8_lossy()
   tab.store(:local, "record", text)
   tab.reload()
-  tab.click("Backup")
-  tab.click("Download a backup")
-  backup = tab.downloads()[0].body.utf8_lossy()
+  backup = download_backup(tab)
   if json.try_decode<Record>(text) is some(record) {
     expect json.try_decode<Record>(backup) == record
   } else {
@@ -93,9 +78,7 @@ test "a tab that had the record before it was damaged backs up that version" {
   tab = open_sample()
   saved = tab.stored(:local, "record")
   tab.store(:local, "record", "damaged")
-  tab.click("Backup")
-  tab.click("Download a backup")
-  expect tab.downloads()[0].body.utf8() == saved
+  expect download_backup(tab) == saved
 }
 
 fn ask_to_erase(tab: BrowserTab) {
@@ -106,12 +89,6 @@ fn ask_to_erase(tab: BrowserTab) {
 fn erase_everything(tab: BrowserTab) {
   ask_to_erase(tab)
   tab.click("Erase")
-}
-
-fn new_backup(tab: BrowserTab) -> Text {
-  tab.click("Backup")
-  tab.click("Download a backup")
-  tab.downloads().last()?.text() else panic("it was downloaded")
 }
 
 // Every text in the browser's storage.
@@ -138,11 +115,11 @@ test "erasing a record that can't be read removes it, and the warning" {
   tab.reload()
   ask_to_erase(tab)
   tab.click("Cancel")
-  expect is_warned(tab) and is_stored(tab, "Ember Waltz") and new_backup(tab) == damaged
+  expect is_warned(tab) and is_stored(tab, "Ember Waltz") and download_backup(tab) == damaged
   erase_everything(tab)
   for _ in 0..2 {
     expect not is_warned(tab) and not is_stored(tab, "Ember Waltz")
-    expect not new_backup(tab).contains("Ember Waltz")
+    expect not download_backup(tab).contains("Ember Waltz")
     tab.reload()
   }
 }
@@ -200,7 +177,7 @@ test "a backup takes the place of a damaged record, even if it has just what the
   is_reloaded = each(false, true)
   damage(tab)
   if is_reloaded { tab.reload() }
-  restore_backup(tab, if is_reloaded { json.encode(Record()) } else { new_backup(tab) })
+  restore_backup(tab, if is_reloaded { json.encode(Record()) } else { download_backup(tab) })
   expect not is_warned(tab)
   tab.reload()
   expect not is_warned(tab) and tab.count(css(".pool")) == if is_reloaded { 0 } else { 3 }
@@ -242,7 +219,7 @@ fn live_through(tab: BrowserTab, past: Past, number: Int) {
 fn expect_nothing_of_hers(tab: BrowserTab) {
   blank = json.encode(Record())
   expect all_stored(tab).all(text => text == blank)
-  expect new_backup(tab) == blank and not is_warned(tab)
+  expect download_backup(tab) == blank and not is_warned(tab)
 }
 
 test "whatever came before, erasing leaves nothing of hers, and Undo does as it said" (
@@ -253,7 +230,7 @@ test "whatever came before, erasing leaves nothing of hers, and Undo does as it 
   other = open_tab("/")
   for number, past in pasts { live_through(tab, past, number) }
 
-  (hers, was_readable) = (new_backup(tab), not is_warned(tab))
+  (hers, was_readable) = (download_backup(tab), not is_warned(tab))
   ask_to_erase(tab)
   expect question(tab).contains("You can undo this") == was_readable
   tab.click("Erase")
@@ -261,7 +238,7 @@ test "whatever came before, erasing leaves nothing of hers, and Undo does as it 
   expect_nothing_of_hers(other)
   if was_readable and hers != json.encode(Record()) {
     tab.click("Undo")
-    expect new_backup(tab) == hers
+    expect download_backup(tab) == hers
     tab.click("Redo")
     expect_nothing_of_hers(tab)
   }
@@ -276,7 +253,7 @@ test "the erase question gives Undo's limits, and Undo works up to them" {
   set_time_limit(120s)
   tab = open_sample()
   tab.click("+1 miss in Ember Waltz")
-  hers = new_backup(tab)
+  hers = download_backup(tab)
   ask_to_erase(tab)
   expect question(tab)
     == "That's 4 pools, 15 batches, 7 purchases and 2 wishes. You can undo this until you close or "
@@ -287,21 +264,20 @@ test "the erase question gives Undo's limits, and Undo works up to them" {
   for _ in 0..48 { tab.click("+1 miss in A") }
   for _ in 0..50 { tab.click("Undo") }
 
-  expect new_backup(tab) == hers
+  expect download_backup(tab) == hers
 }
 
 const no_way_back = "Your saved record couldn't be read, and Undo won't bring it back. To keep it, download a backup first."
 
 test "if the record can't be read, neither question counts it or promises Undo" {
   tab = open_sample()
-  tab.add_file("backup.json", "application/json", new_backup(tab))
+  backup = download_backup(tab)
   damage(tab)
   if each(true, false) { tab.reload() }
   ask_to_erase(tab)
   expect question(tab) == no_way_back
   tab.click("Cancel")
-  tab.click("Backup")
-  tab.type(css("input[type=file]"), "backup.json")
+  choose_backup(tab, backup)
   expect question(tab) == "It has 4 pools, 14 batches, 7 purchases and 2 wishes. {no_way_back}"
 }
 
@@ -310,7 +286,7 @@ type Later = nothing | other_screens | other_tab_looks | other_tab_changes | rel
 test "Undo brings an erased record back, unless she did something that the question named" {
   set_time_limit(120s)
   tab = open_sample()
-  hers = new_backup(tab)
+  hers = download_backup(tab)
   ask_to_erase(tab)
   said = question(tab)
   tab.click("Erase")
@@ -341,5 +317,5 @@ test "Undo brings an erased record back, unless she did something that the quest
 
   while tab.is_enabled("Undo") and not is_stored(tab, "Ember Waltz") { tab.click("Undo") }
 
-  expect (new_backup(tab) == hers) != is_warned_of
+  expect (download_backup(tab) == hers) != is_warned_of
 }

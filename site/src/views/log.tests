@@ -3,18 +3,12 @@ import ../helpers { card, open_sample }
 
 with test_tabs
 
-fn open_log() -> BrowserTab {
-  tab = open_sample()
-  tab.click("Log")
-  tab
-}
-
 fn row(tab: BrowserTab, place: Int) -> List<Text> {
   tab.texts(css("tbody tr:nth-of-type({place}) td"))[..5]
 }
 
 test "the newest batch is first, with the misses that it left" {
-  tab = open_log()
+  tab = open_sample(screen: "Log")
   expect row(tab, 1) == ["14", "Feb 28, 2027", "Ember Waltz", "10", "58"]
   expect row(tab, 2) == ["13", "Feb 25, 2027", "Starforged Arms", "20", "64"]
   expect tab.texts(css("tbody tr:nth-of-type(7) .prize"))
@@ -22,7 +16,7 @@ test "the newest batch is first, with the misses that it left" {
 }
 
 test "correcting a prize in an ended pool changes the counters that were carried on" {
-  tab = open_log()
+  tab = open_sample(screen: "Log")
   tab.click("Delete batch 10")
   tab.click("Correct batch 6")
   tab.click("Draw 74: featured prize")
@@ -34,7 +28,7 @@ test "correcting a prize in an ended pool changes the counters that were carried
 }
 
 test "a deletion that makes a later batch break a guarantee is marked, until it's undone" {
-  tab = open_log()
+  tab = open_sample(screen: "Log")
 
   // Without this batch's featured prize, two other prizes come in a row.
   tab.click("Delete batch 6")

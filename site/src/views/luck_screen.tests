@@ -68,8 +68,7 @@ test "nothing is left to chance only if that's so for fair players too" {
 }
 
 test "luck in one pool is judged by that pool's draws, without its gift" {
-  tab = open_sample()
-  tab.click("Luck")
+  tab = open_sample(screen: "Luck")
   tab.type("Pool to judge", "Harbor Idols")
 
   // These are binomial: 8 of 330 at 3%, and 1 of 8 at 25%.
@@ -89,8 +88,7 @@ test "luck in one pool is judged by that pool's draws, without its gift" {
 }
 
 test "a featured prize that was owed is listed, but not counted" {
-  tab = open_sample()
-  tab.click("Luck")
+  tab = open_sample(screen: "Luck")
   tab.type("Pool to judge", "Moonlit Vanguard")
   expect tab.texts(css("tbody .run")) == ["81", "76", "79", "31", "77"]
 
@@ -211,8 +209,7 @@ test "it says that there are no draws just for a pool that has none" {
 }
 
 test "she can choose a pool, and then all of them again" {
-  tab = open_sample()
-  tab.click("Luck")
+  tab = open_sample(screen: "Luck")
   tab.type("Pool to judge", "Harbor Idols")
   expect tab.has_text(css("main"), "in 330 draws")
   tab.type("Pool to judge", "All pools")

@@ -1,5 +1,5 @@
 import test_tabs { BrowserTab, css, open_tab }
-import ../helpers { add_pool }
+import ../helpers { add_pool, open_in_german }
 import ../rules/backup { read_backup }
 
 with test_tabs
@@ -260,9 +260,7 @@ test "on a phone, the message is brought into view, under its field" {
 }
 
 test "a number that could be read in two ways gets its range, and what to leave out" {
-  tab = test_tabs.open_blank_tab()
-  tab.set_language("de")
-  tab.visit("/new-pool")
+  tab = open_in_german("/new-pool")
   tab.type("Guaranteed on draw", each("1.000", "1,000"))
   expect refusal_on_saving(tab, :pool)
     == "Enter a whole number from 1 to 1000. Leave out any thousands mark."

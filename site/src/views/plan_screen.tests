@@ -1,28 +1,18 @@
 import test_tabs { BrowserTab, css, open_tab }
 import ../helpers {
-  log_purchase, open_record, open_sample, restore_backup, set_currency, set_first_limit,
-  set_tax_rate,
+  headline, log_purchase, open_record, open_sample, restore_on_a_phone, set_currency,
+  set_first_limit, set_tax_rate, worst_case,
 }
-import ../rules/helpers as logs { record_of }
+import ../rules/helpers as logs { record_of, usual_packs }
 import ../rules/money { Money, Pack }
 import ../rules/odds { Rules }
 import ../rules/presets { Preset }
 
 with test_tabs
 
-fn open_plan() -> BrowserTab {
-  tab = open_sample()
-  tab.click("Plan")
-  tab
-}
-
-fn headline(tab: BrowserTab) -> Text { tab.texts(css(".headline :is(strong, p)")).join(" ") }
-
-fn worst_case(tab: BrowserTab) -> List<Text> { tab.texts(css(".worst p")) }
-
 // Ember Waltz is at 58 misses with Kaede owed. So 15 more draws are at 0.6%, and then they rise.
 test "the plan buys the most draws that what's left of the limit allows" {
-  tab = open_plan()
+  tab = open_sample(screen: "Plan")
 
   // That's 1 − 0.994¹⁵ × 0.934 × 0.874 × 0.814 × 0.754 × 0.694 × 0.634.
   expect headline(tab) == "79.8% chance of Kaede within 21 draws, for $44.97"
@@ -36,7 +26,7 @@ test "the plan buys the most draws that what's left of the limit allows" {
 }
 
 test "draws in hand lower the worst-case cost, until nothing needs buying" {
-  tab = open_plan()
+  tab = open_sample(screen: "Plan")
   tab.type("Draws in hand", "16")
   expect tab.has_text(css(".headline"), "Without spending, it's 14.6%.")
   tab.type("Draws in hand", "25")
@@ -48,7 +38,7 @@ test "draws in hand lower the worst-case cost, until nothing needs buying" {
 }
 
 test "draws in hand that are refused get just their range, and count as none" {
-  tab = open_plan()
+  tab = open_sample(screen: "Plan")
   tab.type("Draws in hand", "25")
   expect headline(tab) == "100% chance of Kaede within 32 draws, for $14.99"
   expect tab.is_visible("Without spending, it's 98.9%. With this plan, your rules guarantee it.")
@@ -65,7 +55,7 @@ test "with no open pool there's nothing to plan for, and a link adds one" {
 }
 
 test "she can choose to spend less than her limit allows" {
-  tab = open_plan()
+  tab = open_sample(screen: "Plan")
 
   // The slider's places are $0.00, $4.99, $9.98, $14.97, $14.99 and so on.
   tab.type("Spend up to", "4")
@@ -75,7 +65,7 @@ test "she can choose to spend less than her limit allows" {
 }
 
 test "a purchase shrinks the plan at once, whatever the slider said" {
-  tab = open_plan()
+  tab = open_sample(screen: "Plan")
   expect slide(tab, "left") == "$44.95"
   log_purchase(tab, "30.03")
   expect headline(tab) == "3.5% chance of Kaede within 6 draws, for $14.97"
@@ -84,14 +74,14 @@ test "a purchase shrinks the plan at once, whatever the slider said" {
 }
 
 test "more copies take a whole new run, and another for a loss" {
-  tab = open_plan()
+  tab = open_sample(screen: "Plan")
   tab.type("Copies wanted", "2")
   expect worst_case(tab)[0] == "212 draws, costing $429.90"
   expect tab.has_text(css(".headline"), "2 copies of Kaede")
 }
 
 test "with flat odds, the plan is the same after more misses, until a gift is near" {
-  tab = open_plan()
+  tab = open_sample(screen: "Plan")
   tab.type("Pool to plan for", "Harbor Idols")
 
   // That's 1 − (1 − 3% × 25%)²².
@@ -119,7 +109,7 @@ test "a pool with no guarantee and no prices promises nothing" {
 }
 
 test "the chart reads out the chance under the pointer" {
-  tab = open_plan()
+  tab = open_sample(screen: "Plan")
   width = tab.bounding_box(css(".probe")).width
   tab.point_at(css(".probe"), width / 2.0, 20.0)
   expect tab.texts(css(".marker")) == ["16 draws: 14.6%"]
@@ -133,7 +123,7 @@ test "the chart reads out the chance under the pointer" {
 }
 
 test "one draw short of the worst case is never 100%, however near it comes" {
-  tab = open_plan()
+  tab = open_sample(screen: "Plan")
   log_purchase(tab, "100")
   tab.type("Draws in hand", "31")
   expect headline(tab) == "99.9% chance of Kaede within 31 draws, spending nothing"
@@ -144,7 +134,7 @@ test "one draw short of the worst case is never 100%, however near it comes" {
 }
 
 test "a plan that's left open follows what another tab draws and spends" {
-  tab = open_plan()
+  tab = open_sample(screen: "Plan")
   other = open_tab("/")
   other.click("+10 misses in Ember Waltz")
   expect worst_case(tab)[0].starts_with("22 draws")
@@ -170,14 +160,14 @@ test "the largest plan is worked out without freezing the page" {
 }
 
 test "a worst case that takes the last cent of the limit is within it" {
-  tab = open_plan()
+  tab = open_sample(screen: "Plan")
   log_purchase(tab, "30.02")
   tab.type("Draws in hand", "25")
   expect worst_case(tab) == ["32 draws, costing $14.99", "That's within your limit."]
 }
 
 test "the chart shades the draws in hand, and then those that are bought" {
-  tab = open_plan()
+  tab = open_sample(screen: "Plan")
   tab.type("Draws in hand", "8")
 
   // Of the 32 draws across the chart, 8 are in hand and 21 are bought.
@@ -205,28 +195,9 @@ test "a guarantee that's further off than a plan looks isn't shown as 100%" {
   expect tab.has_text(css(".headline"), "A plan looks no further ahead than this.")
 }
 
-// The plan for a new pool, under a monthly limit.
-fn plan_within(
-  limit: Int,
-  rules: Rules = Preset.coin_flip.rules(),
-  packs: [Pack] = [Pack { draws: 1, price: 2 }, Pack { draws: 10, price: 15 }],
-) -> BrowserTab {
-  tab = open_record(record_of([Pool { id: 1, name: "New", rules, packs }], []))
-  set_first_limit(tab, "{limit}")
-  tab.click("Plan")
-  tab
-}
-
-// A pool whose one pack costs $1.
-fn plan_with(rules: Rules, limit: Int, in_hand: Int) -> BrowserTab {
-  tab = plan_within(limit, rules: rules, packs: [Pack { draws: 10, price: 1 }])
-  tab.type("Draws in hand", "{in_hand}")
-  tab
-}
-
 test "with all the draws that a plan looks at in hand, her budget isn't blamed" {
-  expect plan_with(Rules { base: 0.01 }, 100, 5000).texts(css(".shopping p"))
-    == ["Nothing. You have as many draws as a plan looks at."]
+  tab = open_plan(limit: 100, rules: Rules { base: 0.01 }, packs: ten_for_a_dollar, in_hand: 5000)
+  expect tab.texts(css(".shopping p")) == ["Nothing. You have as many draws as a plan looks at."]
 }
 
 test "her budget is blamed just when it's what stops her" {
@@ -235,15 +206,38 @@ test "her budget is blamed just when it's what stops her" {
   (limit, in_hand) = (each(0, 1), each(0, 4999, 5000))
   rules = Rules { base: 0.01, guarantee, featured_share: 50, loss_limit: 5 }
   could_use_more = in_hand < 5000 and in_hand < 6 * (guarantee else 1000)
-  tab = plan_with(rules, limit, in_hand)
+  tab = open_plan(limit: limit, rules: rules, packs: ten_for_a_dollar, in_hand: in_hand)
   expect tab.is_visible("Nothing. No pack fits that budget.") == (limit == 0 and could_use_more)
 }
+
+// The plan for a new pool. The limit and the rate are set through their forms, as she would.
+fn open_plan(
+  limit: Int? = none,
+  rules: Rules = Preset.coin_flip.rules(),
+  packs: [Pack] = usual_packs,
+  tax_rate: Str? = none,
+  in_hand: Int? = none,
+) -> BrowserTab {
+  tab = open_record(record_of([Pool { id: 1, name: "New", rules, packs }], []))
+  if limit is some(amount) { set_first_limit(tab, "{amount}") }
+  if tax_rate is some(rate) { set_tax_rate(tab, rate) }
+  go_to_plan(tab, in_hand: in_hand)
+  tab
+}
+
+// Draws in hand aren't saved, so they're typed at each visit.
+fn go_to_plan(tab: BrowserTab, in_hand: Int? = none) {
+  tab.click("Plan")
+  if in_hand is some(draws) { tab.type("Draws in hand", "{draws}") }
+}
+
+const ten_for_a_dollar: List<Pack> = [Pack { draws: 10, price: 1 }]
 
 // The packs that are listed, or else the reason that there are none.
 fn to_buy(tab: BrowserTab) -> List<Text> { tab.texts(css(".shopping :is(li, p:not(.muted))")) }
 
 test "draws that can't give the prize aren't bought, unless those in hand make them count" {
-  tab = plan_within(10)
+  tab = open_plan(limit: 10)
   tab.type("Copies wanted", "7")
   expect headline(tab)
     == "0% chance of 7 copies of the featured prize within 0 draws, spending nothing"
@@ -260,26 +254,26 @@ test "draws that can't give the prize aren't bought, unless those in hand make t
 }
 
 test "nor are draws that leave the chance under 0.1%" {
-  tab = plan_within(100)
+  tab = open_plan(limit: 100)
   tab.type("Copies wanted", "7")
   expect to_buy(tab) == ["Nothing. Even with 65 draws, for $100.00, the chance is under 0.1%."]
   expect tab.is_disabled("Spend up to") and tab.is_visible("Spend up to $0.00")
 }
 
 test "the sample has no shopping list for 7 copies" {
-  tab = open_plan()
+  tab = open_sample(screen: "Plan")
   tab.type("Copies wanted", "7")
   expect to_buy(tab) == ["Nothing. Even with 21 draws, for $44.97, the chance is under 0.1%."]
 }
 
 test "a chance of just 0.1% is bought" {
-  tab = plan_within(2, rules: Rules { base: 0.1 })
+  tab = open_plan(limit: 2, rules: Rules { base: 0.1 })
   expect headline(tab) == "0.1% chance of the featured prize within 1 draw, for $2.00"
   expect to_buy(tab) == ["1 × 1 draw $2.00"]
 }
 
 test "a chance of 0.09% isn't" {
-  expect to_buy(plan_within(2, rules: Rules { base: 0.09 }))
+  expect to_buy(open_plan(limit: 2, rules: Rules { base: 0.09 }))
     == ["Nothing. Even with 1 draw, for $2.00, the chance is under 0.1%."]
 }
 
@@ -292,13 +286,11 @@ fn slide(tab: BrowserTab, key: Str) -> Text {
 }
 
 test "in won, one press of the slider gives the next cheaper plan" {
-  tab = plan_within(100_000, packs: [
+  tab = open_plan(limit: 100_000, packs: [
     Pack { draws: 1, price: 3000 },
     Pack { draws: 10, price: 25_000 },
   ])
-  tab.click("Change limit")
-  tab.type("Currency", "KRW")
-  tab.click("Save limit")
+  set_currency(tab, "KRW")
   expect headline(tab) == "11.9% chance of the featured prize within 40 draws, for ₩100,000"
   expect slide(tab, "left") == "₩99,000"
   expect headline(tab) == "11.3% chance of the featured prize within 38 draws, for ₩99,000"
@@ -307,7 +299,7 @@ test "in won, one press of the slider gives the next cheaper plan" {
 }
 
 test "the slider passes over the plans that are hopeless" {
-  tab = plan_within(100)
+  tab = open_plan(limit: 100)
   tab.type("Copies wanted", "3")
   expect headline(tab)
     == "0.1% chance of 3 copies of the featured prize within 65 draws, for $100.00"
@@ -345,8 +337,7 @@ test "whatever the shop, each press of the slider gives the next plan that may b
   small = each(Pack { draws: 1, price: 0.45 }, Pack { draws: 2, price: 1 })
   large = each(Pack { draws: 3, price: 1 }, Pack { draws: 5, price: 2.99 })
   in_hand = each(0, 3)
-  tab = plan_within(3, rules: Rules { base: 0.03 }, packs: [small, large])
-  tab.type("Draws in hand", "{in_hand}")
+  tab = open_plan(limit: 3, rules: Rules { base: 0.03 }, packs: [small, large], in_hand: in_hand)
 
   // At 0.03% a draw, it takes four to reach 0.1%.
   prices = prices_worth_paying(small, large, 3, 4 - in_hand)
@@ -359,7 +350,7 @@ test "whatever the shop, each press of the slider gives the next plan that may b
 }
 
 test "when the stops change, the slider takes the dearest that's within what she chose" {
-  tab = plan_within(100)
+  tab = open_plan(limit: 100)
   for price in ["$98.00", "$96.00", "$94.00", "$92.00"] { expect slide(tab, "left") == price }
   tab.type("Copies wanted", "3")
   expect to_buy(tab) == ["Nothing. No pack fits that budget."]
@@ -374,9 +365,7 @@ test "when the stops change, the slider takes the dearest that's within what she
 }
 
 test "with no limit set, the worst case isn't compared with one" {
-  packs = [Pack { draws: 10, price: 15 }]
-  tab = open_record(record_of([Pool { id: 1, name: "New", rules: logs.rising, packs }], []))
-  tab.click("Plan")
+  tab = open_plan(packs: [Pack { draws: 10, price: 15 }])
   expect worst_case(tab) == ["180 draws, costing $270.00", "No limit is set."]
   tab.type("Draws in hand", "180")
   expect worst_case(tab) == ["180 draws, costing $0.00", "No limit is set."]
@@ -386,30 +375,16 @@ test "with no limit set, the worst case isn't compared with one" {
   expect worst_case(tab)[1] == "That's $15.00 more than your limit has left."
 }
 
-// Draws in hand aren't saved, so they're typed at each visit.
-fn plan_holding(tab: BrowserTab, in_hand: Int) {
-  tab.click("Plan")
-  tab.type("Draws in hand", "{in_hand}")
-}
-
-fn taxed_plan(rate: Str, in_hand: Int, limit: Int = 5000) -> BrowserTab {
-  tab = plan_within(limit)
-  set_tax_rate(tab, rate)
-  plan_holding(tab, in_hand)
-  tab
-}
-
 fn expect_certain_for(tab: BrowserTab, price: Str) {
   expect headline(tab) == "100% chance of the featured prize within 180 draws, for {price}"
 }
 
 test "once she saves a rate, the plan's prices include tax, and it says so" {
-  tab = plan_within(5000)
-  plan_holding(tab, 120)
+  tab = open_plan(limit: 5000, in_hand: 120)
   expect_certain_for(tab, "$90.00")
   expect not tab.screen().contains("tax")
   set_tax_rate(tab, "8.25")
-  plan_holding(tab, 120)
+  go_to_plan(tab, in_hand: 120)
   expect_certain_for(tab, "$97.44")
   expect to_buy(tab) == ["6 × 10 draws $97.44"]
   expect worst_case(tab) == ["180 draws, costing $97.44", "That's within your limit."]
@@ -417,7 +392,7 @@ test "once she saves a rate, the plan's prices include tax, and it says so" {
 }
 
 test "each pack is taxed by itself, in the list and on the slider" {
-  tab = taxed_plan("8.25", 117)
+  tab = open_plan(limit: 5000, tax_rate: "8.25", in_hand: 117)
   expect to_buy(tab) == ["3 × 1 draw $6.51", "6 × 10 draws $97.44"]
   expect_certain_for(tab, "$103.95")
   expect slide(tab, "right") == "$103.95"
@@ -426,15 +401,12 @@ test "each pack is taxed by itself, in the list and on the slider" {
 }
 
 test "with no limit set, the worst case still includes tax" {
-  packs = [Pack { draws: 1, price: 2 }, Pack { draws: 10, price: 15 }]
-  tab = open_record(record_of([Pool { id: 1, name: "A", rules: logs.rising, packs }], []))
-  set_tax_rate(tab, "8.25")
-  tab.click("Plan")
+  tab = open_plan(tax_rate: "8.25")
   expect worst_case(tab) == ["180 draws, costing $292.32", "No limit is set."]
 }
 
 test "tax can put a plan past her limit, and is in the price of one that's turned down" {
-  tab = taxed_plan("8.25", 120, limit: 90)
+  tab = open_plan(limit: 90, tax_rate: "8.25", in_hand: 120)
   expect to_buy(tab) == ["4 × 1 draw $8.68", "5 × 10 draws $81.20"]
   expect worst_case(tab)[1] == "That's $7.44 more than your limit has left."
   tab.type("Draws in hand", "0")
@@ -443,31 +415,28 @@ test "tax can put a plan past her limit, and is in the price of one that's turne
 }
 
 test "the rate can be undone and redone, and outlasts a reload and a backup" {
-  tab = taxed_plan("8.25", 120)
+  tab = open_plan(limit: 5000, tax_rate: "8.25", in_hand: 120)
   tab.click("Undo")
   expect_certain_for(tab, "$90.00")
   tab.click("Redo")
   expect_certain_for(tab, "$97.44")
   tab.reload()
-  plan_holding(tab, 120)
+  go_to_plan(tab, in_hand: 120)
   expect_certain_for(tab, "$97.44")
-  tab.click("Backup")
-  tab.click("Download a backup")
-  phone = open_tab("/", browser: "phone")
-  restore_backup(phone, tab.downloads()[0].body)
-  plan_holding(phone, 120)
+  phone = restore_on_a_phone(tab)
+  go_to_plan(phone, in_hand: 120)
   expect_certain_for(phone, "$97.44")
 }
 
 test "the pool form keeps the listed prices, and a purchase is just what she paid" {
-  tab = taxed_plan("8.25", 120)
+  tab = open_plan(limit: 5000, tax_rate: "8.25", in_hand: 120)
   for form in ["/new-pool?after=1", "/pools/1"] {
     tab.visit(form)
     expect [tab.value("Price of pack 1"), tab.value("Price of pack 2")] == ["2.00", "15.00"]
   }
 
   tab.click("Save pool")
-  plan_holding(tab, 120)
+  go_to_plan(tab, in_hand: 120)
   expect_certain_for(tab, "$97.44")
   log_purchase(tab, "30")
   tab.click("Spending")
@@ -475,10 +444,10 @@ test "the pool form keeps the listed prices, and a purchase is just what she pai
 }
 
 test "the plan follows each new rate, and a blank one takes the tax off" {
-  tab = plan_within(5000)
+  tab = open_plan(limit: 5000)
   for (rate, price) in [("8.875", "$97.98"), ("30", "$117.00"), ("", "$90.00")] {
     set_tax_rate(tab, rate)
-    plan_holding(tab, 120)
+    go_to_plan(tab, in_hand: 120)
     expect_certain_for(tab, price)
     expect if rate == "" {
       not tab.screen().contains("tax.")
@@ -489,12 +458,12 @@ test "the plan follows each new rate, and a blank one takes the tax off" {
 }
 
 test "in yen, a price keeps its hundredths, with tax or without" {
-  tab = plan_within(1039, packs: [Pack { draws: 10, price: 160.25 }])
+  tab = open_plan(limit: 1039, packs: [Pack { draws: 10, price: 160.25 }])
   set_currency(tab, "JPY")
-  plan_holding(tab, 120)
+  go_to_plan(tab, in_hand: 120)
   expect_certain_for(tab, "¥961.50")
   set_tax_rate(tab, "8.25")
-  plan_holding(tab, 120)
+  go_to_plan(tab, in_hand: 120)
   expect headline(tab).ends_with("for ¥867.35") and to_buy(tab) == ["5 × 10 draws ¥867.35"]
   expect worst_case(tab)
     == ["180 draws, costing ¥1,040.82", "That's ¥1.82 more than your limit has left."]
@@ -504,7 +473,7 @@ test "in yen, a price keeps its hundredths, with tax or without" {
 }
 
 test "so does one in won, and a whole price has none" {
-  tab = plan_within(1000, packs: [Pack { draws: 1, price: 160.50 }])
+  tab = open_plan(limit: 1000, packs: [Pack { draws: 1, price: 160.50 }])
   set_currency(tab, "KRW")
   for _ in 0..2 { log_purchase(tab, "173.20", currency: "KRW") }
 

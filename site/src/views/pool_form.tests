@@ -1,5 +1,5 @@
-import test_tabs { BrowserTab, css, open_blank_tab, open_tab }
-import ../helpers { card, open_sample }
+import test_tabs { BrowserTab, css, open_tab }
+import ../helpers { card, open_in_german, open_sample }
 
 with test_tabs
 
@@ -93,8 +93,7 @@ test "a pool that follows another needs both of its chances, and a counter to ca
 
 test "corrected rules recount the log, and removing a pack leaves the others as they were" {
   tab = open_sample()
-  tab.click("More for Harbor Idols")
-  tab.click("Edit rules and prices")
+  edit_idols(tab)
   tab.type("Misses reset on", "Only the featured prize")
   tab.type("Given as a gift every (draws)", "300")
   tab.click("Remove pack 1")
@@ -191,9 +190,7 @@ test "percentages are shown without trailing zeros, and keep all their other dig
 }
 
 test "a percentage can have a decimal comma, but not a fifth decimal" {
-  tab = open_blank_tab()
-  tab.set_language("de")
-  tab.visit("/new-pool")
+  tab = open_in_german("/new-pool")
   tab.type("Name", "Mine")
   tab.type("Chance on each draw (%)", "1,23456")
   tab.click("Save pool")

@@ -1,22 +1,14 @@
 import test_tabs { BrowserTab, css, open_tab, wait }
 import ../helpers {
-  days_ago, log_purchase, open_in_honolulu, open_sample, restore_backup, set_currency,
-  set_first_limit, set_tax_rate,
+  days_ago, limit_bar, log_purchase, open_in_german, open_in_honolulu, open_sample, restore_backup,
+  restore_on_a_phone, set_currency, set_first_limit, set_tax_rate,
 }
 import ../rules/money { Currency }
 
 with test_tabs
 
-fn open_spending() -> BrowserTab {
-  tab = open_sample()
-  tab.click("Spending")
-  tab
-}
-
-fn limit_bar(tab: BrowserTab) -> List<Text> { tab.texts(css(".limit p > *")) }
-
 test "the totals, the months and the table all show the purchases" {
-  tab = open_spending()
+  tab = open_sample(screen: "Spending")
   expect limit_bar(tab) == ["$45.01 left", "$14.99 spent this month, of $60.00"]
   expect tab.texts(css(".stats dd")) == ["$189.92", "6", "$31.65"]
   expect tab.texts(css(".months .amount"))
@@ -32,7 +24,7 @@ test "the totals, the months and the table all show the purchases" {
 }
 
 test "a purchase over the limit is pointed out, and still recorded" {
-  tab = open_spending()
+  tab = open_sample(screen: "Spending")
   tab.click("Log a purchase")
   tab.type("Amount (USD)", "45.01")
   expect tab.count(css("dialog .alert")) == 0
@@ -43,7 +35,7 @@ test "a purchase over the limit is pointed out, and still recorded" {
 }
 
 test "a corrected purchase isn't counted twice, and can move to another month" {
-  tab = open_spending()
+  tab = open_sample(screen: "Spending")
   tab.click("Correct $14.99 on Mar 1, 2027")
   tab.type("Amount (USD)", "61")
   expect tab.is_visible("With this, you're $1.00 over your limit.")
@@ -55,7 +47,7 @@ test "a corrected purchase isn't counted twice, and can move to another month" {
 }
 
 test "the limit can be for a year, and in another currency" {
-  tab = open_spending()
+  tab = open_sample(screen: "Spending")
   tab.click("Change limit")
   tab.type("At most", "100")
   tab.type("Period", "each year")
@@ -86,14 +78,14 @@ test "the sample isn't offered in place of a record that has purchases" {
 
 test "a page that's left open gets the new month's limit" {
   wait(24h * 30)
-  tab = open_spending()
+  tab = open_sample(screen: "Spending")
   expect limit_bar(tab)[0] == "$45.01 left"
   wait(24h)
   expect limit_bar(tab)[0] == "$60.00 left"
 }
 
 test "a form that was left open doesn't put back a purchase that another tab corrected" {
-  tab = open_spending()
+  tab = open_sample(screen: "Spending")
   other = open_tab("/spending")
   tab.click("Correct $14.99 on Mar 1, 2027")
   other.click("Correct $14.99 on Mar 1, 2027")
@@ -105,7 +97,7 @@ test "a form that was left open doesn't put back a purchase that another tab cor
 }
 
 test "nor a limit that another tab lowered" {
-  tab = open_spending()
+  tab = open_sample(screen: "Spending")
   other = open_tab("/spending")
   tab.click("Change limit")
   other.click("Change limit")
@@ -154,10 +146,7 @@ test "a purchase is over a limit of zero, and still is after a reload or from a 
   tab.reload()
   expect_over_a_limit_of_zero(tab)
 
-  tab.click("Backup")
-  tab.click("Download a backup")
-  phone = open_tab("/", browser: "phone")
-  restore_backup(phone, tab.downloads()[0].body)
+  phone = restore_on_a_phone(tab)
   expect_over_a_limit_of_zero(phone)
 }
 
@@ -255,7 +244,7 @@ test "in an older record or backup, zero means that no limit is set, and any oth
 fn tax_rate(tab: BrowserTab) -> Text { tab.texts(css(".tax-rate strong")).join("") }
 
 test "the tax rate starts at 0, is shown without trailing zeros, and is 0 again if left blank" {
-  tab = if each(false, true) { open_spending() } else { open_tab("/spending") }
+  tab = if each(false, true) { open_sample(screen: "Spending") } else { open_tab("/spending") }
   expect tax_rate(tab) == "0% sales tax"
   set_tax_rate(tab, "8.250")
   expect tax_rate(tab) == "8.25% sales tax"
@@ -282,9 +271,7 @@ test "any other rate is refused with the range, and the saved one stays" {
 }
 
 test "a rate with three decimals can be typed where the decimal mark is a comma" {
-  tab = test_tabs.open_blank_tab()
-  tab.set_language("de")
-  tab.visit("/")
+  tab = open_in_german("/")
   set_tax_rate(tab, each("8,875", "8.875"))
   expect tax_rate(tab) == "8.875% sales tax"
 }

@@ -1,11 +1,11 @@
-// The first tests are the ticket's cases. Today is March 1, 2027.
+// Today is March 1, 2027.
 import test_tabs { BrowserTab, css, open_tab, wait }
 import ../helpers {
-  add_wish, log_purchase, open_record, open_sample, restore_backup, set_currency, set_draws,
-  set_tax_rate, wish_column,
+  add_wish, headline, log_purchase, open_record, open_sample, restore_on_a_phone, set_currency,
+  set_draws, set_tax_rate, wish_column, worst_case,
 }
 import ../rules/budget { Limit }
-import ../rules/helpers as logs { day, prizes_on, record_of, rising }
+import ../rules/helpers as logs { day, prizes_on, record_of, rising, usual_packs }
 import ../rules/money { Pack }
 import ../rules/odds { Outcome, Ramp, Rules }
 import ../rules/pool { Carry, Counter, Pool }
@@ -15,8 +15,7 @@ import ../rules/wishes { FreeDraws }
 
 with test_tabs
 
-const packs: List<Pack> = [Pack { draws: 1, price: 2 }, Pack { draws: 10, price: 15 }]
-const a = Pool { id: 1, name: "A", rules: rising, packs }
+const a = Pool { id: 1, name: "A", rules: rising, packs: usual_packs }
 const b = Pool { ..a, name: "B" }
 
 fn following(pool: Pool, from: Id, counters: List<Counter> = [:misses, :losses]) -> Pool {
@@ -45,8 +44,6 @@ fn open_list(
   tab
 }
 
-fn headline(tab: BrowserTab) -> Text { tab.texts(css(".headline :is(strong, p)")).join(" ") }
-
 // Each wish's pool and chance, and in brackets its chance without spending.
 fn chances(tab: BrowserTab) -> List<Text> {
   (pools, figures, without) = (wish_column(tab, 1), wish_column(tab, 4), wish_column(tab, 5))
@@ -59,13 +56,12 @@ fn to_buy(tab: BrowserTab) -> List<Text> {
     + tab.texts(css(".shopping p:not(.muted)"))
 }
 
-fn worst_case(tab: BrowserTab) -> Text { tab.texts(css(".worst .figure")).join("") }
-
-fn expect_the_end_of_case_1(tab: BrowserTab) {
+// A is wanted by March 10 and B by March 20, with 120 draws in hand and $60 to spend.
+fn expect_a_and_b_to_share_120_draws(tab: BrowserTab) {
   expect chances(tab) == ["A 98.5% (70.4%)", "B 37.6% (14.6%)"]
   expect headline(tab) == "37.6% chance of getting A and B, for $60.00"
   expect to_buy(tab) == ["March 2027 | 4 × 10 draws | 40 | $60.00", "Total: $60.00"]
-  expect worst_case(tab) == "360 draws, costing $360.00"
+  expect worst_case(tab)[0] == "360 draws, costing $360.00"
 }
 
 test "one wish is as in Plan, and a second shares its draws, even after a reload or a backup" {
@@ -74,27 +70,25 @@ test "one wish is as in Plan, and a second shares its draws, even after a reload
   add_wish(tab, "A", "2027-03-10")
   expect chances(tab) == ["A 98.5% (70.4%)"]
   expect to_buy(tab) == ["March 2027 | 4 × 10 draws | 40 | $60.00", "Total: $60.00"]
-  expect worst_case(tab) == "180 draws, costing $90.00"
+  expect worst_case(tab)[0] == "180 draws, costing $90.00"
   add_wish(tab, "B", "2027-03-20")
-  expect_the_end_of_case_1(tab)
+  expect_a_and_b_to_share_120_draws(tab)
   tab.reload()
-  expect_the_end_of_case_1(tab)
-  tab.click("Backup")
-  tab.click("Download a backup")
-  phone = open_tab("/", browser: "phone")
-  restore_backup(phone, tab.downloads()[0].body)
+  expect_a_and_b_to_share_120_draws(tab)
+  phone = restore_on_a_phone(tab)
   phone.click("Wishes")
-  expect_the_end_of_case_1(phone)
+  expect_a_and_b_to_share_120_draws(phone)
 }
 
-fn open_case_2(second: Pool) -> BrowserTab {
+// A is wanted in March, when half of the limit has been spent, and the second pool in April.
+fn open_march_and_april(second: Pool) -> BrowserTab {
   tab = open_list([a, second], [(2, 1, "04-20"), (1, 1, "03-11")], in_hand: 50, weekly: 10)
   log_purchase(tab, "30")
   tab
 }
 
 test "each month buys what's left of its own limit, and a limit in total buys once" {
-  tab = open_case_2(b)
+  tab = open_march_and_april(b)
   expect chances(tab) == ["A 56.6% (18.8%)", "B 67.5% (22.9%)"]
   expect headline(tab) == "40.5% chance of getting A and B, for $90.00"
   expect to_buy(tab) == [
@@ -102,7 +96,7 @@ test "each month buys what's left of its own limit, and a limit in total buys on
     "April 2027 | 4 × 10 draws | 40 | $60.00",
     "Total: $90.00",
   ]
-  expect worst_case(tab) == "360 draws, costing $360.00"
+  expect worst_case(tab)[0] == "360 draws, costing $360.00"
   tab.click("Change limit")
   tab.type("Period", "in total")
   tab.click("Save limit")
@@ -111,7 +105,7 @@ test "each month buys what's left of its own limit, and a limit in total buys on
 }
 
 test "a wish that falls short still moves the counters that the next one carries" {
-  tab = open_case_2(following(b, 1))
+  tab = open_march_and_april(following(b, 1))
   expect chances(tab) == ["A 56.6% (18.8%)", "B 83.8% (61.2%)"]
   expect headline(tab).starts_with("40.5% ")
 }
@@ -128,14 +122,14 @@ test "a later month buys only what guarantees the wishes still ahead" {
     "Total: $210.00",
   ]
   expect chances(tab) == ["A 63.4% (0%)", "B 100% (76.4%)"] and headline(tab).starts_with("63.4% ")
-  expect worst_case(tab) == "360 draws, costing $330.00"
+  expect worst_case(tab)[0] == "360 draws, costing $330.00"
 }
 
 test "a wish that's out of reach takes no draws" {
   tab = open_list([a, b], [(1, 7, "03-10"), (2, 1, "03-20")], in_hand: 40)
   expect chances(tab) == ["A Out of reach", "B 51% (11.9%)"]
   expect headline(tab) == "51% chance of getting B, for $60.00"
-  expect worst_case(tab) == "180 draws, costing $210.00"
+  expect worst_case(tab)[0] == "180 draws, costing $210.00"
   expect tab.is_visible("All your wishes use the packs of A.")
 }
 
@@ -156,7 +150,7 @@ test "a wish that she has got, or that has ended, leaves its draws to the next" 
   expect chances(tab) == ["A Got it", "B 98.5% (70.4%)"]
   expect tab.is_visible("All your wishes use the packs of B.")
   tab.click("Undo")
-  expect_the_end_of_case_1(tab)
+  expect_a_and_b_to_share_120_draws(tab)
   tab.close()
 
   wait(24h * 10)
@@ -183,7 +177,7 @@ test "with no limit nothing is bought, and gift points carry if the rules say so
   tab = open_list([first, pool], [(1, 1, "03-10"), (2, 1, "03-20")], in_hand: 200, limit: Limit {})
   expect to_buy(tab) == ["Nothing, since no limit is set."]
   expect chances(tab) == ["A 100% (100%)", chance]
-  expect worst_case(tab) == "400 draws, costing $300.00"
+  expect worst_case(tab)[0] == "400 draws, costing $300.00"
 }
 
 fn five_pools(rules: Rules = rising) -> List<Pool> {
@@ -219,33 +213,32 @@ test "five wishes in two chains of pools are worked out, and a sixth is refused"
   months = ["March", "April", "May", "June", "July"]
   expect to_buy(tab)
     == months.map(it => "{it} 2027 | 4 × 10 draws | 40 | $60.00") + ["Total: $300.00"]
-  expect worst_case(tab) == "1,080 draws, costing $1,065.00"
+  expect worst_case(tab)[0] == "1,080 draws, costing $1,065.00"
   add_wish(tab, "F", "2027-07-20")
   expect tab.is_visible("The list holds up to 5 wishes. Delete one to make room.")
   expect wish_column(tab, 1).size == 5
 }
 
 test "the sample's two wishes share the $44.97 that Plan quotes for each" {
-  tab = open_sample()
-  tab.click("Wishes")
+  tab = open_sample(screen: "Wishes")
   expect headline(tab)
     == "31% chance of getting Kaede (Ember Waltz) and Dawnbreaker (Starforged Arms), for $44.97"
   expect wish_column(tab, 2) == ["1 × Kaede", "2 × Dawnbreaker, 1 logged"]
   expect chances(tab) == ["Ember Waltz 79.8% (0%)", "Starforged Arms 31% (0%)"]
-  expect worst_case(tab).starts_with("122 draws")
+  expect worst_case(tab)[0].starts_with("122 draws")
 }
 
 test "with no packs in the first open wish's pool, nothing is bought or priced" {
   tab = open_list([Pool { ..a, packs: [] }, b], [(1, 1, "03-10"), (2, 1, "03-20")], in_hand: 120)
   expect to_buy(tab) == ["Nothing, since A has no prices. Add the shop's packs"]
   expect chances(tab) == ["A 70.4% (70.4%)", "B 14.6% (14.6%)"]
-  expect worst_case(tab) == "360 draws"
+  expect worst_case(tab)[0] == "360 draws"
     and tab.is_visible("Add prices to see what that would cost.")
 }
 
 test "with nothing within reach, or nothing open, there's no headline and nothing is bought" {
   tab = open_list([a], [(1, 7, "03-01")])
-  expect chances(tab) == ["A Out of reach"] and headline(tab) == "" and worst_case(tab) == ""
+  expect chances(tab) == ["A Out of reach"] and headline(tab) == "" and worst_case(tab).is_empty()
   expect to_buy(tab) == ["Nothing, since no wish is within reach."]
   tab.close()
   wait(24h)
@@ -274,7 +267,7 @@ test "with no ceiling, it buys no more draws than it looks at, and is never 100%
     "April 2027 | Nothing. More draws wouldn't change a chance. | 0 | $0.00",
     "Total: $32.00",
   ]
-  expect chances(tab) == ["A 99.9% (99.9%)"] and worst_case(tab) == "No ceiling"
+  expect chances(tab) == ["A 99.9% (99.9%)"] and worst_case(tab)[0] == "No ceiling"
   expect tab.is_visible("A plan looks no further than 5,000 draws in all.")
 }
 
@@ -287,7 +280,7 @@ test "the largest list whose pools share nothing is worked out" {
   ]
   tab = open_list(five_pools(rules: Rules { ..longest, base: 1.5 }), listed, in_hand: 5000)
   expect wish_column(tab, 4).all(chance => chance.ends_with("%"))
-  expect worst_case(tab) == "210,000 draws" and tab.is_visible("That's too many draws to price.")
+  expect worst_case(tab)[0] == "210,000 draws" and tab.is_visible("That's too many draws to price.")
 }
 
 test "a list that's too large is refused, and can still be edited" {
@@ -314,12 +307,12 @@ test "with a tax rate, every price includes it, and the screen says so" {
   expect chances(tab) == ["A 100% (70.4%)", "B 100% (14.6%)"]
   expect headline(tab) == "100% chance of getting A and B, for $389.76"
   expect to_buy(tab) == ["March 2027 | 24 × 10 draws | 240 | $389.76", "Total: $389.76"]
-  expect worst_case(tab) == "360 draws, costing $389.76"
+  expect worst_case(tab)[0] == "360 draws, costing $389.76"
   expect tab.is_visible("Prices include 8.25% tax.")
 }
 
 test "each month's packs fit its limit with their tax" {
-  tab = open_case_2(b)
+  tab = open_march_and_april(b)
   set_tax_rate(tab, "8.25")
   tab.click("Wishes")
   expect to_buy(tab) == [
@@ -336,7 +329,7 @@ test "in won, a price with tax keeps its hundredths" {
   tab.click("Wishes")
   expect headline(tab) == "100% chance of getting A, for ₩97.44"
   expect to_buy(tab) == ["March 2027 | 6 × 10 draws | 60 | ₩97.44", "Total: ₩97.44"]
-  expect worst_case(tab) == "180 draws, costing ₩97.44"
+  expect worst_case(tab)[0] == "180 draws, costing ₩97.44"
 }
 
 test "a period's draws are written with commas" {
@@ -352,20 +345,17 @@ test "so are its packs, if each is a single draw" {
   expect to_buy(tab)[0] == "March 2027 | 1,260 × 1 draw | 1,260 | $2,520.00"
 }
 
-// The worst case's figure, and the remark under it.
-fn worst_case_note(tab: BrowserTab) -> List<Text> { tab.texts(css(".worst > :not(h2)")) }
-
 test "Plan and Wishes list the same packs and worst case, each with its own remark" {
   singles = Pool { ..a, packs: [Pack { draws: 1, price: 2 }] }
   tab = open_list([singles], [(1, 7, "03-10")], limit: Limit { amount: 5000 })
   figure: Text = "1,260 draws, costing $2,520.00"
   expect to_buy(tab)[0] == "March 2027 | 1,260 × 1 draw | 1,260 | $2,520.00"
-  expect worst_case_note(tab)
+  expect worst_case(tab)
     == [figure, "That's the least that guarantees it if paid today, whatever your limit."]
   tab.click("Plan")
   tab.type("Copies wanted", "7")
   expect tab.texts(css(".shopping li")) == ["1260 × 1 draw $2,520.00"]
-  expect worst_case_note(tab) == [figure, "That's within your limit."]
+  expect worst_case(tab) == [figure, "That's within your limit."]
 }
 
 test "Plan and Wishes give the same chance, and the same reason for a worst case with no price" {
@@ -385,7 +375,7 @@ test "Plan and Wishes give the same chance, and the same reason for a worst case
     tab.click(screen)
     if screen == "Plan" { tab.type("Draws in hand", "40") }
     expect headline(tab).starts_with("{chance} ") and headline(tab).ends_with(", {cost}")
-    expect worst_case_note(tab) == [figure, reason]
+    expect worst_case(tab) == [figure, reason]
   }
 }
 
@@ -402,7 +392,7 @@ test "Wishes, Plan and Luck all follow a run that only the featured prize ends" 
   )
   expect chances(tab) == ["A 51.4% (33%)", "B 74.4% (6%)"]
   expect headline(tab) == "25.9% chance of getting A and B, for $120.00"
-  expect worst_case(tab) == "460 draws, costing $615.00"
+  expect worst_case(tab)[0] == "460 draws, costing $615.00"
   tab.click("Plan")
   tab.type("Draws in hand", "50")
   expect headline(tab) == "51.4% chance of the featured prize within 90 draws, for $60.00"
