@@ -41,7 +41,7 @@ test "a saved record that can't be read is reported, and the sample isn't offere
   expect not tab.is_visible("Explore a sample")
 }
 
-test "so is one whose next id is the one that means unsaved" {
+test "a saved record whose next id means unsaved is reported as unreadable" {
   tab = open_tab("/")
   tab.store(:local, "record", `{"next_id": 1125899906842624}`)
   expect tab.is_visible(css("[role=alert]"))
@@ -122,7 +122,7 @@ test "a pool of her own isn't cleared with the sample until she agrees" {
 
 type Touch = draws | purchase | limit | rules | ending | deletion | wish | free_draws | tax_rate
 
-test "nor is any other change that she has made to it" {
+test "no change that she has made to the sample is cleared until she agrees" {
   tab = open_sample()
   match each(Touch.all) {
     :draws => tab.click("+1 miss in Ember Waltz")

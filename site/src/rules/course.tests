@@ -16,7 +16,7 @@ test "for all pools, fair players make every draw from her head starts" {
   expect course.draws == [1, 1, 1, 2, 1, 1] and course.start().of(1) == Counters { misses: 70 }
 }
 
-test "for one pool, they start just before her first draw there, and make all her later draws" {
+test "for one pool, fair players start just before her first draw there, and make all later ones" {
   course = Course(two_pools(), 2)
   expect course.draws == [2, 1, 1]
   expect course.start().of(0) == Counters { misses: 2, losses: 1 }

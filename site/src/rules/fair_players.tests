@@ -33,7 +33,7 @@ test "an estimate is within about two points of the count" (
   for part in strands(course, [draws]) { expect_close_estimate(part, within: 0.025) }
 }
 
-test "so it is over 1,000 draws at rising odds, and it's the same each time" {
+test "an estimate for 1,000 draws at rising odds is within two points, and the same each time" {
   set_time_limit(120s)
   draws = List.filled(1000, Id(1))
   part = strands(course_of([Pool { id: 1, name: "", rules: rising }], draws), [draws])[0]
@@ -42,7 +42,7 @@ test "so it is over 1,000 draws at rising odds, and it's the same each time" {
   expect counted(part, 1000) is none
 }
 
-test "counted or simulated, they begin at her head start, and win only in the chosen pool" {
+test "counted or simulated, fair players begin at her head start, and win only in the chosen pool" {
   rules = Rules { base: 50, guarantee: 90 }
   pools = [
     Pool { id: 1, name: "", rules, head_start: HeadStart { misses: 88 } },
@@ -55,7 +55,7 @@ test "counted or simulated, they begin at her head start, and win only in the ch
   expect_close_estimate(part)
 }
 
-test "they begin with all of her losses" {
+test "fair players begin with all of her losses" {
   rules = Rules {
     base: 50,
     ramp: odds.Ramp { from: 2, step: 50 },

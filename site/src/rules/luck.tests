@@ -139,7 +139,7 @@ test "at flat odds, fair players all meet the chances that she did" {
   expect luck_in(flat, every_nth(100, 500)).verdict == :fits
 }
 
-test "a guaranteed prize is no win, for her or for them" {
+test "a guaranteed prize is no win, for her or for fair players" {
   short = Pool { ..first, rules: Rules { base: 50, guarantee: 2 } }
   expect figures(luck_in(short, prizes_on([2, 3], 3)))
     == "1 won, 1.125 predicted, 50.00%, too_early"
@@ -252,7 +252,7 @@ test "her rank and the prediction are those among all the ways that fair draws c
   expect_as_modeled(small_pools([small.0, small.1, small.2]), log, choice.map(slot => Id(slot)))
 }
 
-test "so they are in a tangle of pools that have different limits on their losses" {
+test "her rank and the prediction are exact in a tangle of pools with different limits on losses" {
   rules = Rules {
     base: 25,
     ramp: odds.Ramp { from: 1, step: 30 },
@@ -330,7 +330,7 @@ test "the line ends at her surplus, and outside the band just when the verdict i
   expect_line_to_agree(prize_reading(history, choice.map(slot => Id(slot))))
 }
 
-test "so does the featured one's" (
+test "the featured prize's line ends at her surplus, and outside the band just when that's unusual" (
   small: (SmallPool, SmallPool, SmallPool),
   log: List<(Slot, Outcome)>,
 ) {

@@ -1,4 +1,4 @@
-// A slow model of how wishes are played, from the ticket's words. It follows every player draw by
+// A slow model of how wishes are played, from README.md's rules. It follows every player draw by
 // draw, with every pool's whole counters.
 import ./odds { Counters, Outcome }
 import ./pool { Pool }

@@ -89,7 +89,13 @@ pub fn outlook_for(
   claim result.allowance == record.limit.left(record.purchases, today)
   claim result.is_for(pool, history.counters(pool.id), request, record.tax_rate)
 
-  Outlook(pool, history.counters(pool.id), request, record.limit.left(record.purchases, today), record.tax_rate)
+  Outlook(
+    pool,
+    history.counters(pool.id),
+    request,
+    record.limit.left(record.purchases, today),
+    record.tax_rate,
+  )
 }
 
 pub fn Outlook.horizon(self) -> Size { @chances.size - 1 }

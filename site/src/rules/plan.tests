@@ -42,7 +42,7 @@ test "the longest stated guarantee is priced" {
   expect outlook.worst_case() == WorstCase { draws: 42_000, cost: 63_000 }
 }
 
-test "it's the price with tax that has to fit the allowance" {
+test "a plan's price with tax has to fit the allowance" {
   expect Outlook(banner, owed, Request {}, 32.48, 8.25).plan(1000).draws == 20
   expect Outlook(banner, owed, Request {}, 32.47, 8.25).plan(1000).draws == 10
 }

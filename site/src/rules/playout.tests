@@ -47,7 +47,7 @@ test "wishes in separate pools have the chances of following every player" (
   expect_as_the_model(pools.map(pool => Pool { ..pool, carry: none }), wants, supplies)
 }
 
-test "so do wishes whose pools share counters, in any way" (
+test "wishes whose pools share counters, in any way, have the chances of following every player" (
   a: SmallWish,
   b: SmallWish,
   c: SmallWish,

@@ -26,7 +26,7 @@ test "pools are followed together only if one can change the other's chance of a
   expect sizes(Rules { ..until_featured, ramp: none, guarantee: none }, [:losses]) == [1, 1]
 }
 
-test "where losses decide when a run ends, sharing either counter is enough" {
+test "where losses decide when a run ends, sharing either counter puts pools in one strand" {
   expect sizes(until_featured, [each(Counter.misses, Counter.losses)]) == [2]
 }
 

@@ -153,7 +153,7 @@ fn expect_near(found: Prospect, expected: (F64, Bool)) {
   expect found.chance.is_near(expected.0, 1e-12) and found.is_guaranteed == expected.1
 }
 
-test "the plan is what the ticket's rules give, and its chances are for just the packs it lists" (
+test "a list's plan agrees with a plain model, and its chances are for just the packs it lists" (
   drawn: (SmallWish, SmallWish, SmallWish),
   small: SmallFunds,
 ) {

@@ -39,7 +39,7 @@ test "erasing asks first, and can be undone" {
   expect tab.count(css(".pool")) == 3
 }
 
-test "the question counts wishes, if there are any" {
+test "the erase question counts wishes, if there are any" {
   tab = open_record(record_of(["A", "B"].map(name => Pool { id: 0, name, rules: rising }), []))
   tab.click("Wishes")
   add_wish(tab, "A", "2027-03-10", copies: 7)
@@ -124,7 +124,7 @@ test "erasing a record that can't be read removes it, and the warning" {
   }
 }
 
-test "so it does if she has since logged a purchase, or restored a backup" {
+test "erasing removes a damaged record that a purchase or a backup has since replaced" {
   tab = open_sample()
   damage(tab)
   tab.reload()

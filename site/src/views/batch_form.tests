@@ -128,7 +128,7 @@ test "misses that follow a prize still do after she flies west into the day befo
   expect card(landed, "Ember Waltz")[0] == "10"
 }
 
-test "and a batch from before that flight can be corrected without changing its date" {
+test "after she flies west, a batch that's now dated tomorrow can be corrected and keep its date" {
   open_sample().click("+10 misses in Ember Waltz")
   landed = open_in_honolulu("/log")
   landed.click("Correct batch 15")

@@ -37,7 +37,7 @@ test "a deletion that makes a later batch break a guarantee is marked, until it'
   expect tab.count(css(".badge.danger")) == 0
 }
 
-test "an empty log says so" {
+test "an empty log says that nothing has been logged" {
   expect open_tab("/log").is_visible("You haven't logged any draws yet.")
 }
 

@@ -201,7 +201,7 @@ test "if the chosen pool has gone, all of her draws are judged" {
   expect tab.has_text(css("main"), "in 900 draws") and tab.value("Pool to judge") == ""
 }
 
-test "it says that there are no draws just for a pool that has none" {
+test "Luck says that there are no draws just for a pool that has none" {
   tab = open_record(record_of([first, Pool { ..first, name: "Second" }], [(1, misses(5))]))
   id = each(0..5)
   tab.visit("/luck?pool={id}")

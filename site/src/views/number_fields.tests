@@ -246,7 +246,7 @@ test "a refused entry goes with its pack, or with the pattern that the pool alre
   expect tab.address() == "/" and tab.stored(:local, "record") == saved
 }
 
-test "on a phone, the message is brought into view, under its field" {
+test "on a phone, a refused number's message is brought into view, under its field" {
   set_time_limit(120s)
   tab = open_form(:pool)
   tab.resize(390, 664)

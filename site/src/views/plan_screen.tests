@@ -253,7 +253,7 @@ test "draws that can't give the prize aren't bought, unless those in hand make t
   expect to_buy(tab) == ["5 × 1 draw $10.00"]
 }
 
-test "nor are draws that leave the chance under 0.1%" {
+test "draws that leave the chance under 0.1% aren't bought" {
   tab = open_plan(limit: 100)
   tab.type("Copies wanted", "7")
   expect to_buy(tab) == ["Nothing. Even with 65 draws, for $100.00, the chance is under 0.1%."]
@@ -272,7 +272,7 @@ test "a chance of just 0.1% is bought" {
   expect to_buy(tab) == ["1 × 1 draw $2.00"]
 }
 
-test "a chance of 0.09% isn't" {
+test "a chance of 0.09% isn't bought" {
   expect to_buy(open_plan(limit: 2, rules: Rules { base: 0.09 }))
     == ["Nothing. Even with 1 draw, for $2.00, the chance is under 0.1%."]
 }
@@ -414,7 +414,7 @@ test "tax can put a plan past her limit, and is in the price of one that's turne
   expect to_buy(tab) == ["Nothing. Even with 54 draws, for $89.88, the chance is under 0.1%."]
 }
 
-test "the rate can be undone and redone, and outlasts a reload and a backup" {
+test "the tax rate can be undone and redone, and outlasts a reload and a backup" {
   tab = open_plan(limit: 5000, tax_rate: "8.25", in_hand: 120)
   tab.click("Undo")
   expect_certain_for(tab, "$90.00")
@@ -472,7 +472,7 @@ test "in yen, a price keeps its hundredths, with tax or without" {
   expect tab.is_visible("Spend up to ¥0")
 }
 
-test "so does one in won, and a whole price has none" {
+test "in won, a price keeps its hundredths, and a whole price has none" {
   tab = open_plan(limit: 1000, packs: [Pack { draws: 1, price: 160.50 }])
   set_currency(tab, "KRW")
   for _ in 0..2 { log_purchase(tab, "173.20", currency: "KRW") }

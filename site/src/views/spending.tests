@@ -96,7 +96,7 @@ test "a form that was left open doesn't put back a purchase that another tab cor
   expect limit_bar(other)[0] == "$10.01 left"
 }
 
-test "nor a limit that another tab lowered" {
+test "a form that was left open doesn't put back a limit that another tab lowered" {
   tab = open_sample(screen: "Spending")
   other = open_tab("/spending")
   tab.click("Change limit")
@@ -107,7 +107,7 @@ test "nor a limit that another tab lowered" {
   expect limit_bar(other)[0] == "$5.01 left"
 }
 
-test "a purchase can be corrected without changing its date, though that's now tomorrow" {
+test "after she flies west, a purchase that's now dated tomorrow can be corrected and keep its date" {
   _ = open_sample()
   landed = open_in_honolulu("/spending")
   landed.click("Correct $14.99 on Mar 1, 2027")
@@ -255,7 +255,7 @@ test "the tax rate starts at 0, is shown without trailing zeros, and is 0 again 
   expect tax_rate(tab) == "0% sales tax"
 }
 
-test "any other rate is refused with the range, and the saved one stays" {
+test "a tax rate that isn't allowed is refused with the range, and the saved one stays" {
   tab = open_tab("/")
   set_tax_rate(tab, "8.875")
   tab.click("Change tax rate")

@@ -106,7 +106,7 @@ test "a form that was left open doesn't undo what another tab did to that wish" 
   expect wish_column(other, 1).is_empty()
 }
 
-test "nor to her draws" {
+test "a form that was left open doesn't undo what another tab did to her draws" {
   tab = open_wishes()
   tab.click("Change draws")
   set_draws(open_tab("/wishes"), 7)

@@ -133,7 +133,7 @@ test "a wish that's out of reach takes no draws" {
   expect tab.is_visible("All your wishes use the packs of A.")
 }
 
-test "nor any money" {
+test "a wish that's out of reach takes no money" {
   tab = open_list([a, b], [(1, 1, "03-10"), (2, 7, "03-20")], in_hand: 180)
   expect chances(tab) == ["A 100% (100%)", "B Out of reach"]
   expect headline(tab) == "100% chance of getting A, spending nothing"
@@ -259,7 +259,7 @@ test "a year that's spent buys nothing, and the next has its own limit" {
   expect chances(tab) == ["A 11.9% (0%)"]
 }
 
-test "with no ceiling, it buys no more draws than it looks at, and is never 100%" {
+test "with no ceiling, Wishes buys no more draws than it looks at, and is never 100%" {
   flat = Pool { ..a, rules: Preset.flat.rules() }
   tab = open_list([flat], [(1, 1, "04-01")], in_hand: 4979, limit: Limit { amount: 1000 })
   expect to_buy(tab) == [
@@ -339,7 +339,7 @@ test "a period's draws are written with commas" {
   expect to_buy(tab) == ["March 2027 | 126 × 10 draws | 1,260 | $2,046.24", "Total: $2,046.24"]
 }
 
-test "so are its packs, if each is a single draw" {
+test "a period's count of packs is written with commas" {
   singles = Pool { ..a, packs: [Pack { draws: 1, price: 2 }] }
   tab = open_list([singles], [(1, 7, "03-10")], limit: Limit { amount: 5000 })
   expect to_buy(tab)[0] == "March 2027 | 1,260 × 1 draw | 1,260 | $2,520.00"
