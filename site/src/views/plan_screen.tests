@@ -10,6 +10,44 @@ import ../rules/presets { Preset }
 
 with test_tabs
 
+// The plan for a new pool. The limit and the rate are set through their forms, as she would.
+fn open_plan(
+  limit: Int? = none,
+  rules: Rules = Preset.coin_flip.rules(),
+  packs: [Pack] = usual_packs,
+  tax_rate: Str? = none,
+  in_hand: Int? = none,
+) -> BrowserTab {
+  tab = open_record(record_of([Pool { id: 1, name: "New", rules, packs }], []))
+  if limit is some(amount) { set_first_limit(tab, "{amount}") }
+  if tax_rate is some(rate) { set_tax_rate(tab, rate) }
+  go_to_plan(tab, in_hand: in_hand)
+  tab
+}
+
+// Draws in hand aren't saved, so they're typed at each visit.
+fn go_to_plan(tab: BrowserTab, in_hand: Int? = none) {
+  tab.click("Plan")
+  if in_hand is some(draws) { tab.type("Draws in hand", "{draws}") }
+}
+
+// The packs that are listed, or else the reason that there are none.
+fn to_buy(tab: BrowserTab) -> List<Text> { tab.texts(css(".shopping :is(li, p:not(.muted))")) }
+
+// Presses an arrow key on the slider, and gives the price that it then stands at.
+fn slide(tab: BrowserTab, key: Str) -> Text {
+  tab.press_in("Spend up to", key)
+  price = tab.attribute("Spend up to", "aria-valuetext") else panic("a screen reader is told it")
+  expect tab.is_visible(css("label", text: "Spend up to {price}"))
+  price
+}
+
+fn expect_certain_for(tab: BrowserTab, price: Str) {
+  expect headline(tab) == "100% chance of the featured prize within 180 draws, for {price}"
+}
+
+// --- The chance and the plan ---
+
 // Ember Waltz is at 58 misses with Kaede owed. So 15 more draws are at 0.6%, and then they rise.
 test "the plan buys the most draws that what's left of the limit allows" {
   tab = open_sample(screen: "Plan")
@@ -23,6 +61,13 @@ test "the plan buys the most draws that what's left of the limit allows" {
   expect worst_case(tab)
     == ["32 draws, costing $69.94", "That's $24.93 more than your limit has left."]
   expect tab.attribute(css(".planned"), "points")?.ends_with(" 65.63,20.14") == true
+}
+
+test "with no open pool there's nothing to plan for, and a link adds one" {
+  tab = open_tab("/plan")
+  expect tab.is_visible("There's no open pool to plan for.")
+  tab.click("Add a pool")
+  expect tab.address() == "/new-pool"
 }
 
 test "draws in hand lower the worst-case cost, until nothing needs buying" {
@@ -45,32 +90,6 @@ test "draws in hand that are refused get just their range, and count as none" {
   tab.type("Draws in hand", each("5001", "5,001", "\u{200b}"))
   expect tab.texts(css(".field-error")) == ["Enter a whole number from 0 to 5000."]
   expect headline(tab) == "79.8% chance of Kaede within 21 draws, for $44.97"
-}
-
-test "with no open pool there's nothing to plan for, and a link adds one" {
-  tab = open_tab("/plan")
-  expect tab.is_visible("There's no open pool to plan for.")
-  tab.click("Add a pool")
-  expect tab.address() == "/new-pool"
-}
-
-test "she can choose to spend less than her limit allows" {
-  tab = open_sample(screen: "Plan")
-
-  // The slider's places are $0.00, $4.99, $9.98, $14.97, $14.99 and so on.
-  tab.type("Spend up to", "4")
-  expect headline(tab) == "4.1% chance of Kaede within 7 draws, for $14.99"
-  tab.type("Spend up to", "0")
-  expect headline(tab) == "0% chance of Kaede within 0 draws, spending nothing"
-}
-
-test "a purchase shrinks the plan at once, whatever the slider said" {
-  tab = open_sample(screen: "Plan")
-  expect slide(tab, "left") == "$44.95"
-  log_purchase(tab, "30.03")
-  expect headline(tab) == "3.5% chance of Kaede within 6 draws, for $14.97"
-  log_purchase(tab, "100")
-  expect tab.is_visible("Nothing. No pack fits that budget.") and tab.is_disabled("Spend up to")
 }
 
 test "more copies take a whole new run, and another for a loss" {
@@ -108,20 +127,6 @@ test "a pool with no guarantee and no prices promises nothing" {
   expect worst_case(tab)[0] == "No ceiling" and tab.is_visible("Add the shop's packs")
 }
 
-test "the chart reads out the chance under the pointer" {
-  tab = open_sample(screen: "Plan")
-  width = tab.bounding_box(css(".probe")).width
-  tab.point_at(css(".probe"), width / 2.0, 20.0)
-  expect tab.texts(css(".marker")) == ["16 draws: 14.6%"]
-  tab.hover("Copies wanted")
-  expect tab.texts(css(".marker")) == ["21 draws: 79.8%"]
-
-  // A plan that's certain doesn't make its earlier draws so.
-  tab.type("Draws in hand", "32")
-  tab.point_at(css(".probe"), width / 2.0, 20.0)
-  expect tab.texts(css(".marker")) == ["16 draws: 14.6%"]
-}
-
 test "one draw short of the worst case is never 100%, however near it comes" {
   tab = open_sample(screen: "Plan")
   log_purchase(tab, "100")
@@ -143,6 +148,28 @@ test "a plan that's left open follows what another tab draws and spends" {
   expect headline(tab) == "0% chance of Kaede within 0 draws, spending nothing"
 }
 
+// --- The worst case ---
+
+test "a worst case that takes the last cent of the limit is within it" {
+  tab = open_sample(screen: "Plan")
+  log_purchase(tab, "30.02")
+  tab.type("Draws in hand", "25")
+  expect worst_case(tab) == ["32 draws, costing $14.99", "That's within your limit."]
+}
+
+test "with no limit set, the worst case isn't compared with one" {
+  tab = open_plan(packs: [Pack { draws: 10, price: 15 }])
+  expect worst_case(tab) == ["180 draws, costing $270.00", "No limit is set."]
+  tab.type("Draws in hand", "180")
+  expect worst_case(tab) == ["180 draws, costing $0.00", "No limit is set."]
+  set_first_limit(tab, "0")
+  expect worst_case(tab)[1] == "That's within your limit."
+  tab.type("Draws in hand", "170")
+  expect worst_case(tab)[1] == "That's $15.00 more than your limit has left."
+}
+
+// --- As far as a plan looks ---
+
 test "the largest plan is worked out without freezing the page" {
   tab = open_tab("/plan")
   tab.store(
@@ -157,22 +184,6 @@ test "the largest plan is worked out without freezing the page" {
   tab.type("Copies wanted", "7")
   expect headline(tab).ends_with("within 5,000 draws, for $4,000.00")
   expect worst_case(tab)[0] == "42,000 draws, costing $33,600.00"
-}
-
-test "a worst case that takes the last cent of the limit is within it" {
-  tab = open_sample(screen: "Plan")
-  log_purchase(tab, "30.02")
-  tab.type("Draws in hand", "25")
-  expect worst_case(tab) == ["32 draws, costing $14.99", "That's within your limit."]
-}
-
-test "the chart shades the draws in hand, and then those that are bought" {
-  tab = open_sample(screen: "Plan")
-  tab.type("Draws in hand", "8")
-
-  // Of the 32 draws across the chart, 8 are in hand and 21 are bought.
-  expect tab.attribute(css("polygon.in-hand"), "points")?.ends_with(" 25,100 0,100") == true
-  expect tab.attribute(css("polygon.bought"), "points")?.ends_with(" 90.63,100 25,100") == true
 }
 
 test "a guarantee that's further off than a plan looks isn't shown as 100%" {
@@ -195,6 +206,10 @@ test "a guarantee that's further off than a plan looks isn't shown as 100%" {
   expect tab.has_text(css(".headline"), "A plan looks no further ahead than this.")
 }
 
+// --- Why nothing is bought ---
+
+const ten_for_a_dollar: List<Pack> = [Pack { draws: 10, price: 1 }]
+
 test "with all the draws that a plan looks at in hand, her budget isn't blamed" {
   tab = open_plan(limit: 100, rules: Rules { base: 0.01 }, packs: ten_for_a_dollar, in_hand: 5000)
   expect tab.texts(css(".shopping p")) == ["Nothing. You have as many draws as a plan looks at."]
@@ -209,32 +224,6 @@ test "her budget is blamed just when it's what stops her" {
   tab = open_plan(limit: limit, rules: rules, packs: ten_for_a_dollar, in_hand: in_hand)
   expect tab.is_visible("Nothing. No pack fits that budget.") == (limit == 0 and could_use_more)
 }
-
-// The plan for a new pool. The limit and the rate are set through their forms, as she would.
-fn open_plan(
-  limit: Int? = none,
-  rules: Rules = Preset.coin_flip.rules(),
-  packs: [Pack] = usual_packs,
-  tax_rate: Str? = none,
-  in_hand: Int? = none,
-) -> BrowserTab {
-  tab = open_record(record_of([Pool { id: 1, name: "New", rules, packs }], []))
-  if limit is some(amount) { set_first_limit(tab, "{amount}") }
-  if tax_rate is some(rate) { set_tax_rate(tab, rate) }
-  go_to_plan(tab, in_hand: in_hand)
-  tab
-}
-
-// Draws in hand aren't saved, so they're typed at each visit.
-fn go_to_plan(tab: BrowserTab, in_hand: Int? = none) {
-  tab.click("Plan")
-  if in_hand is some(draws) { tab.type("Draws in hand", "{draws}") }
-}
-
-const ten_for_a_dollar: List<Pack> = [Pack { draws: 10, price: 1 }]
-
-// The packs that are listed, or else the reason that there are none.
-fn to_buy(tab: BrowserTab) -> List<Text> { tab.texts(css(".shopping :is(li, p:not(.muted))")) }
 
 test "draws that can't give the prize aren't bought, unless those in hand make them count" {
   tab = open_plan(limit: 10)
@@ -277,12 +266,25 @@ test "a chance of 0.09% isn't bought" {
     == ["Nothing. Even with 1 draw, for $2.00, the chance is under 0.1%."]
 }
 
-// Presses an arrow key on the slider, and gives the price that it then stands at.
-fn slide(tab: BrowserTab, key: Str) -> Text {
-  tab.press_in("Spend up to", key)
-  price = tab.attribute("Spend up to", "aria-valuetext") else panic("a screen reader is told it")
-  expect tab.is_visible(css("label", text: "Spend up to {price}"))
-  price
+// --- The slider ---
+
+test "she can choose to spend less than her limit allows" {
+  tab = open_sample(screen: "Plan")
+
+  // The slider's places are $0.00, $4.99, $9.98, $14.97, $14.99 and so on.
+  tab.type("Spend up to", "4")
+  expect headline(tab) == "4.1% chance of Kaede within 7 draws, for $14.99"
+  tab.type("Spend up to", "0")
+  expect headline(tab) == "0% chance of Kaede within 0 draws, spending nothing"
+}
+
+test "a purchase shrinks the plan at once, whatever the slider said" {
+  tab = open_sample(screen: "Plan")
+  expect slide(tab, "left") == "$44.95"
+  log_purchase(tab, "30.03")
+  expect headline(tab) == "3.5% chance of Kaede within 6 draws, for $14.97"
+  log_purchase(tab, "100")
+  expect tab.is_visible("Nothing. No pack fits that budget.") and tab.is_disabled("Spend up to")
 }
 
 test "in won, one press of the slider gives the next cheaper plan" {
@@ -364,20 +366,32 @@ test "when the stops change, the slider takes the dearest that's within what she
   expect slide(tab, "right") == "$94.00"
 }
 
-test "with no limit set, the worst case isn't compared with one" {
-  tab = open_plan(packs: [Pack { draws: 10, price: 15 }])
-  expect worst_case(tab) == ["180 draws, costing $270.00", "No limit is set."]
-  tab.type("Draws in hand", "180")
-  expect worst_case(tab) == ["180 draws, costing $0.00", "No limit is set."]
-  set_first_limit(tab, "0")
-  expect worst_case(tab)[1] == "That's within your limit."
-  tab.type("Draws in hand", "170")
-  expect worst_case(tab)[1] == "That's $15.00 more than your limit has left."
+// --- The chart ---
+
+test "the chart reads out the chance under the pointer" {
+  tab = open_sample(screen: "Plan")
+  width = tab.bounding_box(css(".probe")).width
+  tab.point_at(css(".probe"), width / 2.0, 20.0)
+  expect tab.texts(css(".marker")) == ["16 draws: 14.6%"]
+  tab.hover("Copies wanted")
+  expect tab.texts(css(".marker")) == ["21 draws: 79.8%"]
+
+  // A plan that's certain doesn't make its earlier draws so.
+  tab.type("Draws in hand", "32")
+  tab.point_at(css(".probe"), width / 2.0, 20.0)
+  expect tab.texts(css(".marker")) == ["16 draws: 14.6%"]
 }
 
-fn expect_certain_for(tab: BrowserTab, price: Str) {
-  expect headline(tab) == "100% chance of the featured prize within 180 draws, for {price}"
+test "the chart shades the draws in hand, and then those that are bought" {
+  tab = open_sample(screen: "Plan")
+  tab.type("Draws in hand", "8")
+
+  // Of the 32 draws across the chart, 8 are in hand and 21 are bought.
+  expect tab.attribute(css("polygon.in-hand"), "points")?.ends_with(" 25,100 0,100") == true
+  expect tab.attribute(css("polygon.bought"), "points")?.ends_with(" 90.63,100 25,100") == true
 }
+
+// --- Tax and currencies ---
 
 test "once she saves a rate, the plan's prices include tax, and it says so" {
   tab = open_plan(limit: 5000, in_hand: 120)

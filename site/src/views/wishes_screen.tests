@@ -16,6 +16,7 @@ import ../rules/wishes { FreeDraws }
 with test_tabs
 
 const a = Pool { id: 1, name: "A", rules: rising, packs: usual_packs }
+
 const b = Pool { ..a, name: "B" }
 
 fn following(pool: Pool, from: Id, counters: List<Counter> = [:misses, :losses]) -> Pool {
@@ -64,6 +65,15 @@ fn expect_a_and_b_to_share_120_draws(tab: BrowserTab) {
   expect worst_case(tab)[0] == "360 draws, costing $360.00"
 }
 
+// A is wanted in March, when half of the limit has been spent, and the second pool in April.
+fn open_march_and_april(second: Pool) -> BrowserTab {
+  tab = open_list([a, second], [(2, 1, "04-20"), (1, 1, "03-11")], in_hand: 50, weekly: 10)
+  log_purchase(tab, "30")
+  tab
+}
+
+// --- Sharing draws and counters ---
+
 test "one wish is as in Plan, and a second shares its draws, even after a reload or a backup" {
   tab = open_list([a, b], [])
   set_draws(tab, 120)
@@ -80,28 +90,13 @@ test "one wish is as in Plan, and a second shares its draws, even after a reload
   expect_a_and_b_to_share_120_draws(phone)
 }
 
-// A is wanted in March, when half of the limit has been spent, and the second pool in April.
-fn open_march_and_april(second: Pool) -> BrowserTab {
-  tab = open_list([a, second], [(2, 1, "04-20"), (1, 1, "03-11")], in_hand: 50, weekly: 10)
-  log_purchase(tab, "30")
-  tab
-}
-
-test "each month buys what's left of its own limit, and a limit in total buys once" {
-  tab = open_march_and_april(b)
-  expect chances(tab) == ["A 56.6% (18.8%)", "B 67.5% (22.9%)"]
-  expect headline(tab) == "40.5% chance of getting A and B, for $90.00"
-  expect to_buy(tab) == [
-    "March 2027 | 2 × 10 draws | 20 | $30.00",
-    "April 2027 | 4 × 10 draws | 40 | $60.00",
-    "Total: $90.00",
-  ]
-  expect worst_case(tab)[0] == "360 draws, costing $360.00"
-  tab.click("Change limit")
-  tab.type("Period", "in total")
-  tab.click("Save limit")
-  expect to_buy(tab) == ["Now | 2 × 10 draws | 20 | $30.00", "Total: $30.00"]
-  expect wish_column(tab, 4) == ["56.6%", "26.7%"] and headline(tab).starts_with("19.4% ")
+test "the sample's two wishes share the $44.97 that Plan quotes for each" {
+  tab = open_sample(screen: "Wishes")
+  expect headline(tab)
+    == "31% chance of getting Kaede (Ember Waltz) and Dawnbreaker (Starforged Arms), for $44.97"
+  expect wish_column(tab, 2) == ["1 × Kaede", "2 × Dawnbreaker, 1 logged"]
+  expect chances(tab) == ["Ember Waltz 79.8% (0%)", "Starforged Arms 31% (0%)"]
+  expect worst_case(tab)[0].starts_with("122 draws")
 }
 
 test "a wish that falls short still moves the counters that the next one carries" {
@@ -110,20 +105,20 @@ test "a wish that falls short still moves the counters that the next one carries
   expect headline(tab).starts_with("40.5% ")
 }
 
-test "a later month buys only what guarantees the wishes still ahead" {
-  tab = open_list([a, b], [(1, 1, "03-01"), (2, 1, "05-10")], weekly: 14, limit: Limit {
-    amount: 150,
-  })
-
-  expect to_buy(tab) == [
-    "March 2027 | 10 × 10 draws | 100 | $150.00",
-    "April 2027 | 4 × 10 draws | 40 | $60.00",
-    "May 2027 | Nothing. More draws wouldn't change a chance. | 0 | $0.00",
-    "Total: $210.00",
-  ]
-  expect chances(tab) == ["A 63.4% (0%)", "B 100% (76.4%)"] and headline(tab).starts_with("63.4% ")
-  expect worst_case(tab)[0] == "360 draws, costing $330.00"
+test "with no limit nothing is bought, and gift points carry if the rules say so" {
+  first = Pool { ..a, rules: Preset.exchange.rules() }
+  second = Pool { ..first, name: "B" }
+  (pool, chance) = each(
+    (second, "B 44.2% (44.2%)"),
+    (following(second, 1, counters: [:points]), "B 77.6% (77.6%)"),
+  )
+  tab = open_list([first, pool], [(1, 1, "03-10"), (2, 1, "03-20")], in_hand: 200, limit: Limit {})
+  expect to_buy(tab) == ["Nothing, since no limit is set."]
+  expect chances(tab) == ["A 100% (100%)", chance]
+  expect worst_case(tab)[0] == "400 draws, costing $300.00"
 }
+
+// --- Wishes that aren't played ---
 
 test "a wish that's out of reach takes no draws" {
   tab = open_list([a, b], [(1, 7, "03-10"), (2, 1, "03-20")], in_hand: 40)
@@ -167,75 +162,6 @@ test "a wish that she has got, or that has ended, leaves its draws to the next" 
   expect chances(later) == ["A Ended", "B 98.5% (70.4%)"]
 }
 
-test "with no limit nothing is bought, and gift points carry if the rules say so" {
-  first = Pool { ..a, rules: Preset.exchange.rules() }
-  second = Pool { ..first, name: "B" }
-  (pool, chance) = each(
-    (second, "B 44.2% (44.2%)"),
-    (following(second, 1, counters: [:points]), "B 77.6% (77.6%)"),
-  )
-  tab = open_list([first, pool], [(1, 1, "03-10"), (2, 1, "03-20")], in_hand: 200, limit: Limit {})
-  expect to_buy(tab) == ["Nothing, since no limit is set."]
-  expect chances(tab) == ["A 100% (100%)", chance]
-  expect worst_case(tab)[0] == "400 draws, costing $300.00"
-}
-
-fn five_pools(rules: Rules = rising) -> List<Pool> {
-  ["A", "B", "C", "D", "E"].map(name => Pool { ..a, name, rules })
-}
-
-// C follows A, D follows B, and E follows C.
-fn in_two_chains(take pools: List<Pool>) -> List<Pool> {
-  for at in 2..5 { pools[at] = following(pools[at], at - 1) }
-
-  pools
-}
-
-test "five wishes in two chains of pools are worked out, and a sixth is refused" {
-  set_time_limit(120s)
-  listed: List<(Id, Int, Str)> = [
-    (1, 1, "03-20"), (2, 1, "03-20"), (3, 2, "04-30"), (4, 1, "05-31"), (5, 1, "07-15"),
-  ]
-  tab = open_list(
-    in_two_chains(five_pools()) + [Pool { ..a, name: "F" }],
-    listed,
-    in_hand: 100,
-    weekly: 14,
-  )
-  expect chances(tab) == [
-    "A 99.9% (75.8%)",
-    "B 47.6% (20.3%)",
-    "C 25.6% (10.2%)",
-    "D 79.3% (45.3%)",
-    "E 99.9% (84.8%)",
-  ]
-  expect headline(tab) == "14.7% chance of getting A, B, C, D and E, for $300.00"
-  months = ["March", "April", "May", "June", "July"]
-  expect to_buy(tab)
-    == months.map(it => "{it} 2027 | 4 × 10 draws | 40 | $60.00") + ["Total: $300.00"]
-  expect worst_case(tab)[0] == "1,080 draws, costing $1,065.00"
-  add_wish(tab, "F", "2027-07-20")
-  expect tab.is_visible("The list holds up to 5 wishes. Delete one to make room.")
-  expect wish_column(tab, 1).size == 5
-}
-
-test "the sample's two wishes share the $44.97 that Plan quotes for each" {
-  tab = open_sample(screen: "Wishes")
-  expect headline(tab)
-    == "31% chance of getting Kaede (Ember Waltz) and Dawnbreaker (Starforged Arms), for $44.97"
-  expect wish_column(tab, 2) == ["1 × Kaede", "2 × Dawnbreaker, 1 logged"]
-  expect chances(tab) == ["Ember Waltz 79.8% (0%)", "Starforged Arms 31% (0%)"]
-  expect worst_case(tab)[0].starts_with("122 draws")
-}
-
-test "with no packs in the first open wish's pool, nothing is bought or priced" {
-  tab = open_list([Pool { ..a, packs: [] }, b], [(1, 1, "03-10"), (2, 1, "03-20")], in_hand: 120)
-  expect to_buy(tab) == ["Nothing, since A has no prices. Add the shop's packs"]
-  expect chances(tab) == ["A 70.4% (70.4%)", "B 14.6% (14.6%)"]
-  expect worst_case(tab)[0] == "360 draws"
-    and tab.is_visible("Add prices to see what that would cost.")
-}
-
 test "with nothing within reach, or nothing open, there's no headline and nothing is bought" {
   tab = open_list([a], [(1, 7, "03-01")])
   expect chances(tab) == ["A Out of reach"] and headline(tab) == "" and worst_case(tab).is_empty()
@@ -245,6 +171,40 @@ test "with nothing within reach, or nothing open, there's no headline and nothin
   later = open_tab("/wishes")
   expect later.is_visible("No wish is open, so there's nothing to plan.")
     and to_buy(later).is_empty()
+}
+
+// --- What each period buys ---
+
+test "each month buys what's left of its own limit, and a limit in total buys once" {
+  tab = open_march_and_april(b)
+  expect chances(tab) == ["A 56.6% (18.8%)", "B 67.5% (22.9%)"]
+  expect headline(tab) == "40.5% chance of getting A and B, for $90.00"
+  expect to_buy(tab) == [
+    "March 2027 | 2 × 10 draws | 20 | $30.00",
+    "April 2027 | 4 × 10 draws | 40 | $60.00",
+    "Total: $90.00",
+  ]
+  expect worst_case(tab)[0] == "360 draws, costing $360.00"
+  tab.click("Change limit")
+  tab.type("Period", "in total")
+  tab.click("Save limit")
+  expect to_buy(tab) == ["Now | 2 × 10 draws | 20 | $30.00", "Total: $30.00"]
+  expect wish_column(tab, 4) == ["56.6%", "26.7%"] and headline(tab).starts_with("19.4% ")
+}
+
+test "a later month buys only what guarantees the wishes still ahead" {
+  tab = open_list([a, b], [(1, 1, "03-01"), (2, 1, "05-10")], weekly: 14, limit: Limit {
+    amount: 150,
+  })
+
+  expect to_buy(tab) == [
+    "March 2027 | 10 × 10 draws | 100 | $150.00",
+    "April 2027 | 4 × 10 draws | 40 | $60.00",
+    "May 2027 | Nothing. More draws wouldn't change a chance. | 0 | $0.00",
+    "Total: $210.00",
+  ]
+  expect chances(tab) == ["A 63.4% (0%)", "B 100% (76.4%)"] and headline(tab).starts_with("63.4% ")
+  expect worst_case(tab)[0] == "360 draws, costing $330.00"
 }
 
 test "a year that's spent buys nothing, and the next has its own limit" {
@@ -259,6 +219,14 @@ test "a year that's spent buys nothing, and the next has its own limit" {
   expect chances(tab) == ["A 11.9% (0%)"]
 }
 
+test "with no packs in the first open wish's pool, nothing is bought or priced" {
+  tab = open_list([Pool { ..a, packs: [] }, b], [(1, 1, "03-10"), (2, 1, "03-20")], in_hand: 120)
+  expect to_buy(tab) == ["Nothing, since A has no prices. Add the shop's packs"]
+  expect chances(tab) == ["A 70.4% (70.4%)", "B 14.6% (14.6%)"]
+  expect worst_case(tab)[0] == "360 draws"
+    and tab.is_visible("Add prices to see what that would cost.")
+}
+
 test "with no ceiling, Wishes buys no more draws than it looks at, and is never 100%" {
   flat = Pool { ..a, rules: Preset.flat.rules() }
   tab = open_list([flat], [(1, 1, "04-01")], in_hand: 4979, limit: Limit { amount: 1000 })
@@ -271,32 +239,20 @@ test "with no ceiling, Wishes buys no more draws than it looks at, and is never 
   expect tab.is_visible("A plan looks no further than 5,000 draws in all.")
 }
 
-const longest = Rules { base: 0.6, guarantee: 1000, featured_share: 50, loss_limit: 5 }
-
-test "the largest list whose pools share nothing is worked out" {
-  set_time_limit(120s)
-  listed: List<(Id, Int, Str)> = [
-    (1, 7, "04-01"), (2, 7, "06-01"), (3, 7, "08-01"), (4, 7, "10-01"), (5, 7, "12-01"),
-  ]
-  tab = open_list(five_pools(rules: Rules { ..longest, base: 1.5 }), listed, in_hand: 5000)
-  expect wish_column(tab, 4).all(chance => chance.ends_with("%"))
-  expect worst_case(tab)[0] == "210,000 draws" and tab.is_visible("That's too many draws to price.")
+test "a period's draws are written with commas" {
+  tab = open_list([a, b], [(1, 7, "03-10")], limit: Limit { amount: 5000 })
+  set_tax_rate(tab, "8.25")
+  tab.click("Wishes")
+  expect to_buy(tab) == ["March 2027 | 126 × 10 draws | 1,260 | $2,046.24", "Total: $2,046.24"]
 }
 
-test "a list that's too large is refused, and can still be edited" {
-  set_time_limit(120s)
-  pools = in_two_chains(five_pools(rules: longest))
-  tab = open_list(
-    pools,
-    [(1, 1, "03-01"), (2, 1, "03-08"), (3, 1, "03-15")],
-    in_hand: 500,
-    weekly: 500,
-  )
-  expect tab.has_text(css(".alert"), "too large to work out") and to_buy(tab).is_empty()
-  expect wish_column(tab, 4) == ["Not worked out", "Not worked out", "Not worked out"]
-  tab.click("Delete the wish in B")
-  expect headline(tab).contains("chance of getting A and C")
+test "a period's count of packs is written with commas" {
+  singles = Pool { ..a, packs: [Pack { draws: 1, price: 2 }] }
+  tab = open_list([singles], [(1, 7, "03-10")], limit: Limit { amount: 5000 })
+  expect to_buy(tab)[0] == "March 2027 | 1,260 × 1 draw | 1,260 | $2,520.00"
 }
+
+// --- Tax and currencies ---
 
 test "with a tax rate, every price includes it, and the screen says so" {
   listed: List<(Id, Int, Str)> = [(1, 1, "03-10"), (2, 1, "03-20")]
@@ -332,18 +288,75 @@ test "in won, a price with tax keeps its hundredths" {
   expect worst_case(tab)[0] == "180 draws, costing ₩97.44"
 }
 
-test "a period's draws are written with commas" {
-  tab = open_list([a, b], [(1, 7, "03-10")], limit: Limit { amount: 5000 })
-  set_tax_rate(tab, "8.25")
-  tab.click("Wishes")
-  expect to_buy(tab) == ["March 2027 | 126 × 10 draws | 1,260 | $2,046.24", "Total: $2,046.24"]
+// --- Large lists ---
+
+fn five_pools(rules: Rules = rising) -> List<Pool> {
+  ["A", "B", "C", "D", "E"].map(name => Pool { ..a, name, rules })
 }
 
-test "a period's count of packs is written with commas" {
-  singles = Pool { ..a, packs: [Pack { draws: 1, price: 2 }] }
-  tab = open_list([singles], [(1, 7, "03-10")], limit: Limit { amount: 5000 })
-  expect to_buy(tab)[0] == "March 2027 | 1,260 × 1 draw | 1,260 | $2,520.00"
+// C follows A, D follows B, and E follows C.
+fn in_two_chains(take pools: List<Pool>) -> List<Pool> {
+  for at in 2..5 { pools[at] = following(pools[at], at - 1) }
+
+  pools
 }
+
+const longest = Rules { base: 0.6, guarantee: 1000, featured_share: 50, loss_limit: 5 }
+
+test "five wishes in two chains of pools are worked out, and a sixth is refused" {
+  set_time_limit(120s)
+  listed: List<(Id, Int, Str)> = [
+    (1, 1, "03-20"), (2, 1, "03-20"), (3, 2, "04-30"), (4, 1, "05-31"), (5, 1, "07-15"),
+  ]
+  tab = open_list(
+    in_two_chains(five_pools()) + [Pool { ..a, name: "F" }],
+    listed,
+    in_hand: 100,
+    weekly: 14,
+  )
+  expect chances(tab) == [
+    "A 99.9% (75.8%)",
+    "B 47.6% (20.3%)",
+    "C 25.6% (10.2%)",
+    "D 79.3% (45.3%)",
+    "E 99.9% (84.8%)",
+  ]
+  expect headline(tab) == "14.7% chance of getting A, B, C, D and E, for $300.00"
+  months = ["March", "April", "May", "June", "July"]
+  expect to_buy(tab)
+    == months.map(it => "{it} 2027 | 4 × 10 draws | 40 | $60.00") + ["Total: $300.00"]
+  expect worst_case(tab)[0] == "1,080 draws, costing $1,065.00"
+  add_wish(tab, "F", "2027-07-20")
+  expect tab.is_visible("The list holds up to 5 wishes. Delete one to make room.")
+  expect wish_column(tab, 1).size == 5
+}
+
+test "the largest list whose pools share nothing is worked out" {
+  set_time_limit(120s)
+  listed: List<(Id, Int, Str)> = [
+    (1, 7, "04-01"), (2, 7, "06-01"), (3, 7, "08-01"), (4, 7, "10-01"), (5, 7, "12-01"),
+  ]
+  tab = open_list(five_pools(rules: Rules { ..longest, base: 1.5 }), listed, in_hand: 5000)
+  expect wish_column(tab, 4).all(chance => chance.ends_with("%"))
+  expect worst_case(tab)[0] == "210,000 draws" and tab.is_visible("That's too many draws to price.")
+}
+
+test "a list that's too large is refused, and can still be edited" {
+  set_time_limit(120s)
+  pools = in_two_chains(five_pools(rules: longest))
+  tab = open_list(
+    pools,
+    [(1, 1, "03-01"), (2, 1, "03-08"), (3, 1, "03-15")],
+    in_hand: 500,
+    weekly: 500,
+  )
+  expect tab.has_text(css(".alert"), "too large to work out") and to_buy(tab).is_empty()
+  expect wish_column(tab, 4) == ["Not worked out", "Not worked out", "Not worked out"]
+  tab.click("Delete the wish in B")
+  expect headline(tab).contains("chance of getting A and C")
+}
+
+// --- Beside the other screens ---
 
 test "Plan and Wishes list the same packs and worst case, each with its own remark" {
   singles = Pool { ..a, packs: [Pack { draws: 1, price: 2 }] }
