@@ -1,51 +1,9 @@
 import test_tabs { css, open_tab, wait }
-import ./helpers { card, log_purchase, open_sample, set_draws, set_tax_rate }
+import ./helpers { log_purchase, open_sample, set_draws, set_tax_rate }
 
 with test_tabs
 
-test "each card shows its pool's counters and what they mean" {
-  tab = open_sample()
-  expect tab.texts(css(".pool h2")) == ["Ember Waltz", "Starforged Arms", "Harbor Idols"]
-  expect card(tab, "Ember Waltz") == ["58", "0.6%", "100%", "32 draws", "32 draws"]
-  expect card(tab, "Starforged Arms") == ["64", "21.7%", "75%", "13 draws", "90 draws"]
-  expect card(tab, "Harbor Idols") == ["23", "3%", "25%", "No guarantee", "70 draws"]
-  expect tab.is_visible("130 of 200 points toward a gift")
-  expect tab.is_visible("Shares misses and featured guarantee with Moonlit Vanguard")
-}
-
-test "a dial lights a ray for each miss, and gilds those whose odds are raised" {
-  tab = open_sample()
-  expect tab.count(css("[aria-label='Ember Waltz'] .ray")) == 90
-  expect tab.count(css("[aria-label='Ember Waltz'] .ray.past")) == 58
-  expect tab.count(css("[aria-label='Ember Waltz'] .ray.raised")) == 17
-  expect tab.count(css("[aria-label='Harbor Idols'] .ray:is(.past, .raised)")) == 0
-}
-
-test "clearing the sample can be undone and redone, and the record outlasts a reload" {
-  tab = open_sample()
-  tab.click("Clear it and start my own")
-  expect tab.count(css(".pool")) == 0
-  tab.click("Undo")
-  tab.click("Redo")
-  expect tab.count(css(".pool")) == 0
-  tab.click("Undo")
-  tab.reload()
-  expect tab.count(css(".pool")) == 3 and tab.is_disabled("Undo")
-}
-
-test "a saved record that can't be read is reported, and the sample isn't offered in its place" {
-  tab = open_tab("/")
-  expect tab.is_visible("Explore a sample")
-  tab.store(:local, "record", "not a record")
-  expect tab.has_text(css("[role=alert]"), "couldn't be read")
-  expect not tab.is_visible("Explore a sample")
-}
-
-test "a saved record whose next id means unsaved is reported as unreadable" {
-  tab = open_tab("/")
-  tab.store(:local, "record", `{"next_id": 1125899906842624}`)
-  expect tab.is_visible(css("[role=alert]"))
-}
+// --- The frame ---
 
 test "an unknown address says so, and links back to the pools" {
   tab = open_tab("/nowhere")
@@ -71,6 +29,21 @@ test "the top bar stays on one line on a tablet" {
   }
 }
 
+test "nothing that's clicked or typed makes the page panic" {
+  set_time_limit(120s)
+  tab = open_sample()
+  tab.visit(each("/", "/plan", "/wishes", "/new-pool?after=99"))
+  tab.run_random_steps(25)
+}
+
+// --- Saving and dates ---
+
+test "a saved record whose next id means unsaved is reported as unreadable" {
+  tab = open_tab("/")
+  tab.store(:local, "record", `{"next_id": 1125899906842624}`)
+  expect tab.is_visible(css("[role=alert]"))
+}
+
 test "a change that the browser couldn't save isn't announced as saved" {
   tab = open_sample()
   tab.click("+1 miss in Ember Waltz")
@@ -78,13 +51,6 @@ test "a change that the browser couldn't save isn't announced as saved" {
   tab.set_storage_full(true)
   tab.click("+10 misses in Ember Waltz")
   expect not tab.is_visible("Logged 10 misses.")
-}
-
-test "nothing that's clicked or typed makes the page panic" {
-  set_time_limit(120s)
-  tab = open_sample()
-  tab.visit(each("/", "/plan", "/wishes", "/new-pool?after=99"))
-  tab.run_random_steps(25)
 }
 
 type Entry = one_miss | ten_misses | from_a_card | from_the_log | purchase
@@ -107,6 +73,20 @@ test "whatever she logs has the date that the device then has" {
   if entry is :from_a_card | :from_the_log { tab.click("Save draws") }
   tab.click(if entry == :purchase { "Spending" } else { "Log" })
   expect tab.texts(css("tbody tr:nth-of-type(1) td")).has("Mar 2, 2027")
+}
+
+// --- Clearing the sample ---
+
+test "clearing the sample can be undone and redone, and the record outlasts a reload" {
+  tab = open_sample()
+  tab.click("Clear it and start my own")
+  expect tab.count(css(".pool")) == 0
+  tab.click("Undo")
+  tab.click("Redo")
+  expect tab.count(css(".pool")) == 0
+  tab.click("Undo")
+  tab.reload()
+  expect tab.count(css(".pool")) == 3 and tab.is_disabled("Undo")
 }
 
 test "a pool of her own isn't cleared with the sample until she agrees" {

@@ -3,6 +3,28 @@ import ../helpers { add_pool, card, open_sample }
 
 with test_tabs
 
+// --- What a card shows ---
+
+test "each card shows its pool's counters and what they mean" {
+  tab = open_sample()
+  expect tab.texts(css(".pool h2")) == ["Ember Waltz", "Starforged Arms", "Harbor Idols"]
+  expect card(tab, "Ember Waltz") == ["58", "0.6%", "100%", "32 draws", "32 draws"]
+  expect card(tab, "Starforged Arms") == ["64", "21.7%", "75%", "13 draws", "90 draws"]
+  expect card(tab, "Harbor Idols") == ["23", "3%", "25%", "No guarantee", "70 draws"]
+  expect tab.is_visible("130 of 200 points toward a gift")
+  expect tab.is_visible("Shares misses and featured guarantee with Moonlit Vanguard")
+}
+
+test "a dial lights a ray for each miss, and gilds those whose odds are raised" {
+  tab = open_sample()
+  expect tab.count(css("[aria-label='Ember Waltz'] .ray")) == 90
+  expect tab.count(css("[aria-label='Ember Waltz'] .ray.past")) == 58
+  expect tab.count(css("[aria-label='Ember Waltz'] .ray.raised")) == 17
+  expect tab.count(css("[aria-label='Harbor Idols'] .ray:is(.past, .raised)")) == 0
+}
+
+// --- Every press counts ---
+
 fn open_on_a_phone(width: Int, height: Int) -> BrowserTab {
   tab = open_blank_tab()
   tab.add_touch_screen()

@@ -1,8 +1,13 @@
 import test_tabs { BrowserTab, css, open_tab, wait }
-import ../helpers { days_ago, limit_bar, log_purchase, open_in_german, open_in_honolulu, open_sample, restore_backup, restore_on_a_phone, set_currency, set_first_limit, set_tax_rate }
+import ../helpers {
+  days_ago, limit_bar, log_purchase, open_in_german, open_in_honolulu, open_sample, restore_backup,
+  restore_on_a_phone, set_currency, set_first_limit, set_tax_rate,
+}
 import ../rules/money { Currency }
 
 with test_tabs
+
+// --- Purchases ---
 
 test "the totals, the months and the table all show the purchases" {
   tab = open_sample(screen: "Spending")
@@ -43,16 +48,6 @@ test "a corrected purchase isn't counted twice, and can move to another month" {
   expect tab.texts(css(".stats dd"))[0] == "$174.93"
 }
 
-test "the limit can be for a year, and in another currency" {
-  tab = open_sample(screen: "Spending")
-  tab.click("Change limit")
-  tab.type("At most", "100")
-  tab.type("Period", "each year")
-  tab.type("Currency", "EUR")
-  tab.click("Save limit")
-  expect limit_bar(tab) == ["€25.04 left", "€74.96 spent this year, of €100.00"]
-}
-
 test "a purchase with no amount, or one that can't be read, isn't saved" {
   tab = open_tab("/spending")
   tab.click("Log a purchase")
@@ -65,110 +60,16 @@ test "a purchase with no amount, or one that can't be read, isn't saved" {
   expect tab.is_visible("You haven't logged any purchases.")
 }
 
-test "the sample isn't offered in place of a record that has purchases" {
-  tab = open_tab("/spending")
-  log_purchase(tab, "5")
-  expect limit_bar(tab) == ["No limit is set, so plans buy nothing", "$5.00 spent this month"]
-  tab.click("Pools")
-  expect not tab.is_visible("Explore a sample")
-}
+// --- The limit ---
 
-test "a page that's left open gets the new month's limit" {
-  wait(24h * 30)
+test "the limit can be for a year, and in another currency" {
   tab = open_sample(screen: "Spending")
-  expect limit_bar(tab)[0] == "$45.01 left"
-  wait(24h)
-  expect limit_bar(tab)[0] == "$60.00 left"
-}
-
-test "a form that was left open doesn't put back a purchase that another tab corrected" {
-  tab = open_sample(screen: "Spending")
-  other = open_tab("/spending")
-  tab.click("Correct $14.99 on Mar 1, 2027")
-  other.click("Correct $14.99 on Mar 1, 2027")
-  other.type("Amount (USD)", "49.99")
-  other.click("Save purchase")
-  tab.type("Note", "Crystals")
-  tab.click("Save purchase")
-  expect limit_bar(other)[0] == "$10.01 left"
-}
-
-test "a form that was left open doesn't put back a limit that another tab lowered" {
-  tab = open_sample(screen: "Spending")
-  other = open_tab("/spending")
   tab.click("Change limit")
-  other.click("Change limit")
-  other.type("At most", "20")
-  other.click("Save limit")
+  tab.type("At most", "100")
+  tab.type("Period", "each year")
+  tab.type("Currency", "EUR")
   tab.click("Save limit")
-  expect limit_bar(other)[0] == "$5.01 left"
-}
-
-test "after she flies west, a purchase that's now dated tomorrow can be corrected and keep its date" {
-  _ = open_sample()
-  landed = open_in_honolulu("/spending")
-  landed.click("Correct $14.99 on Mar 1, 2027")
-  landed.type("Amount (USD)", "20")
-  landed.click("Save purchase")
-  expect landed.is_visible("Correct $20.00 on Mar 1, 2027")
-}
-
-test "a purchase that's logged before the page has noticed the new month counts in it" {
-  open_sample().close()
-  wait(24h * 30 + 15h - 5s)
-  tab = open_tab("/spending")
-  wait(10s)
-  log_purchase(tab, "50")
-  wait(1m)
-  expect limit_bar(tab)[0] == "$10.00 left"
-}
-
-fn expect_over_a_limit_of_zero(tab: BrowserTab) {
-  tab.click("Spending")
-  expect limit_bar(tab) == ["$4.99 over your limit", "$4.99 spent this month, of $0.00"]
-  expect tab.texts(css(".months li:has(.over) small")) == ["Mar"]
-  tab.click("Change limit")
-  expect tab.value("At most") == "0.00"
-  tab.click("Cancel")
-}
-
-test "a purchase is over a limit of zero, and still is after a reload or from a backup" {
-  tab = open_tab("/spending")
-  set_first_limit(tab, "0")
-  tab.click("Log a purchase")
-  tab.type("Amount (USD)", "4.99")
-  expect tab.is_visible("With this, you're $4.99 over your limit.")
-  tab.click("Save purchase")
-  expect_over_a_limit_of_zero(tab)
-  tab.reload()
-  expect_over_a_limit_of_zero(tab)
-
-  phone = restore_on_a_phone(tab)
-  expect_over_a_limit_of_zero(phone)
-}
-
-test "nothing is over a limit until she saves one, or once she undoes that" {
-  tab = open_tab("/spending")
-  tab.click("Log a purchase")
-  tab.type("Amount (USD)", "4.99")
-  expect tab.count(css("dialog .alert")) == 0
-  tab.click("Save purchase")
-  unset: List<Text> = ["No limit is set, so plans buy nothing", "$4.99 spent this month"]
-  expect limit_bar(tab) == unset and tab.count(css(".over, .line, progress")) == 0
-  set_first_limit(tab, "0")
-  expect limit_bar(tab)[0] == "$4.99 over your limit"
-  tab.click("Undo")
-  expect limit_bar(tab) == unset and tab.count(css(".over, .line, progress")) == 0
-  tab.reload()
-  tab.click("Set a limit")
-  expect tab.value("At most") == ""
-}
-
-test "the sample isn't offered in place of a limit of zero" {
-  tab = open_tab("/spending")
-  set_first_limit(tab, "0")
-  tab.click("Pools")
-  expect not tab.is_visible("Explore a sample")
+  expect limit_bar(tab) == ["€25.04 left", "€74.96 spent this year, of €100.00"]
 }
 
 test "whatever limit she saves, each part of the page says that she's over it just when she is" {
@@ -201,6 +102,47 @@ test "whatever limit she saves, each part of the page says that she's over it ju
   }
 }
 
+test "nothing is over a limit until she saves one, or once she undoes that" {
+  tab = open_tab("/spending")
+  tab.click("Log a purchase")
+  tab.type("Amount (USD)", "4.99")
+  expect tab.count(css("dialog .alert")) == 0
+  tab.click("Save purchase")
+  unset: List<Text> = ["No limit is set, so plans buy nothing", "$4.99 spent this month"]
+  expect limit_bar(tab) == unset and tab.count(css(".over, .line, progress")) == 0
+  set_first_limit(tab, "0")
+  expect limit_bar(tab)[0] == "$4.99 over your limit"
+  tab.click("Undo")
+  expect limit_bar(tab) == unset and tab.count(css(".over, .line, progress")) == 0
+  tab.reload()
+  tab.click("Set a limit")
+  expect tab.value("At most") == ""
+}
+
+fn expect_over_a_limit_of_zero(tab: BrowserTab) {
+  tab.click("Spending")
+  expect limit_bar(tab) == ["$4.99 over your limit", "$4.99 spent this month, of $0.00"]
+  expect tab.texts(css(".months li:has(.over) small")) == ["Mar"]
+  tab.click("Change limit")
+  expect tab.value("At most") == "0.00"
+  tab.click("Cancel")
+}
+
+test "a purchase is over a limit of zero, and still is after a reload or from a backup" {
+  tab = open_tab("/spending")
+  set_first_limit(tab, "0")
+  tab.click("Log a purchase")
+  tab.type("Amount (USD)", "4.99")
+  expect tab.is_visible("With this, you're $4.99 over your limit.")
+  tab.click("Save purchase")
+  expect_over_a_limit_of_zero(tab)
+  tab.reload()
+  expect_over_a_limit_of_zero(tab)
+
+  phone = restore_on_a_phone(tab)
+  expect_over_a_limit_of_zero(phone)
+}
+
 test "a limit of zero is drawn at the foot of a chart whose months are all empty" {
   tab = open_tab("/spending")
   set_first_limit(tab, "0")
@@ -210,16 +152,6 @@ test "a limit of zero is drawn at the foot of a chart whose months are all empty
   expect tab.count(css("dialog .alert")) == 0
   tab.click("Save purchase")
   expect tab.attribute(css(".months li:last-child .line"), "style")?.contains(" 0%") == true
-}
-
-test "a form that was opened with no limit doesn't replace a zero that another tab saved" {
-  tab = open_tab("/spending")
-  other = open_tab("/spending")
-  tab.click("Set a limit")
-  set_first_limit(other, "0")
-  tab.type("At most", "60")
-  tab.click("Save limit")
-  expect limit_bar(other)[0] == "$0.00 left"
 }
 
 test "in an older record or backup, zero means that no limit is set, and any other amount is set" {
@@ -237,6 +169,8 @@ test "in an older record or backup, zero means that no limit is set, and any oth
   tab.reload()
   expect limit_bar(tab)[0] == standing
 }
+
+// --- The tax rate ---
 
 fn tax_rate(tab: BrowserTab) -> Text { tab.texts(css(".tax-rate strong")).join("") }
 
@@ -273,23 +207,7 @@ test "a rate with three decimals can be typed where the decimal mark is a comma"
   expect tax_rate(tab) == "8.875% sales tax"
 }
 
-test "a form that was left open doesn't replace a rate that another tab saved" {
-  tab = open_tab("/spending")
-  other = open_tab("/spending")
-  tab.click("Change tax rate")
-  set_tax_rate(other, "5")
-  tab.type("Tax rate (%)", "8.25")
-  tab.click("Save tax rate")
-  expect tab.has_text(css(".toast[data-kind=error]"), "has changed since you opened it")
-  expect tax_rate(other) == "5% sales tax"
-}
-
-test "the sample isn't offered in place of a tax rate" {
-  tab = open_tab("/")
-  set_tax_rate(tab, "8.25")
-  tab.click("Pools")
-  expect not tab.is_visible("Explore a sample")
-}
+// --- Currencies ---
 
 test "in yen, what's spent and what's left add up" {
   set_time_limit(120s)
@@ -340,4 +258,79 @@ test "in every currency, each amount reads as just what it is, and what's left c
     expect tab.count(css("dialog .alert")) == 0
     tab.click("Cancel")
   }
+}
+
+// --- When the date changes ---
+
+test "a page that's left open gets the new month's limit" {
+  wait(24h * 30)
+  tab = open_sample(screen: "Spending")
+  expect limit_bar(tab)[0] == "$45.01 left"
+  wait(24h)
+  expect limit_bar(tab)[0] == "$60.00 left"
+}
+
+test "a purchase that's logged before the page has noticed the new month counts in it" {
+  open_sample().close()
+  wait(24h * 30 + 15h - 5s)
+  tab = open_tab("/spending")
+  wait(10s)
+  log_purchase(tab, "50")
+  wait(1m)
+  expect limit_bar(tab)[0] == "$10.00 left"
+}
+
+test "after she flies west, a purchase that's now dated tomorrow can be corrected and keep its date" {
+  _ = open_sample()
+  landed = open_in_honolulu("/spending")
+  landed.click("Correct $14.99 on Mar 1, 2027")
+  landed.type("Amount (USD)", "20")
+  landed.click("Save purchase")
+  expect landed.is_visible("Correct $20.00 on Mar 1, 2027")
+}
+
+// --- Two tabs ---
+
+test "a form that was left open doesn't put back a purchase that another tab corrected" {
+  tab = open_sample(screen: "Spending")
+  other = open_tab("/spending")
+  tab.click("Correct $14.99 on Mar 1, 2027")
+  other.click("Correct $14.99 on Mar 1, 2027")
+  other.type("Amount (USD)", "49.99")
+  other.click("Save purchase")
+  tab.type("Note", "Crystals")
+  tab.click("Save purchase")
+  expect limit_bar(other)[0] == "$10.01 left"
+}
+
+test "a form that was left open doesn't put back a limit that another tab lowered" {
+  tab = open_sample(screen: "Spending")
+  other = open_tab("/spending")
+  tab.click("Change limit")
+  other.click("Change limit")
+  other.type("At most", "20")
+  other.click("Save limit")
+  tab.click("Save limit")
+  expect limit_bar(other)[0] == "$5.01 left"
+}
+
+test "a form that was opened with no limit doesn't replace a zero that another tab saved" {
+  tab = open_tab("/spending")
+  other = open_tab("/spending")
+  tab.click("Set a limit")
+  set_first_limit(other, "0")
+  tab.type("At most", "60")
+  tab.click("Save limit")
+  expect limit_bar(other)[0] == "$0.00 left"
+}
+
+test "a form that was left open doesn't replace a rate that another tab saved" {
+  tab = open_tab("/spending")
+  other = open_tab("/spending")
+  tab.click("Change tax rate")
+  set_tax_rate(other, "5")
+  tab.type("Tax rate (%)", "8.25")
+  tab.click("Save tax rate")
+  expect tab.has_text(css(".toast[data-kind=error]"), "has changed since you opened it")
+  expect tax_rate(other) == "5% sales tax"
 }

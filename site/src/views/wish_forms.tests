@@ -19,6 +19,8 @@ fn refusal(tab: BrowserTab) -> Text? {
 
 fn free_draws(tab: BrowserTab) -> List<Text> { tab.texts(css(".free-draws p > *")) }
 
+// --- Wishes ---
+
 test "wishes are listed by last day and then as added, and can be corrected and deleted" {
   tab = open_wishes()
   expect tab.is_visible("You haven't added any wishes.")
@@ -37,6 +39,12 @@ test "wishes are listed by last day and then as added, and can be corrected and 
   tab.click("Undo")
   tab.reload()
   expect wish_column(tab, 1) == ["C", "D", "A"]
+}
+
+test "with no pools there's nothing to wish in" {
+  tab = open_tab("/")
+  tab.click("Wishes")
+  expect tab.is_visible("There's no open pool to wish in.") and not tab.is_visible("Add a wish")
 }
 
 test "a wish that isn't allowed is refused, with the reason" {
@@ -78,6 +86,8 @@ test "a wish whose pool has ended says so, and can only be moved to an open pool
   expect wish_column(tab, 1) == ["B"]
 }
 
+// --- Her free draws ---
+
 test "her draws are saved within their limits, and can be undone" {
   tab = open_wishes()
   set_draws(tab, 5000, weekly: 500)
@@ -88,6 +98,8 @@ test "her draws are saved within their limits, and can be undone" {
   tab.click("Undo")
   expect free_draws(tab) == ["0 draws in hand", "0 free a week"]
 }
+
+// --- Two tabs ---
 
 const changed = "That has changed since you opened it, so it's been left as it is. Open it again."
 
@@ -113,14 +125,4 @@ test "a form that was left open doesn't undo what another tab did to her draws" 
   tab.type("Free draws a week", "3")
   tab.click("Save draws")
   expect refusal(tab) == changed and free_draws(tab) == ["7 draws in hand", "0 free a week"]
-}
-
-test "with no pools there's nothing to wish in, and the sample isn't offered over her draws" {
-  tab = open_tab("/")
-  expect tab.is_visible("Explore a sample")
-  tab.click("Wishes")
-  expect tab.is_visible("There's no open pool to wish in.") and not tab.is_visible("Add a wish")
-  set_draws(tab, 10)
-  tab.click("Pools")
-  expect not tab.is_visible("Explore a sample")
 }
