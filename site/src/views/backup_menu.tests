@@ -1,82 +1,13 @@
 import json
 import test_tabs { BrowserTab, css, open_tab, wait }
-import ../helpers { add_pool, add_wish, card, choose_backup, download_backup, log_purchase, open_record, open_sample, restore_backup }
+import ../helpers {
+  add_pool, add_wish, card, choose_backup, download_backup, log_purchase, open_record, open_sample,
+  restore_backup,
+}
 import ../rules/helpers as logs { record_of, rising }
 import ../rules/pool { Pool }
 
 with test_tabs
-
-test "a backup brings the whole record to another browser" {
-  tab = open_sample()
-  tab.click("+1 miss in Ember Waltz")
-  backup = download_backup(tab)
-  phone = open_tab("/", browser: "phone")
-  choose_backup(phone, backup)
-  expect phone.has_text(css("dialog"), "It has 4 pools, 15 batches, 7 purchases and 2 wishes.")
-  expect phone.has_text(css("dialog"), "It will replace your 0 pools, 0 batches and 0 purchases.")
-  phone.click("Restore")
-  expect card(phone, "Ember Waltz")[0] == "59" and phone.is_visible("$45.01 left")
-}
-
-test "a file that isn't a backup changes nothing" {
-  tab = open_sample()
-  choose_backup(tab, `{"name": "something else"}`)
-  expect tab.has_text(css(".toast[data-kind=error]"), "isn't a backup")
-  expect tab.count(css(".pool")) == 3
-}
-
-test "erasing asks first, and can be undone" {
-  tab = open_sample()
-  ask_to_erase(tab)
-  tab.click("Cancel")
-  expect tab.count(css(".pool")) == 3
-  erase_everything(tab)
-  expect tab.count(css(".pool")) == 0
-  tab.click("Undo")
-  expect tab.count(css(".pool")) == 3
-}
-
-test "the erase question counts wishes, if there are any" {
-  tab = open_record(record_of(["A", "B"].map(name => Pool { id: 0, name, rules: rising }), []))
-  tab.click("Wishes")
-  add_wish(tab, "A", "2027-03-10", copies: 7)
-  ask_to_erase(tab)
-  expect tab.has_text(css("dialog"), "That's 2 pools, 0 batches, 0 purchases and 1 wish.")
-  tab.click("Cancel")
-  tab.click("Delete the wish in A")
-  ask_to_erase(tab)
-  expect tab.has_text(css("dialog"), "That's 2 pools, 0 batches and 0 purchases.")
-}
-
-test "a backup of a record that can't be read has that record's text" {
-  tab = open_tab("/")
-  damaged = `{"next_id": 2, "pools": [{"id": 1, "name": "Mine", "rules": {"base": 0}}]}`
-  tab.store(:local, "record", damaged)
-  expect download_backup(tab) == damaged
-}
-
-test "whatever is saved, a backup has all of it" (cut_from: u16, cut: u8, put: Text) {
-  set_time_limit(120s)
-  tab = open_sample()
-  saved = tab.stored(:local, "record") else panic("the sample is saved")
-  from = Int(cut_from) % saved.size
-  text = (saved.bytes[..from] + put.bytes + saved.bytes[min(from + cut, saved.size)..]).utf8_lossy()
-  tab.store(:local, "record", text)
-  tab.reload()
-  backup = download_backup(tab)
-  if json.try_decode<Record>(text) is some(record) {
-    expect json.try_decode<Record>(backup) == record
-  } else {
-    expect backup == text
-  }
-}
-
-test "a tab that had the record before it was damaged backs up that version" {
-  tab = open_sample()
-  saved = tab.stored(:local, "record")
-  tab.store(:local, "record", "damaged")
-  expect download_backup(tab) == saved
-}
 
 fn ask_to_erase(tab: BrowserTab) {
   tab.click("Backup")
@@ -104,6 +35,88 @@ fn damage(tab: BrowserTab) -> ignorable Text {
   damaged = saved.first_bytes(saved.size - 9)
   tab.store(:local, "record", damaged)
   damaged
+}
+
+fn question(tab: BrowserTab) -> Text { tab.texts(css("dialog p")).join(" ") }
+
+// --- Downloading and restoring ---
+
+test "a backup brings the whole record to another browser" {
+  tab = open_sample()
+  tab.click("+1 miss in Ember Waltz")
+  backup = download_backup(tab)
+  phone = open_tab("/", browser: "phone")
+  choose_backup(phone, backup)
+  expect phone.has_text(css("dialog"), "It has 4 pools, 15 batches, 7 purchases and 2 wishes.")
+  expect phone.has_text(css("dialog"), "It will replace your 0 pools, 0 batches and 0 purchases.")
+  phone.click("Restore")
+  expect card(phone, "Ember Waltz")[0] == "59" and phone.is_visible("$45.01 left")
+}
+
+test "a file that isn't a backup changes nothing" {
+  tab = open_sample()
+  choose_backup(tab, `{"name": "something else"}`)
+  expect tab.has_text(css(".toast[data-kind=error]"), "isn't a backup")
+  expect tab.count(css(".pool")) == 3
+}
+
+test "a backup of a record that can't be read has that record's text" {
+  tab = open_tab("/")
+  damaged = `{"next_id": 2, "pools": [{"id": 1, "name": "Mine", "rules": {"base": 0}}]}`
+  tab.store(:local, "record", damaged)
+  expect download_backup(tab) == damaged
+}
+
+test "a tab that had the record before it was damaged backs up that version" {
+  tab = open_sample()
+  saved = tab.stored(:local, "record")
+  tab.store(:local, "record", "damaged")
+  expect download_backup(tab) == saved
+}
+
+test "whatever is saved, a backup has all of it" (cut_from: u16, cut: u8, put: Text) {
+  set_time_limit(120s)
+  tab = open_sample()
+  saved = tab.stored(:local, "record") else panic("the sample is saved")
+  from = Int(cut_from) % saved.size
+  text = (saved.bytes[..from] + put.bytes + saved.bytes[min(from + cut, saved.size)..]).utf8_lossy()
+  tab.store(:local, "record", text)
+  tab.reload()
+  backup = download_backup(tab)
+  if json.try_decode<Record>(text) is some(record) {
+    expect json.try_decode<Record>(backup) == record
+  } else {
+    expect backup == text
+  }
+}
+
+test "a backup takes the place of a damaged record, even if it has just what the page showed" {
+  tab = open_sample()
+  is_reloaded = each(false, true)
+  damage(tab)
+  if is_reloaded { tab.reload() }
+  restore_backup(tab, if is_reloaded { json.encode(Record()) } else { download_backup(tab) })
+  expect not is_warned(tab)
+  tab.reload()
+  expect not is_warned(tab) and tab.count(css(".pool")) == if is_reloaded { 0 } else { 3 }
+}
+
+// --- What erasing leaves ---
+
+const older_record = """
+  \{"pools":[],"batches":[],"purchases":[\{"id":1,"date":"2027-01-02","amount":4.99,"note":"secret"}],
+  "limit":\{"amount":0.00,"period":"month"},"currency":"usd","is_sample":false,"next_id":2}
+  """
+
+test "erasing asks first, and can be undone" {
+  tab = open_sample()
+  ask_to_erase(tab)
+  tab.click("Cancel")
+  expect tab.count(css(".pool")) == 3
+  erase_everything(tab)
+  expect tab.count(css(".pool")) == 0
+  tab.click("Undo")
+  expect tab.count(css(".pool")) == 3
 }
 
 test "erasing a record that can't be read removes it, and the warning" {
@@ -136,11 +149,6 @@ test "erasing removes a damaged record that a purchase or a backup has since rep
   expect not is_stored(tab, "Ember Waltz")
 }
 
-const older_record = """
-  \{"pools":[],"batches":[],"purchases":[\{"id":1,"date":"2027-01-02","amount":4.99,"note":"secret"}],
-  "limit":\{"amount":0.00,"period":"month"},"currency":"usd","is_sample":false,"next_id":2}
-  """
-
 test "erasing an older record leaves no copy, and can be undone and redone" {
   tab = open_tab("/")
   tab.store(:local, "record", older_record)
@@ -167,17 +175,6 @@ test "erasing works when storage is full" {
   if each(false, true) { tab.click("+1 miss in Ember Waltz") }
   erase_everything(tab)
   expect all_stored(tab).is_empty() and not is_warned(tab)
-}
-
-test "a backup takes the place of a damaged record, even if it has just what the page showed" {
-  tab = open_sample()
-  is_reloaded = each(false, true)
-  damage(tab)
-  if is_reloaded { tab.reload() }
-  restore_backup(tab, if is_reloaded { json.encode(Record()) } else { download_backup(tab) })
-  expect not is_warned(tab)
-  tab.reload()
-  expect not is_warned(tab) and tab.count(css(".pool")) == if is_reloaded { 0 } else { 3 }
 }
 
 type Past =
@@ -244,7 +241,19 @@ test "whatever came before, erasing leaves nothing of hers, and Undo does as it 
   expect_nothing_of_hers(tab)
 }
 
-fn question(tab: BrowserTab) -> Text { tab.texts(css("dialog p")).join(" ") }
+// --- What the questions promise ---
+
+test "the erase question counts wishes, if there are any" {
+  tab = open_record(record_of(["A", "B"].map(name => Pool { id: 0, name, rules: rising }), []))
+  tab.click("Wishes")
+  add_wish(tab, "A", "2027-03-10", copies: 7)
+  ask_to_erase(tab)
+  expect tab.has_text(css("dialog"), "That's 2 pools, 0 batches, 0 purchases and 1 wish.")
+  tab.click("Cancel")
+  tab.click("Delete the wish in A")
+  ask_to_erase(tab)
+  expect tab.has_text(css("dialog"), "That's 2 pools, 0 batches and 0 purchases.")
+}
 
 test "the erase question gives Undo's limits, and Undo works up to them" {
   set_time_limit(120s)

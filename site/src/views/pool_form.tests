@@ -8,6 +8,13 @@ fn problem_on_saving(tab: BrowserTab) -> Text {
   tab.texts(css("form [role=alert]")).join("")
 }
 
+fn edit_idols(tab: BrowserTab) {
+  tab.click("More for Harbor Idols")
+  tab.click("Edit rules and prices")
+}
+
+// --- Describing a pool ---
+
 test "a first pool is described, read back and counted from its head start" {
   tab = open_tab("/")
   tab.click("Describe your first pool")
@@ -50,6 +57,38 @@ test "the pool that follows another takes just the counters that are ticked" {
   expect card(tab, "Ember Waltz")[..3] == ["68", "0.6%", "100%"]
 }
 
+fn percentages(tab: BrowserTab) -> List<Text> {
+  ["Chance on each draw (%)", "Rise on each draw (%)", "Chance that a prize is featured (%)"].map(
+    field => tab.value(field)
+  )
+}
+
+test "percentages are shown without trailing zeros, and keep all their other digits" {
+  tab = open_tab("/new-pool")
+  expect percentages(tab) == ["0.6", "6", "50"]
+  tab.click("Flat odds, no guarantee")
+  expect percentages(tab) == ["1", "", "100"]
+  tab.type("Name", "Rare")
+  tab.type("Chance on each draw (%)", "0.0001")
+  tab.type("Chance that a prize is featured (%)", "33.3330")
+  tab.click("Save pool")
+  tab.visit("/pools/1")
+  expect percentages(tab) == ["0.0001", "", "33.333"]
+}
+
+test "a percentage can have a decimal comma, but not a fifth decimal" {
+  tab = open_in_german("/new-pool")
+  tab.type("Name", "Mine")
+  tab.type("Chance on each draw (%)", "1,23456")
+  tab.click("Save pool")
+  expect tab.address() == "/new-pool"
+  tab.type("Chance on each draw (%)", "1,2345")
+  tab.click("Save pool")
+  expect card(tab, "Mine")[1] == "1.2345%"
+}
+
+// --- What's missing ---
+
 test "a form that's half filled in says what's missing, and saves nothing" {
   tab = open_sample()
   tab.click("Add a pool")
@@ -91,6 +130,8 @@ test "a pool that follows another needs both of its chances, and a counter to ca
   expect tab.stored(:local, "record") == saved
 }
 
+// --- Correcting, ending and deleting ---
+
 test "corrected rules recount the log, and removing a pack leaves the others as they were" {
   tab = open_sample()
   edit_idols(tab)
@@ -123,10 +164,7 @@ test "the address of a pool that has gone says so" {
   expect open_tab("/pools/7").is_visible("There's no such pool")
 }
 
-fn edit_idols(tab: BrowserTab) {
-  tab.click("More for Harbor Idols")
-  tab.click("Edit rules and prices")
-}
+// --- Two tabs ---
 
 test "a form that was left open doesn't put back the odds that another tab corrected" {
   tab = open_sample()
@@ -140,6 +178,17 @@ test "a form that was left open doesn't put back the odds that another tab corre
   expect card(other, "Harbor Idols")[1] == "5%"
   expect tab.has_text(css(".toast[data-kind=error]"), "has changed")
   expect tab.value("Featured prize") == "Mio"
+}
+
+test "a pool that another tab has only ended can still be corrected, and stays ended" {
+  tab = open_sample()
+  edit_idols(tab)
+  other = open_tab("/")
+  other.click("More for Harbor Idols")
+  other.click("Mark as ended")
+  tab.type("Name", "Old Idols")
+  tab.click("Save pool")
+  expect tab.has_text(css(".ended"), "Old Idols")
 }
 
 test "agreeing to delete one pool doesn't delete another that has since been given its id" {
@@ -157,45 +206,4 @@ test "agreeing to delete one pool doesn't delete another that has since been giv
   tab.click("Save pool")
   other.click("Delete pool")
   expect tab.texts(css(".pool h2")).has("Frost Parade")
-}
-
-test "a pool that another tab has only ended can still be corrected, and stays ended" {
-  tab = open_sample()
-  edit_idols(tab)
-  other = open_tab("/")
-  other.click("More for Harbor Idols")
-  other.click("Mark as ended")
-  tab.type("Name", "Old Idols")
-  tab.click("Save pool")
-  expect tab.has_text(css(".ended"), "Old Idols")
-}
-
-fn percentages(tab: BrowserTab) -> List<Text> {
-  ["Chance on each draw (%)", "Rise on each draw (%)", "Chance that a prize is featured (%)"].map(
-    field => tab.value(field)
-  )
-}
-
-test "percentages are shown without trailing zeros, and keep all their other digits" {
-  tab = open_tab("/new-pool")
-  expect percentages(tab) == ["0.6", "6", "50"]
-  tab.click("Flat odds, no guarantee")
-  expect percentages(tab) == ["1", "", "100"]
-  tab.type("Name", "Rare")
-  tab.type("Chance on each draw (%)", "0.0001")
-  tab.type("Chance that a prize is featured (%)", "33.3330")
-  tab.click("Save pool")
-  tab.visit("/pools/1")
-  expect percentages(tab) == ["0.0001", "", "33.333"]
-}
-
-test "a percentage can have a decimal comma, but not a fifth decimal" {
-  tab = open_in_german("/new-pool")
-  tab.type("Name", "Mine")
-  tab.type("Chance on each draw (%)", "1,23456")
-  tab.click("Save pool")
-  expect tab.address() == "/new-pool"
-  tab.type("Chance on each draw (%)", "1,2345")
-  tab.click("Save pool")
-  expect card(tab, "Mine")[1] == "1.2345%"
 }
