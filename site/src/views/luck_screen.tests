@@ -18,6 +18,12 @@ fn open_luck(pool: Pool, outcomes: List<Outcome>) -> BrowserTab {
   tab
 }
 
+// --- The verdict and the chart ---
+
+test "with no draws, there's no verdict" {
+  expect open_tab("/luck").is_visible("There are no draws to judge yet.")
+}
+
 test "four prizes in 116 draws are unusually lucky, though the last by itself was slow" {
   heir = Pool { ..first, name: "Second", carry: Carry { from: 1, counters: [:misses, :losses] } }
   tab = open_record(
@@ -57,6 +63,36 @@ test "the chart follows her wins against the fair players' average" {
     == "0,39.97 33.33,29.95 66.67,14.91 100,2.38 100,82.58 66.67,75.06 33.33,70.05 0,60.03"
 }
 
+// A prize on every 100th draw, in batches of 50 that go round pools which all share their misses.
+fn long_log(rules: Rules) -> BrowserTab {
+  heir = Pool { ..first, rules, carry: Carry { from: 1, counters: [:misses] } }
+  pools = [Pool { ..first, rules }] + List.filled(29, heir)
+  log = List.filled_by(180, at => (Id(at % 30 + 1), prizes_on([at % 2 * 50], 50)))
+  tab = open_record(record_of(pools, log))
+  tab.click("Luck")
+  tab
+}
+
+test "9,000 draws in 30 pools are ranked within two points, and the same each time" {
+  set_time_limit(120s)
+
+  // This is binomial: 90 of 9,000 at 1%.
+  expect reading(long_log(Rules { base: 1 }), "Drawing a prize") == [
+    "Fits the stated odds",
+    "You won 90 prizes in 9,000 draws, not counting guarantees. The odds predict 90.0.",
+    "Luckier than about 51% of fair players who make the same draws.",
+  ]
+
+  // This guarantee is too far off to change those figures, but makes the log too much to count.
+  tab = long_log(Rules { base: 1, guarantee: 1000 })
+  estimate = reading(tab, "Drawing a prize")
+  expect any share in 49..=53 { estimate[2].contains("about {share}%") }
+  tab.reload()
+  expect reading(tab, "Drawing a prize") == estimate
+}
+
+// --- Guarantees and gifts ---
+
 test "nothing is left to chance only if that's so for fair players too" {
   tab = open_luck(Pool { ..first, head_start: HeadStart { misses: 89 } }, misses(1))
   expect reading(tab, "Drawing a prize") == ["Nothing has been left to chance"]
@@ -65,26 +101,6 @@ test "nothing is left to chance only if that's so for fair players too" {
   tab.click("Save anyway")
   tab.click("Luck")
   expect reading(tab, "Drawing a prize")[0] == "Too early to tell"
-}
-
-test "luck in one pool is judged by that pool's draws, without its gift" {
-  tab = open_sample(screen: "Luck")
-  tab.type("Pool to judge", "Harbor Idols")
-
-  // These are binomial: 8 of 330 at 3%, and 1 of 8 at 25%.
-  expect reading(tab, "Drawing a prize") == [
-    "Fits the stated odds",
-    "You won 8 prizes in 330 draws, not counting guarantees. The odds predict 9.9.",
-    "Luckier than about 28% of fair players who make the same draws.",
-  ]
-  expect reading(tab, "Getting the featured one") == [
-    "Too early to tell",
-    "You won 1 of 8 chances at it. The odds predict 2.0.",
-    "Luckier than about 23% of players with the same chances.",
-  ]
-  expect tab.count(css("tbody .prize")) == 9
-  expect tab.texts(css("tbody tr:has(.gift) td"))
-    == ["Mina", "Harbor Idols", "", "A gift for points, not luck"]
 }
 
 test "a featured prize that was owed is listed, but not counted" {
@@ -163,36 +179,34 @@ test "another prize where the featured one was owed is a broken guarantee, and s
   expect tab.texts(css("tbody td:last-child"))[0] == "It had to be the featured prize"
 }
 
-test "with no draws, there's no verdict" {
-  expect open_tab("/luck").is_visible("There are no draws to judge yet.")
+// --- Choosing a pool ---
+
+test "she can choose a pool, and then all of them again" {
+  tab = open_sample(screen: "Luck")
+  tab.type("Pool to judge", "Harbor Idols")
+  expect tab.has_text(css("main"), "in 330 draws")
+  tab.type("Pool to judge", "All pools")
+  expect tab.has_text(css("main"), "in 900 draws") and tab.address() == "/luck"
 }
 
-// A prize on every 100th draw, in batches of 50 that go round pools which all share their misses.
-fn long_log(rules: Rules) -> BrowserTab {
-  heir = Pool { ..first, rules, carry: Carry { from: 1, counters: [:misses] } }
-  pools = [Pool { ..first, rules }] + List.filled(29, heir)
-  log = List.filled_by(180, at => (Id(at % 30 + 1), prizes_on([at % 2 * 50], 50)))
-  tab = open_record(record_of(pools, log))
-  tab.click("Luck")
-  tab
-}
+test "luck in one pool is judged by that pool's draws, without its gift" {
+  tab = open_sample(screen: "Luck")
+  tab.type("Pool to judge", "Harbor Idols")
 
-test "9,000 draws in 30 pools are ranked within two points, and the same each time" {
-  set_time_limit(120s)
-
-  // This is binomial: 90 of 9,000 at 1%.
-  expect reading(long_log(Rules { base: 1 }), "Drawing a prize") == [
+  // These are binomial: 8 of 330 at 3%, and 1 of 8 at 25%.
+  expect reading(tab, "Drawing a prize") == [
     "Fits the stated odds",
-    "You won 90 prizes in 9,000 draws, not counting guarantees. The odds predict 90.0.",
-    "Luckier than about 51% of fair players who make the same draws.",
+    "You won 8 prizes in 330 draws, not counting guarantees. The odds predict 9.9.",
+    "Luckier than about 28% of fair players who make the same draws.",
   ]
-
-  // This guarantee is too far off to change those figures, but makes the log too much to count.
-  tab = long_log(Rules { base: 1, guarantee: 1000 })
-  estimate = reading(tab, "Drawing a prize")
-  expect any share in 49..=53 { estimate[2].contains("about {share}%") }
-  tab.reload()
-  expect reading(tab, "Drawing a prize") == estimate
+  expect reading(tab, "Getting the featured one") == [
+    "Too early to tell",
+    "You won 1 of 8 chances at it. The odds predict 2.0.",
+    "Luckier than about 23% of players with the same chances.",
+  ]
+  expect tab.count(css("tbody .prize")) == 9
+  expect tab.texts(css("tbody tr:has(.gift) td"))
+    == ["Mina", "Harbor Idols", "", "A gift for points, not luck"]
 }
 
 test "if the chosen pool has gone, all of her draws are judged" {
@@ -206,12 +220,4 @@ test "Luck says that there are no draws just for a pool that has none" {
   id = each(0..5)
   tab.visit("/luck?pool={id}")
   expect tab.is_visible("There are no draws to judge yet.") == (id == 2)
-}
-
-test "she can choose a pool, and then all of them again" {
-  tab = open_sample(screen: "Luck")
-  tab.type("Pool to judge", "Harbor Idols")
-  expect tab.has_text(css("main"), "in 330 draws")
-  tab.type("Pool to judge", "All pools")
-  expect tab.has_text(css("main"), "in 900 draws") and tab.address() == "/luck"
 }

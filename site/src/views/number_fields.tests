@@ -31,6 +31,8 @@ fn refusal_on_saving(tab: BrowserTab, form: Form) -> Text {
   tab.texts(css(".field-error, .alert.danger")).join(" ")
 }
 
+// --- What a refusal says ---
+
 test "a number that's out of range is refused with the range" {
   set_time_limit(120s)
   (form, field, typed, range) = each(
@@ -81,23 +83,24 @@ test "a refused limit gets its range, and how to write it" {
     == "Enter an amount from 0 to 1,000,000,000. Use digits, with two decimals at most."
 }
 
-test "refused entries outlast adding and removing a pack, and can then be put right" {
-  tab = open_form(:pool)
-  tab.type("Guaranteed on draw", "1200")
-  tab.type("Draws in pack 1", "10")
-  tab.type("Price of pack 1", "$14.99")
-  for button in ["Add a pack", "Remove pack 2"] {
-    tab.click(button)
-    expect tab.value("Guaranteed on draw") == "1200" and tab.value("Price of pack 1") == "$14.99"
-    expect refusal_on_saving(tab, :pool).contains("1 to 1000")
-  }
+test "a number that could be read in two ways gets its range, and what to leave out" {
+  tab = open_in_german("/new-pool")
+  tab.type("Guaranteed on draw", each("1.000", "1,000"))
+  expect refusal_on_saving(tab, :pool)
+    == "Enter a whole number from 1 to 1000. Leave out any thousands mark."
+}
 
-  tab.type("Guaranteed on draw", "90")
-  tab.type("Price of pack 1", "14.99")
+test "on a phone, a refused number's message is brought into view, under its field" {
+  set_time_limit(120s)
+  tab = open_form(:pool)
+  tab.resize(390, 664)
+  field = each("Chance on each draw (%)", "Guaranteed on draw", "Gift points", "Price of pack 1")
+  tab.type(field, "-1")
   tab.click("Save pool")
-  pool = read_backup(tab.stored(:local, "record") else "")?.pool(1) else panic("A is saved")
-  expect pool.rules.guarantee == 90
-  expect pool.packs.map(pack => "{pack.draws} for {pack.price}") == ["10 for 14.99"]
+  (entry, message) = (tab.bounding_box(field), tab.bounding_box(css(".field-error")))
+  expect entry.y > tab.bounding_box(css(".shell > header")).height
+  expect message.y > entry.y and message.x <= entry.x and message.y < entry.y + 70.0
+  expect message.y + message.height <= tab.bounding_box(css("nav")).y
 }
 
 // `below` and `above` are the nearest numbers that are refused.
@@ -181,8 +184,42 @@ test "every number field gives its range for any number outside it, and takes bo
   expect tab.count(css("form, .field-error")) == 0
 }
 
+// --- A refused entry isn't lost ---
+
+test "refused entries outlast adding and removing a pack, and can then be put right" {
+  tab = open_form(:pool)
+  tab.type("Guaranteed on draw", "1200")
+  tab.type("Draws in pack 1", "10")
+  tab.type("Price of pack 1", "$14.99")
+  for button in ["Add a pack", "Remove pack 2"] {
+    tab.click(button)
+    expect tab.value("Guaranteed on draw") == "1200" and tab.value("Price of pack 1") == "$14.99"
+    expect refusal_on_saving(tab, :pool).contains("1 to 1000")
+  }
+
+  tab.type("Guaranteed on draw", "90")
+  tab.type("Price of pack 1", "14.99")
+  tab.click("Save pool")
+  pool = read_backup(tab.stored(:local, "record") else "")?.pool(1) else panic("A is saved")
+  expect pool.rules.guarantee == 90
+  expect pool.packs.map(pack => "{pack.draws} for {pack.price}") == ["10 for 14.99"]
+}
+
+test "a refused entry goes with its pack, or with the pattern that the pool already had" {
+  tab = open_form(:pool)
+  saved = tab.stored(:local, "record")
+  tab.type("Guaranteed on draw", "1200")
+  tab.type("Price of pack 1", "$14.99")
+  expect refusal_on_saving(tab, :pool).contains("1 to 1000")
+  tab.click("Remove pack 1")
+  tab.click("Rising odds, then a 50/50")
+  expect tab.value("Guaranteed on draw") == "90" and tab.count(css(".field-error")) == 0
+  tab.click("Save pool")
+  expect tab.address() == "/" and tab.stored(:local, "record") == saved
+}
+
 // Whatever else she can do while a pool's form is open.
-type Step =
+type FormAction =
   | add_a_pack
   | remove_the_other_pack
   | change_the_reset
@@ -209,7 +246,7 @@ test "a refused entry stays, and stops the save, unless a pattern replaces it" {
   tab.click("Add a pack")
   tab.type(field, "-7")
   var label: Text = field
-  for step in Step.all {
+  for step in FormAction.all {
     match step {
       :add_a_pack => tab.click("Add a pack")
       :remove_the_other_pack => {
@@ -231,37 +268,4 @@ test "a refused entry stays, and stops the save, unless a pattern replaces it" {
       expect tab.value(label) == "-7" and refusal_on_saving(tab, :pool).starts_with("Enter ")
     }
   }
-}
-
-test "a refused entry goes with its pack, or with the pattern that the pool already had" {
-  tab = open_form(:pool)
-  saved = tab.stored(:local, "record")
-  tab.type("Guaranteed on draw", "1200")
-  tab.type("Price of pack 1", "$14.99")
-  expect refusal_on_saving(tab, :pool).contains("1 to 1000")
-  tab.click("Remove pack 1")
-  tab.click("Rising odds, then a 50/50")
-  expect tab.value("Guaranteed on draw") == "90" and tab.count(css(".field-error")) == 0
-  tab.click("Save pool")
-  expect tab.address() == "/" and tab.stored(:local, "record") == saved
-}
-
-test "on a phone, a refused number's message is brought into view, under its field" {
-  set_time_limit(120s)
-  tab = open_form(:pool)
-  tab.resize(390, 664)
-  field = each("Chance on each draw (%)", "Guaranteed on draw", "Gift points", "Price of pack 1")
-  tab.type(field, "-1")
-  tab.click("Save pool")
-  (entry, message) = (tab.bounding_box(field), tab.bounding_box(css(".field-error")))
-  expect entry.y > tab.bounding_box(css(".shell > header")).height
-  expect message.y > entry.y and message.x <= entry.x and message.y < entry.y + 70.0
-  expect message.y + message.height <= tab.bounding_box(css("nav")).y
-}
-
-test "a number that could be read in two ways gets its range, and what to leave out" {
-  tab = open_in_german("/new-pool")
-  tab.type("Guaranteed on draw", each("1.000", "1,000"))
-  expect refusal_on_saving(tab, :pool)
-    == "Enter a whole number from 1 to 1000. Leave out any thousands mark."
 }
