@@ -1,6 +1,9 @@
 import json
 import test_tabs { BrowserTab, css, open_tab, wait }
-import ../helpers { add_pool, add_wish, card, choose_backup, download_backup, log_purchase, open_record, open_sample, restore_backup }
+import ../helpers {
+  add_pool, add_wish, card, choose_backup, download_backup, log_purchase, open_record, open_sample,
+  restore_backup,
+}
 import ../rules/helpers as logs { record_of, rising }
 import ../rules/pool { Pool }
 

@@ -1,5 +1,8 @@
 import test_tabs { BrowserTab, css, open_tab }
-import ../helpers { headline, log_purchase, open_record, open_sample, restore_on_a_phone, set_currency, set_first_limit, set_tax_rate, worst_case }
+import ../helpers {
+  headline, log_purchase, open_record, open_sample, restore_on_a_phone, set_currency,
+  set_first_limit, set_tax_rate, worst_case,
+}
 import ../rules/helpers as logs { record_of, usual_packs }
 import ../rules/money { Money, Pack }
 import ../rules/odds { Rules }

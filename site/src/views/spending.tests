@@ -1,5 +1,8 @@
 import test_tabs { BrowserTab, css, open_tab, wait }
-import ../helpers { days_ago, limit_bar, log_purchase, open_in_german, open_in_honolulu, open_sample, restore_backup, restore_on_a_phone, set_currency, set_first_limit, set_tax_rate }
+import ../helpers {
+  days_ago, limit_bar, log_purchase, open_in_german, open_in_honolulu, open_sample, restore_backup,
+  restore_on_a_phone, set_currency, set_first_limit, set_tax_rate,
+}
 import ../rules/money { Currency }
 
 with test_tabs

@@ -1,6 +1,9 @@
 // Today is March 1, 2027.
 import test_tabs { BrowserTab, css, open_tab, wait }
-import ../helpers { add_wish, headline, log_purchase, open_record, open_sample, restore_on_a_phone, set_currency, set_draws, set_tax_rate, wish_column, worst_case }
+import ../helpers {
+  add_wish, headline, log_purchase, open_record, open_sample, restore_on_a_phone, set_currency,
+  set_draws, set_tax_rate, wish_column, worst_case,
+}
 import ../rules/budget { Limit }
 import ../rules/helpers as logs { day, prizes_on, record_of, rising, usual_packs }
 import ../rules/money { Pack }
