@@ -1,7 +1,37 @@
 import test_tabs { css, open_tab, wait }
-import ./helpers { log_purchase, open_sample, set_draws, set_tax_rate }
+import ./helpers {
+  card, headline, log_purchase, open_sample, set_draws, set_first_limit, set_tax_rate, worst_case,
+}
 
 with test_tabs
+
+test "README.md's example gives the figures that it shows, on any date" {
+  set_time_limit(120s)
+  wait(24h * each(0, 305, 365))
+  tab = open_tab("/")
+  tab.click("Describe your first pool")
+  tab.type("Name", "Spring")
+  tab.type("Draws in pack 1", "10")
+  tab.type("Price of pack 1", "15")
+  tab.click("Save pool")
+  tab.click("Log draws in Spring")
+  tab.type("Draws", "30")
+  tab.click("Draw 10: miss")
+  tab.click("Draw 10: featured prize")
+  tab.click("Save draws")
+  tab.click("+10 misses in Spring")
+  expect card(tab, "Spring") == ["30", "0.6%", "100%", "60 draws", "60 draws"]
+  set_first_limit(tab, "75")
+  tab.click("Plan")
+
+  // Draws 31 to 73 are at 0.6%, and 74 to 80 rise: 1 − 0.994⁴³ × 0.934 × 0.874 × … × 0.574.
+  expect headline(tab) == "90.2% chance of the featured prize within 50 draws, for $75.00"
+  expect tab.texts(css(".shopping li")) == ["5 × 10 draws $75.00"]
+  expect worst_case(tab)
+    == ["60 draws, costing $90.00", "That's $15.00 more than your limit has left."]
+  tab.type("Draws in hand", "10")
+  expect headline(tab) == "100% chance of the featured prize within 60 draws, for $75.00"
+}
 
 // --- The frame ---
 
